@@ -1,0 +1,115 @@
+// What the printed precision can and can't explain. All amounts are in ticks.
+
+// A printed value, and the lowest and highest unrounded values that it may stand for.
+pub data Range { printed: i128, low: i128, high: i128 } where low <= printed <= high
+
+pub fn exactly(value: i128) -> Range { Range { printed: value, low: value, high: value } }
+
+// The values that round to `printed`, when figures are rounded to a multiple of `step`. Exact
+// halves are left out, since which way they go depends on a rule that the table doesn't give.
+pub fn to_nearest(printed: i128, step: i128) -> Range {
+  require step > 0
+  claim result.printed == printed
+  claim every value: i128 {
+    is_within(value, result) == (-step < 2 * (value - printed) < step)
+  }
+
+  margin = (step - 1) / 2
+  Range { printed, low: printed - margin, high: printed + margin }
+}
+
+pub spec fn is_within(value: Int, range: Range) -> Bool { range.low <= value <= range.high }
+
+pub fn Range.overlaps(self, other: Range) -> Bool { @low <= other.high and other.low <= @high }
+
+pub fn Range.plus(self, other: Range) -> Range {
+  Range { printed: @printed + other.printed, low: @low + other.low, high: @high + other.high }
+}
+
+pub fn Range.negated(self) -> Range { Range { printed: -@printed, low: -@high, high: -@low } }
+
+// The most that rounding could close of the gap between two printed values.
+pub fn allowance(total: Range, parts: Range) -> i128 {
+  claim total.overlaps(parts) == (-result <= total.printed - parts.printed <= result)
+
+  if total.printed >= parts.printed {
+    (total.printed - total.low) + (parts.high - parts.printed)
+  } else {
+    (total.high - total.printed) + (parts.printed - parts.low)
+  }
+}
+
+// A table's figures are numbered, and `ranges` and `values` are indexed by those numbers.
+pub data Term { cell: Size, is_subtracted: Bool = false }
+pub data Sum { total: Size, parts: List<Term> }
+
+pub spec fn signed(term: Term, values: [i128]) -> Int {
+  value = values.get(term.cell) else 0
+  if term.is_subtracted { -value } else { value }
+}
+
+pub spec fn comes_out(sum: Sum, values: [i128]) -> Bool {
+  sum.total < values.size and sum.parts.sum(term => signed(term, values)) == values[sum.total]
+}
+
+// Says whether `values` could be the unrounded figures.
+pub spec fn could_print_as(values: [i128], ranges: [Range]) -> Bool {
+  values.size == ranges.size
+    and every cell in 0..values.size { is_within(values[cell], ranges[cell]) }
+}
+
+// The range of what the parts add up to.
+pub fn add_up(parts: [Term], ranges: [Range]) -> Range {
+  claim every values: [i128] {
+    if could_print_as(values, ranges) { is_within(parts.sum(term => signed(term, values)), result) }
+  }
+
+  var reach = exactly(0)
+  for at, term in parts {
+    invariant every values: [i128] {
+      if could_print_as(values, ranges) {
+        is_within(parts[..at].sum(each => signed(each, values)), reach)
+      }
+    }
+
+    reach =
+      reach.plus(if term.is_subtracted { ranges[term.cell].negated() } else { ranges[term.cell] })
+  }
+
+  reach
+}
+
+// Says whether rounding could explain this sum, if it were the only one.
+pub fn Sum.is_possible(self, ranges: [Range]) -> Bool {
+  // Honestly rounded figures are never called an error.
+  claim every values: [i128] {
+    if could_print_as(values, ranges) and comes_out(self, values) { result }
+  }
+
+  ranges[@total].overlaps(add_up(@parts, ranges))
+}
+
+// Checks a proposed set of unrounded figures. Nothing is excused without one that passes.
+pub fn accounts_for(values: [i128], sums: [Sum], ranges: [Range]) -> Bool {
+  claim result == (could_print_as(values, ranges) and every sum in sums { comes_out(sum, values) })
+
+  if values.size != ranges.size { return false }
+  for cell, value in values {
+    if not (ranges[cell].low <= value <= ranges[cell].high) { return false }
+  }
+
+  sums.all(sum => sum.is_exact(values))
+}
+
+fn Sum.is_exact(self, values: [i128]) -> Bool {
+  claim result == comes_out(self, values)
+
+  var reached: i128 = 0
+  for at, term in @parts {
+    invariant reached == @parts[..at].sum(each => signed(each, values))
+
+    reached += if term.is_subtracted { -values[term.cell] } else { values[term.cell] }
+  }
+
+  reached == values[@total]
+}

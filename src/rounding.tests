@@ -1,0 +1,36 @@
+// Figures are rounded to 100 ticks here, and the total comes last.
+fn rounded(figures: [Int]) -> List<Range> { figures.map(figure => to_nearest(figure * 100, 100)) }
+
+fn sum_of_first(count: Size) -> Sum {
+  Sum { total: count, parts: List.filled_by(count, cell => Term { cell }) }
+}
+
+fn could_add_up(figures: [Int]) -> Bool {
+  sum_of_first(figures.size - 1).is_possible(rounded(figures))
+}
+
+test "more parts can explain a larger gap" {
+  expect could_add_up([1, 1, each(1, 2, 3)])
+  expect not could_add_up([1, 1, each(0, 4)])
+  expect could_add_up([1, 1, 1, 1, each(2, 6)])
+  expect not could_add_up([1, 1, 1, 1, each(1, 7)])
+}
+
+test "a gap that needs every figure to be an exact half isn't explained" {
+  expect not could_add_up([2, 2, 2, each(4, 8)])
+}
+
+test "a subtracted part counts against the total" {
+  sum = Sum { total: 2, parts: [Term { cell: 0 }, Term { cell: 1, is_subtracted: true }] }
+  expect sum.is_possible(rounded([9, 4, 6]))
+  expect not sum.is_possible(rounded([9, 4, 13]))
+}
+
+test "unrounded figures have to be in range and add up" {
+  sums = [sum_of_first(2)]
+  ranges = rounded([1, 1, 3])
+  expect accounts_for([140, 140, 280], sums, ranges)
+  expect not accounts_for([140, 140, 281], sums, ranges)
+  expect not accounts_for([150, 140, 290], sums, ranges)
+  expect not accounts_for([140, 140], sums, ranges)
+}
