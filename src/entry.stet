@@ -1,0 +1,35 @@
+// What one cell of a table holds.
+import ./figure { Figure }
+
+pub type Entry =
+  | number(Figure)
+  | nil  // a dash, which stands for exactly nothing
+  | blank
+  | withheld  // a mark such as n/a, which stands for an amount that isn't given
+  | unreadable(Text)
+
+const nil_marks: List<Text> = ["-", "--", "–", "—", "−", "nil"]
+
+const withheld_marks: List<Text> = [
+  "", "n/a", "na", "n.a.", "..", "...", "…", ":", "x", "c", "(x)", "(d)", "(na)",
+]
+
+pub fn parse(text: Str) -> Entry {
+  if figure.parse(text) is some(number) { return :number(number) }
+  mark = figure.without_footnotes(text).lower_ascii()
+  if nil_marks.has(mark) { return :nil }
+  is_bound = mark.strip_prefix("<") is some(limit) and figure.parse(limit.trim()) is not none
+  if is_bound or withheld_marks.has(mark) { :withheld } else { :unreadable(text) }
+}
+
+// True of anything that could be meant for a figure's place, such as a figure with a letter in it.
+pub fn Entry.is_figure_like(self) -> Bool {
+  :unreadable(text) = self else return true
+  text.words().count() <= 2
+    and text.bytes.count(byte => byte.is_digit()) > text.bytes.count(byte => byte.is_letter())
+}
+
+expect parse("—") == :nil
+expect parse(each("N/A", "*", "[c]", "<0.5", "..")) == :withheld
+expect parse(each("1O5", "12,5", "1.2m")).is_figure_like()
+expect not parse(each("Q1", "Wales", "12 of 13")).is_figure_like()

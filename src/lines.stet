@@ -1,0 +1,214 @@
+// Splits each line of a manuscript into fields, and says what kind of line it is.
+import unicode
+import ./entry { Entry }
+import ./figure
+
+pub type Separator = spaces | tabs | bars
+
+pub type Kind =
+  | blank
+  | rule
+  | caption  // begins "Table 3"
+  | prose    // a sentence or a note, which can't be inside a table
+  | phrase   // a few words, which may head a section of a table
+  | row
+
+// Between spaces, a field's position is in screen columns. Otherwise it counts the separators.
+pub data Field { text: Text, start: Int, end: Int, entry: Entry }
+
+pub data Line {
+  number: Int,
+  text: Text,
+  kind: Kind,
+  separator: Separator,
+  indent: Int,
+  fields: List<Field>,
+}
+
+const tab_width = 8
+
+pub fn Field.overlaps(self, other: Field) -> Bool { @start < other.end and other.start < @end }
+
+fn field_at(text: Str, start: Int, end: Int) -> Field {
+  Field { text, start, end, entry: entry.parse(text) }
+}
+
+pub fn read(manuscript: Str) -> List<Line> {
+  var lines = List<Line>()
+  for index, text in manuscript.trim_prefix("\u{feff}").lines() {
+    lines.push(read_line(index + 1, text))
+  }
+
+  for at in 0..lines.size {
+    if crowded_fields(lines, at) is some(fields) {
+      lines[at].fields = fields
+      lines[at].kind = :row
+    }
+  }
+
+  lines
+}
+
+fn read_line(number: Int, printed: Str) -> Line {
+  text = printed.replace("│", "|").replace("┃", "|").replace("║", "|")
+  separator: Separator = if text.has('|') {
+    :bars
+  } else if text.trim_end().has('\t') and not is_tab_indented(text) {
+    :tabs
+  } else {
+    :spaces
+  }
+
+  label_side = if separator is :bars {
+    text.trim_start().strip_prefix("|") else text[..]
+  } else {
+    text[..]
+  }
+
+  fields = match separator {
+    :bars => split_at(label_side, '|')
+    :tabs => split_at(without_tab_indent(text), '\t')
+    :spaces => split_at_spaces(without_leaders(text.replace("\t", " ".repeat(tab_width))))
+  }
+
+  Line {
+    number,
+    text: text.trim(),
+    kind: kind_of(text.trim(), fields),
+    separator,
+    indent: indent_of(label_side),
+    fields,
+  }
+}
+
+fn is_tab_indented(text: Str) -> Bool { not text.trim().has('\t') and text.trim().contains("  ") }
+
+// Tabs before a label indent it. Before a figure, they stand for an empty label.
+fn without_tab_indent(text: Str) -> Str {
+  fields = split_at(text, '\t')
+  is_labeled_row =
+    fields.size > 1 and not fields[0].entry.is_figure_like() and fields[1].entry.is_figure_like()
+  if is_labeled_row { text.trim_start() } else { text }
+}
+
+fn indent_of(text: Str) -> Int {
+  (margin, _) = unicode.split_prefix_where(text, char => char.is_space())
+  margin.char_count() + margin.count("\t") * (tab_width - 1)
+}
+
+fn split_at(text: Str, separator: Ascii) -> List<Field> {
+  var fields = List<Field>()
+  for index, part in text.split(separator).list() {
+    content = without_bold(unicode.trim(part))
+    if not content.is_empty() { fields.push(field_at(content, index, index + 1)) }
+  }
+
+  fields
+}
+
+fn without_bold(text: Str) -> Str { text.strip_prefix("**")?.strip_suffix("**") else text }
+
+// Blanks out the dots that lead the eye from a label to its figures.
+fn without_leaders(text: Str) -> Text {
+  start = text.find_bytes("....") else text.find_bytes(". . .") else return text
+  end = text.skip(start, ascii_set(". "))
+  is_decimal_point = text[..end].ends_with("  .") and end < text.size
+  width = end - start - if is_decimal_point { 1 } else { 0 }
+  "{text[..start]}{" ".repeat(width)}{text[start + width..]}"
+}
+
+// Two spaces end a field. So does one, between figures that can't be read as a single figure.
+fn split_at_spaces(text: Str) -> List<Field> {
+  var fields = List<Field>(), column = 0
+  for part in text.split_text("  ") {
+    content = unicode.trim(part)
+    start = column + indent_of(part)
+    column += unicode.display_width(part) + 2
+    if content.is_empty() or (fields.size > 0 and is_lone_currency_sign(content, text)) { continue }
+
+    whole = field_at(content, start, start + unicode.display_width(content))
+    words = whole.words()
+    is_run_of_figures = fields.size > 0
+      and whole.entry is :unreadable(_)
+      and words.all(word => word.entry is :number(_))
+    if is_run_of_figures { fields.append(words) } else { fields.push(whole) }
+  }
+
+  fields
+}
+
+// Accounts set the sign apart from its figure. In a line with no figures, it heads a column.
+fn is_lone_currency_sign(content: Str, line: Str) -> Bool {
+  figure.currency_signs.any(sign => sign == content) and line.bytes.any(byte => byte.is_digit())
+}
+
+// The words of a field that was split at spaces, each with its own position.
+pub fn Field.words(self) -> List<Field> {
+  var words = List<Field>(), start = @start
+  for word in @text.split(' ') {
+    end = start + unicode.display_width(word)
+    words.push(field_at(word, start, end))
+    start = end + 1
+  }
+
+  words
+}
+
+// A long label may leave just one space before its first figure. If the label's last word lines up
+// with a figure in a nearby row, this returns the line's fields with that word split off.
+fn crowded_fields(lines: [Line], at: Size) -> List<Field>? {
+  line = lines[at]
+  if line.separator is not :spaces or line.kind is not (:phrase | :row) { return none }
+  first = line.fields[0]
+  (label, some(word)) = first.text.cut_last(' ') else return none
+  last = field_at(word, first.end - unicode.display_width(word), first.end)
+  if last.entry is not :number(_) or first.entry is :number(_) { return none }
+
+  lines_up = lines[max(at - 2, 0)..min(at + 3, lines.size)].any(other => {
+    other.kind is :row
+      and other.separator is :spaces
+      and other.fields.size > line.fields.size
+      and other.fields[1].entry is :number(_)
+      and other.fields[1].end == last.end
+  })
+
+  if not lines_up { return none }
+  [field_at(label, first.start, last.start - 1), last] + line.fields[1..]
+}
+
+fn kind_of(text: Str, fields: [Field]) -> Kind {
+  if is_rule(text) { return :rule }
+  if fields.is_empty() {
+    return if text.has('|') { :rule } else { :blank }
+  }
+
+  if is_caption(text, fields) { return :caption }
+  if fields[1..].any(field => field.entry.is_figure_like()) { return :row }
+  if is_note(text) or fields.any(field => is_sentence(field.text)) { return :prose }
+  if fields.size > 1 { :row } else { :phrase }
+}
+
+fn is_rule(text: Str) -> Bool {
+  is_drawn =
+    text.chars.all(char => char is '-' | '=' | '_' | '+' | '|' | ':' | ' ' | '\t' | '─'..='╿')
+  is_drawn
+    and (text.has('|') or ["---", "===", "___", "──", "━━", "══"].any(run => text.contains(run)))
+}
+
+// In a restaurant's accounts, "Table 3" may label a row of figures.
+fn is_caption(text: Str, fields: [Field]) -> Bool {
+  [first, second, ..] = text.trim_start_chars(ascii_set("#* ")).words().list() else return false
+  first.equals_no_case_ascii("table")
+    and second.bytes.any(byte => byte.is_digit())
+    and (fields.size == 1 or fields[1].entry is not :number(_))
+}
+
+fn is_note(text: Str) -> Bool {
+  start = text.lower_ascii()
+  ["# ", "##", "```", "note:", "notes:", "source:", "sources:"].any(mark => start.starts_with(mark))
+}
+
+fn is_sentence(text: Str) -> Bool {
+  words = text.words().count()
+  (words >= 4 and text.ends_with(".")) or (words >= 12 and not text.ends_with(":"))
+}
