@@ -1,0 +1,180 @@
+// Finds the runs of lines in a manuscript that are tables.
+import ./labels
+import ./lines { Field, Line }
+
+pub data Block {
+  caption: Line?,
+  header: List<Line>,
+  body: List<Line>,
+  notes: Text,  // the text just above and below, which may say how the figures were rounded
+}
+
+// How far above a table its caption may be, in lines.
+const caption_reach = 6
+
+// How far below a line of headings the first figures may be.
+const header_depth = 4
+
+pub fn find(all: [Line]) -> List<Block> {
+  var blocks = List<Block>(), at = 0, free_from = 0
+  while at < all.size {
+    if not has_cells(all, at) {
+      at += 1
+      continue
+    }
+
+    end = end_of_table(all, at)
+    if block_at(all[free_from..], at - free_from, end - free_from) is some(block) {
+      blocks.push(block)
+      free_from = end
+    }
+
+    at = end
+  }
+
+  blocks
+}
+
+// A figure on its own is a total with no label if it's right below a table, or else a page number.
+fn has_cells(all: [Line], at: Size) -> Bool {
+  line = all[at]
+  is_lone_figure = line.kind is :phrase and line.fields[0].entry is :number(_)
+  line.kind is :row or (is_lone_figure and at > 0 and all[at - 1].kind is :row | :rule)
+}
+
+fn has_figures(line: Line) -> Bool {
+  if line.kind is :phrase { return line.fields[0].entry is :number(_) }
+  line.kind is :row and line.fields[1..].any(field => field.entry.is_figure_like())
+}
+
+// Returns the index after the last row with cells.
+fn end_of_table(all: [Line], start: Size) -> Size {
+  var last = start, is_past_header = not is_header(all, start, is_first: true)
+  for at in start + 1..all.size {
+    if all[at].kind is :caption | :prose { break }
+    if not has_cells(all, at) { continue }
+
+    between = all[last + 1..at]
+    if not can_bridge(all[last], between, all[at]) { break }
+    if not is_past_header {
+      is_past_header = not is_header(all, at, is_first: false)
+    } else if between.any(line => line.kind is :blank) and is_new_header(all[at]) {
+      break
+    }
+
+    last = at
+  }
+
+  last + 1
+}
+
+// Says whether two rows may belong to one table, with these lines between them.
+fn can_bridge(above: Line, between: [Line], below: Line) -> Bool {
+  if (above.separator is :bars) != (below.separator is :bars) { return false }
+  if not between.any(line => line.kind is :blank) { return true }
+  if above.separator is :bars { return false }
+  if (between.size - 1).any_below(
+    at => between[at].kind is :blank and between[at + 1].kind is :blank
+  ) {
+    return false
+  }
+
+  lines_up = above.fields[1..].any(field => below.fields.any(other => other.overlaps(field)))
+  lines_up or not between.any(line => line.kind is :phrase)
+}
+
+fn is_new_header(line: Line) -> Bool {
+  line.kind is :row
+    and (not has_figures(line) or names_a_total_column(line) or is_run_of_years(line))
+}
+
+// Headings can be figures too, such as years, sizes and column numbers.
+fn is_header(all: [Line], at: Size, is_first: Bool) -> Bool {
+  line = all[at]
+  if not has_figures(line) or names_a_total_column(line) { return true }
+  if line.fields.all(field => field.entry is :unreadable(_)) {
+    // These are headings such as "15-64" if readable figures follow, and otherwise they're a row.
+    next = all[at + 1..].first_items(header_depth).filter(other => other.kind is :row)
+    return is_first or next.any(other => other.fields[1..].any(field => field.entry is :number(_)))
+  }
+
+  has_label = line.fields[0].entry is :unreadable(_)
+  if not has_label and (is_run_of_years(line) or is_column_numbers(line)) { return true }
+  is_ruled_off = all.get(at + 1)?.kind == :rule and labels.wording(line.fields[0].text) is :ordinary
+  names_years = line.fields.any(is_year)
+    and line.fields[1..].all(field => is_year(field) or field.entry is :unreadable(_))
+  if not is_first {
+    return names_years and is_ruled_off and all[at - 1].kind is not :rule
+  }
+
+  is_ruled_off or is_run_of_years(line) or (names_years and is_stub_heading(line.fields[0].text))
+}
+
+// A second column of labels may say "Total" too, but then figures follow it.
+fn names_a_total_column(line: Line) -> Bool {
+  line.fields.size > 1 and labels.wording(line.fields[line.fields.size - 1].text) is not :ordinary
+}
+
+fn is_year(field: Field) -> Bool { year_of(field) is not none }
+
+fn year_of(field: Field) -> Int? {
+  year = try field.text.parse_digits(10)
+  if 1800 <= year <= 2100 { year } else { none }
+}
+
+fn is_run_of_years(line: Line) -> Bool {
+  years = line.fields.filter_map(year_of)
+  years.size >= 2
+    and line.fields[1..].all(field => is_year(field) or field.entry is :unreadable(_))
+    and (years.size - 1).all_below(at => 1 <= (years[at + 1] - years[at]).abs() <= 10)
+}
+
+fn is_column_numbers(line: Line) -> Bool {
+  line.fields.size.all_below(at => line.fields[at].text == "({at + 1})")
+}
+
+fn is_stub_heading(label: Str) -> Bool {
+  labels.words_of(label)
+    .any(word => "item category region country area sector group type".words().has(word))
+}
+
+fn block_at(all: [Line], start: Size, end: Size) -> Block? {
+  var body_start = start, body_end = end
+  while body_start < end
+      and (not has_cells(all, body_start)
+        or is_header(all, body_start, is_first: body_start == start)) {
+    body_start += 1
+  }
+
+  // Footnotes, such as "a  Provisional", aren't rows.
+  while body_end > body_start and not has_figures(all[body_end - 1]) { body_end -= 1 }
+  if body_start == body_end { return none }
+
+  // A lone phrase above the figures is a column's heading, and one above the labels is a section's.
+  var top = start
+  while top > 0 and all[top - 1].kind is :phrase | :rule { top -= 1 }
+  label_end = all[body_start].fields[0].end
+  last_header = all[top..body_start].find_last_where(
+    line => line.kind is :row or (line.kind is :phrase and line.fields[0].start >= label_end)
+  )
+  header_end = if last_header is some(at) { top + at + 1 } else { top }
+  header = all[top..header_end].filter(line => line.kind is :row | :phrase)
+  body = all[header_end..body_end]
+  if body.count(has_figures) < 2 and header.is_empty() { return none }
+
+  above = all[..top].last_items(caption_reach)
+  caption_at = above.find_last_where(line => line.kind is :caption)
+  notes = above[(caption_at else above.size)..] + all[top..start] + paragraph_at(all[body_end..])
+  Block {
+    caption: caption_at.map(at => above[at]),
+    header,
+    body,
+    notes: notes.map(line => line.text).join(" "),
+  }
+}
+
+fn paragraph_at(following: [Line]) -> [Line] {
+  start = following.find_where(line => line.kind is not (:blank | :rule)) else following.size
+  rest = following[start..]
+  rest[..(rest.find_where(line => line.kind is :blank | :caption) else rest.size)]
+}

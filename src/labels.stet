@@ -1,0 +1,96 @@
+// What the wording of a row's label or a column's heading says about it.
+import unicode
+
+pub type Wording =
+  | ordinary
+  | inclusive  // "All regions" is often a total, but "All Saints" isn't
+  | named      // "Total assets"
+  | subtotal
+  | total
+  | grand_total
+
+pub fn words_of(label: Str) -> List<Text> {
+  unicode
+    .split_where(unicode.lower(label), char => not (unicode.is_letter(char) or char.is_digit()))
+    .filter(word => not word.is_empty())
+    .map(word => "{word}")
+}
+
+fn has_any(words: [Text], choices: Str) -> Bool {
+  choices.words().any(choice => words.any(word => word == choice))
+}
+
+fn begins_with_any(label: Str, phrases: [Str]) -> Bool {
+  start = "{words_of(label).join(" ")} "
+  phrases.any(phrase => start.starts_with("{phrase} "))
+}
+
+pub fn wording(label: Str) -> Wording {
+  if is_statistic(label) { return :ordinary }
+  words = words_of(label.cut('(').0)
+  if begins_with_any(label, ["grand total", "overall total"]) { return :grand_total }
+  if has_any(words, "subtotal subtotals") or begins_with_any(label, ["sub total"]) {
+    return :subtotal
+  }
+
+  if words.size == 1 and has_any(words, "total totals sum") { return :total }
+  if has_any(words, "total totals") { return :named }
+  if begins_with_any(label, ["all other", "all others"]) { return :ordinary }
+  if begins_with_any(label, ["all", "both", "overall", "combined"]) {
+    :inclusive
+  } else {
+    :ordinary
+  }
+}
+
+// What a total is the total of, such as "current assets", for matching it to a heading.
+pub fn subject(label: Str) -> Text {
+  words_of(label)
+    .filter(word => not has_any([word], "total totals subtotal sub for of all"))
+    .join(" ")
+}
+
+pub fn is_subtracted(label: Str) -> Bool {
+  begins_with_any(label, ["less", "minus", "deduct"])
+    and not begins_with_any(label, ["less than", "less developed", "less often", "less likely"])
+}
+
+pub fn is_partial_list(label: Str) -> Bool {
+  begins_with_any(label, ["of which", "of whom", "including"])
+}
+
+// True of a row that describes the other rows, and so isn't added in with them.
+pub fn is_statistic(label: Str) -> Bool {
+  label.starts_with("%") or label.contains(" % of ") or begins_with_any(label, [
+    "average", "mean", "median", "memo", "percent", "percentage", "per cent", "share of",
+  ])
+}
+
+pub fn names_a_percentage(heading: Str) -> Bool {
+  words = words_of(heading)
+  heading.words().any(word => word.has('%') and not word.bytes.any(byte => byte.is_digit()))
+    or has_any(words, "percent percentage pct")
+    or words.join(" ").contains("per cent")
+}
+
+// True of a column that may well not add up.
+pub fn names_a_rate(heading: Str) -> Bool {
+  has_any(
+    words_of(heading),
+    "average avg mean median rate ratio per index price density share growth",
+  )
+}
+
+test "reads the wording of a total" {
+  expect wording(each("Total", "TOTALS:", "Total (£m)")) == :total
+  expect wording(each("Sub-total", "North subtotal")) == :subtotal
+  expect wording(each("Total assets", "North, total")) == :named
+  expect wording("Grand Total") == :grand_total
+  expect wording(each("All regions", "Both sexes")) == :inclusive
+  expect wording(each("All other", "Allotments", "% of total", "Share of total", "Totality"))
+    == :ordinary
+}
+
+expect subject("Total current assets") == subject("Current assets:")
+expect is_subtracted("Less: returns") and not is_subtracted("Less than 5 years")
+expect names_a_percentage("Share (%)") and not names_a_percentage("5% bonds")
