@@ -44,7 +44,12 @@ fn has_cells(all: [Line], at: Size) -> Bool {
 
 fn has_figures(line: Line) -> Bool {
   if line.kind is :phrase { return line.fields[0].entry is :number(_) }
-  line.kind is :row and line.fields[1..].any(field => field.entry.is_figure_like())
+  if line.kind is not :row { return false }
+
+  // Among words, a mark such as C or NA is just another heading.
+  cells = line.fields[1..]
+  cells.all(field => field.entry.is_figure_like())
+    or cells.any(field => field.entry.is_figure_like() and field.entry is not :withheld)
 }
 
 // Returns the index after the last row with cells.

@@ -1,0 +1,222 @@
+// Arranges a table's fields into labeled rows and columns of figures.
+import ./blocks { Block }
+import ./entry { Entry }
+import ./lines { Field, Line }
+
+pub type RowKind = figures | heading | rule | gap
+
+pub data Row {
+  line: Int,
+  kind: RowKind,
+  label: Text = "",
+  indent: Int = 0,
+  entries: List<Entry>,  // There's one for each column.
+}
+
+pub data Grid { headings: List<Text>, rows: List<Row> }
+
+// A row has two figures in what the other rows make one column.
+pub data Misaligned { line: Int }
+
+// Cells are numbered across each row in turn.
+pub fn Grid.cell(self, row: Size, column: Size) -> Size { row * @headings.size + column }
+pub fn Grid.row_of(self, cell: Size) -> Size { cell / @headings.size }
+pub fn Grid.column_of(self, cell: Size) -> Size { cell % @headings.size }
+pub fn Grid.entry(self, cell: Size) -> read Entry { @rows[@row_of(cell)].entries[@column_of(cell)] }
+
+// The stretch of each line that a column takes up.
+data Extent { start: Int, end: Int }
+
+fn Extent.holds(self, field: Field) -> Bool { field.start < @end and @start < field.end }
+
+// A line of the body, with its label set apart from its cells.
+data Split { line: read Line, label: Text, cells: [Field] }
+
+pub fn arrange(block: Block) -> Grid {
+  splits = split_off_labels(block.body)
+  extents = extents_of(splits)
+  if count_in_every_row(block, splits, extents) is some(count) {
+    return by_order(block, splits, count)
+  }
+
+  var rows = List<Row>()
+  for split in splits {
+    var entries = List.filled(extents.size, Entry.blank)
+    for field in split.cells {
+      column = extents.find_where(extent => extent.holds(field)) else continue
+      if entries[column] is not :blank { fail Misaligned { line: split.line.number } }
+      entries[column] = field.entry
+    }
+
+    rows.push(row_from(split, entries))
+  }
+
+  Grid { headings: headings_over(block.header, extents), rows: tidied(rows, splits) }
+}
+
+fn split_off_labels(body: [Line]) -> List<Split> {
+  starts = body.filter(line => line.kind is :row).filter_map(line => {
+    line.fields[1..].first_where(field => field.entry.is_figure_like())?.start
+  })
+
+  figures_start = starts.min() else Int.max_value()
+  body.map(line => {
+    count = label_field_count(line, figures_start)
+    Split {
+      line,
+      label: line.fields[..count].map(field => field.text).join(" "),
+      cells: line.fields[count..],
+    }
+  })
+}
+
+// A label may take several fields, and may be a number, such as a year.
+fn label_field_count(line: Line, figures_start: Int) -> Size {
+  if line.kind is :blank | :rule { return line.fields.size }
+  before_figures = line.fields.count(field => field.end <= figures_start)
+  if line.fields[0].entry is :unreadable(_) { max(before_figures, 1) } else { before_figures }
+}
+
+// Figures that overlap from line to line are in one column. A column of words isn't kept.
+fn extents_of(splits: [Split]) -> List<Extent> {
+  var extents = List<Extent>()
+  spans = splits.flat_map(split => {
+    split.cells
+      .filter(field => field.entry.is_figure_like())
+      .map(field => Extent { start: field.start, end: field.end })
+  })
+
+  for span in spans.sorted_by(each => each.start) {
+    if edit extents.last() is some(last) and span.start < last.end {
+      last.end = max(last.end, span.end)
+    } else {
+      extents.push(span)
+    }
+  }
+
+  extents
+}
+
+// If the columns don't line up but every row has as many cells, order says more than position does.
+fn count_in_every_row(block: Block, splits: [Split], extents: [Extent]) -> Size? {
+  rows = splits.filter(split => not split.cells.is_empty())
+  count = (try rows.first()).cells.size
+  if rows[0].line.separator is :bars or rows.any(row => row.cells.size != count) { return none }
+
+  has_words =
+    rows.any(row => row.cells.any(field => not extents.any(extent => extent.holds(field))))
+  is_lined_up = rows.all(row => {
+    extents.all(extent => row.cells.count(field => extent.holds(field)) <= 1)
+  })
+
+  has_more_headings = block.header.any(line => line.fields.size > count + 1)
+  if is_lined_up and (extents.size == count or has_more_headings or has_words) {
+    none
+  } else {
+    count
+  }
+}
+
+fn by_order(block: Block, splits: [Split], count: Size) -> Grid {
+  rows = splits.map(split => {
+    row_from(
+      split,
+      if split.cells.is_empty() {
+        List.filled(count, Entry.blank)
+      } else {
+        split.cells.map(field => field.entry)
+      },
+    )
+  })
+
+  var headings: List<Text> = List.filled(count, "")
+  for line in block.header {
+    if line.fields.size < count { continue }
+    for column, field in line.fields.last_items(count) {
+      add_words(edit headings[column], field.text)
+    }
+  }
+
+  Grid { headings, rows: tidied(rows, splits) }
+}
+
+fn row_from(split: Split, take entries: List<Entry>) -> Row {
+  kind: RowKind = match split.line.kind {
+    :blank => :gap
+    :rule => :rule
+    else => if entries.all(each => each is :blank) { :heading } else { :figures }
+  }
+
+  Row { line: split.line.number, kind, label: split.label, indent: split.line.indent, entries }
+}
+
+fn add_words(edit text: Text, words: Str) {
+  if not text.is_empty() { text.add(" ") }
+  text.add(words)
+}
+
+// A heading that spans several columns says nothing of any one of them, and is left out.
+fn headings_over(header: [Line], extents: [Extent]) -> List<Text> {
+  var headings: List<Text> = List.filled(extents.size, "")
+  for at, line in header {
+    is_lowest = at == header.size - 1
+    fields = line.fields.flat_map(field => {
+      spanned = extents.count(extent => extent.holds(field))
+      if spanned <= 1 {
+        [field]
+      } else if is_lowest and field.words().size >= spanned {
+        field.words()
+      } else {
+        []
+      }
+    })
+
+    for field in fields {
+      if column_under(field, line, extents) is some(column) {
+        add_words(edit headings[column], field.text)
+      }
+    }
+  }
+
+  headings
+}
+
+// A heading needn't quite overlap its figures, as when it's set left and they're set right.
+fn column_under(field: Field, line: Line, extents: [Extent]) -> Size? {
+  if extents.find_where(extent => extent.holds(field)) is some(column) { return column }
+  is_over_labels = field.start == line.indent and line.fields.size > 1
+  if line.separator is not :spaces or is_over_labels { return none }
+  extents.find_where(extent => {
+    extent.start >= field.end
+      and not line.fields.any(other => other.start > field.start and other.start < extent.end)
+  })
+}
+
+// Joins labels that wrap onto a second line, and drops indentation that only aligns labels right.
+fn tidied(take rows: List<Row>, splits: [Split]) -> List<Row> {
+  label_ends = splits
+    .filter(split => not split.label.is_empty() and split.line.separator is :spaces)
+    .map(split => split.line.fields[0].end)
+  is_set_right = label_ends.size > 2 and label_ends.min() == label_ends.max()
+
+  var kept = List<Row>()
+  for row in take rows {
+    var next = row
+    if is_set_right { next.indent = 0 }
+    if kept.last() is some(above) and is_continued(above, next) {
+      next.label = "{above.label} {next.label}"
+      next.indent = above.indent
+      _ = kept.pop()
+    }
+
+    kept.push(next)
+  }
+
+  kept
+}
+
+fn is_continued(above: Row, row: Row) -> Bool {
+  has_loose_end =
+    ["and", "or", "of", "for", "in", "the", "&"].any(word => above.label.ends_with(" {word}"))
+  above.kind is :heading and row.kind is :figures and (has_loose_end or above.label.ends_with(","))
+}
