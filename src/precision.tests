@@ -1,0 +1,49 @@
+import ./samples { grid_of }
+
+// Shows a figure's range, widened by the tick that leaves out the exact halves.
+fn span(precision: Precision, text: Str, role: Role = :amount) -> Text {
+  range = precision.range(entry.parse(text), role) else return "unknown"
+  low = if range.low < range.printed { range.low - 1 } else { range.low }
+  high = if range.high > range.printed { range.high + 1 } else { range.high }
+  "{figure.format(low)} to {figure.format(high)}"
+}
+
+fn with_notes(notes: Str, are_counts: Bool = false) -> Precision {
+  of(grid_of("a  1,200\nb  300"), notes, are_counts)
+}
+
+test "a figure is good to half of its last digit" {
+  expect span(with_notes(""), "1,200") == "1,199.5 to 1,200.5"
+  expect span(with_notes(""), "1.20") == "1.195 to 1.205"
+}
+
+test "a dash is exact, and a withheld figure is unknown" {
+  expect span(with_notes(""), "-") == "0 to 0"
+  expect span(with_notes(""), "n/a") == "unknown"
+}
+
+test "a note widens the figures that agree with it" {
+  noted = with_notes(each("Rounded to the nearest 100.", "(to the nearest hundred)"))
+  expect span(noted, "1,200") == "1,150 to 1,250"
+  expect span(noted, "1,230") == "1,229.5 to 1,230.5"
+  expect span(noted, "100", :percentage) == "99.5 to 100.5"
+}
+
+expect with_notes("In thousands, to the nearest 1,000.").step is none
+
+test "counts are exact, but decimals and percentages aren't" {
+  counts = with_notes("", are_counts: true)
+  expect span(counts, "12") == "12 to 12"
+  expect span(counts, "12.0") == "11.95 to 12.05"
+  expect span(counts, "12", :percentage) == "11.5 to 12.5"
+}
+
+test "a total of 100 percent is exact" {
+  expect span(with_notes(""), "100", :whole) == "100 to 100"
+  expect span(with_notes(""), "99", :whole) == "98.5 to 99.5"
+}
+
+test "a zero can be negative only in a table with negative figures" {
+  expect span(with_notes(""), "0") == "0 to 0.5"
+  expect span(of(grid_of("a  -1\nb  0"), "", false), "0") == "-0.5 to 0.5"
+}
