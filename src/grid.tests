@@ -69,3 +69,7 @@ test "a garbled figure stays in its column" {
 test "labels that are set right aren't indented" {
   expect grid_of("Age  N\n  9  1\n 10  2\n100  3").rows.all(row => row.indent == 0)
 }
+
+test "headings that don't line up are taken in order" {
+  expect show("Product  Men  Women\na  1  2\nb  3  4").starts_with("Men,Women:")
+}

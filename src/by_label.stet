@@ -1,0 +1,141 @@
+// Decides what an item that's labeled as a total is the total of.
+import ./fit { Fit }
+import ./items { Item, Items }
+import ./labels
+import ./readings { Doubt, Finding, Group, Open, Reading }
+
+// The strength at which figures are worth a question, though they go against the layout.
+const notable_strength = 3
+
+pub fn find(table: Items, open: [Open], total: Item, is_downward: Bool) -> Finding? {
+  all = readings.list(table, open, total, _ => false)
+  if all.is_empty() {
+    if total.wording is :named | :inclusive or table.list.size < 2 { return none }
+    return Finding {
+      groups: [Group { total: total.position, parts: [], doubt: :has_no_parts, fit: Fit {} }],
+      start: open.size,
+    }
+  }
+
+  heading = if is_downward { matching_heading(open, total) } else { none }
+  covers_all = is_for_whole_table(table, total)
+  from = if heading is some(at) {
+    at
+  } else if covers_all {
+    0
+  } else {
+    section_start(open, all[0].start)
+  }
+
+  expected = all.last_where(reading => reading.start >= from) else all[0]
+  if not expected.fit.confirms() and as_breakdowns(table, open, total, from) is some(finding) {
+    return finding
+  }
+
+  natural = all.filter(reading => reading.is_natural)
+  best = natural.max_by(
+    reading => (reading.fit.confirms(), reading.fit.matches, reading.start == expected.start)
+  ) else panic("the longest reading is natural")
+  if best.fit.confirms() {
+    is_short = best.start > expected.start and (covers_all or heading is not none)
+    return best.finding(open, total, if is_short { left_out(open, best) } else { none })
+  }
+
+  if all.filter(is_notable).max_by(reading => reading.fit.strength()) is some(odd)
+      and not odd.is_natural {
+    return odd.finding(open, total, left_out(open, odd))
+  }
+
+  unconfirmed(
+    open,
+    total,
+    expected,
+    natural,
+    is_plain: total.wording is not (:named | :inclusive) or heading is not none,
+  )
+}
+
+fn is_notable(reading: Reading) -> Bool {
+  reading.fit.confirms() and reading.fit.strength() >= notable_strength
+}
+
+fn left_out(open: [Open], reading: Reading) -> Doubt? {
+  :leaves_out(
+    (try open[..reading.start].last_where(each => each.item.kind is :figures)).item.position
+  )
+}
+
+// Finds "Assets:" for "Total assets".
+fn matching_heading(open: [Open], total: Item) -> Size? {
+  subject = labels.subject(total.label)
+  if subject.is_empty() { return none }
+  open.find_last_where(
+    each => each.item.kind is :heading and labels.subject(each.item.label) == subject
+  )
+}
+
+fn is_for_whole_table(table: Items, total: Item) -> Bool {
+  match total.wording {
+    :grand_total => true
+    :total | :inclusive =>
+      table.list.count(item => item.kind is :figures and item.wording == total.wording) == 1
+    :ordinary | :named | :subtotal => false
+  }
+}
+
+// A total right after another covers everything. Otherwise it goes back to the last break.
+fn section_start(open: [Open], nearest: Size) -> Size {
+  if open[nearest].is_total { return 0 }
+  break_at =
+    open[..nearest].find_last_where(each => each.is_total or each.item.kind is :heading | :gap)
+  if break_at is some(at) { at + 1 } else { 0 }
+}
+
+// A total may be broken down several times over, as by sex and then by age.
+fn as_breakdowns(table: Items, open: [Open], total: Item, from: Size) -> Finding? {
+  sections = open[from..].split_where(each => each.item.kind is :heading | :gap)
+  var groups = List<Group>()
+  for section in sections {
+    whole = readings.list(table, section, total, _ => false).last() else continue
+    doubt = if whole.fit.confirms() or whole.fit.is_near_miss() {
+      none
+    } else {
+      doubt_about(whole.fit)
+    }
+
+    groups.push(whole.group(section, total, doubt))
+  }
+
+  confirmed = groups.count(group => group.fit.confirms() and group.parts.size > 1)
+  is_likely = confirmed >= 2 or (confirmed == 1 and groups.all(group => group.doubt is none))
+  if groups.size >= 2 and is_likely { Finding { groups, start: from } } else { none }
+}
+
+pub fn doubt_about(fit: Fit) -> Doubt? {
+  if fit.shows_nothing() { none } else if fit.misses == 0 { :averages } else { :does_not_fit }
+}
+
+// No reading adds up. That's the table's fault, and not ours, only if the layout leaves no doubt.
+fn unconfirmed(
+  open: [Open],
+  total: Item,
+  expected: Reading,
+  natural: [Reading],
+  is_plain: Bool,
+) -> Finding? {
+  nearest =
+    natural.filter(reading => reading.fit.misses > 0).min_by(reading => reading.fit.distance)
+  if nearest is some(other)
+      and other.fit.distance < expected.fit.distance
+      and other.fit.is_near_miss() {
+    return other.finding(open, total, :does_not_fit)
+  }
+
+  // "Total sales" after a single item is more likely an item itself.
+  if expected.count == 1 and not is_plain and not expected.fit.is_near_miss() { return none }
+
+  is_only_lane = expected.fit.misses == 1 and expected.fit.matches + expected.fit.averages == 0
+  is_clear = expected.count > 1 and not open[expected.start..].any(each => each.is_doubted)
+  is_sure = is_clear and (expected.fit.is_near_miss() or (is_only_lane and is_plain))
+  expected.finding(open, total, if is_sure { none } else { doubt_about(expected.fit) })
+}

@@ -1,0 +1,131 @@
+// Presents a table's rows, or its columns, as a list of items among which to look for totals.
+import ./entry { Entry }
+import ./fit { Value }
+import ./grid { Grid, RowKind }
+import ./labels { Wording }
+import ./precision { Precision }
+
+pub data Item {
+  position: Size,  // the row's or column's index in the grid
+  kind: RowKind = :figures,
+  label: Text,
+  wording: Wording,
+  indent: Int = 0,
+  is_set_off: Bool = false,  // A rule above it, or the lack of a label, hints that it's a total.
+  is_subtracted: Bool,
+  values: List<Value>,  // There's one for each lane.
+}
+
+pub data Items { list: List<Item>, rate_lanes: List<Bool> }
+
+pub fn is_marked_percent(grid: Grid, column: Size) -> Bool {
+  numbers = grid.rows.filter_map(row => if row.entries[column] is :number(number) {
+    number.has_percent_sign
+  } else {
+    none
+  })
+
+  labels.names_a_percentage(grid.headings[column])
+    or 2 * numbers.count(has_sign => has_sign) > numbers.size
+    or (numbers.first() == true and numbers.last() == true)
+}
+
+pub fn is_marked_rate(grid: Grid, column: Size) -> Bool {
+  is_marked_percent(grid, column) or labels.names_a_rate(grid.headings[column])
+}
+
+// Says for each row whether it's a statistic, such as an average, which no total takes in.
+pub fn statistic_rows(grid: Grid) -> List<Bool> {
+  percent_columns = List.filled_by(grid.headings.size, column => is_marked_percent(grid, column))
+  List.filled_by(grid.rows.size, at => {
+    row = grid.rows[at]
+    has_stray_percent = row.entries.size.any_below(column => {
+      row.entries[column] is :number(number)
+        and number.has_percent_sign
+        and not percent_columns[column]
+    })
+
+    row.kind is :figures
+      and (has_stray_percent or (labels.is_statistic(row.label) and not is_on_a_scale(grid, at)))
+  })
+}
+
+// "Average" between "Poor" and "Good" is an answer, and not a statistic.
+fn is_on_a_scale(grid: Grid, at: Size) -> Bool {
+  next = grid.rows.get(at + 1) else return false
+  labels.words_of(grid.rows[at].label) == ["average"]
+    and next.kind is :figures
+    and labels.wording(next.label) is :ordinary
+    and not labels.is_statistic(next.label)
+}
+
+fn value_of(entry: Entry, is_rate: Bool, precision: Precision) -> Value {
+  if entry is :blank { return :blank }
+  range = precision.range(entry, if is_rate { :percentage } else { :amount }) else return :unknown
+  :known(range)
+}
+
+// "Less: returns" is subtracted, unless its figures are already printed as negative.
+fn is_subtracted(label: Str, values: [Value]) -> Bool {
+  labels.is_subtracted(label)
+    and not values.any(value => value is :known(range) and range.printed < 0)
+}
+
+pub fn of_rows(grid: Grid, precision: Precision) -> Items {
+  rate_lanes = List.filled_by(grid.headings.size, column => is_marked_rate(grid, column))
+  statistics = statistic_rows(grid)
+  ignored = [RowKind.rule, RowKind.gap].filter(kind => is_between_most_rows(grid, kind))
+
+  var list = List<Item>()
+  for position, row in grid.rows {
+    if statistics[position] or ignored.has(row.kind) { continue }
+    values = List.filled_by(
+      row.entries.size,
+      column => value_of(row.entries[column], rate_lanes[column], precision),
+    )
+    is_ruled = list.last()?.kind == :rule and list.size > 1
+    is_bare = row.kind is :figures and row.label.is_empty()
+    list.push(Item {
+      position,
+      kind: row.kind,
+      label: row.label,
+      wording: if is_bare and is_ruled { :subtotal } else { labels.wording(row.label) },
+      indent: if is_bare { 0 } else { row.indent },
+      is_set_off: is_ruled or is_bare,
+      is_subtracted: is_subtracted(row.label, values),
+      values,
+    })
+  }
+
+  Items { list, rate_lanes }
+}
+
+// Rules or blank lines between nearly all the rows are decoration.
+fn is_between_most_rows(grid: Grid, kind: RowKind) -> Bool {
+  rows = grid.rows.count(row => row.kind is :figures)
+  rows > 2 and grid.rows.count(row => row.kind == kind) >= rows - 1
+}
+
+pub fn of_columns(grid: Grid, columns: [Size], are_rates: Bool, precision: Precision) -> Items {
+  statistics = statistic_rows(grid)
+  list = columns.map(position => {
+    label = grid.headings[position]
+    values = List.filled_by(grid.rows.size, row => {
+      if statistics[row] {
+        Value.unknown
+      } else {
+        value_of(grid.rows[row].entries[position], are_rates, precision)
+      }
+    })
+
+    Item {
+      position,
+      label,
+      wording: labels.wording(label),
+      is_subtracted: is_subtracted(label, values),
+      values,
+    }
+  })
+
+  Items { list, rate_lanes: List.filled(grid.rows.size, are_rates) }
+}

@@ -1,0 +1,72 @@
+import ./precision
+import ./samples { grid_of }
+
+// Takes a table with a slash for each line break, and shows its totals, with any doubts.
+fn outline_of(table: Str) -> Text {
+  grid = grid_of(table.replace("/", "\n"))
+  groups = infer(items.of_rows(grid, precision.of(grid, "", false)))
+  groups
+    .map(group => {
+      parts = group.parts.map(
+        part => "{if part.is_subtracted { "-" } else { "+" }}{grid.rows[part.position].label}"
+      )
+      doubt = match group.doubt {
+        none => ""
+        some(:leaves_out(row)) => " (without {grid.rows[row].label}?)"
+        some(other) => " ({other}?)"
+      }
+
+      "{grid.rows[group.total].label}={parts.join("").trim_prefix("+")}{doubt}"
+    })
+    .join("; ")
+}
+
+test "a total may be below or above its parts, and needn't be right" {
+  total = each(30, 31, 39, 90)
+  expect outline_of("a  10/b  20/Total  {total}") == "Total=a+b"
+  expect outline_of("Total  {total}/a  10/b  20") == "Total=a+b"
+}
+
+test "a grand total takes in subtotals and loose rows" {
+  expect outline_of(
+    "a  10/b  20/Subtotal  30/c  1/d  2/Subtotal  {each(3, 8)}/e  5/Total  {each(38, 48)}"
+  ) == "Subtotal=a+b; Subtotal=c+d; Total=Subtotal+Subtotal+e"
+}
+
+test "subtotals may lead their sections" {
+  expect outline_of("Total men  30/a  10/b  20/Total women  12/c  5/d  7/Grand total  42")
+    == "Total men=a+b; Total women=c+d; Grand total=Total men+Total women"
+}
+
+test "a heading says where its total begins" {
+  expect outline_of("Staff  99/Costs:/a  10/b  20/Total costs  80") == "Total costs=a+b"
+}
+
+test "deductions are subtracted" {
+  expect outline_of("a  50/Less b  20/Total  30") == "Total=a-Less b"
+}
+
+test "a total may be broken down twice" {
+  expect outline_of("Total  50/Sex/m  20/f  30/Age/young  15/old  {each(35, 38)}")
+    == "Total=young+old; Total=m+f"
+}
+
+test "a total that fits only without a row is a question" {
+  expect outline_of("a  400/b  120/c  230/Total  350") == "Total=b+c (without a?)"
+  expect outline_of("X/a  40/b  50/Y/c  12/d  23/Total  35") == "Total=c+d (without b?)"
+}
+
+test "a total that's far off in every column is a question" {
+  expect outline_of("a  10  10/b  20  20/Total  90  70") == "Total=a+b (does_not_fit?)"
+  expect outline_of("Staff  12/Offices  3/Total sales  900")
+    == "Total sales=Staff+Offices (does_not_fit?)"
+}
+
+test "a total that looks like an average is a question" {
+  expect outline_of("a  40/b  50/All  46") == "All=a+b (averages?)"
+}
+
+test "a wrong total of a doubtful one is doubtful too" {
+  expect outline_of("a  40/b  50/Subtotal  46/c  5/Total  95")
+    .ends_with("Total=Subtotal+c (does_not_fit?)")
+}

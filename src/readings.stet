@@ -1,0 +1,72 @@
+// Lists the ways that an item could be the total of the items just before it.
+//
+// A scan goes down the table or up it, and keeps a stack of the items that no total has taken in.
+// "Before" is in the order of the scan, and a reading is a run of items from the top of the stack.
+import ./fit { Fit, Tally }
+import ./items { Item, Items }
+
+// Why a guess is only a question.
+pub type Doubt =
+  | does_not_fit
+  | averages
+  | leaves_out(Size)  // The figures fit, but only without the item at this position.
+  | has_no_parts
+
+pub data Part { position: Size, is_subtracted: Bool }
+pub data Group { total: Size, parts: List<Part>, doubt: Doubt?, fit: Fit }
+
+pub data Open { item: read Item, is_total: Bool = false, is_doubted: Bool = false }
+
+pub data Reading {
+  start: Size,  // where the run begins on the stack
+  count: Int,   // how many of its items have figures
+  fit: Fit,
+  is_natural: Bool,  // The run begins where the layout has a break.
+}
+
+// What was decided about an item: its groups, and where on the stack their parts begin.
+pub data Finding { groups: List<Group>, start: Size }
+
+// Returns the readings from the shortest to the longest, until `is_hopeless` says to stop.
+pub fn list(
+  table: Items,
+  open: [Open],
+  total: Item,
+  is_hopeless: fn(Reading) -> Bool,
+) -> List<Reading> {
+  var tallies = List.filled(table.rate_lanes.size, Tally {}), readings = List<Reading>()
+  for start, next in reverse open {
+    if next.item.kind is not :figures { continue }
+    for lane, value in next.item.values { tallies[lane].add(value, next.item.is_subtracted) }
+    reading = Reading {
+      start,
+      count: readings.size + 1,
+      fit: fit.measure(total.values, tallies, table.rate_lanes),
+      is_natural: is_at_a_break(open, start),
+    }
+
+    if is_hopeless(reading) { break }
+    readings.push(reading)
+  }
+
+  readings
+}
+
+fn is_at_a_break(open: [Open], start: Size) -> Bool {
+  before = open.get(start - 1) else return true
+  before.item.kind is not :figures
+    or before.is_total
+    or open[start].is_total
+    or before.item.indent != open[start].item.indent
+}
+
+pub fn Reading.group(self, open: [Open], total: Item, doubt: Doubt?) -> Group {
+  parts = open[@start..]
+    .filter(each => each.item.kind is :figures)
+    .map(each => Part { position: each.item.position, is_subtracted: each.item.is_subtracted })
+  Group { total: total.position, parts: parts.sorted_by(part => part.position), doubt, fit: @fit }
+}
+
+pub fn Reading.finding(self, open: [Open], total: Item, doubt: Doubt?) -> Finding {
+  Finding { groups: [@group(open, total, doubt)], start: @start }
+}
