@@ -92,7 +92,7 @@ fn section_start(open: [Open], nearest: Size) -> Size {
 }
 
 // A total may be broken down several times over, as by sex and then by age.
-fn as_breakdowns(table: Items, open: [Open], total: Item, from: Size) -> Finding? {
+pub fn as_breakdowns(table: Items, open: [Open], total: Item, from: Size) -> Finding? {
   sections = open[from..].split_where(each => each.item.kind is :heading | :gap)
   var groups = List<Group>()
   for section in sections {
@@ -135,7 +135,9 @@ fn unconfirmed(
   if expected.count == 1 and not is_plain and not expected.fit.is_near_miss() { return none }
 
   is_only_lane = expected.fit.misses == 1 and expected.fit.matches + expected.fit.averages == 0
-  is_clear = expected.count > 1 and not open[expected.start..].any(each => each.is_doubted)
+  is_clear = expected.count > 1
+    and not open[expected.start..].any(each => each.is_doubted)
+    and not open.any(each => labels.is_partial_list(each.item.label))
   is_sure = is_clear and (expected.fit.is_near_miss() or (is_only_lane and is_plain))
   expected.finding(open, total, if is_sure { none } else { doubt_about(expected.fit) })
 }

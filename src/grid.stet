@@ -74,7 +74,11 @@ fn split_off_labels(body: [Line]) -> List<Split> {
 fn label_field_count(line: Line, figures_start: Int) -> Size {
   if line.kind is :blank | :rule { return line.fields.size }
   before_figures = line.fields.count(field => field.end <= figures_start)
-  if line.fields[0].entry is :unreadable(_) { max(before_figures, 1) } else { before_figures }
+  if line.fields[0].entry is :unreadable(_) | :withheld {
+    max(before_figures, 1)
+  } else {
+    before_figures
+  }
 }
 
 // Figures that overlap from line to line are in one column. A column of words isn't kept.

@@ -97,7 +97,21 @@ pub fn of_rows(grid: Grid, precision: Precision) -> Items {
     })
   }
 
+  indent_partial_lists(edit list)
   Items { list, rate_lanes }
+}
+
+// An "of which" row belongs under the row above it, even if it isn't indented. Under a heading
+// that says so, unindented rows could be either, so those are left as they are.
+fn indent_partial_lists(edit list: List<Item>) {
+  var owner_indent = 0
+  for edit item in list {
+    if labels.is_partial_list(item.label) {
+      item.indent = max(item.indent, owner_indent + 1)
+    } else if item.kind is :figures {
+      owner_indent = item.indent
+    }
+  }
 }
 
 // Rules or blank lines between nearly all the rows are decoration.

@@ -1,11 +1,15 @@
 // Infers which items of a table are totals, and of what.
 //
 // Tables follow different conventions, so each is tried, and the figures choose among them.
+import ./by_indentation
 import ./by_label
 import ./items { Item, Items }
 import ./readings { Finding, Group, Open }
 
-data Convention { totals_lead: Bool }
+data Convention {
+  totals_lead: Bool,    // A row that's labeled as a total comes before its parts.
+  indented_lead: Bool,  // Indented rows come before their total.
+}
 
 // One attempt at a table, under one convention.
 data Attempt {
@@ -30,7 +34,11 @@ pub fn infer(table: Items) -> List<Group> {
 // The commonest come first, and win a tie.
 fn conventions_for(table: Items) -> List<Convention> {
   has_labels = table.list.any(item => item.wording is not :ordinary)
-  choices(has_labels).map(totals_lead => Convention { totals_lead })
+  indents = table.list.filter(item => item.kind is :figures).map(item => item.indent)
+  begins_indented = indents.first() != indents.min()
+  choices(begins_indented).flat_map(indented_lead => {
+    choices(has_labels).map(totals_lead => Convention { totals_lead, indented_lead })
+  })
 }
 
 fn choices(is_open: Bool) -> List<Bool> {
@@ -75,12 +83,14 @@ fn has_figures(open: Open) -> Bool { open.item.kind is :figures }
 fn Attempt.scan(edit self, items: [Open], is_downward: Bool) -> List<Open> {
   var stack = List<Open>()
   for next in items {
-    var open = Open { ..next, is_total: false }
-    if has_figures(next) and @decide(stack, next.item, is_downward) is some(finding) {
+    var open = Open { ..next, is_total: false, has_parts: next.is_total }
+    if has_figures(open) and @decide(stack, open, is_downward) is some(finding) {
       @record(finding)
       stack.truncate(finding.start)
-      open.is_total = true
-      open.is_doubted = finding.groups.any(group => group.doubt is not none)
+      if finding.groups.all(group => group.doubt != :is_partial) {
+        open.is_total = true
+        open.is_doubted = finding.groups.any(group => group.doubt is not none)
+      }
     }
 
     stack.push(open)
@@ -89,9 +99,22 @@ fn Attempt.scan(edit self, items: [Open], is_downward: Bool) -> List<Open> {
   stack
 }
 
-fn Attempt.decide(self, stack: [Open], item: Item, is_downward: Bool) -> Finding? {
-  if item.wording is :ordinary or is_downward == @convention.totals_lead { return none }
-  by_label.find(@table, stack, item, is_downward)
+fn Attempt.decide(self, stack: [Open], next: Open, is_downward: Bool) -> Finding? {
+  item = next.item
+  follows_label = item.wording is not :ordinary and is_downward != @convention.totals_lead
+  follows_indentation = is_downward == @convention.indented_lead
+    or (not is_downward and by_indentation.begins_partial_list(stack))
+  indented = if follows_indentation { by_indentation.find(@table, stack, item) } else { none }
+  if indented is some(finding) and (not follows_label or is_confirmed(finding)) { return indented }
+  if not follows_label { return none }
+
+  // An item that already has parts needs the figures' word to be the total of others too.
+  labeled = try by_label.find(@table, stack, item, is_downward)
+  if next.has_parts and not is_confirmed(labeled) { none } else { labeled }
+}
+
+fn is_confirmed(finding: Finding) -> Bool {
+  finding.groups.any(group => group.doubt is none and group.fit.confirms())
 }
 
 fn Attempt.record(edit self, finding: Finding) {

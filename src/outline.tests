@@ -70,3 +70,32 @@ test "a wrong total of a doubtful one is doubtful too" {
   expect outline_of("a  40/b  50/Subtotal  46/c  5/Total  95")
     .ends_with("Total=Subtotal+c (does_not_fit?)")
 }
+
+test "indented rows may be below or above their total" {
+  south = each(12, 13)
+  expect outline_of("N  30/  a  10/  b  20/S  {south}/  c  5/  d  7/Total  42")
+    == "N=a+b; S=c+d; Total=N+S"
+  expect outline_of("  a  10/  b  20/N  30/  c  5/  d  7/S  {south}/Total  42")
+    == "N=a+b; S=c+d; Total=N+S"
+}
+
+test "indentation may be nested under a total at the top" {
+  expect outline_of("Total  42/  N  30/    a  10/    b  20/      x  8/      y  12/  S  12")
+    == "Total=N+S; N=a+b; b=x+y"
+}
+
+test "accounts indent their totals" {
+  expect outline_of(
+    "Current:/  Cash  10/  Stock  20/    Total current  30/Land  50/      Total assets  80"
+  ) == "Total current=Cash+Stock; Total assets=Total current+Land"
+}
+
+test "a list after 'of which' needn't be complete, and isn't counted twice" {
+  expect outline_of("a  10/of which x  4/b  20/Total  30")
+    == "a=of which x (is_partial?); Total=a+b"
+  expect outline_of("a  10/b  20/Total  30/  of which:/  x  12/  y  18") == "Total=x+y; Total=a+b"
+}
+
+test "indented rows that fall far short are a question" {
+  expect outline_of("N  90/  a  10/  b  20/S  10/Total  100") == "N=a+b (does_not_fit?); Total=N+S"
+}

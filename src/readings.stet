@@ -11,11 +11,22 @@ pub type Doubt =
   | averages
   | leaves_out(Size)  // The figures fit, but only without the item at this position.
   | has_no_parts
+  | is_partial  // The parts follow "of which", so they needn't add up.
 
 pub data Part { position: Size, is_subtracted: Bool }
 pub data Group { total: Size, parts: List<Part>, doubt: Doubt?, fit: Fit }
 
-pub data Open { item: read Item, is_total: Bool = false, is_doubted: Bool = false }
+pub data Open {
+  item: read Item,
+  is_total: Bool = false,   // This scan found its parts.
+  has_parts: Bool = false,  // An earlier scan did.
+  is_doubted: Bool = false,
+}
+
+// True of an item that's labeled as a total, but whose parts haven't been found.
+pub fn Open.is_unread_total(self) -> Bool {
+  not @is_total and @item.wording is not (:ordinary | :inclusive)
+}
 
 pub data Reading {
   start: Size,  // where the run begins on the stack
