@@ -16,7 +16,16 @@ pub data Item {
   values: List<Value>,  // There's one for each lane.
 }
 
-pub data Items { list: List<Item>, rate_lanes: List<Bool> }
+pub data Items { list: List<Item>, rate_lanes: List<Bool>, has_negatives: Bool }
+
+fn Items.new(take list: List<Item>, take rate_lanes: List<Bool>) -> Items {
+  has_negatives = list.any(item => item.is_subtracted or has_negative(item.values))
+  Items { list, rate_lanes, has_negatives }
+}
+
+fn has_negative(values: [Value]) -> Bool {
+  values.any(value => value is :known(range) and range.printed < 0)
+}
 
 pub fn is_marked_percent(grid: Grid, column: Size) -> Bool {
   numbers = grid.rows.filter_map(row => if row.entries[column] is :number(number) {
@@ -67,8 +76,7 @@ fn value_of(entry: Entry, is_rate: Bool, precision: Precision) -> Value {
 
 // "Less: returns" is subtracted, unless its figures are already printed as negative.
 fn is_subtracted(label: Str, values: [Value]) -> Bool {
-  labels.is_subtracted(label)
-    and not values.any(value => value is :known(range) and range.printed < 0)
+  labels.is_subtracted(label) and not has_negative(values)
 }
 
 pub fn of_rows(grid: Grid, precision: Precision) -> Items {
@@ -98,7 +106,7 @@ pub fn of_rows(grid: Grid, precision: Precision) -> Items {
   }
 
   indent_partial_lists(edit list)
-  Items { list, rate_lanes }
+  Items(list, rate_lanes)
 }
 
 // An "of which" row belongs under the row above it, even if it isn't indented. Under a heading
@@ -141,5 +149,5 @@ pub fn of_columns(grid: Grid, columns: [Size], are_rates: Bool, precision: Preci
     }
   })
 
-  Items { list, rate_lanes: List.filled(grid.rows.size, are_rates) }
+  Items(list, List.filled(grid.rows.size, are_rates))
 }

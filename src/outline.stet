@@ -1,6 +1,7 @@
 // Infers which items of a table are totals, and of what.
 //
 // Tables follow different conventions, so each is tried, and the figures choose among them.
+import ./by_figures { Trust }
 import ./by_indentation
 import ./by_label
 import ./items { Item, Items }
@@ -9,6 +10,7 @@ import ./readings { Finding, Group, Open }
 data Convention {
   totals_lead: Bool,    // A row that's labeled as a total comes before its parts.
   indented_lead: Bool,  // Indented rows come before their total.
+  trust: Trust,
 }
 
 // One attempt at a table, under one convention.
@@ -36,15 +38,24 @@ fn conventions_for(table: Items) -> List<Convention> {
   has_labels = table.list.any(item => item.wording is not :ordinary)
   indents = table.list.filter(item => item.kind is :figures).map(item => item.indent)
   begins_indented = indents.first() != indents.min()
-  choices(begins_indented).flat_map(indented_lead => {
-    choices(has_labels).map(totals_lead => Convention { totals_lead, indented_lead })
-  })
+  var conventions = List<Convention>()
+  for trust in Trust.all {
+    for indented_lead in choices(begins_indented) {
+      for totals_lead in choices(has_labels) {
+        conventions.push(Convention { totals_lead, indented_lead, trust })
+      }
+    }
+  }
+
+  conventions
 }
 
 fn choices(is_open: Bool) -> List<Bool> {
   if is_open { [false, true] } else { [false] }
 }
 
+// Only totals that the layout points to are scored. So a doubtful match of figures is believed, or
+// a strong one is dismissed, only if that makes those totals add up.
 fn Attempt.score(self) -> (Int, Int) { (@evidence, @sure_count) }
 
 // Totals above their parts are found first, by going up, and then those below their parts. A total
@@ -82,10 +93,11 @@ fn has_figures(open: Open) -> Bool { open.item.kind is :figures }
 // Returns the items that no total has taken in.
 fn Attempt.scan(edit self, items: [Open], is_downward: Bool) -> List<Open> {
   var stack = List<Open>()
-  for next in items {
+  end = items.find_last_where(has_figures)
+  for at, next in items {
     var open = Open { ..next, is_total: false, has_parts: next.is_total }
-    if has_figures(open) and @decide(stack, open, is_downward) is some(finding) {
-      @record(finding)
+    if has_figures(open)
+        and @find(stack, open, is_downward, is_at_end: at == end) is some(finding) {
       stack.truncate(finding.start)
       if finding.groups.all(group => group.doubt != :is_partial) {
         open.is_total = true
@@ -99,9 +111,38 @@ fn Attempt.scan(edit self, items: [Open], is_downward: Bool) -> List<Open> {
   stack
 }
 
-fn Attempt.decide(self, stack: [Open], next: Open, is_downward: Bool) -> Finding? {
+fn Attempt.find(
+  edit self,
+  stack: [Open],
+  next: Open,
+  is_downward: Bool,
+  is_at_end: Bool,
+) -> Finding? {
+  if @by_layout(stack, next, is_downward, is_at_end) is some(finding) {
+    @record(finding)
+    return finding
+  }
+
+  if next.has_parts or next.item.wording is not (:ordinary | :inclusive) { return none }
+  is_hinted = next.item.wording is :inclusive or (is_downward and next.item.is_set_off)
+  ends_unlabeled_table = is_at_end and @table.list.all(item => item.wording is :ordinary)
+  finding = try by_figures.find(
+    @table, stack, next.item, @convention.trust, is_hinted, ends_unlabeled_table,
+  )
+  @groups.extend(finding.groups)
+  finding
+}
+
+fn Attempt.by_layout(
+  self,
+  stack: [Open],
+  next: Open,
+  is_downward: Bool,
+  is_at_end: Bool,
+) -> Finding? {
   item = next.item
-  follows_label = item.wording is not :ordinary and is_downward != @convention.totals_lead
+  is_labeled = item.wording is not :ordinary and (is_at_end or item.wording is not :inclusive)
+  follows_label = is_labeled and is_downward != @convention.totals_lead
   follows_indentation = is_downward == @convention.indented_lead
     or (not is_downward and by_indentation.begins_partial_list(stack))
   indented = if follows_indentation { by_indentation.find(@table, stack, item) } else { none }

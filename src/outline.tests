@@ -99,3 +99,40 @@ test "a list after 'of which' needn't be complete, and isn't counted twice" {
 test "indented rows that fall far short are a question" {
   expect outline_of("N  90/  a  10/  b  20/S  10/Total  100") == "N=a+b (does_not_fit?); Total=N+S"
 }
+
+test "long figures are enough to show a total" {
+  nations = "E  56,536/W  3,105/S  5,480/N  1,905"
+  expect outline_of(each("{nations}/UK  67,026", "UK  67,026/{nations}")) == "UK=E+W+S+N"
+}
+
+test "several columns show a total even if one has a misprint" {
+  expect outline_of("a  1,510  2,204  731/b  1,377  3,118  652/c  2,887  5,332  1,383") == "c=a+b"
+}
+
+test "short figures alone raise a question, or nothing" {
+  expect outline_of("a  12/b  23/c  35") == "c=a+b (rests_on_figures?)"
+  expect outline_of("a  1/b  2/c  3/d  7") == ""
+}
+
+test "a rule or a word settles what short figures suggest" {
+  expect outline_of("a  12/b  23/---/c  35") == "c=a+b"
+  expect outline_of("a  12/b  23/All  35/c  4/Total  39") == "All=a+b; Total=All+c"
+}
+
+test "a last row that nearly adds up is a question" {
+  expect outline_of("E  56,536/W  3,105/S  5,480/N  1,905/UK  67,062")
+    == "UK=E+W+S+N (rests_on_figures?)"
+}
+
+test "unlabeled subtotals that would make the total add up are a question" {
+  expect outline_of("a  3/b  4/N  7/c  5/d  8/S  13/Total  20")
+    == "N=a+b (rests_on_figures?); S=c+d (rests_on_figures?); Total=N+S"
+}
+
+test "a match is chance if the total needs it to be" {
+  expect outline_of("a  41,200/b  32,100/c  73,300/Total  146,600") == "Total=a+b+c"
+}
+
+test "a name that begins with All isn't a total" {
+  expect outline_of("a  10/b  20/All Saints  7/Total  37") == "Total=a+b+All Saints"
+}

@@ -11,7 +11,8 @@ pub type Doubt =
   | averages
   | leaves_out(Size)  // The figures fit, but only without the item at this position.
   | has_no_parts
-  | is_partial  // The parts follow "of which", so they needn't add up.
+  | rests_on_figures  // Nothing else says that this is a total, and the figures could be chance.
+  | is_partial        // The parts follow "of which", so they needn't add up.
 
 pub data Part { position: Size, is_subtracted: Bool }
 pub data Group { total: Size, parts: List<Part>, doubt: Doubt?, fit: Fit }
