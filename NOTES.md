@@ -1,8 +1,8 @@
 # Notes
 
 ## Open questions about the spec
-- Is a mismatch excused when it needs every figure to lie exactly on a half, as in 2 + 2 + 2 = 8?
-  Only some rules for breaking ties allow that, and a manuscript seldom names its rule. It isn't excused.
+- Which way do exact halves round? A manuscript seldom says. They're taken to go away from zero, so
+  2 + 2 + 2 = 8 isn't excused, though rounding halves to even could produce it.
 - Should a correction be offered where no row crosses, as in a table of one column? The spec offers
   them only at a crossing, so none is.
 

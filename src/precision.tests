@@ -1,10 +1,10 @@
 import ./samples { grid_of }
 
-// Shows a figure's range, widened by the tick that leaves out the exact halves.
+// Shows a figure's range to nine places, which hides whether an exact half is in it.
 fn span(precision: Precision, text: Str, role: Role = :amount) -> Text {
   range = precision.range(entry.parse(text), role) else return "unknown"
-  low = if range.low < range.printed { range.low - 1 } else { range.low }
-  high = if range.high > range.printed { range.high + 1 } else { range.high }
+  low = range.low.floor_div(1000) * 1000
+  high = -(-range.high).floor_div(1000) * 1000
   "{figure.format(low)} to {figure.format(high)}"
 }
 

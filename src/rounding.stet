@@ -5,17 +5,26 @@ pub data Range { printed: i128, low: i128, high: i128 } where low <= printed <= 
 
 pub fn exactly(value: i128) -> Range { Range { printed: value, low: value, high: value } }
 
-// The values that round to `printed`, when figures are rounded to a multiple of `step`. Exact
-// halves are left out, since which way they go depends on a rule that the table doesn't give.
+// The values that round to `printed`, when figures are rounded to a multiple of `step` and halves
+// go away from zero.
 pub fn to_nearest(printed: i128, step: i128) -> Range {
   require step > 0
   claim result.printed == printed
-  claim every value: i128 {
-    is_within(value, result) == (-step < 2 * (value - printed) < step)
-  }
+  claim every value: i128 { is_within(value, result) == rounds_to(value, printed, step) }
 
-  margin = (step - 1) / 2
-  Range { printed, low: printed - margin, high: printed + margin }
+  short_of_half = (step - 1) / 2
+  Range {
+    printed,
+    low: printed - if printed > 0 { step / 2 } else { short_of_half },
+    high: printed + if printed < 0 { step / 2 } else { short_of_half },
+  }
+}
+
+spec fn rounds_to(value: Int, printed: Int, step: Int) -> Bool {
+  twice_off = 2 * (value - printed)
+  -step < twice_off < step
+    or (twice_off == -step and printed > 0)
+    or (twice_off == step and printed < 0)
 }
 
 pub spec fn is_within(value: Int, range: Range) -> Bool { range.low <= value <= range.high }

@@ -16,8 +16,12 @@ test "more parts can explain a larger gap" {
   expect not could_add_up([1, 1, 1, 1, each(1, 7)])
 }
 
-test "a gap that needs every figure to be an exact half isn't explained" {
+test "halves round away from zero" {
   expect not could_add_up([2, 2, 2, each(4, 8)])
+  expect not could_add_up([-2, -2, -2, each(-4, -8)])
+
+  // These are 1, 1, 3 and 3 eighths, as percentages.
+  expect sum_of_first(4).is_possible(rounded([13, 13, 38, 38]) + [exactly(100 * 100)])
 }
 
 test "a subtracted part counts against the total" {
