@@ -18,6 +18,9 @@ pub data Grid { headings: List<Text>, rows: List<Row> }
 // A row has two figures in what the other rows make one column.
 pub data Misaligned { line: Int }
 
+pub fn Grid.all_rows(self) -> List<Size> { List.filled_by(@rows.size, row => row) }
+pub fn Grid.all_columns(self) -> List<Size> { List.filled_by(@headings.size, column => column) }
+
 // Cells are numbered across each row in turn.
 pub fn Grid.cell(self, row: Size, column: Size) -> Size { row * @headings.size + column }
 pub fn Grid.row_of(self, cell: Size) -> Size { cell / @headings.size }

@@ -62,6 +62,14 @@ pub fn Precision.range(self, entry: Entry, role: Role) -> Range? {
   }
 }
 
+// The range of every cell. One that isn't known only holds its place, so no check may use it.
+pub fn Precision.ranges(self, grid: Grid, role_of: fn(Size) -> Role) -> List<Range> {
+  List.filled_by(
+    grid.rows.size * grid.headings.size,
+    cell => @range(grid.entry(cell), role_of(cell)) else rounding.exactly(0),
+  )
+}
+
 pub fn Precision.range_of(self, number: Figure, role: Role) -> Range {
   step = @step_of(number, role) else return rounding.exactly(number.value)
   range = rounding.to_nearest(number.value, step)

@@ -1,0 +1,198 @@
+// Finds the columns that hold percentages, and what each is a percentage of.
+import ./grid { Grid }
+import ./items
+import ./labels
+import ./precision { Precision, hundred }
+import ./readings { Group }
+import ./rounding { Range, Term }
+import ./shares { Share }
+
+// Which row a share of a column is taken of.
+pub type Scope =
+  | top_total
+  | nearest_total
+  | marked_row  // the one whose percentage is 100
+
+pub type Basis =
+  | share_of_column(column: Size, scope: Scope)
+  | ratio(part: Size, whole: Size)
+  | change(from: Size, to: Size)
+
+pub data Explanation { basis: Basis, shares: List<Share>, matches: Int, misses: Int }
+
+pub type Column =
+  | amounts
+  | explained(Explanation)
+  | unexplained(guess: Explanation?)  // percentages whose source isn't clear
+
+// What every guess about a table's percentages is tried against.
+data Context {
+  grid: read Grid,
+  rows: List<Size>,  // those that may have a percentage
+  parents: List<Size?>,
+  ranges: List<Range>,
+  rebuilt: List<Range>,  // Here each total that's wrong is replaced by the sum of its parts.
+}
+
+pub fn infer(grid: Grid, precision: Precision, groups: [Group]) -> List<Column> {
+  marked = List.filled_by(grid.headings.size, column => items.is_marked_percent(grid, column))
+  context = context_of(grid, precision, groups, marked)
+  var columns = List<Column>()
+  for column, is_marked in marked {
+    if not is_marked and not context.could_be_percentages(column, groups) {
+      columns.push(:amounts)
+      continue
+    }
+
+    sources = grid.all_columns().filter(other => other != column and not marked[other])
+    columns.push(verdict(context.explanations(column, sources), is_marked))
+  }
+
+  columns
+}
+
+fn context_of(grid: Grid, precision: Precision, groups: [Group], marked: [Bool]) -> Context {
+  statistics = items.statistic_rows(grid)
+  rows = grid.all_rows().filter(row => grid.rows[row].kind is :figures and not statistics[row])
+  ranges =
+    precision.ranges(grid, cell => if marked[grid.column_of(cell)] { :percentage } else { :amount })
+  var parents: List<Size?> = List.filled(grid.rows.size, none), rebuilt = copy ranges
+  for group in groups {
+    for part in group.parts { parents[part.position] = group.total }
+    if group.doubt is not none { continue }
+    for column in 0..grid.headings.size {
+      parts = group.parts.map(part => Term {
+        cell: grid.cell(part.position, column),
+        is_subtracted: part.is_subtracted,
+      })
+
+      reach = rounding.add_up(parts, ranges)
+      total = grid.cell(group.total, column)
+      if not reach.overlaps(ranges[total]) { rebuilt[total] = reach }
+    }
+  }
+
+  Context { grid, rows, parents, ranges, rebuilt }
+}
+
+// An unmarked column is suspected if its heading suggests a rate, or if a total in it is 100 or is
+// less than one of its parts.
+fn Context.could_be_percentages(self, column: Size, groups: [Group]) -> Bool {
+  labels.names_a_rate(@grid.headings[column]) or groups.any(group => {
+    total = @ranges[@grid.cell(group.total, column)].printed
+    total == hundred
+      or group.parts.any(part => @ranges[@grid.cell(part.position, column)].printed > total)
+  })
+}
+
+// The simplest and nearest bases come first, and win a tie.
+fn Context.explanations(self, column: Size, sources: [Size]) -> List<Explanation> {
+  nearest = sources.sorted_by(source => (source > column, (source - column).abs()))
+  var bases =
+    nearest.flat_map(source => Scope.all.map(scope => Basis.share_of_column(source, scope)))
+  for first in nearest {
+    for second in nearest {
+      if first != second {
+        bases.extend([Basis.ratio(first, second), Basis.change(second, first)])
+      }
+    }
+  }
+
+  bases.filter_map(basis => @try_basis(column, basis))
+}
+
+// Returns none as soon as most rows have disagreed.
+fn Context.try_basis(self, column: Size, basis: Basis) -> Explanation? {
+  var explanation = Explanation { basis, shares: [], matches: 0, misses: 0 }
+  for row in @rows {
+    share = @share_in(row, column, basis) else continue
+    if share.work_out(@ranges) is none { continue }
+    explanation.shares.push(share)
+    if not share.is_possible(@ranges) and not share.is_possible(@rebuilt) {
+      explanation.misses += 1
+      if explanation.misses > 2 * explanation.matches + patience { return none }
+    } else if @ranges[share.percent].printed != 0 and @ranges[share.percent].printed != hundred {
+      explanation.matches += 1
+    }
+  }
+
+  if explanation.matches > 0 { explanation } else { none }
+}
+
+// A basis survives this many misprints at the top of its column.
+const patience = 3
+
+fn Context.share_in(self, row: Size, column: Size, basis: Basis) -> Share? {
+  percent = @grid.cell(row, column)
+  share = match basis {
+    :share_of_column(source, scope) => Share {
+      percent,
+      part: @grid.cell(row, source),
+      whole: @grid.cell(try @whole_row(row, column, scope), source),
+    }
+    :ratio(part, whole) => Share {
+      percent,
+      part: @grid.cell(row, part),
+      whole: @grid.cell(row, whole),
+    }
+    :change(from, to) => Share {
+      percent,
+      part: @grid.cell(row, to),
+      whole: @grid.cell(row, from),
+      is_change: true,
+    }
+  }
+
+  has_figures = @grid.entry(percent) is :number(_)
+    and @grid.entry(share.part) is :number(_) | :nil
+    and @grid.entry(share.whole) is :number(_)
+  if has_figures { share } else { none }
+}
+
+fn Context.whole_row(self, row: Size, column: Size, scope: Scope) -> Size? {
+  match scope {
+    :nearest_total => @parents[row]
+    :top_total => @ancestors(row).last()
+    :marked_row => {
+      if @is_hundred(row, column) { return none }
+      @ancestors(row).first_where(other => @is_hundred(other, column))
+        else @rows.first_items(1).first_where(first => @is_hundred(first, column))
+    }
+  }
+}
+
+fn Context.is_hundred(self, row: Size, column: Size) -> Bool {
+  @ranges[@grid.cell(row, column)].printed == hundred
+}
+
+// The totals that take a row in, from the nearest outward.
+fn Context.ancestors(self, row: Size) -> List<Size> {
+  var found = List<Size>(), at = row
+  while @parents[at] is some(parent) {
+    found.push(parent)
+    at = parent
+  }
+
+  found
+}
+
+// With no percent sign or heading to go by, the figures have to be more convincing.
+fn verdict(explanations: [Explanation], is_marked: Bool) -> Column {
+  best = explanations.max_by(each => (each.matches - each.misses, each.matches))
+    else return if is_marked { :unexplained(none) } else { :amounts }
+  has_rival = best.misses > 0 and explanations.any(other => {
+    other.matches == best.matches and other.misses == best.misses and other.shares != best.shares
+  })
+
+  if is_marked {
+    if best.matches >= 2 * best.misses and not has_rival {
+      :explained(best)
+    } else {
+      :unexplained(if best.matches >= best.misses { best } else { none })
+    }
+  } else if best.matches >= 2 and best.matches >= 3 * best.misses and not has_rival {
+    :explained(best)
+  } else {
+    :amounts
+  }
+}
