@@ -53,6 +53,10 @@ fn noted_step(notes: Str) -> i128? {
   if step > 1 { i128(step) * ticks_in_one } else { none }
 }
 
+// While structure is inferred, even counts get the benefit of rounding, so that a small slip in
+// them doesn't hide a total.
+pub fn Precision.lenient(self) -> Precision { Precision { ..self, are_counts: false } }
+
 // Returns none if the cell stands for an amount that isn't known.
 pub fn Precision.range(self, entry: Entry, role: Role) -> Range? {
   match entry {

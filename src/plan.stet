@@ -1,0 +1,160 @@
+// Decides which of a table's sums and percentages are sure enough to check.
+import ./bases { Explanation }
+import ./checks { Check, Direction }
+import ./fit { Tally }
+import ./items
+import ./precision { Precision, Role, hundred }
+import ./rounding { Range, Sum }
+import ./structure { Structure, Total }
+
+pub data Plan {
+  checks: List<Check> = [],
+  averages: List<Check> = [],    // Each is a question: it may be a wrong sum, or not a sum at all.
+  incomplete: List<Check> = [],  // Each needs a figure that isn't known.
+  rates: List<Check> = [],       // These aren't sums, though they're in a total's row or column.
+}
+
+pub type Treatment = check | ask | incomplete | rate | nothing
+
+pub fn make(table: Structure, precision: Precision) -> Plan {
+  ranges = table.ranges(precision.lenient())
+  sure = table.totals.filter(total => total.group.doubt is none)
+  additive = additive_lanes(table, sure, ranges)
+
+  var plan = Plan {}
+  for total in sure {
+    for lane, sum in table.sums_of(total) {
+      check = Check.sum(sum, total.direction)
+      match treatment(table, sum, total.direction, ranges, additive.has((total.direction, lane))) {
+        :check => plan.checks.push(check)
+        :ask => plan.averages.push(check)
+        :incomplete => plan.incomplete.push(check)
+        :rate => plan.rates.push(check)
+        :nothing => {}
+      }
+    }
+  }
+
+  for column in table.columns {
+    if column is :explained(found) {
+      plan.checks.append(found.shares.map(share => Check.share(share)))
+    }
+  }
+
+  plan
+}
+
+// A lane is known to hold amounts if one of its sums adds up, if it's a term of a total the other
+// way that adds up, or if percentages are taken of it.
+fn additive_lanes(table: Structure, sure: [Total], ranges: [Range]) -> Set<(Direction, Int)> {
+  var lanes = Set<(Direction, Int)>()
+  for total in sure {
+    for lane, sum in table.sums_of(total) {
+      if sum.parts.size > 1 and ranges[sum.total].printed != 0 and sum.is_possible(ranges) {
+        lanes.add((total.direction, lane))
+      }
+    }
+
+    if not total.group.fit.confirms() { continue }
+    crossing: Direction = if total.direction is :down { :across } else { :down }
+    lanes.add((crossing, total.group.total))
+    for part in total.group.parts { lanes.add((crossing, part.position)) }
+  }
+
+  for column in table.columns {
+    if column is :explained(Explanation { basis: :share_of_column(source, _), .. }) {
+      lanes.add((Direction.down, source))
+    }
+  }
+
+  lanes
+}
+
+pub fn treatment(
+  table: Structure,
+  sum: Sum,
+  direction: Direction,
+  ranges: [Range],
+  is_additive: Bool,
+) -> Treatment {
+  grid = table.grid
+  parts = sum.parts.map(term => term.cell)
+  if grid.entry(sum.total) is :blank or parts.all(cell => grid.entry(cell) is :blank) {
+    return :nothing
+  }
+
+  if (parts + [sum.total]).any(cell => grid.entry(cell) is :withheld | :unreadable(_)) {
+    return :incomplete
+  }
+
+  total = ranges[sum.total]
+  if table.statistics[grid.row_of(sum.total)] {
+    return if table.is_percentage(sum.total) and total.printed == hundred {
+      :check
+    } else {
+      :nothing
+    }
+  }
+
+  column = grid.column_of(sum.total)
+  if direction is :down and table.columns[column] is :explained(found) {
+    return if is_sum_of_shares(table, found, sum, total) { :check } else { :rate }
+  }
+
+  var tally = Tally {}
+  for term in sum.parts {
+    if grid.entry(term.cell) is not :blank {
+      tally.add(:known(ranges[term.cell]), term.is_subtracted)
+    }
+  }
+
+  if total.overlaps(tally.reach) { return :check }
+  if table.is_percentage(sum.total) {
+    // Parts that make 100 are shares of their subtotal, which may be a share of something else.
+    is_rebased =
+      tally.reach.overlaps(rounding.exactly(hundred)) and tally.distance(total) > fit.near
+    return if tally.surrounds(total) or is_rebased { :rate } else { :check }
+  }
+
+  // A dash in a total's place may only mean that there's no total.
+  may_be_no_sum = tally.surrounds(total) or grid.entry(sum.total) is :nil
+  if is_additive or not may_be_no_sum { return :check }
+  if direction is :down and items.is_marked_rate(grid, column) { return :rate }
+  if tally.distance(total) <= fit.near { :check } else { :ask }
+}
+
+// Shares add up only if they're all of the same whole, or if their total is that whole.
+fn is_sum_of_shares(table: Structure, found: Explanation, sum: Sum, total: Range) -> Bool {
+  if found.basis is not :share_of_column(_, _) { return false }
+  wholes = Map.of(found.shares, share => (share.percent, share.whole))
+  of_parts = sum.parts.filter_map(term => wholes.get(term.cell))
+  whole = of_parts.first() else return false
+  if of_parts.any(other => other != whole) { return false }
+  if table.grid.row_of(whole) == table.grid.row_of(sum.total) {
+    return total.printed == hundred or not wholes.has(sum.total)
+  }
+
+  wholes.get(sum.total) == whole
+}
+
+// Gives each cell its role. `is_all_percentages` says that the table's caption calls them so.
+pub fn Plan.roles(self, table: Structure, is_all_percentages: Bool) -> List<Role> {
+  var roles = List.filled_by(table.grid.rows.size * table.grid.headings.size, cell => {
+    if table.is_percentage(cell) { Role.percentage } else { Role.amount }
+  })
+
+  var inner = Set<(Direction, Size)>()
+  for check in @checks {
+    :sum(sum, direction) = check else continue
+    for term in sum.parts { inner.add((direction, term.cell)) }
+  }
+
+  for check in @checks {
+    :sum(sum, direction) = check else continue
+    is_hundred = table.grid.entry(sum.total) is :number(number) and number.value == hundred
+    is_percent = roles[sum.total] is :percentage or (is_all_percentages and is_hundred)
+    if is_percent and not inner.has((direction, sum.total)) { roles[sum.total] = :whole }
+  }
+
+  roles
+}

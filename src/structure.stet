@@ -1,0 +1,73 @@
+// Gathers all that's inferred about one table: its totals both ways, and its percentages.
+import ./bases { Column }
+import ./checks { Direction }
+import ./grid { Grid }
+import ./items
+import ./outline
+import ./precision { Precision }
+import ./readings { Group }
+import ./rounding { Range, Sum, Term }
+
+pub data Structure {
+  grid: Grid,
+  totals: List<Total>,
+  columns: List<Column>,
+  statistics: List<Bool>,  // This says which rows are left out of the totals.
+}
+
+// A total row, whose sums go down each column, or a total column, whose sums go across each row.
+pub data Total { group: Group, direction: Direction }
+
+pub fn infer(take grid: Grid, precision: Precision) -> Structure {
+  lenient = precision.lenient()
+  rows = outline.infer(items.of_rows(grid, lenient))
+  columns = bases.infer(grid, lenient, rows)
+  totals = rows.map(group => Total { group, direction: :down })
+    + total_columns(grid, lenient, columns).map(group => Total { group, direction: :across })
+  statistics = items.statistic_rows(grid)
+  Structure { grid, totals, columns, statistics }
+}
+
+// Amounts and percentages are never added to each other, so each kind is outlined by itself.
+fn total_columns(grid: Grid, precision: Precision, columns: [Column]) -> List<Group> {
+  amounts = grid.all_columns().filter(column => columns[column] is :amounts)
+  percentages = grid.all_columns().filter(column => columns[column] is not :amounts)
+
+  // "Price" is a rate beside "Units", but an amount beside "Tax", so the figures decide.
+  choices = [amounts.filter(column => not items.is_marked_rate(grid, column)), amounts]
+  outlines = choices.map(choice => outline.infer(items.of_columns(grid, choice, false, precision)))
+  best = if matches_in(outlines[1]) > matches_in(outlines[0]) { outlines[1] } else { outlines[0] }
+  of_percentages = outline.infer(items.of_columns(grid, percentages, true, precision))
+
+  // A lone column that's headed "Total" is common, and is the total of something that isn't shown.
+  (best + of_percentages).filter(group => group.doubt != :has_no_parts)
+}
+
+fn matches_in(groups: [Group]) -> Int {
+  groups.filter(group => group.doubt is none).sum(group => group.fit.matches)
+}
+
+pub fn Structure.is_percentage(self, cell: Size) -> Bool {
+  @columns[@grid.column_of(cell)] is not :amounts
+    or (@grid.entry(cell) is :number(number) and number.has_percent_sign)
+}
+
+pub fn Structure.ranges(self, precision: Precision) -> List<Range> {
+  precision.ranges(@grid, cell => if @is_percentage(cell) { :percentage } else { :amount })
+}
+
+// A total's sum in each lane: down each column for a total row, or across each row for a column.
+pub fn Structure.sums_of(self, total: Total) -> List<Sum> {
+  lanes = if total.direction is :down { @grid.all_columns() } else { @grid.all_rows() }
+  lanes.map(lane => Sum {
+    total: @cell_at(total.direction, total.group.total, lane),
+    parts: total.group.parts.map(part => Term {
+      cell: @cell_at(total.direction, part.position, lane),
+      is_subtracted: part.is_subtracted,
+    }),
+  })
+}
+
+fn Structure.cell_at(self, direction: Direction, position: Size, lane: Size) -> Size {
+  if direction is :down { @grid.cell(position, lane) } else { @grid.cell(lane, position) }
+}
