@@ -12,6 +12,24 @@ pub fn Check.is_possible(self, ranges: [Range]) -> Bool {
   }
 }
 
+// What the other figures come to.
+pub fn Check.work_out(self, ranges: [Range]) -> Range {
+  match self {
+    :sum(sum, _) => rounding.add_up(sum.parts, ranges)
+    :share(share) =>
+      share.work_out(ranges) else panic("only a share that can be worked out is checked")
+  }
+}
+
+// Says whether a reader with a calculator would get the figure that's printed.
+pub fn Check.is_exact(self, ranges: [Range]) -> Bool {
+  answer = @work_out(ranges).printed
+  match self {
+    :sum(sum, _) => answer == ranges[sum.total].printed
+    :share(share) => share.printed(ranges).overlaps(rounding.exactly(answer))
+  }
+}
+
 // The cell that should follow from the others.
 pub fn Check.subject(self) -> Size {
   match self {

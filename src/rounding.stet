@@ -98,19 +98,19 @@ pub fn Sum.is_possible(self, ranges: [Range]) -> Bool {
   ranges[@total].overlaps(add_up(@parts, ranges))
 }
 
-// Checks a proposed set of unrounded figures. Nothing is excused without one that passes.
-pub fn accounts_for(values: [i128], sums: [Sum], ranges: [Range]) -> Bool {
-  claim result == (could_print_as(values, ranges) and every sum in sums { comes_out(sum, values) })
+// This and `is_exact` check a proposed set of unrounded figures.
+pub fn are_in_range(values: [i128], ranges: [Range]) -> Bool {
+  claim result == could_print_as(values, ranges)
 
   if values.size != ranges.size { return false }
   for cell, value in values {
     if not (ranges[cell].low <= value <= ranges[cell].high) { return false }
   }
 
-  sums.all(sum => sum.is_exact(values))
+  true
 }
 
-fn Sum.is_exact(self, values: [i128]) -> Bool {
+pub fn Sum.is_exact(self, values: [i128]) -> Bool {
   claim result == comes_out(self, values)
 
   var reached: i128 = 0

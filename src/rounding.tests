@@ -31,10 +31,10 @@ test "a subtracted part counts against the total" {
 }
 
 test "unrounded figures have to be in range and add up" {
-  sums = [sum_of_first(2)]
+  sum = sum_of_first(2)
   ranges = rounded([1, 1, 3])
-  expect accounts_for([140, 140, 280], sums, ranges)
-  expect not accounts_for([140, 140, 281], sums, ranges)
-  expect not accounts_for([150, 140, 290], sums, ranges)
-  expect not accounts_for([140, 140], sums, ranges)
+  expect are_in_range([140, 140, 280], ranges) and sum.is_exact([140, 140, 280])
+  expect not sum.is_exact([140, 140, 281])
+  expect not are_in_range([150, 140, 290], ranges)
+  expect not are_in_range([140, 140], ranges)
 }

@@ -69,7 +69,8 @@ test "honest tables with subtotals both ways are always accounted for" (
 
   proposal = propose(sums, ranges)
   expect proposal.conflicts.is_empty()
-  expect rounding.accounts_for(proposal.values, sums, ranges)
+  expect rounding.are_in_range(proposal.values, ranges)
+  expect sums.all(sum => sum.is_exact(proposal.values))
 }
 
 type Slip = Int where -1 <= it <= 1

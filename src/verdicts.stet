@@ -1,0 +1,86 @@
+// Judges each check of a table.
+import ./checks { Check }
+import ./rounding { Range, Sum }
+import ./unround
+
+pub type Verdict =
+  | exact
+  | excused
+  | error
+  | in_conflict  // Rounding could explain this mismatch alone, but not along with the other sums.
+
+// Checks that rounding wasn't found to explain together, by their index.
+pub data Conflict { checks: List<Int>, is_certain: Bool }
+
+pub data Judgment {
+  verdicts: List<Verdict>,
+  conflicts: List<Conflict>,
+  unrounded: List<i128>,  // the figures that excuse every sum that's excused
+}
+
+pub fn judge(checks: [Check], ranges: [Range]) -> Judgment {
+  claim result.verdicts.size == checks.size
+
+  // One set of figures, which would print as the table does, makes every excused sum come out.
+  claim rounding.could_print_as(result.unrounded, ranges)
+  claim every at, check in checks {
+    if result.verdicts[at] is :excused and check is :sum(sum, _) {
+      rounding.comes_out(sum, result.unrounded)
+    }
+  }
+
+  // No sum is an error if any such figures make it come out.
+  claim every at, check in checks {
+    every values: [i128] {
+      if check is :sum(sum, _)
+          and rounding.could_print_as(values, ranges)
+          and rounding.comes_out(sum, values) {
+        result.verdicts[at] is not :error
+      }
+    }
+  }
+
+  // Everything that's out of rounding's reach is an error.
+  claim every at, check in checks {
+    (result.verdicts[at] is :error) == not check.is_possible(ranges)
+  }
+
+  (unrounded, conflicts) = search(checks, ranges)
+  if not rounding.are_in_range(unrounded, ranges) { panic("the search left a figure's range") }
+  contested = Set.of(conflicts.flat_map(conflict => conflict.checks))
+  verdicts =
+    List.filled_by(checks.size, at => verdict(checks[at], ranges, unrounded, contested.has(at)))
+  Judgment { verdicts, conflicts, unrounded }
+}
+
+// The search takes in the sums that add up as printed too, since they limit the others.
+fn search(checks: [Check], ranges: [Range]) -> (List<i128>, List<Conflict>) {
+  var sums = List<Sum>(), indexes = List<Int>()
+  for at, check in checks {
+    if check is :sum(sum, _) and sum.is_possible(ranges) {
+      sums.push(sum)
+      indexes.push(at)
+    }
+  }
+
+  proposal = unround.propose(sums, ranges)
+  conflicts = proposal.conflicts.map(found => Conflict {
+    checks: found.sums.map(sum => indexes[sum]),
+    is_certain: found.is_certain,
+  })
+
+  (proposal.values, conflicts)
+}
+
+fn verdict(check: Check, ranges: [Range], unrounded: [i128], is_contested: Bool) -> Verdict {
+  if not check.is_possible(ranges) { return :error }
+  if check.is_exact(ranges) { return :exact }
+  match check {
+    :sum(sum, _) => if not is_contested and sum.is_exact(unrounded) {
+      :excused
+    } else {
+      :in_conflict
+    }
+    :share(_) => :excused
+  }
+}
