@@ -39,10 +39,23 @@ pub fn Check.subject(self) -> Size {
 }
 
 pub fn Check.cells(self) -> List<Size> {
+  claim every cell in result { @contains(cell) }
+
   match self {
     :sum(sum, _) => sum.parts.map(term => term.cell) + [sum.total]
     :share(share) => [share.part, share.whole, share.percent]
   }
+}
+
+pub fn Check.contains(self, cell: Size) -> Bool {
+  match self {
+    :sum(sum, _) => sum.total == cell or sum.parts.any(term => term.cell == cell)
+    :share(share) => share.percent == cell or share.part == cell or share.whole == cell
+  }
+}
+
+pub fn Check.size(self) -> Int {
+  if self is :sum(sum, _) { sum.parts.size + 1 } else { 3 }
 }
 
 // A percentage is in the same row as its part, so it counts as a check across.
