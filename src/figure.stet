@@ -24,7 +24,7 @@ const group_separators: List<Text> = [",", " ", "\u{a0}", "\u{2009}", "\u{202f}"
 // The value of one in the figure's last digit, in ticks.
 pub fn Figure.unit(self) -> i128 { ticks_per_digit(@places) }
 
-fn ticks_per_digit(places: Places) -> i128 { 10.pow(tick_places - places) }
+pub fn ticks_per_digit(places: Places) -> i128 { 10.pow(tick_places - places) }
 
 pub fn parse(text: Str) -> Figure? {
   var rest = without_footnotes(text)

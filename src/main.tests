@@ -1,0 +1,35 @@
+// These tests run the real main on a simulated machine.
+import server/scenarios { CommandResult, run_command }
+
+const example: Str = embed "../examples/report.txt"
+const example_report: Str = embed "../examples/report.out"
+
+fn with_tool(scene: fn()) {
+  scenarios.run(main, autostart: false, files: [("report.txt", example)], scene)
+}
+
+test "reports on a file or on standard input" with scenarios {
+  with_tool(() => {
+    expected = CommandResult { exit_code: 1, stdout: example_report }
+    expect run_command("report.txt") == expected
+    expect run_command("", input: example) == expected
+    expect run_command("-", input: example.replace("\n", "\r\n")) == expected
+  })
+}
+
+test "rounding is no excuse for counts" with scenarios {
+  with_tool(() => {
+    table = "a  10\nb  20\nTotal  31\n"
+    expect run_command("", input: table).exit_code == 0
+    strict = run_command("--counts", input: table)
+    expect strict.exit_code == 1 and strict.stdout.contains("rounding can explain none of it")
+  })
+}
+
+test "says so if there are no tables, or no file" with scenarios {
+  with_tool(() => {
+    expect run_command("", input: "Just prose.").stdout.starts_with("No tables were found")
+    expect run_command("x")
+      == CommandResult { exit_code: 2, stderr: "totals: \"x\": no such file or folder\n" }
+  })
+}

@@ -1,0 +1,191 @@
+// Writes the report on a manuscript.
+import printf
+import ./blocks { Block }
+import ./explain
+import ./figure
+import ./grid { Grid, Misaligned }
+import ./lines
+import ./names
+import ./proofread { Proofed, Suggestion }
+import ./verdicts { Conflict, Verdict }
+
+pub data Report { text: Text = "", errors: Int = 0, questions: Int = 0 }
+
+// What there is to say about one table.
+data Findings {
+  structure: List<Text> = [],
+  errors: List<Text> = [],
+  corrections: List<Text> = [],
+  questions: List<Text> = [],
+  excused: List<Text> = [],
+  unchecked: List<Text> = [],
+  checked: Int = 0,
+}
+
+pub fn of(manuscript: Str, are_counts: Bool) -> Report {
+  var report = Report {}
+  tables = blocks.find(lines.read(manuscript))
+  for block in tables { report.add_table(block, findings(block, are_counts)) }
+
+  report.add_line(
+    if tables.is_empty() {
+      "No tables were found. Columns have to be separated by two spaces, tabs or bars."
+    } else {
+      "{tables.size.with_noun("table")}, {report.errors.with_noun("error")}, {report.questions.with_noun("question")}."
+    }
+  )
+  report
+}
+
+// The manuscript's own text is quoted, and mustn't be able to control the terminal.
+fn Report.add_line(edit self, line: Str) { @text.add("{printf.replace_control_chars(line)}\n") }
+
+fn Report.add_table(edit self, block: Block, found: Findings) {
+  start = (block.header.first() else block.body[0]).number
+  title = if block.caption is some(caption) {
+    "{caption.text.words().list().join(" ")} (line {caption.number})"
+  } else {
+    "Table at line {start}"
+  }
+
+  @add_line(title)
+  @add_all("read as", found.structure)
+  @add_all("ERROR", found.errors)
+  @add_all("CORRECTION?", found.corrections)
+  @add_all("QUESTION", found.questions)
+  @add_all("rounding", found.excused)
+  @add_all("not checked", found.unchecked)
+  @add_all("verdict", [found.verdict()])
+  @add_line("")
+  @errors += found.errors.size
+  @questions += found.questions.size
+}
+
+fn Report.add_all(edit self, tag: Str, sentences: [Text]) {
+  for sentence in sentences { @add_line("  {tag}: {sentence}") }
+}
+
+// Answers the checker's question: would the usual footnote be honest?
+fn Findings.verdict(self) -> Text {
+  count = "{@checked.with_noun("check")} made."
+  if not @errors.is_empty() {
+    return "{count} A note about rounding would not cover this table."
+  }
+
+  if not @questions.is_empty() {
+    return "{count} Settle the questions before relying on a note about rounding."
+  }
+
+  if @checked == 0 {
+    return "No totals or percentages were found that could be checked."
+  }
+
+  if @excused.is_empty() {
+    "{count} They agree exactly."
+  } else {
+    "{count} A note about rounding is justified."
+  }
+}
+
+fn findings(block: Block, are_counts: Bool) -> Findings {
+  table = proofread.table(block, are_counts) catch Misaligned(fault) {
+    return Findings {
+      questions: ["Which column is each figure in? They don't line up near line {fault.line}."],
+    }
+  }
+
+  grid = table.structure.grid
+  var found = Findings {
+    structure: structure_of(table),
+    corrections: table.suggestions.map(suggestion => correction(suggestion, grid)),
+    unchecked: omissions(table),
+    checked: table.plan.checks.size,
+  }
+
+  for at, check in table.plan.checks {
+    match table.judgment.verdicts[at] {
+      :error => found.errors.push(explain.mismatch(check, grid, table.ranges))
+      :excused => found.excused.push(explain.mismatch(check, grid, table.ranges))
+      :exact | :in_conflict => {}
+    }
+  }
+
+  found.add_conflicts(table)
+  found
+}
+
+// An error can be the cause of a conflict among the other sums, so then they only wait for it.
+fn Findings.add_conflicts(edit self, table: Proofed) {
+  grid = table.structure.grid
+  has_errors = table.judgment.verdicts.has(Verdict.error)
+  for conflict in table.judgment.conflicts {
+    mismatches = conflict.checks
+      .filter(at => table.judgment.verdicts[at] is :in_conflict)
+      .map(at => explain.mismatch(table.plan.checks[at], grid, table.ranges))
+    if has_errors {
+      @unchecked.append(
+        mismatches.map(text => "{text} It can't be excused until the errors are mended.")
+      )
+    } else if conflict.is_certain {
+      @errors.push(
+        "No unrounded figures satisfy all the sums for {totals_in(conflict, table)} at once, though rounding could explain each alone. {mismatches.join(" ")}"
+      )
+    } else {
+      @questions.push(
+        "Can the author supply the unrounded figures? None were found that satisfy all the sums for {totals_in(conflict, table)} at once."
+      )
+    }
+  }
+}
+
+fn totals_in(conflict: Conflict, table: Proofed) -> Text {
+  grid = table.structure.grid
+  numbers = conflict.checks.map(at => grid.rows[grid.row_of(table.plan.checks[at].subject())].line)
+  names.lines(Set.of(numbers).keys().sorted())
+}
+
+fn correction(suggestion: Suggestion, grid: Grid) -> Text {
+  best = suggestion.choices[0].figure.text
+  typed = suggestion.printed.text
+  is_swap = typed.bytes.sorted() == best.bytes.sorted()
+  others = suggestion.choices[1..].map(choice => choice.figure.text)
+  aside = if others.is_empty() { "" } else { " So would {others.join(" or ")}." }
+  "{names.cell(grid, suggestion.cell)}: should {typed} be {best} ({if is_swap { "two digits swapped" } else { "one digit changed" }})? That repairs every failing sum it is in.{aside} Ask the author to confirm."
+}
+
+fn structure_of(table: Proofed) -> List<Text> {
+  grid = table.structure.grid
+  var sentences = List<Text>()
+  for total in table.structure.totals {
+    name = names.item(grid, total.direction, total.group.total)
+    parts = names.parts(grid, total.direction, total.group.parts)
+    if total.group.doubt is none { sentences.push("{name} = {parts}") }
+    if total.group.doubt is some(:is_partial) { sentences.push("{name} includes {parts}") }
+  }
+
+  for at in grid.all_columns() {
+    if table.structure.columns[at] is :explained(found) {
+      sentences.push("{names.column(grid, at)} = {names.basis(grid, found.basis)}")
+    }
+  }
+
+  if table.precision.step is some(step) {
+    sentences.push("rounded to the nearest {figure.format(step)}")
+  }
+
+  sentences
+}
+
+fn omissions(table: Proofed) -> List<Text> {
+  grid = table.structure.grid
+  incomplete = table.plan.incomplete.map(
+    check => "{names.cell(grid, check.subject())}, as its sum needs a figure that isn't given."
+  )
+
+  // A rate that's checked as a percentage of other figures needs no mention.
+  checked = Set.of(table.plan.checks.map(check => check.subject()))
+  rates = table.plan.rates
+    .filter(check => not checked.has(check.subject()))
+    .map(check => "{names.cell(grid, check.subject())}, which is taken for a rate or an average.")
+  incomplete + rates
+}

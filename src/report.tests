@@ -1,0 +1,29 @@
+// Takes a manuscript with a slash for each line break.
+fn report_on(text: Str) -> Text { of(text.replace("/", "\n"), are_counts: false).text }
+
+test "a wrong percentage is shown with what rounding allows" {
+  text = report_on("a  200  26%/b  300  30%/c  500  50%/Total  1,000  100%")
+  expect text.contains("is 26%, but 200 out of 1,000 is 20%. Rounding allows only 20%.")
+  expect text.contains("should 26% be 20% (one digit changed)?")
+}
+
+test "sums that can't all be rounding are an error" {
+  text = report_on("a  10/b  10/c  10/d  10/Subtotal  42/e  10/Total  53")
+  expect text.contains("ERROR: No unrounded figures satisfy all the sums for lines 5, 7 at once")
+  expect not text.contains("rounding:")
+}
+
+test "a note on rounding to hundreds is heeded" {
+  table = "a  1,200/b  3,400/Total  4,700"
+  expect report_on(table).contains("1 error")
+  expect report_on("{table}//Figures are rounded to the nearest 100.").contains("is justified")
+}
+
+test "says what wasn't checked" {
+  expect report_on("a  1  x/b  2  3/Total  3  9")
+    .contains("not checked: \"Total\" (line 3) in column 2")
+}
+
+test "a label can't control the terminal" {
+  expect not report_on("a  1/b  2/Total \u{1b}[2J  3").has(27)
+}
