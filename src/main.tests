@@ -26,6 +26,12 @@ test "rounding is no excuse for counts" with scenarios {
   })
 }
 
+test "questions alone have their own exit code" with scenarios {
+  with_tool(() => {
+    expect run_command("", input: "a  40\nb  50\nAll  46\n").exit_code == 3
+  })
+}
+
 test "says so if there are no tables, or no file" with scenarios {
   with_tool(() => {
     expect run_command("", input: "Just prose.").stdout.starts_with("No tables were found")

@@ -7,6 +7,7 @@ import ./grid { Grid, Misaligned }
 import ./lines
 import ./names
 import ./proofread { Proofed, Suggestion }
+import ./questions
 import ./verdicts { Conflict, Verdict }
 
 pub data Report { text: Text = "", errors: Int = 0, questions: Int = 0 }
@@ -98,6 +99,7 @@ fn findings(block: Block, are_counts: Bool) -> Findings {
   var found = Findings {
     structure: structure_of(table),
     corrections: table.suggestions.map(suggestion => correction(suggestion, grid)),
+    questions: questions.about(table),
     unchecked: omissions(table),
     checked: table.plan.checks.size,
   }

@@ -1,0 +1,117 @@
+// Words the questions about a table whose structure is uncertain.
+import ./checks { Check }
+import ./explain
+import ./grid { Grid }
+import ./names
+import ./plan
+import ./precision
+import ./proofread { Proofed }
+import ./structure { Total }
+
+pub fn about(table: Proofed) -> List<Text> {
+  table.structure.totals.filter_map(total => about_total(total, table))
+    + about_averages(table)
+    + about_percentages(table)
+    + about_unreadable(table)
+}
+
+fn about_total(total: Total, table: Proofed) -> Text? {
+  grid = table.structure.grid
+  name = names.item(grid, total.direction, total.group.total)
+  guess =
+    "Is {name} meant to be the sum of {names.parts(grid, total.direction, total.group.parts)}?"
+  question = match try total.group.doubt {
+    :is_partial => return none
+    :has_no_parts => return "What is {name} the total of? Nothing was found for it to add up."
+    :averages => return "{guess} It lies among them, as an average would."
+    :does_not_fit => "{guess} The layout suggests so, but the figures don't settle it."
+    :rests_on_figures => "{guess} It may be, but it isn't labeled as a total."
+    :leaves_out(position) => "{guess} The figures say so, but that leaves out {names.item(grid, total.direction, position)}."
+  }
+
+  "{question}{consequence(total, table)}"
+}
+
+// Says what would be wrong if the answer were yes.
+fn consequence(total: Total, table: Proofed) -> Text {
+  failing = table.structure.sums_of(total).filter(sum => {
+    plan.treatment(
+      table.structure,
+      sum,
+      total.direction,
+      table.ranges,
+      is_additive: false,
+    ) is :check | :ask and not sum.is_possible(table.ranges)
+  })
+
+  first = failing.first() else return ""
+  example = explain.mismatch(Check.sum(first, total.direction), table.structure.grid, table.ranges)
+  if failing.size == 1 {
+    " If so, {example}"
+  } else {
+    " If so, {failing.size} sums fail. For one, {example}"
+  }
+}
+
+// A column is asked about once, however many totals it has.
+fn about_averages(table: Proofed) -> List<Text> {
+  grid = table.structure.grid
+  var asked = Set<Text>(), questions = List<Text>()
+  for check in table.plan.averages {
+    cell = check.subject()
+    lane = if check.direction() is :down {
+      names.column(grid, grid.column_of(cell))
+    } else {
+      names.row(grid, grid.row_of(cell))
+    }
+
+    if asked.has(lane) { continue }
+    asked.add(lane)
+    questions.push(
+      "Is {lane} meant to add up? Its total doesn't look like a sum. If so, {explain.mismatch(check, grid, table.ranges)}"
+    )
+  }
+
+  questions
+}
+
+// Where a table has no amounts, its percentages are plainly of something that isn't shown.
+fn about_percentages(table: Proofed) -> List<Text> {
+  grid = table.structure.grid
+  if not table.structure.columns.any(column => column is :amounts) { return [] }
+  grid.all_columns().filter_map(at => {
+    :unexplained(guess) = table.structure.columns[at] else return none
+    if is_all_hundreds(grid, at) { return none }
+    name = names.column(grid, at)
+    if guess is some(found) {
+      "Is {name} {names.basis(grid, found.basis)}? That fits {found.matches.with_noun("row")} and fails {found.misses}, which doesn't settle it."
+    } else {
+      "What is {name} a percentage of? It doesn't follow from the other columns."
+    }
+  })
+}
+
+fn is_all_hundreds(grid: Grid, column: Size) -> Bool {
+  grid.rows.all(
+    row => row.entries[column] is not :number(number) or number.value == precision.hundred
+  )
+}
+
+// Something that isn't a figure matters only in a table that has totals.
+fn about_unreadable(table: Proofed) -> List<Text> {
+  grid = table.structure.grid
+  if table.structure.totals.is_empty() { return [] }
+  grid.all_columns().filter_map(column => {
+    unread = grid.all_rows().filter_map(row => {
+      if grid.rows[row].entries[column] is :unreadable(text) {
+        (grid.cell(row, column), text)
+      } else {
+        none
+      }
+    })
+
+    (cell, text) = try unread.first()
+    more = if unread.size > 1 { " Nor can {unread.size - 1} more in that column." } else { "" }
+    "What figure is meant by \"{text}\", at {names.cell(grid, cell)}? It can't be read.{more}"
+  })
+}

@@ -1,0 +1,38 @@
+import ./report
+
+// Takes a table with a slash for each line break. A guess must never lead to more than a question.
+fn question_on(table: Str) -> Text {
+  found = report.of(table.replace("/", "\n"), are_counts: false)
+  expect found.errors == 0 and found.questions == 1
+  expect not found.text.contains("CORRECTION") and not found.text.contains("justified")
+  found.text.lines().filter_map(line => line.strip_prefix("  QUESTION: "))[0]
+}
+
+test "asks about a total that leaves out a row" {
+  expect question_on("a  400/b  120/c  230/Total  350")
+    == `Is "Total" (line 4) meant to be the sum of lines 2-3? The figures say so, but that leaves out "a" (line 1).`
+}
+
+test "says what would be wrong if a guess is right" {
+  expect question_on("a  10  10/b  20  20/Total  90  70").contains("If so, 2 sums fail.")
+  expect question_on("E  56,536/W  3,105/S  5,480/N  1,905/UK  67,062").contains("The gap is 36")
+}
+
+test "asks about a column that looks like averages" {
+  expect question_on("Item  N  Age/a  10  30/b  11  50/Total  21  40")
+    .starts_with(`Is column "Age" meant to add up?`)
+}
+
+test "asks about percentages of something unknown" {
+  expect question_on("a  200  7%/b  300  9%/Total  500  8%")
+    .starts_with("What is column 2 a percentage of?")
+}
+
+test "asks about a figure that can't be read" {
+  expect question_on("a  1O5  1/b  200  2/Total  305  3")
+    .starts_with(`What figure is meant by "1O5"`)
+}
+
+test "asks about columns that don't line up" {
+  expect question_on("Item  A  B  E/a  1  2  3/b  100000000  4").starts_with("Which column")
+}
