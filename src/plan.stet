@@ -25,7 +25,10 @@ pub fn make(table: Structure, precision: Precision) -> Plan {
   for total in sure {
     for lane, sum in table.sums_of(total) {
       check = Check.sum(sum, total.direction)
-      match treatment(table, sum, total.direction, ranges, additive.has((total.direction, lane))) {
+
+      // Where several of a total's sums look like averages, they aren't each a misprint.
+      is_additive = total.group.fit.averages <= 1 and additive.has((total.direction, lane))
+      match treatment(table, sum, total.direction, ranges, is_additive) {
         :check => plan.checks.push(check)
         :ask => plan.averages.push(check)
         :incomplete => plan.incomplete.push(check)

@@ -23,13 +23,23 @@ fn about_total(total: Total, table: Proofed) -> Text? {
   question = match try total.group.doubt {
     :is_partial => return none
     :has_no_parts => return "What is {name} the total of? Nothing was found for it to add up."
-    :averages => return "{guess} It lies among them, as an average would."
+    :averages => {
+      if is_of_percentages(total, table) { return none }
+      return "{guess} It lies among them, as an average would."
+    }
     :does_not_fit => "{guess} The layout suggests so, but the figures don't settle it."
     :rests_on_figures => "{guess} It may be, but it isn't labeled as a total."
     :leaves_out(position) => "{guess} The figures say so, but that leaves out {names.item(grid, total.direction, position)}."
   }
 
   "{question}{consequence(total, table)}"
+}
+
+fn is_of_percentages(total: Total, table: Proofed) -> Bool {
+  table.structure.sums_of(total).all(
+    sum => table.structure.grid.entry(sum.total) is not :number(_)
+      or table.structure.is_percentage(sum.total)
+  )
 }
 
 // Says what would be wrong if the answer were yes.
@@ -81,13 +91,21 @@ fn about_percentages(table: Proofed) -> List<Text> {
   if not table.structure.columns.any(column => column is :amounts) { return [] }
   grid.all_columns().filter_map(at => {
     :unexplained(guess) = table.structure.columns[at] else return none
-    if is_all_hundreds(grid, at) { return none }
+    if is_all_hundreds(grid, at) or is_share_of_row(table, at) { return none }
     name = names.column(grid, at)
     if guess is some(found) {
       "Is {name} {names.basis(grid, found.basis)}? That fits {found.matches.with_noun("row")} and fails {found.misses}, which doesn't settle it."
     } else {
-      "What is {name} a percentage of? It doesn't follow from the other columns."
+      "What is {name} a percentage of? It matches no printed total, and no pair of columns."
     }
+  })
+}
+
+fn is_share_of_row(table: Proofed, column: Size) -> Bool {
+  table.structure.totals.any(total => {
+    total.direction is :across
+      and is_all_hundreds(table.structure.grid, total.group.total)
+      and total.group.parts.any(part => part.position == column)
   })
 }
 

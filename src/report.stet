@@ -157,11 +157,17 @@ fn correction(suggestion: Suggestion, grid: Grid) -> Text {
 
 fn structure_of(table: Proofed) -> List<Text> {
   grid = table.structure.grid
+  summed = Set.of(
+    (table.plan.checks + table.plan.incomplete)
+      .filter(check => check is :sum(_, _))
+      .map(check => (check.direction(), check.subject()))
+  )
   var sentences = List<Text>()
   for total in table.structure.totals {
     name = names.item(grid, total.direction, total.group.total)
     parts = names.parts(grid, total.direction, total.group.parts)
-    if total.group.doubt is none { sentences.push("{name} = {parts}") }
+    is_summed = table.structure.sums_of(total).any(sum => summed.has((total.direction, sum.total)))
+    if total.group.doubt is none and is_summed { sentences.push("{name} = {parts}") }
     if total.group.doubt is some(:is_partial) { sentences.push("{name} includes {parts}") }
   }
 

@@ -27,3 +27,24 @@ test "says what wasn't checked" {
 test "a label can't control the terminal" {
   expect not report_on("a  1/b  2/Total \u{1b}[2J  3").has(27)
 }
+
+test "percentages that make 100 in each row aren't added down" {
+  signs = each("Yes  No  Total", "Yes %  No %  Total %")
+  text = report_on(
+    "Sex  {signs}  Base/Men  45  55  100  512/Women  50  50  100  498/All  47  53  100  1,010"
+  )
+  expect text.contains("4 checks made. They agree exactly.")
+}
+
+test "percentages that make 100 in each column aren't added across" {
+  table = "Answer  Men  Women  All/Yes  45  50  47/No  55  50  53/Total  100  100  100"
+  expect report_on(table).contains("3 checks made. They agree exactly.")
+  expect report_on("{table}/Base  512  498  1,010").contains("4 checks made. They agree exactly.")
+}
+
+test "a total of means beside a total of counts is never an error" {
+  text = report_on(
+    "Sex  Food  Rent  Total  Homes/Men  45  355  400  512/Women  55  305  360  498/All  50  330  380  1,010"
+  )
+  expect text.contains("0 errors")
+}

@@ -4,7 +4,7 @@ import ./checks { Direction }
 import ./grid { Grid }
 import ./items
 import ./outline
-import ./precision { Precision }
+import ./precision { Precision, hundred }
 import ./readings { Group }
 import ./rounding { Range, Sum, Term }
 
@@ -12,7 +12,8 @@ pub data Structure {
   grid: Grid,
   totals: List<Total>,
   columns: List<Column>,
-  statistics: List<Bool>,  // This says which rows are left out of the totals.
+  making_hundred: Set<Size>,  // the cells that only their total of 100 shows to be percentages
+  statistics: List<Bool>,     // This says which rows are left out of the totals.
 }
 
 // A total row, whose sums go down each column, or a total column, whose sums go across each row.
@@ -25,7 +26,21 @@ pub fn infer(take grid: Grid, precision: Precision) -> Structure {
   totals = rows.map(group => Total { group, direction: :down })
     + total_columns(grid, lenient, columns).map(group => Total { group, direction: :across })
   statistics = items.statistic_rows(grid)
-  Structure { grid, totals, columns, statistics }
+  var structure = Structure { grid, totals, columns, making_hundred: Set(), statistics }
+  structure.making_hundred =
+    Set.of(structure.totals.flat_map(total => structure.cells_making_hundred(total)))
+  structure
+}
+
+// One total of 100 may be an amount, but if most of a row or a column of totals are, they're
+// wholes.
+fn Structure.cells_making_hundred(self, total: Total) -> List<Size> {
+  if total.group.doubt is not none { return [] }
+  printed = @sums_of(total).filter(sum => @grid.entry(sum.total) is :number(_))
+  wholes =
+    printed.filter(sum => @grid.entry(sum.total) is :number(number) and number.value == hundred)
+  if wholes.size < 2 or 2 * wholes.size <= printed.size { return [] }
+  wholes.flat_map(sum => sum.parts.map(term => term.cell) + [sum.total])
 }
 
 // Amounts and percentages are never added to each other, so each kind is outlined by itself.
@@ -49,6 +64,7 @@ fn matches_in(groups: [Group]) -> Int {
 
 pub fn Structure.is_percentage(self, cell: Size) -> Bool {
   @columns[@grid.column_of(cell)] is not :amounts
+    or @making_hundred.has(cell)
     or (@grid.entry(cell) is :number(number) and number.has_percent_sign)
 }
 
