@@ -98,8 +98,14 @@ pub fn measure(totals: [Value], tallies: [Tally], rate_lanes: [Bool]) -> Fit {
   fit
 }
 
+// One short match could be chance, so a tie with a distant miss needs this much evidence.
+const tie_bits = 4
+
 // Says whether the figures agree with a total that the layout suggests.
-pub fn Fit.confirms(self) -> Bool { @matches > 0 and @matches >= @misses }
+pub fn Fit.confirms(self) -> Bool {
+  @matches > @misses
+    or (@matches == @misses and @matches > 0 and (@is_near_miss() or @evidence >= tie_bits))
+}
 
 pub fn Fit.is_near_miss(self) -> Bool { @misses > 0 and @distance <= near }
 

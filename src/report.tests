@@ -48,3 +48,10 @@ test "a total of means beside a total of counts is never an error" {
   )
   expect text.contains("0 errors")
 }
+
+test "an invoice's total column isn't a sum, though one row nearly is" {
+  text = report_on(
+    "Item  Qty  Unit price  Total/Bolts  10  2.50  25.00/Nuts  4  1.25  5.00/Total  14  -  30.00"
+  )
+  expect text.contains("0 errors, 0 questions")
+}

@@ -54,12 +54,16 @@ fn total_columns(grid: Grid, precision: Precision, columns: [Column]) -> List<Gr
   best = if matches_in(outlines[1]) > matches_in(outlines[0]) { outlines[1] } else { outlines[0] }
   of_percentages = outline.infer(items.of_columns(grid, percentages, true, precision))
 
-  // A lone column that's headed "Total" is common, and is the total of something that isn't shown.
-  (best + of_percentages).filter(group => group.doubt != :has_no_parts)
+  // A column that's headed "Total" is often the total of something that isn't shown, or a product.
+  (best + of_percentages).filter(
+    group => group.doubt is none or group.parts.size > 1 or group.fit.is_near_miss()
+  )
 }
 
 fn matches_in(groups: [Group]) -> Int {
-  groups.filter(group => group.doubt is none).sum(group => group.fit.matches)
+  groups
+    .filter(group => group.doubt is none and group.fit.confirms())
+    .sum(group => group.fit.matches)
 }
 
 pub fn Structure.is_percentage(self, cell: Size) -> Bool {
