@@ -182,7 +182,10 @@ fn kind_of(text: Str, fields: [Field]) -> Kind {
     return if text.has('|') { :rule } else { :blank }
   }
 
-  if is_caption(text, fields) { return :caption }
+  if is_caption(text, fields) {
+    return if mentions_a_table(text) { :prose } else { :caption }
+  }
+
   if fields[1..].any(field => field.entry.is_figure_like()) { return :row }
   if is_note(text) or fields.any(field => is_sentence(field.text)) { return :prose }
   if fields.size > 1 { :row } else { :phrase }
@@ -195,12 +198,27 @@ fn is_rule(text: Str) -> Bool {
     and (text.has('|') or ["---", "===", "___", "──", "━━", "══"].any(run => text.contains(run)))
 }
 
+// True of a line such as "Total 12 15", which would be a row if it had two spaces in it.
+pub fn Line.is_stray_total(self) -> Bool {
+  words = @text.words().list()
+  @kind is :phrase
+    and words.size > 1
+    and "Total TOTAL Subtotal Grand".words().has(words[0].trim_suffix(":"))
+    and figure.parse(words[words.size - 1]) is not none
+}
+
 // In a restaurant's accounts, "Table 3" may label a row of figures.
 fn is_caption(text: Str, fields: [Field]) -> Bool {
   [first, second, ..] = text.trim_start_chars(ascii_set("#* ")).words().list() else return false
   first.equals_no_case_ascii("table")
     and second.bytes.any(byte => byte.is_digit())
     and (fields.size == 1 or fields[1].entry is not :number(_))
+}
+
+// True of "Table 3 shows", where a caption would go on with a capital or a mark.
+fn mentions_a_table(text: Str) -> Bool {
+  [_, number, next, ..] = text.words().list() else return false
+  number[number.size - 1].is_digit() and next[0] is 'a'..='z'
 }
 
 fn is_note(text: Str) -> Bool {

@@ -38,7 +38,9 @@ test "measures indentation" {
 test "tells the kinds of line apart" {
   expect read(each("-----  ---", "|:-|-:|", "├──┼──┤", "+====+"))[0].kind == :rule
   expect read(each("Table 2.  Sales", "**Table A1** Sales"))[0].kind == :caption
-  expect read(each("Sales rose this year.  Costs fell.", "Source:  a survey"))[0].kind == :prose
+  expect read(
+    each("Sales rose this year.  Costs fell.", "Source:  a survey", "Table 2 shows that")
+  )[0].kind == :prose
   expect read(each("Current assets:", "Table wines"))[0].kind == :phrase
   expect read(each("Table 2  14", "Wales  -  -", "Region  Sales"))[0].kind == :row
 }

@@ -25,15 +25,25 @@ data Findings {
 
 pub fn of(manuscript: Str, are_counts: Bool) -> Report {
   var report = Report {}
-  tables = blocks.find(lines.read(manuscript))
+  all = lines.read(manuscript)
+  tables = blocks.find(all)
   for block in tables { report.add_table(block, findings(block, are_counts)) }
 
-  report.add_line(
-    if tables.is_empty() {
+  for line in all.filter(each => each.is_stray_total()) {
+    report.add_line(
+      "QUESTION: Is line {line.number} a row of a table? It wasn't checked, as its columns aren't two spaces apart."
+    )
+    report.questions += 1
+  }
+
+  if tables.is_empty() {
+    report.add_line(
       "No tables were found. Columns have to be separated by two spaces, tabs or bars."
-    } else {
-      "{tables.size.with_noun("table")}, {report.errors.with_noun("error")}, {report.questions.with_noun("question")}."
-    }
+    )
+  }
+
+  report.add_line(
+    "{tables.size.with_noun("table")}, {report.errors.with_noun("error")}, {report.questions.with_noun("question")}."
   )
   report
 }

@@ -55,3 +55,8 @@ test "an invoice's total column isn't a sum, though one row nearly is" {
   )
   expect text.contains("0 errors, 0 questions")
 }
+
+test "a total that couldn't be split into columns isn't passed over in silence" {
+  expect report_on("North 1 2/South 4 5/Total 5 9")
+    .starts_with("QUESTION: Is line 3 a row of a table?")
+}
