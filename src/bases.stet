@@ -61,12 +61,7 @@ fn context_of(grid: Grid, precision: Precision, groups: [Group], marked: [Bool])
     for part in group.parts { parents[part.position] = group.total }
     if group.doubt is not none { continue }
     for column in 0..grid.headings.size {
-      parts = group.parts.map(part => Term {
-        cell: grid.cell(part.position, column),
-        is_subtracted: part.is_subtracted,
-      })
-
-      reach = rounding.add_up(parts, ranges)
+      reach = rounding.add_up(terms_of(group, column, grid), ranges)
       total = grid.cell(group.total, column)
       if not reach.overlaps(ranges[total]) { rebuilt[total] = reach }
     }
@@ -75,13 +70,22 @@ fn context_of(grid: Grid, precision: Precision, groups: [Group], marked: [Bool])
   Context { grid, rows, parents, ranges, rebuilt }
 }
 
-// An unmarked column is suspected if its heading suggests a rate, or if a total in it is 100 or is
-// less than one of its parts.
+// An unmarked column is suspected if its heading suggests a rate, or if a total in it is 100, or
+// isn't the sum of its parts and is less than one of them.
 fn Context.could_be_percentages(self, column: Size, groups: [Group]) -> Bool {
   labels.names_a_rate(@grid.headings[column]) or groups.any(group => {
-    total = @ranges[@grid.cell(group.total, column)].printed
-    total == hundred
-      or group.parts.any(part => @ranges[@grid.cell(part.position, column)].printed > total)
+    total = @ranges[@grid.cell(group.total, column)]
+    parts = terms_of(group, column, @grid)
+    is_sum = total.overlaps(rounding.add_up(parts, @ranges))
+    total.printed == hundred
+      or (not is_sum and parts.any(part => @ranges[part.cell].printed > total.printed))
+  })
+}
+
+fn terms_of(group: Group, column: Size, grid: Grid) -> List<Term> {
+  group.parts.map(part => Term {
+    cell: grid.cell(part.position, column),
+    is_subtracted: part.is_subtracted,
   })
 }
 

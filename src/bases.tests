@@ -54,3 +54,7 @@ test "percentages that match nothing are unexplained" {
 test "amounts that happen to come to 100 are amounts" {
   expect last_column("a  200  70/b  300  30/Total  500  100") == "amounts"
 }
+
+test "amounts that add up aren't taken for a percentage that they match by chance" {
+  expect last_column("a  600  750  25/b  500  450  -10/Total  1,100  1,200  15") == "amounts"
+}
