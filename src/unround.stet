@@ -21,8 +21,8 @@ data Search {
   is_given_up: List<Bool>,
 }
 
-// Far more steps than any table has been seen to need. The search could otherwise go round in
-// circles, since it passes over steps that would leave the whole ticks.
+// Far more steps than any table has been seen to need. Steps are chosen for speed, and only if they
+// keep to whole ticks, so nothing else stops the search from going round in circles.
 const steps_per_variable = 100
 
 pub fn propose(sums: [Sum], ranges: [Range]) -> Proposal {
@@ -42,7 +42,7 @@ pub fn propose(sums: [Sum], ranges: [Range]) -> Proposal {
 }
 
 fn start(sums: [Sum], ranges: [Range]) -> Search {
-  var values = ranges.map(range => range.printed), equations = List<Equation>()
+  var values = first_guess(sums, ranges), equations = List<Equation>()
   for sum in sums {
     var weights = Map<Int, Int>()
     add_weight(edit weights, sum.total, -1)
@@ -51,10 +51,44 @@ fn start(sums: [Sum], ranges: [Range]) -> Search {
     }
 
     equations.push(Equation { variable: values.size, weights })
-    values.push(rounding.add_up(sum.parts, ranges).printed - ranges[sum.total].printed)
+    values.push(gap_of(sum, values))
   }
 
   Search { ranges, values, equations, is_given_up: List.filled(sums.size, false) }
+}
+
+fn gap_of(sum: Sum, values: [i128]) -> i128 {
+  sum.parts.sum(term => if term.is_subtracted { -values[term.cell] } else { values[term.cell] })
+    - values[sum.total]
+}
+
+const sweeps = 20
+
+// Shares out each sum's gap among its figures, over and over. That leaves the gaps tiny and the
+// figures well inside their ranges, which saves the search most of its steps.
+fn first_guess(sums: [Sum], ranges: [Range]) -> List<i128> {
+  var values = ranges.map(range => range.printed)
+  for _ in 0..sweeps {
+    for sum in sums {
+      var gap = gap_of(sum, values)
+      for at, term in sum.parts {
+        share = gap / (sum.parts.size + 1 - at)
+        sign = if term.is_subtracted { -1 } else { 1 }
+        gap += sign * nudge(edit values[term.cell], -sign * share, ranges[term.cell])
+      }
+
+      _ = nudge(edit values[sum.total], gap, ranges[sum.total])
+    }
+  }
+
+  values
+}
+
+// Moves a value by up to `amount`, and returns how far its range let it go.
+fn nudge(edit value: i128, amount: i128, range: Range) -> i128 {
+  before = value
+  value = (value + amount).clamp(range.low, range.high)
+  value - before
 }
 
 fn add_weight(edit weights: Map<Int, Int>, variable: Int, amount: Int) {
@@ -68,16 +102,16 @@ fn Search.bounds(self, variable: Int) -> Range? {
   if @is_given_up[variable - @ranges.size] { none } else { rounding.exactly(0) }
 }
 
-// Returns an equation whose variable is out of bounds, and the bound that it should move to.
-// Always choosing the lowest variable, here and in `correct`, is Bland's rule against cycles.
+// Returns an equation whose variable is out of bounds, and the bound that it should move to. The
+// shortest is chosen, since substituting it lengthens the others least.
 fn Search.first_out_of_bounds(self) -> (Size, i128)? {
-  var found: (Size, i128)? = none, lowest = Int.max_value()
+  var found: (Size, i128)? = none, shortest = Int.max_value()
   for row, equation in @equations {
-    if equation.variable > lowest { continue }
+    if equation.weights.size >= shortest { continue }
     bounds = @bounds(equation.variable) else continue
     value = @values[equation.variable]
     if bounds.low <= value <= bounds.high { continue }
-    lowest = equation.variable
+    shortest = equation.weights.size
     found = (row, value.clamp(bounds.low, bounds.high))
   }
 
@@ -88,12 +122,13 @@ fn Search.first_out_of_bounds(self) -> (Size, i128)? {
 fn Search.correct(edit self, row: Size, target: i128) -> Conflict? {
   equation = @equations[row]
   must_rise = target > @values[equation.variable]
-  var chosen: Int? = none, has_room = false
+  var chosen: Int? = none, most_room: i128 = 0, has_room = false
   for variable, weight in equation.weights {
-    if not @can_move(variable, is_up: must_rise == (weight > 0)) { continue }
-    has_room = true
-    if weight.abs() == 1 and (chosen is not some(earlier) or variable < earlier) {
+    room = @room_for(variable, is_up: must_rise == (weight > 0))
+    if room > 0 { has_room = true }
+    if weight.abs() == 1 and room > most_room {
       chosen = variable
+      most_room = room
     }
   }
 
@@ -110,9 +145,9 @@ fn Search.correct(edit self, row: Size, target: i128) -> Conflict? {
   none
 }
 
-fn Search.can_move(self, variable: Int, is_up: Bool) -> Bool {
-  bounds = @bounds(variable) else return true
-  if is_up { @values[variable] < bounds.high } else { @values[variable] > bounds.low }
+fn Search.room_for(self, variable: Int, is_up: Bool) -> i128 {
+  bounds = @bounds(variable) else return i128.max_value()
+  if is_up { bounds.high - @values[variable] } else { @values[variable] - bounds.low }
 }
 
 // Solves an equation for `entering`, whose weight in it is 1 or -1, and substitutes that
