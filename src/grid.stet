@@ -187,7 +187,8 @@ fn headings_over(header: [Line], extents: [Extent]) -> List<Text> {
 
   // If headings don't line up with their figures, but there's one for each, they're taken in order.
   if header is [only] and only.separator is not :bars and only.fields.size == extents.size + 1 {
-    if headings.any(heading => heading.is_empty()) or extents[0].holds(only.fields[0]) {
+    if headings.any(heading => heading.is_empty())
+        or extents.any(extent => extent.holds(only.fields[0])) {
       return only.fields[1..].map(field => field.text)
     }
   }

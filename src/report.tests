@@ -60,3 +60,40 @@ test "a total that couldn't be split into columns isn't passed over in silence" 
   expect report_on("North 1 2/South 4 5/Total 5 9")
     .starts_with("QUESTION: Is line 3 a row of a table?")
 }
+
+// Pieces of tables, from which most lists make something like one.
+table Piece  | text: Str {
+  line_break | "\n"
+  next_row   | "\na  "
+  indented   | "\n  b  "
+  total      | "\nTotal  "
+  subtotal   | "\nSubtotal  "
+  of_which   | "\nof which  "
+  less       | "\nLess c  "
+  rule       | "\n---\n"
+  header     | "\nItem  N  %  Total\n"
+  leader     | " .... "
+  bar        | "|"
+  tab        | "\t"
+  space      | " "
+  zero       | "0  "
+  one        | "1  "
+  two        | "2  "
+  hundred    | "100  "
+  percent    | "50%  "
+  negative   | "(3)  "
+  dash       | "—  "
+  withheld   | "n/a  "
+  year       | "2023  "
+  huge       | "999999999999999999  "
+  tiny       | "0.000000001  "
+}
+
+test "anything like a table gets a report" (pieces: List<Piece>, are_counts: Bool) {
+  found = of(pieces.map(piece => piece.text).join(""), are_counts)
+  expect found.text.count("  ERROR: ") == found.errors
+  expect found.text.count("QUESTION: ") == found.questions
+  expect found.errors > 0 or not found.text.contains("CORRECTION")
+}
+
+expect report_on("  b  /---/|0.000000001").ends_with("0 errors, 0 questions.\n")
