@@ -84,6 +84,11 @@ fn can_bridge(above: Line, between: [Line], below: Line) -> Bool {
     return false
   }
 
+  if labels.wording(above.fields[0].text) is :total | :grand_total
+      and below.fields.size > above.fields.size {
+    return false
+  }
+
   lines_up = above.fields[1..].any(field => below.fields.any(other => other.overlaps(field)))
   lines_up or not between.any(line => line.kind is :phrase)
 }

@@ -42,6 +42,10 @@ test "a new header, a caption or two blank lines end a table" {
   expect shapes("a  1\nb  2\n\n\nc  3\nd  4") == ["[] 1-2", "[] 5-6"]
 }
 
+test "a wider row after a total and a blank line begins a new table" {
+  expect shapes("a  1\nb  2\nTotal  3\n\nc  3  4\nd  4  5") == ["[] 1-3", "[] 5-6"]
+}
+
 test "headings may be figures" {
   header = each(
     "Sex  2022  2023",
