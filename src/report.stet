@@ -205,5 +205,10 @@ fn omissions(table: Proofed) -> List<Text> {
   rates = table.plan.rates
     .filter(check => not checked.has(check.subject()))
     .map(check => "{names.cell(grid, check.subject())}, which is taken for a rate or an average.")
-  incomplete + rates
+  statistics = grid.all_rows()
+    .filter(row => table.structure.statistics[row] and not table.structure.totals.is_empty())
+    .map(
+      row => "{names.row(grid, row)}, which is taken for a statistic and left out of the total rows."
+    )
+  incomplete + rates + statistics
 }

@@ -20,6 +20,7 @@ test "a note on rounding to hundreds is heeded" {
 }
 
 test "says what wasn't checked" {
+  expect report_on("a  1/b  3/Mean  2/Total  4").contains("not checked: \"Mean\" (line 3)")
   expect report_on("a  1  x/b  2  3/Total  3  9")
     .contains("not checked: \"Total\" (line 3) in column 2")
 }
