@@ -1,0 +1,62 @@
+#!/bin/sh
+# Runs the built program, $PROGRAM, in an empty folder.
+set -eu
+
+# Runs the program, saves what it prints in the files out and err, and checks its exit code.
+expect_exit() {
+  expected=$1
+  shift
+  code=0
+  "$PROGRAM" "$@" > out 2> err || code=$?
+  [ "$code" = "$expected" ] || { echo "$*: exited with $code, not $expected: $(cat err)"; exit 1; }
+}
+
+expect_text() {
+  grep -qF -- "$2" "$1" || { echo "expected '$2' in $1, which ends: $(tail -n 5 "$1")"; exit 1; }
+}
+
+# Prints an honestly rounded table with ten columns and this many rows. The second argument is
+# added to the first figure.
+table() {
+  awk -v rows="$1" -v slip="$2" 'BEGIN {
+    printf "Place"
+    for (c = 1; c <= 10; c++) printf "\tKind %d", c
+    print "\tTotal"
+    state = 1
+    for (r = 1; r <= rows; r++) {
+      printf "Town %d", r
+      across = 0
+      for (c = 1; c <= 10; c++) {
+        state = state * 16807 % 2147483647
+        value = (r == 1 && c == 1) ? 123400 : state % 500000
+        across += value
+        down[c] += value
+        printf "\t%d", (value + 50) / 100 + (r == 1 && c == 1) * slip
+      }
+      all += across
+      printf "\t%d\n", (across + 50) / 100
+    }
+    printf "Total"
+    for (c = 1; c <= 10; c++) printf "\t%d", (down[c] + 50) / 100
+    printf "\t%d\n\n", (all + 50) / 100
+  }'
+}
+
+table 5000 0 > long
+expect_exit 0 long
+expect_text out '5,012 checks made. A note about rounding is justified.'
+
+table 1000 900 > slip
+cp slip before
+expect_exit 1 slip
+expect_text out 'should 2134 be 1234 (two digits swapped)?'
+cmp slip before
+
+table 30 0 > one
+for _ in $(seq 500); do cat one; done > book
+expect_exit 0 < book
+expect_text out '500 tables, 0 errors, 0 questions.'
+
+printf 'a  1\n\377\n' > binary
+expect_exit 2 binary
+expect_text err "isn't UTF-8"
