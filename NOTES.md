@@ -15,3 +15,32 @@
    crosses a failing column.
 5. When the structure is a guess, I get a question, and not an error or a correction.
 6. My manuscript is never changed.
+
+## Other rules
+Precision:
+- A figure is good to half of its last printed digit. Trailing zeros count as digits, unless the
+  caption or the paragraph below says "nearest 100" or the like and most whole figures agree.
+- A dash or a blank part is exactly nothing. A sum with a mark such as n/a, x or <1 isn't checked.
+- A total of 100 percent is exact. In a table with no negative figures, a 0 isn't below zero.
+- Each percentage is judged by itself against its part and its whole, and not together with the
+  sums. One that's exactly a half may be rounded either way.
+- Sums that are each within rounding, but can't all be at once, are one error. If the table has
+  other errors, those mismatches are neither excused nor blamed until the errors are mended.
+
+Structure:
+- A total that the layout points to is sure if at least half of its sums add up, or if all are within
+  a tenth. A plain "Total" of a single column is sure too, unless it looks like an average.
+- A total that nothing points to is believed only if chance would seldom give so good a match.
+- A total that fits only without some of the rows or columns before it is a question.
+- A total that lies among its parts may be an average, and is a question, unless its heading names a
+  rate or other sums show that it holds amounts.
+- Rows that begin "Less" are subtracted. Rows after "of which" needn't add up. Rows such as "Average"
+  or "% of total" are left out of totals. Products and other formulas aren't checked.
+- A percentage may be a share of a printed total, a ratio of two columns or a change between two.
+  Where a table has amounts and a percentage column is none of these, that's a question.
+
+Corrections:
+- A failing percentage counts as a failing row.
+- A correction repairs a sum if it brings it within rounding. The one that leaves the smallest gaps
+  is offered first, and the rest are listed after it.
+- Only digits are corrected, so a sign, a decimal point or a dash never is.
