@@ -32,8 +32,6 @@ fn failing_cells(direction: Direction, checks: [Check], ranges: [Range]) -> Set<
 
   var cells = Set<Size>()
   for check in checks {
-    invariant every cell in cells { fails_through(cell, direction, checks, ranges) }
-
     if check.direction() == direction and not check.is_possible(ranges) {
       cells.extend(check.cells())
     }

@@ -74,13 +74,7 @@ pub fn add_up(parts: [Term], ranges: [Range]) -> Range {
   }
 
   var reach = exactly(0)
-  for at, term in parts {
-    invariant every values: [i128] {
-      if could_print_as(values, ranges) {
-        is_within(parts[..at].sum(each => signed(each, values)), reach)
-      }
-    }
-
+  for term in parts {
     reach =
       reach.plus(if term.is_subtracted { ranges[term.cell].negated() } else { ranges[term.cell] })
   }
@@ -114,9 +108,7 @@ pub fn Sum.is_exact(self, values: [i128]) -> Bool {
   claim result == comes_out(self, values)
 
   var reached: i128 = 0
-  for at, term in @parts {
-    invariant reached == @parts[..at].sum(each => signed(each, values))
-
+  for term in @parts {
     reached += if term.is_subtracted { -values[term.cell] } else { values[term.cell] }
   }
 

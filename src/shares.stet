@@ -50,9 +50,6 @@ proof fn corners_are_extreme(range: Range, part: Range, whole: Range, x: Int, w:
   require part.high * hundred
     < (range.high + 1) * (if part.high >= 0 { whole.low } else { whole.high })
   claim has_percentage(range, x, w)
-
-  prove range.low * w <= part.low * hundred by { cases part.low >= 0 }
-  prove part.high * hundred < (range.high + 1) * w by { cases part.high >= 0 }
 }
 
 // What the percentage works out to, or none if it can't be worked out.

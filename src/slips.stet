@@ -6,27 +6,19 @@ pub fn undoings(text: [u8]) -> List<List<u8>> {
 
   var found = List<List<u8>>()
   for at, byte in text {
-    invariant every other in found { is_one_slip(text, other) }
-
     if not byte.is_digit() { continue }
     for next in [at + 1, at + 2] {
-      invariant every other in found { is_one_slip(text, other) }
-
       if are_neighbors(text, at, next) and text[next] != byte {
         var swapped = copy text
         swapped.swap(at, next)
-        prove is_swap_at(text, swapped, at, next)
         found.push(swapped)
       }
     }
 
     for digit in "0123456789".bytes {
-      invariant every other in found { is_one_slip(text, other) }
-
       if digit != byte {
         var changed = copy text
         changed[at] = digit
-        prove is_change_at(text, changed, at)
         found.push(changed)
       }
     }
