@@ -1,0 +1,114 @@
+// These tests write the notes for a step that they know, and put them through the whole report.
+import random
+import ./report
+
+table Base    | text: Str     | value: Int {
+  digit       | "2"           | 2
+  digits      | "500"         | 500
+  grouped     | "1,000"       | 1000
+  spaced      | "10 000"      | 10_000
+  five        | "five"        | 5
+  ten         | "ten"         | 10
+  twenty      | "twenty"      | 20
+  twenty_five | "twenty-five" | 25
+  fifty       | "Fifty"       | 50
+  hundred     | "hundred"     | 100
+  thousand    | "thousand"    | 1000
+  million     | "million"     | 1_000_000
+}
+
+table Scale | text: Str           | value: Int {
+  as_it_is  | ""                  | 1
+  hundreds  | " hundred"          | 100
+  thousands | "-thousand"         | 1000
+  lakhs     | " hundred thousand" | 100_000
+  millions  | "\nmillion"         | 1_000_000
+  billions  | " BILLION"          | 1_000_000_000
+}
+
+table Currency | text: Str {
+  no_sign      | ""
+  close        | "$"
+  apart        | "£ "
+}
+
+// Each of these says "nearest", or mentions percentages, and gives no step for amounts.
+table Aside  | text: Str {
+  whole      | "Rates are to the nearest whole number."
+  decimal    | "Means are to the nearest 0.5."
+  large      | "Costs in the text are to the nearest 2.5 million."
+  sign       | "Shares are to the nearest 5%."
+  sign_apart | "Shares are to the nearest 2 %."
+  percent    | "Shares are to the nearest five percent."
+  per_cent   | "Shares are to the nearest 5 per\ncent."
+  points     | "Changes are to the nearest 10 percentage points."
+  unrelated  | "Percentage shares are for the nearest town."
+}
+
+type Place = in_caption | below | after_source | after_several
+
+type PartCount = Int where 2 <= it <= 6
+type ColumnCount = Int where 1 <= it <= 3
+type Digits = Int where 1 <= it <= 4
+
+// A table of amounts that were rounded honestly from hidden figures.
+data Sample { seed: u64, parts: PartCount, columns: ColumnCount, digits: Digits, has_shares: Bool }
+
+fn Sample.print(self, step: Int) -> Text {
+  var rng = random.new(@seed)
+  hidden = List.filled_by(
+    @parts,
+    _ => List.filled_by(@columns, _ => step + rng.below(3 * step * 10.pow(@digits - 1))),
+  )
+  totals = List.filled_by(@columns, column => hidden.sum(row => row[column]))
+  var text = "Place{(if @has_shares { "\tPeople\t%" } else { "\tPeople" }).repeat(@columns)}"
+  for at, row in hidden + [totals] {
+    text.add(if at == @parts { "\nTotal" } else { "\nTown" })
+    for column, amount in row {
+      text.add("\t{((2 * amount + step) / (2 * step) * step).with_commas()}")
+      if @has_shares {
+        text.add(
+          "\t{amount.mul_div(100, totals[column], :half_even) else panic("it's at most 100")}"
+        )
+      }
+    }
+  }
+
+  text
+}
+
+fn with_note(table: Str, note: Str, place: Place) -> Text {
+  match place {
+    :in_caption => "Table 1. {note}\n\n{table}\n\nPercentage shares may not add."
+    :below => "{table}\n\n{note}"
+    :after_source => "{table}\n\nSource: Census.\n\nNote: {note}"
+    :after_several =>
+      "{table}\nAs of May.\n\nSOURCES\nCensus.\n\n\nnotes: None.\n\n**Note.** {note}"
+  }
+}
+
+test "amounts that were honestly rounded to the step in their notes are never an error" (
+  sample: Sample,
+  currency: Currency,
+  base: Base,
+  scale: Scale,
+  before: Aside?,
+  after: Aside?,
+  place: Place,
+) {
+  step = base.value * scale.value
+  wording = "{currency.text}{base.text}{scale.text}"
+  note = "{before?.text else ""} Counts are to the nearest {wording}. {after?.text else ""}"
+
+  // A figure has at most 18 digits, so the largest steps get short multiples.
+  table = Sample { ..sample, digits: if step > 10.pow(12) { 1 } else { sample.digits } }.print(step)
+  found = report.of(with_note(table, note, place), are_counts: false)
+  expect found.text.contains("read as: rounded to the nearest {step.with_commas()}\n")
+  expect found.errors == 0
+}
+
+test "notes that give no step for amounts excuse nothing" (asides: List<Aside>, place: Place) {
+  note = "Counts are exact. {asides.map(aside => aside.text).join(" ")}"
+  found = report.of(with_note("a  120\nb  330\nTotal  460", note, place), are_counts: false)
+  expect found.errors == 1 and not found.text.contains("read as: rounded")
+}
