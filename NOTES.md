@@ -19,7 +19,13 @@
 ## Other rules
 Precision:
 - A figure is good to half of its last printed digit. Trailing zeros count as digits, unless the
-  caption or the paragraph below says "nearest 100" or the like and most whole figures agree.
+  table's notes give a step, as in "nearest 100", and most whole figures are multiples of it. Figures
+  in columns headed as percentages don't count. If several steps pass, the smallest is used.
+- A step follows any "nearest", and perhaps a currency sign. It's a whole number in digits, or five,
+  ten, twenty, twenty-five, fifty, hundred, thousand, million or billion. Each hundred, thousand,
+  million or billion that follows multiplies it. Punctuation or a new paragraph ends it.
+- A step is ignored if it's 1, has a decimal point, or is followed by %, percent, per cent or
+  percentage.
 - A dash or a blank part is exactly nothing. A sum with a mark such as n/a, x or <1 isn't checked.
 - A total of 100 percent is exact. In a table with no negative figures, a 0 isn't below zero.
 - Each percentage is judged by itself against its part and its whole, and not together with the

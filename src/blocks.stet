@@ -6,7 +6,7 @@ pub data Block {
   caption: Line?,
   header: List<Line>,
   body: List<Line>,
-  notes: Text,  // the text just above and below, which may say how the figures were rounded
+  notes: Text,  // the paragraphs just above and below, one to a line
 }
 
 // How far above a table its caption may be, in lines.
@@ -174,12 +174,12 @@ fn block_at(all: [Line], start: Size, end: Size) -> Block? {
 
   above = all[..top].last_items(caption_reach)
   caption_at = above.find_last_where(line => line.kind is :caption)
-  notes = above[(caption_at else above.size)..] + all[top..start] + paragraph_at(all[body_end..])
+  notes = [above[(caption_at else above.size)..] + all[top..start], paragraph_at(all[body_end..])]
   Block {
     caption: caption_at.map(at => above[at]),
     header,
     body,
-    notes: notes.map(line => line.text).join(" "),
+    notes: notes.map(as_paragraphs).join("\n"),
   }
 }
 
@@ -187,4 +187,11 @@ fn paragraph_at(following: [Line]) -> [Line] {
   start = following.find_where(line => line.kind is not (:blank | :rule)) else following.size
   rest = following[start..]
   rest[..(rest.find_where(line => line.kind is :blank | :caption) else rest.size)]
+}
+
+fn as_paragraphs(text: [Line]) -> Text {
+  text
+    .split_where(line => line.kind is :blank | :rule)
+    .map(paragraph => paragraph.map(line => line.text).join(" "))
+    .join("\n")
 }

@@ -19,7 +19,7 @@ pub data Figure {
 pub const currency_signs: List<Text> = ["$", "£", "€", "¥", "₹"]
 const minus_signs: List<Text> = ["-", "−", "–"]
 const footnote_marks = "*†‡§¹²³⁴⁵⁶⁷⁸⁹⁰ᵃᵇᶜᵈᵉᵖʳ "
-const group_separators: List<Text> = [",", " ", "\u{a0}", "\u{2009}", "\u{202f}"]
+pub const group_separators: List<Text> = [",", " ", "\u{a0}", "\u{2009}", "\u{202f}"]
 
 // The value of one in the figure's last digit, in ticks.
 pub fn Figure.unit(self) -> i128 { ticks_per_digit(@places) }

@@ -112,3 +112,40 @@ test "notes that give no step for amounts excuse nothing" (asides: List<Aside>, 
   found = report.of(with_note("a  120\nb  330\nTotal  460", note, place), are_counts: false)
   expect found.errors == 1 and not found.text.contains("read as: rounded")
 }
+
+test "every step is found" {
+  expect steps("Nearest 50 (men), nearest town, or NEAREST €10 thousand.") == [50, 10_000]
+  expect steps(each("nearest twenty five", "nearest **25**", "nearest 25¹")) == [25]
+  expect steps(each("nearest £million", "nearest 1 million", "nearest 1,000,000")) == [1_000_000]
+}
+
+test "punctuation or a new paragraph ends a step" {
+  end = each(". ", ", ", "; ", " - ", " (", "\n")
+  expect steps("nearest 100{end}{each("percentage shares", "thousand firms", "250 firms")}")
+    == [100]
+  expect steps("nearest 100 per centre") == [100]
+}
+
+test "what isn't a whole step above 1 is ignored" {
+  wording = each(
+    "",
+    "0",
+    "1",
+    ".5",
+    "2,5",
+    "100.0",
+    "1,000.5",
+    "5m",
+    "tenth",
+    "two hundred",
+    "%. Ten firms",
+    "ten thousand per-cent",
+    "99999999999999999999",
+    "billion billion billion",
+  )
+  expect steps("nearest {wording}").is_empty()
+}
+
+test "any text can follow a nearest" (text: Text) {
+  expect steps("nearest {text}").all(step => step > 1)
+}

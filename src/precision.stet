@@ -3,6 +3,7 @@ import ./entry { Entry }
 import ./figure { Figure, ticks_in_one }
 import ./grid { Grid }
 import ./labels
+import ./notes
 import ./rounding { Range }
 
 pub const hundred: i128 = 100 * ticks_in_one
@@ -18,39 +19,24 @@ pub data Precision {
   has_negatives: Bool,
 }
 
-pub fn of(grid: Grid, notes: Str, are_counts: Bool) -> Precision {
-  figures = grid.rows.flat_map(row => row.entries.filter_map(each => if each is :number(number) {
-    number
-  } else {
-    none
-  }))
-
-  amounts = figures.filter(each => each.places == 0 and not each.has_percent_sign)
+pub fn of(grid: Grid, note_text: Str, are_counts: Bool) -> Precision {
+  amounts = grid.all_columns()
+    .filter(column => not labels.names_a_percentage(grid.headings[column]))
+    .flat_map(column => figures_in(grid, column))
+    .filter(each => each.places == 0 and not each.has_percent_sign)
 
   // A table in thousands may say "to the nearest thousand" too, so the figures have to agree.
-  step = if noted_step(notes) is some(noted)
-      and 2 * amounts.count(each => each.value % noted == 0) > amounts.size {
-    noted
-  } else {
-    none
-  }
-
-  Precision { step, are_counts, has_negatives: figures.any(each => each.value < 0) }
+  step = notes.steps(note_text)
+    .map(noted => i128(noted) * ticks_in_one)
+    .filter(noted => 2 * amounts.count(each => each.value % noted == 0) > amounts.size)
+    .min()
+  has_negatives =
+    grid.rows.any(row => row.entries.any(each => each is :number(number) and number.value < 0))
+  Precision { step, are_counts, has_negatives }
 }
 
-fn noted_step(notes: Str) -> i128? {
-  words = labels.words_of(notes.replace(",", ""))
-  at = try words.find_where(word => word == "nearest")
-  word = try words.get(at + 1)
-  step = match word[..] {
-    "five" => 5
-    "ten" => 10
-    "hundred" => 100
-    "thousand" => 1000
-    else => try word.parse_digits(10)
-  }
-
-  if step > 1 { i128(step) * ticks_in_one } else { none }
+fn figures_in(grid: Grid, column: Size) -> List<Figure> {
+  grid.rows.filter_map(row => if row.entries[column] is :number(number) { number } else { none })
 }
 
 // While structure is inferred, even counts get the benefit of rounding, so that a small slip in

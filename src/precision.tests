@@ -31,6 +31,16 @@ test "a note widens the figures that agree with it" {
 
 expect with_notes("In thousands, to the nearest 1,000.").step is none
 
+test "the smallest step that most figures agree with is used" {
+  expect with_notes("nearest 1,000, nearest 100, nearest 50, nearest 7").step == 50 * ticks_in_one
+}
+
+test "figures under a heading of percentages have no say in the step" {
+  table = "Item  N  {each("%", "Per cent")}\na  1,200  80\nb  300  20"
+  expect of(grid_of(table), "nearest 100", false).step == hundred
+  expect of(grid_of("Item  N  Age\na  1,200  80\nb  300  20"), "nearest 100", false).step is none
+}
+
 test "counts are exact, but decimals and percentages aren't" {
   counts = with_notes("", are_counts: true)
   expect span(counts, "12") == "12 to 12"
