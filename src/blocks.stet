@@ -9,6 +9,8 @@ pub data Block {
   notes: Text,  // the paragraphs just above and below, one to a line
 }
 
+pub fn Block.first_line(self) -> Int { (@header.first() else @body[0]).number }
+
 // How far above a table its caption may be, in lines.
 const caption_reach = 6
 
@@ -30,6 +32,15 @@ pub fn find(all: [Line]) -> List<Block> {
     }
 
     at = end
+  }
+
+  // How far a table's notes go depends on where the next table begins.
+  for index in 0..blocks.size {
+    body = blocks[index].body
+    last = body[body.size - 1].number
+    next = blocks.get(index + 1)?.first_line() else all.size + 1
+    below = notes_below(all[last..], room: next - last - 1)
+    blocks[index].notes.add("\n{as_paragraphs(below)}")
   }
 
   blocks
@@ -174,19 +185,37 @@ fn block_at(all: [Line], start: Size, end: Size) -> Block? {
 
   above = all[..top].last_items(caption_reach)
   caption_at = above.find_last_where(line => line.kind is :caption)
-  notes = [above[(caption_at else above.size)..] + all[top..start], paragraph_at(all[body_end..])]
   Block {
     caption: caption_at.map(at => above[at]),
     header,
     body,
-    notes: notes.map(as_paragraphs).join("\n"),
+    notes: as_paragraphs(above[(caption_at else above.size)..] + all[top..start]),
   }
 }
 
-fn paragraph_at(following: [Line]) -> [Line] {
-  start = following.find_where(line => line.kind is not (:blank | :rule)) else following.size
-  rest = following[start..]
-  rest[..(rest.find_where(line => line.kind is :blank | :caption) else rest.size)]
+// The paragraph below a table, and those straight after it that say they're notes. `room` is the
+// number of lines before the next table.
+fn notes_below(following: [Line], room: Size) -> [Line] {
+  var end = next_paragraph(following, 0).1
+  while end < room {
+    (next_start, next_end) = next_paragraph(following[..room], end)
+    if next_start == next_end or not begins_a_note(following[next_start]) { break }
+    end = next_end
+  }
+
+  following[..end]
+}
+
+// Returns where the paragraph starts and ends. It's empty if a caption comes first.
+fn next_paragraph(text: [Line], from: Size) -> (Size, Size) {
+  var start = from
+  while text.get(start)?.kind is some(:blank | :rule) { start += 1 }
+  rest = text[start..]
+  (start, start + (rest.find_where(line => line.kind is :blank | :caption) else rest.size))
+}
+
+fn begins_a_note(line: Line) -> Bool {
+  labels.words_of(line.text).first() is some("note" | "notes" | "source" | "sources")
 }
 
 fn as_paragraphs(text: [Line]) -> Text {

@@ -52,11 +52,10 @@ pub fn of(manuscript: Str, are_counts: Bool) -> Report {
 fn Report.add_line(edit self, line: Str) { @text.add("{printf.replace_control_chars(line)}\n") }
 
 fn Report.add_table(edit self, block: Block, found: Findings) {
-  start = (block.header.first() else block.body[0]).number
   title = if block.caption is some(caption) {
     "{caption.text.words().list().join(" ")} (line {caption.number})"
   } else {
-    "Table at line {start}"
+    "Table at line {block.first_line()}"
   }
 
   @add_line(title)
