@@ -29,6 +29,7 @@ Precision:
   million or billion that follows multiplies it. Punctuation or a new paragraph ends it.
 - A step is ignored if it's 1, has a decimal point, or is followed by %, percent, per cent or
   percentage.
+- A total of 100 doesn't make percentages of figures that are all multiples of the step.
 - A dash or a blank part is exactly nothing. A sum with a mark such as n/a, x or <1 isn't checked.
 - A total of 100 percent is exact. In a table with no negative figures, a 0 isn't below zero.
 - Each percentage is judged by itself against its part and its whole, and not together with the

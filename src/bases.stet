@@ -39,7 +39,7 @@ pub fn infer(grid: Grid, precision: Precision, groups: [Group]) -> List<Column> 
   context = context_of(grid, precision, groups, marked)
   var columns = List<Column>()
   for column, is_marked in marked {
-    if not is_marked and not context.could_be_percentages(column, groups) {
+    if not is_marked and not context.could_be_percentages(column, groups, precision) {
       columns.push(:amounts)
       continue
     }
@@ -72,12 +72,13 @@ fn context_of(grid: Grid, precision: Precision, groups: [Group], marked: [Bool])
 
 // An unmarked column is suspected if its heading suggests a rate, or if a total in it is 100, or
 // isn't the sum of its parts and is less than one of them.
-fn Context.could_be_percentages(self, column: Size, groups: [Group]) -> Bool {
+fn Context.could_be_percentages(self, column: Size, groups: [Group], precision: Precision) -> Bool {
+  is_on_step = precision.are_on_step(@grid, @rows.map(row => @grid.cell(row, column)))
   labels.names_a_rate(@grid.headings[column]) or groups.any(group => {
     total = @ranges[@grid.cell(group.total, column)]
     parts = terms_of(group, column, @grid)
     is_sum = total.overlaps(rounding.add_up(parts, @ranges))
-    total.printed == hundred
+    (total.printed == hundred and not is_on_step)
       or (not is_sum and parts.any(part => @ranges[part.cell].printed > total.printed))
   })
 }

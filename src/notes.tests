@@ -149,3 +149,21 @@ test "what isn't a whole step above 1 is ignored" {
 test "any text can follow a nearest" (text: Text) {
   expect steps("nearest {text}").all(step => step > 1)
 }
+
+test "amounts that are rounded to a total of 100 aren't taken for percentages" {
+  table = each(
+    "a  30  40/b  30  30/c  30  30/Total  100  100",
+    "a  40  40  30/b  20  20  30/c  30  20  30/Total  80  70  100",
+    "Place  People  %/a  20  24/b  40  42/c  40  34/Total  100  100",
+    "Place  People  %/a  30  27/b  80  73/Total  100  100",
+  )
+  note = "People to the nearest 10, and percent."
+  found = report.of(with_note(table.replace("/", "\n"), note, each(Place.all)), false)
+  expect found.errors == 0 and found.questions == 0
+}
+
+test "a total of 100 still marks percentages that the step doesn't fit" {
+  table = "a  200  26\nb  300  30\nc  350  35\nd  150  15\nTotal  1,000  100"
+  found = report.of(with_note(table, "To the nearest 10.", :below), false)
+  expect found.text.contains("is 26, but 200 out of 1,000 is 20%")
+}

@@ -141,7 +141,12 @@ fn is_sum_of_shares(table: Structure, found: Explanation, sum: Sum, total: Range
 }
 
 // Gives each cell its role. `is_all_percentages` says that the table's caption calls them so.
-pub fn Plan.roles(self, table: Structure, is_all_percentages: Bool) -> List<Role> {
+pub fn Plan.roles(
+  self,
+  table: Structure,
+  precision: Precision,
+  is_all_percentages: Bool,
+) -> List<Role> {
   var roles = List.filled_by(table.grid.rows.size * table.grid.headings.size, cell => {
     if table.is_percentage(cell) { Role.percentage } else { Role.amount }
   })
@@ -155,7 +160,10 @@ pub fn Plan.roles(self, table: Structure, is_all_percentages: Bool) -> List<Role
   for check in @checks {
     :sum(sum, direction) = check else continue
     is_hundred = table.grid.entry(sum.total) is :number(number) and number.value == hundred
-    is_percent = roles[sum.total] is :percentage or (is_all_percentages and is_hundred)
+    is_percent = roles[sum.total] is :percentage
+      or (is_all_percentages
+        and is_hundred
+        and not precision.are_on_step(table.grid, check.cells()))
     if is_percent and not inner.has((direction, sum.total)) { roles[sum.total] = :whole }
   }
 

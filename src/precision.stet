@@ -39,6 +39,13 @@ fn figures_in(grid: Grid, column: Size) -> List<Figure> {
   grid.rows.filter_map(row => if row.entries[column] is :number(number) { number } else { none })
 }
 
+// Says whether the notes give a step, and every figure in these cells is a multiple of it. Such
+// figures are taken for amounts, even if their total is 100.
+pub fn Precision.are_on_step(self, grid: Grid, cells: [Size]) -> Bool {
+  step = @step else return false
+  cells.all(cell => grid.entry(cell) is not :number(number) or number.value % step == 0)
+}
+
 // While structure is inferred, even counts get the benefit of rounding, so that a small slip in
 // them doesn't hide a total.
 pub fn Precision.lenient(self) -> Precision { Precision { ..self, are_counts: false } }

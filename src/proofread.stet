@@ -28,7 +28,7 @@ pub fn table(block: Block, are_counts: Bool) -> Proofed {
   precision = precision.of(arranged, block.notes, are_counts)
   structure = structure.infer(arranged, precision)
   plan = plan.make(structure, precision)
-  roles = plan.roles(structure, labels.names_a_percentage(block.caption?.text else ""))
+  roles = plan.roles(structure, precision, labels.names_a_percentage(block.caption?.text else ""))
   var ranges = precision.ranges(structure.grid, cell => roles[cell])
   judgment = verdicts.judge(plan.checks, ranges)
 

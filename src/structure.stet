@@ -28,19 +28,24 @@ pub fn infer(take grid: Grid, precision: Precision) -> Structure {
   statistics = items.statistic_rows(grid)
   var structure = Structure { grid, totals, columns, making_hundred: Set(), statistics }
   structure.making_hundred =
-    Set.of(structure.totals.flat_map(total => structure.cells_making_hundred(total)))
+    Set.of(structure.totals.flat_map(total => structure.cells_making_hundred(total, precision)))
   structure
 }
 
 // One total of 100 may be an amount, but if most of a row or a column of totals are, they're
 // wholes.
-fn Structure.cells_making_hundred(self, total: Total) -> List<Size> {
+fn Structure.cells_making_hundred(self, total: Total, precision: Precision) -> List<Size> {
   if total.group.doubt is not none { return [] }
   printed = @sums_of(total).filter(sum => @grid.entry(sum.total) is :number(_))
   wholes =
     printed.filter(sum => @grid.entry(sum.total) is :number(number) and number.value == hundred)
   if wholes.size < 2 or 2 * wholes.size <= printed.size { return [] }
-  wholes.flat_map(sum => sum.parts.map(term => term.cell) + [sum.total])
+  cells = wholes.flat_map(sum => sum.parts.map(term => term.cell) + [sum.total])
+  if precision.are_on_step(@grid, cells.filter(cell => not @is_percentage(cell))) {
+    []
+  } else {
+    cells
+  }
 }
 
 // Amounts and percentages are never added to each other, so each kind is outlined by itself.
