@@ -171,3 +171,42 @@ test "a step for percentages doesn't excuse amounts" with scenarios {
     """
   expect_report(manuscript, printed, exit_code: 1)
 }
+
+test "a mean with its deviation in parentheses is one cell" with scenarios {
+  manuscript = """
+    Subscale   Boys         Girls
+    Verbal     12.1 (3.2)   13.0 (3.1)
+    Spatial    10.4 (2.8)    9.9 (2.9)
+    Memory      8.0 (2.1)    8.4 (2.0)
+    Total      30.5 (5.9)   31.3 (5.7)
+    """
+  printed = """
+    Table at line 1
+      read as: "Total" (line 5) = lines 2-4
+      QUESTION: What figure is meant by "12.1 (3.2)", at "Verbal" (line 2) in column "Boys"? It can't be read. Nor can 3 more in that column.
+      QUESTION: What figure is meant by "13.0 (3.1)", at "Verbal" (line 2) in column "Girls"? It can't be read. Nor can 3 more in that column.
+      not checked: "Total" (line 5) in column "Boys", as its sum needs a figure that isn't given.
+      not checked: "Total" (line 5) in column "Girls", as its sum needs a figure that isn't given.
+      verdict: 0 checks made. Settle the questions before relying on a note about rounding.
+
+    1 table, 0 errors, 2 questions.
+    """
+  expect_report(manuscript, printed, exit_code: 3)
+}
+
+test "two figures in parentheses are two negative figures" with scenarios {
+  manuscript = """
+    Item       2025    2024
+    Sales    4,812   4,377
+    Costs   (2,951) (2,702)
+    Total    1,861   1,675
+    """
+  printed = """
+    Table at line 1
+      read as: "Total" (line 4) = lines 2-3
+      verdict: 2 checks made. They agree exactly.
+
+    1 table, 0 errors, 0 questions.
+    """
+  expect_report(manuscript, printed, exit_code: 0)
+}

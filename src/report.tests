@@ -98,3 +98,8 @@ test "anything like a table gets a report" (pieces: List<Piece>, are_counts: Boo
 }
 
 expect report_on("  b  /---/|0.000000001").ends_with("0 errors, 0 questions.\n")
+
+test "counts with their percentages aren't said to be justified" {
+  text = report_on("Group  n (%)/a   70 (48.3)/b   50 (51.6)/Total  120 (100.0)")
+  expect text.contains(`What figure is meant by "70 (48.3)"`) and not text.contains("justified")
+}
