@@ -73,3 +73,72 @@ test "labels that are set right aren't indented" {
 test "headings that don't line up are taken in order" {
   expect show("Product  Men  Women\na  1  2\nb  3  4").starts_with("Men,Women:")
 }
+
+table Lead | text: Str {
+  count    | "70"
+  mean     | "12.1"
+  grouped  | "1,200"
+  negative | "-5"
+  money    | "$40"
+  marked   | "70*"
+}
+
+table Bracket | text: Str {
+  share       | "(58.3)"
+  percent     | "(58%)"
+  outside     | "(58)%"
+  deviation   | "(3)"
+  large       | "($1,200)"
+}
+
+data Cell { lead: Lead, bracket: Bracket? }
+
+fn Cell.text(self) -> Text {
+  if @bracket is some(bracket) { "{@lead.text} {bracket.text}" } else { @lead.text }
+}
+
+table Between | text: Str {
+  one_space   | " "
+  two_spaces  | "  "
+  tab         | "\t"
+  bar         | " | "
+}
+
+type Width = Int where 1 <= it <= 3
+
+// Lines the columns up. A crowded table leaves just one space after its longest label.
+fn laid_out(rows: [(Text, List<Text>)], between: Between, is_crowded: Bool) -> Text {
+  after_label = match between {
+    :one_space => "  "
+    :two_spaces => if is_crowded { " " } else { "  " }
+    :tab | :bar => between.text
+  }
+
+  widths =
+    List.filled_by(rows[0].1.size, column => rows.map(row => row.1[column].size).max() else 0)
+  rows
+    .map(((label, cells)) => {
+      padded = List.filled_by(cells.size, column => cells[column].pad_start(widths[column]))
+      "{label.pad_end(16)}{after_label}{padded.join(between.text)}"
+    })
+    .join("\n")
+}
+
+test "a figure with another in parentheses is one unread cell, whatever separates the columns" (
+  cells: [[Cell; 3]; 4],
+  width: Width,
+  between: Between,
+  has_header: Bool,
+  is_crowded: Bool,
+) {
+  var rows = List<(Text, List<Text>)>(), expected = List<Text>()
+  if has_header { rows.push(("Place", List.filled(width, "N"))) }
+  for at, label in ["Wales", "Northern Ireland", "Scotland", "Total"] {
+    row = cells[at][..width]
+    rows.push((label, row.map(cell => cell.text())))
+    shown = row.map(cell => "{if cell.bracket is none { "" } else { "?" }}{cell.text()}")
+    expected.push("{label}={shown.join(",")}")
+  }
+
+  expect show(laid_out(rows, between, is_crowded)).ends_with(": {expected.join(" ")}")
+}
