@@ -14,7 +14,8 @@
 4. A suggested correction changes one digit or swaps two neighbors, in a cell where a failing row
    crosses a failing column.
 5. When the structure is a guess, I get a question, and not an error or a correction.
-6. My manuscript is never changed.
+6. A cell such as `70 (58.3)` never brings a negative figure into a sum, whatever separates the columns.
+7. My manuscript is never changed.
 
 ## Other rules
 Precision:
@@ -38,6 +39,8 @@ Precision:
   other errors, those mismatches are neither excused nor blamed until the errors are mended.
 
 Structure:
+- Two figures in parentheses, such as `(2,951) (2,702)`, are two cells even if one space parts them.
+- A line with a cell such as `70 (58.3)` is a row, unless it's ruled off at the top or names years.
 - A total that the layout points to is sure if at least half of its sums add up, or if all are within
   a tenth. A plain "Total" of a single column is sure too, unless it looks like an average.
 - A total that nothing points to is believed only if chance would seldom give so good a match.

@@ -113,10 +113,12 @@ fn is_new_header(line: Line) -> Bool {
 fn is_header(all: [Line], at: Size, is_first: Bool) -> Bool {
   line = all[at]
   if not has_figures(line) or names_a_total_column(line) { return true }
-  if line.fields.all(field => field.entry is :unreadable(_)) {
+  has_pairs = line.fields[1..].any(field => field.entry.is_pair())
+  if line.fields.all(field => field.entry is :unreadable(_)) and not has_pairs {
     // These are headings such as "15-64" if readable figures follow, and otherwise they're a row.
     next = all[at + 1..].first_items(header_depth).filter(other => other.kind is :row)
-    return is_first or next.any(other => other.fields[1..].any(field => field.entry is :number(_)))
+    return is_first
+      or next.any(other => other.fields[1..].any(field => field.entry.is_number_or_pair()))
   }
 
   has_label = line.fields[0].entry is :unreadable(_)
@@ -138,8 +140,10 @@ fn names_a_total_column(line: Line) -> Bool {
 
 fn is_year(field: Field) -> Bool { year_of(field) is not none }
 
+// A year may have a footnote's number beside it, as in "2024 (1)".
 fn year_of(field: Field) -> Int? {
-  year = try field.text.parse_digits(10)
+  digits = if field.entry.is_pair() { field.text.cut(' ').0 } else { field.text[..] }
+  year = try digits.parse_digits(10)
   if 1800 <= year <= 2100 { year } else { none }
 }
 

@@ -82,6 +82,7 @@ test "headings may be figures" {
     "Age  0-14  15-64",
     "Region  2023",
     "  (1)  (2)",
+    "Sex  2022 (1)  2023 (2)",
   )
   expect shapes("{header}\na  1  2\nb  3  4") == ["[1] 2-3"]
 }

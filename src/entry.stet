@@ -22,9 +22,21 @@ pub fn parse(text: Str) -> Entry {
   if is_bound or withheld_marks.has(mark) { :withheld } else { :unreadable(text) }
 }
 
+// True of a figure with another beside it in parentheses, such as `70 (58.3)`. That's one cell,
+// which can't be read, since its parentheses needn't mean a minus.
+pub fn Entry.is_pair(self) -> Bool {
+  :unreadable(text) = self else return false
+  (before, some(_)) = text.cut('(') else return false
+  (first, some(_)) = before.cut_last(' ') else return false
+  figure.parse(first) is not none and figure.parse(text[first.size + 1..]) is not none
+}
+
+pub fn Entry.is_number_or_pair(self) -> Bool { self is :number(_) or @is_pair() }
+
 // True of anything that could be meant for a figure's place, such as a figure with a letter in it.
 pub fn Entry.is_figure_like(self) -> Bool {
   :unreadable(text) = self else return true
+  if @is_pair() { return true }
   text.words().count() <= 2
     and text.bytes.count(byte => byte.is_digit()) > text.bytes.count(byte => byte.is_letter())
 }
@@ -33,3 +45,5 @@ expect parse("—") == :nil
 expect parse(each("N/A", "*", "[c]", "<0.5", "..")) == :withheld
 expect parse(each("1O5", "12,5", "1.2m")).is_figure_like()
 expect not parse(each("Q1", "Wales", "12 of 13")).is_figure_like()
+expect parse(each("70 (58%)", "1 200 (58.3 %)", "$5* $(3)")).is_pair()
+expect not parse(each("(2,951) (2,702)", "70 58", "70(58)", "Men (58)", "1 (2) (3)")).is_pair()

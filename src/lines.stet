@@ -117,7 +117,7 @@ fn without_leaders(text: Str) -> Text {
   "{text[..start]}{" ".repeat(width)}{text[start + width..]}"
 }
 
-// Two spaces end a field. So does one, between figures that can't be read as a single figure.
+// Two spaces end a field. So does one, between figures that aren't a single figure or a pair.
 fn split_at_spaces(text: Str) -> List<Field> {
   var fields = List<Field>(), column = 0
   for part in text.split_text("  ") {
@@ -130,11 +130,31 @@ fn split_at_spaces(text: Str) -> List<Field> {
     words = whole.words()
     is_run_of_figures = fields.size > 0
       and whole.entry is :unreadable(_)
+      and not whole.entry.is_pair()
       and words.all(word => word.entry is :number(_))
-    if is_run_of_figures { fields.append(words) } else { fields.push(whole) }
+    if is_run_of_figures { fields.append(with_pairs_joined(words)) } else { fields.push(whole) }
   }
 
   fields
+}
+
+fn with_pairs_joined(words: [Field]) -> List<Field> {
+  var cells = List<Field>()
+  for word in words {
+    if edit cells.last() is some(last) and as_pair([last, word]) is some(pair) {
+      last = pair
+    } else {
+      cells.push(word)
+    }
+  }
+
+  cells
+}
+
+fn as_pair(words: [Field]) -> Field? {
+  text = words.map(word => word.text).join(" ")
+  joined = field_at(text, words[0].start, words[words.size - 1].end)
+  if joined.entry.is_pair() { joined } else { none }
 }
 
 // Accounts set the sign apart from its figure. In a line with no figures, it heads a column.
@@ -154,26 +174,39 @@ pub fn Field.words(self) -> List<Field> {
   words
 }
 
-// A long label may leave just one space before its first figure. If the label's last word lines up
-// with a figure in a nearby row, this returns the line's fields with that word split off.
+// A long label may leave just one space before its first figure. If the label ends in a figure or a
+// pair that lines up with one in a nearby row, this returns the line's fields with that split off.
 fn crowded_fields(lines: [Line], at: Size) -> List<Field>? {
   line = lines[at]
   if line.separator is not :spaces or line.kind is not (:phrase | :row) { return none }
   first = line.fields[0]
-  (label, some(word)) = first.text.cut_last(' ') else return none
-  last = field_at(word, first.end - unicode.display_width(word), first.end)
-  if last.entry is not :number(_) or first.entry is :number(_) { return none }
+  if first.entry is :number(_) { return none }
+  last = try last_cell(first)
 
   lines_up = lines[max(at - 2, 0)..min(at + 3, lines.size)].any(other => {
     other.kind is :row
       and other.separator is :spaces
       and other.fields.size > line.fields.size
-      and other.fields[1].entry is :number(_)
+      and other.fields[1].entry.is_number_or_pair()
       and other.fields[1].end == last.end
   })
 
   if not lines_up { return none }
-  [field_at(label, first.start, last.start - 1), last] + line.fields[1..]
+  label = first.text.trim_suffix(last.text).trim_end()
+  [field_at(label, first.start, first.start + unicode.display_width(label)), last]
+    + line.fields[1..]
+}
+
+fn last_cell(field: Field) -> Field? {
+  (_, some(word)) = field.text.cut_last(' ') else return none
+  last = field_at(word, field.end - unicode.display_width(word), field.end)
+  if last.entry is not :number(_) { return none }
+
+  // Marks such as * or % may come between the two figures of a pair.
+  words = field.words()
+  before =
+    words[..words.size - 1].find_last_where(each => each.entry is :number(_)) else return last
+  as_pair(words[before..]) else last
 }
 
 fn kind_of(text: Str, fields: [Field]) -> Kind {
@@ -212,7 +245,7 @@ fn is_caption(text: Str, fields: [Field]) -> Bool {
   [first, second, ..] = text.trim_start_chars(ascii_set("#* ")).words().list() else return false
   first.equals_no_case_ascii("table")
     and second.bytes.any(byte => byte.is_digit())
-    and (fields.size == 1 or fields[1].entry is not :number(_))
+    and (fields.size == 1 or not fields[1].entry.is_number_or_pair())
 }
 
 // True of "Table 3 shows", where a caption would go on with a capital or a mark.

@@ -36,3 +36,12 @@ test "asks about a figure that can't be read" {
 test "asks about columns that don't line up" {
   expect question_on("Item  A  B  E/a  1  2  3/b  100000000  4").starts_with("Which column")
 }
+
+test "a pair is asked about, and isn't left out of its sum" {
+  table = each(
+    "|Group|n|/|a|70 (58.3)|/|b|50|/|c|30|/|Total|150|",
+    "a  70 (58.3)/b         50/c         30/Total    150",
+    "a          50/    70 (58.3)/c          30/Total     150",
+  )
+  expect question_on(table).starts_with(`What figure is meant by "70 (58.3)"`)
+}
