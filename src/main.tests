@@ -210,3 +210,38 @@ test "two figures in parentheses are two negative figures" with scenarios {
     """
   expect_report(manuscript, printed, exit_code: 0)
 }
+
+test "a total that adds up nowhere is a question" with scenarios {
+  manuscript = """
+    Item               2025    2024
+    Sales             1,200   1,050
+    Returns              50      40
+    Total net sales   1,150   1,010
+    """
+  printed = """
+    Table at line 1
+      QUESTION: Is "Total net sales" (line 4) meant to be the sum of lines 2-3? The layout suggests so, but the figures don't settle it. If so, 2 sums fail. For one, "Total net sales" (line 4) in column "2025" is 1,150, but the sum of lines 2-3 is 1,250. The gap is 100, and rounding can explain less than 1.5.
+      verdict: 0 checks made. Settle the questions before relying on a note about rounding.
+
+    1 table, 0 errors, 1 question.
+    """
+  expect_report(manuscript, printed, exit_code: 3)
+}
+
+test "a total that adds up somewhere is an error where it doesn't" with scenarios {
+  manuscript = """
+    Item            2025    2024
+    Goods          1,200   1,050
+    Services          50      40
+    Total sales    1,150   1,090
+    """
+  printed = """
+    Table at line 1
+      read as: "Total sales" (line 4) = lines 2-3
+      ERROR: "Total sales" (line 4) in column "2025" is 1,150, but the sum of lines 2-3 is 1,250. The gap is 100, and rounding can explain less than 1.5.
+      verdict: 2 checks made. A note about rounding would not cover this table.
+
+    1 table, 1 error, 0 questions.
+    """
+  expect_report(manuscript, printed, exit_code: 1)
+}

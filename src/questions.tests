@@ -45,3 +45,15 @@ test "a pair is asked about, and isn't left out of its sum" {
   )
   expect question_on(table).starts_with(`What figure is meant by "70 (58.3)"`)
 }
+
+test "asks about net assets, which aren't a sum" {
+  accounts = """
+    Item                  2025    2024
+    Current assets       2,000   1,800
+    Current liabilities    150     140
+    Net current assets   1,850   1,660
+    Fixed assets         5,000   4,800
+    Total net assets     6,850   6,460
+    """
+  expect question_on(accounts).contains("the figures don't settle it. If so, 2 sums fail.")
+}
