@@ -57,3 +57,55 @@ test "asks about net assets, which aren't a sum" {
     """
   expect question_on(accounts).contains("the figures don't settle it. If so, 2 sums fail.")
 }
+
+type Layout = below | above | named | subtotal | indented | ruled | across
+type Kind = amounts | percentages
+type Count = Int where 2 <= it <= 4
+
+// How far a total is from its parts, which is always more than rounding can explain.
+type Miss = Int where -12 <= it <= 12 and it.abs() >= 3
+
+// Writes one total with a sum for each miss. Its parts come to 100 percent, or to about 1,000,
+// less the miss.
+fn missing_by(misses: [Int], parts: Count, layout: Layout, kind: Kind) -> Text {
+  sign = if kind is :percentages { "%" } else { "" }
+  lanes = List.filled_by(misses.size, lane => {
+    total = if kind is :percentages { 100 } else { 1000 + 37 * lane }
+    others = List.filled_by(parts - 1, part => total / (7 + 3 * part) + lane)
+    ([total - misses[lane] - others.sum()] + others + [total]).map(figure => "{figure}{sign}")
+  })
+
+  names = ["North", "South", "East", "West"][..parts]
+  if layout is :across {
+    return "Item  {names.join("  ")}  Total/{lanes.map(lane => "a  {lane.join("  ")}").join("/")}"
+  }
+
+  cells = List.filled_by(parts + 1, row => lanes.map(lane => lane[row]).join("  "))
+  rows = List.filled_by(parts, row => "{names[row]}  {cells[row]}")
+  total = cells[parts]
+  header = "Item{"  N".repeat(misses.size)}"
+  body = match layout {
+    :below | :across => "{rows.join("/")}/Total  {total}"
+    :above => "Total  {total}/{rows.join("/")}"
+    :named => "{rows.join("/")}/Total net sales  {total}"
+    :subtotal => "Sales:/{rows.join("/")}/Subtotal  {total}"
+    :indented => "Country  {total}/  {rows.join("/  ")}"
+    :ruled => "{rows.join("/")}/-----/{" ".repeat(7)}{total}"
+  }
+
+  "{header}/{body}"
+}
+
+test "if two or more sums of a total are all beyond rounding, none is called an error" (
+  misses: [Miss; 4],
+  sums: Count,
+  parts: Count,
+  layout: Layout,
+  kind: Kind,
+  are_counts: Bool,
+) {
+  table = missing_by(misses[..sums], parts, layout, kind)
+  found = report.of(table.replace("/", "\n"), are_counts)
+  expect found.errors == 0 and not found.text.contains("CORRECTION")
+  expect found.text.contains("the figures don't settle it. If so, {sums} sums fail.")
+}
