@@ -15,7 +15,8 @@
    crosses a failing column.
 5. When the structure is a guess, I get a question, and not an error or a correction.
 6. A cell such as `70 (58.3)` never brings a negative figure into a sum, whatever separates the columns.
-7. My manuscript is never changed.
+7. If a total's two or more sums are all beyond rounding, none is called an error.
+8. My manuscript is never changed.
 
 ## Other rules
 Precision:
@@ -41,8 +42,10 @@ Precision:
 Structure:
 - Two figures in parentheses, such as `(2,951) (2,702)`, are two cells even if one space parts them.
 - A line with a cell such as `70 (58.3)` is a row, unless it's ruled off at the top or names years.
-- A total that the layout points to is sure if at least half of its sums add up, or if all are within
-  a tenth. A plain "Total" of a single column is sure too, unless it looks like an average.
+- A total row or column with two or more sums, all beyond rounding, is a question however close it
+  comes. `--counts` has no say in that. Subtraction is never inferred from the figures.
+- Any other total that the layout points to is sure if at least half of its sums add up, or if all are
+  within a tenth. A plain "Total" of a single column is sure too, unless it looks like an average.
 - A total that nothing points to is believed only if chance would seldom give so good a match.
 - A total that fits only without some of the rows or columns before it is a question.
 - A total that lies among its parts may be an average, and is a question, unless its heading names a

@@ -2,6 +2,7 @@
 import ./bases { Explanation }
 import ./checks { Check, Direction }
 import ./fit { Tally }
+import ./grid { Grid }
 import ./items
 import ./precision { Precision, Role, hundred }
 import ./rounding { Range, Sum }
@@ -138,6 +139,23 @@ fn is_sum_of_shares(table: Structure, found: Explanation, sum: Sum, total: Range
   }
 
   wholes.get(sum.total) == whole
+}
+
+// Finds the total rows and columns that have two or more sums, all of them beyond rounding.
+pub fn Plan.adding_up_nowhere(self, grid: Grid, ranges: [Range]) -> Set<(Direction, Size)> {
+  var misses = Map<(Direction, Size), Int>(), adding_up = Set<(Direction, Size)>()
+  for check in @checks + @averages {
+    :sum(sum, direction) = check else continue
+    position = if direction is :down { grid.row_of(sum.total) } else { grid.column_of(sum.total) }
+    if sum.is_possible(ranges) {
+      adding_up.add((direction, position))
+    } else {
+      misses.increment((direction, position))
+    }
+  }
+
+  misses.retain((total, count) => count >= 2 and not adding_up.has(total))
+  Set.of(misses.keys())
 }
 
 // Gives each cell its role. `is_all_percentages` says that the table's caption calls them so.

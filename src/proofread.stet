@@ -6,7 +6,7 @@ import ./figure { Figure }
 import ./grid
 import ./labels
 import ./plan { Plan }
-import ./precision { Precision }
+import ./precision { Precision, Role }
 import ./rounding { Range }
 import ./structure { Structure }
 import ./verdicts { Judgment }
@@ -26,9 +26,9 @@ pub data Proofed {
 pub fn table(block: Block, are_counts: Bool) -> Proofed {
   arranged = grid.arrange(block)
   precision = precision.of(arranged, block.notes, are_counts)
-  structure = structure.infer(arranged, precision)
-  plan = plan.make(structure, precision)
-  roles = plan.roles(structure, precision, labels.names_a_percentage(block.caption?.text else ""))
+  is_all_percentages = labels.names_a_percentage(block.caption?.text else "")
+  var structure = structure.infer(arranged, precision)
+  (plan, roles) = settle(edit structure, precision, is_all_percentages)
   var ranges = precision.ranges(structure.grid, cell => roles[cell])
   judgment = verdicts.judge(plan.checks, ranges)
 
@@ -47,6 +47,24 @@ pub fn table(block: Block, are_counts: Bool) -> Proofed {
   }
 
   Proofed { structure, precision, plan, ranges, judgment, suggestions }
+}
+
+// Plans the checks, and doubts any total that then adds up nowhere, as it may not be a sum at all.
+// That goes by the very sums that would be judged, so it holds however the total was inferred.
+// Each round but the last leaves fewer totals that are sure.
+fn settle(
+  edit structure: Structure,
+  precision: Precision,
+  is_all_percentages: Bool,
+) -> (Plan, List<Role>) {
+  loop {
+    planned = plan.make(structure, precision)
+    roles = planned.roles(structure, precision, is_all_percentages)
+    ranges = precision.lenient().ranges(structure.grid, cell => roles[cell])
+    doubted = planned.adding_up_nowhere(structure.grid, ranges)
+    if doubted.is_empty() { return (planned, roles) }
+    structure.doubt(doubted, precision)
+  }
 }
 
 fn ranked(cell: Size, found: [Correction], checks: [Check], ranges: [Range]) -> List<Correction> {

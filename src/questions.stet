@@ -6,6 +6,7 @@ import ./names
 import ./plan
 import ./precision
 import ./proofread { Proofed }
+import ./rounding { Range }
 import ./structure { Total }
 
 pub fn about(table: Proofed) -> List<Text> {
@@ -44,18 +45,35 @@ fn is_of_percentages(total: Total, table: Proofed) -> Bool {
 
 // Says what would be wrong if the answer were yes.
 fn consequence(total: Total, table: Proofed) -> Text {
+  is_doubted_though_it_fit = total.group.doubt == :does_not_fit and total.group.fit.confirms()
+  if is_doubted_though_it_fit {
+    failures(total, table, with_exact_hundreds(total, table))
+  } else {
+    failures(total, table, table.ranges)
+  }
+}
+
+// Inference lets a total of 100 percent be rounded, but a check wouldn't.
+fn with_exact_hundreds(total: Total, table: Proofed) -> List<Range> {
+  var ranges = copy table.ranges
+  for sum in table.structure.sums_of(total) {
+    if ranges[sum.total].printed == precision.hundred {
+      ranges[sum.total] = rounding.exactly(precision.hundred)
+    }
+  }
+
+  ranges
+}
+
+fn failures(total: Total, table: Proofed, ranges: [Range]) -> Text {
   failing = table.structure.sums_of(total).filter(sum => {
-    plan.treatment(
-      table.structure,
-      sum,
-      total.direction,
-      table.ranges,
-      is_additive: false,
-    ) is :check | :ask and not sum.is_possible(table.ranges)
+    plan.treatment(table.structure, sum, total.direction, ranges, is_additive: false) is :check
+        | :ask
+      and not sum.is_possible(ranges)
   })
 
   first = failing.first() else return ""
-  example = explain.mismatch(Check.sum(first, total.direction), table.structure.grid, table.ranges)
+  example = explain.mismatch(Check.sum(first, total.direction), table.structure.grid, ranges)
   if failing.size == 1 {
     " If so, {example}"
   } else {

@@ -32,6 +32,19 @@ pub fn infer(take grid: Grid, precision: Precision) -> Structure {
   structure
 }
 
+// Makes questions of these total rows and columns. Percentages may have been explained by taking
+// one of them for a misprint, so they're inferred again.
+pub fn Structure.doubt(edit self, doubted: Set<(Direction, Size)>, precision: Precision) {
+  for edit total in @totals {
+    if total.group.doubt is none and doubted.has((total.direction, total.group.total)) {
+      total.group.doubt = :does_not_fit
+    }
+  }
+
+  rows = @totals.filter(total => total.direction is :down).map(total => total.group)
+  @columns = bases.infer(@grid, precision.lenient(), rows)
+}
+
 // One total of 100 may be an amount, but if most of a row or a column of totals are, they're
 // wholes.
 fn Structure.cells_making_hundred(self, total: Total, precision: Precision) -> List<Size> {
