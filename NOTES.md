@@ -5,11 +5,17 @@
   2 + 2 + 2 = 8 isn't excused, though rounding halves to even could produce it.
 - Should a correction be offered where no row crosses, as in a table of one column? The spec offers
   them only at a crossing, so none is.
+- Should a noted step apply when half or more of the whole figures aren't amounts at all, such as
+  ages, or shares under a heading that doesn't say % or percent? Most figures have to agree with a
+  step, so there it's dropped, and honest amounts can be called an error, against rule 2.
+- Does a total "add up somewhere" if it does so only in a column of zeros, or in another of its
+  breakdowns? It's taken to, so its other sums can be errors.
 
 ## Rules that must always hold
 1. Rounding is never blamed unless there are unrounded figures that would print as these do, and
    that make the sums come out exactly, all at the same time.
-2. A sum whose figures were honestly rounded is never called an error.
+2. A sum whose figures were honestly rounded is never called an error. That includes amounts that
+   were rounded to the one step that their notes give.
 3. A suggested correction repairs every failing sum that contains its cell, and breaks no other.
 4. A suggested correction changes one digit or swaps two neighbors, in a cell where a failing row
    crosses a failing column.
