@@ -67,9 +67,8 @@ fn with_exact_hundreds(total: Total, table: Proofed) -> List<Range> {
 
 fn failures(total: Total, table: Proofed, ranges: [Range]) -> Text {
   failing = table.structure.sums_of(total).filter(sum => {
-    plan.treatment(table.structure, sum, total.direction, ranges, is_additive: false) is :check
-        | :ask
-      and not sum.is_possible(ranges)
+    treatment = plan.treatment(table.structure, sum, total.direction, ranges, is_additive: false)
+    treatment is :check | :ask and not sum.is_possible(ranges)
   })
 
   first = failing.first() else return ""
