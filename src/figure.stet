@@ -24,9 +24,18 @@ pub const group_separators: List<Text> = [",", " ", "\u{a0}", "\u{2009}", "\u{20
 // The value of one in the figure's last digit, in ticks.
 pub fn Figure.unit(self) -> i128 { ticks_per_digit(@places) }
 
-pub fn ticks_per_digit(places: Places) -> i128 { 10.pow(tick_places - places) }
+pub fn ticks_per_digit(places: Places) -> i128 {
+  claim result == last_digit(places)
+
+  10.pow(tick_places - places)
+}
+
+// What one in the last digit is worth, in a figure with this many decimal places.
+pub spec fn last_digit(places: Places) -> Int { ticks_in_one / 10.power(places) }
 
 pub fn parse(text: Str) -> Figure? {
+  claim if result is some(number) { number.text == text }
+
   var rest = without_footnotes(text)
   var has_percent_sign = strip_percent_sign(edit rest)
   has_currency = strip_any(edit rest, currency_signs)

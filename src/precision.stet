@@ -20,6 +20,16 @@ pub data Precision {
 }
 
 pub fn of(grid: Grid, note_text: Str, are_counts: Bool) -> Precision {
+  claim result.are_counts == are_counts
+  claim if result.step is some(step) {
+    any noted in notes.steps(note_text) { step == noted * ticks_in_one }
+  }
+
+  // A zero is never denied its negative half in a table that has a negative figure.
+  claim result.has_negatives == any row in grid.rows {
+    any each in row.entries { each is :number(number) and number.value < 0 }
+  }
+
   amounts = grid.all_columns()
     .filter(column => not labels.names_a_percentage(grid.headings[column]))
     .flat_map(column => figures_in(grid, column))
@@ -61,6 +71,9 @@ pub fn Precision.range(self, entry: Entry, role: Role) -> Range? {
 
 // The range of every cell. One that isn't known only holds its place, so no check may use it.
 pub fn Precision.ranges(self, grid: Grid, role_of: fn(Size) -> Role) -> List<Range> {
+  claim result.size == grid.rows.size * grid.headings.size
+  claim every cell, range in result { @is_range_for(range, grid.entry(cell), role_of(cell)) }
+
   List.filled_by(
     grid.rows.size * grid.headings.size,
     cell => @range(grid.entry(cell), role_of(cell)) else rounding.exactly(0),
@@ -68,11 +81,48 @@ pub fn Precision.ranges(self, grid: Grid, role_of: fn(Size) -> Role) -> List<Ran
 }
 
 pub fn Precision.range_of(self, number: Figure, role: Role) -> Range {
+  claim @is_range_of(result, number, role)
+
+  // A figure is never given more room than its last digit leaves, unless a note says so.
+  claim if @step is none or role is not :amount or number.places > 0 {
+    2 * (result.high - number.value) <= figure.last_digit(number.places)
+      and 2 * (number.value - result.low) <= figure.last_digit(number.places)
+  }
+
   step = @step_of(number, role) else return rounding.exactly(number.value)
   range = rounding.to_nearest(number.value, step)
 
   // Where nothing is negative, a printed 0 can't be hiding less than nothing.
   if number.value == 0 and not @has_negatives { Range { ..range, low: 0 } } else { range }
+}
+
+// Says whether an unrounded `value` would be printed as `number`, by the rules in NOTES.md.
+pub spec fn Precision.prints_as(self, value: Int, number: Figure, role: Role) -> Bool {
+  if role is :whole and number.value == hundred { return value == hundred }
+  if number.value == 0 and value < 0 and not @has_negatives { return false }
+
+  is_whole_amount = role is :amount and number.places == 0 and not number.has_percent_sign
+  if is_whole_amount and @step is some(step) and step > 0 and number.value % step == 0 {
+    rounding.rounds_to(value, number.value, step)
+  } else if is_whole_amount and @are_counts {
+    value == number.value
+  } else {
+    rounding.rounds_to(value, number.value, figure.last_digit(number.places))
+  }
+}
+
+pub spec fn Precision.is_range_of(self, range: Range, number: Figure, role: Role) -> Bool {
+  range.printed == number.value and every value: i128 {
+    rounding.is_within(value, range) == @prints_as(value, number, role)
+  }
+}
+
+pub spec fn Precision.is_range_for(self, range: Range, entry: Entry, role: Role) -> Bool {
+  if entry is :number(number) {
+    @is_range_of(range, number, role)
+  } else {
+    range.low == 0 and range.high == 0
+  }
 }
 
 // Returns none for a figure that wasn't rounded.

@@ -57,3 +57,30 @@ test "a zero can be negative only in a table with negative figures" {
   expect span(with_notes(""), "0") == "0 to 0.5"
   expect span(of(grid_of("a  -1\nb  0"), "", false), "0") == "-0.5 to 0.5"
 }
+
+// What may stand before and after a figure's digits.
+table Style | before: Str | after: Str | sign: Int {
+  bare      | ""          | ""         | 1
+  plus      | "+"         | "*"        | 1
+  priced    | "£ "        | " [2.5]"   | 1
+  minus     | "−"         | "²"        | -1
+  owed      | "$("        | ")"        | -1
+}
+
+// The claims start from a figure's value and places, so this starts from its text.
+test "a range reaches half of the last digit that's printed, even if that's a zero" (
+  digits: u32,
+  places: figure.Places,
+  style: Style,
+) {
+  count = Int(digits) + 1
+  scale = 10.pow(places)
+  fraction = if places == 0 { "" } else { ".{(count % scale).zero_pad(places)}" }
+  text = "{style.before}{(count / scale).with_commas()}{fraction}{style.after}"
+  range = with_notes("").range(entry.parse(text), :amount) else panic("it's a figure")
+
+  half = ticks_in_one / scale / 2
+  (nearest, farthest) = ((2 * count - 1) * half, (2 * count + 1) * half - 1)
+  expect (range.low, range.high)
+    == if style.sign > 0 { (nearest, farthest) } else { (-farthest, -nearest) }
+}

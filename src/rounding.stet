@@ -20,7 +20,7 @@ pub fn to_nearest(printed: i128, step: i128) -> Range {
   }
 }
 
-spec fn rounds_to(value: Int, printed: Int, step: Int) -> Bool {
+pub spec fn rounds_to(value: Int, printed: Int, step: Int) -> Bool {
   twice_off = 2 * (value - printed)
   -step < twice_off < step
     or (twice_off == -step and printed > 0)
