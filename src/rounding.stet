@@ -67,8 +67,28 @@ pub spec fn could_print_as(values: [i128], ranges: [Range]) -> Bool {
     and every cell in 0..values.size { is_within(values[cell], ranges[cell]) }
 }
 
+// The least and the most that a term could add to its sum.
+spec fn least(term: Term, ranges: [Range]) -> Int {
+  range = ranges.get(term.cell) else return 0
+  if term.is_subtracted { -range.high } else { range.low }
+}
+
+spec fn most(term: Term, ranges: [Range]) -> Int {
+  range = ranges.get(term.cell) else return 0
+  if term.is_subtracted { -range.low } else { range.high }
+}
+
+// The parts can be rounded far enough to meet the total.
+pub spec fn is_within_rounding(sum: Sum, ranges: [Range]) -> Bool {
+  ranges.get(sum.total) is some(total)
+    and sum.parts.sum(term => least(term, ranges)) <= total.high
+    and sum.parts.sum(term => most(term, ranges)) >= total.low
+}
+
 // The range of what the parts add up to.
 pub fn add_up(parts: [Term], ranges: [Range]) -> Range {
+  claim result.low == parts.sum(term => least(term, ranges))
+  claim result.high == parts.sum(term => most(term, ranges))
   claim every values: [i128] {
     if could_print_as(values, ranges) { is_within(parts.sum(term => signed(term, values)), result) }
   }
@@ -84,6 +104,8 @@ pub fn add_up(parts: [Term], ranges: [Range]) -> Range {
 
 // Says whether rounding could explain this sum, if it were the only one.
 pub fn Sum.is_possible(self, ranges: [Range]) -> Bool {
+  claim result == is_within_rounding(self, ranges)
+
   // Honestly rounded figures are never called an error.
   claim every values: [i128] {
     if could_print_as(values, ranges) and comes_out(self, values) { result }
