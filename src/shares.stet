@@ -1,65 +1,89 @@
 // What rounding can explain of a printed percentage.
+part proofs/shares
+
 import ./precision { hundred }
 import ./rounding { Range }
 
 // One cell gives another as a percentage of a third, or as a percentage change from it.
 pub data Share { percent: Size, part: Size, whole: Size, is_change: Bool = false }
 
+// An unrounded part and whole. A tick of either can be worth many ticks of a percentage, so they're
+// counted in fractions of a tick, `per_tick` to each.
+spec data Unrounded { part: Int, whole: Int, per_tick: Int }
+
+spec fn are_within(figures: Unrounded, part: Range, whole: Range) -> Bool {
+  figures.per_tick > 0
+    and part.low * figures.per_tick <= figures.part <= part.high * figures.per_tick
+    and whole.low * figures.per_tick <= figures.whole <= whole.high * figures.per_tick
+}
+
+// Says whether the part is this percentage of the whole, once that's cut down to a whole tick.
+spec fn come_to(figures: Unrounded, percent: Int) -> Bool {
+  if figures.whole > 0 {
+    percent * figures.whole <= figures.part * hundred < (percent + 1) * figures.whole
+  } else {
+    percent * figures.whole >= figures.part * hundred > (percent + 1) * figures.whole
+  }
+}
+
+spec fn could_give(part: Range, whole: Range, percent: Int) -> Bool {
+  opaque
+  any figures: Unrounded {
+    are_within(figures, part, whole) and come_to(figures, percent)
+  }
+}
+
+// Says whether some part and whole within their ranges give this percentage, or this change.
+spec fn Share.could_be(self, percent: Int, ranges: [Range]) -> Bool {
+  ranges.get(@part) is some(part)
+    and ranges.get(@whole) is some(whole)
+    and could_give(part, whole, if @is_change { percent + hundred } else { percent })
+}
+
+// Says whether they give the one that's printed. The tick on each side is for halves.
+pub spec fn Share.is_within_rounding(self, ranges: [Range]) -> Bool {
+  printed = ranges.get(@percent) else return false
+  any percent in printed.low - 1..=printed.high + 1 { @could_be(percent, ranges) }
+}
+
 // The percentages that the part could be of the whole, each cut down to a whole tick. Returns none
 // if the whole could be zero, or is so small that the answer is too large to count.
 fn percentage(part: Range, whole: Range) -> Range? {
-  claim if result is some(range) {
-    every x: i128 {
-      every w: i128 {
-        if rounding.is_within(x, part) and rounding.is_within(w, whole) {
-          has_percentage(range, x, w)
-        }
-      }
-    }
-  }
+  claim if result is some(range) { spans_corners(range, part, whole) }
 
   if whole.low <= 0 { return none }
   for_low = if part.low >= 0 { whole.high } else { whole.low }
   for_high = if part.high >= 0 { whole.low } else { whole.high }
-  range = Range {
+  Range {
     printed: try part.printed.mul_div(hundred, whole.printed, :floor),
     low: try part.low.mul_div(hundred, for_low, :floor),
     high: try part.high.mul_div(hundred, for_high, :floor),
   }
-
-  prove every x: i128 {
-    every w: i128 {
-      if rounding.is_within(x, part) and rounding.is_within(w, whole) {
-        has_percentage(range, x, w)
-      }
-    }
-  } by {
-    corners_are_extreme(range, part, whole, x, w)
-  }
-
-  range
-}
-
-spec fn has_percentage(range: Range, part: Int, whole: Int) -> Bool {
-  range.low * whole <= part * hundred < (range.high + 1) * whole
-}
-
-proof fn corners_are_extreme(range: Range, part: Range, whole: Range, x: Int, w: Int) {
-  require whole.low > 0, rounding.is_within(x, part), rounding.is_within(w, whole)
-  require range.low * (if part.low >= 0 { whole.high } else { whole.low }) <= part.low * hundred
-  require part.high * hundred
-    < (range.high + 1) * (if part.high >= 0 { whole.low } else { whole.high })
-  claim has_percentage(range, x, w)
 }
 
 // What the percentage works out to, or none if it can't be worked out.
 pub fn Share.work_out(self, ranges: [Range]) -> Range? {
+  claim if result is some(range) {
+    every percent: i128 {
+      rounding.is_within(percent, range) == @could_be(percent, ranges)
+    }
+  }
+
   (part, whole) = (ranges[@part], ranges[@whole])
   if @is_change {
     return (try percentage(part, whole)).plus(rounding.exactly(-hundred))
   }
 
-  if whole.high < 0 { percentage(part.negated(), whole.negated()) } else { percentage(part, whole) }
+  if whole.high >= 0 { return percentage(part, whole) }
+  (top, bottom) = (part.negated(), whole.negated())
+  prove every percent: i128 {
+    could_give(top, bottom, percent) == could_give(part, whole, percent)
+  } by {
+    signs_cancel(part, whole, top, bottom, percent)
+    signs_cancel(top, bottom, part, whole, percent)
+  }
+
+  percentage(top, bottom)
 }
 
 // With exact counts, a percentage is often exactly a half, so either way of rounding one is
@@ -70,5 +94,10 @@ pub fn Share.printed(self, ranges: [Range]) -> Range {
 }
 
 pub fn Share.is_possible(self, ranges: [Range]) -> Bool {
-  @work_out(ranges) is some(worked_out) and @printed(ranges).overlaps(worked_out)
+  claim result == (@work_out(ranges) is not none and @is_within_rounding(ranges))
+
+  worked_out = @work_out(ranges) else return false
+  printed = @printed(ranges)
+  prove if printed.overlaps(worked_out) { @could_be(max(printed.low, worked_out.low), ranges) }
+  printed.overlaps(worked_out)
 }

@@ -32,3 +32,21 @@ test "the range is no wider than its corners" (part: i16, whole: u8) {
   range = percentage(top, bottom) else panic("the whole is positive")
   expect corners.min() == range.low and corners.max() == range.high
 }
+
+test "a percentage that was worked out from the unrounded figures is never an error" (
+  part: i16,
+  whole: i16,
+  is_change: Bool,
+) {
+  // These are in hundredths. A whole that's printed as 0, or a change from below it, isn't checked.
+  bottom = if whole < 0 and not is_change { Int(whole) - 50 } else { Int(whole).abs() + 50 }
+  top = Int(part)
+  measured = if is_change { top - bottom } else { top }
+  ranges =
+    [nearest(100 * measured, bottom), nearest(top, 100), nearest(bottom, 100)][..].map(rounded)
+  expect Share { ..share, is_change }.is_possible(ranges)
+}
+
+fn nearest(top: Int, bottom: Int) -> Int {
+  top.sign() * bottom.sign() * ((2 * top.abs() + bottom.abs()) / (2 * bottom.abs()))
+}
