@@ -13,7 +13,8 @@
 
 ## Rules that must always hold
 1. Rounding is never blamed unless there are unrounded figures that would print as these do, and
-   that make the sums come out exactly, all at the same time.
+   that make the sums come out exactly, all at the same time. Those are all the sums that are
+   excused, and all that add up as printed.
 2. A sum whose figures were honestly rounded is never called an error. That includes amounts that
    were rounded to the one step that their notes give.
 3. A suggested correction repairs every failing sum that contains its cell, and breaks no other.

@@ -95,3 +95,40 @@ test "a large slip is traced to its cell, and each correction leaves no error" (
     expect not proofed(corrected).judgment.verdicts.has(:error)
   }
 }
+
+// Two sections of two rows, with some dashes. A third of the figures are then moved by up to 1,
+// which makes many sums that are possible alone and impossible together.
+fn nudged(seed: u64) -> List<Printed> {
+  var rng = random.new(seed)
+  rows = List.filled_by(4, _ => List.filled_by(2, _ => rng.below(2) * (10 + rng.below(30))))
+  layout = [
+    ("a", 0, 1),
+    ("b", 1, 2),
+    ("Subtotal", 0, 2),
+    ("c", 2, 3),
+    ("d", 3, 4),
+    ("Subtotal", 2, 4),
+    ("Total", 0, 4),
+  ]
+  layout[..].map(((label, from, to)) => {
+    sums = List.filled_by(2, column => rows[from..to].sum(row => row[column]))
+    cells = (sums + [sums.sum()]).map(sum => {
+      nudge = if rng.below(3) == 0 { rng.below(3) - 1 } else { 0 }
+      if sum == 0 { "-" } else { "{sum + nudge}" }
+    })
+
+    Printed { label, cells }
+  })
+}
+
+fn expect_to_hold_together(result: Proofed) {
+  for at, check in result.plan.checks {
+    if result.judgment.verdicts[at] is :exact | :excused and check is :sum(sum, _) {
+      expect sum.is_exact(result.judgment.unrounded)
+    }
+  }
+}
+
+test "sums that are excused hold together with those that add up as printed" (seed: u64) {
+  expect_to_hold_together(proofed(nudged(seed)))
+}

@@ -103,3 +103,10 @@ test "counts with their percentages aren't said to be justified" {
   text = report_on("Group  n (%)/a   70 (48.3)/b   50 (51.6)/Total  120 (100.0)")
   expect text.contains(`What figure is meant by "70 (48.3)"`) and not text.contains("justified")
 }
+
+test "a sum that adds up as printed still limits the others after it has been in a conflict" {
+  text = report_on(
+    "Place  A  B  Total/a  12  -  12/b  -  -  -/Subtotal  12  -  12/c  27  36  64/d  28  20  48/Subtotal  55  57  112/Total  66  57  124"
+  )
+  expect text.count("ERROR: No unrounded figures") == 2 and not text.contains("rounding:")
+}

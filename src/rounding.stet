@@ -78,6 +78,16 @@ spec fn most(term: Term, ranges: [Range]) -> Int {
   if term.is_subtracted { -range.low } else { range.high }
 }
 
+spec fn as_printed(term: Term, ranges: [Range]) -> Int {
+  range = ranges.get(term.cell) else return 0
+  if term.is_subtracted { -range.printed } else { range.printed }
+}
+
+pub spec fn adds_up_as_printed(sum: Sum, ranges: [Range]) -> Bool {
+  ranges.get(sum.total) is some(total)
+    and sum.parts.sum(term => as_printed(term, ranges)) == total.printed
+}
+
 // The parts can be rounded far enough to meet the total.
 pub spec fn is_within_rounding(sum: Sum, ranges: [Range]) -> Bool {
   ranges.get(sum.total) is some(total)
@@ -87,6 +97,7 @@ pub spec fn is_within_rounding(sum: Sum, ranges: [Range]) -> Bool {
 
 // The range of what the parts add up to.
 pub fn add_up(parts: [Term], ranges: [Range]) -> Range {
+  claim result.printed == parts.sum(term => as_printed(term, ranges))
   claim result.low == parts.sum(term => least(term, ranges))
   claim result.high == parts.sum(term => most(term, ranges))
   claim every values: [i128] {

@@ -5,7 +5,7 @@
 // variables (Dutertre and de Moura, 2006). Its answer is only a proposal, which the caller checks.
 import ./rounding { Range, Sum }
 
-// Sums that were given up on, by their index. `is_certain` says that they're impossible together.
+// Sums that weren't found to hold together, by their index. `is_certain` says that they can't.
 pub data Conflict { sums: List<Int>, is_certain: Bool }
 
 pub data Proposal { values: List<i128>, conflicts: List<Conflict> }
@@ -25,20 +25,30 @@ data Search {
 // keep to whole ticks, so nothing else stops the search from going round in circles.
 const steps_per_variable = 100
 
+// The values suit every sum except the mismatches that are in a conflict. A sum that adds up as
+// printed is never given up on, or a later mismatch could be excused at its expense.
 pub fn propose(sums: [Sum], ranges: [Range]) -> Proposal {
+  printed = ranges.map(range => range.printed)
+  is_mismatch = sums.map(sum => gap_of(sum, printed) != 0)
   var search = start(sums, ranges), conflicts = List<Conflict>()
   for _ in 0..=steps_per_variable * search.values.size {
     (row, target) = search.first_out_of_bounds()
       else return Proposal { values: copy search.values[..ranges.size], conflicts }
 
-    if search.correct(row, target) is some(conflict) {
-      for index in conflict.sums { search.is_given_up[index] = true }
-      conflicts.push(conflict)
-    }
+    conflict = search.correct(row, target) else continue
+    blamed = conflict.sums.filter(index => is_mismatch[index] and not search.is_given_up[index])
+    if blamed.is_empty() { break }
+    for index in blamed { search.is_given_up[index] = true }
+    conflicts.push(conflict)
   }
 
-  everything = Conflict { sums: List.filled_by(sums.size, index => index), is_certain: false }
-  Proposal { values: ranges.map(range => range.printed), conflicts: [everything] }
+  // The search is stuck. The printed figures at least suit the sums that add up as printed.
+  left = List.filled_by(sums.size, index => index).filter(index => not search.is_given_up[index])
+  if left.any(index => is_mismatch[index]) {
+    conflicts.push(Conflict { sums: left, is_certain: false })
+  }
+
+  Proposal { values: printed, conflicts }
 }
 
 fn start(sums: [Sum], ranges: [Range]) -> Search {

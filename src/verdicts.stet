@@ -15,17 +15,38 @@ pub data Conflict { checks: List<Int>, is_certain: Bool }
 pub data Judgment {
   verdicts: List<Verdict>,
   conflicts: List<Conflict>,
-  unrounded: List<i128>,  // the figures that excuse every sum that's excused
+  unrounded: List<i128>,  // figures that suit every sum that's exact or excused
 }
 
 pub fn judge(checks: [Check], ranges: [Range]) -> Judgment {
   claim result.verdicts.size == checks.size
 
-  // One set of figures, which would print as the table does, makes every excused sum come out.
+  // One set of figures, which would print as the table does, makes every excused sum come out,
+  // along with every sum that adds up as printed.
   claim rounding.could_print_as(result.unrounded, ranges)
   claim every at, check in checks {
-    if result.verdicts[at] is :excused and check is :sum(sum, _) {
+    if result.verdicts[at] is :exact | :excused and check is :sum(sum, _) {
       rounding.comes_out(sum, result.unrounded)
+    }
+  }
+
+  claim every at, check in checks {
+    if check is :sum(sum, _) {
+      (result.verdicts[at] is :exact) == rounding.adds_up_as_printed(sum, ranges)
+    }
+  }
+
+  // Some part and whole give each percentage that isn't an error.
+  claim every at, check in checks {
+    if result.verdicts[at] is not :error and check is :share(share) {
+      share.is_within_rounding(ranges)
+    }
+  }
+
+  // A mismatch that isn't excused is never dropped.
+  claim every at, verdict in result.verdicts {
+    if verdict is :in_conflict {
+      any conflict in result.conflicts { conflict.checks.has(at) }
     }
   }
 
@@ -48,8 +69,13 @@ pub fn judge(checks: [Check], ranges: [Range]) -> Judgment {
   (unrounded, conflicts) = search(checks, ranges)
   if not rounding.are_in_range(unrounded, ranges) { panic("the search left a figure's range") }
   contested = Set.of(conflicts.flat_map(conflict => conflict.checks))
-  verdicts =
-    List.filled_by(checks.size, at => verdict(checks[at], ranges, unrounded, contested.has(at)))
+  verdicts = List.filled_by(checks.size, at => verdict_on(checks[at], ranges, contested.has(at)))
+  for at, check in checks {
+    if verdicts[at] is :exact | :excused and check is :sum(sum, _) and not sum.is_exact(unrounded) {
+      panic("the search left a sum unsolved, and reported no conflict")
+    }
+  }
+
   Judgment { verdicts, conflicts, unrounded }
 }
 
@@ -72,15 +98,8 @@ fn search(checks: [Check], ranges: [Range]) -> (List<i128>, List<Conflict>) {
   (proposal.values, conflicts)
 }
 
-fn verdict(check: Check, ranges: [Range], unrounded: [i128], is_contested: Bool) -> Verdict {
+fn verdict_on(check: Check, ranges: [Range], is_contested: Bool) -> Verdict {
   if not check.is_possible(ranges) { return :error }
   if check.is_exact(ranges) { return :exact }
-  match check {
-    :sum(sum, _) => if not is_contested and sum.is_exact(unrounded) {
-      :excused
-    } else {
-      :in_conflict
-    }
-    :share(_) => :excused
-  }
+  if is_contested { :in_conflict } else { :excused }
 }
