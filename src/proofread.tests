@@ -132,3 +132,7 @@ fn expect_to_hold_together(result: Proofed) {
 test "sums that are excused hold together with those that add up as printed" (seed: u64) {
   expect_to_hold_together(proofed(nudged(seed)))
 }
+
+test "each conflict in a table with subtotals one way is confirmed" (seed: u64) {
+  expect proofed(nudged(seed)).judgment.conflicts.all(conflict => conflict.is_certain)
+}

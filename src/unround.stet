@@ -5,8 +5,9 @@
 // variables (Dutertre and de Moura, 2006). Its answer is only a proposal, which the caller checks.
 import ./rounding { Range, Sum }
 
-// Sums that weren't found to hold together, by their index. `is_certain` says that they can't.
-pub data Conflict { sums: List<Int>, is_certain: Bool }
+// Sums that weren't found to hold together, by their index. If they can't, then taking each as many
+// times as `times` says should show it.
+pub data Conflict { sums: List<Int>, times: List<Int> }
 
 pub data Proposal { values: List<i128>, conflicts: List<Conflict> }
 
@@ -45,7 +46,7 @@ pub fn propose(sums: [Sum], ranges: [Range]) -> Proposal {
   // The search is stuck. The printed figures at least suit the sums that add up as printed.
   left = List.filled_by(sums.size, index => index).filter(index => not search.is_given_up[index])
   if left.any(index => is_mismatch[index]) {
-    conflicts.push(Conflict { sums: left, is_certain: false })
+    conflicts.push(Conflict { sums: left, times: List.filled(left.size, 0) })
   }
 
   Proposal { values: printed, conflicts }
@@ -132,27 +133,33 @@ fn Search.first_out_of_bounds(self) -> (Size, i128)? {
 fn Search.correct(edit self, row: Size, target: i128) -> Conflict? {
   equation = @equations[row]
   must_rise = target > @values[equation.variable]
-  var chosen: Int? = none, most_room: i128 = 0, has_room = false
+  var chosen: Int? = none, most_room: i128 = 0
   for variable, weight in equation.weights {
     room = @room_for(variable, is_up: must_rise == (weight > 0))
-    if room > 0 { has_room = true }
     if weight.abs() == 1 and room > most_room {
       chosen = variable
       most_room = room
     }
   }
 
-  entering = chosen else {
-    gaps =
-      (equation.weights.keys() + [equation.variable]).filter(variable => variable >= @ranges.size)
-    return Conflict {
-      sums: gaps.map(variable => variable - @ranges.size).sorted(),
-      is_certain: not has_room,
-    }
-  }
-
+  entering = chosen else return @conflict_in(equation)
   @pivot(row, entering, target)
   none
+}
+
+// An equation is a mix of the sums, and has the gap of each that went into it.
+fn Search.conflict_in(self, equation: Equation) -> Conflict {
+  gaps = (equation.weights.keys() + [equation.variable])
+    .filter(variable => variable >= @ranges.size)
+    .sorted()
+  Conflict {
+    sums: gaps.map(variable => variable - @ranges.size),
+    times: gaps.map(variable => if variable == equation.variable {
+      -1
+    } else {
+      equation.weights[variable]
+    }),
+  }
 }
 
 fn Search.room_for(self, variable: Int, is_up: Bool) -> i128 {

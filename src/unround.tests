@@ -17,7 +17,7 @@ test "a subtotal can't be rounded both ways" {
   ranges = rounded([10, 10, 10, 10, 42, 10, 53])
   nested = [sum_of(4, [0, 1, 2, 3]), sum_of(6, [4, 5])]
   expect nested.all(sum => sum.is_possible(ranges))
-  expect propose(nested, ranges).conflicts == [Conflict { sums: [0, 1], is_certain: true }]
+  expect propose(nested, ranges).conflicts == [Conflict { sums: [0, 1], times: [-1, -1] }]
 }
 
 // Lists what each row or column of a table covers: single items, a subtotal of each few, and all.

@@ -1,5 +1,6 @@
 // Judges each check of a table.
 import ./checks { Check }
+import ./clashes { Multiple }
 import ./rounding { Range, Sum }
 import ./unround
 
@@ -61,6 +62,11 @@ pub fn judge(checks: [Check], ranges: [Range]) -> Judgment {
     }
   }
 
+  // Nor are sums called impossible together if any such figures make them all come out.
+  claim every conflict in result.conflicts {
+    if conflict.is_certain { are_impossible(conflict.checks, checks, ranges) }
+  }
+
   // Everything that's out of rounding's reach is an error.
   claim every at, check in checks {
     (result.verdicts[at] is :error) == not check.is_possible(ranges)
@@ -90,12 +96,31 @@ fn search(checks: [Check], ranges: [Range]) -> (List<i128>, List<Conflict>) {
   }
 
   proposal = unround.propose(sums, ranges)
-  conflicts = proposal.conflicts.map(found => Conflict {
-    checks: found.sums.map(sum => indexes[sum]),
-    is_certain: found.is_certain,
+  conflicts = proposal.conflicts.map(
+    found => confirmed(found.sums.map(sum => indexes[sum]), found.times, checks, ranges)
+  )
+  (proposal.values, conflicts)
+}
+
+fn confirmed(take at_fault: List<Int>, times: [Int], checks: [Check], ranges: [Range]) -> Conflict {
+  claim if result.is_certain { are_impossible(result.checks, checks, ranges) }
+
+  mix = List.filled_by(at_fault.size, n => {
+    :sum(sum, _) = checks[at_fault[n]] else panic("only sums are searched")
+    Multiple { sum, times: times[n] }
   })
 
-  (proposal.values, conflicts)
+  Conflict { checks: at_fault, is_certain: clashes.is_impossible(mix, ranges) }
+}
+
+pub spec fn are_impossible(indexes: [Int], checks: [Check], ranges: [Range]) -> Bool {
+  every values: [i128] {
+    if rounding.could_print_as(values, ranges) {
+      any at in indexes {
+        checks.get(at) is some(:sum(sum, _)) and not rounding.comes_out(sum, values)
+      }
+    }
+  }
 }
 
 fn verdict_on(check: Check, ranges: [Range], is_contested: Bool) -> Verdict {
