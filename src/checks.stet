@@ -5,7 +5,17 @@ import ./shares { Share }
 pub type Direction = down | across
 pub type Check = sum(Sum, Direction) | share(Share)
 
+// Says whether some unrounded figures could suit this check, if it were the only one.
+pub spec fn Check.is_within_rounding(self, ranges: [Range]) -> Bool {
+  match self {
+    :sum(sum, _) => rounding.is_within_rounding(sum, ranges)
+    :share(share) => share.is_within_rounding(ranges)
+  }
+}
+
 pub fn Check.is_possible(self, ranges: [Range]) -> Bool {
+  claim result == @is_within_rounding(ranges)
+
   match self {
     :sum(sum, _) => sum.is_possible(ranges)
     :share(share) => share.is_possible(ranges)
@@ -39,7 +49,7 @@ pub fn Check.subject(self) -> Size {
 }
 
 pub fn Check.cells(self) -> List<Size> {
-  claim every cell in result { @contains(cell) }
+  claim every cell: Size { result.has(cell) == @contains(cell) }
 
   match self {
     :sum(sum, _) => sum.parts.map(term => term.cell) + [sum.total]
@@ -52,6 +62,16 @@ pub fn Check.contains(self, cell: Size) -> Bool {
     :sum(sum, _) => sum.total == cell or sum.parts.any(term => term.cell == cell)
     :share(share) => share.percent == cell or share.part == cell or share.whole == cell
   }
+}
+
+// A figure that a check doesn't contain has no say in it.
+pub proof fn others_are_unaffected(check: Check, ranges: [Range], cell: Size, range: Range) {
+  about check.is_within_rounding(ranges.with_item_at(cell, range))
+
+  require cell < ranges.size, not check.contains(cell)
+
+  claim check.is_within_rounding(ranges.with_item_at(cell, range))
+    == check.is_within_rounding(ranges)
 }
 
 pub fn Check.size(self) -> Int {

@@ -1,6 +1,7 @@
 // Proposes a correction where a failing row crosses a failing column.
 import ./checks { Check, Direction }
 import ./figure { Figure }
+import ./precision { Precision, Role }
 import ./rounding { Range }
 import ./slips
 
@@ -8,27 +9,26 @@ pub data Correction { figure: Figure, range: Range }
 
 // The cells that are in both a failing check down and a failing check across.
 pub fn crossings(checks: [Check], ranges: [Range]) -> List<Size> {
-  claim every cell in result {
-    fails_through(cell, :down, checks, ranges) and fails_through(cell, :across, checks, ranges)
-  }
+  claim every cell: Size { result.has(cell) == is_crossing(cell, checks, ranges) }
 
   across = failing_cells(:across, checks, ranges)
   failing_cells(:down, checks, ranges).keys().filter(cell => across.has(cell)).sorted()
 }
 
-pub spec fn fails_through(
-  cell: Size,
-  direction: Direction,
-  checks: [Check],
-  ranges: [Range],
-) -> Bool {
+pub spec fn is_crossing(cell: Size, checks: [Check], ranges: [Range]) -> Bool {
+  fails_through(cell, :down, checks, ranges) and fails_through(cell, :across, checks, ranges)
+}
+
+spec fn fails_through(cell: Size, direction: Direction, checks: [Check], ranges: [Range]) -> Bool {
   any check in checks {
-    check.direction() == direction and check.contains(cell) and not check.is_possible(ranges)
+    check.direction() == direction and check.contains(cell) and not check.is_within_rounding(ranges)
   }
 }
 
 fn failing_cells(direction: Direction, checks: [Check], ranges: [Range]) -> Set<Size> {
-  claim every cell in result { fails_through(cell, direction, checks, ranges) }
+  claim every cell: Size {
+    result.has(cell) == fails_through(cell, direction, checks, ranges)
+  }
 
   var cells = Set<Size>()
   for check in checks {
@@ -40,27 +40,37 @@ fn failing_cells(direction: Direction, checks: [Check], ranges: [Range]) -> Set<
   cells
 }
 
+// With this range in the cell, every check that contains it passes, and so does every other that
+// passed before.
+pub spec fn repairs(cell: Size, range: Range, checks: [Check], ranges: [Range]) -> Bool {
+  cell < ranges.size and every check in checks {
+    if check.contains(cell) or check.is_within_rounding(ranges) {
+      check.is_within_rounding(ranges.with_item_at(cell, range))
+    }
+  }
+}
+
 // Lists what `printed` may have been meant to be. `ranges` is only borrowed to try each in place.
 pub fn for_cell(
   cell: Size,
   printed: Figure,
   checks: [Check],
   edit ranges: List<Range>,
-  range_of: fn(Figure) -> Range,
+  precision: Precision,
+  role: Role,
 ) -> List<Correction> {
   claim ranges == old ranges
   claim every correction in result {
     slips.is_one_slip(printed.text.bytes, correction.figure.text.bytes)
   }
 
-  // Every check that the cell is in then passes, whether it failed before or not.
+  // Its range is that of the figure that a reader would see.
   claim every correction in result {
-    every check in checks {
-      if check.contains(cell) {
-        check.is_possible((old ranges).with_item_at(cell, correction.range))
-      }
-    }
+    figure.parse(correction.figure.text) == correction.figure
+      and precision.is_range_of(correction.range, correction.figure, role)
   }
+
+  claim every correction in result { repairs(cell, correction.range, checks, old ranges) }
 
   // The short checks go first, since they rule out most slips at the least cost.
   affected = checks.filter(check => check.contains(cell)).sorted_by(check => check.size())
@@ -69,7 +79,7 @@ pub fn for_cell(
   for bytes in slips.undoings(printed.text.bytes) {
     corrected =
       figure.parse(bytes.utf8() else panic("only ASCII digits were changed")) else continue
-    range = range_of(corrected)
+    range = precision.range_of(corrected, role)
     ranges[cell] = range
     if affected.all(check => check.is_possible(ranges)) {
       found.push(Correction { figure: corrected, range })

@@ -11,13 +11,20 @@ fn checks_of_square() -> List<Check> {
   ])
 }
 
-fn rounded(printed: Figure) -> Range { rounding.to_nearest(printed.value, printed.unit()) }
+const as_printed = Precision { step: none, are_counts: false, has_negatives: true }
 
 fn suggestions(table: Str) -> List<Text> {
   figures = table.words().map(word => figure.parse(word) else panic("the test has only figures"))
-  var ranges = figures.map(rounded), found = List<Text>()
+  var ranges = figures.map(each => as_printed.range_of(each, :amount)), found = List<Text>()
   for cell in crossings(checks_of_square(), ranges) {
-    for correction in for_cell(cell, figures[cell], checks_of_square(), edit ranges, rounded) {
+    for correction in for_cell(
+      cell,
+      figures[cell],
+      checks_of_square(),
+      edit ranges,
+      as_printed,
+      :amount,
+    ) {
       found.push("{cell}: {correction.figure.text}")
     }
   }

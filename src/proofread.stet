@@ -3,11 +3,12 @@ import ./blocks { Block }
 import ./checks { Check }
 import ./corrections { Correction }
 import ./figure { Figure }
-import ./grid
+import ./grid { Grid }
 import ./labels
 import ./plan { Plan }
 import ./precision { Precision, Role }
 import ./rounding { Range }
+import ./slips
 import ./structure { Structure }
 import ./verdicts { Judgment }
 
@@ -18,12 +19,22 @@ pub data Proofed {
   structure: Structure,
   precision: Precision,
   plan: Plan,
+  roles: List<Role>,
   ranges: List<Range>,
   judgment: Judgment,
   suggestions: List<Suggestion>,
 }
 
 pub fn table(block: Block, are_counts: Bool) -> Proofed {
+  claim if succeeds {
+    every suggestion in result.suggestions {
+      is_sound(
+        suggestion, result.structure.grid, result.precision, result.roles, result.plan.checks,
+        result.ranges,
+      )
+    }
+  }
+
   arranged = grid.arrange(block)
   precision = precision.of(arranged, block.notes, are_counts)
   is_all_percentages = labels.names_a_percentage(block.caption?.text else "")
@@ -31,22 +42,71 @@ pub fn table(block: Block, are_counts: Bool) -> Proofed {
   (plan, roles) = settle(edit structure, precision, is_all_percentages)
   var ranges = precision.ranges(structure.grid, cell => roles[cell])
   judgment = verdicts.judge(plan.checks, ranges)
+  suggestions = suggest(structure.grid, precision, roles, plan.checks, edit ranges)
+  Proofed { structure, precision, plan, roles, ranges, judgment, suggestions }
+}
+
+// Rules 3 and 4 of NOTES.md. Each choice is judged by the range that its own text would be given.
+spec fn is_sound(
+  suggestion: Suggestion,
+  grid: Grid,
+  precision: Precision,
+  roles: [Role],
+  checks: [Check],
+  ranges: [Range],
+) -> Bool {
+  opaque
+  role = roles.get(suggestion.cell) else return false
+  grid.entry(suggestion.cell) == :number(suggestion.printed)
+    and corrections.is_crossing(suggestion.cell, checks, ranges)
+    and not suggestion.choices.is_empty()
+    and every choice in suggestion.choices {
+      slips.is_one_slip(suggestion.printed.text.bytes, choice.figure.text.bytes)
+        and figure.parse(choice.figure.text) == choice.figure
+        and precision.is_range_of(choice.range, choice.figure, role)
+        and corrections.repairs(suggestion.cell, choice.range, checks, ranges)
+    }
+}
+
+fn suggest(
+  grid: Grid,
+  precision: Precision,
+  roles: [Role],
+  checks: [Check],
+  edit ranges: List<Range>,
+) -> List<Suggestion> {
+  claim ranges == old ranges
+  claim every suggestion in result { is_sound(suggestion, grid, precision, roles, checks, ranges) }
 
   var suggestions = List<Suggestion>()
-  for cell in corrections.crossings(plan.checks, ranges) {
-    :number(printed) = structure.grid.entry(cell) else continue
-    found = corrections.for_cell(
-      cell,
-      printed,
-      plan.checks,
-      edit ranges,
-      corrected => precision.range_of(corrected, roles[cell]),
-    )
-    choices = ranked(cell, found, plan.checks, ranges)
-    if not choices.is_empty() { suggestions.push(Suggestion { cell, printed, choices }) }
+  for cell in corrections.crossings(checks, ranges) {
+    invariant ranges == old ranges
+    invariant every suggestion in suggestions {
+      is_sound(suggestion, grid, precision, roles, checks, old ranges)
+    }
+
+    :number(printed) = grid.entry(cell) else continue
+    found = corrections.for_cell(cell, printed, checks, edit ranges, precision, roles[cell])
+    choices = ranked(cell, found, checks, ranges)
+    if choices.is_empty() { continue }
+    prove corrections.is_crossing(cell, checks, old ranges)
+    prove every choice in choices {
+      precision.is_range_of(choice.range, choice.figure, roles[cell])
+    }
+
+    prove every choice in choices { corrections.repairs(cell, choice.range, checks, old ranges) }
+    prove every choice in choices {
+      slips.is_one_slip(printed.text.bytes, choice.figure.text.bytes)
+    }
+
+    prove every choice in choices { figure.parse(choice.figure.text) == choice.figure }
+    prove grid.entry(cell) == :number(printed)
+    suggestion = Suggestion { cell, printed, choices }
+    prove is_sound(suggestion, grid, precision, roles, checks, old ranges)
+    suggestions.push(suggestion)
   }
 
-  Proofed { structure, precision, plan, ranges, judgment, suggestions }
+  suggestions
 }
 
 // Plans the checks, and doubts any total that then adds up nowhere, as it may not be a sum at all.
@@ -68,6 +128,8 @@ fn settle(
 }
 
 fn ranked(cell: Size, found: [Correction], checks: [Check], ranges: [Range]) -> List<Correction> {
+  claim every choice in result { found.has(choice) }
+
   var scored = List<(i128, Correction)>()
   for correction in found {
     var corrected = copy ranges

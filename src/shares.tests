@@ -50,3 +50,11 @@ test "a percentage that was worked out from the unrounded figures is never an er
 fn nearest(top: Int, bottom: Int) -> Int {
   top.sign() * bottom.sign() * ((2 * top.abs() + bottom.abs()) / (2 * bottom.abs()))
 }
+
+test "a percentage is worked out until it's too large to count" {
+  sign = each(1, -1)
+  tick = rounding.exactly(1)
+  expect percentage(rounding.exactly(sign * (ratio_limit - 1)), tick)?.printed
+    == sign * (ratio_limit - 1) * hundred
+  expect percentage(rounding.exactly(sign * ratio_limit), tick) is none
+}

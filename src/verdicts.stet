@@ -37,13 +37,6 @@ pub fn judge(checks: [Check], ranges: [Range]) -> Judgment {
     }
   }
 
-  // Some part and whole give each percentage that isn't an error.
-  claim every at, check in checks {
-    if result.verdicts[at] is not :error and check is :share(share) {
-      share.is_within_rounding(ranges)
-    }
-  }
-
   // A mismatch that isn't excused is never dropped.
   claim every at, verdict in result.verdicts {
     if verdict is :in_conflict {
@@ -69,7 +62,7 @@ pub fn judge(checks: [Check], ranges: [Range]) -> Judgment {
 
   // Everything that's out of rounding's reach is an error.
   claim every at, check in checks {
-    (result.verdicts[at] is :error) == not check.is_possible(ranges)
+    (result.verdicts[at] is :error) == not check.is_within_rounding(ranges)
   }
 
   (unrounded, conflicts) = search(checks, ranges)
