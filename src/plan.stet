@@ -17,7 +17,26 @@ pub data Plan {
 
 pub type Treatment = check | ask | incomplete | rate | nothing
 
+// Says whether a check comes from structure that isn't in doubt.
+pub spec fn is_sure(check: Check, table: Structure) -> Bool {
+  match check {
+    :sum(sum, direction) => any total in table.totals {
+      total.group.doubt is none and total.direction == direction and table.is_sum_of(sum, total)
+    }
+    :share(share) => any column in table.columns {
+      column is :explained(found) and found.shares.has(share)
+    }
+  }
+}
+
 pub fn make(table: Structure, precision: Precision) -> Plan {
+  claim every check in result.checks { is_sure(check, table) }
+
+  // A figure that isn't known is never added as a zero.
+  claim every check in result.checks {
+    if check is :sum(sum, _) { are_known(sum, table.grid) }
+  }
+
   ranges = table.ranges(precision.lenient())
   sure = table.totals.filter(total => total.group.doubt is none)
   additive = additive_lanes(table, sure, ranges)
@@ -74,6 +93,11 @@ fn additive_lanes(table: Structure, sure: [Total], ranges: [Range]) -> Set<(Dire
   lanes
 }
 
+pub spec fn are_known(sum: Sum, grid: Grid) -> Bool {
+  grid.entry(sum.total) is :number(_) | :nil
+    and every term in sum.parts { grid.entry(term.cell) is :number(_) | :nil | :blank }
+}
+
 pub fn treatment(
   table: Structure,
   sum: Sum,
@@ -81,6 +105,8 @@ pub fn treatment(
   ranges: [Range],
   is_additive: Bool,
 ) -> Treatment {
+  claim if result is :check | :ask { are_known(sum, table.grid) }
+
   grid = table.grid
   parts = sum.parts.map(term => term.cell)
   if grid.entry(sum.total) is :blank or parts.all(cell => grid.entry(cell) is :blank) {

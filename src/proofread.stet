@@ -35,6 +35,10 @@ pub fn table(block: Block, are_counts: Bool) -> Proofed {
     }
   }
 
+  claim if succeeds {
+    every check in result.plan.checks { plan.is_sure(check, result.structure) }
+  }
+
   arranged = grid.arrange(block)
   precision = precision.of(arranged, block.notes, are_counts)
   is_all_percentages = labels.names_a_percentage(block.caption?.text else "")
@@ -117,6 +121,8 @@ fn settle(
   precision: Precision,
   is_all_percentages: Bool,
 ) -> (Plan, List<Role>) {
+  claim every check in result.0.checks { plan.is_sure(check, structure) }
+
   loop {
     planned = plan.make(structure, precision)
     roles = planned.roles(structure, precision, is_all_percentages)

@@ -9,7 +9,16 @@ import ./proofread { Proofed }
 import ./rounding { Range }
 import ./structure { Total }
 
+// Parts that follow "of which" needn't add up, and nor need percentages that look like averages.
+pub spec fn needs_a_question(table: Proofed) -> Bool {
+  not table.plan.averages.is_empty() or any total in table.structure.totals {
+    total.group.doubt is some(doubt) and doubt is not (:is_partial | :averages)
+  }
+}
+
 pub fn about(table: Proofed) -> List<Text> {
+  claim if needs_a_question(table) { not result.is_empty() }
+
   table.structure.totals.filter_map(total => about_total(total, table))
     + about_averages(table)
     + about_percentages(table)
@@ -17,6 +26,10 @@ pub fn about(table: Proofed) -> List<Text> {
 }
 
 fn about_total(total: Total, table: Proofed) -> Text? {
+  claim if total.group.doubt is some(doubt) and doubt is not (:is_partial | :averages) {
+    result is not none
+  }
+
   grid = table.structure.grid
   name = names.item(grid, total.direction, total.group.total)
   guess =
@@ -82,6 +95,8 @@ fn failures(total: Total, table: Proofed, ranges: [Range]) -> Text {
 
 // A column is asked about once, however many totals it has.
 fn about_averages(table: Proofed) -> List<Text> {
+  claim result.is_empty() == table.plan.averages.is_empty()
+
   grid = table.structure.grid
   var asked = Set<Text>(), questions = List<Text>()
   for check in table.plan.averages {

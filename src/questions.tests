@@ -148,3 +148,16 @@ test "a total with one sum, or that adds up somewhere, is still an error" {
   found = report.of(table.replace("/", "\n"), are_counts: false)
   expect found.errors > 0 and found.questions == 0
 }
+
+test "a column that looks like averages is asked about once, however many totals it has" {
+  table = "Item  N  Age/a  10  30/b  11  50/Subtotal  21  40/c  12  20/d  13  60/Subtotal  25  41"
+  expect question_on(table).starts_with(`Is column "Age" meant to add up?`)
+}
+
+test "a total that's in question gives no correction, though it crosses a row that fails" {
+  table =
+    "Item  A  B  Total/a  152  200  325/b  300  400  700/c  100  100  200/Total  525  790  1,385"
+  found = report.of(table.replace("/", "\n"), are_counts: false)
+  expect found.text.contains(`QUESTION: Is "Total" (line 5) meant to be the sum of lines 2-4?`)
+  expect found.errors == 2 and not found.text.contains("CORRECTION")
+}

@@ -94,8 +94,27 @@ pub fn Structure.ranges(self, precision: Precision) -> List<Range> {
   precision.ranges(@grid, cell => if @is_percentage(cell) { :percentage } else { :amount })
 }
 
+// Says whether `sum` takes this total's own parts, with their signs, in one lane.
+pub spec fn Structure.is_sum_of(self, sum: Sum, total: Total) -> Bool {
+  width = @grid.headings.size
+  lanes = if total.direction is :down { width } else { @grid.rows.size }
+  sum.parts.size == total.group.parts.size and any lane in 0..lanes {
+    sum.total == cell_number(total.direction, total.group.total, lane, width)
+      and every at, part in total.group.parts {
+        sum.parts[at].cell == cell_number(total.direction, part.position, lane, width)
+          and sum.parts[at].is_subtracted == part.is_subtracted
+      }
+  }
+}
+
+spec fn cell_number(direction: Direction, position: Int, lane: Int, width: Int) -> Int {
+  if direction is :down { position * width + lane } else { lane * width + position }
+}
+
 // A total's sum in each lane: down each column for a total row, or across each row for a column.
 pub fn Structure.sums_of(self, total: Total) -> List<Sum> {
+  claim every sum in result { @is_sum_of(sum, total) }
+
   lanes = if total.direction is :down { @grid.all_columns() } else { @grid.all_rows() }
   lanes.map(lane => Sum {
     total: @cell_at(total.direction, total.group.total, lane),
