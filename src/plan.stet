@@ -167,10 +167,44 @@ fn is_sum_of_shares(table: Structure, found: Explanation, sum: Sum, total: Range
   wholes.get(sum.total) == whole
 }
 
+// Says whether a check is one of the sums of the total row or column at this position.
+spec fn is_of(check: Check, total: (Direction, Size), grid: Grid) -> Bool {
+  width = grid.headings.size
+  check is :sum(sum, direction)
+    and direction == total.0
+    and width > 0
+    and total.1 == if direction is :down { sum.total / width } else { sum.total % width }
+}
+
+// Every total row or column that has two or more sums has one that's within rounding.
+pub spec fn Plan.adds_up_somewhere(self, grid: Grid, ranges: [Range]) -> Bool {
+  all = @checks + @averages
+  every total: (Direction, Size) {
+    if all.count(check => is_of(check, total, grid)) >= 2 {
+      any check in all {
+        is_of(check, total, grid) and check.is_within_rounding(ranges)
+      }
+    }
+  }
+}
+
 // Finds the total rows and columns that have two or more sums, all of them beyond rounding.
 pub fn Plan.adding_up_nowhere(self, grid: Grid, ranges: [Range]) -> Set<(Direction, Size)> {
+  claim result.is_empty() == @adds_up_somewhere(grid, ranges)
+
+  all = @checks + @averages
   var misses = Map<(Direction, Size), Int>(), adding_up = Set<(Direction, Size)>()
-  for check in @checks + @averages {
+  for at, check in all {
+    invariant every total: (Direction, Size) {
+      adding_up.has(total)
+        == any done in all[..at] { is_of(done, total, grid) and done.is_within_rounding(ranges) }
+    }
+
+    invariant every total: (Direction, Size) {
+      adding_up.has(total)
+        or (misses.get(total) else 0) == all[..at].count(done => is_of(done, total, grid))
+    }
+
     :sum(sum, direction) = check else continue
     position = if direction is :down { grid.row_of(sum.total) } else { grid.column_of(sum.total) }
     if sum.is_possible(ranges) {

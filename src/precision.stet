@@ -125,6 +125,12 @@ pub spec fn Precision.is_range_for(self, range: Range, entry: Entry, role: Role)
   }
 }
 
+pub spec fn Precision.are_ranges_for(self, ranges: [Range], grid: Grid, roles: [Role]) -> Bool {
+  ranges.size == grid.rows.size * grid.headings.size and every cell, range in ranges {
+    roles.get(cell) is some(role) and @is_range_for(range, grid.entry(cell), role)
+  }
+}
+
 // Returns none for a figure that wasn't rounded.
 fn Precision.step_of(self, number: Figure, role: Role) -> i128? {
   if role is :whole and number.value == hundred { return none }

@@ -39,6 +39,17 @@ pub fn table(block: Block, are_counts: Bool) -> Proofed {
     every check in result.plan.checks { plan.is_sure(check, result.structure) }
   }
 
+  claim if succeeds {
+    are_settled(result.plan, result.structure.grid, result.precision, result.roles)
+  }
+
+  // The verdicts are `judge`'s, on the ranges of the printed figures.
+  claim if succeeds {
+    result.precision.are_counts == are_counts
+      and result.precision.are_ranges_for(result.ranges, result.structure.grid, result.roles)
+      and result.judgment == verdicts.judge(result.plan.checks, result.ranges)
+  }
+
   arranged = grid.arrange(block)
   precision = precision.of(arranged, block.notes, are_counts)
   is_all_percentages = labels.names_a_percentage(block.caption?.text else "")
@@ -113,6 +124,15 @@ fn suggest(
   suggestions
 }
 
+// Rule 7 of NOTES.md: no total that's checked misses in all of its sums. Counts get the benefit of
+// rounding here.
+spec fn are_settled(planned: Plan, grid: Grid, precision: Precision, roles: [Role]) -> Bool {
+  any ranges: [Range] {
+    Precision { ..precision, are_counts: false }.are_ranges_for(ranges, grid, roles)
+      and planned.adds_up_somewhere(grid, ranges)
+  }
+}
+
 // Plans the checks, and doubts any total that then adds up nowhere, as it may not be a sum at all.
 // That goes by the very sums that would be judged, so it holds however the total was inferred.
 // Each round but the last leaves fewer totals that are sure.
@@ -122,6 +142,7 @@ fn settle(
   is_all_percentages: Bool,
 ) -> (Plan, List<Role>) {
   claim every check in result.0.checks { plan.is_sure(check, structure) }
+  claim are_settled(result.0, structure.grid, precision, result.1)
 
   loop {
     planned = plan.make(structure, precision)
