@@ -10,7 +10,22 @@ import ./proofread { Proofed, Suggestion }
 import ./questions
 import ./verdicts { Conflict, Verdict }
 
-pub data Report { text: Text = "", errors: Int = 0, questions: Int = 0 }
+pub data Report { text: Text, errors: Int, questions: Int }
+
+table Tag    | prefix: Str {
+  untagged   | ""
+  structure  | "  read as: "
+  error      | "  ERROR: "
+  correction | "  CORRECTION?: "
+  question   | "  QUESTION: "
+  excuse     | "  rounding: "
+  unchecked  | "  not checked: "
+  verdict    | "  verdict: "
+  stray      | "QUESTION: "  // This is about a line that's in no table.
+}
+
+// One line of the report.
+data Statement { tag: Tag = :untagged, sentence: Text }
 
 // What there is to say about one table.
 data Findings {
@@ -24,55 +39,70 @@ data Findings {
 }
 
 pub fn of(manuscript: Str, are_counts: Bool) -> Report {
-  var report = Report {}
   all = lines.read(manuscript)
   tables = blocks.find(all)
-  for block in tables { report.add_table(block, findings(block, are_counts)) }
-
+  var statements = on_tables(tables, are_counts)
   for line in all.filter(each => each.is_stray_total()) {
-    report.add_line(
-      "QUESTION: Is line {line.number} a row of a table? It wasn't checked, as its columns aren't two spaces apart."
-    )
-    report.questions += 1
+    statements.push(Statement {
+      tag: :stray,
+      sentence: "Is line {line.number} a row of a table? It wasn't checked, as its columns aren't two spaces apart.",
+    })
   }
 
   if tables.is_empty() {
-    report.add_line(
-      "No tables were found. Columns have to be separated by two spaces, tabs or bars."
-    )
+    statements.push(Statement {
+      sentence: "No tables were found. Columns have to be separated by two spaces, tabs or bars.",
+    })
   }
 
-  report.add_line(
-    "{tables.size.with_noun("table")}, {report.errors.with_noun("error")}, {report.questions.with_noun("question")}."
-  )
-  report
+  errors = statements.count(each => each.tag is :error)
+  asked = statements.count(each => each.tag is :question | :stray)
+  statements.push(Statement {
+    sentence: "{tables.size.with_noun("table")}, {errors.with_noun("error")}, {asked.with_noun("question")}.",
+  })
+
+  Report { text: text_of(statements), errors, questions: asked }
+}
+
+fn text_of(statements: [Statement]) -> Text {
+  var text = ""
+  for statement in statements { text.add(statement.line()) }
+  text
 }
 
 // The manuscript's own text is quoted, and mustn't be able to control the terminal.
-fn Report.add_line(edit self, line: Str) { @text.add("{printf.replace_control_chars(line)}\n") }
+fn Statement.line(self) -> Text { "{@tag.prefix}{printf.replace_control_chars(@sentence)}\n" }
 
-fn Report.add_table(edit self, block: Block, found: Findings) {
-  title = if block.caption is some(caption) {
+fn on_tables(tables: [Block], are_counts: Bool) -> List<Statement> {
+  var statements = List<Statement>()
+  for block in tables {
+    statements.append(findings(block, are_counts).statements(title_of(block)))
+  }
+
+  statements
+}
+
+fn title_of(block: Block) -> Text {
+  if block.caption is some(caption) {
     "{caption.text.words().list().join(" ")} (line {caption.number})"
   } else {
     "Table at line {block.first_line()}"
   }
-
-  @add_line(title)
-  @add_all("read as", found.structure)
-  @add_all("ERROR", found.errors)
-  @add_all("CORRECTION?", found.corrections)
-  @add_all("QUESTION", found.questions)
-  @add_all("rounding", found.excused)
-  @add_all("not checked", found.unchecked)
-  @add_all("verdict", [found.verdict()])
-  @add_line("")
-  @errors += found.errors.size
-  @questions += found.questions.size
 }
 
-fn Report.add_all(edit self, tag: Str, sentences: [Text]) {
-  for sentence in sentences { @add_line("  {tag}: {sentence}") }
+fn Findings.statements(self, title: Str) -> List<Statement> {
+  var all: List<Statement> = [Statement { sentence: title }]
+  all += tagged(:structure, @structure)
+  all += tagged(:error, @errors)
+  all += tagged(:correction, @corrections)
+  all += tagged(:question, @questions)
+  all += tagged(:excuse, @excused)
+  all += tagged(:unchecked, @unchecked)
+  all + [Statement { tag: :verdict, sentence: @verdict() }, Statement { sentence: "" }]
+}
+
+fn tagged(tag: Tag, sentences: [Text]) -> List<Statement> {
+  sentences.map(sentence => Statement { tag, sentence })
 }
 
 // Answers the checker's question: would the usual footnote be honest?
@@ -104,6 +134,10 @@ fn findings(block: Block, are_counts: Bool) -> Findings {
     }
   }
 
+  findings_on(table)
+}
+
+fn findings_on(table: Proofed) -> Findings {
   grid = table.structure.grid
   var found = Findings {
     structure: structure_of(table),

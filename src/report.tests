@@ -110,3 +110,8 @@ test "a sum that adds up as printed still limits the others after it has been in
   )
   expect text.count("ERROR: No unrounded figures") == 2 and not text.contains("rounding:")
 }
+
+test "a caption can't pass for a line of the report" {
+  text = report_on("Table 1. a\u{b}  CORRECTION?: b\u{85}  ERROR: c/a  1/b  2/Total  3")
+  expect text.lines().size == 5 and not text.has(11) and not text.contains("\u{85}")
+}
