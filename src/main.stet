@@ -13,13 +13,28 @@ data Options {
 
 Options is cli.Cli { file as "FILE" }
 
+// The manuscript is never changed.
+claim never uses files except [files.read]
+
 const trouble: u8 = 2
 
 fn exit_code(found: Report) -> u8 {
+  claim (result == 0) == (found.errors <= 0 and found.questions <= 0)
+  claim (result == 1) == (found.errors > 0)
+
   if found.errors > 0 { 1 } else if found.questions > 0 { 3 } else { 0 }
 }
 
 fn main() -> u8 {
+  // The report is all that's printed, and it decides the exit code.
+  claim every report.of(_, _) returned found {
+    result == trouble or (io.printed() == found.text.bytes and result == exit_code(found))
+  }
+
+  claim before report.of(_, are_counts) {
+    any cli.read<Options>(_, _, _, _, _) returned options { are_counts == options.counts }
+  }
+
   options = cli.read<Options>("totals") catch e { return cli.report(e) }
   bytes = io.reader_or_stdin(options.file?.path()).read_all() catch e {
     return io.report(trouble, "totals: {e}")

@@ -48,6 +48,7 @@ pub fn table(block: Block, are_counts: Bool) -> Proofed {
     result.precision.are_counts == are_counts
       and result.precision.are_ranges_for(result.ranges, result.structure.grid, result.roles)
       and result.judgment == verdicts.judge(result.plan.checks, result.ranges)
+      and result.judgment.accounts_for(result.plan.checks)
   }
 
   arranged = grid.arrange(block)

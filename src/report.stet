@@ -1,4 +1,6 @@
 // Writes the report on a manuscript.
+part proofs/report
+
 import printf
 import ./blocks { Block }
 import ./explain
@@ -10,7 +12,12 @@ import ./proofread { Proofed, Suggestion }
 import ./questions
 import ./verdicts { Conflict, Verdict }
 
-pub data Report { text: Text, errors: Int, questions: Int }
+pub type Report {
+  statements: List<Statement>,
+  pub readonly text: Text,
+  pub readonly errors: Int,
+  pub readonly questions: Int,
+}
 
 table Tag    | prefix: Str {
   untagged   | ""
@@ -39,15 +46,27 @@ data Findings {
 }
 
 pub fn of(manuscript: Str, are_counts: Bool) -> Report {
+  claim result.text.bytes == result.statements.flat_map(statement => statement.line().bytes)
+  claim result.errors == result.statements.count(statement => statement.tag is :error)
+
+  // Every correction, error, excuse and approval is one that `proofread.table` gave.
+  claim every statement in result.statements {
+    statement.is_borne_out(blocks.find(lines.read(manuscript)), are_counts)
+  }
+
+  // No mismatch or doubt is passed over in silence.
+  claim if result.errors == 0 and result.questions == 0 {
+    every block in blocks.find(lines.read(manuscript)) { is_clean_table(block, are_counts) }
+  }
+
   all = lines.read(manuscript)
   tables = blocks.find(all)
   var statements = on_tables(tables, are_counts)
-  for line in all.filter(each => each.is_stray_total()) {
-    statements.push(Statement {
-      tag: :stray,
-      sentence: "Is line {line.number} a row of a table? It wasn't checked, as its columns aren't two spaces apart.",
-    })
-  }
+  spec of_tables = statements
+  statements += all.filter(line => line.is_stray_total()).map(line => Statement {
+    tag: :stray,
+    sentence: "Is line {line.number} a row of a table? It wasn't checked, as its columns aren't two spaces apart.",
+  })
 
   if tables.is_empty() {
     statements.push(Statement {
@@ -57,23 +76,35 @@ pub fn of(manuscript: Str, are_counts: Bool) -> Report {
 
   errors = statements.count(each => each.tag is :error)
   asked = statements.count(each => each.tag is :question | :stray)
+  prove if errors == 0 and asked == 0 { not of_tables.any(each => each.is_query()) }
   statements.push(Statement {
     sentence: "{tables.size.with_noun("table")}, {errors.with_noun("error")}, {asked.with_noun("question")}.",
   })
 
-  Report { text: text_of(statements), errors, questions: asked }
+  Report { text: text_of(statements), statements, errors, questions: asked }
 }
 
 fn text_of(statements: [Statement]) -> Text {
+  claim result.bytes == statements.flat_map(statement => statement.line().bytes)
+
   var text = ""
   for statement in statements { text.add(statement.line()) }
   text
 }
 
 // The manuscript's own text is quoted, and mustn't be able to control the terminal.
-fn Statement.line(self) -> Text { "{@tag.prefix}{printf.replace_control_chars(@sentence)}\n" }
+fn Statement.line(self) -> Text {
+  claim result.starts_with(@tag.prefix) and result.bytes.count_of('\n') == 1
+
+  "{@tag.prefix}{printf.replace_control_chars(@sentence)}\n"
+}
 
 fn on_tables(tables: [Block], are_counts: Bool) -> List<Statement> {
+  claim every statement in result { statement.is_borne_out(tables, are_counts) }
+  claim if not result.any(statement => statement.is_query()) {
+    every block in tables { is_clean_table(block, are_counts) }
+  }
+
   var statements = List<Statement>()
   for block in tables {
     statements.append(findings(block, are_counts).statements(title_of(block)))
@@ -91,6 +122,11 @@ fn title_of(block: Block) -> Text {
 }
 
 fn Findings.statements(self, title: Str) -> List<Statement> {
+  claim every statement in result { @include(statement) }
+  claim if not result.any(statement => statement.is_query()) {
+    @errors.is_empty() and @questions.is_empty()
+  }
+
   var all: List<Statement> = [Statement { sentence: title }]
   all += tagged(:structure, @structure)
   all += tagged(:error, @errors)
@@ -107,6 +143,8 @@ fn tagged(tag: Tag, sentences: [Text]) -> List<Statement> {
 
 // Answers the checker's question: would the usual footnote be honest?
 fn Findings.verdict(self) -> Text {
+  claim if approves(result) { @errors.is_empty() and @questions.is_empty() }
+
   count = "{@checked.with_noun("check")} made."
   if not @errors.is_empty() {
     return "{count} A note about rounding would not cover this table."
@@ -128,6 +166,12 @@ fn Findings.verdict(self) -> Text {
 }
 
 fn findings(block: Block, are_counts: Bool) -> Findings {
+  claim if proofread.table(block, are_counts) returns table {
+    result.follow_from(table)
+  } else {
+    result.only_ask()
+  }
+
   table = proofread.table(block, are_counts) catch Misaligned(fault) {
     return Findings {
       questions: ["Which column is each figure in? They don't line up near line {fault.line}."],
@@ -138,6 +182,9 @@ fn findings(block: Block, are_counts: Bool) -> Findings {
 }
 
 fn findings_on(table: Proofed) -> Findings {
+  proved require table.judgment.accounts_for(table.plan.checks)
+  claim result.follow_from(table)
+
   grid = table.structure.grid
   var found = Findings {
     structure: structure_of(table),
@@ -148,6 +195,12 @@ fn findings_on(table: Proofed) -> Findings {
   }
 
   for at, check in table.plan.checks {
+    invariant every sentence in found.errors { describes(sentence, :error, table) }
+    invariant every sentence in found.excused { describes(sentence, :excused, table) }
+    invariant every sentence in found.corrections { offers_suggestion(sentence, table) }
+    invariant not found.errors.is_empty()
+      or every done in 0..at { table.judgment.verdicts[done] is not :error }
+
     match table.judgment.verdicts[at] {
       :error => found.errors.push(explain.mismatch(check, grid, table.ranges))
       :excused => found.excused.push(explain.mismatch(check, grid, table.ranges))
@@ -161,6 +214,14 @@ fn findings_on(table: Proofed) -> Findings {
 
 // An error can be the cause of a conflict among the other sums, so then they only wait for it.
 fn Findings.add_conflicts(edit self, table: Proofed) {
+  claim @corrections == old @corrections and @excused == old @excused
+  claim @errors == old @errors or has_clash(table)
+  claim @errors.size >= (old @errors).size and @questions.size >= (old @questions).size
+  claim table.judgment.conflicts.is_empty()
+    or table.judgment.verdicts.has(Verdict.error)
+    or not @errors.is_empty()
+    or not @questions.is_empty()
+
   grid = table.structure.grid
   has_errors = table.judgment.verdicts.has(Verdict.error)
   for conflict in table.judgment.conflicts {

@@ -19,8 +19,17 @@ pub data Judgment {
   unrounded: List<i128>,  // figures that suit every sum that's exact or excused
 }
 
+// Every check has a verdict, and a mismatch that's neither excused nor an error is in a conflict.
+pub spec fn Judgment.accounts_for(self, checks: [Check]) -> Bool {
+  @verdicts.size == checks.size and every at, verdict in @verdicts {
+    if verdict is :in_conflict {
+      any conflict in @conflicts { conflict.checks.has(at) }
+    }
+  }
+}
+
 pub fn judge(checks: [Check], ranges: [Range]) -> Judgment {
-  claim result.verdicts.size == checks.size
+  claim result.accounts_for(checks)
 
   // One set of figures, which would print as the table does, makes every excused sum come out,
   // along with every sum that adds up as printed.
@@ -34,13 +43,6 @@ pub fn judge(checks: [Check], ranges: [Range]) -> Judgment {
   claim every at, check in checks {
     if check is :sum(sum, _) {
       (result.verdicts[at] is :exact) == rounding.adds_up_as_printed(sum, ranges)
-    }
-  }
-
-  // A mismatch that isn't excused is never dropped.
-  claim every at, verdict in result.verdicts {
-    if verdict is :in_conflict {
-      any conflict in result.conflicts { conflict.checks.has(at) }
     }
   }
 
