@@ -37,6 +37,7 @@ pub fn find(table: Items, open: [Open], total: Item, is_downward: Bool) -> Findi
     reading => (reading.fit.confirms(), reading.fit.matches, reading.start == expected.start)
   ) else panic("the longest reading is natural")
   if best.fit.confirms() {
+    if is_as_good(expected.fit, best.fit) { return expected.finding(open, total, none) }
     is_short = best.start > expected.start and (covers_all or heading is not none)
     return best.finding(open, total, if is_short { left_out(open, best) } else { none })
   }
@@ -53,6 +54,14 @@ pub fn find(table: Items, open: [Open], total: Item, is_downward: Bool) -> Findi
     natural,
     is_plain: total.wording is not (:named | :inclusive) or heading is not none,
   )
+}
+
+// Zeros that add up are no evidence, but a rival mustn't win just by bringing small figures to
+// them.
+fn is_as_good(expected: Fit, rival: Fit) -> Bool {
+  expected.zeros > 0
+    and expected.misses + expected.averages == 0
+    and expected.matches + expected.zeros >= rival.matches
 }
 
 fn is_notable(reading: Reading) -> Bool {

@@ -65,6 +65,7 @@ pub data Fit {
   misses: Int = 0,
   averages: Int = 0,    // These are far from the sum, and could be averages.
   overshoots: Int = 0,  // The parts come to too much in these.
+  zeros: Int = 0,       // These hold only zeros.
   evidence: Int = 0,
   distance: F64 = 0.0,  // This is the worst miss's.
 }
@@ -74,7 +75,9 @@ pub fn measure(totals: [Value], tallies: [Tally], rate_lanes: [Bool]) -> Fit {
   var fit = Fit {}
   for lane, tally in tallies {
     :known(total) = totals[lane] else continue
-    if tally.has_unknown or tally.count == 0 or (total.printed == 0 and tally.bulk == 0) {
+    if tally.has_unknown or tally.count == 0 { continue }
+    if total.printed == 0 and tally.bulk == 0 {
+      fit.zeros += 1
       continue
     }
 

@@ -115,3 +115,14 @@ test "a caption can't pass for a line of the report" {
   text = report_on("Table 1. a\u{b}  CORRECTION?: b\u{85}  ERROR: c/a  1/b  2/Total  3")
   expect text.lines().size == 5 and not text.has(11) and not text.contains("\u{85}")
 }
+
+fn report_on_counts(text: Str) -> Text { of(text.replace("/", "\n"), are_counts: true).text }
+
+test "a subtotal of zeros doesn't take in the subtotal before it" {
+  table = each(
+    "Place  A  B/a  0  0/b  3  3/c  -1  -2/Subtotal  2  1/d  -2  0/e  2  0/f  2  0/g  -2  0/Subtotal  0  0/Grand total  2  1",
+    "Place  A/a  0.1/b  0.1/Subtotal  0.2/c  0.3/d  -0.2/Subtotal  0.0/e  0.0/f  0.0/Subtotal  0.0/Grand total  0.2",
+    "Place  A  B/X total  5  0/a  3  0/b  1  0/c  1  0/Y total  -2  1/d  -2  3/e  0  0/f  0  -2/Grand total  3  1",
+  )
+  expect report_on_counts(table).ends_with("0 errors, 0 questions.\n")
+}
