@@ -71,14 +71,16 @@ fn context_of(grid: Grid, precision: Precision, groups: [Group], marked: [Bool])
 }
 
 // An unmarked column is suspected if its heading suggests a rate, or if a total in it is 100, or
-// isn't the sum of its parts and is less than one of them.
+// isn't the sum of its parts and is less than one of them. A column that's headed as a total may
+// come to 100 like any other amount.
 fn Context.could_be_percentages(self, column: Size, groups: [Group], precision: Precision) -> Bool {
   is_on_step = precision.are_on_step(@grid, @rows.map(row => @grid.cell(row, column)))
+  is_total = labels.wording(@grid.headings[column]) is :total | :subtotal | :grand_total
   labels.names_a_rate(@grid.headings[column]) or groups.any(group => {
     total = @ranges[@grid.cell(group.total, column)]
     parts = terms_of(group, column, @grid)
     is_sum = total.overlaps(rounding.add_up(parts, @ranges))
-    (total.printed == hundred and not is_on_step)
+    (total.printed == hundred and not is_on_step and not is_total)
       or (not is_sum and parts.any(part => @ranges[part.cell].printed > total.printed))
   })
 }

@@ -241,6 +241,7 @@ pub fn Plan.roles(
     is_percent = roles[sum.total] is :percentage
       or (is_all_percentages
         and is_hundred
+        and not table.has_its_percentages(table.grid.column_of(sum.total))
         and not precision.are_on_step(table.grid, check.cells()))
     if is_percent and not inner.has((direction, sum.total)) { roles[sum.total] = :whole }
   }

@@ -126,3 +126,19 @@ test "a subtotal of zeros doesn't take in the subtotal before it" {
   )
   expect report_on_counts(table).ends_with("0 errors, 0 questions.\n")
 }
+
+test "amounts that come to 100 are still amounts if percentages are taken of them" {
+  rounded = "Place  Men  %/a  20  19.9/b  13  13.5/c  6  5.6/d  10  10.0/e  28  28.5/f  22  22.6/Total  100  100.0"
+  caption = each("", "Table 1. Number and percentage/")
+  expect report_on("{caption}{rounded}").ends_with("0 errors, 0 questions.\n")
+
+  counted = report_on_counts("Place  Men  %/a  30  30/b  25  25/c  44  44/Total  100  100")
+  expect counted.contains(
+    `ERROR: "Total" (line 5) in column "Men" is 100, but the sum of lines 2-4 is 99.`
+  )
+}
+
+test "a column that's headed Total isn't taken for percentages because it comes to 100" {
+  table = "Place  A  B  Total/a  8  10  18/b  8  11  19/c  11  16  27/d  9  14  23/e  7  6  13/Total  43  57  100"
+  expect report_on(table).contains("9 checks made. They agree exactly.")
+}

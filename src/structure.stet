@@ -50,8 +50,9 @@ pub fn Structure.doubt(edit self, doubted: Set<(Direction, Size)>, precision: Pr
 fn Structure.cells_making_hundred(self, total: Total, precision: Precision) -> List<Size> {
   if total.group.doubt is not none { return [] }
   printed = @sums_of(total).filter(sum => @grid.entry(sum.total) is :number(_))
-  wholes =
-    printed.filter(sum => @grid.entry(sum.total) is :number(number) and number.value == hundred)
+  wholes = printed
+    .filter(sum => @grid.entry(sum.total) is :number(number) and number.value == hundred)
+    .filter(sum => not @has_its_percentages(@grid.column_of(sum.total)))
   if wholes.size < 2 or 2 * wholes.size <= printed.size { return [] }
   cells = wholes.flat_map(sum => sum.parts.map(term => term.cell) + [sum.total])
   if precision.are_on_step(@grid, cells.filter(cell => not @is_percentage(cell))) {
@@ -59,6 +60,16 @@ fn Structure.cells_making_hundred(self, total: Total, precision: Precision) -> L
   } else {
     cells
   }
+}
+
+// A column holds amounts if another, which is marked as percentages, gives its shares.
+pub fn Structure.has_its_percentages(self, column: Size) -> Bool {
+  @columns.size.any_below(other => {
+    @columns[other] is :explained(found)
+      and found.basis is :share_of_column(source, _)
+      and source == column
+      and items.is_marked_percent(@grid, other)
+  })
 }
 
 // Amounts and percentages are never added to each other, so each kind is outlined by itself.
