@@ -1,5 +1,6 @@
 import random
 import ./lines
+import ./report
 import ./slips
 
 type Count = Int where 2 <= it <= 4
@@ -48,13 +49,16 @@ fn Sample.line(self, label: Str, rows: [List<Int>]) -> Printed {
   Printed { label, cells }
 }
 
-fn proofed(printed: [Printed]) -> Proofed {
+fn manuscript(printed: [Printed]) -> Text {
   headings = ["A", "B", "D", "E"][..printed[0].cells.size - 1].map(name => "{name}") + ["Total"]
   rows = [Printed { label: "Place", cells: headings }] + printed
-  text = rows
+  rows
     .map(row => "{row.label.pad_end(14)}{row.cells.map(cell => cell.pad_start(12)).join("")}")
     .join("\n")
-  table(blocks.find(lines.read(text))[0], are_counts: false)
+}
+
+fn proofed(printed: [Printed]) -> Proofed {
+  table(blocks.find(lines.read(manuscript(printed)))[0], are_counts: false)
 }
 
 test "an honest table is read in full, and all its mismatches are excused" (sample: Sample) {
@@ -66,6 +70,19 @@ test "an honest table is read in full, and all its mismatches are excused" (samp
   expect result.suggestions.is_empty()
 }
 
+// Mistypes a cell so that it's out by 10 or more, and returns what it was.
+fn mistype(edit text: Text, slip: u16) -> Text {
+  value = text.to_float() else panic("the sample has only figures")
+  typos = slips.undoings(text)
+    .map(bytes => bytes.utf8_lossy())
+    .filter(
+      typo => not typo.starts_with("0")
+        and typo.to_float() is some(other)
+        and (other - value).abs() >= 10.0
+    )
+  replace(edit text, typos[Int(slip) % typos.size])
+}
+
 test "a large slip is traced to its cell, and each correction leaves no error" (
   sample: Sample,
   at: u16,
@@ -74,16 +91,7 @@ test "a large slip is traced to its cell, and each correction leaves no error" (
   var printed = sample.print()
   width = sample.columns + 1
   cell = Int(at) % (printed.size * width)
-  original = copy printed[cell / width].cells[cell % width]
-  value = original.to_float() else panic("the sample has only figures")
-  typos = slips.undoings(original)
-    .map(bytes => bytes.utf8_lossy())
-    .filter(
-      typo => not typo.starts_with("0")
-        and typo.to_float() is some(other)
-        and (other - value).abs() >= 10.0
-    )
-  printed[cell / width].cells[cell % width] = typos[Int(slip) % typos.size]
+  original = mistype(edit printed[cell / width].cells[cell % width], slip)
 
   suggestions = proofed(printed).suggestions
   expect suggestions.any(
@@ -93,6 +101,33 @@ test "a large slip is traced to its cell, and each correction leaves no error" (
     var corrected = copy printed
     corrected[found.cell / width].cells[found.cell % width] = found.choices[0].figure.text
     expect not proofed(corrected).judgment.verdicts.has(:error)
+  }
+}
+
+// The claims stop at the wording, so this goes by what a checker would read.
+test "the report names the mistyped cell, and each figure that it offers clears the errors" (
+  sample: Sample,
+  at: u16,
+  slip: u16,
+) {
+  var printed = sample.print()
+  (row, column) = (Int(at) / 8 % printed.size, Int(at) % (sample.columns + 1))
+  original = mistype(edit printed[row].cells[column], slip)
+  heading = if column == sample.columns { "Total" } else { ["A", "B", "D", "E"][column] }
+
+  text = report.of(manuscript(printed), are_counts: false).text
+  offers = text.lines().filter(line => line.starts_with("  CORRECTION?: "))
+  expect offers.size == 1
+  (place, offer) = offers[0].cut_text(": should {printed[row].cells[column]} be ")
+  expect place.ends_with("(line {row + 2}) in column \"{heading}\"")
+
+  figures = (offer else "").words()
+    .map(word => word.trim_suffix("."))
+    .filter(word => word.to_float() is not none)
+  expect figures.has(original)
+  for corrected in figures {
+    printed[row].cells[column] = corrected
+    expect report.of(manuscript(printed), are_counts: false).errors == 0
   }
 }
 
@@ -135,4 +170,38 @@ test "sums that are excused hold together with those that add up as printed" (se
 
 test "each conflict in a table with subtotals one way is confirmed" (seed: u64) {
   expect proofed(nudged(seed)).judgment.conflicts.all(conflict => conflict.is_certain)
+}
+
+type Tenths = Int where 0 <= it <= 250
+
+// Small figures often match by chance, so they're the likeliest to be misread.
+test "an honest table of small figures, with their shares, has no error" (
+  hidden: [(Tenths, Tenths); 6],
+  are_counts: Bool,
+) {
+  rows = hidden[..].map(((a, b)) => if are_counts {
+    (a / 10 * 10, b / 10 * 10)
+  } else {
+    (Int(a), Int(b))
+  })
+
+  whole = max(rows.sum(((a, b)) => a + b), 1)
+  var text = "Place\tA\tB\tTotal\t%"
+  for (label, from, to) in [
+    ("a", 0, 1),
+    ("b", 1, 2),
+    ("c", 2, 3),
+    ("Subtotal", 0, 3),
+    ("d", 3, 4),
+    ("e", 4, 5),
+    ("f", 5, 6),
+    ("Subtotal", 3, 6),
+    ("Total", 0, 6),
+  ] {
+    (a, b) = (rows[from..to].sum(row => row.0), rows[from..to].sum(row => row.1))
+    share = (200 * (a + b) + whole) / (2 * whole)
+    text.add("\n{label}\t{(a + 5) / 10}\t{(b + 5) / 10}\t{(a + b + 5) / 10}\t{share}")
+  }
+
+  expect report.of(text, are_counts).errors == 0
 }
