@@ -31,8 +31,9 @@ fn main() -> u8 {
     result == trouble or (io.printed() == found.text.bytes and result == exit_code(found))
   }
 
-  claim before report.of(_, are_counts) {
-    any cli.read<Options>(_, _, _, _, _) returned options { are_counts == options.counts }
+  claim before report.of(text, are_counts) {
+    (any io.Reader.read_all returned input { text.bytes == input })
+      and any cli.read<Options>(_, _, _, _, _) returned options { are_counts == options.counts }
   }
 
   options = cli.read<Options>("totals") catch e { return cli.report(e) }

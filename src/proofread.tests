@@ -1,6 +1,7 @@
 import random
 import ./lines
 import ./report
+import ./rounding { Sum, Term }
 import ./slips
 
 type Count = Int where 2 <= it <= 4
@@ -204,4 +205,19 @@ test "an honest table of small figures, with their shares, has no error" (
   }
 
   expect report.of(text, are_counts).errors == 0
+}
+
+test "a correction isn't offered if its sums would then be impossible together" {
+  checks: List<Check> = [
+    :sum(Sum { total: 4, parts: List.filled_by(4, cell => Term { cell }) }, :down),
+    :sum(Sum { total: 6, parts: [Term { cell: 4 }, Term { cell: 5 }] }, :down),
+  ]
+  ranges = ["10", "10", "10", "10", "42", "10", "59"][..].map(text => as_correction(text).range)
+  choices = ranked(6, ["51", "52", "53"][..].map(text => as_correction(text)), checks, ranges)
+  expect choices.map(choice => choice.figure.text) == ["52", "51"]
+}
+
+fn as_correction(text: Str) -> Correction {
+  number = figure.parse(text) else panic("the test has only figures")
+  Correction { figure: number, range: rounding.to_nearest(number.value, number.unit()) }
 }

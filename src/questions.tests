@@ -161,3 +161,18 @@ test "a total that's in question gives no correction, though it crosses a row th
   expect found.text.contains(`QUESTION: Is "Total" (line 5) meant to be the sum of lines 2-4?`)
   expect found.errors == 2 and not found.text.contains("CORRECTION")
 }
+
+test "asks which of two columns the percentages are of, if each fails as often" {
+  table = "Item  A  B  %/a  200  200  20/b  300  300  30/c  100  100  10/d  150  150  15/e  150  140  22/f  100  110  3/Total  1,000  1,000  100"
+  expect question_on(table).contains("That fits 4 rows and fails 2, which doesn't settle it.")
+}
+
+test "asks about a total that comes closer to other parts than the layout's" {
+  expect question_on("a  500/b  100/Subtotal  600/c  200/d  300/Subtotal  1,120")
+    .starts_with(`Is "Subtotal" (line 6) meant to be the sum of lines 3-5?`)
+}
+
+test "a near miss isn't an error if one of its parts is in question" {
+  found = report.of("Land  1,000\n  North  600\n    a  100\n    b  200\n  South  380", false)
+  expect found.errors == 0 and found.questions == 2
+}

@@ -142,3 +142,58 @@ test "a column that's headed Total isn't taken for percentages because it comes 
   table = "Place  A  B  Total/a  8  10  18/b  8  11  19/c  11  16  27/d  9  14  23/e  7  6  13/Total  43  57  100"
   expect report_on(table).contains("9 checks made. They agree exactly.")
 }
+
+test "the correction that leaves the smallest gaps comes first, and the others follow" {
+  expect report_on("Item  A  B  Total/a  129  200  325/b  300  400  700/Total  425  600  1,025")
+    .contains(
+      "should 129 be 125 (one digit changed)? That repairs every failing sum it is in. So would 124 or 126."
+    )
+}
+
+test "sums in conflict wait for the table's other errors" {
+  text = report_on(
+    "Item  A  B/a  10  50/b  10  50/c  10  50/d  10  50/Subtotal  42  200/e  10  50/Total  53  255"
+  )
+  expect text.ends_with("1 error, 0 questions.\n") and not text.contains("rounding:")
+  expect text.count("It can't be excused until the errors are mended.") == 2
+}
+
+test "a conflict that isn't confirmed is a question" {
+  block = blocks.find(lines.read("a  10\nb  10\nc  10\nd  10\nSubtotal  42\ne  10\nTotal  53"))[0]
+  var table = proofread.table(block, are_counts: false)
+  table.judgment.conflicts[0].is_certain = false
+  found = findings_on(table)
+  expect found.errors.is_empty() and found.excused.is_empty()
+  expect found.questions is [question] and question.starts_with("Can the author supply")
+}
+
+test "a percentage that only rounding explains doesn't agree exactly" {
+  text = report_on("Item  N  %/a  3  26/b  9  74/Total  12  100")
+  expect text.contains(`rounding: "a" (line 2) in column "%" is 26, but 3 out of 12 is 25%.`)
+  expect text.contains("is justified")
+}
+
+test "a percentage of zero, or of a withheld figure, isn't an error" {
+  table = each(
+    "Item  Won  Played  %/a  3  12  25/b  0  0  0/c  9  20  45/d  7  10  70",
+    "Item  N  %/a  200  20/b  n.a.  30/c  300  30/d  200  20/Total  1,000  100",
+  )
+  expect report_on(table).ends_with("0 errors, 0 questions.\n")
+}
+
+test "a subtotal of 100 percent may be rounded" {
+  expect report_on("Item  %/a  50/b  49/Subtotal  100/c  0.3/Total  100").contains("is justified")
+}
+
+test "an unmarked column isn't blamed for matching percentages only in part" {
+  expect report_on("Item  N  Score/a  200  20/b  300  30/c  400  47/d  100  3/Total  1,000  100")
+    .contains("2 checks made. They agree exactly.")
+}
+
+test "shares of different wholes aren't added up" {
+  text = report_on(
+    "Item  N  %/North  400  100/  a  100  25/  b  300  75/South  600  100/  c  120  20/  d  480  80/Total  1,000  100"
+  )
+  expect text.contains("as a percentage of the row marked 100")
+    and text.contains("They agree exactly.")
+}

@@ -1,3 +1,4 @@
+import random
 import ./rounding { Term }
 
 fn sum_of(total: Size, parts: [Size]) -> Check {
@@ -18,4 +19,30 @@ test "sums in conflict aren't excused, and others still are" {
   judgment = judge(checks, rounded([10, 10, 10, 10, 42, 10, 53, 1, 2, 4]))
   expect judgment.verdicts == [:excused, :in_conflict, :in_conflict]
   expect judgment.conflicts == [Conflict { checks: [1, 2], is_certain: true }]
+}
+
+// No table has such tangled sums, but they're what it takes to get the search stuck. `judge` panics
+// if the search's figures don't suit a sum that's in no conflict.
+test "however sums are tangled, a conflict is certain only if trying every value fails" (
+  seed: u64,
+) {
+  var rng = random.new(seed)
+  ranges = List.filled_by(4, _ => rounding.to_nearest(4 * rng.below(3), 4))
+  sums = List.filled_by(2 + rng.below(3), _ => Sum {
+    total: rng.below(4),
+    parts: List.filled_by(2 + rng.below(2), _ => Term {
+      cell: rng.below(4),
+      is_subtracted: rng.below(3) == 0,
+    }),
+  })
+
+  for conflict in judge(sums.map(sum => Check.sum(sum, :down)), ranges).conflicts {
+    is_possible = 256.any_below(n => {
+      values =
+        List.filled_by(4, cell => min(ranges[cell].low + n / 4.pow(cell) % 4, ranges[cell].high))
+      conflict.checks.all(at => sums[at].is_exact(values))
+    })
+
+    expect not (conflict.is_certain and is_possible)
+  }
 }
