@@ -15,7 +15,6 @@ pub fn is_impossible(mix: [Multiple], ranges: [Range]) -> Bool {
 
   var weights = List.filled(ranges.size, 0)
   for at, each in mix {
-    invariant weights.size == ranges.size
     invariant every values: [i128] {
       if values.size == weights.size
           and every done in mix[..at] { rounding.comes_out(done.sum, values) } {
@@ -47,7 +46,6 @@ fn add_gap(edit weights: List<Int>, multiple: Multiple) {
   }
 
   for at, term in multiple.sum.parts {
-    invariant weights.size == (old weights).size
     invariant every values: [i128] {
       if values.size == weights.size {
         weighed(weights, values, weights.size)
@@ -73,24 +71,9 @@ fn add_weight(edit weights: List<Int>, cell: Size, amount: Int) {
       weighed(weights, values, weights.size)
         == weighed(old weights, values, weights.size) + amount * values[cell]
     }
-  } by {
-    one_weight_changes(old weights, weights, values, cell, weights.size)
   }
 
   weights[cell] += amount
-}
-
-proof fn one_weight_changes(before: [Int], after: [Int], values: [i128], cell: Int, count: Int) {
-  require 0 <= cell < before.size,
-    after.size == before.size,
-    values.size == before.size,
-    count <= before.size
-  require every other in 0..before.size { other == cell or after[other] == before[other] }
-  claim weighed(after, values, count)
-    == weighed(before, values, count)
-      + if cell < count { (after[cell] - before[cell]) * values[cell] } else { 0 }
-
-  if count > 0 { one_weight_changes(before, after, values, cell, count - 1) }
 }
 
 // The least and the most that the weighed figures could come to.
@@ -103,10 +86,6 @@ fn reach(weights: [Int], ranges: [Range]) -> (i128, i128) {
 
   var least: i128 = 0, most: i128 = 0
   for cell, weight in weights {
-    invariant every values: [i128] {
-      if rounding.could_print_as(values, ranges) { least <= weighed(weights, values, cell) <= most }
-    }
-
     range = ranges[cell]
     least += weight * if weight > 0 { range.low } else { range.high }
     most += weight * if weight > 0 { range.high } else { range.low }

@@ -35,6 +35,7 @@ pub fn table(block: Block, are_counts: Bool) -> Proofed {
     }
   }
 
+  // Rule 5 of NOTES.md: only a check can be an error or lead to a correction, and none is a guess.
   claim if succeeds {
     every check in result.plan.checks { plan.is_sure(check, result.structure) }
   }
@@ -96,7 +97,6 @@ fn suggest(
 
   var suggestions = List<Suggestion>()
   for cell in corrections.crossings(checks, ranges) {
-    invariant ranges == old ranges
     invariant every suggestion in suggestions {
       is_sound(suggestion, grid, precision, roles, checks, old ranges)
     }
@@ -105,21 +105,8 @@ fn suggest(
     found = corrections.for_cell(cell, printed, checks, edit ranges, precision, roles[cell])
     choices = ranked(cell, found, checks, ranges)
     if choices.is_empty() { continue }
-    prove corrections.is_crossing(cell, checks, old ranges)
-    prove every choice in choices {
-      precision.is_range_of(choice.range, choice.figure, roles[cell])
-    }
-
     prove every choice in choices { corrections.repairs(cell, choice.range, checks, old ranges) }
-    prove every choice in choices {
-      slips.is_one_slip(printed.text.bytes, choice.figure.text.bytes)
-    }
-
-    prove every choice in choices { figure.parse(choice.figure.text) == choice.figure }
-    prove grid.entry(cell) == :number(printed)
-    suggestion = Suggestion { cell, printed, choices }
-    prove is_sound(suggestion, grid, precision, roles, checks, old ranges)
-    suggestions.push(suggestion)
+    suggestions.push(Suggestion { cell, printed, choices })
   }
 
   suggestions

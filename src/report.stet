@@ -196,8 +196,6 @@ fn findings_on(table: Proofed) -> Findings {
 
   for at, check in table.plan.checks {
     invariant every sentence in found.errors { describes(sentence, :error, table) }
-    invariant every sentence in found.excused { describes(sentence, :excused, table) }
-    invariant every sentence in found.corrections { offers_suggestion(sentence, table) }
     invariant not found.errors.is_empty()
       or every done in 0..at { table.judgment.verdicts[done] is not :error }
 

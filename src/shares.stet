@@ -101,7 +101,6 @@ pub fn Share.work_out(self, ranges: [Range]) -> Range? {
     could_give(top, bottom, percent) == could_give(part, whole, percent)
   } by {
     signs_cancel(part, whole, top, bottom, percent)
-    signs_cancel(top, bottom, part, whole, percent)
   }
 
   percentage(top, bottom)

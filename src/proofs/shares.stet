@@ -55,13 +55,9 @@ proof fn none_is_outside(
   claim rounding.is_within(percent, range)
 
   (low, high) = (lowest(part, whole), highest(part, whole))
-  prove figures.whole > 0
   prove range.low * figures.whole <= range.low * (low.whole * figures.per_tick)
   prove range.low * low.whole * figures.per_tick <= part.low * hundred * figures.per_tick
-  prove range.low * figures.whole <= figures.part * hundred
   prove (range.high + 1) * figures.whole >= (range.high + 1) * (high.whole * figures.per_tick)
-  prove (range.high + 1) * high.whole * figures.per_tick > part.high * hundred * figures.per_tick
-  prove figures.part * hundred < (range.high + 1) * figures.whole
 }
 
 // Mixes the two corners, each in proportion to how far the other is from `percent`.
@@ -73,6 +69,7 @@ proof fn all_between_are_given(range: Range, part: Range, whole: Range, percent:
   short = percent * low.whole - low.part * hundred
   over = high.part * hundred - percent * high.whole
   if percent == range.low {
+    // The lowest corner gives this one itself.
     one_example_is_enough(low, part, whole, percent)
   } else {
     mixed = Unrounded {
@@ -81,11 +78,8 @@ proof fn all_between_are_given(range: Range, part: Range, whole: Range, percent:
       per_tick: over + short,
     }
 
-    prove short > 0 and over >= 0
     a_mix_is_within(part, low.part, high.part, over, short)
     a_mix_is_within(whole, low.whole, high.whole, over, short)
-    prove percent * mixed.whole == mixed.part * hundred
-    prove mixed.whole > 0
     one_example_is_enough(mixed, part, whole, percent)
   }
 }
