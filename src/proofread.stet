@@ -44,6 +44,11 @@ pub fn table(block: Block, are_counts: Bool) -> Proofed {
     are_settled(result.plan, result.structure.grid, result.precision, result.roles)
   }
 
+  claim if succeeds {
+    result.structure.grid == grid.arrange(block)
+      and result.precision == precision.of(result.structure.grid, block.notes, are_counts)
+  }
+
   // The verdicts are `judge`'s, on the ranges of the printed figures.
   claim if succeeds {
     result.precision.are_counts == are_counts
@@ -129,6 +134,7 @@ fn settle(
   precision: Precision,
   is_all_percentages: Bool,
 ) -> (Plan, List<Role>) {
+  claim structure.grid == old structure.grid
   claim every check in result.0.checks { plan.is_sure(check, structure) }
   claim are_settled(result.0, structure.grid, precision, result.1)
 
