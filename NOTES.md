@@ -10,6 +10,10 @@
   step, so there it's dropped, and honest amounts can be called an error, against rule 2.
 - Does a total "add up somewhere" if it does so only in a column of zeros, or in another of its
   breakdowns? It's taken to, so its other sums can be errors.
+- Can a printed 0 stand for a small negative amount, in a table that shows no negative figure? It's
+  taken not to. If it does, 0 + 2 = 1 is honest and is called an error, against rule 2.
+- Is a percentage a guess if it's a share of a total that's in question? It's taken not to be, when
+  enough rows agree with the printed total, so it can be an error.
 
 ## Rules that must always hold
 1. Rounding is never blamed unless there are unrounded figures that would print as these do, and
@@ -38,11 +42,14 @@ Precision:
   million or billion that follows multiplies it. Punctuation or a new paragraph ends it.
 - A step is ignored if it's 1, has a decimal point, or is followed by %, percent, per cent or
   percentage.
-- A total of 100 doesn't make percentages of figures that are all multiples of the step.
+- A total of 100 doesn't make percentages of figures that are all multiples of the step, or of a
+  column whose shares are given in a column that's marked as percentages. Nor does it make a column
+  that's headed Total the shares of another.
 - A dash or a blank part is exactly nothing. A sum with a mark such as n/a, x or <1 isn't checked.
 - A total of 100 percent is exact. In a table with no negative figures, a 0 isn't below zero.
 - Each percentage is judged by itself against its part and its whole, and not together with the
-  sums. One that's exactly a half may be rounded either way.
+  sums. One that's exactly a half, to a trillionth of a point, may be rounded either way. One whose
+  whole could be zero, or a change from a negative figure, isn't checked.
 - Sums that are each within rounding, but can't all be at once, are one error. If the table has
   other errors, those mismatches are neither excused nor blamed until the errors are mended.
 
@@ -53,6 +60,7 @@ Structure:
   comes. `--counts` has no say in that. Subtraction is never inferred from the figures.
 - Any other total that the layout points to is sure if at least half of its sums add up, or if all are
   within a tenth. A plain "Total" of a single column is sure too, unless it looks like an average.
+- Where the parts that the layout points to miss nowhere, a column of zeros counts in their favor.
 - A total that nothing points to is believed only if chance would seldom give so good a match.
 - A total that fits only without some of the rows or columns before it is a question.
 - A total that lies among its parts may be an average, and is a question, unless its heading names a
