@@ -167,3 +167,15 @@ test "a total of 100 still marks percentages that the step doesn't fit" {
   found = report.of(with_note(table, "To the nearest 10.", :below), false)
   expect found.text.contains("is 26, but 200 out of 1,000 is 20%")
 }
+
+test "zeros don't turn a table's unit into its step" {
+  table = "Place  A  B  E\na  0  0  12\nb  0  0  13\nc  0  7  0\nTotal  0  7  95"
+  found = report.of(with_note(table, "Thousands, to the nearest thousand.", :in_caption), false)
+  expect found.errors == 1 and not found.text.contains("rounding:")
+}
+
+test "a step in the next table's title excuses nothing in this one" {
+  table = "Item  N\na  120\nb  330\nTotal  460"
+  found = report.of("{table}\n\nHomes, to the nearest 10\n{table}", are_counts: false)
+  expect found.errors == 1 and found.text.count("read as: rounded") == 1
+}
