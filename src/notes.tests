@@ -179,3 +179,43 @@ test "a step in the next table's title excuses nothing in this one" {
   found = report.of("{table}\n\nHomes, to the nearest 10\n{table}", are_counts: false)
   expect found.errors == 1 and found.text.count("read as: rounded") == 1
 }
+
+type Zeros = Int where 0 <= it <= 12
+
+test "rows of zeros never change which step is used" (
+  sample: Sample,
+  rounded_to: Base,
+  noted: Base,
+  zeros: Zeros,
+) {
+  table = Sample { ..sample, has_shares: false }.print(rounded_to.value)
+  sparse = table + "\nVillage{"\t0".repeat(sample.columns)}".repeat(zeros)
+  note = "To the nearest {noted.text}."
+  expect steps_used(with_note(sparse, note, :below)) == steps_used(with_note(table, note, :below))
+}
+
+fn steps_used(manuscript: Str) -> List<Text> {
+  text = report.of(manuscript, are_counts: false).text
+  text.lines().filter(line => line.starts_with("  read as: rounded")).map(line => "{line}")
+}
+
+table Title | before: Str | after: Str {
+  captioned | "Table 2. " | "\n\n"
+  bare      | ""          | "\n"
+  two_lines | "Homes\n"   | "\n"
+  ruled     | ""          | "\n-----\n"
+  boxed     | "=====\n"   | "\n=====\n"
+}
+
+test "a table never takes its step from the title of the next" (
+  sample: Sample,
+  base: Base,
+  title: Title,
+  has_source: Bool,
+) {
+  table = sample.print(base.value)
+  source = if has_source { "Source: Census.\n\n" } else { "" }
+  next = "{title.before}People, to the nearest {base.text}{title.after}{table}"
+  expect steps_used("{table}\n\n{source}{next}") == steps_used(next)
+  expect steps_used(next).size == 1
+}
