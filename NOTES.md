@@ -32,11 +32,11 @@
 ## Other rules
 Precision:
 - A figure is good to half of its last printed digit. Trailing zeros count as digits, unless the
-  table's notes give a step, as in "nearest 100", and most whole figures are multiples of it. Figures
-  in columns headed as percentages don't count. If several steps pass, the smallest is used.
+  table's notes give a step, as in "nearest 100", and most whole figures are multiples of it. Zeros,
+  and figures in columns headed as percentages, don't count. If several steps pass, the smallest is used.
 - A table's notes are its caption and the lines under that, the paragraph below the table, and any
   paragraphs straight after that which each begin with Note, Notes, Source or Sources, in any case.
-  The first other paragraph, caption or table ends them.
+  The first other paragraph, caption or table ends them. A title right above a table is part of it.
 - A step follows any "nearest", and perhaps a currency sign. It's a whole number in digits, or five,
   ten, twenty, twenty-five, fifty, hundred, thousand, million or billion. Each hundred, thousand,
   million or billion that follows multiplies it. Punctuation or a new paragraph ends it.

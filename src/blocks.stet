@@ -39,7 +39,7 @@ pub fn find(all: [Line]) -> List<Block> {
     body = blocks[index].body
     last = body[body.size - 1].number
     next = blocks.get(index + 1)?.first_line() else all.size + 1
-    below = notes_below(all[last..], room: next - last - 1)
+    below = notes_below(all[last..next - 1])
     blocks[index].notes.add("\n{as_paragraphs(below)}")
   }
 
@@ -197,12 +197,12 @@ fn block_at(all: [Line], start: Size, end: Size) -> Block? {
   }
 }
 
-// The paragraph below a table, and those straight after it that say they're notes. `room` is the
-// number of lines before the next table.
-fn notes_below(following: [Line], room: Size) -> [Line] {
+// The paragraph below a table, and those straight after it that say they're notes. `following`
+// stops where the next table begins.
+fn notes_below(following: [Line]) -> [Line] {
   var end = next_paragraph(following, 0).1
-  while end < room {
-    (next_start, next_end) = next_paragraph(following[..room], end)
+  while end < following.size {
+    (next_start, next_end) = next_paragraph(following, end)
     if next_start == next_end or not begins_a_note(following[next_start]) { break }
     end = next_end
   }

@@ -171,7 +171,8 @@ test "a total of 100 still marks percentages that the step doesn't fit" {
 test "zeros don't turn a table's unit into its step" {
   table = "Place  A  B  E\na  0  0  12\nb  0  0  13\nc  0  7  0\nTotal  0  7  95"
   found = report.of(with_note(table, "Thousands, to the nearest thousand.", :in_caption), false)
-  expect found.errors == 1 and not found.text.contains("rounding:")
+  expect found.questions == 1 and not found.text.contains("rounding:")
+  expect found.text.contains("The gap is 70, and rounding can explain less than 2.")
 }
 
 test "a step in the next table's title excuses nothing in this one" {

@@ -33,9 +33,10 @@ pub fn of(grid: Grid, note_text: Str, are_counts: Bool) -> Precision {
   amounts = grid.all_columns()
     .filter(column => not labels.names_a_percentage(grid.headings[column]))
     .flat_map(column => figures_in(grid, column))
-    .filter(each => each.places == 0 and not each.has_percent_sign)
+    .filter(each => each.places == 0 and not each.has_percent_sign and each.value != 0)
 
-  // A table in thousands may say "to the nearest thousand" too, so the figures have to agree.
+  // A table in thousands may say "to the nearest thousand" too, so the figures have to agree. Zeros
+  // would agree with any step, so they have no say.
   step = notes.steps(note_text)
     .map(noted => i128(noted) * ticks_in_one)
     .filter(noted => 2 * amounts.count(each => each.value % noted == 0) > amounts.size)
