@@ -176,3 +176,14 @@ test "a near miss isn't an error if one of its parts is in question" {
   found = report.of("Land  1,000\n  North  600\n    a  100\n    b  200\n  South  380", false)
   expect found.errors == 0 and found.questions == 2
 }
+
+test "percentages that make 100 aren't passed over if their total is something else" {
+  table = each(
+    "Answer  %/Yes  45/No  55/Total  700",
+    "Answer  %/Yes  20/No  80/Total  60",
+    "Answer  Men %  Women %/Yes  45  40/No  55  60/Total  700  100",
+    "Sex  Yes %  No %  Total %/Men  45  55  10/Women  40  60  100",
+    "Answer  Men %  Women %/Yes  195  40/No  5  60/Total  100  100",
+  )
+  expect question_on(table).contains("The gap is")
+}
