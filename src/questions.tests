@@ -65,16 +65,20 @@ type Count = Int where 2 <= it <= 4
 // How far a total is from its parts, which is always more than rounding can explain.
 type Miss = Int where -12 <= it <= 12 and it.abs() >= 3
 
-// Writes one total with a sum for each miss. Its parts come to 100 percent, or to about 1,000,
+// Gives a sum for each miss, with its total last. Its parts come to 100 percent, or to about 1,000,
 // less the miss.
-fn missing_by(misses: [Int], parts: Count, layout: Layout, kind: Kind) -> Text {
-  sign = if kind is :percentages { "%" } else { "" }
-  lanes = List.filled_by(misses.size, lane => {
+fn lanes_missing_by(misses: [Int], parts: Count, kind: Kind) -> List<List<Int>> {
+  List.filled_by(misses.size, lane => {
     total = if kind is :percentages { 100 } else { 1000 + 37 * lane }
     others = List.filled_by(parts - 1, part => total / (7 + 3 * part) + lane)
-    ([total - misses[lane] - others.sum()] + others + [total]).map(figure => "{figure}{sign}")
+    [total - misses[lane] - others.sum()] + others + [total]
   })
+}
 
+fn laid_out(sums: [List<Int>], layout: Layout, kind: Kind) -> Text {
+  sign = if kind is :percentages { "%" } else { "" }
+  lanes = sums.map(sum => sum.map(figure => "{figure}{sign}"))
+  parts = lanes[0].size - 1
   names = ["North", "South", "East", "West"][..parts]
   if layout is :across {
     return "Item  {names.join("  ")}  Total/{lanes.map(lane => "a  {lane.join("  ")}").join("/")}"
@@ -83,7 +87,7 @@ fn missing_by(misses: [Int], parts: Count, layout: Layout, kind: Kind) -> Text {
   cells = List.filled_by(parts + 1, row => lanes.map(lane => lane[row]).join("  "))
   rows = List.filled_by(parts, row => "{names[row]}  {cells[row]}")
   total = cells[parts]
-  header = "Item{"  N".repeat(misses.size)}"
+  header = "Item{"  N".repeat(lanes.size)}"
   body = match layout {
     :below | :across => "{rows.join("/")}/Total  {total}"
     :above => "Total  {total}/{rows.join("/")}"
@@ -104,7 +108,7 @@ test "if two or more sums of a total are all beyond rounding, none is called an 
   kind: Kind,
   are_counts: Bool,
 ) {
-  table = missing_by(misses[..sums], parts, layout, kind)
+  table = laid_out(lanes_missing_by(misses[..sums], parts, kind), layout, kind)
   found = report.of(table.replace("/", "\n"), are_counts)
   expect found.errors == 0 and not found.text.contains("CORRECTION")
 
@@ -186,4 +190,19 @@ test "percentages that make 100 aren't passed over if their total is something e
     "Answer  Men %  Women %/Yes  195  40/No  5  60/Total  100  100",
   )
   expect question_on(table).contains("The gap is")
+}
+
+type Figure = Int where 0 <= it <= 999
+
+test "a figure that's mistyped among percentages that make 100 is always queried" (
+  parts: Count,
+  sums: Count?,
+  layout: Layout,
+  at: u8,
+  typed: Figure,
+) {
+  var lanes = lanes_missing_by(List.filled(sums else 1, 0), parts, :percentages)
+  original = replace(edit lanes[0][Int(at) % (parts + 1)], typed)
+  found = report.of(laid_out(lanes, layout, :percentages).replace("/", "\n"), are_counts: false)
+  if (typed - original).abs() >= 3 { expect found.errors + found.questions > 0 }
 }
