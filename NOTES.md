@@ -65,6 +65,9 @@ Structure:
 - A total that fits only without some of the rows or columns before it is a question.
 - A total that lies among its parts may be an average, and is a question, unless its heading names a
   rate or other sums show that it holds amounts.
+- A total of percentages that lies among its parts is a rate. But it's a question if they make 100
+  or it is 100, provided that its row or column has no other such total, or one that adds up to 100.
+  Parts that make 100 may also be shares of a subtotal that's below 100.
 - Rows that begin "Less" are subtracted. Rows after "of which" needn't add up. Rows such as "Average"
   or "% of total" are left out of totals. Products and other formulas aren't checked.
 - A percentage may be a share of a printed total, a ratio of two columns or a change between two.

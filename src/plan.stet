@@ -48,7 +48,7 @@ pub fn make(table: Structure, precision: Precision) -> Plan {
 
       // Where several of a total's sums look like averages, they aren't each a misprint.
       is_additive = total.group.fit.averages <= 1 and additive.has((total.direction, lane))
-      match treatment(table, sum, total.direction, ranges, is_additive) {
+      match treatment(table, sum, total, ranges, is_additive) {
         :check => plan.checks.push(check)
         :ask => plan.averages.push(check)
         :incomplete => plan.incomplete.push(check)
@@ -101,7 +101,7 @@ pub spec fn are_known(sum: Sum, grid: Grid) -> Bool {
 pub fn treatment(
   table: Structure,
   sum: Sum,
-  direction: Direction,
+  of: Total,
   ranges: [Range],
   is_additive: Bool,
 ) -> Treatment {
@@ -127,7 +127,7 @@ pub fn treatment(
   }
 
   column = grid.column_of(sum.total)
-  if direction is :down and table.columns[column] is :explained(found) {
+  if of.direction is :down and table.columns[column] is :explained(found) {
     return if is_sum_of_shares(table, found, sum, total) { :check } else { :rate }
   }
 
@@ -139,18 +139,46 @@ pub fn treatment(
   }
 
   if total.overlaps(tally.reach) { return :check }
-  if table.is_percentage(sum.total) {
-    // Parts that make 100 are shares of their subtotal, which may be a share of something else.
-    is_rebased =
-      tally.reach.overlaps(rounding.exactly(hundred)) and tally.distance(total) > fit.near
-    return if tally.surrounds(total) or is_rebased { :rate } else { :check }
-  }
+  if table.is_percentage(sum.total) { return of_wrong_percentage(table, sum, of, tally, ranges) }
 
   // A dash in a total's place may only mean that there's no total.
   may_be_no_sum = tally.surrounds(total) or grid.entry(sum.total) is :nil
   if is_additive or not may_be_no_sum { return :check }
-  if direction is :down and items.is_marked_rate(grid, column) { return :rate }
+  if of.direction is :down and items.is_marked_rate(grid, column) { return :rate }
   if tally.distance(total) <= fit.near { :check } else { :ask }
+}
+
+// Decides about a percentage that isn't the sum of its parts, which is often as it should be.
+fn of_wrong_percentage(
+  table: Structure,
+  sum: Sum,
+  of: Total,
+  parts: Tally,
+  ranges: [Range],
+) -> Treatment {
+  total = ranges[sum.total]
+
+  // Parts that make 100 are shares of their subtotal, which may be a share of something else.
+  is_rebased = parts.reach.overlaps(rounding.exactly(hundred)) and parts.distance(total) > fit.near
+  if is_rebased and table.is_subtotal(of) and total.printed < hundred { return :rate }
+  if not parts.surrounds(total) {
+    return if is_rebased { :ask } else { :check }
+  }
+
+  // A rate and its parts may look like a whole by chance, so the total's other sums have a say.
+  if not is_of_a_whole(sum, ranges) { return :rate }
+  all = table.sums_of(of).filter(each => table.is_percentage(each.total))
+  has_a_whole = all.any(each => ranges[each.total].printed == hundred and each.is_possible(ranges))
+  if all.size == 1 or has_a_whole { :ask } else { :rate }
+}
+
+// Says whether the parts make 100, or the total is 100 and they don't just repeat it.
+fn is_of_a_whole(sum: Sum, ranges: [Range]) -> Bool {
+  rounding.add_up(sum.parts, ranges).overlaps(rounding.exactly(hundred))
+    or (ranges[sum.total].printed == hundred
+      and sum.parts.any(
+        term => 0 < ranges[term.cell].printed and ranges[term.cell].printed != hundred
+      ))
 }
 
 // Shares add up only if they're all of the same whole, or if their total is that whole.

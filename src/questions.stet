@@ -80,7 +80,7 @@ fn with_exact_hundreds(total: Total, table: Proofed) -> List<Range> {
 
 fn failures(total: Total, table: Proofed, ranges: [Range]) -> Text {
   failing = table.structure.sums_of(total).filter(sum => {
-    treatment = plan.treatment(table.structure, sum, total.direction, ranges, is_additive: false)
+    treatment = plan.treatment(table.structure, sum, total, ranges, is_additive: false)
     treatment is :check | :ask and not sum.is_possible(ranges)
   })
 

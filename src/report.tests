@@ -197,3 +197,12 @@ test "shares of different wholes aren't added up" {
   expect text.contains("as a percentage of the row marked 100")
     and text.contains("They agree exactly.")
 }
+
+test "percentages may be rates, or shares of a subtotal, though their parts make 100" {
+  table = each(
+    "Item  Men %  Women %  All %/a  48  52  50/b  20  30  25/c  60  70  65",
+    "Sex  Yes %  No %  Total %/Men  48  52  100/Women  52  48  100/All  50  50  100",
+    "Item  %/North  40/  a  25/  b  75/South  60/  c  20/  d  80/Total  100",
+  )
+  expect report_on(table).ends_with("0 errors, 0 questions.\n")
+}

@@ -95,6 +95,14 @@ fn matches_in(groups: [Group]) -> Int {
     .sum(group => group.fit.matches)
 }
 
+// Says whether another total takes this one in.
+pub fn Structure.is_subtotal(self, total: Total) -> Bool {
+  @totals.any(other => {
+    other.direction == total.direction
+      and other.group.parts.any(part => part.position == total.group.total)
+  })
+}
+
 pub fn Structure.is_percentage(self, cell: Size) -> Bool {
   @columns[@grid.column_of(cell)] is not :amounts
     or @making_hundred.has(cell)
