@@ -206,3 +206,18 @@ test "a figure that's mistyped among percentages that make 100 is always queried
   found = report.of(laid_out(lanes, layout, :percentages).replace("/", "\n"), are_counts: false)
   if (typed - original).abs() >= 3 { expect found.errors + found.questions > 0 }
 }
+
+test "a total that can't be checked isn't passed over in silence" {
+  table = each(
+    "a  10/b  20/Total  3O",
+    "Item  Won  Played  %/a  3  12  25/b  9  20  45/c  7  10  7O",
+    "|Item|Part|Sum|/|Cash|100||/|Stock|200||/|Total||350|",
+    "Item      £      £/Cash    100/Stock   200/Total          350",
+  )
+  _ = question_on(table)
+}
+
+test "a footnote's mark doesn't hide a total" {
+  found = report.of("a  10\nb  20\n{each("Totalᵃ", "Total [a]", "Total1")}  35", are_counts: false)
+  expect found.errors == 1
+}
