@@ -221,3 +221,48 @@ test "a footnote's mark doesn't hide a total" {
   found = report.of("a  10\nb  20\n{each("Totalᵃ", "Total [a]", "Total1")}  35", are_counts: false)
   expect found.errors == 1
 }
+
+table Mark | text: Str {
+  unmarked | ""
+  star     | "*"
+  raised   | "ᵃ"
+  numbered | "²"
+  flat     | "1"
+  bracket  | " [a]"
+}
+
+table Garble | from: Str | to: Str {
+  intact     | "0"       | "0"
+  letter     | "0"       | "O"
+  unit       | "0"       | "0m"
+  comma      | "0"       | ",5"
+}
+
+type Position = Int where 0 <= it <= 3
+
+test "a wrong total is queried, however its label, its figures or their columns are marred" (
+  mark: Mark,
+  garble: Garble,
+  garbled: Position,
+  are_set_right: [Bool; 4],
+  is_on_top: Bool,
+) {
+  var rows = [("a", "10"), ("b", "20"), ("d", "40"), ("Total{mark.text}", "90")][..].map(
+    ((label, figure)) => ("{label}", "{figure}")
+  )
+  rows[garbled].1 = rows[garbled].1.replace(garble.from, garble.to)
+  printed = List.filled_by(4, at => {
+    "{rows[at].0.pad_end(12)}{rows[at].1.pad_start(if are_set_right[at] { 12 } else { 4 })}"
+  })
+
+  body = if is_on_top { printed.reversed() } else { printed }
+  found = report.of("Item           £       £\n{body.join("\n")}", are_counts: false)
+  expect found.errors + found.questions > 0
+}
+
+test "a garbled figure that a percentage needs is asked about" (garble: Garble, column: Position) {
+  var cells = ["30", "60", "50"][..].map(figure => "{figure}")
+  cells[column % 3] = cells[column % 3].replace(garble.from, garble.to)
+  found = report.of("Item|Won|Played|%\na|3|12|25\nb|9|20|45\nd|{cells.join("|")}", false)
+  expect found.errors == 0 and (found.questions == 0) == (garble is :intact)
+}
