@@ -62,6 +62,8 @@ Structure:
   within a tenth. A plain "Total" of a single column is sure too, unless it looks like an average.
 - Where the parts that the layout points to miss nowhere, a column of zeros counts in their favor.
 - A total that nothing points to is believed only if chance would seldom give so good a match.
+- A total row that adds up nowhere is a question if one of its parts has no figure in its columns.
+- A footnote's mark after a label, as in "Total [a]" or "Total1", isn't part of it.
 - A total that fits only without some of the rows or columns before it is a question.
 - A total that lies among its parts may be an average, and is a question, unless its heading names a
   rate or other sums show that it holds amounts.

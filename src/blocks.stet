@@ -115,6 +115,8 @@ fn is_header(all: [Line], at: Size, is_first: Bool) -> Bool {
   if not has_figures(line) or names_a_total_column(line) { return true }
   has_pairs = line.fields[1..].any(field => field.entry.is_pair())
   if line.fields.all(field => field.entry is :unreadable(_)) and not has_pairs {
+    if labels.wording(line.fields[0].text) is :total | :grand_total { return false }
+
     // These are headings such as "15-64" if readable figures follow, and otherwise they're a row.
     next = all[at + 1..].first_items(header_depth).filter(other => other.kind is :row)
     return is_first

@@ -37,13 +37,17 @@ pub fn Entry.is_number_or_pair(self) -> Bool { self is :number(_) or @is_pair() 
 pub fn Entry.is_figure_like(self) -> Bool {
   :unreadable(text) = self else return true
   if @is_pair() { return true }
-  text.words().count() <= 2
-    and text.bytes.count(byte => byte.is_digit()) > text.bytes.count(byte => byte.is_letter())
+  digits = text.bytes.count(byte => byte.is_digit())
+  letters = text.bytes.count(byte => byte.is_letter())
+
+  // A quarter or a half, as in "1Q", is a heading.
+  is_short_figure = text.bytes is ['0'..='9', last] and last is not ('Q' | 'H')
+  text.words().count() <= 2 and (digits > letters or is_short_figure)
 }
 
 expect parse("—") == :nil
 expect parse(each("N/A", "*", "[c]", "<0.5", "..")) == :withheld
-expect parse(each("1O5", "12,5", "1.2m")).is_figure_like()
-expect not parse(each("Q1", "Wales", "12 of 13")).is_figure_like()
+expect parse(each("1O5", "3O", "12,5", "1.2m")).is_figure_like()
+expect not parse(each("Q1", "1Q", "Wales", "12 of 13")).is_figure_like()
 expect parse(each("70 (58%)", "1 200 (58.3 %)", "$5* $(3)")).is_pair()
 expect not parse(each("(2,951) (2,702)", "70 58", "70(58)", "Men (58)", "1 (2) (3)")).is_pair()

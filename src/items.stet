@@ -23,6 +23,10 @@ fn Items.new(take list: List<Item>, take rate_lanes: List<Bool>) -> Items {
   Items { list, rate_lanes, has_negatives }
 }
 
+pub fn Items.at(self, position: Size) -> read Item {
+  @list[@list.partition_point(item => item.position < position)]
+}
+
 fn has_negative(values: [Value]) -> Bool {
   values.any(value => value is :known(range) and range.printed < 0)
 }

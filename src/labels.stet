@@ -1,5 +1,6 @@
 // What the wording of a row's label or a column's heading says about it.
 import unicode
+import ./figure
 
 pub type Wording =
   | ordinary
@@ -27,7 +28,7 @@ fn begins_with_any(label: Str, phrases: [Str]) -> Bool {
 
 pub fn wording(label: Str) -> Wording {
   if is_statistic(label) { return :ordinary }
-  words = words_of(label.cut('(').0)
+  words = words_of(without_footnote(label.cut('(').0))
   if begins_with_any(label, ["grand total", "overall total"]) { return :grand_total }
   if has_any(words, "subtotal subtotals") or begins_with_any(label, ["sub total"]) {
     return :subtotal
@@ -40,6 +41,16 @@ pub fn wording(label: Str) -> Wording {
     :inclusive
   } else {
     :ordinary
+  }
+}
+
+// In plain text, a footnote's number may be an ordinary digit, as in "Total1".
+fn without_footnote(label: Str) -> Str {
+  unmarked = figure.without_footnotes(label)
+  if unmarked.bytes is [.., 'a'..='z' | 'A'..='Z', '0'..='9'] {
+    unmarked[..unmarked.size - 1]
+  } else {
+    unmarked
   }
 }
 

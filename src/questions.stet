@@ -43,6 +43,7 @@ fn about_total(total: Total, table: Proofed) -> Text? {
     }
     :does_not_fit => "{guess} The layout suggests so, but the figures don't settle it."
     :rests_on_figures => "{guess} It may be, but it isn't labeled as a total."
+    :stands_apart(position) => "{guess} It shares no column with {names.row(grid, position)}."
     :leaves_out(position) => "{guess} The figures say so, but that leaves out {names.item(grid, total.direction, position)}."
   }
 
@@ -147,10 +148,10 @@ fn is_all_hundreds(grid: Grid, column: Size) -> Bool {
   )
 }
 
-// Something that isn't a figure matters only in a table that has totals.
+// Something that isn't a figure matters only in a table that has totals or percentages to check.
 fn about_unreadable(table: Proofed) -> List<Text> {
   grid = table.structure.grid
-  if table.structure.totals.is_empty() { return [] }
+  if table.structure.totals.is_empty() and table.plan.checks.is_empty() { return [] }
   grid.all_columns().filter_map(column => {
     unread = grid.all_rows().filter_map(row => {
       if grid.rows[row].entries[column] is :unreadable(text) {

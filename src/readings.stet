@@ -9,7 +9,8 @@ import ./items { Item, Items }
 pub type Doubt =
   | does_not_fit
   | averages
-  | leaves_out(Size)  // The figures fit, but only without the item at this position.
+  | leaves_out(Size)    // The figures fit, but only without the item at this position.
+  | stands_apart(Size)  // The row at this position has no figure in any of the total's columns.
   | has_no_parts
   | rests_on_figures  // Nothing else says that this is a total, and the figures could be chance.
   | is_partial        // The parts follow "of which", so they needn't add up.

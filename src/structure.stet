@@ -1,6 +1,7 @@
 // Gathers all that's inferred about one table: its totals both ways, and its percentages.
 import ./bases { Column }
 import ./checks { Direction }
+import ./doubts
 import ./grid { Grid }
 import ./items
 import ./outline
@@ -21,7 +22,8 @@ pub data Total { group: Group, direction: Direction }
 
 pub fn infer(take grid: Grid, precision: Precision) -> Structure {
   lenient = precision.lenient()
-  rows = outline.infer(items.of_rows(grid, lenient))
+  row_items = items.of_rows(grid, lenient)
+  rows = doubts.of_rows(outline.infer(row_items), row_items)
   columns = bases.infer(grid, lenient, rows)
   totals = rows.map(group => Total { group, direction: :down })
     + total_columns(grid, lenient, columns).map(group => Total { group, direction: :across })
