@@ -266,3 +266,24 @@ test "a garbled figure that a percentage needs is asked about" (garble: Garble, 
   found = report.of("Item|Won|Played|%\na|3|12|25\nb|9|20|45\nd|{cells.join("|")}", false)
   expect found.errors == 0 and (found.questions == 0) == (garble is :intact)
 }
+
+test "a label that only sounds like a statistic or a deduction doesn't make an error" {
+  table = each(
+    "Operating profit  1,200/Share of profit of associates  150/Interest  40/Total  1,390",
+    "Item  Q1  Q2  Total/Pens  120  130  250/Memo pads  15  0  15/Ink  300  310  610/Total  435  440  875",
+    "Good  40/Poor  20/Average  30/Total  90",
+    "Fuel  Homes/Gas  40%/Oil  35/Coal  25/Total  100",
+    "Fatal  12/Severe  140/Less severe  300/Total  452",
+    "Item  Less skilled  Skilled  Total/a  10  20  30",
+    "Sales  1,000/Less:/  Returns  30/  Discounts  20/Total  950",
+  )
+  expect question_on(table).contains("adds up better")
+}
+
+test "a subtotal or a page number isn't counted as a part to make an error" {
+  table = each(
+    "a  597/b  3,908/---/North  4,505//c  0/d  2,695/---/South  2,695//Total  7,200",
+    "Item   Cost/Rent    100/Food    200/         17/Fuel    300/Total   600",
+  )
+  expect question_on(table).contains("adds up better without")
+}
