@@ -1,0 +1,83 @@
+// These tests put tables that add up exactly, and are easy to misread, through the whole report.
+import ./report
+
+type Amount = Int where 0 <= it <= 2000
+type Width = Int where 1 <= it <= 3
+type Position = Int where 0 <= it <= 3
+
+data Printed { label: Text, figures: List<Int> = [] }
+
+fn manuscript(rows: [Printed]) -> Text {
+  body = rows.map(row => {
+    "{row.label.pad_end(32)}{row.figures.map(each => each.with_commas().pad_start(8)).join("")}"
+  })
+
+  width = rows.map(row => row.figures.size).max() else 0
+  "{"Item".pad_end(32)}{"N".pad_start(8).repeat(width)}\n{body.join("\n")}"
+}
+
+fn total_of(label: Str, rows: [Printed]) -> Printed {
+  figures = List.filled_by(rows[0].figures.size, column => rows.sum(row => row.figures[column]))
+  Printed { label, figures }
+}
+
+fn plain_rows(amounts: [[Amount; 3]], width: Width) -> List<Printed> {
+  amounts.map(row => Printed { label: "Town", figures: row[..width].map(each => Int(each)) })
+}
+
+fn expect_no_error(text: Str, are_counts: Bool) { expect report.of(text, are_counts).errors == 0 }
+
+table Label | text: Str {
+  plain     | "Pens"
+  share     | "Share of profit of associates"
+  memo      | "Memo pads"
+  median    | "Median strip repairs"
+  average   | "Average"
+  percent   | "Percent for Art"
+  less      | "Less severe"
+  minus     | "Minus temperatures"
+}
+
+test "a total of all its rows is never an error, whatever one kind of row is called" (
+  amounts: [[Amount; 3]; 4],
+  width: Width,
+  label: Label,
+  are_called_so: [Bool; 4],
+  is_on_top: Bool,
+  are_counts: Bool,
+) {
+  var rows = plain_rows(amounts, width)
+  for at, edit row in rows {
+    if are_called_so[at] { row.label = label.text }
+  }
+
+  total = [total_of("Total", rows)]
+  expect_no_error(manuscript(if is_on_top { total + rows } else { rows + total }), are_counts)
+}
+
+test "a total less the rows under a heading that says so is never an error" (
+  amounts: [[Amount; 3]; 4],
+  width: Width,
+  first_deducted: Width,
+  are_counts: Bool,
+) {
+  rows = plain_rows(amounts, width)
+  (added, deducted) = (rows[..first_deducted], rows[first_deducted..])
+  negated = deducted.map(row => Printed { ..row, figures: row.figures.map(each => -each) })
+  total = total_of("Total", added + negated)
+  expect_no_error(manuscript(added + [Printed { label: "Less:" }] + deducted + [total]), are_counts)
+}
+
+test "a total of subtotals that are only ruled off is never an error" (
+  amounts: [[Amount; 3]; 4],
+  width: Width,
+  second_begins: Width,
+  are_counts: Bool,
+) {
+  rows = plain_rows(amounts, width)
+  sections = [rows[..second_begins], rows[second_begins..]][..].flat_map(section => {
+    section + [Printed { label: "---" }, total_of("County", section), Printed { label: "" }]
+  })
+
+  expect_no_error(manuscript(sections + [total_of("Total", rows)]), are_counts)
+}
