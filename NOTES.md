@@ -72,6 +72,8 @@ Structure:
   Parts that make 100 may also be shares of a subtotal that's below 100.
 - Rows that begin "Less" are subtracted. Rows after "of which" needn't add up. Rows such as "Average"
   or "% of total" are left out of totals. Products and other formulas aren't checked.
+- A total that misses is a question if more of its sums would add up with such a row added, with the
+  rows under a heading such as "Less:" subtracted, or without a row that's unlabeled or ruled off.
 - A percentage may be a share of a printed total, a ratio of two columns or a change between two.
   Where a table has amounts and a percentage column is none of these, that's a question.
 

@@ -1,11 +1,16 @@
 // Takes a second look at the totals that the outline was sure of, for signs that a mismatch comes
 // from how the table was read.
+import ./fit { Fit, Tally }
 import ./items { Item, Items }
-import ./readings { Doubt, Group }
+import ./labels
+import ./readings { Doubt, Group, Part, Rival }
 
-pub fn of_rows(take groups: List<Group>, table: Items) -> List<Group> {
+// `table` has the precision that the sums will be judged by.
+pub fn review(take groups: List<Group>, table: Items) -> List<Group> {
+  totals = Set.of(groups.map(group => group.total))
   for edit group in groups {
-    if group.doubt is none { group.doubt = stranded_part(group, table) }
+    if group.doubt is not none { continue }
+    group.doubt = stranded_part(group, table) else better_reading(group, table, totals)
   }
 
   groups
@@ -23,4 +28,69 @@ fn share_a_lane(part: Item, total: Item) -> Bool {
   total.values.size.any_below(
     lane => total.values[lane] is not :blank and part.values[lane] is not :blank
   )
+}
+
+fn better_reading(group: Group, table: Items, totals: Set<Size>) -> Doubt? {
+  own = fit_of(group.total, group.parts, table)
+  if own.misses + own.averages == 0 { return none }
+  better = try rivals(group, table, totals).first_where(rival => {
+    other = fit_of(group.total, rival.applied_to(group.parts), table)
+    other.matches + other.zeros > own.matches + own.zeros
+  })
+
+  :fits_otherwise(better)
+}
+
+fn fit_of(total: Size, parts: [Part], table: Items) -> Fit {
+  var tallies = List.filled(table.rate_lanes.size, Tally {})
+  for part in parts {
+    for lane, value in table.at(part.position).values {
+      tallies[lane].add(value, part.is_subtracted)
+    }
+  }
+
+  fit.measure(table.at(total).values, tallies, table.rate_lanes)
+}
+
+// Lists the other ways to take the items whose part in a total was a guess.
+fn rivals(group: Group, table: Items, totals: Set<Size>) -> List<Rival> {
+  parts = group.parts.map(part => part.position)
+  subtracted = group.parts.filter(part => part.is_subtracted).map(part => part.position)
+  unclaimed = parts.filter(part => table.at(part).may_be_a_total() and not totals.has(part))
+  all_or_one(statistics_among(group, table)).map(chosen => Rival { change: :add, items: chosen })
+    + all_or_one(subtracted).map(chosen => Rival { change: :add, items: chosen })
+    + all_or_one(unclaimed).map(chosen => Rival { change: :drop, items: chosen })
+    + under_deductions(parts, table).map(chosen => Rival { change: :subtract, items: chosen })
+}
+
+fn all_or_one(positions: [Size]) -> List<List<Size>> {
+  var choices: List<List<Size>> = positions.map(position => [position])
+  if positions.size > 1 { choices.insert(0, positions) }
+  choices
+}
+
+// The statistics between a total and the first item beyond its parts.
+fn statistics_among(group: Group, table: Items) -> List<Size> {
+  [first, ..] = group.parts else return []
+  last = group.parts[group.parts.size - 1]
+  others = table.list.filter(item => item.kind is :figures).map(item => item.position)
+  (from, to) = if first.position < group.total {
+    (others.last_where(other => other < first.position) else -1, group.total)
+  } else {
+    (group.total, others.first_where(other => other > last.position) else Int.max_value())
+  }
+
+  table.statistics.map(item => item.position).filter(position => from < position < to)
+}
+
+// For each heading such as "Less:", gives the parts in its section.
+fn under_deductions(parts: [Size], table: Items) -> List<List<Size>> {
+  var sections = List<List<Size>>()
+  for at, heading in table.list {
+    if heading.kind is not :heading or not labels.is_subtracted(heading.label) { continue }
+    end = table.list[at + 1..].first_where(item => item.kind is :heading | :gap)?.position
+    sections.push(parts.filter(part => heading.position < part < (end else Int.max_value())))
+  }
+
+  sections.filter(section => not section.is_empty())
 }

@@ -16,15 +16,33 @@ pub data Item {
   values: List<Value>,  // There's one for each lane.
 }
 
-pub data Items { list: List<Item>, rate_lanes: List<Bool>, has_negatives: Bool }
+// True of an item that something hints is a total.
+pub fn Item.may_be_a_total(self) -> Bool { @is_set_off or @wording is not :ordinary }
 
-fn Items.new(take list: List<Item>, take rate_lanes: List<Bool>) -> Items {
+pub data Items {
+  list: List<Item>,
+  statistics: List<Item>,  // the rows that no total takes in
+  rate_lanes: List<Bool>,
+  has_negatives: Bool,
+}
+
+fn Items.new(
+  take list: List<Item>,
+  take statistics: List<Item>,
+  take rate_lanes: List<Bool>,
+) -> Items {
   has_negatives = list.any(item => item.is_subtracted or has_negative(item.values))
-  Items { list, rate_lanes, has_negatives }
+  Items { list, statistics, rate_lanes, has_negatives }
 }
 
 pub fn Items.at(self, position: Size) -> read Item {
-  @list[@list.partition_point(item => item.position < position)]
+  if find(@list, position) is some(at) { return @list[at] }
+  @statistics[find(@statistics, position) else panic("a total and its parts are items")]
+}
+
+fn find(list: [Item], position: Size) -> Size? {
+  at = list.partition_point(item => item.position < position)
+  if list.get(at)?.position == position { at } else { none }
 }
 
 fn has_negative(values: [Value]) -> Bool {
@@ -88,16 +106,16 @@ pub fn of_rows(grid: Grid, precision: Precision) -> Items {
   statistics = statistic_rows(grid)
   ignored = [RowKind.rule, RowKind.gap].filter(kind => is_between_most_rows(grid, kind))
 
-  var list = List<Item>()
+  var list = List<Item>(), left_out = List<Item>()
   for position, row in grid.rows {
-    if statistics[position] or ignored.has(row.kind) { continue }
+    if ignored.has(row.kind) { continue }
     values = List.filled_by(
       row.entries.size,
       column => value_of(row.entries[column], rate_lanes[column], precision),
     )
     is_ruled = list.last()?.kind == :rule and list.size > 1
     is_bare = row.kind is :figures and row.label.is_empty()
-    list.push(Item {
+    item = Item {
       position,
       kind: row.kind,
       label: row.label,
@@ -106,11 +124,13 @@ pub fn of_rows(grid: Grid, precision: Precision) -> Items {
       is_set_off: is_ruled or is_bare,
       is_subtracted: is_subtracted(row.label, values),
       values,
-    })
+    }
+
+    if statistics[position] { left_out.push(item) } else { list.push(item) }
   }
 
   indent_partial_lists(edit list)
-  Items(list, rate_lanes)
+  Items(list, left_out, rate_lanes)
 }
 
 // An "of which" row belongs under the row above it, even if it isn't indented. Under a heading
@@ -153,5 +173,5 @@ pub fn of_columns(grid: Grid, columns: [Size], are_rates: Bool, precision: Preci
     }
   })
 
-  Items(list, List.filled(grid.rows.size, are_rates))
+  Items(list, [], List.filled(grid.rows.size, are_rates))
 }

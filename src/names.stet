@@ -28,16 +28,20 @@ pub fn item(grid: Grid, direction: Direction, position: Size) -> Text {
 }
 
 pub fn parts(grid: Grid, direction: Direction, all: [Part]) -> Text {
-  added = positions(grid, direction, all.filter(part => not part.is_subtracted))
-  subtracted = all.filter(part => part.is_subtracted)
+  added = positions(
+    grid,
+    direction,
+    all.filter(part => not part.is_subtracted).map(part => part.position),
+  )
+  subtracted = all.filter(part => part.is_subtracted).map(part => part.position)
   if subtracted.is_empty() { return added }
   "{if added.is_empty() { "nothing" } else { added }} less {positions(grid, direction, subtracted)}"
 }
 
-fn positions(grid: Grid, direction: Direction, all: [Part]) -> Text {
+pub fn positions(grid: Grid, direction: Direction, all: [Size]) -> Text {
   if all.is_empty() { return "" }
-  if direction is :down { return lines(all.map(part => grid.rows[part.position].line)) }
-  listed = all.map(part => column(grid, part.position).replace_first("column ", ""))
+  if direction is :down { return lines(all.map(at => grid.rows[at].line)) }
+  listed = all.map(at => column(grid, at).replace_first("column ", ""))
   "{if all.size == 1 { "column" } else { "columns" }} {listed.join(" + ")}"
 }
 

@@ -6,6 +6,7 @@ import ./names
 import ./plan
 import ./precision
 import ./proofread { Proofed }
+import ./readings { Rival }
 import ./rounding { Range }
 import ./structure { Total }
 
@@ -43,11 +44,22 @@ fn about_total(total: Total, table: Proofed) -> Text? {
     }
     :does_not_fit => "{guess} The layout suggests so, but the figures don't settle it."
     :rests_on_figures => "{guess} It may be, but it isn't labeled as a total."
-    :stands_apart(position) => "{guess} It shares no column with {names.row(grid, position)}."
+    :stands_apart(position) =>
+      "{guess} It doesn't line up with {names.item(grid, total.direction, position)}."
+    :fits_otherwise(rival) => "{guess} It adds up better {change(rival, total, grid)}."
     :leaves_out(position) => "{guess} The figures say so, but that leaves out {names.item(grid, total.direction, position)}."
   }
 
   "{question}{consequence(total, table)}"
+}
+
+fn change(rival: Rival, total: Total, grid: Grid) -> Text {
+  changed = names.positions(grid, total.direction, rival.items)
+  match rival.change {
+    :add => "with {changed} added"
+    :subtract => "with {changed} subtracted"
+    :drop => "without {changed}"
+  }
 }
 
 fn is_of_percentages(total: Total, table: Proofed) -> Bool {

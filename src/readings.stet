@@ -11,12 +11,24 @@ pub type Doubt =
   | averages
   | leaves_out(Size)    // The figures fit, but only without the item at this position.
   | stands_apart(Size)  // The row at this position has no figure in any of the total's columns.
+  | fits_otherwise(Rival)
   | has_no_parts
   | rests_on_figures  // Nothing else says that this is a total, and the figures could be chance.
   | is_partial        // The parts follow "of which", so they needn't add up.
 
 pub data Part { position: Size, is_subtracted: Bool }
 pub data Group { total: Size, parts: List<Part>, doubt: Doubt?, fit: Fit }
+
+// Another way to take some of the items beside a total.
+pub type Change = add | subtract | drop
+pub data Rival { change: Change, items: List<Size> }
+
+pub fn Rival.applied_to(self, parts: [Part]) -> List<Part> {
+  changed = Set.of(@items)
+  kept = parts.filter(part => not changed.has(part.position))
+  if @change is :drop { return kept }
+  kept + @items.map(position => Part { position, is_subtracted: @change is :subtract })
+}
 
 pub data Open {
   item: read Item,

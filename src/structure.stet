@@ -22,11 +22,10 @@ pub data Total { group: Group, direction: Direction }
 
 pub fn infer(take grid: Grid, precision: Precision) -> Structure {
   lenient = precision.lenient()
-  row_items = items.of_rows(grid, lenient)
-  rows = doubts.of_rows(outline.infer(row_items), row_items)
+  rows = doubts.review(outline.infer(items.of_rows(grid, lenient)), items.of_rows(grid, precision))
   columns = bases.infer(grid, lenient, rows)
   totals = rows.map(group => Total { group, direction: :down })
-    + total_columns(grid, lenient, columns).map(group => Total { group, direction: :across })
+    + total_columns(grid, precision, columns).map(group => Total { group, direction: :across })
   statistics = items.statistic_rows(grid)
   var structure = Structure { grid, totals, columns, making_hundred: Set(), statistics }
   structure.making_hundred =
@@ -81,14 +80,19 @@ fn total_columns(grid: Grid, precision: Precision, columns: [Column]) -> List<Gr
 
   // "Price" is a rate beside "Units", but an amount beside "Tax", so the figures decide.
   choices = [amounts.filter(column => not items.is_marked_rate(grid, column)), amounts]
-  outlines = choices.map(choice => outline.infer(items.of_columns(grid, choice, false, precision)))
+  outlines = choices.map(choice => outline_of(grid, choice, false, precision))
   best = if matches_in(outlines[1]) > matches_in(outlines[0]) { outlines[1] } else { outlines[0] }
-  of_percentages = outline.infer(items.of_columns(grid, percentages, true, precision))
+  of_percentages = outline_of(grid, percentages, true, precision)
 
   // A column that's headed "Total" is often the total of something that isn't shown, or a product.
   (best + of_percentages).filter(
     group => group.doubt is none or group.parts.size > 1 or group.fit.is_near_miss()
   )
+}
+
+fn outline_of(grid: Grid, columns: [Size], are_rates: Bool, precision: Precision) -> List<Group> {
+  groups = outline.infer(items.of_columns(grid, columns, are_rates, precision.lenient()))
+  doubts.review(groups, items.of_columns(grid, columns, are_rates, precision))
 }
 
 fn matches_in(groups: [Group]) -> Int {
