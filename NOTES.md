@@ -75,7 +75,8 @@ Structure:
 - A total that misses is a question if more of its sums would add up with such a row added, with the
   rows under a heading such as "Less:" subtracted, or without a row that's unlabeled or ruled off.
 - A percentage may be a share of a printed total, a ratio of two columns or a change between two.
-  Where a table has amounts and a percentage column is none of these, that's a question.
+  Where a table has amounts and a percentage column is none of these, that's a question. A column
+  that isn't marked as percentages needs a match that's exact, or that rounding leaves within 10 points.
 
 Corrections:
 - A failing percentage counts as a failing row.

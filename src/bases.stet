@@ -1,4 +1,5 @@
 // Finds the columns that hold percentages, and what each is a percentage of.
+import ./figure { ticks_in_one }
 import ./grid { Grid }
 import ./items
 import ./labels
@@ -45,7 +46,9 @@ pub fn infer(grid: Grid, precision: Precision, groups: [Group]) -> List<Column> 
     }
 
     sources = grid.all_columns().filter(other => other != column and not marked[other])
-    columns.push(verdict(context.explanations(column, sources), is_marked))
+    found =
+      context.explanations(column, sources).filter(each => is_marked or context.is_telling(each))
+    columns.push(verdict(found, is_marked))
   }
 
   columns
@@ -128,6 +131,23 @@ fn Context.try_basis(self, column: Size, basis: Basis) -> Explanation? {
 
 // A basis survives this many misprints at the top of its column.
 const patience = 3
+
+// Small figures could give almost any percentage, so a match shows something only if it's the one
+// that a calculator gives, or if they narrow it down to this many points.
+const telling_points = 10
+
+fn Context.is_telling(self, explanation: Explanation) -> Bool {
+  explanation.shares.any(share => {
+    printed = share.printed(@ranges)
+    worked_out = share.work_out(@ranges) else panic("only a share that can be worked out is kept")
+    is_narrow = worked_out.high - worked_out.low <= telling_points * ticks_in_one
+    printed.printed != 0
+      and printed.printed != hundred
+      and printed.overlaps(
+        if is_narrow { worked_out } else { rounding.exactly(worked_out.printed) }
+      )
+  })
+}
 
 fn Context.share_in(self, row: Size, column: Size, basis: Basis) -> Share? {
   percent = @grid.cell(row, column)
