@@ -206,3 +206,13 @@ test "percentages may be rates, or shares of a subtotal, though their parts make
   )
   expect report_on(table).ends_with("0 errors, 0 questions.\n")
 }
+
+test "a column that's part of a total column isn't taken for percentages because it comes to 100" {
+  table = "Place  A  B  Total/a  4  1  5/b  24  0  24/c  24  0  24/d  24  0  24/e  24  0  24/Total  100  1  101"
+  expect report_on_counts(table).contains("9 checks made. They agree exactly.")
+}
+
+test "a row that matches others by chance isn't an error while the real total is in question" {
+  table = "Item  A  B  E/Minus t  8  8  8/b  7  8  8/c  0  0  0/d  0  0  0/Total  15  16  16"
+  expect report_on_counts(table).contains(" 0 errors")
+}
