@@ -44,7 +44,8 @@ Precision:
   percentage.
 - A total of 100 doesn't make percentages of figures that are all multiples of the step, or of a
   column whose shares are given in a column that's marked as percentages. Nor does it make a column
-  that's headed Total the shares of another.
+  that's headed Total, or that's part of a total column, the shares of another. A 100 that's added the
+  other way into a larger total is an amount.
 - A dash or a blank part is exactly nothing. A sum with a mark such as n/a, x or <1 isn't checked.
 - A total of 100 percent is exact. In a table with no negative figures, a 0 isn't below zero.
 - Each percentage is judged by itself against its part and its whole, and not together with the
@@ -61,7 +62,9 @@ Structure:
 - Any other total that the layout points to is sure if at least half of its sums add up, or if all are
   within a tenth. A plain "Total" of a single column is sure too, unless it looks like an average.
 - Where the parts that the layout points to miss nowhere, a column of zeros counts in their favor.
-- A total that nothing points to is believed only if chance would seldom give so good a match.
+- A total that nothing points to is believed only if chance would seldom give so good a match. If it
+  misses anywhere, it's a question for as long as one of its parts or a labeled total is. So is any
+  total that misses and has a part that only may be a total, or adds up nowhere and has one in question.
 - A total row that adds up nowhere is a question if one of its parts has no figure in its columns.
 - A footnote's mark after a label, as in "Total [a]" or "Total1", isn't part of it.
 - A total that fits only without some of the rows or columns before it is a question.
@@ -72,11 +75,11 @@ Structure:
   Parts that make 100 may also be shares of a subtotal that's below 100.
 - Rows that begin "Less" are subtracted. Rows after "of which" needn't add up. Rows such as "Average"
   or "% of total" are left out of totals. Products and other formulas aren't checked.
-- A total that misses is a question if more of its sums would add up with such a row added, with the
-  rows under a heading such as "Less:" subtracted, or without a row that's unlabeled or ruled off.
+- A total that misses is a question if more of its sums would add up with such a row added, with every row
+  before it added, with the rows under a heading such as "Less:" subtracted, or without a row that's unlabeled or ruled off.
 - A percentage may be a share of a printed total, a ratio of two columns or a change between two.
   Where a table has amounts and a percentage column is none of these, that's a question. A column
-  that isn't marked as percentages needs a match that's exact, or that rounding leaves within 10 points.
+  that isn't marked as percentages needs two that a calculator would give from the printed figures.
 
 Corrections:
 - A failing percentage counts as a failing row.

@@ -1,8 +1,9 @@
 // Finds the columns that hold percentages, and what each is a percentage of.
-import ./figure { ticks_in_one }
+import ./checks { Check }
 import ./grid { Grid }
 import ./items
 import ./labels
+import ./outline
 import ./precision { Precision, hundred }
 import ./readings { Group }
 import ./rounding { Range, Term }
@@ -74,8 +75,8 @@ fn context_of(grid: Grid, precision: Precision, groups: [Group], marked: [Bool])
 }
 
 // An unmarked column is suspected if its heading suggests a rate, or if a total in it is 100, or
-// isn't the sum of its parts and is less than one of them. A column that's headed as a total may
-// come to 100 like any other amount.
+// if a sure one isn't the sum of its parts and is less than one of them. A total column and its
+// parts may come to 100 like any other amount.
 fn Context.could_be_percentages(self, column: Size, groups: [Group], precision: Precision) -> Bool {
   is_on_step = precision.are_on_step(@grid, @rows.map(row => @grid.cell(row, column)))
   is_total = labels.wording(@grid.headings[column]) is :total | :subtotal | :grand_total
@@ -83,8 +84,22 @@ fn Context.could_be_percentages(self, column: Size, groups: [Group], precision: 
     total = @ranges[@grid.cell(group.total, column)]
     parts = terms_of(group, column, @grid)
     is_sum = total.overlaps(rounding.add_up(parts, @ranges))
-    (total.printed == hundred and not is_on_step and not is_total)
-      or (not is_sum and parts.any(part => @ranges[part.cell].printed > total.printed))
+    (total.printed == hundred
+        and not is_on_step
+        and not is_total
+        and not is_added_across(@grid, column, precision))
+      or (group.doubt is none
+        and not is_sum
+        and parts.any(part => @ranges[part.cell].printed > total.printed))
+  })
+}
+
+fn is_added_across(grid: Grid, column: Size, precision: Precision) -> Bool {
+  unmarked = grid.all_columns().filter(other => not items.is_marked_rate(grid, other))
+  outline.infer(items.of_columns(grid, unmarked, false, precision)).any(group => {
+    group.fit.confirms()
+      and group.parts.size > 1
+      and group.parts.any(part => part.position == column)
   })
 }
 
@@ -132,21 +147,14 @@ fn Context.try_basis(self, column: Size, basis: Basis) -> Explanation? {
 // A basis survives this many misprints at the top of its column.
 const patience = 3
 
-// Small figures could give almost any percentage, so a match shows something only if it's the one
-// that a calculator gives, or if they narrow it down to this many points.
-const telling_points = 10
-
+// Small figures could give almost any percentage, so some have to be what a calculator gives.
 fn Context.is_telling(self, explanation: Explanation) -> Bool {
-  explanation.shares.any(share => {
-    printed = share.printed(@ranges)
-    worked_out = share.work_out(@ranges) else panic("only a share that can be worked out is kept")
-    is_narrow = worked_out.high - worked_out.low <= telling_points * ticks_in_one
-    printed.printed != 0
-      and printed.printed != hundred
-      and printed.overlaps(
-        if is_narrow { worked_out } else { rounding.exactly(worked_out.printed) }
-      )
+  exact = explanation.shares.count(share => {
+    percent = @ranges[share.percent].printed
+    percent != 0 and percent != hundred and Check.share(share).is_exact(@ranges)
   })
+
+  exact >= 2
 }
 
 fn Context.share_in(self, row: Size, column: Size, basis: Basis) -> Share? {

@@ -1,4 +1,3 @@
-import ./outline
 import ./samples { grid_of }
 
 // Takes a table with a slash for each line break, and says what its last column is.

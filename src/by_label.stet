@@ -102,9 +102,14 @@ fn section_start(open: [Open], nearest: Size) -> Size {
 
 // A total may be broken down several times over, as by sex and then by age.
 pub fn as_breakdowns(table: Items, open: [Open], total: Item, from: Size) -> Finding? {
+  if open[from..].any(each => each.item.kind is :heading and each.item.is_subtracted) {
+    return none
+  }
+
   sections = open[from..].split_where(each => each.item.kind is :heading | :gap)
   var groups = List<Group>()
   for section in sections {
+    if ends_in_unread_subtotal(section) { return none }
     whole = readings.list(table, section, total, _ => false).last() else continue
     doubt = if whole.fit.confirms() or whole.fit.is_near_miss() {
       none
@@ -118,6 +123,12 @@ pub fn as_breakdowns(table: Items, open: [Open], total: Item, from: Size) -> Fin
   confirmed = groups.count(group => group.fit.confirms() and group.parts.size > 1)
   is_likely = confirmed >= 2 or (confirmed == 1 and groups.all(group => group.doubt is none))
   if groups.size >= 2 and is_likely { Finding { groups, start: from } } else { none }
+}
+
+fn ends_in_unread_subtotal(section: [Open]) -> Bool {
+  section.filter(each => each.item.kind is :figures) is [_, .., last]
+    and last.item.is_set_off
+    and not last.is_total
 }
 
 pub fn doubt_about(fit: Fit) -> Doubt? {

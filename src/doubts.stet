@@ -2,7 +2,6 @@
 // from how the table was read.
 import ./fit { Fit, Tally }
 import ./items { Item, Items }
-import ./labels
 import ./readings { Doubt, Group, Part, Rival }
 
 // `table` has the precision that the sums will be judged by.
@@ -13,7 +12,44 @@ pub fn review(take groups: List<Group>, table: Items) -> List<Group> {
     group.doubt = stranded_part(group, table) else better_reading(group, table, totals)
   }
 
+  in_question = groups.filter(is_in_question)
+  for edit group in groups {
+    if group.doubt is none and misses(group, table) {
+      group.doubt = knock_on(group, in_question, table)
+    }
+  }
+
   groups
+}
+
+// A wrong guess about one total can be the reason why another misses.
+fn knock_on(group: Group, in_question: [Group], table: Items) -> Doubt? {
+  parts = in_question.filter(other => group.parts.any(part => part.position == other.total))
+  has_label_in_question = in_question.any(other => table.at(other.total).wording is not :ordinary)
+  if rests_on_figures(group, table) and (has_label_in_question or not parts.is_empty()) {
+    return :rests_on_figures
+  }
+
+  is_explained = parts.any(part => part.doubt == :rests_on_figures or adds_up_nowhere(group, table))
+  if is_explained { :does_not_fit } else { none }
+}
+
+fn is_in_question(group: Group) -> Bool { group.doubt is not (none | some(:is_partial)) }
+
+// True of a total that no label or indentation points to.
+fn rests_on_figures(group: Group, table: Items) -> Bool {
+  total = table.at(group.total)
+  total.wording is :ordinary
+    and group.parts.all(part => table.at(part.position).indent == total.indent)
+}
+
+fn misses(group: Group, table: Items) -> Bool {
+  own = fit_of(group.total, group.parts, table)
+  own.misses + own.averages > 0
+}
+
+fn adds_up_nowhere(group: Group, table: Items) -> Bool {
+  misses(group, table) and fit_of(group.total, group.parts, table).matches == 0
 }
 
 // Accounts may set a total in a column to the right of its parts, where no sum would find them.
@@ -31,8 +67,8 @@ fn share_a_lane(part: Item, total: Item) -> Bool {
 }
 
 fn better_reading(group: Group, table: Items, totals: Set<Size>) -> Doubt? {
+  if not misses(group, table) { return none }
   own = fit_of(group.total, group.parts, table)
-  if own.misses + own.averages == 0 { return none }
   better = try rivals(group, table, totals).first_where(rival => {
     other = fit_of(group.total, rival.applied_to(group.parts), table)
     other.matches + other.zeros > own.matches + own.zeros
@@ -57,10 +93,26 @@ fn rivals(group: Group, table: Items, totals: Set<Size>) -> List<Rival> {
   parts = group.parts.map(part => part.position)
   subtracted = group.parts.filter(part => part.is_subtracted).map(part => part.position)
   unclaimed = parts.filter(part => table.at(part).may_be_a_total() and not totals.has(part))
-  all_or_one(statistics_among(group, table)).map(chosen => Rival { change: :add, items: chosen })
-    + all_or_one(subtracted).map(chosen => Rival { change: :add, items: chosen })
+  additions = all_or_one(statistics_among(group, table))
+    + all_or_one(subtracted)
+    + [all_the_rest(group, table)]
+  additions.map(chosen => Rival { change: :add, items: chosen })
     + all_or_one(unclaimed).map(chosen => Rival { change: :drop, items: chosen })
     + under_deductions(parts, table).map(chosen => Rival { change: :subtract, items: chosen })
+}
+
+// Every item on the same side of a total as its parts that isn't already added to it.
+fn all_the_rest(group: Group, table: Items) -> List<Size> {
+  [first, ..] = group.parts else return []
+  added = Set.of(group.parts.filter(part => not part.is_subtracted).map(part => part.position))
+  (table.figure_positions() + table.statistics.map(item => item.position))
+    .filter(position => if first.position < group.total {
+      position < group.total
+    } else {
+      position > group.total
+    })
+    .filter(position => not added.has(position))
+    .sorted()
 }
 
 fn all_or_one(positions: [Size]) -> List<List<Size>> {
@@ -73,7 +125,7 @@ fn all_or_one(positions: [Size]) -> List<List<Size>> {
 fn statistics_among(group: Group, table: Items) -> List<Size> {
   [first, ..] = group.parts else return []
   last = group.parts[group.parts.size - 1]
-  others = table.list.filter(item => item.kind is :figures).map(item => item.position)
+  others = table.figure_positions()
   (from, to) = if first.position < group.total {
     (others.last_where(other => other < first.position) else -1, group.total)
   } else {
@@ -87,7 +139,7 @@ fn statistics_among(group: Group, table: Items) -> List<Size> {
 fn under_deductions(parts: [Size], table: Items) -> List<List<Size>> {
   var sections = List<List<Size>>()
   for at, heading in table.list {
-    if heading.kind is not :heading or not labels.is_subtracted(heading.label) { continue }
+    if heading.kind is not :heading or not heading.is_subtracted { continue }
     end = table.list[at + 1..].first_where(item => item.kind is :heading | :gap)?.position
     sections.push(parts.filter(part => heading.position < part < (end else Int.max_value())))
   }

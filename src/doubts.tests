@@ -25,7 +25,16 @@ fn plain_rows(amounts: [[Amount; 3]], width: Width) -> List<Printed> {
   amounts.map(row => Printed { label: "Town", figures: row[..width].map(each => Int(each)) })
 }
 
-fn expect_no_error(text: Str, are_counts: Bool) { expect report.of(text, are_counts).errors == 0 }
+// Drawn figures may really look like shares of 100, as 33, 34 and 33 do beside 3, 3 and 3, or like
+// a total column. An error there is fair, but none in a sum of rows is.
+fn expect_no_error(text: Str, are_counts: Bool) {
+  errors = report.of(text, are_counts).text.lines().filter(line => line.starts_with("  ERROR"))
+  has_hundred = text.lines()
+    .any(line => line.words().first() is some("Total" | "County") and line.words().has("100"))
+  for line in errors {
+    expect (has_hundred and line.contains("Rounding allows")) or line.contains("sum of columns")
+  }
+}
 
 table Label | text: Str {
   plain     | "Pens"

@@ -40,6 +40,10 @@ pub fn Items.at(self, position: Size) -> read Item {
   @statistics[find(@statistics, position) else panic("a total and its parts are items")]
 }
 
+pub fn Items.figure_positions(self) -> List<Size> {
+  @list.filter(item => item.kind is :figures).map(item => item.position)
+}
+
 fn find(list: [Item], position: Size) -> Size? {
   at = list.partition_point(item => item.position < position)
   if list.get(at)?.position == position { at } else { none }

@@ -216,3 +216,42 @@ test "a row that matches others by chance isn't an error while the real total is
   table = "Item  A  B  E/Minus t  8  8  8/b  7  8  8/c  0  0  0/d  0  0  0/Total  15  16  16"
   expect report_on_counts(table).contains(" 0 errors")
 }
+
+test "totals of 100 that are added into a larger one are amounts, and may be rounded" {
+  table = "Place  A  B  Total/a  50  50  99/b  50  50  100/Total  100  100  199"
+  expect report_on(table).ends_with("0 errors, 0 questions.\n")
+}
+
+test "sections that end in a ruled subtotal aren't breakdowns of the total" {
+  table = "Item  N/a  2/---/County  2//b  0/c  0/d  1/---/County  1//Total  3"
+  expect report_on_counts(table).contains(" 0 errors")
+}
+
+test "a total that's in question doesn't make percentages of an unmarked column" {
+  table = "Item  A  B  E/a  11  0  0/Less:/b  0  0  1/c  0  0  1/d  0  0  1/Total  11  0  -3"
+  expect report_on(table).ends_with("0 errors, 1 question.\n")
+}
+
+test "the rows under a heading of Less aren't a breakdown of the total" {
+  expect report_on("Item  A  B/a  0  1/b  1  2/Less:/c  0  1/d  1  0/Total  0  2")
+    .contains(" 0 errors")
+}
+
+test "a ruled row that matches by chance isn't an error while one of its parts is in question" {
+  table =
+    "Item  A  B/a  6  1/---/County  6  1//b  7  0/c  6  0/d  1  0/---/County  14  0//Total  20  1"
+  expect report_on(table).contains(" 0 errors")
+}
+
+test "a total of every row isn't an error because a label and a chance match hide some of them" {
+  expect report_on("Less severe  512/b  512/c  0/d  0/Total  1,024").contains(" 0 errors")
+}
+
+test "a total isn't an error if its parts depend on a subtotal that's only a guess" {
+  table = "Item  A  B  E/a  1  1  2/b  0  0  1/Less:/c  1  0  1/d  0  0  0/Total  0  1  2"
+  expect report_on(table).contains(" 0 errors")
+}
+
+test "counts that come to 100 aren't percentages that only rounding would give" {
+  expect report_on_counts("Item  A  B/a  0  2/b  6  98/Total  6  100").contains("agree exactly")
+}

@@ -54,6 +54,7 @@ fn Structure.cells_making_hundred(self, total: Total, precision: Precision) -> L
   wholes = printed
     .filter(sum => @grid.entry(sum.total) is :number(number) and number.value == hundred)
     .filter(sum => not @has_its_percentages(@grid.column_of(sum.total)))
+    .filter(sum => not @is_part_of_more(sum.total, total.direction))
   if wholes.size < 2 or 2 * wholes.size <= printed.size { return [] }
   cells = wholes.flat_map(sum => sum.parts.map(term => term.cell) + [sum.total])
   if precision.are_on_step(@grid, cells.filter(cell => not @is_percentage(cell))) {
@@ -61,6 +62,19 @@ fn Structure.cells_making_hundred(self, total: Total, precision: Precision) -> L
   } else {
     cells
   }
+}
+
+// Says whether a total of 100 is added the other way into a larger one, as a whole wouldn't be.
+fn Structure.is_part_of_more(self, cell: Size, direction: Direction) -> Bool {
+  (row, column) = (@grid.row_of(cell), @grid.column_of(cell))
+  (position, lane) = if direction is :down { (column, row) } else { (row, column) }
+  @totals.any(other => {
+    other.direction != direction
+      and other.group.doubt is none
+      and other.group.parts.any(part => part.position == position)
+      and @grid.entry(@cell_at(other.direction, other.group.total, lane)) is :number(number)
+      and number.value > hundred
+  })
 }
 
 // A column holds amounts if another, which is marked as percentages, gives its shares.
