@@ -62,6 +62,7 @@ Structure:
 - Any other total that the layout points to is sure if at least half of its sums add up, or if all are
   within a tenth. A plain "Total" of a single column is sure too, unless it looks like an average.
 - Where the parts that the layout points to miss nowhere, a column of zeros counts in their favor.
+- A ruled row may be the subtotal of a single figure, if a labeled total then adds up better.
 - A total that nothing points to is believed only if chance would seldom give so good a match. If it
   misses anywhere, it's a question for as long as one of its parts or a labeled total is. So is any
   total that misses and has a part that only may be a total, or adds up nowhere and has one in question.

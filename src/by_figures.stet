@@ -4,7 +4,11 @@ import ./items { Item, Items }
 import ./readings { Finding, Open, Reading }
 
 // How readily a match of figures is believed.
-pub type Trust = strong_matches | any_match | no_match
+pub type Trust =
+  | strong_matches
+  | any_match
+  | no_match
+  | hinted_matches  // A rule or a word is enough, even if the total only repeats one figure.
 
 // A match is believed if chance would produce one as good in about one table in 2^8.
 const margin_bits = 8
@@ -22,15 +26,21 @@ pub fn find(
   is_at_end: Bool,
 ) -> Finding? {
   lanes = total.values.count(value => value is :known(_))
-  candidates = readings
-    .list(table, open, total, reading => {
-      // Without negative figures, a sum that's too large only gets larger.
-      is_too_large = not table.has_negatives
-        and not reading.fit.is_near_miss()
-        and 2 * reading.fit.overshoots > lanes
-      is_too_large or open[reading.start].is_unread_total()
-    })
-    .filter(reading => reading.count >= 2)
+  all = readings.list(table, open, total, reading => {
+    // Without negative figures, a sum that's too large only gets larger.
+    is_too_large = not table.has_negatives
+      and not reading.fit.is_near_miss()
+      and 2 * reading.fit.overshoots > lanes
+    is_too_large or open[reading.start].is_unread_total()
+  })
+
+  if trust is :hinted_matches {
+    if not is_hinted { return none }
+    nearest = try all.first_where(reading => reading.is_natural and never_misses(reading.fit))
+    return nearest.finding(open, total, none)
+  }
+
+  candidates = all.filter(reading => reading.count >= 2)
   natural = candidates.filter(reading => reading.is_natural)
   if is_hinted
       and strongest(natural.filter(reading => reading.fit.confirms() and reading.fit.evidence > 0))
@@ -69,6 +79,10 @@ fn is_convincing(reading: Reading, item_count: Size) -> Bool {
 }
 
 fn is_perfect(fit: Fit) -> Bool { fit.evidence > 0 and fit.misses + fit.averages == 0 }
+
+fn never_misses(fit: Fit) -> Bool {
+  fit.matches + fit.zeros > 0 and fit.misses + fit.averages == 0
+}
 
 fn is_close(fit: Fit, limit: F64) -> Bool {
   fit.misses > 0 and fit.averages == 0 and fit.distance <= limit

@@ -31,9 +31,9 @@ fn expect_no_error(text: Str, are_counts: Bool) {
   errors = report.of(text, are_counts).text.lines().filter(line => line.starts_with("  ERROR"))
   has_hundred = text.lines()
     .any(line => line.words().first() is some("Total" | "County") and line.words().has("100"))
-  for line in errors {
-    expect (has_hundred and line.contains("Rounding allows")) or line.contains("sum of columns")
-  }
+  expect errors.all(
+    line => (has_hundred and line.contains("Rounding allows")) or line.contains("sum of columns")
+  )
 }
 
 table Label | text: Str {

@@ -40,6 +40,11 @@ fn conventions_for(table: Items) -> List<Convention> {
   begins_indented = indents.first() != indents.min()
   var conventions = List<Convention>()
   for trust in Trust.all {
+    if trust is :hinted_matches
+        and not table.list.any(item => item.is_set_off or item.wording is :inclusive) {
+      continue
+    }
+
     for indented_lead in choices(begins_indented) {
       for totals_lead in choices(has_labels) {
         conventions.push(Convention { totals_lead, indented_lead, trust })

@@ -280,10 +280,7 @@ test "a label that only sounds like a statistic or a deduction doesn't make an e
   expect question_on(table).contains("adds up better")
 }
 
-test "a subtotal or a page number isn't counted as a part to make an error" {
-  table = each(
-    "a  597/b  3,908/---/North  4,505//c  0/d  2,695/---/South  2,695//Total  7,200",
-    "Item   Cost/Rent    100/Food    200/         17/Fuel    300/Total   600",
-  )
-  expect question_on(table).contains("adds up better without")
+test "a page number isn't counted as a part to make an error" {
+  table = "Item   Cost/Rent    100/Food    200/         17/Fuel    300/Total   600"
+  expect question_on(table).contains("adds up better without line 4")
 }

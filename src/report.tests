@@ -255,3 +255,13 @@ test "a total isn't an error if its parts depend on a subtotal that's only a gue
 test "counts that come to 100 aren't percentages that only rounding would give" {
   expect report_on_counts("Item  A  B/a  0  2/b  6  98/Total  6  100").contains("agree exactly")
 }
+
+test "a ruled row that's taken for the total of the wrong rows doesn't make an error" {
+  table = "Item  A  B  E/a  1  1535  0/b  0  1534  0/c  1  1  1/---/County  2  3070  1//d  1  1535  0/---/County  1  1535  0//Total  3  4605  1"
+  expect report_on(table).contains(" 0 errors")
+}
+
+test "a ruled subtotal may repeat one figure, if the total needs it to" {
+  table = "a  597/b  3,908/---/North  4,505//c  0/d  2,695/---/South  2,695//Total  7,200"
+  expect report_on(table).contains("3 checks made. They agree exactly.")
+}
