@@ -284,3 +284,21 @@ test "a page number isn't counted as a part to make an error" {
   table = "Item   Cost/Rent    100/Food    200/         17/Fuel    300/Total   600"
   expect question_on(table).contains("adds up better without line 4")
 }
+
+test "a row that wasn't read as one doesn't make an error of its total" {
+  table = each(
+    "Region  People/North  1O5/South  200/West  300/Total  605",
+    "North  1.2m/South  300,000/West  200,000/Total  1,700,000",
+    "Region  People/North  suppressed/South  300/West  200/Total  520",
+    "|Rent|100|/|---|---|/|Food|200|/|---|---|/|Fuel|300|/|---|---|/|Total|600|",
+    "Cars  100/Vans 50/Buses  20/Total  170",
+    "Item      N/a        10/b  ten/c        30/Total    50",
+  )
+  expect question_on(table).contains("may be a row of this table")
+}
+
+test "a table that's cut in two doesn't make an error of its total" {
+  between = each("Sales in the U.S.", "/", "/Table 1 (continued)/Item  Cost", "/17//Item  Cost")
+  table = "Item  Cost/Rent  100/Food  200/{between}/Fuel  300/Travel  400/Total  1,000"
+  expect question_on(table).contains("may be a row of this table")
+}
