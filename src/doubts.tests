@@ -90,3 +90,37 @@ test "a total of subtotals that are only ruled off is never an error" (
 
   expect_no_error(manuscript(sections + [total_of("Total", rows)]), are_counts)
 }
+
+// What may become of one row of a table, or come before it. X stands for its figure.
+table Mishap | text: Str {
+  letter     | "Town  X0O"
+  unit       | "Town  1.2m"
+  word       | "Town  suppressed"
+  one_space  | "Town X"
+  ruled      | "Town  X\n-------"
+  sentence   | "Sales in the U.S.\nTown  X"
+  blanks     | "\n\nTown  X"
+  new_page   | "\n17\n\nItem  N\nTown  X"
+  continued  | "\nTable 1 (continued)\n\nItem  N\n-------\nTown  X"
+  noted      | "\nSource: Census.\n\nTable 1, cont.\nTown  X"
+}
+
+// Figures stay clear of the years, which are taken for headings on purpose.
+type Small = Int where 0 <= it <= 1500
+
+test "a total of one column is never an error, whatever befalls one of its rows" (
+  amounts: [Small; 4],
+  mishap: Mishap,
+  at: Position,
+  has_header: Bool,
+  is_on_top: Bool,
+  are_counts: Bool,
+) {
+  rows = List.filled_by(4, row => {
+    (if row == at { mishap.text } else { "Town  X" }).replace("X", "{amounts[row]}")
+  })
+
+  total = "Total  {amounts[..].sum(each => Int(each))}"
+  body = if is_on_top { "{total}\n{rows.join("\n")}" } else { "{rows.join("\n")}\n{total}" }
+  expect_no_error(if has_header { "Item  N\n{body}" } else { body }, are_counts)
+}
