@@ -67,6 +67,9 @@ Structure:
   misses anywhere, it's a question for as long as one of its parts or a labeled total is. So is any
   total that misses and has a part that only may be a total, or adds up nowhere and has one in question.
 - A total row that adds up nowhere is a question if one of its parts has no figure in its columns.
+- A total whose only sum misses is a question if a line may be a row that wasn't read. That's a
+  heading or a header with a figure that isn't a year, a range or a unit, a second labeled line of
+  header, a row of words, or a row within ten lines that no Total or new caption sets apart.
 - A footnote's mark after a label, as in "Total [a]" or "Total1", isn't part of it.
 - A total that fits only without some of the rows or columns before it is a question.
 - A total that lies among its parts may be an average, and is a question, unless its heading names a

@@ -1,12 +1,14 @@
 // Finds the runs of lines in a manuscript that are tables.
 import ./labels
 import ./lines { Field, Line }
+import ./loose_lines
 
 pub data Block {
   caption: Line?,
   header: List<Line>,
   body: List<Line>,
-  notes: Text,  // the paragraphs just above and below, one to a line
+  notes: Text,              // the paragraphs just above and below, one to a line
+  loose_line: Int? = none,  // a line that may be a row, though it wasn't read as one
 }
 
 pub fn Block.first_line(self) -> Int { (@header.first() else @body[0]).number }
@@ -41,6 +43,7 @@ pub fn find(all: [Line]) -> List<Block> {
     next = blocks.get(index + 1)?.first_line() else all.size + 1
     below = notes_below(all[last..next - 1])
     blocks[index].notes.add("\n{as_paragraphs(below)}")
+    blocks[index].loose_line = loose_lines.find(blocks[index], all)
   }
 
   blocks
@@ -53,7 +56,7 @@ fn has_cells(all: [Line], at: Size) -> Bool {
   line.kind is :row or (is_lone_figure and at > 0 and all[at - 1].kind is :row | :rule)
 }
 
-fn has_figures(line: Line) -> Bool {
+pub fn has_figures(line: Line) -> Bool {
   if line.kind is :phrase { return line.fields[0].entry is :number(_) }
   if line.kind is not :row { return false }
 
@@ -144,7 +147,10 @@ fn is_year(field: Field) -> Bool { year_of(field) is not none }
 
 // A year may have a footnote's number beside it, as in "2024 (1)".
 fn year_of(field: Field) -> Int? {
-  digits = if field.entry.is_pair() { field.text.cut(' ').0 } else { field.text[..] }
+  as_year(if field.entry.is_pair() { field.text.cut(' ').0 } else { field.text[..] })
+}
+
+pub fn as_year(digits: [u8]) -> Int? {
   year = try digits.parse_digits(10)
   if 1800 <= year <= 2100 { year } else { none }
 }

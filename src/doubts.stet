@@ -5,11 +5,13 @@ import ./items { Item, Items }
 import ./readings { Doubt, Group, Part, Rival }
 
 // `table` has the precision that the sums will be judged by.
-pub fn review(take groups: List<Group>, table: Items) -> List<Group> {
+pub fn review(take groups: List<Group>, table: Items, loose_line: Int? = none) -> List<Group> {
   totals = Set.of(groups.map(group => group.total))
   for edit group in groups {
     if group.doubt is not none { continue }
-    group.doubt = stranded_part(group, table) else better_reading(group, table, totals)
+    group.doubt = stranded_part(group, table)
+      else better_reading(group, table, totals)
+      else lost_row(group, table, loose_line)
   }
 
   in_question = groups.filter(is_in_question)
@@ -64,6 +66,13 @@ fn share_a_lane(part: Item, total: Item) -> Bool {
   total.values.size.any_below(
     lane => total.values[lane] is not :blank and part.values[lane] is not :blank
   )
+}
+
+// Other sums would show whether a row was lost, but a total with only one can't.
+fn lost_row(group: Group, table: Items, loose_line: Int?) -> Doubt? {
+  line = try loose_line
+  own = fit_of(group.total, group.parts, table)
+  if own.matches == 0 and own.misses + own.averages == 1 { :may_lack(line) } else { none }
 }
 
 fn better_reading(group: Group, table: Items, totals: Set<Size>) -> Doubt? {

@@ -93,7 +93,7 @@ test "a total of subtotals that are only ruled off is never an error" (
 
 // What may become of one row of a table, or come before it. X stands for its figure.
 table Mishap | text: Str {
-  letter     | "Town  X0O"
+  letter     | "Town  1O5"
   unit       | "Town  1.2m"
   word       | "Town  suppressed"
   one_space  | "Town X"
@@ -116,6 +116,8 @@ test "a total of one column is never an error, whatever befalls one of its rows"
   is_on_top: Bool,
   are_counts: Bool,
 ) {
+  // With no header above it, a line of words is the header.
+  if mishap is :word and at == 0 and not has_header and not is_on_top { return }
   rows = List.filled_by(4, row => {
     (if row == at { mishap.text } else { "Town  X" }).replace("X", "{amounts[row]}")
   })

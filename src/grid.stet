@@ -13,7 +13,7 @@ pub data Row {
   entries: List<Entry>,  // There's one for each column.
 }
 
-pub data Grid { headings: List<Text>, rows: List<Row> }
+pub data Grid { headings: List<Text>, rows: List<Row>, loose_line: Int? }
 
 // A row has two figures in what the other rows make one column.
 pub data Misaligned { line: Int }
@@ -54,7 +54,11 @@ pub fn arrange(block: Block) -> Grid {
     rows.push(row_from(split, entries))
   }
 
-  Grid { headings: headings_over(block.header, extents), rows: tidied(rows, splits) }
+  Grid {
+    headings: headings_over(block.header, extents),
+    rows: tidied(rows, splits),
+    loose_line: block.loose_line,
+  }
 }
 
 fn split_off_labels(body: [Line]) -> List<Split> {
@@ -144,7 +148,7 @@ fn by_order(block: Block, splits: [Split], count: Size) -> Grid {
     }
   }
 
-  Grid { headings, rows: tidied(rows, splits) }
+  Grid { headings, rows: tidied(rows, splits), loose_line: block.loose_line }
 }
 
 fn row_from(split: Split, take entries: List<Entry>) -> Row {

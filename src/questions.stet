@@ -46,6 +46,7 @@ fn about_total(total: Total, table: Proofed) -> Text? {
     :rests_on_figures => "{guess} It may be, but it isn't labeled as a total."
     :stands_apart(position) =>
       "{guess} It doesn't line up with {names.item(grid, total.direction, position)}."
+    :may_lack(line) => "{guess} Line {line} may be a row of this table too."
     :fits_otherwise(rival) => "{guess} It adds up better {change(rival, total, grid)}."
     :leaves_out(position) => "{guess} The figures say so, but that leaves out {names.item(grid, total.direction, position)}."
   }

@@ -302,3 +302,16 @@ test "a table that's cut in two doesn't make an error of its total" {
   table = "Item  Cost/Rent  100/Food  200/{between}/Fuel  300/Travel  400/Total  1,000"
   expect question_on(table).contains("may be a row of this table")
 }
+
+test "headings, other tables and footnotes don't turn a wrong total into a question" {
+  (before, after) = each(
+    ("Region  2023/------", ""),
+    ("Item  £000", ""),
+    ("Age  15-64/Year 2023", ""),
+    ("x  1/y  2/Total  3//", ""),
+    ("x  1/y  2//Table 2. Homes", ""),
+    ("Item  N", "/a  Provisional///x  1/y  2"),
+  )
+  found = report.of("{before}/a  100/b  300/Total  410{after}".replace("/", "\n"), false)
+  expect found.errors == 1 and found.questions == 0
+}

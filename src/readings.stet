@@ -12,6 +12,7 @@ pub type Doubt =
   | leaves_out(Size)    // The figures fit, but only without the item at this position.
   | stands_apart(Size)  // The row at this position has no figure in any of the total's columns.
   | fits_otherwise(Rival)
+  | may_lack(Int)  // The line with this number may be a row that wasn't read.
   | has_no_parts
   | rests_on_figures  // Nothing else says that this is a total, and the figures could be chance.
   | is_partial        // The parts follow "of which", so they needn't add up.

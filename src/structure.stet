@@ -22,7 +22,11 @@ pub data Total { group: Group, direction: Direction }
 
 pub fn infer(take grid: Grid, precision: Precision) -> Structure {
   lenient = precision.lenient()
-  rows = doubts.review(outline.infer(items.of_rows(grid, lenient)), items.of_rows(grid, precision))
+  rows = doubts.review(
+    outline.infer(items.of_rows(grid, lenient)),
+    items.of_rows(grid, precision),
+    grid.loose_line,
+  )
   columns = bases.infer(grid, lenient, rows)
   totals = rows.map(group => Total { group, direction: :down })
     + total_columns(grid, precision, columns).map(group => Total { group, direction: :across })

@@ -1,0 +1,67 @@
+// Looks in and around a table for a line that wasn't read as one of its rows, but may be one.
+import ./blocks { Block }
+import ./entry
+import ./labels
+import ./lines { Line }
+
+// How many lines a page break may put between two rows.
+const reach = 10
+
+// Returns the line's number.
+pub fn find(block: Block, all: [Line]) -> Int? {
+  last = block.body[block.body.size - 1]
+  in_header(block)
+    else block.body.first_where(is_unread_row)?.number
+    else above(all[..block.first_line() - 1].last_items(reach))
+    else if ends_a_table(last) { none } else { below(all[last.number..].first_items(reach)) }
+}
+
+// A header has one line with a label, and figures only if they're headings such as years.
+fn in_header(block: Block) -> Int? {
+  first_row = try block.body.first_where(line => line.kind is :row)
+  labeled = block.header.filter(
+    line => line.kind is :row and line.fields[0].start <= first_row.fields[0].start
+  )
+  lowest = try labeled.last()
+  has_figures = lowest.fields[1..].any(field => may_be_a_figure(field.text))
+  if labeled.size > 1 or has_figures { lowest.number } else { none }
+}
+
+fn is_unread_row(line: Line) -> Bool {
+  match line.kind {
+    :row => not blocks.has_figures(line)
+    :phrase => line.text.cut_last(' ').1 is some(word) and may_be_a_figure(word)
+    :blank | :rule | :caption | :prose => false
+  }
+}
+
+// False of a year, a range or a unit such as £000.
+fn may_be_a_figure(text: Str) -> Bool {
+  entry.parse(text).is_figure_like()
+    and text.bytes.any(byte => byte is '1'..='9')
+    and not text.chars.any(char => char is '/' | '+')
+    and not text.trim_start_chars("-").chars.any(char => char is '-' | '–')
+    and not text.bytes
+      .split_where(byte => not byte.is_digit())
+      .any(digits => blocks.as_year(digits) is not none)
+}
+
+fn above(before: [Line]) -> Int? {
+  nearest = try before.last_where(line => is_row_of_figures(line) or begins_a_table(line))
+  if nearest.kind is :caption or ends_a_table(nearest) { none } else { nearest.number }
+}
+
+fn below(after: [Line]) -> Int? {
+  if after.first() is some(next) and is_unread_row(next) { return next.number }
+  nearest = try after.first_where(line => is_row_of_figures(line) or begins_a_table(line))
+  if nearest.kind is :caption { none } else { nearest.number }
+}
+
+fn is_row_of_figures(line: Line) -> Bool { line.kind is :row and blocks.has_figures(line) }
+
+fn begins_a_table(line: Line) -> Bool {
+  line.kind is :caption
+    and not labels.words_of(line.text).any(word => word is "continued" | "cont" | "contd")
+}
+
+fn ends_a_table(line: Line) -> Bool { labels.wording(line.fields[0].text) is :total | :grand_total }
