@@ -315,3 +315,18 @@ test "headings, other tables and footnotes don't turn a wrong total into a quest
   found = report.of("{before}/a  100/b  300/Total  410{after}".replace("/", "\n"), false)
   expect found.errors == 1 and found.questions == 0
 }
+
+test "a blank first label isn't taken for indentation" {
+  rows = [
+    "Region|Town|People", "North|Leeds|100", "|York|45", "|Hull|50", "South|Bath|70", "|Deal|20",
+    "Total||285",
+  ]
+  lines = rows[..].map(row => row.split('|').map(cell => cell.pad_end(8)))
+  table = each(
+    lines.map(cells => cells.join("")),
+    lines.map(cells => "| {cells.join("| ")}|"),
+    rows[..].map(row => row.replace("|", "\t")),
+  )
+  found = report.of(table.join("\n"), are_counts: false)
+  expect found.text.contains(`"Total" (line 7) = lines 2-6`) and found.errors + found.questions == 0
+}
