@@ -126,3 +126,34 @@ test "a total of one column is never an error, whatever befalls one of its rows"
   body = if is_on_top { "{total}\n{rows.join("\n")}" } else { "{rows.join("\n")}\n{total}" }
   expect_no_error(if has_header { "Item  N\n{body}" } else { body }, are_counts)
 }
+
+type Between = spaces | bars | tabs
+
+fn Between.line(self, cells: [Text]) -> Text {
+  match self {
+    :spaces => cells.map(cell => cell.pad_end(8)).join("")
+    :bars => "| {cells.map(cell => cell.pad_end(8)).join("| ")}|"
+    :tabs => cells.join("\t")
+  }
+}
+
+test "towns beside a region that's named once are never an error, and their total takes in all" (
+  amounts: [Small; 6],
+  begins_region: [Bool; 6],
+  between: Between,
+  has_total: Bool,
+  are_counts: Bool,
+) {
+  var rows: List<List<Text>> = [["Region", "Town", "N"]]
+  for at, amount in amounts {
+    rows.push([if at == 0 or begins_region[at] { "North" } else { "" }, "Leeds", "{amount}"])
+  }
+
+  if has_total {
+    rows.push(["Total", "", "{amounts[..].sum(each => Int(each))}"])
+  }
+
+  found = report.of(rows.map(cells => between.line(cells)).join("\n"), are_counts)
+  expect found.errors == 0
+  if has_total { expect found.text.contains(`"Total" (line 8) = lines 2-7`) }
+}
