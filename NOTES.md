@@ -56,6 +56,8 @@ Precision:
 
 Structure:
 - Two figures in parentheses, such as `(2,951) (2,702)`, are two cells even if one space parts them.
+- A label that lines up with the second label of a row above isn't indented, since the first was only
+  left blank.
 - A line with a cell such as `70 (58.3)` is a row, unless it's ruled off at the top or names years.
 - A total row or column with two or more sums, all beyond rounding, is a question however close it
   comes. `--counts` has no say in that. Subtraction is never inferred from the figures.

@@ -218,6 +218,7 @@ fn tidied(take rows: List<Row>, splits: [Split]) -> List<Row> {
     .map(split => split.line.fields[0].end)
   is_set_right = label_ends.size > 2 and label_ends.min() == label_ends.max()
 
+  align_second_labels(edit rows, splits)
   var kept = List<Row>()
   for row in take rows {
     var next = row
@@ -232,6 +233,20 @@ fn tidied(take rows: List<Row>, splits: [Split]) -> List<Row> {
   }
 
   kept
+}
+
+// Where a first label is given once for several rows, the rest only seem to be indented.
+fn align_second_labels(edit rows: List<Row>, splits: [Split]) {
+  var later_labels = List<(Int, Int)>()  // where each starts, and how far its row is indented
+  for at, split in splits {
+    if split.label.is_empty() or split.cells.is_empty() { continue }
+    labels = split.line.fields[..split.line.fields.size - split.cells.size]
+    if later_labels.first_where(((start, _)) => start == labels[0].start) is some((_, indent)) {
+      rows[at].indent = indent
+    } else if later_labels.all(((start, _)) => labels[0].start < start) {
+      later_labels = labels[1..].map(label => (label.start, split.line.indent))
+    }
+  }
 }
 
 fn is_continued(above: Row, row: Row) -> Bool {

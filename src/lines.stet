@@ -46,7 +46,26 @@ pub fn read(manuscript: Str) -> List<Line> {
     }
   }
 
+  restore_blank_labels(edit lines)
   lines
+}
+
+// Tabs that lead to a second column of labels stand for blank labels, and aren't indentation.
+fn restore_blank_labels(edit lines: List<Line>) {
+  var last_label = 0  // the column of the last label in the latest row that isn't indented
+  for edit line in lines {
+    if line.separator is not :tabs or line.kind is not :row or line.fields[0].start > 0 { continue }
+    tabs = line.indent / tab_width
+    if tabs == 0 {
+      before_figures = line.fields[1..].find_where(field => field.entry.is_figure_like()) else 0
+      last_label = line.fields[before_figures].start
+    } else if tabs == last_label {
+      for edit field in line.fields {
+        field.start += tabs
+        field.end += tabs
+      }
+    }
+  }
 }
 
 fn read_line(number: Int, printed: Str) -> Line {
