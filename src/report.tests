@@ -265,3 +265,8 @@ test "a ruled subtotal may repeat one figure, if the total needs it to" {
   table = "a  597/b  3,908/---/North  4,505//c  0/d  2,695/---/South  2,695//Total  7,200"
   expect report_on(table).contains("3 checks made. They agree exactly.")
 }
+
+test "percentages that the caption names aren't exact counts" {
+  table = "Table 1. Percentage of homes by fuel/Gas  33/Oil  33/Coal  33/Total  100"
+  expect report_on_counts(table).contains("is justified")
+}
