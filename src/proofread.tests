@@ -221,3 +221,29 @@ fn as_correction(text: Str) -> Correction {
   number = figure.parse(text) else panic("the test has only figures")
   Correction { figure: number, range: rounding.to_nearest(number.value, number.unit()) }
 }
+
+type Marking = caption | heading | signs
+type People = Int where 1 <= it <= 500
+
+test "honest percentages are never an error, however they're marked" (
+  people: [People; 5],
+  parts: Count,
+  marking: Marking,
+  has_subtotal: Bool,
+  are_counts: Bool,
+) {
+  whole = people[..=parts].sum(each => Int(each))
+  var rows = people[..parts].map(each => ("Town", Int(each)))
+  if has_subtotal { rows.push(("Subtotal", whole - people[parts])) }
+  rows += [("Other", Int(people[parts])), ("Total", whole)]
+
+  sign = if marking is :signs { "%" } else { "" }
+  body = rows.map(((label, count)) => "{label}\t{(200 * count + whole) / (2 * whole)}{sign}")
+  top = match marking {
+    :caption => "Table 1. Percentage of homes\nPlace\tHomes"
+    :heading => "Place\tPercent"
+    :signs => "Place\tHomes"
+  }
+
+  expect report.of("{top}\n{body.join("\n")}", are_counts).errors == 0
+}
