@@ -47,6 +47,7 @@ Precision:
   that's headed Total, or that's part of a total column, the shares of another. A 100 that's added the
   other way into a larger total is an amount.
 - A dash or a blank part is exactly nothing. A sum with a mark such as n/a, x or <1 isn't checked.
+- Under a caption that names percentages, a total of 100 and its parts are percentages.
 - A total of 100 percent is exact. In a table with no negative figures, a 0 isn't below zero.
 - Each percentage is judged by itself against its part and its whole, and not together with the
   sums. One that's exactly a half, to a trillionth of a point, may be rounded either way. One whose

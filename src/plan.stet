@@ -257,10 +257,13 @@ pub fn Plan.roles(
     if table.is_percentage(cell) { Role.percentage } else { Role.amount }
   })
 
-  var inner = Set<(Direction, Size)>()
+  var inner = Set<(Direction, Size)>(), parts = Map<(Direction, Size), List<Size>>()
   for check in @checks {
     :sum(sum, direction) = check else continue
-    for term in sum.parts { inner.add((direction, term.cell)) }
+    for term in sum.parts {
+      inner.add((direction, term.cell))
+      parts.get_or_insert((direction, sum.total), []).push(term.cell)
+    }
   }
 
   for check in @checks {
@@ -271,8 +274,31 @@ pub fn Plan.roles(
         and is_hundred
         and not table.has_its_percentages(table.grid.column_of(sum.total))
         and not precision.are_on_step(table.grid, check.cells()))
-    if is_percent and not inner.has((direction, sum.total)) { roles[sum.total] = :whole }
+    if not is_percent or inner.has((direction, sum.total)) { continue }
+    if roles[sum.total] is :amount {
+      for cell in parts_under(sum.total, direction, parts) {
+        if roles[cell] is :amount { roles[cell] = :percentage }
+      }
+    }
+
+    roles[sum.total] = :whole
   }
 
   roles
+}
+
+// The parts of a total, the parts of those that are subtotals, and so on.
+fn parts_under(
+  total: Size,
+  direction: Direction,
+  parts: Map<(Direction, Size), List<Size>>,
+) -> List<Size> {
+  var found = List<Size>(), waiting: List<Size> = [total]
+  while waiting.pop() is some(cell) {
+    below = parts.get((direction, cell)) else continue
+    found.extend(below)
+    waiting.extend(below)
+  }
+
+  found
 }
