@@ -270,3 +270,17 @@ test "percentages that the caption names aren't exact counts" {
   table = "Table 1. Percentage of homes by fuel/Gas  33/Oil  33/Coal  33/Total  100"
   expect report_on_counts(table).contains("is justified")
 }
+
+test "digits may have been swapped across a no-break or thin space" {
+  table =
+    "Item  A  B  Total/a  2_134  2_000  3_234/b  3_000  4_000  7_000/Total  4_234  6_000  10_234"
+  space = each("\u{a0}", "\u{2009}", "\u{202f}")
+  expect report_on(table.replace("_", space)).contains("be 1{space}234 (two digits swapped)")
+}
+
+test "a correction that leaves its sums impossible together isn't offered beside another error" {
+  text = report_on(
+    "Item  A  B  Total/a  10  50  60/b  10  50  60/c  10  50  60/d  10  50  60/Subtotal  42  200  242/e  10  50  60/Total  59  250  302/f  1  1  9"
+  )
+  expect text.contains("should 59 be 52 (one digit changed)?") and not text.contains("53")
+}
