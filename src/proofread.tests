@@ -247,3 +247,16 @@ test "honest percentages are never an error, however they're marked" (
 
   expect report.of("{top}\n{body.join("\n")}", are_counts).errors == 0
 }
+
+fn choices_in(printed: [Printed]) -> List<(Size, List<Text>)> {
+  proofed(printed).suggestions
+    .map(found => (found.cell, found.choices.map(choice => choice.figure.text)))
+}
+
+test "an error in a row that no total takes in doesn't change the other corrections" (seed: u64) {
+  var printed = nudged(seed)
+  total = printed[6].cells[0].to_int() else return
+  printed[6].cells[0] = "{total / 10 * 10 + (total + 5) % 10}"
+  other = Printed { label: "Staff", cells: ["1000", "2000", "3009"] }
+  expect choices_in(printed + [other]) == choices_in(printed)
+}

@@ -1,4 +1,5 @@
 // The ways that a figure could have been mistyped.
+import ./figure
 
 // Lists each text that differs in one digit, or in the order of two neighboring digits.
 pub fn undoings(text: [u8]) -> List<List<u8>> {
@@ -67,4 +68,17 @@ test "lists every change of one digit, and every swap" {
   all = undoings("$1,22.3").map(bytes => bytes.utf8_lossy())
   expect all.size == 4 * 9 + 2
   expect all.has(each("$2,12.3", "$1,23.2", "$7,22.3", "$1,22.0"))
+}
+
+test "any two neighboring digits may be swapped, however thousands are marked" (tenths: u32) {
+  separator = each(figure.group_separators)
+  text = "{(Int(tenths) / 10).with_commas().replace(",", separator)}.{tenths % 10}"
+  digits = List.filled_by(text.size, at => at).filter(at => text[at].is_digit())
+  for n in 1..digits.size {
+    var swapped = copy text.bytes
+    swapped.swap(digits[n - 1], digits[n])
+    expect swapped == text.bytes or undoings(text).has(swapped)
+  }
+
+  expect not undoings(text).has(text.bytes)
 }
