@@ -92,4 +92,6 @@ Corrections:
 - A failing percentage counts as a failing row.
 - A correction repairs a sum if it brings it within rounding. The one that leaves the smallest gaps
   is offered first, and the rest are listed after it.
+- None is offered that would leave its sums impossible together, apart from sums that share a figure
+  with another error.
 - Only digits are corrected, so a sign, a decimal point or a dash never is.

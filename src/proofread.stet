@@ -165,11 +165,13 @@ fn ranked(cell: Size, found: [Correction], checks: [Check], ranges: [Range]) -> 
   scored.sorted_by(((gap, _)) => gap).map(((_, correction)) => correction)
 }
 
-// A correction is no use if its sums are then impossible together. That can only be told once
-// nothing else is wrong, since any other error may be the cause.
+// A correction is no use if its sums are then impossible together. Any other error may be the cause
+// of a conflict, so the sums that share a figure with one are left out.
 fn leaves_conflict(cell: Size, checks: [Check], ranges: [Range]) -> Bool {
-  checks.all(check => check.is_possible(ranges))
-    and verdicts.judge(checks, ranges).conflicts.any(conflict => {
-      conflict.is_certain and conflict.checks.any(at => checks[at].contains(cell))
-    })
+  failing = checks.filter(check => not check.is_possible(ranges))
+  suspects = Set.of(failing.flat_map(check => check.cells()))
+  clear = checks.filter(check => not check.cells().any(other => suspects.has(other)))
+  verdicts.judge(clear, ranges).conflicts.any(conflict => {
+    conflict.is_certain and conflict.checks.any(at => clear[at].contains(cell))
+  })
 }

@@ -8,7 +8,7 @@ pub fn undoings(text: [u8]) -> List<List<u8>> {
   var found = List<List<u8>>()
   for at, byte in text {
     if not byte.is_digit() { continue }
-    for next in [at + 1, at + 2] {
+    for next in at + 1..=at + 4 {
       if are_neighbors(text, at, next) and text[next] != byte {
         var swapped = copy text
         swapped.swap(at, next)
@@ -30,9 +30,11 @@ pub fn undoings(text: [u8]) -> List<List<u8>> {
 
 // Digits are neighbors across a decimal point or a thousands separator too.
 fn are_neighbors(text: [u8], at: Size, next: Int) -> Bool {
-  at < next < text.size
-    and text[next].is_digit()
-    and (next == at + 1 or text[at + 1] is '.' | ',' | ' ')
+  at < next < text.size and text[next].is_digit() and match text[at + 1..next] {
+    [] | ['.' | ',' | ' '] => true
+    [0xc2, 0xa0] | [0xe2, 0x80, 0x89 | 0xaf] => true  // a no-break or thin space
+    else => false
+  }
 }
 
 pub spec fn is_one_slip(text: [u8], other: [u8]) -> Bool {
@@ -40,6 +42,8 @@ pub spec fn is_one_slip(text: [u8], other: [u8]) -> Bool {
     is_change_at(text, other, at)
       or is_swap_at(text, other, at, at + 1)
       or is_swap_at(text, other, at, at + 2)
+      or is_swap_at(text, other, at, at + 3)
+      or is_swap_at(text, other, at, at + 4)
   }
 }
 
@@ -57,7 +61,13 @@ spec fn is_swap_at(text: [u8], other: [u8], at: Int, next: Int) -> Bool {
     and 0 <= at < next < text.size
     and '0' <= text[at] <= '9'
     and '0' <= text[next] <= '9'
-    and (next == at + 1 or text[at + 1] is '.' | ',' | ' ')
+    and (next == at + 1
+      or (next == at + 2 and text[at + 1] is '.' | ',' | ' ')
+      or (next == at + 3 and text[at + 1] == 0xc2 and text[at + 2] == 0xa0)
+      or (next == at + 4
+        and text[at + 1] == 0xe2
+        and text[at + 2] == 0x80
+        and text[at + 3] is 0x89 | 0xaf))
     and other[at] == text[next]
     and other[next] == text[at]
     and other[at] != text[at]
