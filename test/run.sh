@@ -7,7 +7,7 @@ expect_exit() {
   expected=$1
   shift
   code=0
-  "$PROGRAM" "$@" > out 2> err || code=$?
+  timeout "${seconds:-0}" "$PROGRAM" "$@" > out 2> err || code=$?
   [ "$code" = "$expected" ] || { echo "$*: exited with $code, not $expected: $(cat err)"; exit 1; }
 }
 
@@ -51,6 +51,13 @@ cp slip before
 expect_exit 1 slip
 expect_text out 'should 2134 be 1234 (two digits swapped)?'
 cmp slip before
+
+# This slip fails its row, and is small enough for its column's rounding to hide.
+seconds=20
+table 500 200 > hidden
+expect_exit 1 hidden
+expect_text out '1 table, 1 error, 0 questions.'
+seconds=0
 
 table 30 0 > one
 for _ in $(seq 500); do cat one; done > book
