@@ -52,11 +52,15 @@ expect_exit 1 slip
 expect_text out 'should 2134 be 1234 (two digits swapped)?'
 cmp slip before
 
-# This slip fails its row, and is small enough for its column's rounding to hide.
+# Each slip fails its row, and is small enough for its column's rounding to hide.
 seconds=20
-table 500 200 > hidden
-expect_exit 1 hidden
-expect_text out '1 table, 1 error, 0 questions.'
+for rows in 500 2000; do
+  for slip in 9 -9 30 -90 200; do
+    table "$rows" "$slip" > hidden
+    expect_exit 1 hidden
+    expect_text out '1 table, 1 error, 0 questions.'
+  done
+done
 seconds=0
 
 table 30 0 > one
