@@ -3,6 +3,7 @@
 // A subtotal can't have been rounded down to suit its parts and up to suit the grand total, so
 // sums that are each possible may be impossible together. This is the simplex method for bounded
 // variables (Dutertre and de Moura, 2006). Its answer is only a proposal, which the caller checks.
+import ./clashes { Multiple }
 import ./rounding { Range, Sum }
 
 // Sums that weren't found to hold together, by their index. If they can't, then taking each as many
@@ -27,11 +28,21 @@ data Search {
 const steps_per_variable = 100
 
 // The values suit every sum except the mismatches that are in a conflict. A sum that adds up as
-// printed is never given up on, or a later mismatch could be excused at its expense.
-pub fn propose(sums: [Sum], ranges: [Range]) -> Proposal {
+// printed is never given up on, or a later mismatch could be excused at its expense. `failing`
+// has the table's other sums, which are beyond rounding.
+pub fn propose(sums: [Sum], ranges: [Range], failing: [Sum] = []) -> Proposal {
   printed = ranges.map(range => range.printed)
   is_mismatch = sums.map(sum => gap_of(sum, printed) != 0)
-  var search = start(sums, ranges), conflicts = List<Conflict>()
+  var conflicts = List<Conflict>(), is_given_up = List.filled(sums.size, false)
+  for conflict in implied_conflicts(sums, failing, ranges) {
+    if conflict.sums.any(index => is_given_up[index]) { continue }
+    for index in conflict.sums { is_given_up[index] = is_mismatch[index] }
+    conflicts.push(conflict)
+  }
+
+  kept = List.filled_by(sums.size, index => index).filter(index => not is_given_up[index])
+  var search = start(sums, ranges, first_guess(kept.map(index => sums[index]), ranges))
+  search.is_given_up = is_given_up
   for _ in 0..=steps_per_variable * search.values.size {
     (row, target) = search.first_out_of_bounds()
       else return Proposal { values: copy search.values[..ranges.size], conflicts }
@@ -52,8 +63,47 @@ pub fn propose(sums: [Sum], ranges: [Range]) -> Proposal {
   Proposal { values: printed, conflicts }
 }
 
-fn start(sums: [Sum], ranges: [Range]) -> Search {
-  var values = first_guess(sums, ranges), equations = List<Equation>()
+// If all the columns of a table come out, and all the rows but one, then that row does too. So a
+// failing row may put the others in conflict, which the search would take very long to show.
+// Eliminating the figures from all the sums leaves each such relation between their gaps.
+fn implied_conflicts(sums: [Sum], failing: [Sum], ranges: [Range]) -> List<Conflict> {
+  if failing.is_empty() { return [] }
+  all = sums + failing
+  var search = start(all, ranges, ranges.map(range => range.printed)), found = List<Conflict>()
+  for row in List.filled_by(all.size, row => row).sorted_by(row => all[row].parts.size) {
+    equation = search.equations[row]
+    if equation.unit_cell(ranges.size) is some(cell) {
+      search.pivot(row, cell, search.values[equation.variable])
+      continue
+    }
+
+    relation = search.conflict_in(equation)
+    count = relation.sums.count(index => index < sums.size)
+    if count == relation.sums.size { continue }
+    mix = List.filled_by(count, at => Multiple {
+      sum: sums[relation.sums[at]],
+      times: relation.times[at],
+    })
+
+    if clashes.is_impossible(mix, ranges) {
+      found.push(Conflict { sums: relation.sums[..count], times: relation.times[..count] })
+    }
+  }
+
+  found
+}
+
+// Finds a cell that the equation can be solved for in whole ticks.
+fn Equation.unit_cell(self, cell_count: Size) -> Int? {
+  for variable, weight in @weights {
+    if variable < cell_count and weight.abs() == 1 { return variable }
+  }
+
+  none
+}
+
+fn start(sums: [Sum], ranges: [Range], take values: List<i128>) -> Search {
+  var equations = List<Equation>()
   for sum in sums {
     var weights = Map<Int, Int>()
     add_weight(edit weights, sum.total, -1)

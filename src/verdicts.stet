@@ -82,15 +82,18 @@ pub fn judge(checks: [Check], ranges: [Range]) -> Judgment {
 
 // The search takes in the sums that add up as printed too, since they limit the others.
 fn search(checks: [Check], ranges: [Range]) -> (List<i128>, List<Conflict>) {
-  var sums = List<Sum>(), indexes = List<Int>()
+  var sums = List<Sum>(), indexes = List<Int>(), failing = List<Sum>()
   for at, check in checks {
-    if check is :sum(sum, _) and sum.is_possible(ranges) {
+    :sum(sum, _) = check else continue
+    if sum.is_possible(ranges) {
       sums.push(sum)
       indexes.push(at)
+    } else {
+      failing.push(sum)
     }
   }
 
-  proposal = unround.propose(sums, ranges)
+  proposal = unround.propose(sums, ranges, failing)
   conflicts = proposal.conflicts.map(
     found => confirmed(found.sums.map(sum => indexes[sum]), found.times, checks, ranges)
   )
