@@ -284,3 +284,13 @@ test "a correction that leaves its sums impossible together isn't offered beside
   )
   expect text.contains("should 59 be 52 (one digit changed)?") and not text.contains("53")
 }
+
+test "a subtotal that comes to 100 doesn't make amounts the percentages of their own shares" {
+  table = "Place  Men  Share/a  21  9.1/b  15  6.6/c  27  11.7/d  7  3.1/e  28  11.9/---/North  100  42.3//i  0  0.0/j  8  3.5/k  22  9.4/l  0  0.0/---/South  30  12.9//p  19  8.3/q  27  11.4/r  26  10.9/s  19  8.0/t  15  6.2/---/West  105  44.8//Total  235  100.0"
+  expect report_on(table).ends_with("0 errors, 0 questions.\n")
+}
+
+test "a source that fits worse doesn't win because its percentages happen to be exact" {
+  table = "Place  Boys  All  Share/North total  6  22  41/a  4  15  27/b  2  8  14/South total  8  31  59/d  0  8  14/e  3  10  18/f  2  7  12/g  2  8  14/Total  14  53  100"
+  expect report_on(table).contains(" 0 errors")
+}
