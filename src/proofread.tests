@@ -173,6 +173,19 @@ test "each conflict in a table with subtotals one way is confirmed" (seed: u64) 
   expect proofed(nudged(seed)).judgment.conflicts.all(conflict => conflict.is_certain)
 }
 
+// Each row's label, and the stretch of six hidden rows that it covers.
+const two_sections: List<(Text, Int, Int)> = [
+  ("a", 0, 1),
+  ("b", 1, 2),
+  ("c", 2, 3),
+  ("Subtotal", 0, 3),
+  ("d", 3, 4),
+  ("e", 4, 5),
+  ("f", 5, 6),
+  ("Subtotal", 3, 6),
+  ("Total", 0, 6),
+]
+
 type Tenths = Int where 0 <= it <= 250
 
 // Small figures often match by chance, so they're the likeliest to be misread.
@@ -188,17 +201,7 @@ test "an honest table of small figures, with their shares, has no error" (
 
   whole = max(rows.sum(((a, b)) => a + b), 1)
   var text = "Place\tA\tB\tTotal\t%"
-  for (label, from, to) in [
-    ("a", 0, 1),
-    ("b", 1, 2),
-    ("c", 2, 3),
-    ("Subtotal", 0, 3),
-    ("d", 3, 4),
-    ("e", 4, 5),
-    ("f", 5, 6),
-    ("Subtotal", 3, 6),
-    ("Total", 0, 6),
-  ] {
+  for (label, from, to) in two_sections {
     (a, b) = (rows[from..to].sum(row => row.0), rows[from..to].sum(row => row.1))
     share = (200 * (a + b) + whole) / (2 * whole)
     text.add("\n{label}\t{(a + 5) / 10}\t{(b + 5) / 10}\t{(a + b + 5) / 10}\t{share}")
@@ -263,4 +266,22 @@ test "an error in a row that no total takes in doesn't change the other correcti
   if proofed(printed + [other]).plan.checks.size == proofed(printed).plan.checks.size + 1 {
     expect choices_in(printed + [other]) == choices_in(printed)
   }
+}
+
+test "an honest table whose shares aren't marked has no error" (
+  hidden: [Tenths; 6],
+  has_subtotal_of_100: Bool,
+) {
+  var rows = hidden[..].map(each => 10 + Int(each))
+  if has_subtotal_of_100 { rows[0] = 1000 - rows[1] - rows[2] }
+  whole = rows.sum()
+  var text = "Place\tMen\tShare"
+  for (label, from, to) in two_sections {
+    amount = rows[from..to].sum()
+    share = (2000 * amount + whole) / (2 * whole)
+    text.add("\n{label}\t{(amount + 5) / 10}\t{share / 10}.{share % 10}")
+  }
+
+  found = report.of(text, are_counts: false)
+  expect found.errors == 0 and not found.text.contains(`column "Men" =`)
 }
