@@ -43,9 +43,9 @@ Precision:
 - A step is ignored if it's 1, has a decimal point, or is followed by %, percent, per cent or
   percentage.
 - A total of 100 doesn't make percentages of figures that are all multiples of the step, or of a
-  column whose shares are given in a column that's marked as percentages. Nor does it make a column
-  that's headed Total, or that's part of a total column, the shares of another. A 100 that's added the
-  other way into a larger total is an amount.
+  column whose shares are given in a column that's marked as percentages or rates. Nor does it make a column
+  that's headed Total, or that's part of a total column, the shares of another. A 100 that's added
+  into a larger total is an amount.
 - A dash or a blank part is exactly nothing. A sum with a mark such as n/a, x or <1 isn't checked.
 - Under a caption that names percentages, a total of 100 and its parts are percentages.
 - A total of 100 percent is exact. In a table with no negative figures, a 0 isn't below zero.
@@ -86,7 +86,8 @@ Structure:
   before it added, with the rows under a heading such as "Less:" subtracted, or without a row that's unlabeled or ruled off.
 - A percentage may be a share of a printed total, a ratio of two columns or a change between two.
   Where a table has amounts and a percentage column is none of these, that's a question. A column
-  that isn't marked as percentages needs two that a calculator would give from the printed figures.
+  that isn't marked as percentages needs two that a calculator would give, or that rounding leaves
+  within 3 points. Only a column that's headed as a rate can be worked out from another such.
 
 Corrections:
 - A failing percentage counts as a failing row.

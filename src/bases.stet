@@ -1,5 +1,6 @@
 // Finds the columns that hold percentages, and what each is a percentage of.
 import ./checks { Check }
+import ./figure { ticks_in_one }
 import ./grid { Grid }
 import ./items
 import ./labels
@@ -38,6 +39,7 @@ data Context {
 
 pub fn infer(grid: Grid, precision: Precision, groups: [Group]) -> List<Column> {
   marked = List.filled_by(grid.headings.size, column => items.is_marked_percent(grid, column))
+  is_rate = List.filled_by(grid.headings.size, column => items.is_marked_rate(grid, column))
   context = context_of(grid, precision, groups, marked)
   var columns = List<Column>()
   for column, is_marked in marked {
@@ -46,10 +48,12 @@ pub fn infer(grid: Grid, precision: Precision, groups: [Group]) -> List<Column> 
       continue
     }
 
-    sources = grid.all_columns().filter(other => other != column and not marked[other])
-    found =
-      context.explanations(column, sources).filter(each => is_marked or context.is_telling(each))
-    columns.push(verdict(found, is_marked))
+    sources = grid.all_columns().filter(
+      other => other != column and not marked[other] and (is_rate[column] or not is_rate[other])
+    )
+    found = verdict(context.explanations(column, sources), is_marked)
+    is_chance = not is_marked and found is :explained(best) and not context.is_telling(best)
+    columns.push(if is_chance { :amounts } else { found })
   }
 
   columns
@@ -84,8 +88,11 @@ fn Context.could_be_percentages(self, column: Size, groups: [Group], precision: 
     total = @ranges[@grid.cell(group.total, column)]
     parts = terms_of(group, column, @grid)
     is_sum = total.overlaps(rounding.add_up(parts, @ranges))
+    is_part_of_more = @parents[group.total] is some(parent)
+      and @ranges[@grid.cell(parent, column)].printed > hundred
     (total.printed == hundred
         and not is_on_step
+        and not is_part_of_more
         and not is_total
         and not is_added_across(@grid, column, precision))
       or (group.doubt is none
@@ -147,14 +154,19 @@ fn Context.try_basis(self, column: Size, basis: Basis) -> Explanation? {
 // A basis survives this many misprints at the top of its column.
 const patience = 3
 
-// Small figures could give almost any percentage, so some have to be what a calculator gives.
+// Small figures could give almost any percentage, so a match shows something only if it's the one
+// that a calculator gives, or if the figures narrow it down to this.
+const telling_width: i128 = 3 * ticks_in_one
+
 fn Context.is_telling(self, explanation: Explanation) -> Bool {
-  exact = explanation.shares.count(share => {
-    percent = @ranges[share.percent].printed
-    percent != 0 and percent != hundred and Check.share(share).is_exact(@ranges)
+  telling = explanation.shares.count(share => {
+    (check, percent) = (Check.share(share), @ranges[share.percent].printed)
+    worked_out = check.work_out(@ranges)
+    is_narrow = worked_out.high - worked_out.low <= telling_width and check.is_possible(@ranges)
+    percent != 0 and percent != hundred and (is_narrow or check.is_exact(@ranges))
   })
 
-  exact >= 2
+  telling >= 2
 }
 
 fn Context.share_in(self, row: Size, column: Size, basis: Basis) -> Share? {

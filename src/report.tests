@@ -294,3 +294,8 @@ test "a source that fits worse doesn't win because its percentages happen to be 
   table = "Place  Boys  All  Share/North total  6  22  41/a  4  15  27/b  2  8  14/South total  8  31  59/d  0  8  14/e  3  10  18/f  2  7  12/g  2  8  14/Total  14  53  100"
   expect report_on(table).contains(" 0 errors")
 }
+
+test "amounts that come to 100 aren't percentages of a column that's headed Share" {
+  table = "Place  Men  Share/a  16  16.1/b  17  16.8/c  17  16.8/Subtotal  49  49.6/d  17  16.8/e  17  16.8/f  17  16.8/Subtotal  50  50.4/Total  100  100.0"
+  expect report_on(table).ends_with("0 errors, 0 questions.\n")
+}

@@ -81,13 +81,13 @@ fn Structure.is_part_of_more(self, cell: Size, direction: Direction) -> Bool {
   })
 }
 
-// A column holds amounts if another, which is marked as percentages, gives its shares.
+// A column holds amounts if another, which is marked as percentages or a rate, gives its shares.
 pub fn Structure.has_its_percentages(self, column: Size) -> Bool {
   @columns.size.any_below(other => {
     @columns[other] is :explained(found)
       and found.basis is :share_of_column(source, _)
       and source == column
-      and items.is_marked_percent(@grid, other)
+      and items.is_marked_rate(@grid, other)
   })
 }
 
