@@ -1,6 +1,13 @@
 # Notes
 
 ## Open questions about the spec
+- Should percentages be judged together? Each is judged alone, so 50, 30 and 20 out of 100, printed as
+  50.7%, 29.4% and 19.9%, are called justified, though no one unrounded total gives all three.
+- Should rounding that isn't understood turn errors into questions? It doesn't, so honest tables are
+  errors under "nearest multiple of 5", "nearest 5%", significant figures, two steps, a step in other
+  units than the table's, or a step that's only in a column's heading or a title set apart.
+- Should the paragraph below a table count as a note when it's about something else? It does, so "In
+  the next chapter, rents are given to the nearest 10" excuses 120 + 330 = 460.
 - Which way do exact halves round? A manuscript seldom says. They're taken to go away from zero, so
   2 + 2 + 2 = 8 isn't excused, though rounding halves to even could produce it.
 - Should a correction be offered where no row crosses, as in a table of one column? The spec offers
@@ -9,9 +16,13 @@
   ages, or shares under a heading that doesn't say % or percent? Most figures have to agree with a
   step, so there it's dropped, and honest amounts can be called an error, against rule 2.
 - Does a total "add up somewhere" if it does so only in a column of zeros, or in another of its
-  breakdowns? It's taken to, so its other sums can be errors.
+  breakdowns? It's taken to, so its other sums can be errors, even if it's a net figure or one of its
+  rows wasn't read.
+- Should a plain total with one sum ever be an error? It is, so it's a false one if it's a net figure,
+  if a part is marked "o/w" for "of which", or if a first row such as "Type A  2000" is taken for a
+  header.
 - Can a printed 0 stand for a small negative amount, in a table that shows no negative figure? It's
-  taken not to. If it does, 0 + 2 = 1 is honest and is called an error, against rule 2.
+  taken not to. If it does, 0 + 2 = 1 is honest and can be called an error, against rule 2.
 - Is a percentage a guess if it's a share of a total that's in question? It's taken not to be, when
   enough rows agree with the printed total, so it can be an error.
 
@@ -33,7 +44,8 @@
 Precision:
 - A figure is good to half of its last printed digit. Trailing zeros count as digits, unless the
   table's notes give a step, as in "nearest 100", and most whole figures are multiples of it. Zeros,
-  and figures in columns headed as percentages, don't count. If several steps pass, the smallest is used.
+  and figures in columns headed as percentages, don't count. If several steps pass, the smallest is
+  used.
 - A table's notes are its caption and the lines under that, the paragraph below the table, and any
   paragraphs straight after that which each begin with Note, Notes, Source or Sources, in any case.
   The first other paragraph, caption or table ends them. A title right above a table is part of it.
@@ -43,17 +55,17 @@ Precision:
 - A step is ignored if it's 1, has a decimal point, or is followed by %, percent, per cent or
   percentage.
 - A total of 100 doesn't make percentages of figures that are all multiples of the step, or of a
-  column whose shares are given in a column that's marked as percentages or rates. Nor does it make a column
-  that's headed Total, or that's part of a total column, the shares of another. A 100 that's added
-  into a larger total is an amount.
+  column whose shares are given in a column that's marked as percentages or rates. Nor does it make a
+  total column, or one of its parts, the shares of another. A 100 that's added into a larger total is
+  an amount.
 - A dash or a blank part is exactly nothing. A sum with a mark such as n/a, x or <1 isn't checked.
 - Under a caption that names percentages, a total of 100 and its parts are percentages.
 - A total of 100 percent is exact. In a table with no negative figures, a 0 isn't below zero.
-- Each percentage is judged by itself against its part and its whole, and not together with the
-  sums. One that's exactly a half, to a trillionth of a point, may be rounded either way. One whose
-  whole could be zero, or a change from a negative figure, isn't checked.
-- Sums that are each within rounding, but can't all be at once, are one error. If the table has
-  other errors, those mismatches are neither excused nor blamed until the errors are mended.
+- Each percentage is judged by itself against its part and its whole, and not together with the sums.
+  One that's exactly a half, to a trillionth of a point, may be rounded either way. One whose whole
+  could be zero, or a change from a negative figure, isn't checked.
+- Sums that are each within rounding, but can't all be at once, are one error. If the table has other
+  errors, those mismatches are neither excused nor blamed until the errors are mended.
 
 Structure:
 - Two figures in parentheses, such as `(2,951) (2,702)`, are two cells even if one space parts them.
@@ -67,9 +79,10 @@ Structure:
 - Where the parts that the layout points to miss nowhere, a column of zeros counts in their favor.
 - A ruled row may be the subtotal of a single figure, if a labeled total then adds up better.
 - A total that nothing points to is believed only if chance would seldom give so good a match. If it
-  misses anywhere, it's a question for as long as one of its parts or a labeled total is. So is any
-  total that misses and has a part that only may be a total, or adds up nowhere and has one in question.
-- A total row that adds up nowhere is a question if one of its parts has no figure in its columns.
+  misses anywhere, it's a question for as long as one of its parts or a labeled total is.
+- A total that misses is a question if one of its parts may or may not be a subtotal. One that adds up
+  nowhere is a question if any of its parts is.
+- A total that adds up nowhere is a question if one of its parts has no figure in line with its own.
 - A total whose only sum misses is a question if a line may be a row that wasn't read. That's a
   heading or a header with a figure that isn't a year, a range or a unit, a second labeled line of
   header, a row of words, or a row within ten lines that no Total or new caption sets apart.
@@ -77,22 +90,25 @@ Structure:
 - A total that fits only without some of the rows or columns before it is a question.
 - A total that lies among its parts may be an average, and is a question, unless its heading names a
   rate or other sums show that it holds amounts.
-- A total of percentages that lies among its parts is a rate. But it's a question if they make 100
-  or it is 100, provided that its row or column has no other such total, or one that adds up to 100.
+- A total of percentages that lies among its parts is a rate. But it's a question if they make 100 or
+  it is 100, provided that its row or column has no other such total, or one that adds up to 100.
   Parts that make 100 may also be shares of a subtotal that's below 100.
 - Rows that begin "Less" are subtracted. Rows after "of which" needn't add up. Rows such as "Average"
   or "% of total" are left out of totals. Products and other formulas aren't checked.
-- A total that misses is a question if more of its sums would add up with such a row added, with every row
-  before it added, with the rows under a heading such as "Less:" subtracted, or without a row that's unlabeled or ruled off.
+- A total that misses is a question if more of its sums would add up with such a row added, with every
+  row before it added, with the rows under a heading such as "Less:" subtracted, or without a row
+  that's unlabeled or ruled off.
+- With `--counts`, a total that's off by one misses, for all these rules but the one on two or more
+  sums. So what would have been excused may become a question, and not only an error.
 - A percentage may be a share of a printed total, a ratio of two columns or a change between two.
-  Where a table has amounts and a percentage column is none of these, that's a question. A column
-  that isn't marked as percentages needs two that a calculator would give, or that rounding leaves
-  within 3 points. Only a column that's headed as a rate can be worked out from another such.
+  Where a table has amounts and a percentage column is none of these, that's a question. A column that
+  isn't marked as percentages needs two that a calculator would give, or that rounding leaves within 3
+  points. It isn't worked out from a column that's headed as a rate, unless it's headed so too.
 
 Corrections:
 - A failing percentage counts as a failing row.
-- A correction repairs a sum if it brings it within rounding. The one that leaves the smallest gaps
-  is offered first, and the rest are listed after it.
+- A correction repairs a sum if it brings it within rounding. The one that leaves the smallest gaps is
+  offered first, and the rest are listed after it.
 - None is offered that would leave its sums impossible together, apart from sums that share a figure
   with another error.
 - Only digits are corrected, so a sign, a decimal point or a dash never is.
