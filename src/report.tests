@@ -299,3 +299,8 @@ test "amounts that come to 100 aren't percentages of a column that's headed Shar
   table = "Place  Men  Share/a  16  16.1/b  17  16.8/c  17  16.8/Subtotal  49  49.6/d  17  16.8/e  17  16.8/f  17  16.8/Subtotal  50  50.4/Total  100  100.0"
   expect report_on(table).ends_with("0 errors, 0 questions.\n")
 }
+
+test "a ruled row whose parts are guesses isn't in conflict with the total" {
+  table = "Place  Men/a  3/b  2/c  1/d  0/e  0/---/North  6//i  1/j  4/k  4/l  2/m  2/---/South  13//q  4/r  0/s  2/t  2/---/West  7//Total  25"
+  expect report_on(table).contains(" 0 errors")
+}
