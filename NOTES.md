@@ -78,8 +78,8 @@ Structure:
   within a tenth. A plain "Total" of a single column is sure too, unless it looks like an average.
 - Where the parts that the layout points to miss nowhere, a column of zeros counts in their favor.
 - A ruled row may be the subtotal of a single figure, if a labeled total then adds up better.
-- A total that nothing points to is believed only if chance would seldom give so good a match. If it
-  misses anywhere, it's a question for as long as one of its parts or a labeled total is.
+- A total that nothing points to is believed only if chance would seldom give so good a match. It's a
+  question if one of its parts is, or if it misses anywhere while a labeled total is in question.
 - A total that misses is a question if one of its parts may or may not be a subtotal. One that adds up
   nowhere is a question if any of its parts is.
 - A total that adds up nowhere is a question if one of its parts has no figure in line with its own.

@@ -16,9 +16,7 @@ pub fn review(take groups: List<Group>, table: Items, loose_line: Int? = none) -
 
   in_question = groups.filter(is_in_question)
   for edit group in groups {
-    if group.doubt is none and misses(group, table) {
-      group.doubt = knock_on(group, in_question, table)
-    }
+    if group.doubt is none { group.doubt = knock_on(group, in_question, table) }
   }
 
   groups
@@ -27,11 +25,11 @@ pub fn review(take groups: List<Group>, table: Items, loose_line: Int? = none) -
 // A wrong guess about one total can be the reason why another misses.
 fn knock_on(group: Group, in_question: [Group], table: Items) -> Doubt? {
   parts = in_question.filter(other => group.parts.any(part => part.position == other.total))
-  has_label_in_question = in_question.any(other => table.at(other.total).wording is not :ordinary)
-  if rests_on_figures(group, table) and (has_label_in_question or not parts.is_empty()) {
-    return :rests_on_figures
-  }
+  if rests_on_figures(group, table) and not parts.is_empty() { return :rests_on_figures }
+  if in_question.is_empty() or not misses(group, table) { return none }
 
+  has_label_in_question = in_question.any(other => table.at(other.total).wording is not :ordinary)
+  if rests_on_figures(group, table) and has_label_in_question { return :rests_on_figures }
   is_explained = parts.any(part => part.doubt == :rests_on_figures or adds_up_nowhere(group, table))
   if is_explained { :does_not_fit } else { none }
 }
