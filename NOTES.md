@@ -3,9 +3,6 @@
 ## Open questions about the spec
 - Should percentages be judged together? Each is judged alone, so 50, 30 and 20 out of 100, printed as
   50.7%, 29.4% and 19.9%, are called justified, though no one unrounded total gives all three.
-- Should rounding that isn't understood turn errors into questions? It doesn't, so honest tables are
-  errors under "nearest multiple of 5", "nearest 5%", significant figures, two steps, a step in other
-  units than the table's, or a step that's only in a column's heading or a title set apart.
 - Should the paragraph below a table count as a note when it's about something else? It does, so "In
   the next chapter, rents are given to the nearest 10" excuses 120 + 330 = 460.
 - Which way do exact halves round? A manuscript seldom says. They're taken to go away from zero, so
@@ -39,6 +36,8 @@
 6. A cell such as `70 (58.3)` never brings a negative figure into a sum, whatever separates the columns.
 7. If a total's two or more sums are all beyond rounding, none is called an error.
 8. My manuscript is never changed.
+9. A table whose rounding is unclear never gets an error or a correction. README.md says when it is.
+10. Whatever would have been an error there is still shown to me, and the exit code isn't 0.
 
 ## Other rules
 Precision:
@@ -54,6 +53,9 @@ Precision:
   million or billion that follows multiplies it. Punctuation or a new paragraph ends it.
 - A step is ignored if it's 1, has a decimal point, or is followed by %, percent, per cent or
   percentage.
+- In telling whether rounding is unclear, every heading counts, even one that spans columns or is over
+  the labels. "Significant figure" has to be two whole words, with only spaces or a hyphen between. A
+  figure ends in its last printed digit, so 2.5 and 3.0 end in 5 and 0.
 - A total of 100 doesn't make percentages of figures that are all multiples of the step, or of a
   column whose shares are given in a column that's marked as percentages or rates. Nor does it make a
   total column, or one of its parts, the shares of another. A 100 that's added into a larger total is

@@ -164,12 +164,12 @@ test "a step for percentages doesn't excuse amounts" with scenarios {
   printed = """
     Table at line 1
       read as: "Total" (line 4) = lines 1-3
-      ERROR: "Total" (line 4) is 540, but the sum of lines 1-3 is 535. The gap is 5, and rounding can explain less than 2.
-      verdict: 1 check made. A note about rounding would not cover this table.
+      QUESTION: How were the figures rounded? The notes don't settle it. "Total" (line 4) is 540, but the sum of lines 1-3 is 535. The gap is 5, and rounding can explain less than 2.
+      verdict: 1 check made. Settle the questions before relying on a note about rounding.
 
-    1 table, 1 error, 0 questions.
+    1 table, 0 errors, 1 question.
     """
-  expect_report(manuscript, printed, exit_code: 1)
+  expect_report(manuscript, printed, exit_code: 3)
 }
 
 test "a mean with its deviation in parentheses is one cell" with scenarios {

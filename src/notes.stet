@@ -1,4 +1,4 @@
-// Reads the steps that a table's notes say its figures were rounded to.
+// Reads what a table's notes say about how its figures were rounded.
 import unicode
 import ./figure
 
@@ -7,6 +7,16 @@ pub fn steps(notes: Str) -> List<Int> {
   unicode.lower(notes)
     .lines()
     .flat_map(paragraph => { paragraph.split_text("nearest")[1..].filter_map(step_at) })
+}
+
+pub fn mention_significant_figures(notes: Str) -> Bool {
+  unicode.lower(notes).lines().any(paragraph => {
+    pieces = paragraph.split_text("significant")
+    (pieces.size - 1).any_below(at => {
+      begins_a_word = pieces[at].chars.last() is not some(char) or not is_in_word(char)
+      begins_a_word and next_word(pieces[at + 1]).0 is "figure" | "figures" | "digit" | "digits"
+    })
+  })
 }
 
 // Reads what follows a "nearest". A step of 1 says no more than the figures do, and is left out.

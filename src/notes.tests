@@ -110,7 +110,15 @@ test "amounts that were honestly rounded to the step in their notes are never an
 test "notes that give no step for amounts excuse nothing" (asides: List<Aside>, place: Place) {
   note = "Counts are exact. {asides.map(aside => aside.text).join(" ")}"
   found = report.of(with_note("a  120\nb  330\nTotal  460", note, place), are_counts: false)
-  expect found.errors == 1 and not found.text.contains("read as: rounded")
+  expect found.text.contains("The gap is 10, and rounding can explain less than 1.5.")
+  expect not found.text.contains("read as: rounded")
+
+  // Beside figures that all end in 0, any "nearest" leaves the rounding unclear. A caption that
+  // begins more than six lines above a table isn't one of its notes.
+  is_unclear = not asides.is_empty() and (place is not :in_caption or note.lines().size <= 5)
+  expect (found.errors, found.questions) == if is_unclear { (0, 1) } else { (1, 0) }
+  uneven = report.of(with_note("a  121\nb  330\nTotal  460", note, place), are_counts: false)
+  expect uneven.errors == 1 and not uneven.text.contains("read as: rounded")
 }
 
 test "every step is found" {
@@ -144,6 +152,21 @@ test "what isn't a whole step above 1 is ignored" {
     "billion billion billion",
   )
   expect steps("nearest {wording}").is_empty()
+}
+
+test "significant figures are two whole words in one phrase" {
+  between = each(" ", "  ", "-", "\u{a0}")
+  expect mention_significant_figures("(3 Significant{between}{each("figure", "DIGITS")})")
+  expect not mention_significant_figures(
+    each(
+      "Not significant. Figures are exact.",
+      "Not significant\nFigures are exact.",
+      "Insignificant figures are left out.",
+      "After significant digitization.",
+      "significant",
+      "",
+    )
+  )
 }
 
 test "any text can follow a nearest" (text: Text) {

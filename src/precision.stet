@@ -57,6 +57,11 @@ pub fn Precision.are_on_step(self, grid: Grid, cells: [Size]) -> Bool {
   cells.all(cell => grid.entry(cell) is not :number(number) or number.value % step == 0)
 }
 
+// Says whether this figure is taken to have been rounded to the step in the notes.
+pub fn Precision.applies_step(self, number: Figure, role: Role) -> Bool {
+  @step is some(step) and @step_of(number, role) == step
+}
+
 // While structure is inferred, even counts get the benefit of rounding, so that a small slip in
 // them doesn't hide a total.
 pub fn Precision.lenient(self) -> Precision { Precision { ..self, are_counts: false } }

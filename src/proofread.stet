@@ -1,6 +1,7 @@
 // Takes one table from its lines to its verdicts and corrections.
 import ./blocks { Block }
 import ./checks { Check }
+import ./clarity
 import ./corrections { Correction }
 import ./figure { Figure }
 import ./grid { Grid }
@@ -23,6 +24,7 @@ pub data Proofed {
   ranges: List<Range>,
   judgment: Judgment,
   suggestions: List<Suggestion>,
+  is_unclear: Bool,  // The figures may be coarser than `ranges` says, so nothing can be blamed.
 }
 
 pub fn table(block: Block, are_counts: Bool) -> Proofed {
@@ -57,6 +59,13 @@ pub fn table(block: Block, are_counts: Bool) -> Proofed {
       and result.judgment.accounts_for(result.plan.checks)
   }
 
+  // Rule 9 of NOTES.md: nothing is corrected if the rounding is unclear.
+  claim if succeeds {
+    result.is_unclear
+        == clarity.is_unclear(block, result.structure.grid, result.precision, result.roles)
+      and (result.suggestions.is_empty() or not result.is_unclear)
+  }
+
   arranged = grid.arrange(block)
   precision = precision.of(arranged, block.notes, are_counts)
   is_all_percentages = labels.names_a_percentage(block.caption?.text else "")
@@ -64,8 +73,14 @@ pub fn table(block: Block, are_counts: Bool) -> Proofed {
   (plan, roles) = settle(edit structure, precision, is_all_percentages)
   var ranges = precision.ranges(structure.grid, cell => roles[cell])
   judgment = verdicts.judge(plan.checks, ranges)
-  suggestions = suggest(structure.grid, precision, roles, plan.checks, edit ranges)
-  Proofed { structure, precision, plan, roles, ranges, judgment, suggestions }
+  is_unclear = clarity.is_unclear(block, structure.grid, precision, roles)
+  suggestions: List<Suggestion> = if is_unclear {
+    []
+  } else {
+    suggest(structure.grid, precision, roles, plan.checks, edit ranges)
+  }
+
+  Proofed { structure, precision, plan, roles, ranges, judgment, suggestions, is_unclear }
 }
 
 // Rules 3 and 4 of NOTES.md. Each choice is judged by the range that its own text would be given.

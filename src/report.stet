@@ -54,6 +54,11 @@ pub fn of(manuscript: Str, are_counts: Bool) -> Report {
     statement.is_borne_out(blocks.find(lines.read(manuscript)), are_counts)
   }
 
+  // Every error is shown, if only as a question.
+  claim every block in blocks.find(lines.read(manuscript)) {
+    shows_errors_of(block, are_counts, result.statements)
+  }
+
   // No mismatch or doubt is passed over in silence.
   claim if result.errors == 0 and result.questions == 0 {
     every block in blocks.find(lines.read(manuscript)) { is_clean_table(block, are_counts) }
@@ -101,12 +106,15 @@ fn Statement.line(self) -> Text {
 
 fn on_tables(tables: [Block], are_counts: Bool) -> List<Statement> {
   claim every statement in result { statement.is_borne_out(tables, are_counts) }
+  claim every block in tables { shows_errors_of(block, are_counts, result) }
   claim if not result.any(statement => statement.is_query()) {
     every block in tables { is_clean_table(block, are_counts) }
   }
 
   var statements = List<Statement>()
-  for block in tables {
+  for at, block in tables {
+    invariant every done in tables[..at] { shows_errors_of(done, are_counts, statements) }
+
     statements.append(findings(block, are_counts).statements(title_of(block)))
   }
 
@@ -123,6 +131,8 @@ fn title_of(block: Block) -> Text {
 
 fn Findings.statements(self, title: Str) -> List<Statement> {
   claim every statement in result { @include(statement) }
+  claim every sentence in @errors { result.has(Statement { tag: :error, sentence }) }
+  claim every sentence in @questions { result.has(Statement { tag: :question, sentence }) }
   claim if not result.any(statement => statement.is_query()) {
     @errors.is_empty() and @questions.is_empty()
   }
@@ -168,6 +178,8 @@ fn Findings.verdict(self) -> Text {
 fn findings(block: Block, are_counts: Bool) -> Findings {
   claim if proofread.table(block, are_counts) returns table {
     result.follow_from(table)
+      and result.show_errors_of(table)
+      and (not table.is_unclear or (result.errors.is_empty() and result.corrections.is_empty()))
   } else {
     result.only_ask()
   }
@@ -178,12 +190,18 @@ fn findings(block: Block, are_counts: Bool) -> Findings {
     }
   }
 
-  findings_on(table)
+  found = findings_on(table)
+  if table.is_unclear { found.without_blame() } else { found }
 }
 
 fn findings_on(table: Proofed) -> Findings {
   proved require table.judgment.accounts_for(table.plan.checks)
   claim result.follow_from(table)
+  claim every error: Text {
+    if describes(error, :error, table) { result.errors.has(error) }
+  }
+
+  claim result.corrections.size == table.suggestions.size
 
   grid = table.structure.grid
   var found = Findings {
@@ -196,6 +214,12 @@ fn findings_on(table: Proofed) -> Findings {
 
   for at, check in table.plan.checks {
     invariant every sentence in found.errors { describes(sentence, :error, table) }
+    invariant every done in 0..at {
+      if table.judgment.verdicts[done] is :error {
+        found.errors.has(explain.mismatch(table.plan.checks[done], grid, table.ranges))
+      }
+    }
+
     invariant not found.errors.is_empty()
       or every done in 0..at { table.judgment.verdicts[done] is not :error }
 
@@ -210,10 +234,25 @@ fn findings_on(table: Proofed) -> Findings {
   found
 }
 
+fn Findings.without_blame(self) -> Findings {
+  claim result.errors.is_empty() and result.corrections == @corrections
+  claim result.excused == @excused and result.questions.size == @errors.size + @questions.size
+  claim every at, error in @errors { result.questions[at].ends_with(error) }
+
+  Findings { ..self, errors: [], questions: @errors.map(as_question) + @questions }
+}
+
+fn as_question(error: Str) -> Text {
+  claim result.ends_with(error)
+
+  "How were the figures rounded? The notes don't settle it. {error}"
+}
+
 // An error can be the cause of a conflict among the other sums, so then they only wait for it.
 fn Findings.add_conflicts(edit self, table: Proofed) {
   claim @corrections == old @corrections and @excused == old @excused
   claim @errors == old @errors or has_clash(table)
+  claim every sentence in old @errors { @errors.has(sentence) }
   claim @errors.size >= (old @errors).size and @questions.size >= (old @questions).size
   claim table.judgment.conflicts.is_empty()
     or table.judgment.verdicts.has(Verdict.error)

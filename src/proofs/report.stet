@@ -16,8 +16,8 @@ spec fn Statement.is_a_ruling(self) -> Bool {
 
 spec fn Statement.follows_from(self, table: Proofed) -> Bool {
   match @tag {
-    :correction => offers_suggestion(@sentence, table)
-    :error => describes(@sentence, :error, table) or has_clash(table)
+    :correction => not table.is_unclear and offers_suggestion(@sentence, table)
+    :error => not table.is_unclear and (describes(@sentence, :error, table) or has_clash(table))
     :excuse => describes(@sentence, :excused, table)
     else => is_clean(table)
   }
@@ -58,6 +58,23 @@ spec fn Findings.follow_from(self, table: Proofed) -> Bool {
     and (every sentence in @errors { describes(sentence, :error, table) or has_clash(table) })
     and (every sentence in @excused { describes(sentence, :excused, table) })
     and (is_clean(table) or not @errors.is_empty() or not @questions.is_empty())
+}
+
+// Each check that's beyond rounding is worded in full, at the end of an error or a question.
+spec fn shows_errors_of(block: Block, are_counts: Bool, statements: [Statement]) -> Bool {
+  every error: Text {
+    if proofread.table(block, are_counts) returns table and describes(error, :error, table) {
+      any statement in statements { statement.is_query() and statement.sentence.ends_with(error) }
+    }
+  }
+}
+
+spec fn Findings.show_errors_of(self, table: Proofed) -> Bool {
+  every error: Text {
+    if describes(error, :error, table) {
+      @errors.has(error) or any question in @questions { question.ends_with(error) }
+    }
+  }
 }
 
 spec fn Findings.only_ask(self) -> Bool {
