@@ -387,3 +387,21 @@ test "a nearest that only names the table's unit leaves its errors and correctio
     """
   expect_report(manuscript, printed, exit_code: 1)
 }
+
+test "a wrong column of shares is a question, with no percent sign" with scenarios {
+  manuscript = """
+    Answer   Share
+    Yes        450
+    No          35
+    Unsure      20
+    Total      100
+    """
+  printed = """
+    Table at line 1
+      QUESTION: Is column "Share" meant to add up? Its total doesn't look like a sum. If so, "Total" (line 5) is 100, but the sum of lines 2-4 is 505. The gap is 405, and rounding can explain less than 2.
+      verdict: 0 checks made. Settle the questions before relying on a note about rounding.
+
+    1 table, 0 errors, 1 question.
+    """
+  expect_report(manuscript, printed, exit_code: 3)
+}
