@@ -1,3 +1,4 @@
+import arrays
 import ./report
 
 // Takes a table with a slash for each line break. A guess must never lead to more than a question.
@@ -329,4 +330,50 @@ test "a blank first label isn't taken for indentation" {
   )
   found = report.of(table.join("\n"), are_counts: false)
   expect found.text.contains(`"Total" (line 7) = lines 2-6`) and found.errors + found.questions == 0
+}
+
+table ShareHeading | text: Str {
+  alone            | "Share"
+  within           | "Market SHARE, 2024"
+}
+
+// What else the table has, as a heading and a figure for each of three parts and their total.
+table Beside | cells: [Str; 5] {
+  amounts    | ["N", "1,100", "2,300", "4,700", "8,100"]
+  more       | ["M", "710", "920", "530", "2,160"]
+  percents   | ["Men %", "12", "61", "27", "100"]
+  shares     | ["Old share", "14", "57", "29", "100"]
+  rates      | ["Growth %", "3", "9", "4", "5"]
+}
+
+type Besides = List<Beside> where it.size <= 3
+
+fn asked_to_add_up(rows: [List<Text>], heading: Str, are_counts: Bool) -> List<Text> {
+  manuscript = rows.map(row => row.join("\t")).join("\n").replace("HEADING", heading)
+  report.of(manuscript, are_counts).text
+    .lines()
+    .filter(line => line.starts_with("  QUESTION: Is column \"{heading}\" meant to add up?"))
+    .map(line => line.replace(heading, "HEADING"))
+}
+
+test "a total of 100 among its shares gets the same question with a percent sign or without" (
+  heading: ShareHeading,
+  others: Besides,
+  at: Position,
+  typed: Figure,
+  has_subtotal: Bool,
+  are_counts: Bool,
+) {
+  var shares = [45, 35, 20]
+  shares[at % 3] = 103 + typed
+  columns = [["HEADING", "{shares[0]}", "{shares[1]}", "{shares[2]}", "100"]]
+    + others.map(other => arrays.map(other.cells, cell => "{cell}"))
+  labels = ["Answer", "Yes", "No", "Unsure", "Total"]
+  var rows = List.filled_by(5, row => ["{labels[row]}"] + columns.map(column => column[row]))
+  if has_subtotal and others.is_empty() { rows.insert(3, ["Subtotal", "{shares[0] + shares[1]}"]) }
+
+  asked = asked_to_add_up(rows, heading.text, are_counts)
+  marked = asked_to_add_up(rows, "{heading.text} (%)", are_counts)
+  expect asked == marked
+  if others.all(other => other is :amounts | :more) { expect asked.size == 1 }
 }
