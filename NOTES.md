@@ -95,6 +95,8 @@ Structure:
 - A total of percentages that lies among its parts is a rate. But it's a question if they make 100 or
   it is 100, provided that its row or column has no other such total, or one that adds up to 100.
   Parts that make 100 may also be shares of a subtotal that's below 100.
+- Under a heading with the word "share", a total of 100 that lies among its parts gets that question
+  just as it would under "Share (%)", even if other sums show that the column adds up.
 - Rows that begin "Less" are subtracted. Rows after "of which" needn't add up. Rows such as "Average"
   or "% of total" are left out of totals. Products and other formulas aren't checked.
 - A total that misses is a question if more of its sums would add up with such a row added, with every

@@ -84,6 +84,8 @@ pub fn names_a_percentage(heading: Str) -> Bool {
     or words.join(" ").contains("per cent")
 }
 
+pub fn names_a_share(heading: Str) -> Bool { has_any(words_of(heading), "share") }
+
 // True of a column that may well not add up.
 pub fn names_a_rate(heading: Str) -> Bool {
   has_any(

@@ -4,6 +4,7 @@ import ./checks { Check, Direction }
 import ./fit { Tally }
 import ./grid { Grid }
 import ./items
+import ./labels
 import ./precision { Precision, Role, hundred }
 import ./rounding { Range, Sum }
 import ./structure { Structure, Total }
@@ -140,12 +141,26 @@ pub fn treatment(
 
   if total.overlaps(tally.reach) { return :check }
   if table.is_percentage(sum.total) { return of_wrong_percentage(table, sum, of, tally, ranges) }
+  if is_of_unmarked_shares(table, sum, of.direction)
+      and tally.surrounds(total)
+      and of_wrong_percentage(table, sum, of, tally, ranges) is :ask {
+    return :ask
+  }
 
   // A dash in a total's place may only mean that there's no total.
   may_be_no_sum = tally.surrounds(total) or grid.entry(sum.total) is :nil
   if is_additive or not may_be_no_sum { return :check }
   if of.direction is :down and items.is_marked_rate(grid, column) { return :rate }
   if tally.distance(total) <= fit.near { :check } else { :ask }
+}
+
+// True of a total of 100 that only the word "share" above it suggests is a percentage.
+pub fn is_of_unmarked_shares(table: Structure, sum: Sum, direction: Direction) -> Bool {
+  direction is :down
+    and not table.is_percentage(sum.total)
+    and table.grid.entry(sum.total) is :number(number)
+    and number.value == hundred
+    and labels.names_a_share(table.grid.headings[table.grid.column_of(sum.total)])
 }
 
 // Decides about a percentage that isn't the sum of its parts, which is often as it should be.
@@ -167,7 +182,7 @@ fn of_wrong_percentage(
 
   // A rate and its parts may look like a whole by chance, so the total's other sums have a say.
   if not is_of_a_whole(sum, ranges) { return :rate }
-  all = table.sums_of(of).filter(each => table.is_percentage(each.total))
+  all = table.sums_of(of).filter(each => each.total == sum.total or table.is_percentage(each.total))
   has_a_whole = all.any(each => ranges[each.total].printed == hundred and each.is_possible(ranges))
   if all.size == 1 or has_a_whole { :ask } else { :rate }
 }

@@ -58,3 +58,15 @@ test "a price is added in only if the figures say so" {
   expect counts("Item  Price  Tax  Total/a  100  20  120/b  250  50  300") == "2 across"
   expect counts("Item  A  B  Mean  Total/a  100  20  60  120/b  250  50  150  300") == "2 across"
 }
+
+test "only a total of 100 under the word share is asked about, and other rates are left alone" {
+  expect counts("Item  Share/a  450/b  35/Total  100") == "1 asked"
+  expect counts(
+    each(
+      "Item  Share/a  450/b  35/Total  120",
+      "Item  Share/a  100/b  100/Total  100",
+      "Item  Index/a  450/b  35/Total  100",
+    )
+  ) == "1 rates"
+  expect counts("Item  Share/a  45/b  35/Total  100") == "1 down"
+}

@@ -124,11 +124,21 @@ fn about_averages(table: Proofed) -> List<Text> {
     if asked.has(lane) { continue }
     asked.add(lane)
     questions.push(
-      "Is {lane} meant to add up? Its total doesn't look like a sum. If so, {explain.mismatch(check, grid, table.ranges)}"
+      "Is {lane} meant to add up? Its total doesn't look like a sum. If so, {as_a_sum(check, table)}"
     )
   }
 
   questions
+}
+
+// Shares that add up to 100 are percentages, which neither a step nor --counts applies to.
+fn as_a_sum(check: Check, table: Proofed) -> Text {
+  grid = table.structure.grid
+  if check is :sum(sum, direction) and plan.is_of_unmarked_shares(table.structure, sum, direction) {
+    explain.mismatch(check, grid, table.precision.ranges(grid, _ => :percentage))
+  } else {
+    explain.mismatch(check, grid, table.ranges)
+  }
 }
 
 // Where a table has no amounts, its percentages are plainly of something that isn't shown.
