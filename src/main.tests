@@ -405,3 +405,20 @@ test "a wrong column of shares is a question, with no percent sign" with scenari
     """
   expect_report(manuscript, printed, exit_code: 3)
 }
+
+test "columns of zeros or dashes don't show that a total adds up" with scenarios {
+  manuscript = """
+    Item               2025    2024   2023   2022
+    Sales             1,200   1,050      0      -
+    Returns              50      40      0      -
+    Total net sales   1,150   1,010      0      -
+    """
+  printed = """
+    Table at line 1
+      QUESTION: Is "Total net sales" (line 4) meant to be the sum of lines 2-3? The layout suggests so, but the figures don't settle it. If so, 2 sums fail. For one, "Total net sales" (line 4) in column "2025" is 1,150, but the sum of lines 2-3 is 1,250. The gap is 100, and rounding can explain less than 1.5.
+      verdict: 0 checks made. Settle the questions before relying on a note about rounding.
+
+    1 table, 0 errors, 1 question.
+    """
+  expect_report(manuscript, printed, exit_code: 3)
+}
