@@ -210,13 +210,24 @@ fn is_sum_of_shares(table: Structure, found: Explanation, sum: Sum, total: Range
   wholes.get(sum.total) == whole
 }
 
-// Says whether a check is one of the sums of the total row or column at this position.
+// Says whether a check is one of the sums of the total row or column at this position. One that has
+// nothing but zeros, dashes and blanks doesn't count.
 spec fn is_of(check: Check, total: (Direction, Size), grid: Grid) -> Bool {
   width = grid.headings.size
   check is :sum(sum, direction)
     and direction == total.0
     and width > 0
     and total.1 == if direction is :down { sum.total / width } else { sum.total % width }
+    and (holds_something(sum.total, grid)
+      or any term in sum.parts { holds_something(term.cell, grid) })
+}
+
+spec fn holds_something(cell: Size, grid: Grid) -> Bool {
+  match grid.entry(cell) {
+    :number(number) => number.value != 0
+    :nil | :blank => false
+    :withheld | :unreadable(_) => true
+  }
 }
 
 // Every total row or column that has two or more sums has one that's within rounding.
@@ -231,7 +242,8 @@ pub spec fn Plan.adds_up_somewhere(self, grid: Grid, ranges: [Range]) -> Bool {
   }
 }
 
-// Finds the total rows and columns that have two or more sums, all of them beyond rounding.
+// Finds the total rows and columns that have two or more sums, all of them beyond rounding. A sum
+// of nothing adds up whatever the total means, so it's left out.
 pub fn Plan.adding_up_nowhere(self, grid: Grid, ranges: [Range]) -> Set<(Direction, Size)> {
   claim result.is_empty() == @adds_up_somewhere(grid, ranges)
 

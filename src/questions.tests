@@ -121,6 +121,31 @@ test "if two or more sums of a total are all beyond rounding, none is called an 
   expect found.text.contains("the figures don't settle it. If so, {sums} sums fail.")
 }
 
+type Nothing = zero | decimal | dash
+
+test "sums of nothing never change whether a total that misses is an error" (
+  misses: [Miss; 4],
+  sums: Count?,
+  parts: Count,
+  layout: Layout,
+  nothings: [Nothing; 2],
+  empty_sums: Count,
+  are_counts: Bool,
+) {
+  lanes = lanes_missing_by(misses[..sums else 1], parts, :amounts)
+
+  // 77,777 and 88,888 hold the places of the parts and the totals that are nothing.
+  empty = List.filled(empty_sums - 1, List.filled(parts, 77_777) + [88_888])
+  marks = ["0", "0.0", "-"]
+  padded = laid_out(lanes + empty, layout, :amounts)
+    .replace("77777", marks[Int(nothings[0])])
+    .replace("88888", marks[Int(nothings[1])])
+  plain = report.of(laid_out(lanes, layout, :amounts).replace("/", "\n"), are_counts)
+  found = report.of(padded.replace("/", "\n"), are_counts)
+  expect (found.errors, found.questions) == (plain.errors, plain.questions)
+  expect found.errors == if sums is none { 1 } else { 0 }
+}
+
 test "asks about percentages that miss only because 100 is exact" {
   expect question_on(
     "Answer  Men %  Women %/a  25  24/b  25  24/c  24  25/d  24  25/Total  100  100"
