@@ -12,9 +12,6 @@
 - Should a noted step apply when half or more of the whole figures aren't amounts at all, such as
   ages, or shares under a heading that doesn't say % or percent? Most figures have to agree with a
   step, so there it's dropped, and honest amounts can be called an error, against rule 2.
-- Does a total "add up somewhere" if it does so only in a column of zeros, or in another of its
-  breakdowns? It's taken to, so its other sums can be errors, even if it's a net figure or one of its
-  rows wasn't read.
 - Should a plain total with one sum ever be an error? It is, so it's a false one if it's a net figure,
   if a part is marked "o/w" for "of which", or if a first row such as "Type A  2000" is taken for a
   header.
@@ -34,7 +31,9 @@
    crosses a failing column.
 5. When the structure is a guess, I get a question, and not an error or a correction.
 6. A cell such as `70 (58.3)` never brings a negative figure into a sum, whatever separates the columns.
-7. If a total's two or more sums are all beyond rounding, none is called an error.
+7. If a total's two or more sums are all beyond rounding, none is called an error. A sum of nothing
+   but zeros, dashes and blanks, its total included, doesn't count, either as one of the two or as one
+   that adds up. A sum in another of the total's breakdowns does.
 8. My manuscript is never changed.
 9. A table whose rounding is unclear never gets an error or a correction. README.md says when it is.
 10. Whatever would have been an error there is still shown to me, and the exit code isn't 0.

@@ -31,6 +31,10 @@ pub fn Entry.is_pair(self) -> Bool {
   figure.parse(first) is not none and figure.parse(text[first.size + 1..]) is not none
 }
 
+pub fn Entry.is_nothing(self) -> Bool {
+  self is :nil | :blank or (self is :number(number) and number.value == 0)
+}
+
 pub fn Entry.is_number_or_pair(self) -> Bool { self is :number(_) or @is_pair() }
 
 // True of anything that could be meant for a figure's place, such as a figure with a letter in it.

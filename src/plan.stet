@@ -261,6 +261,7 @@ pub fn Plan.adding_up_nowhere(self, grid: Grid, ranges: [Range]) -> Set<(Directi
     }
 
     :sum(sum, direction) = check else continue
+    if check.cells().all(cell => grid.entry(cell).is_nothing()) { continue }
     position = if direction is :down { grid.row_of(sum.total) } else { grid.column_of(sum.total) }
     if sum.is_possible(ranges) {
       adding_up.add((direction, position))

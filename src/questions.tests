@@ -152,6 +152,15 @@ test "asks about percentages that miss only because 100 is exact" {
   ).contains("If so, 2 sums fail.")
 }
 
+test "a sum of nothing doesn't count for a total, but one with a total of something does" {
+  table = each(
+    "a  100  200  0/b  300  400  0/Total  410  610  0",
+    "a  100  200  0/b  300  400   /Total  410  610  -",
+    "a  100  0/b  300  0/Total  410  50",
+  )
+  expect question_on(table).contains("2 sums fail.")
+}
+
 test "a column that could be an average counts as a miss" {
   expect question_on("Item  N  Age/a  100  30/b  110  50/Total  220  40").contains("2 sums fail.")
 }
@@ -172,7 +181,8 @@ test "a total with one sum, or that adds up somewhere, is still an error" {
     "a  100/b  300/Total  410",
     "a  100  x/b  300  400/Total  410  610",
     "Item  N  Mean age/a  100  30/b  300  50/Total  410  45",
-    "a  100  200  0/b  300  400  0/Total  410  610  0",
+    "a  100  0/b  300  0/Total  410  0",
+    "a  100  200  5/b  300  400  -5/Total  410  610  0",
     "Total  500  600/Sex/m  200  250/f  300  350/Age/young  150  160/old  340  430",
   )
   found = report.of(table.replace("/", "\n"), are_counts: false)
