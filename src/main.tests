@@ -422,3 +422,22 @@ test "columns of zeros or dashes don't show that a total adds up" with scenarios
     """
   expect_report(manuscript, printed, exit_code: 3)
 }
+
+test "a row marked o/w isn't added in" with scenarios {
+  manuscript = """
+    Item          2025
+    Revenue        500
+    Grants         120
+    o/w project     80
+    Total          620
+    """
+  printed = """
+    Table at line 1
+      read as: "Grants" (line 3) includes line 4
+      read as: "Total" (line 5) = lines 2-3
+      verdict: 1 check made. They agree exactly.
+
+    1 table, 0 errors, 0 questions.
+    """
+  expect_report(manuscript, printed, exit_code: 0)
+}
