@@ -157,3 +157,55 @@ test "towns beside a region that's named once are never an error, and their tota
   expect found.errors == 0
   if has_total { expect found.text.contains(`"Total" (line 8) = lines 2-7`) }
 }
+
+table Margin | text: Str {
+  flush      | ""
+  indented   | "  "
+  dashed     | "- "
+  bracketed  | "("
+}
+
+table Spelling | text: Str {
+  lower        | "o/w"
+  upper        | "O/W"
+  capital      | "O/w"
+}
+
+table Sequel | text: Str {
+  word       | " project"
+  colon      | ": project"
+  ages       | " 16-24"
+}
+
+test "a label that begins o/w is read just as one that begins of which" (
+  amounts: [[Amount; 3]; 4],
+  width: Width,
+  owner: Position,
+  label: (Margin, Spelling, Sequel),
+  between: Between,
+  are_counts: Bool,
+) {
+  (margin, spelling, sequel) = label
+  var rows = plain_rows(amounts, width)
+  rows.push(total_of("Total", rows))
+  within = rows[owner].figures.map(each => each / 3)
+  rows.insert(owner + 1, Printed { label: "{margin.text}LABEL{sequel.text}", figures: within })
+
+  printed = [Printed { label: "Item" }] + rows
+  reports = ["of which", spelling.text][..].map(words => {
+    text = printed.map(
+      row => between.line(
+        [row.label.replace("LABEL", words).pad_end(24)]
+          + if row.figures.is_empty() {
+            List.filled(width, "N")
+          } else {
+            row.figures.map(each => each.with_commas())
+          }
+      )
+    )
+
+    report.of(text.join("\n"), are_counts).text.replace(words, "LABEL")
+  })
+
+  expect reports[1] == reports[0]
+}
