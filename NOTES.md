@@ -98,6 +98,7 @@ Structure:
   just as it would under "Share (%)", even if other sums show that the column adds up.
 - Rows that begin "Less" are subtracted. Rows after "of which" needn't add up. Rows such as "Average"
   or "% of total" are left out of totals. Products and other formulas aren't checked.
+- A label that begins with the word "o/w", in any letter case, means "of which".
 - A total that misses is a question if more of its sums would add up with such a row added, with every
   row before it added, with the rows under a heading such as "Less:" subtracted, or without a row
   that's unlabeled or ruled off.

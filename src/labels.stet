@@ -12,10 +12,12 @@ pub type Wording =
 
 pub fn words_of(label: Str) -> List<Text> {
   unicode
-    .split_where(unicode.lower(label), char => not (unicode.is_letter(char) or char.is_digit()))
+    .split_where(unicode.lower(label), char => not is_in_word(char))
     .filter(word => not word.is_empty())
     .map(word => "{word}")
 }
+
+pub fn is_in_word(char: Char) -> Bool { unicode.is_letter(char) or char.is_digit() }
 
 fn has_any(words: [Text], choices: Str) -> Bool {
   choices.words().any(choice => words.any(word => word == choice))
@@ -67,7 +69,10 @@ pub fn is_subtracted(label: Str) -> Bool {
 }
 
 pub fn is_partial_list(label: Str) -> Bool {
+  // Without its slash, "o/w" may be somebody's initials.
+  (_, start) = unicode.split_prefix_where(label, char => not is_in_word(char))
   begins_with_any(label, ["of which", "of whom", "including"])
+    or (begins_with_any(label, ["o w"]) and start.lower_ascii().starts_with("o/w"))
 }
 
 // True of a row that describes the other rows, and so isn't added in with them.
@@ -107,3 +112,5 @@ test "reads the wording of a total" {
 expect subject("Total current assets") == subject("Current assets:")
 expect is_subtracted("Less: returns") and not is_subtracted("Less than 5 years")
 expect names_a_percentage("Share (%)") and not names_a_percentage("5% bonds")
+expect is_partial_list(each("o/w", "O/W: project", "(o/w project)"))
+expect not is_partial_list(each("O. W. Smith", "o/weight", "Loans o/w project"))

@@ -1,6 +1,7 @@
 // Reads what a table's notes say about how its figures were rounded.
 import unicode
 import ./figure
+import ./labels { is_in_word }
 
 // `notes` has one paragraph on each line.
 pub fn steps(notes: Str) -> List<Int> {
@@ -92,5 +93,3 @@ fn next_group(text: Str) -> (Str, Str)? {
   (group, rest) = unicode.split_prefix_where(text[separator.size..], is_in_word)
   if group.size == 3 and group.parse_digits(10) is not none { (group, rest) } else { none }
 }
-
-fn is_in_word(char: Char) -> Bool { unicode.is_letter(char) or char.is_digit() }
