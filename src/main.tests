@@ -441,3 +441,32 @@ test "a row marked o/w isn't added in" with scenarios {
     """
   expect_report(manuscript, printed, exit_code: 0)
 }
+
+test "a header may be a row if its figure would make the total add up" with scenarios {
+  manuscript = """
+    Table 1. Stock
+    Type A   2000
+    Type B   1500
+    Type C    300
+    Total    3800
+
+    Table 2. Stock by year
+    Type     2000
+    Type B   1500
+    Type C    300
+    Total    2800
+    """
+  printed = """
+    Table 1. Stock (line 1)
+      QUESTION: Is "Total" (line 5) meant to be the sum of lines 3-4? Line 2 may be a row of this table too. If so, "Total" (line 5) is 3800, but the sum of lines 3-4 is 1,800. The gap is 2,000, and rounding can explain less than 1.5.
+      verdict: 0 checks made. Settle the questions before relying on a note about rounding.
+
+    Table 2. Stock by year (line 7)
+      read as: "Total" (line 11) = lines 9-10
+      ERROR: "Total" (line 11) is 2800, but the sum of lines 9-10 is 1,800. The gap is 1,000, and rounding can explain less than 1.5.
+      verdict: 1 check made. A note about rounding would not cover this table.
+
+    2 tables, 1 error, 1 question.
+    """
+  expect_report(manuscript, printed, exit_code: 1)
+}
