@@ -137,6 +137,45 @@ fn Between.line(self, cells: [Text]) -> Text {
   }
 }
 
+type Year = Int where 1800 <= it <= 2100
+type Slip = Int where -9 <= it <= 9
+
+// What makes a first row look like a header, or stands above it.
+type Top = stub_word | ruled_off | under_a_heading | beside_an_empty_year
+
+test "a first row that looks like a header is asked about just if the total needs it" (
+  year: Year,
+  amounts: [Small; 2],
+  slip: Slip,
+  top: Top,
+  between: Between,
+  are_counts: Bool,
+) {
+  (second, third) = (amounts[0] + 10, amounts[1] + 10)
+  var rows: List<List<Text>> = [
+    [if top is :ruled_off { "Rent" } else { "Type A" }, "{year}"],
+    ["Type B", "{second}"],
+    ["Type C", "{third}"],
+    ["Total", "{year + second + third + slip}"],
+  ]
+  match top {
+    :stub_word => {}
+    :ruled_off => rows.insert(1, ["-----"])
+    :under_a_heading => rows.insert(0, ["", "Stock"])
+    :beside_an_empty_year => for at, edit row in rows {
+      row.push(if at == 0 { "1999" } else { "-" })
+    }
+  }
+
+  found = report.of(rows.map(cells => between.line(cells)).join("\n"), are_counts)
+  if slip.abs() <= if are_counts { 0 } else { 1 } {
+    line = if top is :under_a_heading { 2 } else { 1 }
+    expect found.errors == 0 and found.text.contains("Line {line} may be a row of this table too.")
+  } else {
+    expect found.errors == 1 and found.questions == 0
+  }
+}
+
 test "towns beside a region that's named once are never an error, and their total takes in all" (
   amounts: [Small; 6],
   begins_region: [Bool; 6],
