@@ -12,9 +12,7 @@
 - Should a noted step apply when half or more of the whole figures aren't amounts at all, such as
   ages, or shares under a heading that doesn't say % or percent? Most figures have to agree with a
   step, so there it's dropped, and honest amounts can be called an error, against rule 2.
-- Should a plain total with one sum ever be an error? It is, so it's a false one if it's a net figure,
-  if a part is marked "o/w" for "of which", or if a first row such as "Type A  2000" is taken for a
-  header.
+- Should a plain total with one sum ever be an error? It is, so it's a false one if it's a net figure.
 - Can a printed 0 stand for a small negative amount, in a table that shows no negative figure? It's
   taken not to. If it does, 0 + 2 = 1 is honest and can be called an error, against rule 2.
 - Is a percentage a guess if it's a share of a total that's in question? It's taken not to be, when
@@ -87,6 +85,8 @@ Structure:
 - A total whose only sum misses is a question if a line may be a row that wasn't read. That's a
   heading or a header with a figure that isn't a year, a range or a unit, a second labeled line of
   header, a row of words, or a row within ten lines that no Total or new caption sets apart.
+  It's also a line of the header whose figure over that column, even a year, would bring the sum within
+  rounding if it were added. Then that's the line that's asked about.
 - A footnote's mark after a label, as in "Total [a]" or "Total1", isn't part of it.
 - A total that fits only without some of the rows or columns before it is a question.
 - A total that lies among its parts may be an average, and is a question, unless its heading names a

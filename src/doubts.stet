@@ -1,7 +1,7 @@
 // Takes a second look at the totals that the outline was sure of, for signs that a mismatch comes
 // from how the table was read.
 import ./fit { Fit, Tally }
-import ./items { Item, Items }
+import ./items { HeaderValue, Item, Items }
 import ./readings { Doubt, Group, Part, Rival }
 
 // `table` has the precision that the sums will be judged by.
@@ -68,9 +68,17 @@ fn share_a_lane(part: Item, total: Item) -> Bool {
 
 // Other sums would show whether a row was lost, but a total with only one can't.
 fn lost_row(group: Group, table: Items, loose_line: Int?) -> Doubt? {
-  line = try loose_line
   own = fit_of(group.total, group.parts, table)
-  if own.matches == 0 and own.misses + own.averages == 1 { :may_lack(line) } else { none }
+  if own.matches > 0 or own.misses + own.averages != 1 { return none }
+  in_header = table.header.last_where(extra => adds_up_with(extra, group, table))
+  :may_lack(try (in_header?.line else loose_line))
+}
+
+fn adds_up_with(extra: HeaderValue, group: Group, table: Items) -> Bool {
+  var tallies = tallies_of(group.parts, table)
+  tallies[extra.lane].add(extra.value, is_subtracted: false)
+  mended = fit.measure(table.at(group.total).values, tallies, table.rate_lanes)
+  mended.matches > 0 and mended.misses + mended.averages == 0
 }
 
 fn better_reading(group: Group, table: Items, totals: Set<Size>) -> Doubt? {
@@ -85,6 +93,10 @@ fn better_reading(group: Group, table: Items, totals: Set<Size>) -> Doubt? {
 }
 
 fn fit_of(total: Size, parts: [Part], table: Items) -> Fit {
+  fit.measure(table.at(total).values, tallies_of(parts, table), table.rate_lanes)
+}
+
+fn tallies_of(parts: [Part], table: Items) -> List<Tally> {
   var tallies = List.filled(table.rate_lanes.size, Tally {})
   for part in parts {
     for lane, value in table.at(part.position).values {
@@ -92,7 +104,7 @@ fn fit_of(total: Size, parts: [Part], table: Items) -> Fit {
     }
   }
 
-  fit.measure(table.at(total).values, tallies, table.rate_lanes)
+  tallies
 }
 
 // Lists the other ways to take the items whose part in a total was a guess.

@@ -1,6 +1,7 @@
 // Arranges a table's fields into labeled rows and columns of figures.
 import ./blocks { Block }
 import ./entry { Entry }
+import ./figure { Figure }
 import ./lines { Field, Line }
 
 pub type RowKind = figures | heading | rule | gap
@@ -13,7 +14,15 @@ pub data Row {
   entries: List<Entry>,  // There's one for each column.
 }
 
-pub data Grid { headings: List<Text>, rows: List<Row>, loose_line: Int? }
+// A figure that heads a column, such as a year. Its line may really be a row.
+pub data HeaderFigure { line: Int, column: Size, number: Figure }
+
+pub data Grid {
+  headings: List<Text>,
+  header_figures: List<HeaderFigure>,
+  rows: List<Row>,
+  loose_line: Int?,
+}
 
 // A row has two figures in what the other rows make one column.
 pub data Misaligned { line: Int }
@@ -56,6 +65,9 @@ pub fn arrange(block: Block) -> Grid {
 
   Grid {
     headings: headings_over(block.header, extents),
+    header_figures: block.header.flat_map(
+      line => figures_among(headings_over([line], extents), line)
+    ),
     rows: tidied(rows, splits),
     loose_line: block.loose_line,
   }
@@ -140,15 +152,37 @@ fn by_order(block: Block, splits: [Split], count: Size) -> Grid {
     )
   })
 
+  Grid {
+    headings: headings_in_order(block.header, count),
+    header_figures: block.header.flat_map(
+      line => figures_among(headings_in_order([line], count), line)
+    ),
+    rows: tidied(rows, splits),
+    loose_line: block.loose_line,
+  }
+}
+
+fn headings_in_order(header: [Line], count: Size) -> List<Text> {
   var headings: List<Text> = List.filled(count, "")
-  for line in block.header {
+  for line in header {
     if line.fields.size < count { continue }
     for column, field in line.fields.last_items(count) {
       add_words(edit headings[column], field.text)
     }
   }
 
-  Grid { headings, rows: tidied(rows, splits), loose_line: block.loose_line }
+  headings
+}
+
+fn figures_among(headings: [Text], line: Line) -> List<HeaderFigure> {
+  var found = List<HeaderFigure>()
+  for column, heading in headings {
+    if figure.parse(heading) is some(number) {
+      found.push(HeaderFigure { line: line.number, column, number })
+    }
+  }
+
+  found
 }
 
 fn row_from(split: Split, take entries: List<Entry>) -> Row {

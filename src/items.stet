@@ -19,9 +19,13 @@ pub data Item {
 // True of an item that something hints is a total.
 pub fn Item.may_be_a_total(self) -> Bool { @is_set_off or @wording is not :ordinary }
 
+// What a line of the header would add to one lane, if it were a row.
+pub data HeaderValue { line: Int, lane: Size, value: Value }
+
 pub data Items {
   list: List<Item>,
   statistics: List<Item>,  // the rows that no total takes in
+  header: List<HeaderValue>,
   rate_lanes: List<Bool>,
   has_negatives: Bool,
 }
@@ -29,10 +33,11 @@ pub data Items {
 fn Items.new(
   take list: List<Item>,
   take statistics: List<Item>,
+  take header: List<HeaderValue>,
   take rate_lanes: List<Bool>,
 ) -> Items {
   has_negatives = list.any(item => item.is_subtracted or has_negative(item.values))
-  Items { list, statistics, rate_lanes, has_negatives }
+  Items { list, statistics, header, rate_lanes, has_negatives }
 }
 
 pub fn Items.at(self, position: Size) -> read Item {
@@ -134,7 +139,13 @@ pub fn of_rows(grid: Grid, precision: Precision) -> Items {
   }
 
   indent_partial_lists(edit list)
-  Items(list, left_out, rate_lanes)
+  header = grid.header_figures.map(each => HeaderValue {
+    line: each.line,
+    lane: each.column,
+    value: value_of(:number(each.number), rate_lanes[each.column], precision),
+  })
+
+  Items(list, left_out, header, rate_lanes)
 }
 
 // An "of which" row belongs under the row above it, even if it isn't indented. Under a heading
@@ -177,5 +188,5 @@ pub fn of_columns(grid: Grid, columns: [Size], are_rates: Bool, precision: Preci
     }
   })
 
-  Items(list, [], List.filled(grid.rows.size, are_rates))
+  Items(list, [], [], List.filled(grid.rows.size, are_rates))
 }

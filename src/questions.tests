@@ -333,6 +333,15 @@ test "a row that wasn't read as one doesn't make an error of its total" {
   expect question_on(table).contains("may be a row of this table")
 }
 
+test "a header's figure is tried only in its own column, whether or not the columns line up" {
+  expect question_on("Type A  2000/Much longer type  1500/C  300/Total  3800")
+    .contains("Line 1 may be a row of this table too.")
+  table =
+    "Type   2000   1990/B      n.a.   1500/C         5    300/Total    10   {each(3790, 3800)}"
+  found = report.of(table.replace("/", "\n"), are_counts: false)
+  expect (found.errors, found.questions) == if table.ends_with("3790") { (0, 1) } else { (1, 0) }
+}
+
 test "a table that's cut in two doesn't make an error of its total" {
   between = each("Sales in the U.S.", "/", "/Table 1 (continued)/Item  Cost", "/17//Item  Cost")
   table = "Item  Cost/Rent  100/Food  200/{between}/Fuel  300/Travel  400/Total  1,000"
