@@ -52,6 +52,10 @@ expect_exit 1 slip
 expect_text out 'should 2134 be 1234 (two digits swapped)?'
 cmp slip before
 
+echo 'Figures are given to 4 significant figures.' >> slip
+expect_exit 3 slip
+expect_text out '1 table, 0 errors, 2 questions.'
+
 # Each slip fails its row, and is small enough for its column's rounding to hide.
 seconds=20
 for rows in 500 2000; do
