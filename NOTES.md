@@ -1,33 +1,24 @@
 # Notes
 
 ## Open questions about the spec
-- Should percentages be judged together? Each is judged alone, so 50, 30 and 20 out of 100, printed as
-  50.7%, 29.4% and 19.9%, are called justified, though no one unrounded total gives all three.
-- Should the paragraph below a table count as a note when it's about something else? It does, so "In
-  the next chapter, rents are given to the nearest 10" excuses 120 + 330 = 460.
-- Which way do exact halves round? A manuscript seldom says. They're taken to go away from zero, so
-  2 + 2 + 2 = 8 isn't excused, though rounding halves to even could produce it.
-- Should a correction be offered where no row crosses, as in a table of one column? The spec offers
-  them only at a crossing, so none is.
-- Should a noted step apply when half or more of the whole figures aren't amounts at all, such as
-  ages, or shares under a heading that doesn't say % or percent? Most figures have to agree with a
-  step, so there it's dropped, and honest amounts can be called an error, against rule 2.
-- Should a plain total with one sum ever be an error? It is, so it's a false one if it's a net figure.
-- Can a printed 0 stand for a small negative amount, in a table that shows no negative figure? It's
-  taken not to. If it does, 0 + 2 = 1 is honest and can be called an error, against rule 2.
-- Is a percentage a guess if it's a share of a total that's in question? It's taken not to be, when
-  enough rows agree with the printed total, so it can be an error.
+- Should other wrong columns of shares be asked about? Under "Share", 45, 35 and 20 with a total of 40
+  are only "not checked", though "Share (%)" gets a question. Under either heading, so is a total of 100
+  among its parts if the row has other percentages, and none of them adds up to 100.
+- Should a line such as "Type A 2000", with one space and a figure that's out of line, be asked about
+  as a header is? It's taken for a section's heading, so a correct total below it is an error.
 
 ## Rules that must always hold
 1. Rounding is never blamed unless there are unrounded figures that would print as these do, and
    that make the sums come out exactly, all at the same time. Those are all the sums that are
    excused, and all that add up as printed.
 2. A sum whose figures were honestly rounded is never called an error. That includes amounts that
-   were rounded to the one step that their notes give.
+   were rounded to the one step that their notes give. Halves are taken to round away from zero, and a
+   printed 0 isn't below zero in a table with no negative figure.
 3. A suggested correction repairs every failing sum that contains its cell, and breaks no other.
 4. A suggested correction changes one digit or swaps two neighbors, in a cell where a failing row
-   crosses a failing column.
-5. When the structure is a guess, I get a question, and not an error or a correction.
+   crosses a failing column. There's none without a crossing.
+5. When the structure is a guess, I get a question, and not an error or a correction. A share of a
+   total that's in question is still checked, when enough rows agree with the printed total.
 6. A cell such as `70 (58.3)` never brings a negative figure into a sum, whatever separates the columns.
 7. If a total's two or more sums are all beyond rounding, none is called an error. A sum of nothing
    but zeros, dashes and blanks, its total included, doesn't count, either as one of the two or as one
@@ -40,11 +31,12 @@
 Precision:
 - A figure is good to half of its last printed digit. Trailing zeros count as digits, unless the
   table's notes give a step, as in "nearest 100", and most whole figures are multiples of it. Zeros,
-  and figures in columns headed as percentages, don't count. If several steps pass, the smallest is
-  used.
+  and figures in columns headed as percentages, don't count. Other figures do, even if they aren't
+  amounts, such as ages. If several steps pass, the smallest is used.
 - A table's notes are its caption and the lines under that, the paragraph below the table, and any
   paragraphs straight after that which each begin with Note, Notes, Source or Sources, in any case.
   The first other paragraph, caption or table ends them. A title right above a table is part of it.
+  The paragraph below is a note whatever it's about.
 - A step follows any "nearest", and perhaps a currency sign. It's a whole number in digits, or five,
   ten, twenty, twenty-five, fifty, hundred, thousand, million or billion. Each hundred, thousand,
   million or billion that follows multiplies it. Punctuation or a new paragraph ends it.
@@ -59,10 +51,10 @@ Precision:
   an amount.
 - A dash or a blank part is exactly nothing. A sum with a mark such as n/a, x or <1 isn't checked.
 - Under a caption that names percentages, a total of 100 and its parts are percentages.
-- A total of 100 percent is exact. In a table with no negative figures, a 0 isn't below zero.
-- Each percentage is judged by itself against its part and its whole, and not together with the sums.
-  One that's exactly a half, to a trillionth of a point, may be rounded either way. One whose whole
-  could be zero, or a change from a negative figure, isn't checked.
+- A total of 100 percent is exact.
+- Each percentage is judged by itself against its part and its whole, and not together with the sums
+  or the other percentages. One that's exactly a half, to a trillionth of a point, may be rounded either
+  way. One whose whole could be zero, or a change from a negative figure, isn't checked.
 - Sums that are each within rounding, but can't all be at once, are one error. If the table has other
   errors, those mismatches are neither excused nor blamed until the errors are mended.
 
@@ -74,7 +66,8 @@ Structure:
 - A total row or column with two or more sums, all beyond rounding, is a question however close it
   comes. `--counts` has no say in that. Subtraction is never inferred from the figures.
 - Any other total that the layout points to is sure if at least half of its sums add up, or if all are
-  within a tenth. A plain "Total" of a single column is sure too, unless it looks like an average.
+  within a tenth. A plain "Total" of a single column is sure too, unless it looks like an average. So
+  it can be an error, though it may be a net figure.
 - Where the parts that the layout points to miss nowhere, a column of zeros counts in their favor.
 - A ruled row may be the subtotal of a single figure, if a labeled total then adds up better.
 - A total that nothing points to is believed only if chance would seldom give so good a match. It's a
