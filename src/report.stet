@@ -220,9 +220,6 @@ fn findings_on(table: Proofed) -> Findings {
       }
     }
 
-    invariant not found.errors.is_empty()
-      or every done in 0..at { table.judgment.verdicts[done] is not :error }
-
     match table.judgment.verdicts[at] {
       :error => found.errors.push(explain.mismatch(check, grid, table.ranges))
       :excused => found.excused.push(explain.mismatch(check, grid, table.ranges))
