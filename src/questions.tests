@@ -1,4 +1,3 @@
-import arrays
 import ./report
 
 // Takes a table with a slash for each line break. A guess must never lead to more than a question.
@@ -410,10 +409,12 @@ test "a total of 100 among its shares gets the same question with a percent sign
 ) {
   var shares = [45, 35, 20]
   shares[at % 3] = 103 + typed
-  columns = [["HEADING", "{shares[0]}", "{shares[1]}", "{shares[2]}", "100"]]
-    + others.map(other => arrays.map(other.cells, cell => "{cell}"))
+  own = ["HEADING", "{shares[0]}", "{shares[1]}", "{shares[2]}", "100"]
   labels = ["Answer", "Yes", "No", "Unsure", "Total"]
-  var rows = List.filled_by(5, row => ["{labels[row]}"] + columns.map(column => column[row]))
+  var rows = List.filled_by(
+    5,
+    row => ["{labels[row]}", own[row]] + others.map(other => "{other.cells[row]}"),
+  )
   if has_subtotal and others.is_empty() { rows.insert(3, ["Subtotal", "{shares[0] + shares[1]}"]) }
 
   asked = asked_to_add_up(rows, heading.text, are_counts)
