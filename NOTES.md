@@ -1,11 +1,10 @@
 # Notes
 
 ## Open questions about the spec
-- Should other wrong columns of shares be asked about? Under "Share", 45, 35 and 20 with a total of 40
-  are only "not checked", though "Share (%)" gets a question. Under either heading, so is a total of 100
-  among its parts if the row has other percentages, and none of them adds up to 100.
-- Should a line such as "Type A 2000", with one space and a figure that's out of line, be asked about
-  as a header is? It's taken for a section's heading, so a correct total below it is an error.
+- Should a section's heading, such as "Smoking, n (%)", make counted cells of the rows under it? The
+  ticket names only the cell, its row's label, the header and the notes, so they stay unreadable.
+- Should a column of sizes, headed "N", be a whole for each row? It's none of the three wholes unless
+  it's found to be a total, so the counted columns beside it get a question.
 
 ## Rules that must always hold
 1. Rounding is never blamed unless there are unrounded figures that would print as these do, and
@@ -16,7 +15,9 @@
    printed 0 isn't below zero in a table with no negative figure.
 3. A suggested correction repairs every failing sum that contains its cell, and breaks no other.
 4. A suggested correction changes one digit or swaps two neighbors, in a cell where a failing row
-   crosses a failing column. There's none without a crossing.
+   crosses a failing column. A failing percentage in a counted cell also crosses any failing sum that
+   holds its count or its whole, at that figure. There's none without a crossing, and none of a size,
+   an own whole or a counted cell's percentage.
 5. When the structure is a guess, I get a question, and not an error or a correction. A share of a
    total that's in question is still checked, when enough rows agree with the printed total.
 6. A cell such as `70 (58.3)` never brings a negative figure into a sum, whatever separates the columns.
@@ -26,6 +27,10 @@
 8. My manuscript is never changed.
 9. A table whose rounding is unclear never gets an error or a correction. README.md says when it is.
 10. Whatever would have been an error there is still shown to me, and the exit code isn't 0.
+11. No counted cell's percentage is passed over in silence. It's checked, asked about, or listed as
+    `not checked`, if only with its row or column.
+12. If a column's percentages were all honestly worked out from its size, its overall total or each
+    row's overall total, none is called an error.
 
 ## Other rules
 Precision:
@@ -102,8 +107,30 @@ Structure:
   isn't marked as percentages needs two that a calculator would give, or that rounding leaves within 3
   points. It isn't worked out from a column that's headed as a rate, unless it's headed so too.
 
+Counted cells:
+- A count or an own whole has no sign, currency or decimal point, and a percentage has no sign. Any of
+  them may have a footnote's mark.
+- "Percentage" and "per cent" say "percent", and "percentile" doesn't. Any % sign in the header or the
+  notes will do, even that of "95% CI".
+- A column with a counted cell holds amounts, whatever its heading or the caption says, and even if it
+  comes to 100. So does a total column that takes it in.
+- A size is the word "n", an equals sign and a whole number. Sizes and own wholes have no say in
+  choosing a step, or in whether rounding is unclear. Nor do the percentages.
+- An overall total is one that no other takes in, even if it's in question. It has to take in every
+  counted row or column, or be labeled a plain or grand total, or else be the only one and have a label
+  such as "Total staff" and no parts indented under it. If there are several, each is the whole for
+  its own parts.
+- A group is made of the rows directly under a line. Its sum leaves out a plain figure such as
+  "Missing 5", a cell with its own whole, and a subtotal of the group. A plain 0 or a dash counts as one
+  of its two rows. The sum has the rounding of all its counts.
+- A total row's percentage is judged against its column's whole if it fits that, and else against the
+  first other whole that it fits. One that only equals the sum of its parts' is a check that agrees.
+- A percentage whose own row has no whole, or whose whole could be zero, is listed as `not checked`.
+- A column whose counted cells are all in groups, or all have their own wholes, gets no `read as`.
+- Questions on columns come before those on rows.
+
 Corrections:
-- A failing percentage counts as a failing row.
+- A failing percentage that has a cell to itself counts as a failing row.
 - A correction repairs a sum if it brings it within rounding. The one that leaves the smallest gaps is
   offered first, and the rest are listed after it.
 - None is offered that would leave its sums impossible together, apart from sums that share a figure
