@@ -43,7 +43,8 @@ pub fn infer(grid: Grid, precision: Precision, groups: [Group]) -> List<Column> 
   context = context_of(grid, precision, groups, marked)
   var columns = List<Column>()
   for column, is_marked in marked {
-    if not is_marked and not context.could_be_percentages(column, groups, precision) {
+    if grid.has_counts(column)
+        or (not is_marked and not context.could_be_percentages(column, groups, precision)) {
       columns.push(:amounts)
       continue
     }

@@ -23,7 +23,7 @@ pub fn parse(text: Str) -> Entry {
 }
 
 // True of a figure with another beside it in parentheses, such as `70 (58.3)`. That's one cell,
-// which can't be read, since its parentheses needn't mean a minus.
+// since its parentheses needn't mean a minus. It can't be read unless it's found to be counted.
 pub fn Entry.is_pair(self) -> Bool {
   :unreadable(text) = self else return false
   (before, some(_)) = text.cut('(') else return false

@@ -1,5 +1,6 @@
 // Arranges a table's fields into labeled rows and columns of figures.
 import ./blocks { Block }
+import ./counted
 import ./entry { Entry }
 import ./figure { Figure }
 import ./lines { Field, Line }
@@ -17,11 +18,19 @@ pub data Row {
 // A figure that heads a column, such as a year. Its line may really be a row.
 pub data HeaderFigure { line: Int, column: Size, number: Figure }
 
+// A figure that's in no sum, such as the percentage in `70 (58.3)`.
+pub data Aside { entry: Entry, is_percentage: Bool }
+
+// A cell such as `70/120 (58.3)`. Its entry is its count, and its other figures are asides.
+pub data Counted { cell: Size, percent: Size, whole: Size? }
+
 pub data Grid {
   headings: List<Text>,
   header_figures: List<HeaderFigure>,
   rows: List<Row>,
   loose_line: Int?,
+  counted: List<List<Counted>>,  // each column's, from top to bottom
+  asides: List<Aside> = [],
 }
 
 // A row has two figures in what the other rows make one column.
@@ -30,11 +39,21 @@ pub data Misaligned { line: Int }
 pub fn Grid.all_rows(self) -> List<Size> { List.filled_by(@rows.size, row => row) }
 pub fn Grid.all_columns(self) -> List<Size> { List.filled_by(@headings.size, column => column) }
 
-// Cells are numbered across each row in turn.
+// Cells are numbered across each row in turn, and the asides after them.
 pub fn Grid.cell(self, row: Size, column: Size) -> Size { row * @headings.size + column }
 pub fn Grid.row_of(self, cell: Size) -> Size { cell / @headings.size }
 pub fn Grid.column_of(self, cell: Size) -> Size { cell % @headings.size }
-pub fn Grid.entry(self, cell: Size) -> read Entry { @rows[@row_of(cell)].entries[@column_of(cell)] }
+pub fn Grid.cell_count(self) -> Size { @rows.size * @headings.size }
+pub fn Grid.figure_count(self) -> Size { @cell_count() + @asides.size }
+
+pub fn Grid.aside(self, cell: Size) -> read Aside? { @asides.get(cell - @cell_count()) }
+
+pub fn Grid.entry(self, cell: Size) -> read Entry {
+  if @aside(cell) is some(aside) { return aside.entry }
+  @rows[@row_of(cell)].entries[@column_of(cell)]
+}
+
+pub fn Grid.has_counts(self, column: Size) -> Bool { not @counted[column].is_empty() }
 
 // The stretch of each line that a column takes up.
 data Extent { start: Int, end: Int }
@@ -45,6 +64,12 @@ fn Extent.holds(self, field: Field) -> Bool { field.start < @end and @start < fi
 data Split { line: read Line, label: Text, cells: [Field] }
 
 pub fn arrange(block: Block) -> Grid {
+  var arranged = lay_out(block)
+  counted.read(edit arranged, block)
+  arranged
+}
+
+fn lay_out(block: Block) -> Grid {
   splits = split_off_labels(block.body)
   extents = extents_of(splits)
   if count_in_every_row(block, splits, extents) is some(count) {
@@ -70,6 +95,7 @@ pub fn arrange(block: Block) -> Grid {
     ),
     rows: tidied(rows, splits),
     loose_line: block.loose_line,
+    counted: List.filled(extents.size, []),
   }
 }
 
@@ -159,6 +185,7 @@ fn by_order(block: Block, splits: [Split], count: Size) -> Grid {
     ),
     rows: tidied(rows, splits),
     loose_line: block.loose_line,
+    counted: List.filled(count, []),
   }
 }
 

@@ -97,6 +97,12 @@ fn Cell.text(self) -> Text {
   if @bracket is some(bracket) { "{@lead.text} {bracket.text}" } else { @lead.text }
 }
 
+// With no percent mark in the header, only a cell that has its own is counted.
+fn Cell.as_read(self) -> Text {
+  is_counted = @lead is :count | :grouped | :marked and @bracket == :percent
+  if @bracket is none or is_counted { @lead.text } else { "?{@text()}" }
+}
+
 table Between | text: Str {
   one_space   | " "
   two_spaces  | "  "
@@ -124,7 +130,7 @@ fn laid_out(rows: [(Text, List<Text>)], between: Between, is_crowded: Bool) -> T
     .join("\n")
 }
 
-test "a figure with another in parentheses is one unread cell, whatever separates the columns" (
+test "a figure with another in parentheses is one cell, whatever separates the columns" (
   cells: [[Cell; 3]; 4],
   width: Width,
   between: Between,
@@ -136,8 +142,7 @@ test "a figure with another in parentheses is one unread cell, whatever separate
   for at, label in ["Wales", "Northern Ireland", "Scotland", "Total"] {
     row = cells[at][..width]
     rows.push((label, row.map(cell => cell.text())))
-    shown = row.map(cell => "{if cell.bracket is none { "" } else { "?" }}{cell.text()}")
-    expected.push("{label}={shown.join(",")}")
+    expected.push("{label}={row.map(cell => cell.as_read()).join(",")}")
   }
 
   expect show(laid_out(rows, between, is_crowded)).ends_with(": {expected.join(" ")}")

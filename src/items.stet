@@ -59,6 +59,7 @@ fn has_negative(values: [Value]) -> Bool {
 }
 
 pub fn is_marked_percent(grid: Grid, column: Size) -> Bool {
+  if grid.has_counts(column) { return false }
   numbers = grid.rows.filter_map(row => if row.entries[column] is :number(number) {
     number.has_percent_sign
   } else {
@@ -71,7 +72,8 @@ pub fn is_marked_percent(grid: Grid, column: Size) -> Bool {
 }
 
 pub fn is_marked_rate(grid: Grid, column: Size) -> Bool {
-  is_marked_percent(grid, column) or labels.names_a_rate(grid.headings[column])
+  is_marked_percent(grid, column)
+    or (not grid.has_counts(column) and labels.names_a_rate(grid.headings[column]))
 }
 
 // Says for each row whether it's a statistic, such as an average, which no total takes in.

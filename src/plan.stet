@@ -160,6 +160,7 @@ pub fn is_of_unmarked_shares(table: Structure, sum: Sum, direction: Direction) -
     and not table.is_percentage(sum.total)
     and table.grid.entry(sum.total) is :number(number)
     and number.value == hundred
+    and not table.grid.has_counts(table.grid.column_of(sum.total))
     and labels.names_a_share(table.grid.headings[table.grid.column_of(sum.total)])
 }
 
@@ -281,7 +282,7 @@ pub fn Plan.roles(
   precision: Precision,
   is_all_percentages: Bool,
 ) -> List<Role> {
-  var roles = List.filled_by(table.grid.rows.size * table.grid.headings.size, cell => {
+  var roles = List.filled_by(table.grid.figure_count(), cell => {
     if table.is_percentage(cell) { Role.percentage } else { Role.amount }
   })
 

@@ -31,7 +31,9 @@ pub fn of(grid: Grid, note_text: Str, are_counts: Bool) -> Precision {
   }
 
   amounts = grid.all_columns()
-    .filter(column => not labels.names_a_percentage(grid.headings[column]))
+    .filter(
+      column => grid.has_counts(column) or not labels.names_a_percentage(grid.headings[column])
+    )
     .flat_map(column => figures_in(grid, column))
     .filter(each => each.places == 0 and not each.has_percent_sign and each.value != 0)
 
@@ -75,13 +77,13 @@ pub fn Precision.range(self, entry: Entry, role: Role) -> Range? {
   }
 }
 
-// The range of every cell. One that isn't known only holds its place, so no check may use it.
+// The range of every figure. One that isn't known only holds its place, so no check may use it.
 pub fn Precision.ranges(self, grid: Grid, role_of: fn(Size) -> Role) -> List<Range> {
-  claim result.size == grid.rows.size * grid.headings.size
+  claim result.size == grid.figure_count()
   claim every cell, range in result { @is_range_for(range, grid.entry(cell), role_of(cell)) }
 
   List.filled_by(
-    grid.rows.size * grid.headings.size,
+    grid.figure_count(),
     cell => @range(grid.entry(cell), role_of(cell)) else rounding.exactly(0),
   )
 }
@@ -132,7 +134,7 @@ pub spec fn Precision.is_range_for(self, range: Range, entry: Entry, role: Role)
 }
 
 pub spec fn Precision.are_ranges_for(self, ranges: [Range], grid: Grid, roles: [Role]) -> Bool {
-  ranges.size == grid.rows.size * grid.headings.size and every cell, range in ranges {
+  ranges.size == grid.figure_count() and every cell, range in ranges {
     roles.get(cell) is some(role) and @is_range_for(range, grid.entry(cell), role)
   }
 }

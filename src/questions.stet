@@ -23,6 +23,7 @@ pub fn about(table: Proofed) -> List<Text> {
   table.structure.totals.filter_map(total => about_total(total, table))
     + about_averages(table)
     + about_percentages(table)
+    + about_wholes(table)
     + about_unreadable(table)
 }
 
@@ -169,6 +170,13 @@ fn is_all_hundreds(grid: Grid, column: Size) -> Bool {
   grid.rows.all(
     row => row.entries[column] is not :number(number) or number.value == precision.hundred
   )
+}
+
+fn about_wholes(table: Proofed) -> List<Text> {
+  grid = table.structure.grid
+  grid.all_columns().filter(column => grid.has_counts(column)).map(column => {
+    "What is the whole for the percentages in {names.column(grid, column)}? No size or total fits most of them."
+  })
 }
 
 // Something that isn't a figure matters only in a table that has totals or percentages to check.

@@ -101,7 +101,7 @@ expect report_on("  b  /---/|0.000000001").ends_with("0 errors, 0 questions.\n")
 
 test "counts with their percentages aren't said to be justified" {
   text = report_on("Group  n (%)/a   70 (48.3)/b   50 (51.6)/Total  120 (100.0)")
-  expect text.contains(`What figure is meant by "70 (48.3)"`) and not text.contains("justified")
+  expect text.contains("What is the whole for the percentages") and not text.contains("justified")
 }
 
 test "a sum that adds up as printed still limits the others after it has been in a conflict" {

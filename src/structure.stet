@@ -82,12 +82,21 @@ fn Structure.is_part_of_more(self, cell: Size, direction: Direction) -> Bool {
 }
 
 // A column holds amounts if another, which is marked as percentages or a rate, gives its shares.
+// So does one that has counted cells, or is the total of such columns.
 pub fn Structure.has_its_percentages(self, column: Size) -> Bool {
-  @columns.size.any_below(other => {
+  @takes_in_counts(column) or @columns.size.any_below(other => {
     @columns[other] is :explained(found)
       and found.basis is :share_of_column(source, _)
       and source == column
       and items.is_marked_rate(@grid, other)
+  })
+}
+
+fn Structure.takes_in_counts(self, column: Size) -> Bool {
+  @grid.has_counts(column) or @totals.any(total => {
+    total.direction is :across
+      and total.group.total == column
+      and total.group.parts.any(part => @takes_in_counts(part.position))
   })
 }
 
@@ -128,6 +137,7 @@ pub fn Structure.is_subtotal(self, total: Total) -> Bool {
 }
 
 pub fn Structure.is_percentage(self, cell: Size) -> Bool {
+  if @grid.aside(cell) is some(aside) { return aside.is_percentage }
   @columns[@grid.column_of(cell)] is not :amounts
     or @making_hundred.has(cell)
     or (@grid.entry(cell) is :number(number) and number.has_percent_sign)

@@ -1,0 +1,56 @@
+import ./report
+import ./samples { grid_of }
+
+fn figures_in(text: Str) -> Text {
+  printed = parse(text) else return "unreadable"
+  "{printed.count.text} of {printed.whole?.text else "?"} is {printed.percent.text}"
+}
+
+test figures_in {
+  "70 (58.3)"            => "70 of ? is 58.3"
+  "70 (58%)"             => "70 of ? is 58%"
+  "70/120 (58.3)"        => "70 of 120 is 58.3"
+  "1 200/2,400 (50.0 %)" => "1 200 of 2,400 is 50.0 %"
+  "7* (.5) [a]"          => "7* of ? is .5"
+}
+
+test "other pairs stay unreadable" {
+  expect parse(each("61.2 (9.8)", "-5 (3)", "+5 (3)", "$40 (5%)", "5% (3)", "(5) (3)")) is none
+  expect parse(each("70(58)", "70  (58)", "70 (-2%)", "70 ($5)", "1 (<1)", "61 (52-70)")) is none
+  expect parse(each("7/1.5 (3)", "7/ (3)", "1/2/3 (4)", "1 (2) (3)", "70 (58")) is none
+}
+
+fn counted_in(text: Str) -> Int { grid_of(text).counted.sum(cells => cells.size) }
+
+test "a percent mark in the header or the notes covers every cell" {
+  mark = each("%", "PERCENT", "Percentages", "per cent")
+  body = "a      7 (70)\nb      3 (30)"
+  expect counted_in("Item   N, {mark}\n{body}") == 2
+  expect counted_in("Item, {mark}  N\n{body}") == 2
+  expect counted_in("Table 1. Items, {mark}\n{body}") == 2
+  expect counted_in("{body}\n\nNote: number and {mark}.") == 2
+}
+
+test "a mark in a cell or a label covers only that cell or row" {
+  expect counted_in("a\t7 (70%)\t7 (70)\nb\t3 (30)\t3 (30)") == 1
+  expect counted_in("a, %\t7 (70)\t7 (70)\nb\t3 (30)\t3 (30)") == 2
+  expect counted_in("Item\t{each("N", "Percentile", "per center")}\na\t7 (70)\nb\t3 (30)") == 0
+}
+
+test "counts are added up as amounts, whatever the heading or the caption says" {
+  top = each("Item\tn (%)", "Item\tShare, percent", "Table 1. Percentage of homes\nItem\tRate")
+  found = report.of("{top}\na\t33 (33)\nb\t33 (33)\nc\t33 (33)\nTotal\t100 (100)", are_counts: true)
+  expect found.text.contains("is 99. The gap is 1, and rounding can explain none of it.")
+}
+
+test "a plain total of 100 is an amount if its parts are counts" {
+  table = "Table 1. n (%)\nSite\tYes\tNo\tTotal\na\t45 (45)\t55 (55)\t100\nb\t30 (30)\t69 (69)\t100"
+  expect report.of(table, are_counts: true).text.contains("rounding can explain none of it.")
+  expect report.of(table, are_counts: false).text.contains("can explain less than 1.5.")
+}
+
+test "counts under a heading of percentages have their say in the step" {
+  table = "Table 1. To the nearest 10\nItem\tn (%)\na\t120 (27)\nb\t330 (73)\nTotal\t460 (100)"
+  found = report.of(table, are_counts: true)
+  expect found.errors == 0 and found.text.contains("rounded to the nearest 10")
+}
