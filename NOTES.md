@@ -68,6 +68,8 @@ Structure:
 - A label that lines up with the second label of a row above isn't indented, since the first was only
   left blank.
 - A line with a cell such as `70 (58.3)` is a row, unless it's ruled off at the top or names years.
+  In a table with counted cells, such a header is listed as `not checked`, unless its parentheses hold
+  single digits after years, as in "2024 (1)". A year with a decimal or a % sign beside it is a count.
 - A total row or column with two or more sums, all beyond rounding, is a question however close it
   comes. `--counts` has no say in that. Subtraction is never inferred from the figures.
 - Any other total that the layout points to is sure if at least half of its sums add up, or if all are

@@ -1,4 +1,5 @@
 // Finds the runs of lines in a manuscript that are tables.
+import ./counted
 import ./labels
 import ./lines { Field, Line }
 import ./loose_lines
@@ -19,7 +20,20 @@ const caption_reach = 6
 // How far below a line of headings the first figures may be.
 const header_depth = 4
 
+// A counted cell shapes its table as its count would. But it takes the table's header and notes to
+// tell which cells are counted, so they're all taken to be at first.
 pub fn find(all: [Line]) -> List<Block> {
+  if not all.any(counted.has_the_form) { return find_among(all) }
+  var settled = copy all
+  for block in find_among(all.map(counted.as_figures)) {
+    if not counted.is_in(block) { continue }
+    for line in block.body { settled[line.number - 1] = line }
+  }
+
+  find_among(settled)
+}
+
+fn find_among(all: [Line]) -> List<Block> {
   var blocks = List<Block>(), at = 0, free_from = 0
   while at < all.size {
     if not has_cells(all, at) {

@@ -1,9 +1,11 @@
 // Reads the cells that give a count with its percentage, such as `70 (58.3)`.
 import unicode
 import ./blocks { Block }
+import ./entry { Entry }
 import ./figure { Figure }
 import ./grid { Aside, Counted, Grid }
 import ./labels
+import ./lines { Field, Line }
 
 // The figures in a cell such as `70/120 (58.3)`.
 pub data Printed { count: Figure, whole: Figure?, percent: Figure }
@@ -38,6 +40,51 @@ fn is_marked_throughout(block: Block) -> Bool {
   mentions_percent(block.notes) or block.header.any(line => mentions_percent(line.text))
 }
 
+pub fn has_the_form(line: Line) -> Bool { line.fields.any(field => parse(field.text) is not none) }
+
+// Says whether a table has counted cells, before it's arranged.
+pub fn is_in(block: Block) -> Bool {
+  is_marked = is_marked_throughout(block)
+  block.body.any(line => line.fields.any(field => {
+    parse(field.text) is some(printed)
+      and (is_marked or printed.percent.has_percent_sign or mentions_percent(line.fields[0].text))
+  }))
+}
+
+// Lets each count stand for its cell, while tables are found and laid out.
+pub fn as_figures(take line: Line) -> Line {
+  for edit field in line.fields {
+    if parse(field.text) is some(printed) and not printed.may_be_a_year() {
+      field.entry = :number(printed.count)
+    }
+  }
+
+  line
+}
+
+// Undoes `as_figures`.
+pub fn entry_of(field: Field) -> Entry {
+  is_stand_in = field.entry is :number(number) and number.text != field.text
+  if is_stand_in { :unreadable(field.text) } else { field.entry }
+}
+
+// A heading such as "2024 (1)" or "2023/24 (1)" is a year with a footnote's number.
+fn Printed.may_be_a_year(self) -> Bool {
+  year = blocks.as_year(@count.text) else return false
+  whole_number(@percent.text) is not none
+    and (@whole is not some(whole) or whole.text.ends_with(((year + 1) % 100).zero_pad(2)))
+}
+
+// Finds the lines of the header that would have counted cells if they were rows.
+fn rows_in_header(block: Block) -> List<Int> {
+  block.header
+    .filter(line => line.fields.any(field => {
+      parse(field.text) is some(printed)
+        and not (printed.may_be_a_year() and printed.percent.text.size == 1)
+    }))
+    .map(line => line.number)
+}
+
 // Leaves each counted cell with its count, and sets its other figures aside.
 pub fn read(edit table: Grid, block: Block) {
   is_marked = is_marked_throughout(block)
@@ -53,6 +100,9 @@ pub fn read(edit table: Grid, block: Block) {
       }
     }
   }
+
+  if table.asides.is_empty() { return }
+  table.rows_in_header = rows_in_header(block)
 }
 
 // Returns the number that the figure goes by.

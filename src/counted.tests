@@ -54,3 +54,37 @@ test "counts under a heading of percentages have their say in the step" {
   found = report.of(table, are_counts: true)
   expect found.errors == 0 and found.text.contains("rounded to the nearest 10")
 }
+
+test "a first row with its own wholes isn't a header" {
+  expect counted_in("Item\tn (%)\na\t7/10 (70)\nb\t3 (30)") == 2
+  expect counted_in("a\t7/10 (70%)\nb\t3/10 (30%)") == 2
+  expect counted_in("Item\t%\na\t7/10 (70)\n\nTable 2. Others\nb\t3\nc\t4") == 1
+}
+
+test "it still is in a table that has no counted cells" {
+  expect grid_of("Item\tN\na\t7/10 (70)\nb\t3 (30)").headings == ["N 7/10 (70)"]
+}
+
+test "a cell with its own whole is never split, and needs only one space beside it" {
+  expect counted_in("a  7/10 (70%) 1/4 (25%)\nb  3/10 (30%)   3 (75%)") == 4
+  expect counted_in("Northern Ireland 7/10 (70%)\nWales            3/10 (30%)") == 2
+  expect counted_in("Northern Ireland 7/10 (70%)\nWales               3 (30%)") == 2
+}
+
+test "a row of counted cells needs no label" {
+  expect counted_in("|Item|A (%)|B|\n|a|7 (70)|1 (25)|\n|b|3 (30)|3 (75)|\n||10 (100)|4 (100)|")
+    == 6
+}
+
+test "counts may look like years, and years may have footnotes" {
+  expect counted_in("Men\t1950 (48.8%)\t1955 (49.1%)\nOld\t900 (22.5%)\t800 (20.1%)") == 4
+  years = each("2022 (1)\t2023 (2)", "2022/23 (1)\t2023/24 (2)")
+  table = "Sex\t{years}\na\t7 (70%)\t7 (70%)\nb\t3 (30%)\t3 (30%)"
+  expect counted_in(table) == 4 and not report.of(table, false).text.contains("not checked")
+}
+
+test "a header that looks like counted cells isn't passed over in silence" {
+  top = each("a\t7 (70%)\t7 (70%)\n-----", "a\t1950 (49)\t1955 (49)")
+  expect report.of("{top}\nb\t2 (20%)\t2 (20%)\nc\t1 (10%)\t1 (10%)", false).text
+    .contains("not checked: line 1, which is taken for headings.")
+}

@@ -31,6 +31,7 @@ pub data Grid {
   loose_line: Int?,
   counted: List<List<Counted>>,  // each column's, from top to bottom
   asides: List<Aside> = [],
+  rows_in_header: List<Int> = [],  // lines whose headings look like counted cells
 }
 
 // A row has two figures in what the other rows make one column.
@@ -82,7 +83,7 @@ fn lay_out(block: Block) -> Grid {
     for field in split.cells {
       column = extents.find_where(extent => extent.holds(field)) else continue
       if entries[column] is not :blank { fail Misaligned { line: split.line.number } }
-      entries[column] = field.entry
+      entries[column] = counted.entry_of(field)
     }
 
     rows.push(row_from(split, entries))
@@ -173,7 +174,7 @@ fn by_order(block: Block, splits: [Split], count: Size) -> Grid {
       if split.cells.is_empty() {
         List.filled(count, Entry.blank)
       } else {
-        split.cells.map(field => field.entry)
+        split.cells.map(counted.entry_of)
       },
     )
   })

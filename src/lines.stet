@@ -1,5 +1,6 @@
 // Splits each line of a manuscript into fields, and says what kind of line it is.
 import unicode
+import ./counted
 import ./entry { Entry }
 import ./figure
 
@@ -28,6 +29,11 @@ pub data Line {
 const tab_width = 8
 
 pub fn Field.overlaps(self, other: Field) -> Bool { @start < other.end and other.start < @end }
+
+// A cell such as `70/120 (58.3)` is kept in one piece, as any other pair is.
+fn Field.is_pair(self) -> Bool { @entry.is_pair() or counted.parse(@text) is not none }
+
+fn Field.is_number_or_pair(self) -> Bool { @entry is :number(_) or @is_pair() }
 
 fn field_at(text: Str, start: Int, end: Int) -> Field {
   Field { text, start, end, entry: entry.parse(text) }
@@ -146,15 +152,20 @@ fn split_at_spaces(text: Str) -> List<Field> {
     if content.is_empty() or (fields.size > 0 and is_lone_currency_sign(content, text)) { continue }
 
     whole = field_at(content, start, start + unicode.display_width(content))
-    words = whole.words()
-    is_run_of_figures = fields.size > 0
-      and whole.entry is :unreadable(_)
-      and not whole.entry.is_pair()
-      and words.all(word => word.entry is :number(_))
-    if is_run_of_figures { fields.append(with_pairs_joined(words)) } else { fields.push(whole) }
+    if fields.size > 0 and as_run_of_figures(whole) is some(cells) {
+      fields.append(cells)
+    } else {
+      fields.push(whole)
+    }
   }
 
   fields
+}
+
+fn as_run_of_figures(field: Field) -> List<Field>? {
+  if field.entry is not :unreadable(_) or field.is_pair() { return none }
+  cells = with_pairs_joined(field.words())
+  if cells.all(cell => cell.is_number_or_pair()) { cells } else { none }
 }
 
 fn with_pairs_joined(words: [Field]) -> List<Field> {
@@ -173,7 +184,7 @@ fn with_pairs_joined(words: [Field]) -> List<Field> {
 fn as_pair(words: [Field]) -> Field? {
   text = words.map(word => word.text).join(" ")
   joined = field_at(text, words[0].start, words[words.size - 1].end)
-  if joined.entry.is_pair() { joined } else { none }
+  if joined.is_pair() { joined } else { none }
 }
 
 // Accounts set the sign apart from its figure. In a line with no figures, it heads a column.
@@ -206,7 +217,7 @@ fn crowded_fields(lines: [Line], at: Size) -> List<Field>? {
     other.kind is :row
       and other.separator is :spaces
       and other.fields.size > line.fields.size
-      and other.fields[1].entry.is_number_or_pair()
+      and other.fields[1].is_number_or_pair()
       and other.fields[1].end == last.end
   })
 
@@ -223,8 +234,9 @@ fn last_cell(field: Field) -> Field? {
 
   // Marks such as * or % may come between the two figures of a pair.
   words = field.words()
-  before =
-    words[..words.size - 1].find_last_where(each => each.entry is :number(_)) else return last
+  before = words[..words.size - 1].find_last_where(
+    each => each.entry is :number(_) or each.text.has('/')
+  ) else return last
   as_pair(words[before..]) else last
 }
 
@@ -264,7 +276,7 @@ fn is_caption(text: Str, fields: [Field]) -> Bool {
   [first, second, ..] = text.trim_start_chars(ascii_set("#* ")).words().list() else return false
   first.equals_no_case_ascii("table")
     and second.bytes.any(byte => byte.is_digit())
-    and (fields.size == 1 or not fields[1].entry.is_number_or_pair())
+    and (fields.size == 1 or not fields[1].is_number_or_pair())
 }
 
 // True of "Table 3 shows", where a caption would go on with a capital or a mark.

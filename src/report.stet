@@ -228,6 +228,7 @@ fn findings_on(table: Proofed) -> Findings {
   }
 
   found.add_conflicts(table)
+  found.unchecked += beside_counts(table)
   found
 }
 
@@ -339,4 +340,10 @@ fn omissions(table: Proofed) -> List<Text> {
       row => "{names.row(grid, row)}, which is taken for a statistic and left out of the total rows."
     )
   incomplete + rates + statistics
+}
+
+// What's left out of a table with counted cells.
+fn beside_counts(table: Proofed) -> List<Text> {
+  grid = table.structure.grid
+  grid.rows_in_header.map(line => "line {line}, which is taken for headings.")
 }
