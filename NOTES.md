@@ -116,6 +116,8 @@ Counted cells:
   notes will do, even that of "95% CI".
 - A column with a counted cell holds amounts, whatever its heading or the caption says, and even if it
   comes to 100. So does a total column that takes it in.
+- A statistic is listed even if its cells aren't figures, as with "61 (52 to 70)". A row that has only
+  a P value heads a section, and so does a statistic with rows indented under it.
 - A size is the word "n", an equals sign and a whole number. Sizes and own wholes have no say in
   choosing a step, or in whether rounding is unclear. Nor do the percentages.
 - An overall total is one that no other takes in, even if it's in question. It has to take in every

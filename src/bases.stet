@@ -44,12 +44,13 @@ pub fn infer(grid: Grid, precision: Precision, groups: [Group]) -> List<Column> 
   var columns = List<Column>()
   for column, is_marked in marked {
     if grid.has_counts(column)
+        or grid.left_out.columns.has(column)
         or (not is_marked and not context.could_be_percentages(column, groups, precision)) {
       columns.push(:amounts)
       continue
     }
 
-    sources = grid.all_columns().filter(
+    sources = grid.kept_columns().filter(
       other => other != column and not marked[other] and (is_rate[column] or not is_rate[other])
     )
     found = verdict(context.explanations(column, sources), is_marked)
@@ -103,7 +104,7 @@ fn Context.could_be_percentages(self, column: Size, groups: [Group], precision: 
 }
 
 fn is_added_across(grid: Grid, column: Size, precision: Precision) -> Bool {
-  unmarked = grid.all_columns().filter(other => not items.is_marked_rate(grid, other))
+  unmarked = grid.kept_columns().filter(other => not items.is_marked_rate(grid, other))
   outline.infer(items.of_columns(grid, unmarked, false, precision)).any(group => {
     group.fit.confirms()
       and group.parts.size > 1

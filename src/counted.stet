@@ -3,8 +3,9 @@ import unicode
 import ./blocks { Block }
 import ./entry { Entry }
 import ./figure { Figure }
-import ./grid { Aside, Counted, Grid }
+import ./grid { Aside, Counted, Grid, Row }
 import ./labels
+import ./left_out
 import ./lines { Field, Line }
 
 // The figures in a cell such as `70/120 (58.3)`.
@@ -46,20 +47,30 @@ pub fn has_the_form(line: Line) -> Bool { line.fields.any(field => parse(field.t
 pub fn is_in(block: Block) -> Bool {
   is_marked = is_marked_throughout(block)
   block.body.any(line => line.fields.any(field => {
-    parse(field.text) is some(printed)
-      and (is_marked or printed.percent.has_percent_sign or mentions_percent(line.fields[0].text))
+    parse(field.text) is some(printed) and (is_marked or printed.is_marked_by(line.fields[0].text))
   }))
 }
 
-// Lets each count stand for its cell, while tables are found and laid out.
+// Lets each count stand for its cell while tables are found and laid out, and each mean or median
+// too.
 pub fn as_figures(take line: Line) -> Line {
+  is_summary = line.fields.size > 1 and labels.names_a_summary(line.fields[0].text)
   for edit field in line.fields {
-    if parse(field.text) is some(printed) and not printed.may_be_a_year() {
-      field.entry = :number(printed.count)
+    if parse(field.text) is some(printed) {
+      if not printed.may_be_a_year() { field.entry = :number(printed.count) }
+    } else if is_summary and middle_of(field.text) is some(middle) {
+      field.entry = :number(middle)
     }
   }
 
   line
+}
+
+// Finds the 61 in `61 (52 to 70)` or `61 ± 9`.
+fn middle_of(text: Str) -> Figure? {
+  (first, some(spread)) = text.cut(' ') else return none
+  is_spread = ["(", "[", "±"].any(mark => spread.starts_with(mark)) and not spread.has('=')
+  if is_spread { figure.parse(first) } else { none }
 }
 
 // Undoes `as_figures`.
@@ -85,24 +96,35 @@ fn rows_in_header(block: Block) -> List<Int> {
     .map(line => line.number)
 }
 
-// Leaves each counted cell with its count, and sets its other figures aside.
+// Leaves each counted cell with its count, and sets its other figures aside. Statistics are left
+// out first, since that changes how the cells are numbered.
 pub fn read(edit table: Grid, block: Block) {
   is_marked = is_marked_throughout(block)
+  has_counts = table.all_columns()
+    .map(column => table.rows.any(row => cell_in(row, column, is_marked) is not none))
+  if not has_counts.has(true) { return }
+
+  left_out.remove_statistics(edit table, has_counts)
+  table.left_out.header_lines = rows_in_header(block)
   for column in table.all_columns() {
     for row in table.all_rows() {
-      :unreadable(text) = table.rows[row].entries[column] else continue
-      printed = parse(text) else continue
-      if is_marked or printed.percent.has_percent_sign or mentions_percent(table.rows[row].label) {
-        table.rows[row].entries[column] = :number(printed.count)
-        percent = set_aside(edit table, printed.percent, is_percentage: true)
-        whole = printed.whole.map(number => set_aside(edit table, number, is_percentage: false))
-        table.counted[column].push(Counted { cell: table.cell(row, column), percent, whole })
-      }
+      printed = cell_in(table.rows[row], column, is_marked) else continue
+      table.rows[row].entries[column] = :number(printed.count)
+      percent = set_aside(edit table, printed.percent, is_percentage: true)
+      whole = printed.whole.map(number => set_aside(edit table, number, is_percentage: false))
+      table.counted[column].push(Counted { cell: table.cell(row, column), percent, whole })
     }
   }
+}
 
-  if table.asides.is_empty() { return }
-  table.rows_in_header = rows_in_header(block)
+fn cell_in(row: Row, column: Size, is_marked: Bool) -> Printed? {
+  :unreadable(text) = row.entries[column] else return none
+  printed = try parse(text)
+  if is_marked or printed.is_marked_by(row.label) { printed } else { none }
+}
+
+fn Printed.is_marked_by(self, label: Str) -> Bool {
+  @percent.has_percent_sign or mentions_percent(label)
 }
 
 // Returns the number that the figure goes by.

@@ -3,6 +3,8 @@ import ./blocks { Block }
 import ./counted
 import ./entry { Entry }
 import ./figure { Figure }
+import ./labels
+import ./left_out { LeftOut }
 import ./lines { Field, Line }
 
 pub type RowKind = figures | heading | rule | gap
@@ -31,7 +33,7 @@ pub data Grid {
   loose_line: Int?,
   counted: List<List<Counted>>,  // each column's, from top to bottom
   asides: List<Aside> = [],
-  rows_in_header: List<Int> = [],  // lines whose headings look like counted cells
+  left_out: LeftOut = LeftOut {},
 }
 
 // A row has two figures in what the other rows make one column.
@@ -39,6 +41,10 @@ pub data Misaligned { line: Int }
 
 pub fn Grid.all_rows(self) -> List<Size> { List.filled_by(@rows.size, row => row) }
 pub fn Grid.all_columns(self) -> List<Size> { List.filled_by(@headings.size, column => column) }
+
+pub fn Grid.kept_columns(self) -> List<Size> {
+  @all_columns().filter(column => not @left_out.columns.has(column))
+}
 
 // Cells are numbered across each row in turn, and the asides after them.
 pub fn Grid.cell(self, row: Size, column: Size) -> Size { row * @headings.size + column }
@@ -72,7 +78,7 @@ pub fn arrange(block: Block) -> Grid {
 
 fn lay_out(block: Block) -> Grid {
   splits = split_off_labels(block.body)
-  extents = extents_of(splits)
+  extents = extents_of(splits, statistic_headings(block))
   if count_in_every_row(block, splits, extents) is some(count) {
     return by_order(block, splits, count)
   }
@@ -127,12 +133,18 @@ fn label_field_count(line: Line, figures_start: Int) -> Size {
   }
 }
 
-// Figures that overlap from line to line are in one column. A column of words isn't kept.
-fn extents_of(splits: [Split]) -> List<Extent> {
+fn statistic_headings(block: Block) -> List<Field> {
+  if not counted.is_in(block) { return [] }
+  block.header.flat_map(line => line.fields.filter(field => labels.names_an_inference(field.text)))
+}
+
+// Figures that overlap from line to line are in one column. A column of words isn't kept, unless
+// it's a statistic, such as `0.8 to 1.9`, which the report has to list.
+fn extents_of(splits: [Split], statistics: [Field]) -> List<Extent> {
   var extents = List<Extent>()
   spans = splits.flat_map(split => {
     split.cells
-      .filter(field => field.entry.is_figure_like())
+      .filter(field => field.entry.is_figure_like() or statistics.any(each => each.overlaps(field)))
       .map(field => Extent { start: field.start, end: field.end })
   })
 

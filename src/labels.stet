@@ -82,6 +82,16 @@ pub fn is_statistic(label: Str) -> Bool {
   ])
 }
 
+// These two find the statistics in a table with counted cells, such as "Age, mean (SD)" and "P
+// value".
+pub fn names_a_summary(label: Str) -> Bool {
+  (label.has('(') or label.has(')')) and has_any(words_of(label), "mean median")
+}
+
+pub fn names_an_inference(heading: Str) -> Bool {
+  has_any(words_of(figure.without_footnotes(heading)), "p ci")
+}
+
 pub fn names_a_percentage(heading: Str) -> Bool {
   words = words_of(heading)
   heading.words().any(word => word.has('%') and not word.bytes.any(byte => byte.is_digit()))
@@ -114,3 +124,7 @@ expect is_subtracted("Less: returns") and not is_subtracted("Less than 5 years")
 expect names_a_percentage("Share (%)") and not names_a_percentage("5% bonds")
 expect is_partial_list(each("o/w", "O/W: project", "(o/w project)"))
 expect not is_partial_list(each("O. W. Smith", "o/weight", "Loans o/w project"))
+expect names_a_summary(each("Age, mean (SD)", "MEDIAN stay (days)"))
+expect not names_a_summary(each("Mean age", "Age (SD)", "Means tested (%)"))
+expect names_an_inference(each("P", "p-value", "Pᵃ", "OR (95% ci)"))
+expect not names_an_inference(each("Placebo", "City", "P2"))

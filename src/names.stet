@@ -1,11 +1,12 @@
 // Names a table's rows, columns and cells so that a checker can find them.
 import ./bases { Basis }
 import ./checks { Direction }
-import ./grid { Grid }
+import ./grid { Grid, Row }
 import ./readings { Part }
 
-pub fn row(grid: Grid, at: Size) -> Text {
-  found = grid.rows[at]
+pub fn row(grid: Grid, at: Size) -> Text { of_row(grid.rows[at]) }
+
+pub fn of_row(found: Row) -> Text {
   if found.label.is_empty() { "line {found.line}" } else { "\"{found.label}\" (line {found.line})" }
 }
 

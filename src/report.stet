@@ -345,5 +345,8 @@ fn omissions(table: Proofed) -> List<Text> {
 // What's left out of a table with counted cells.
 fn beside_counts(table: Proofed) -> List<Text> {
   grid = table.structure.grid
-  grid.rows_in_header.map(line => "line {line}, which is taken for headings.")
+  statistics = grid.left_out.rows.map(names.of_row)
+    + grid.left_out.columns.map(column => names.column(grid, column))
+  grid.left_out.header_lines.map(line => "line {line}, which is taken for headings.")
+    + statistics.map(name => "{name}, which is taken for a statistic.")
 }

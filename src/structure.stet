@@ -102,8 +102,8 @@ fn Structure.takes_in_counts(self, column: Size) -> Bool {
 
 // Amounts and percentages are never added to each other, so each kind is outlined by itself.
 fn total_columns(grid: Grid, precision: Precision, columns: [Column]) -> List<Group> {
-  amounts = grid.all_columns().filter(column => columns[column] is :amounts)
-  percentages = grid.all_columns().filter(column => columns[column] is not :amounts)
+  amounts = grid.kept_columns().filter(column => columns[column] is :amounts)
+  percentages = grid.kept_columns().filter(column => columns[column] is not :amounts)
 
   // "Price" is a rate beside "Units", but an amount beside "Tax", so the figures decide.
   choices = [amounts.filter(column => not items.is_marked_rate(grid, column)), amounts]
