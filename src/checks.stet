@@ -1,15 +1,17 @@
 // A check is one printed figure that should follow from others.
+import ./portions { Portion }
 import ./rounding { Range, Sum }
 import ./shares { Share }
 
 pub type Direction = down | across
-pub type Check = sum(Sum, Direction) | share(Share)
+pub type Check = sum(Sum, Direction) | share(Share) | portion(Portion)
 
 // Says whether some unrounded figures could suit this check, if it were the only one.
 pub spec fn Check.is_within_rounding(self, ranges: [Range]) -> Bool {
   match self {
     :sum(sum, _) => rounding.is_within_rounding(sum, ranges)
     :share(share) => share.is_within_rounding(ranges)
+    :portion(portion) => portion.is_within_rounding(ranges)
   }
 }
 
@@ -19,6 +21,7 @@ pub fn Check.is_possible(self, ranges: [Range]) -> Bool {
   match self {
     :sum(sum, _) => sum.is_possible(ranges)
     :share(share) => share.is_possible(ranges)
+    :portion(portion) => portion.is_possible(ranges)
   }
 }
 
@@ -28,6 +31,8 @@ pub fn Check.work_out(self, ranges: [Range]) -> Range {
     :sum(sum, _) => rounding.add_up(sum.parts, ranges)
     :share(share) =>
       share.work_out(ranges) else panic("only a share that can be worked out is checked")
+    :portion(portion) =>
+      portion.work_out(ranges) else panic("only a portion that can be worked out is checked")
   }
 }
 
@@ -37,6 +42,8 @@ pub fn Check.is_exact(self, ranges: [Range]) -> Bool {
   match self {
     :sum(sum, _) => answer == ranges[sum.total].printed
     :share(share) => share.printed(ranges).overlaps(rounding.exactly(answer))
+    :portion(portion) =>
+      portions.as_share.printed(portion.figures(ranges)).overlaps(rounding.exactly(answer))
   }
 }
 
@@ -45,6 +52,7 @@ pub fn Check.subject(self) -> Size {
   match self {
     :sum(sum, _) => sum.total
     :share(share) => share.percent
+    :portion(portion) => portion.percent
   }
 }
 
@@ -54,6 +62,7 @@ pub fn Check.cells(self) -> List<Size> {
   match self {
     :sum(sum, _) => sum.parts.map(term => term.cell) + [sum.total]
     :share(share) => [share.part, share.whole, share.percent]
+    :portion(portion) => portion.whole.map(term => term.cell) + [portion.count, portion.percent]
   }
 }
 
@@ -61,6 +70,9 @@ pub fn Check.contains(self, cell: Size) -> Bool {
   match self {
     :sum(sum, _) => sum.total == cell or sum.parts.any(term => term.cell == cell)
     :share(share) => share.percent == cell or share.part == cell or share.whole == cell
+    :portion(portion) => portion.percent == cell
+      or portion.count == cell
+      or portion.whole.any(term => term.cell == cell)
   }
 }
 
@@ -75,13 +87,19 @@ pub proof fn others_are_unaffected(check: Check, ranges: [Range], cell: Size, ra
 }
 
 pub fn Check.size(self) -> Int {
-  if self is :sum(sum, _) { sum.parts.size + 1 } else { 3 }
+  match self {
+    :sum(sum, _) => sum.parts.size + 1
+    :share(_) => 3
+    :portion(portion) => portion.whole.size + 2
+  }
 }
 
-// A percentage is in the same row as its part, so it counts as a check across.
-pub fn Check.direction(self) -> Direction {
+// A percentage is in the same row as its part, so it counts as a check across. A counted cell's is
+// in the same cell, and goes neither way.
+pub fn Check.direction(self) -> Direction? {
   match self {
     :sum(_, direction) => direction
     :share(_) => :across
+    :portion(_) => none
   }
 }

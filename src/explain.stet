@@ -4,12 +4,12 @@ import ./figure
 import ./grid { Grid }
 import ./names
 import ./readings { Part }
-import ./rounding { Range }
-import ./shares { Share }
+import ./rounding { Range, Term }
 
 // Says what's printed, what it should come to, and how much of the difference could be rounding.
 pub fn mismatch(check: Check, grid: Grid, ranges: [Range]) -> Text {
-  subject = "{names.cell(grid, check.subject())} is {printed(grid, check.subject())}"
+  place = if check is :portion(portion) { portion.count } else { check.subject() }
+  subject = "{names.cell(grid, place)} is {printed(grid, check.subject())}"
   worked_out = check.work_out(ranges)
   match check {
     :sum(sum, direction) => {
@@ -24,11 +24,30 @@ pub fn mismatch(check: Check, grid: Grid, ranges: [Range]) -> Text {
 
       "{subject}, but the sum of {names.parts(grid, direction, parts)} is {gap(ranges[sum.total], worked_out, places_in(check.cells(), grid))}"
     }
-    :share(share) => "{subject}, but {calculation(share, worked_out, grid)}"
+    :share(share) => {
+      (part, whole) = (printed(grid, share.part), printed(grid, share.whole))
+      what = if share.is_change {
+        "the change from {whole} to {part}"
+      } else {
+        "{part} out of {whole}"
+      }
+
+      "{subject}, but {what} is {calculation(share.percent, worked_out, grid)}"
+    }
+    :portion(portion) => {
+      what = "{printed(grid, portion.count)} out of {amount_of(portion.whole, grid, ranges)}"
+      "{subject}, but {what} is {calculation(portion.percent, worked_out, grid)}"
+    }
   }
 }
 
-fn printed(grid: Grid, cell: Size) -> Text {
+// Gives one figure as it's printed, or the sum of several.
+pub fn amount_of(terms: [Term], grid: Grid, ranges: [Range]) -> Text {
+  if terms is [only] { return printed(grid, only.cell) }
+  figure.format(rounding.add_up(terms, ranges).printed)
+}
+
+pub fn printed(grid: Grid, cell: Size) -> Text {
   if grid.entry(cell) is :number(number) { number.text } else { "nil" }
 }
 
@@ -57,13 +76,11 @@ fn gap(total: Range, parts: Range, places: figure.Places) -> Text {
   "{figure.format(parts.printed, places)}. The gap is {difference}, and rounding can explain {limit}."
 }
 
-fn calculation(share: Share, worked_out: Range, grid: Grid) -> Text {
-  (part, whole) = (printed(grid, share.part), printed(grid, share.whole))
-  places = places_in([share.percent], grid)
+fn calculation(cell: Size, worked_out: Range, grid: Grid) -> Text {
+  places = places_in([cell], grid)
   (low, high) = (percent(worked_out.low, places), percent(worked_out.high, places))
-  what = if share.is_change { "the change from {whole} to {part}" } else { "{part} out of {whole}" }
   allowed = if low == high { "only {low}" } else { "{low} to {high}" }
-  "{what} is {percent(worked_out.printed, places)}. Rounding allows {allowed}."
+  "{percent(worked_out.printed, places)}. Rounding allows {allowed}."
 }
 
 fn percent(amount: i128, places: figure.Places) -> Text {

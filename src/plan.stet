@@ -27,6 +27,7 @@ pub spec fn is_sure(check: Check, table: Structure) -> Bool {
     :share(share) => any column in table.columns {
       column is :explained(found) and found.shares.has(share)
     }
+    :portion(_) => false  // `wholes` decides about these.
   }
 }
 

@@ -12,6 +12,7 @@ import ./rounding { Range }
 import ./slips
 import ./structure { Structure }
 import ./verdicts { Judgment }
+import ./wholes { Wholes }
 
 // `choices` is never empty, and begins with the one that leaves the least for rounding to explain.
 pub data Suggestion { cell: Size, printed: Figure, choices: List<Correction> }
@@ -19,6 +20,7 @@ pub data Suggestion { cell: Size, printed: Figure, choices: List<Correction> }
 pub data Proofed {
   structure: Structure,
   precision: Precision,
+  wholes: Wholes,
   plan: Plan,
   roles: List<Role>,
   ranges: List<Range>,
@@ -39,7 +41,9 @@ pub fn table(block: Block, are_counts: Bool) -> Proofed {
 
   // Rule 5 of NOTES.md: only a check can be an error or lead to a correction, and none is a guess.
   claim if succeeds {
-    every check in result.plan.checks { plan.is_sure(check, result.structure) }
+    every check in result.plan.checks {
+      plan.is_sure(check, result.structure) or result.wholes.checks().has(check)
+    }
   }
 
   claim if succeeds {
@@ -70,8 +74,10 @@ pub fn table(block: Block, are_counts: Bool) -> Proofed {
   precision = precision.of(arranged, block.notes, are_counts)
   is_all_percentages = labels.names_a_percentage(block.caption?.text else "")
   var structure = structure.infer(arranged, precision)
-  (plan, roles) = settle(edit structure, precision, is_all_percentages)
+  (settled, roles) = settle(edit structure, precision, is_all_percentages)
   var ranges = precision.ranges(structure.grid, cell => roles[cell])
+  wholes = wholes.infer(structure, ranges)
+  plan = Plan { ..settled, checks: settled.checks + wholes.checks() }
   judgment = verdicts.judge(plan.checks, ranges)
   is_unclear = clarity.is_unclear(block, structure.grid, precision, roles)
   suggestions: List<Suggestion> = if is_unclear {
@@ -80,7 +86,7 @@ pub fn table(block: Block, are_counts: Bool) -> Proofed {
     suggest(structure.grid, precision, roles, plan.checks, edit ranges)
   }
 
-  Proofed { structure, precision, plan, roles, ranges, judgment, suggestions, is_unclear }
+  Proofed { structure, precision, wholes, plan, roles, ranges, judgment, suggestions, is_unclear }
 }
 
 // Rules 3 and 4 of NOTES.md. Each choice is judged by the range that its own text would be given.

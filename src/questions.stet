@@ -116,7 +116,7 @@ fn about_averages(table: Proofed) -> List<Text> {
   var asked = Set<Text>(), questions = List<Text>()
   for check in table.plan.averages {
     cell = check.subject()
-    lane = if check.direction() is :down {
+    lane = if check.direction() == :down {
       names.column(grid, grid.column_of(cell))
     } else {
       names.row(grid, grid.row_of(cell))
@@ -174,7 +174,7 @@ fn is_all_hundreds(grid: Grid, column: Size) -> Bool {
 
 fn about_wholes(table: Proofed) -> List<Text> {
   grid = table.structure.grid
-  grid.all_columns().filter(column => grid.has_counts(column)).map(column => {
+  grid.all_columns().filter(column => table.wholes.columns[column].is_in_question()).map(column => {
     "What is the whole for the percentages in {names.column(grid, column)}? No size or total fits most of them."
   })
 }

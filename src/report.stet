@@ -297,9 +297,9 @@ fn correction(suggestion: Suggestion, grid: Grid) -> Text {
 fn structure_of(table: Proofed) -> List<Text> {
   grid = table.structure.grid
   summed = Set.of(
-    (table.plan.checks + table.plan.incomplete)
-      .filter(check => check is :sum(_, _))
-      .map(check => (check.direction(), check.subject()))
+    (table.plan.checks + table.plan.incomplete).filter_map(
+      check => if check is :sum(sum, direction) { (direction, sum.total) } else { none }
+    )
   )
   var sentences = List<Text>()
   for total in table.structure.totals {
@@ -345,8 +345,18 @@ fn omissions(table: Proofed) -> List<Text> {
 // What's left out of a table with counted cells.
 fn beside_counts(table: Proofed) -> List<Text> {
   grid = table.structure.grid
+  var unworkable = List<Text>()
+  for column, found in table.wholes.columns {
+    for at, outcome in found.outcomes {
+      if outcome is :unworkable {
+        unworkable.push(names.cell(grid, grid.counted[column][at].cell))
+      }
+    }
+  }
+
   statistics = grid.left_out.rows.map(names.of_row)
     + grid.left_out.columns.map(column => names.column(grid, column))
-  grid.left_out.header_lines.map(line => "line {line}, which is taken for headings.")
+  unworkable.map(name => "the percentage at {name}, as its whole isn't given or may be zero.")
+    + grid.left_out.header_lines.map(line => "line {line}, which is taken for headings.")
     + statistics.map(name => "{name}, which is taken for a statistic.")
 }
