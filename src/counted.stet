@@ -7,6 +7,7 @@ import ./grid { Aside, Counted, Grid, Row }
 import ./labels
 import ./left_out
 import ./lines { Field, Line }
+import ./notes
 
 // The figures in a cell such as `70/120 (58.3)`.
 pub data Printed { count: Figure, whole: Figure?, percent: Figure }
@@ -113,6 +114,11 @@ pub fn read(edit table: Grid, block: Block) {
       percent = set_aside(edit table, printed.percent, is_percentage: true)
       whole = printed.whole.map(number => set_aside(edit table, number, is_percentage: false))
       table.counted[column].push(Counted { cell: table.cell(row, column), percent, whole })
+    }
+
+    size = notes.size_in(table.headings[column]) else notes.size_in(block.caption?.text else "")
+    if size is some(number) {
+      table.sizes[column] = set_aside(edit table, number, is_percentage: false)
     }
   }
 }

@@ -31,7 +31,8 @@ pub data Grid {
   header_figures: List<HeaderFigure>,
   rows: List<Row>,
   loose_line: Int?,
-  counted: List<List<Counted>>,  // each column's, from top to bottom
+  counted: List<List<Counted>>,    // each column's, from top to bottom
+  sizes: Map<Size, Size> = Map(),  // the aside that gives a column's size, as in "n=120"
   asides: List<Aside> = [],
   left_out: LeftOut = LeftOut {},
 }

@@ -1,6 +1,6 @@
-// Reads what a table's notes say about how its figures were rounded.
+// Reads what a table's notes say about how its figures were rounded, and its size.
 import unicode
-import ./figure
+import ./figure { Figure }
 import ./labels { is_in_word }
 
 // `notes` has one paragraph on each line.
@@ -18,6 +18,24 @@ pub fn mention_significant_figures(notes: Str) -> Bool {
       begins_a_word and next_word(pieces[at + 1]).0 is "figure" | "figures" | "digit" | "digits"
     })
   })
+}
+
+// Finds the first size in a heading or a caption, such as the 1,200 of "N = 1,200".
+pub fn size_in(text: Str) -> Figure? {
+  pieces = text.split('=').list()
+  for at in 1..pieces.size {
+    is_size = labels.words_of(pieces[at - 1]).last() is some("n")
+    if is_size and whole_number_at(unicode.trim(pieces[at])) is some(size) { return size }
+  }
+
+  none
+}
+
+fn whole_number_at(text: Str) -> Figure? {
+  var rest = text[text.skip(0, ascii_set("0123456789"))..]
+  while next_group(rest) is some((_, after_group)) { rest = after_group }
+  goes_on = rest.bytes is ['.' | ',', '0'..='9', ..] | ['%' | 'a'..='z' | 'A'..='Z', ..]
+  if goes_on { none } else { figure.parse(text[..text.size - rest.size]) }
 }
 
 // Reads what follows a "nearest". A step of 1 says no more than the figures do, and is left out.

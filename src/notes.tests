@@ -243,3 +243,10 @@ test "a table never takes its step from the title of the next" (
   expect steps_used("{table}\n\n{source}{next}") == steps_used(next)
   expect steps_used(next).size == 1
 }
+
+test "reads the first size" {
+  expect size_in(each("Drug (n=120)", "N = 120.", "*n* = 120, %", "k=3, n=120 (n=60)"))?.text
+    == "120"
+  expect size_in(each("N = 1,200", "n=1 200)", "n=1200"))?.value == 1200 * figure.ticks_in_one
+  expect size_in(each("n (%)", "mean=120", "n=12.5", "n=12k", "n=50%", "n=", "n=-3")) is none
+}

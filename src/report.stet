@@ -316,8 +316,25 @@ fn structure_of(table: Proofed) -> List<Text> {
     }
   }
 
+  sentences += wholes_of(table)
   if table.precision.step is some(step) {
     sentences.push("rounded to the nearest {figure.format(step)}")
+  }
+
+  sentences
+}
+
+fn wholes_of(table: Proofed) -> List<Text> {
+  grid = table.structure.grid
+  var sentences = List<Text>()
+  for at, column in table.wholes.columns {
+    if column.whole is some(whole) {
+      name = match whole {
+        :size => explain.printed(grid, grid.sizes.get(at) else panic("only a given size is chosen"))
+      }
+
+      sentences.push("{names.column(grid, at)} has percentages of {name}")
+    }
   }
 
   sentences

@@ -5,14 +5,19 @@ import ./portions { Portion }
 import ./rounding { Range, Term }
 import ./structure { Structure }
 
+// What a column's cells may be percentages of. The earliest wins a tie.
+pub type Whole = size
+
 // What's done with one cell's percentage.
 pub type Outcome =
   | of_own_whole(Portion)
+  | of_column_whole(Portion)
   | unworkable  // Its whole isn't given, or could be zero.
   | column_in_question
 
-// There's an outcome for each of the column's counted cells.
-pub data Column { outcomes: List<Outcome> }
+// There's an outcome for each of the column's counted cells. It has a whole only if that's sure,
+// and some cell is a percentage of it.
+pub data Column { whole: Whole?, outcomes: List<Outcome> }
 
 pub data Wholes { columns: List<Column> }
 
@@ -24,7 +29,7 @@ pub fn Wholes.checks(self) -> List<Check> {
 
 fn Outcome.check(self) -> Check? {
   match self {
-    :of_own_whole(portion) => :portion(portion)
+    :of_own_whole(portion) | :of_column_whole(portion) => :portion(portion)
     :unworkable | :column_in_question => none
   }
 }
@@ -33,16 +38,57 @@ data Context { grid: read Grid, ranges: [Range] }
 
 pub fn infer(table: Structure, ranges: [Range]) -> Wholes {
   context = Context { grid: table.grid, ranges }
-  Wholes { columns: table.grid.all_columns().map(column => context.column(column)) }
+  Wholes { columns: table.grid.counted.map(cells => context.column(cells)) }
 }
 
-fn Context.column(self, column: Size) -> Column {
-  Column { outcomes: @grid.counted[column].map(cell => @outcome(cell)) }
+fn Context.column(self, cells: [Counted]) -> Column {
+  others = cells.filter(cell => cell.whole is none)
+  whole = @best_whole(others)
+  settled = if whole is some(best) and @mostly_fit(others, best) { best } else { none }
+  Column { whole: settled, outcomes: cells.map(cell => @outcome(cell, settled)) }
 }
 
-fn Context.outcome(self, cell: Counted) -> Outcome {
-  own = cell.whole else return :column_in_question
-  :of_own_whole(@portion(cell, own) else return :unworkable)
+fn Context.best_whole(self, cells: [Counted]) -> Whole? {
+  Whole.all
+    .filter(whole => cells.any(cell => @figure_for(cell, whole) is not none))
+    .max_by(whole => cells.count(cell => @fits(cell, whole)))
+}
+
+// A count of 0 fits any whole, so it's no evidence for one.
+fn Context.mostly_fit(self, cells: [Counted], whole: Whole) -> Bool {
+  outcomes =
+    cells.filter(cell => @ranges[cell.cell].printed != 0).map(cell => @outcome(cell, whole))
+  misses = outcomes.count(outcome => outcome.misses(@ranges))
+  fits = outcomes.count(outcome => outcome is not :unworkable) - misses
+  misses == 0 or fits > misses
+}
+
+fn Outcome.misses(self, ranges: [Range]) -> Bool {
+  self is :of_column_whole(portion) and not portion.is_possible(ranges)
+}
+
+fn Context.outcome(self, cell: Counted, whole: Whole?) -> Outcome {
+  if cell.whole is some(own) {
+    return :of_own_whole(@portion(cell, own) else return :unworkable)
+  }
+
+  settled = whole else return :column_in_question
+  :of_column_whole(@portion_of(cell, settled) else return :unworkable)
+}
+
+fn Context.fits(self, cell: Counted, whole: Whole) -> Bool {
+  @portion_of(cell, whole) is some(portion) and portion.is_possible(@ranges)
+}
+
+fn Context.portion_of(self, cell: Counted, whole: Whole) -> Portion? {
+  @portion(cell, try @figure_for(cell, whole))
+}
+
+// Returns none if the table doesn't give this whole.
+fn Context.figure_for(self, cell: Counted, whole: Whole) -> Size? {
+  match whole {
+    :size => @grid.sizes.get(@grid.column_of(cell.cell))
+  }
 }
 
 // Returns none if the whole could be zero.

@@ -28,3 +28,36 @@ test "a percentage of zero is listed as not checked" {
   expect tagged("not checked", report_on("Item|n/N (%);a|0/0 (0);b|1/2 (50)", each(true, false)))
     == [`the percentage at "a" (line 2), as its whole isn't given or may be zero.`]
 }
+
+test "a column's size is in its heading, or else it's the caption's first" {
+  text = report_on("Table 1. Cases (N=200, n=7);%|A (n=50)|B;a|10 (20)|10 (5)")
+  expect tagged("read as", text)
+    == [`column "A (n=50)" has percentages of 50`, `column "B" has percentages of 200`]
+  expect text.contains("2 checks made. They agree exactly.")
+}
+
+const no_whole =
+  `What is the whole for the percentages in column "A (n=200)"? No size or total fits most of them.`
+
+test "a miss is an error only if more cells fit, not counting zeros or own wholes" {
+  table = "%|A (n=200);a|20 (10);b|50 (52)"
+  expect report_on("{table};c|130 (65)").contains("1 error, 0 questions")
+  text = report_on("{table}{each("", ";c|0 (0);d|0 (0)")}")
+  expect tagged("QUESTION", text) == [no_whole] and text.contains("0 checks made")
+  expect tagged("read as", text).is_empty()
+
+  with_own = report_on("{table};c|7/10 (70)")
+  expect tagged("QUESTION", with_own) == [no_whole] and with_own.contains("1 check made")
+}
+
+test "a zero can miss too" { expect report_on("%|A (n=200);a|0 (5)").contains("1 error") }
+
+test "a column with no whole is asked about" {
+  expect report_on("Item|n (%);a|{each("3 (30)", "0 (0)")}").contains("What is the whole")
+}
+
+test "a step applies to a size" {
+  table = "%|A (n=200);a|20 (10.0);b|50 (25.0);c|130 (68.5)"
+  expect report_on(table).contains("1 error")
+  expect report_on("{table};;Rounded to the nearest 10.").contains("Rounding allows 61.0% to 69.2%")
+}
