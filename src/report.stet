@@ -331,6 +331,8 @@ fn wholes_of(table: Proofed) -> List<Text> {
     if column.whole is some(whole) {
       name = match whole {
         :size => explain.printed(grid, grid.sizes.get(at) else panic("only a given size is chosen"))
+        :total => "its total"
+        :row_total => "each row's total"
       }
 
       sentences.push("{names.column(grid, at)} has percentages of {name}")

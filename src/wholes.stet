@@ -1,12 +1,13 @@
 // Decides what each counted cell is a percentage of, and whether that's sure enough to check.
 import ./checks { Check }
 import ./grid { Counted, Grid }
+import ./overall
 import ./portions { Portion }
 import ./rounding { Range, Term }
 import ./structure { Structure }
 
 // What a column's cells may be percentages of. The earliest wins a tie.
-pub type Whole = size
+pub type Whole = size | total | row_total
 
 // What's done with one cell's percentage.
 pub type Outcome =
@@ -34,10 +35,23 @@ fn Outcome.check(self) -> Check? {
   }
 }
 
-data Context { grid: read Grid, ranges: [Range] }
+data Context {
+  table: read Structure,
+  grid: read Grid,
+  ranges: [Range],
+  total_rows: List<Size?>,
+  total_columns: List<Size?>,
+}
 
 pub fn infer(table: Structure, ranges: [Range]) -> Wholes {
-  context = Context { grid: table.grid, ranges }
+  context = Context {
+    table,
+    grid: table.grid,
+    ranges,
+    total_rows: overall.totals(table, :down),
+    total_columns: overall.totals(table, :across),
+  }
+
   Wholes { columns: table.grid.counted.map(cells => context.column(cells)) }
 }
 
@@ -51,7 +65,14 @@ fn Context.column(self, cells: [Counted]) -> Column {
 fn Context.best_whole(self, cells: [Counted]) -> Whole? {
   Whole.all
     .filter(whole => cells.any(cell => @figure_for(cell, whole) is not none))
-    .max_by(whole => cells.count(cell => @fits(cell, whole)))
+    .max_by(whole => cells.count(cell => @speaks_for(cell, whole)))
+}
+
+// 0 out of 0 can't be worked out, but that mustn't let a wrong whole beat the true one.
+fn Context.speaks_for(self, cell: Counted, whole: Whole) -> Bool {
+  given = @figure_for(cell, whole) else return false
+  portion = @portion(cell, given) else return @ranges[cell.cell].printed == 0
+  portion.is_possible(@ranges)
 }
 
 // A count of 0 fits any whole, so it's no evidence for one.
@@ -76,19 +97,20 @@ fn Context.outcome(self, cell: Counted, whole: Whole?) -> Outcome {
   :of_column_whole(@portion_of(cell, settled) else return :unworkable)
 }
 
-fn Context.fits(self, cell: Counted, whole: Whole) -> Bool {
-  @portion_of(cell, whole) is some(portion) and portion.is_possible(@ranges)
-}
-
 fn Context.portion_of(self, cell: Counted, whole: Whole) -> Portion? {
   @portion(cell, try @figure_for(cell, whole))
 }
 
 // Returns none if the table doesn't give this whole.
 fn Context.figure_for(self, cell: Counted, whole: Whole) -> Size? {
-  match whole {
-    :size => @grid.sizes.get(@grid.column_of(cell.cell))
+  (row, column) = (@grid.row_of(cell.cell), @grid.column_of(cell.cell))
+  found = match whole {
+    :size => try @grid.sizes.get(column)
+    :total => @grid.cell(try @total_rows[row], column)
+    :row_total => @grid.cell(row, try @total_columns[column])
   }
+
+  if @grid.entry(found) is :number(_) and not @table.is_percentage(found) { found } else { none }
 }
 
 // Returns none if the whole could be zero.

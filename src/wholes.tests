@@ -61,3 +61,43 @@ test "a step applies to a size" {
   expect report_on(table).contains("1 error")
   expect report_on("{table};;Rounded to the nearest 10.").contains("Rounding allows 61.0% to 69.2%")
 }
+
+test "the whole that most cells fit is taken, and the earliest wins a tie" {
+  rows = "a|20 (10)|20 (50)|40;b|180 (90)|60 (25)|240;Total|200|80|280"
+  expect tagged("read as", report_on("%|A (n=200)|B (n=40)|Total;{rows}"))
+    .has(`column "A (n=200)" has percentages of 200`)
+  expect tagged("read as", report_on("%|A (n=210)|B|Total;{rows}"))
+    .has(`column "A (n=210)" has percentages of its total`)
+  expect tagged("read as", report_on("%|A|B (n=40)|Total;{rows}"))
+    .has(`column "B (n=40)" has percentages of each row's total`)
+}
+
+test "the overall total is the one beyond the subtotals, wherever it is" {
+  rows = "a|10 (5);b|30 (15);Subtotal|40 (20);c|70 (35);d|90 (45);Subtotal|160 (80)"
+  expect report_on(each("%|N;{rows};Total|200", "%|N;Total|200;{rows}"))
+    .contains("9 checks made. They agree exactly.")
+  expect report_on("%|N;{rows}").contains("What is the whole")
+}
+
+test "a row outside the total is a percentage of it too" {
+  expect report_on("%|N;a|50 (25);b|150 (75);{each("Total", "Total staff")}|200;Women|80 (40)")
+    .contains("4 checks made. They agree exactly.")
+}
+
+test "two sections may each have an overall total" {
+  expect report_on("%|N;a|50 (25);b|150 (75);Total|200;c|10 (20);d|40 (80);Total|50")
+    .contains("6 checks made. They agree exactly.")
+}
+
+test "a total that's in question is still a whole, if most cells fit it" {
+  text = report_on("%|A|B;a|90 (45)|80 (80);b|150 (75)|60 (60);c|60 (38)|50 (50);Total|200|100")
+  expect text.contains(`Is "Total" (line 5) meant to be`) and text.contains("1 error")
+}
+
+test "a row whose total is withheld or zero isn't checked, and doesn't count against that whole" {
+  rows = "a|5 (50)|5 (50)|10;b|2 (20)|8 (80)|10;c|5 (25)|15 (75)|20"
+  empty = "0 (0)|0 (0)|0"
+  text = report_on("Table 1. N=10 (%);Item|A|B|Total;{rows};d|{empty};e|{empty}")
+  expect text.contains("0 errors") and tagged("not checked", text).size == 4
+  expect report_on("%|A|B|Total;{rows};d|1 (10)|9 (90)|n/a").count("the percentage at") == 2
+}
