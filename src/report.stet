@@ -209,7 +209,7 @@ fn findings_on(table: Proofed) -> Findings {
     corrections: table.suggestions.map(suggestion => correction(suggestion, grid)),
     questions: questions.about(table),
     unchecked: omissions(table),
-    checked: table.plan.checks.size,
+    checked: table.plan.checks.size + table.wholes.sums_of_parts(),
   }
 
   for at, check in table.plan.checks {

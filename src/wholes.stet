@@ -3,6 +3,7 @@ import ./checks { Check }
 import ./grid { Counted, Grid }
 import ./overall
 import ./portions { Portion }
+import ./readings { Part }
 import ./rounding { Range, Term }
 import ./structure { Structure }
 
@@ -13,6 +14,8 @@ pub type Whole = size | total | row_total
 pub type Outcome =
   | of_own_whole(Portion)
   | of_column_whole(Portion)
+  | of_another_whole(Portion)  // This and the next are only for a total row.
+  | sum_of_its_parts
   | unworkable  // Its whole isn't given, or could be zero.
   | column_in_question
 
@@ -28,10 +31,16 @@ pub fn Wholes.checks(self) -> List<Check> {
   @columns.flat_map(column => column.outcomes.filter_map(outcome => outcome.check()))
 }
 
+// These percentages count as checks that agree, though they aren't worked out.
+pub fn Wholes.sums_of_parts(self) -> Int {
+  @columns.sum(column => column.outcomes.count(outcome => outcome is :sum_of_its_parts))
+}
+
 fn Outcome.check(self) -> Check? {
   match self {
-    :of_own_whole(portion) | :of_column_whole(portion) => :portion(portion)
-    :unworkable | :column_in_question => none
+    :of_own_whole(portion) | :of_column_whole(portion) | :of_another_whole(portion) =>
+      :portion(portion)
+    :sum_of_its_parts | :unworkable | :column_in_question => none
   }
 }
 
@@ -39,6 +48,7 @@ data Context {
   table: read Structure,
   grid: read Grid,
   ranges: [Range],
+  counted: Map<Size, Counted>,  // by cell
   total_rows: List<Size?>,
   total_columns: List<Size?>,
 }
@@ -48,6 +58,7 @@ pub fn infer(table: Structure, ranges: [Range]) -> Wholes {
     table,
     grid: table.grid,
     ranges,
+    counted: Map.of(table.grid.counted.flat_map(cells => cells), each => (each.cell, each)),
     total_rows: overall.totals(table, :down),
     total_columns: overall.totals(table, :across),
   }
@@ -94,7 +105,37 @@ fn Context.outcome(self, cell: Counted, whole: Whole?) -> Outcome {
   }
 
   settled = whole else return :column_in_question
-  :of_column_whole(@portion_of(cell, settled) else return :unworkable)
+  portion = @portion_of(cell, settled) else return @as_a_total(cell) else :unworkable
+  if portion.is_possible(@ranges) { return :of_column_whole(portion) }
+  @as_a_total(cell) else :of_column_whole(portion)
+}
+
+// Returns none unless the cell is in a total row, and fits in one of the ways that only those may.
+fn Context.as_a_total(self, cell: Counted) -> Outcome? {
+  row = @grid.row_of(cell.cell)
+  groups = @table.totals
+    .filter(total => total.direction is :down and total.group.total == row)
+    .map(total => total.group)
+    .filter(group => group.doubt != :is_partial)
+  if groups.is_empty() { return none }
+
+  for whole in Whole.all {
+    if @portion_of(cell, whole) is some(portion) and portion.is_possible(@ranges) {
+      return :of_another_whole(portion)
+    }
+  }
+
+  if groups.any(group => @is_sum_of(cell, group.parts)) { :sum_of_its_parts } else { none }
+}
+
+fn Context.is_sum_of(self, total: Counted, parts: [Part]) -> Bool {
+  percents = parts.filter_map(part => {
+    cell = try @counted.get(@grid.cell(part.position, @grid.column_of(total.cell)))
+    Term { cell: cell.percent, is_subtracted: part.is_subtracted }
+  })
+
+  not percents.is_empty()
+    and rounding.add_up(percents, @ranges).printed == @ranges[total.percent].printed
 }
 
 fn Context.portion_of(self, cell: Counted, whole: Whole) -> Portion? {

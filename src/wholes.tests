@@ -101,3 +101,15 @@ test "a row whose total is withheld or zero isn't checked, and doesn't count aga
   expect text.contains("0 errors") and tagged("not checked", text).size == 4
   expect report_on("%|A|B|Total;{rows};d|1 (10)|9 (90)|n/a").count("the percentage at") == 2
 }
+
+test "a total row may fit another whole, or be the printed sum of its parts' percentages" {
+  thirds = "a|10 (33.3);b|10 (33.3);c|10 (33.3)"
+  expect report_on("%|N;{thirds};Total|30 (99.9)").contains("5 checks made. They agree exactly.")
+  expect report_on("%|n=60;{thirds};Total|30 (50.0)").contains("5 checks made. They agree exactly.")
+  expect tagged("ERROR", report_on("%|n=60;{thirds};Total|30 (99.8)"))
+    == [`"Total" (line 5) is 99.8, but 30 out of 30 is 100.0%. Rounding allows only 100.0%.`]
+}
+
+test "no other row may" {
+  expect report_on("%|n=60;a|10 (33.3);b|14 (46.7);c|6 (10.0);Total|30").contains("1 error")
+}
