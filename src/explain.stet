@@ -42,7 +42,7 @@ pub fn mismatch(check: Check, grid: Grid, ranges: [Range]) -> Text {
 }
 
 // Gives one figure as it's printed, or the sum of several.
-pub fn amount_of(terms: [Term], grid: Grid, ranges: [Range]) -> Text {
+fn amount_of(terms: [Term], grid: Grid, ranges: [Range]) -> Text {
   if terms is [only] { return printed(grid, only.cell) }
   figure.format(rounding.add_up(terms, ranges).printed)
 }

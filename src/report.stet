@@ -337,6 +337,10 @@ fn wholes_of(table: Proofed) -> List<Text> {
 
       sentences.push("{names.column(grid, at)} has percentages of {name}")
     }
+
+    sentences += column.groups.map(group => {
+      "{names.positions(grid, :down, group.rows)} in {names.column(grid, at)} have percentages of their sum, {figure.format(group.sum)}"
+    })
   }
 
   sentences

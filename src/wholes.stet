@@ -1,6 +1,7 @@
 // Decides what each counted cell is a percentage of, and whether that's sure enough to check.
 import ./checks { Check }
 import ./grid { Counted, Grid }
+import ./groups { Group }
 import ./overall
 import ./portions { Portion }
 import ./readings { Part }
@@ -13,6 +14,7 @@ pub type Whole = size | total | row_total
 // What's done with one cell's percentage.
 pub type Outcome =
   | of_own_whole(Portion)
+  | of_group(Portion)
   | of_column_whole(Portion)
   | of_another_whole(Portion)  // This and the next are only for a total row.
   | sum_of_its_parts
@@ -21,7 +23,7 @@ pub type Outcome =
 
 // There's an outcome for each of the column's counted cells. It has a whole only if that's sure,
 // and some cell is a percentage of it.
-pub data Column { whole: Whole?, outcomes: List<Outcome> }
+pub data Column { whole: Whole?, groups: List<Group>, outcomes: List<Outcome> }
 
 pub data Wholes { columns: List<Column> }
 
@@ -38,8 +40,10 @@ pub fn Wholes.sums_of_parts(self) -> Int {
 
 fn Outcome.check(self) -> Check? {
   match self {
-    :of_own_whole(portion) | :of_column_whole(portion) | :of_another_whole(portion) =>
-      :portion(portion)
+    :of_own_whole(portion)
+      | :of_group(portion)
+      | :of_column_whole(portion)
+      | :of_another_whole(portion) => :portion(portion)
     :sum_of_its_parts | :unworkable | :column_in_question => none
   }
 }
@@ -49,6 +53,7 @@ data Context {
   grid: read Grid,
   ranges: [Range],
   counted: Map<Size, Counted>,  // by cell
+  indented_rows: List<List<Size>>,
   total_rows: List<Size?>,
   total_columns: List<Size?>,
 }
@@ -59,24 +64,51 @@ pub fn infer(table: Structure, ranges: [Range]) -> Wholes {
     grid: table.grid,
     ranges,
     counted: Map.of(table.grid.counted.flat_map(cells => cells), each => (each.cell, each)),
+    indented_rows: groups.indented_rows(table.grid),
     total_rows: overall.totals(table, :down),
     total_columns: overall.totals(table, :across),
   }
 
-  Wholes { columns: table.grid.counted.map(cells => context.column(cells)) }
+  Wholes { columns: table.grid.all_columns().map(column => context.column(column)) }
 }
 
-fn Context.column(self, cells: [Counted]) -> Column {
+fn Context.column(self, column: Size) -> Column {
+  cells = @grid.counted[column]
   others = cells.filter(cell => cell.whole is none)
   whole = @best_whole(others)
-  settled = if whole is some(best) and @mostly_fit(others, best) { best } else { none }
-  Column { whole: settled, outcomes: cells.map(cell => @outcome(cell, settled)) }
+  found = @indented_rows
+    .filter_map(rows => groups.of_their_sum(rows, column, @grid, @counted, @ranges))
+    .filter(group => not @all_fit(group, whole))
+  grouped = Map.of(found.flat_map(group => group.portions), portion => (portion.count, portion))
+
+  outside = others.filter(cell => not grouped.has(cell.cell))
+  settled = if whole is some(best) and @is_sure(best, outside) { best } else { none }
+  outcomes = cells.map(cell => {
+    if grouped.get(cell.cell) is some(portion) {
+      :of_group(portion)
+    } else {
+      @outcome(cell, settled)
+    }
+  })
+
+  Column { whole: settled, groups: found, outcomes }
+}
+
+fn Context.all_fit(self, group: Group, whole: Whole?) -> Bool {
+  best = whole else return false
+  group.portions.all(portion => {
+    @speaks_for(@counted.get(portion.count) else panic("a group's cells are counted"), best)
+  })
 }
 
 fn Context.best_whole(self, cells: [Counted]) -> Whole? {
   Whole.all
-    .filter(whole => cells.any(cell => @figure_for(cell, whole) is not none))
+    .filter(whole => @is_given(whole, cells))
     .max_by(whole => cells.count(cell => @speaks_for(cell, whole)))
+}
+
+fn Context.is_given(self, whole: Whole, cells: [Counted]) -> Bool {
+  cells.any(cell => @figure_for(cell, whole) is not none)
 }
 
 // 0 out of 0 can't be worked out, but that mustn't let a wrong whole beat the true one.
@@ -87,7 +119,8 @@ fn Context.speaks_for(self, cell: Counted, whole: Whole) -> Bool {
 }
 
 // A count of 0 fits any whole, so it's no evidence for one.
-fn Context.mostly_fit(self, cells: [Counted], whole: Whole) -> Bool {
+fn Context.is_sure(self, whole: Whole, cells: [Counted]) -> Bool {
+  if not @is_given(whole, cells) { return false }
   outcomes =
     cells.filter(cell => @ranges[cell.cell].printed != 0).map(cell => @outcome(cell, whole))
   misses = outcomes.count(outcome => outcome.misses(@ranges))
@@ -113,11 +146,11 @@ fn Context.outcome(self, cell: Counted, whole: Whole?) -> Outcome {
 // Returns none unless the cell is in a total row, and fits in one of the ways that only those may.
 fn Context.as_a_total(self, cell: Counted) -> Outcome? {
   row = @grid.row_of(cell.cell)
-  groups = @table.totals
+  sums = @table.totals
     .filter(total => total.direction is :down and total.group.total == row)
     .map(total => total.group)
     .filter(group => group.doubt != :is_partial)
-  if groups.is_empty() { return none }
+  if sums.is_empty() { return none }
 
   for whole in Whole.all {
     if @portion_of(cell, whole) is some(portion) and portion.is_possible(@ranges) {
@@ -125,7 +158,7 @@ fn Context.as_a_total(self, cell: Counted) -> Outcome? {
     }
   }
 
-  if groups.any(group => @is_sum_of(cell, group.parts)) { :sum_of_its_parts } else { none }
+  if sums.any(group => @is_sum_of(cell, group.parts)) { :sum_of_its_parts } else { none }
 }
 
 fn Context.is_sum_of(self, total: Counted, parts: [Part]) -> Bool {
