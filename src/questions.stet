@@ -24,6 +24,7 @@ pub fn about(table: Proofed) -> List<Text> {
     + about_averages(table)
     + about_percentages(table)
     + about_wholes(table)
+    + about_odd_rows(table)
     + about_unreadable(table)
 }
 
@@ -176,6 +177,14 @@ fn about_wholes(table: Proofed) -> List<Text> {
   grid = table.structure.grid
   grid.all_columns().filter(column => table.wholes.columns[column].is_in_question()).map(column => {
     "What is the whole for the percentages in {names.column(grid, column)}? No size or total fits most of them."
+  })
+}
+
+fn about_odd_rows(table: Proofed) -> List<Text> {
+  grid = table.structure.grid
+  table.wholes.odd_rows.map(odd => {
+    misses = odd.misses.map(portion => explain.mismatch(Check.portion(portion), grid, table.ranges))
+    "What are the figures in parentheses at {names.row(grid, odd.row)}? None fits its column's whole. {misses.join(" ")}"
   })
 }
 

@@ -20,12 +20,16 @@ pub type Outcome =
   | sum_of_its_parts
   | unworkable  // Its whole isn't given, or could be zero.
   | column_in_question
+  | row_in_question
 
 // There's an outcome for each of the column's counted cells. It has a whole only if that's sure,
 // and some cell is a percentage of it.
 pub data Column { whole: Whole?, groups: List<Group>, outcomes: List<Outcome> }
 
-pub data Wholes { columns: List<Column> }
+// A row whose percentages all miss may hold something else, such as ages.
+pub data OddRow { row: Size, misses: List<Portion> }
+
+pub data Wholes { columns: List<Column>, odd_rows: List<OddRow> }
 
 pub fn Column.is_in_question(self) -> Bool { @outcomes.any(each => each is :column_in_question) }
 
@@ -44,7 +48,7 @@ fn Outcome.check(self) -> Check? {
       | :of_group(portion)
       | :of_column_whole(portion)
       | :of_another_whole(portion) => :portion(portion)
-    :sum_of_its_parts | :unworkable | :column_in_question => none
+    :sum_of_its_parts | :unworkable | :column_in_question | :row_in_question => none
   }
 }
 
@@ -69,7 +73,37 @@ pub fn infer(table: Structure, ranges: [Range]) -> Wholes {
     total_columns: overall.totals(table, :across),
   }
 
-  Wholes { columns: table.grid.all_columns().map(column => context.column(column)) }
+  columns = table.grid.all_columns().map(column => context.column(column))
+  odd_rows = context.odd_rows(columns)
+  in_question = Set.of(odd_rows.flat_map(odd => odd.misses.map(portion => portion.count)))
+  Wholes { columns: columns.map(column => column.without(in_question)), odd_rows }
+}
+
+fn Context.odd_rows(self, columns: [Column]) -> List<OddRow> {
+  var misses = List.filled(@grid.rows.size, List<Portion>()), fitting = Set<Size>()
+  for column, found in columns {
+    for at, outcome in found.outcomes {
+      row = @grid.row_of(@grid.counted[column][at].cell)
+      if outcome is :of_column_whole(portion) and not portion.is_possible(@ranges) {
+        misses[row].push(portion)
+      } else if outcome is :of_column_whole(_) | :of_another_whole(_) | :sum_of_its_parts {
+        fitting.add(row)
+      }
+    }
+  }
+
+  @grid.all_rows()
+    .filter(row => misses[row].size >= 2 and not fitting.has(row))
+    .map(row => OddRow { row, misses: misses[row] })
+}
+
+fn Column.without(self, cells: Set<Size>) -> Column {
+  outcomes: List<Outcome> = @outcomes.map(outcome => match outcome {
+    :of_column_whole(portion) if cells.has(portion.count) => Outcome.row_in_question
+    else => outcome
+  })
+
+  Column { ..self, outcomes }
 }
 
 fn Context.column(self, column: Size) -> Column {

@@ -113,3 +113,26 @@ test "a total row may fit another whole, or be the printed sum of its parts' per
 test "no other row may" {
   expect report_on("%|n=60;a|10 (33.3);b|14 (46.7);c|6 (10.0);Total|30").contains("1 error")
 }
+
+const three_arms =
+  "%|A (n=200)|B (n=50)|C (n=20);Men|90 (45)|11 (22)|3 (15);Ill|14 (7)|29 (58)|19 (95)"
+
+test "a row whose two or more percentages all miss gets one question, and they aren't checks" {
+  (third, checks) = each(("", 6), ("7", 6), ("1/2 (50)", 7))
+  text = report_on("{three_arms};Age|61 (10)|6 (9)|{third}")
+  expect tagged("QUESTION", text) is [question]
+    and question.starts_with(`What are the figures in parentheses at "Age" (line 4)? None fits`)
+    and question.count("out of") == 2
+  expect text.contains("0 errors") and text.contains("{checks} checks made")
+}
+
+test "a lone miss is an error, and so are misses beside one that fits" {
+  expect report_on("{three_arms};Age|61 (10)|6|1/2 (50)").contains("1 error, 0 questions")
+  expect report_on("{three_arms};Age|61 (10)|6 (9)|{each("2 (10)", "0 (0)")}")
+    .contains("2 errors, 0 questions")
+}
+
+test "a cell in a column that's in question doesn't count for its row" {
+  expect report_on("{three_arms.replace("n=50", "n=70")};Age|61 (10)|6 (2)|")
+    .contains("1 error, 1 question")
+}
