@@ -94,12 +94,13 @@ pub fn Check.size(self) -> Int {
   }
 }
 
-// A percentage is in the same row as its part, so it counts as a check across. A counted cell's is
-// in the same cell, and goes neither way.
-pub fn Check.direction(self) -> Direction? {
+pub type Kind = sum_down | sum_across | share | portion
+
+pub fn Check.kind(self) -> Kind {
   match self {
-    :sum(_, direction) => direction
-    :share(_) => :across
-    :portion(_) => none
+    :sum(_, :down) => :sum_down
+    :sum(_, :across) => :sum_across
+    :share(_) => :share
+    :portion(_) => :portion
   }
 }

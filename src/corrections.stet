@@ -1,5 +1,6 @@
-// Proposes a correction where a failing row crosses a failing column.
-import ./checks { Check, Direction }
+// Proposes a correction where a failing row crosses a failing column, or a counted cell's failing
+// percentage crosses either.
+import ./checks { Check, Kind }
 import ./figure { Figure }
 import ./precision { Precision, Role }
 import ./rounding { Range }
@@ -7,34 +8,45 @@ import ./slips
 
 pub data Correction { figure: Figure, range: Range }
 
-// The cells that are in both a failing check down and a failing check across.
+// A failing check down crosses one across, and a counted cell's failing percentage crosses any
+// failing sum.
 pub fn crossings(checks: [Check], ranges: [Range]) -> List<Size> {
   claim every cell: Size { result.has(cell) == is_crossing(cell, checks, ranges) }
 
-  across = failing_cells(:across, checks, ranges)
-  failing_cells(:down, checks, ranges).keys().filter(cell => across.has(cell)).sorted()
+  down = failing_cells(:sum_down, checks, ranges)
+  across = failing_cells(:sum_across, checks, ranges)
+  shares = failing_cells(:share, checks, ranges)
+  portions = failing_cells(:portion, checks, ranges)
+  down.union(across)
+    .keys()
+    .filter(
+      cell => portions.has(cell) or (down.has(cell) and (across.has(cell) or shares.has(cell)))
+    )
+    .sorted()
 }
 
+// A percentage that has a cell to itself is in the same row as its part, so it counts as a row.
 pub spec fn is_crossing(cell: Size, checks: [Check], ranges: [Range]) -> Bool {
-  fails_through(cell, :down, checks, ranges) and fails_through(cell, :across, checks, ranges)
+  down = fails_through(cell, :sum_down, checks, ranges)
+  across = fails_through(cell, :sum_across, checks, ranges)
+  (down and (across or fails_through(cell, :share, checks, ranges)))
+    or ((down or across) and fails_through(cell, :portion, checks, ranges))
 }
 
-spec fn fails_through(cell: Size, direction: Direction, checks: [Check], ranges: [Range]) -> Bool {
+spec fn fails_through(cell: Size, kind: Kind, checks: [Check], ranges: [Range]) -> Bool {
   any check in checks {
-    check.direction() == direction and check.contains(cell) and not check.is_within_rounding(ranges)
+    check.kind() == kind and check.contains(cell) and not check.is_within_rounding(ranges)
   }
 }
 
-fn failing_cells(direction: Direction, checks: [Check], ranges: [Range]) -> Set<Size> {
+fn failing_cells(kind: Kind, checks: [Check], ranges: [Range]) -> Set<Size> {
   claim every cell: Size {
-    result.has(cell) == fails_through(cell, direction, checks, ranges)
+    result.has(cell) == fails_through(cell, kind, checks, ranges)
   }
 
   var cells = Set<Size>()
   for check in checks {
-    if check.direction() == direction and not check.is_possible(ranges) {
-      cells.extend(check.cells())
-    }
+    if check.kind() == kind and not check.is_possible(ranges) { cells.extend(check.cells()) }
   }
 
   cells

@@ -117,7 +117,7 @@ fn about_averages(table: Proofed) -> List<Text> {
   var asked = Set<Text>(), questions = List<Text>()
   for check in table.plan.averages {
     cell = check.subject()
-    lane = if check.direction() == :down {
+    lane = if check is :sum(_, :down) {
       names.column(grid, grid.column_of(cell))
     } else {
       names.row(grid, grid.row_of(cell))

@@ -136,3 +136,39 @@ test "a cell in a column that's in question doesn't count for its row" {
   expect report_on("{three_arms.replace("n=50", "n=70")};Age|61 (10)|6 (2)|")
     .contains("1 error, 1 question")
 }
+
+fn corrections_in(table: Str, are_counts: Bool = true) -> List<Text> {
+  tagged("CORRECTION?", report_on(table, are_counts)).map(line => "{line.cut_text(" (two").0}")
+}
+
+test "a failing percentage crosses a failing sum at its count, whichever way the sum goes" {
+  expect corrections_in("%|N;a|54 (22.5);b|55 (27.5);c|100 (50.0);Total|200 (100)")
+    == [`"a" (line 2): should 54 be 45`]
+  expect corrections_in("%|A|B|Total;a|54/90 (50)|20|65;b|7|11|18;c|9|31|40")
+    == [`"a" (line 2) in column "A": should 54 be 45`]
+}
+
+test "it crosses one at its whole too" {
+  expect corrections_in("%|A|B|Total;a|9 (20)|36|54;b|7 (35)|13|20;c|9 (10)|81|90")
+    == [`"a" (line 2) in column "Total": should 54 be 45`]
+}
+
+test "there's no correction without a failing sum, or of a percentage, a size or an own whole" {
+  table = each(
+    "%|n=200;a|54 (22.5);b|55 (27.5);c|100 (50.0)",
+    "%|N;a|45 (25.2);b|55 (27.5);c|100 (50.0);Total|200 (100)",
+    "%|N;a|45/120 (21.4);b|55/210 (26.2);Total|100",
+  )
+  expect report_on(table).contains("1 error") and corrections_in(table).is_empty()
+}
+
+test "a correction has to repair the percentage as well as the sum" {
+  expect corrections_in("%|N;a|54 (12.5);b|55 (27.5);c|100 (50.0);Total|200 (100)").is_empty()
+}
+
+test "no correction breaks the percentages of a group" {
+  table = "|%|A|B|Total;|Smokers;|  a|5,400 (54)|100|4,600;|  b|4,600 (46)|300|4,900;|  c|0|70|70;|Total|9,100|470|9,570"
+  expect report_on(table).contains("their sum, 10,000") and report_on(table).contains("2 errors")
+  expect corrections_in(table).is_empty()
+  expect corrections_in(table.replace(" (54)", "").replace(" (46)", "")).size == 1
+}
