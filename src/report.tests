@@ -88,6 +88,11 @@ table Piece  | text: Str {
   year       | "2023  "
   huge       | "999999999999999999  "
   tiny       | "0.000000001  "
+  counted    | "1 (50%)  "
+  zero_of    | "0 (0%)  "
+  own_whole  | "1/2 (50%)  "
+  summary    | "\nMean (SD)  "
+  sized      | "\nItem  n=2  P  Total\n"
 }
 
 test "anything like a table gets a report" (pieces: List<Piece>, are_counts: Bool) {
