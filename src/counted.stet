@@ -61,6 +61,8 @@ pub fn as_figures(take line: Line) -> Line {
       if not printed.may_be_a_year() { field.entry = :number(printed.count) }
     } else if is_summary and middle_of(field.text) is some(middle) {
       field.entry = :number(middle)
+    } else if field.text.lower_ascii() is "ns" | "n.s." {
+      field.entry = :withheld  // Otherwise a row with only this P value would look like a header.
     }
   }
 
@@ -76,8 +78,8 @@ fn middle_of(text: Str) -> Figure? {
 
 // Undoes `as_figures`.
 pub fn entry_of(field: Field) -> Entry {
-  is_stand_in = field.entry is :number(number) and number.text != field.text
-  if is_stand_in { :unreadable(field.text) } else { field.entry }
+  is_as_printed = field.entry is :number(number) and number.text == field.text
+  if is_as_printed { field.entry } else { entry.parse(field.text) }
 }
 
 // A heading such as "2024 (1)" or "2023/24 (1)" is a year with a footnote's number.

@@ -51,3 +51,9 @@ test "rows under a statistic aren't the parts of the row before it" {
   table = "Item|n (%);Women|70 (58);Age, mean (SD)|61 (10);  Young|30 (25);  Old|90 (75)"
   expect not report_on(table).contains("Women")
 }
+
+test "a row with only a P value heads a section, even right below the header" {
+  table =
+    "|%|A (n=100)|P|;|Sex||{each("0.81", "<0.001", "NS")}|;|  Men|10 (25)||;|  Women|30 (75)||"
+  expect report_on(table).contains("their sum, 40") and unchecked_in(table) == [`column "P"`]
+}
