@@ -115,7 +115,7 @@ Counted cells:
 - "Percentage" and "per cent" say "percent", and "percentile" doesn't. Any % sign in the header or the
   notes will do, even that of "95% CI".
 - A column with a counted cell holds amounts, whatever its heading or the caption says, and even if it
-  comes to 100. So does a total column that takes it in.
+  comes to 100. So does a total column that takes it in, and a column of zeros beside it.
 - A statistic is listed even if its cells aren't figures, as with "61 (52 to 70)". A row that has only
   a P value heads a section, and so does a statistic with rows indented under it.
 - A size is the word "n", an equals sign and a whole number. Sizes and own wholes have no say in

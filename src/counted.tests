@@ -88,3 +88,9 @@ test "a header that looks like counted cells isn't passed over in silence" {
   expect report.of("{top}\nb\t2 (20%)\t2 (20%)\nc\t1 (10%)\t1 (10%)", false).text
     .contains("not checked: line 1, which is taken for headings.")
 }
+
+test "a column of plain zeros beside counted cells holds counts too" {
+  table = "Item|A, n (%)|B, n (%)|Total\na|6 (60)|0|6\nb|4 (40)|-|4\nTotal|10 (100)|0|10"
+  found = report.of(table, are_counts: true)
+  expect found.questions == 0 and found.text.contains(`= columns "A, n (%)" + "B, n (%)"`)
+}

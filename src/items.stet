@@ -66,7 +66,10 @@ pub fn is_marked_percent(grid: Grid, column: Size) -> Bool {
     none
   })
 
-  labels.names_a_percentage(grid.headings[column])
+  // Beside counted cells, a count of 0 is often printed without its percentage.
+  has_zero_counts = grid.counted.any(cells => not cells.is_empty())
+    and grid.rows.all(row => row.entries[column].is_nothing())
+  (labels.names_a_percentage(grid.headings[column]) and not has_zero_counts)
     or 2 * numbers.count(has_sign => has_sign) > numbers.size
     or (numbers.first() == true and numbers.last() == true)
 }
