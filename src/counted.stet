@@ -119,9 +119,8 @@ pub fn read(edit table: Grid, block: Block) {
     }
 
     size = notes.size_in(table.headings[column]) else notes.size_in(block.caption?.text else "")
-    if size is some(number) {
-      table.sizes[column] = set_aside(edit table, number, is_percentage: false)
-    }
+    aside = size.map(number => set_aside(edit table, number, is_percentage: false))
+    table.sizes.push(aside)
   }
 }
 

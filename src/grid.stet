@@ -31,8 +31,8 @@ pub data Grid {
   header_figures: List<HeaderFigure>,
   rows: List<Row>,
   loose_line: Int?,
-  counted: List<List<Counted>>,    // each column's, from top to bottom
-  sizes: Map<Size, Size> = Map(),  // the aside that gives a column's size, as in "n=120"
+  counted: List<List<Counted>>,  // each column's, from top to bottom
+  sizes: List<Size?> = [],       // each column's aside such as n=120, in a table with counted cells
   asides: List<Aside> = [],
   left_out: LeftOut = LeftOut {},
 }

@@ -27,6 +27,10 @@ pub fn of_their_sum(
   counted: Map<Size, Counted>,
   ranges: [Range],
 ) -> Group? {
+  claim if result is some(group) {
+    every portion in group.portions { portion.is_within_rounding(ranges) }
+  }
+
   cells =
     rows.filter_map(row => counted.get(grid.cell(row, column))).filter(each => each.whole is none)
 

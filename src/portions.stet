@@ -13,7 +13,10 @@ pub fn Portion.figures(self, ranges: [Range]) -> List<Range> {
 }
 
 pub spec fn Portion.is_within_rounding(self, ranges: [Range]) -> Bool {
-  as_share.is_within_rounding(@figures(ranges))
+  ranges.get(@percent) is some(percent) and ranges.get(@count) is some(count) and any whole: Range {
+    rounding.is_reach_of(whole, @whole, ranges)
+      and as_share.is_within_rounding([percent, count, whole])
+  }
 }
 
 pub fn Portion.is_possible(self, ranges: [Range]) -> Bool {

@@ -7,6 +7,7 @@ import ./figure { Figure }
 import ./grid { Grid }
 import ./labels
 import ./plan { Plan }
+import ./portions { Portion }
 import ./precision { Precision, Role }
 import ./rounding { Range }
 import ./slips
@@ -41,9 +42,7 @@ pub fn table(block: Block, are_counts: Bool) -> Proofed {
 
   // Rule 5 of NOTES.md: only a check can be an error or lead to a correction, and none is a guess.
   claim if succeeds {
-    every check in result.plan.checks {
-      plan.is_sure(check, result.structure) or result.wholes.checks().has(check)
-    }
+    every check in result.plan.checks { is_sure(check, result.structure, result.wholes) }
   }
 
   claim if succeeds {
@@ -63,6 +62,11 @@ pub fn table(block: Block, are_counts: Bool) -> Proofed {
       and result.judgment.accounts_for(result.plan.checks)
   }
 
+  // Rule 11 of NOTES.md: every counted cell is accounted for, and each that's sure is checked.
+  claim if succeeds {
+    covers_counts(result.plan, result.wholes, result.structure.grid)
+  }
+
   // Rule 9 of NOTES.md: nothing is corrected if the rounding is unclear.
   claim if succeeds {
     result.is_unclear
@@ -74,10 +78,8 @@ pub fn table(block: Block, are_counts: Bool) -> Proofed {
   precision = precision.of(arranged, block.notes, are_counts)
   is_all_percentages = labels.names_a_percentage(block.caption?.text else "")
   var structure = structure.infer(arranged, precision)
-  (settled, roles) = settle(edit structure, precision, is_all_percentages)
+  (plan, roles, wholes) = settle(edit structure, precision, is_all_percentages)
   var ranges = precision.ranges(structure.grid, cell => roles[cell])
-  wholes = wholes.infer(structure, ranges)
-  plan = Plan { ..settled, checks: settled.checks + wholes.checks() }
   judgment = verdicts.judge(plan.checks, ranges)
   is_unclear = clarity.is_unclear(block, structure.grid, precision, roles)
   suggestions: List<Suggestion> = if is_unclear {
@@ -87,6 +89,16 @@ pub fn table(block: Block, are_counts: Bool) -> Proofed {
   }
 
   Proofed { structure, precision, wholes, plan, roles, ranges, judgment, suggestions, is_unclear }
+}
+
+spec fn is_sure(check: Check, structure: Structure, found: Wholes) -> Bool {
+  plan.is_sure(check, structure) or (check is :portion(portion) and found.has_checked(portion))
+}
+
+spec fn covers_counts(planned: Plan, found: Wholes, grid: Grid) -> Bool {
+  found.account_for(grid) and every portion: Portion {
+    if found.has_checked(portion) { planned.checks.has(Check.portion(portion)) }
+  }
 }
 
 // Rules 3 and 4 of NOTES.md. Each choice is judged by the range that its own text would be given.
@@ -154,17 +166,20 @@ fn settle(
   edit structure: Structure,
   precision: Precision,
   is_all_percentages: Bool,
-) -> (Plan, List<Role>) {
+) -> (Plan, List<Role>, Wholes) {
   claim structure.grid == old structure.grid
-  claim every check in result.0.checks { plan.is_sure(check, structure) }
+  claim every check in result.0.checks { is_sure(check, structure, result.2) }
+  claim covers_counts(result.0, result.2, structure.grid)
   claim are_settled(result.0, structure.grid, precision, result.1)
 
   loop {
-    planned = plan.make(structure, precision)
+    var planned = plan.make(structure, precision)
     roles = planned.roles(structure, precision, is_all_percentages)
+    found = wholes.infer(structure, precision.ranges(structure.grid, cell => roles[cell]))
+    planned.checks.append(found.checked().map(portion => Check.portion(portion)))
     ranges = precision.lenient().ranges(structure.grid, cell => roles[cell])
     doubted = planned.adding_up_nowhere(structure.grid, ranges)
-    if doubted.is_empty() { return (planned, roles) }
+    if doubted.is_empty() { return (planned, roles, found) }
     structure.doubt(doubted, precision)
   }
 }

@@ -12,9 +12,11 @@ import ./structure { Total }
 
 // Parts that follow "of which" needn't add up, and nor need percentages that look like averages.
 pub spec fn needs_a_question(table: Proofed) -> Bool {
-  not table.plan.averages.is_empty() or any total in table.structure.totals {
-    total.group.doubt is some(doubt) and doubt is not (:is_partial | :averages)
-  }
+  table.wholes.leave_a_question()
+    or not table.plan.averages.is_empty()
+    or any total in table.structure.totals {
+      total.group.doubt is some(doubt) and doubt is not (:is_partial | :averages)
+    }
 }
 
 pub fn about(table: Proofed) -> List<Text> {
@@ -174,10 +176,17 @@ fn is_all_hundreds(grid: Grid, column: Size) -> Bool {
 }
 
 fn about_wholes(table: Proofed) -> List<Text> {
-  grid = table.structure.grid
-  grid.all_columns().filter(column => table.wholes.columns[column].is_in_question()).map(column => {
-    "What is the whole for the percentages in {names.column(grid, column)}? No size or total fits most of them."
-  })
+  claim result.is_empty() == not table.wholes.columns.any(column => column.is_in_question())
+
+  var questions = List<Text>()
+  for at, column in table.wholes.columns {
+    if not column.is_in_question() { continue }
+    questions.push(
+      "What is the whole for the percentages in {names.column(table.structure.grid, at)}? No size or total fits most of them."
+    )
+  }
+
+  questions
 }
 
 fn about_odd_rows(table: Proofed) -> List<Text> {

@@ -115,7 +115,11 @@ fn on_tables(tables: [Block], are_counts: Bool) -> List<Statement> {
   for at, block in tables {
     invariant every done in tables[..at] { shows_errors_of(done, are_counts, statements) }
 
-    statements.append(findings(block, are_counts).statements(title_of(block)))
+    added = findings(block, are_counts).statements(title_of(block))
+    prove shows_errors_of(block, are_counts, added)
+    prove every done in tables[..at] { shows_errors_of(done, are_counts, statements + added) }
+    prove shows_errors_of(block, are_counts, statements + added)
+    statements.append(added)
   }
 
   statements
@@ -330,7 +334,7 @@ fn wholes_of(table: Proofed) -> List<Text> {
   for at, column in table.wholes.columns {
     if column.whole is some(whole) {
       name = match whole {
-        :size => explain.printed(grid, grid.sizes.get(at) else panic("only a given size is chosen"))
+        :size => explain.printed(grid, grid.sizes[at] else panic("only a given size is chosen"))
         :total => "its total"
         :row_total => "each row's total"
       }

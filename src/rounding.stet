@@ -95,6 +95,12 @@ pub spec fn is_within_rounding(sum: Sum, ranges: [Range]) -> Bool {
     and sum.parts.sum(term => most(term, ranges)) >= total.low
 }
 
+pub spec fn is_reach_of(reach: Range, parts: [Term], ranges: [Range]) -> Bool {
+  reach.printed == parts.sum(term => as_printed(term, ranges))
+    and reach.low == parts.sum(term => least(term, ranges))
+    and reach.high == parts.sum(term => most(term, ranges))
+}
+
 // The range of what the parts add up to.
 pub fn add_up(parts: [Term], ranges: [Range]) -> Range {
   claim result.printed == parts.sum(term => as_printed(term, ranges))

@@ -1,11 +1,13 @@
 // Decides what each counted cell is a percentage of, and whether that's sure enough to check.
-import ./checks { Check }
+part proofs/wholes
+
 import ./grid { Counted, Grid }
 import ./groups { Group }
 import ./overall
 import ./portions { Portion }
 import ./readings { Part }
 import ./rounding { Range, Term }
+import ./shares { Share }
 import ./structure { Structure }
 
 // What a column's cells may be percentages of. The earliest wins a tie.
@@ -33,8 +35,10 @@ pub data Wholes { columns: List<Column>, odd_rows: List<OddRow> }
 
 pub fn Column.is_in_question(self) -> Bool { @outcomes.any(each => each is :column_in_question) }
 
-pub fn Wholes.checks(self) -> List<Check> {
-  @columns.flat_map(column => column.outcomes.filter_map(outcome => outcome.check()))
+pub fn Wholes.checked(self) -> List<Portion> {
+  claim every portion: Portion { result.has(portion) == @has_checked(portion) }
+
+  @columns.flat_map(column => column.outcomes.filter_map(outcome => outcome.checked()))
 }
 
 // These percentages count as checks that agree, though they aren't worked out.
@@ -42,12 +46,12 @@ pub fn Wholes.sums_of_parts(self) -> Int {
   @columns.sum(column => column.outcomes.count(outcome => outcome is :sum_of_its_parts))
 }
 
-fn Outcome.check(self) -> Check? {
+fn Outcome.checked(self) -> Portion? {
   match self {
     :of_own_whole(portion)
       | :of_group(portion)
       | :of_column_whole(portion)
-      | :of_another_whole(portion) => :portion(portion)
+      | :of_another_whole(portion) => portion
     :sum_of_its_parts | :unworkable | :column_in_question | :row_in_question => none
   }
 }
@@ -62,8 +66,8 @@ data Context {
   total_columns: List<Size?>,
 }
 
-pub fn infer(table: Structure, ranges: [Range]) -> Wholes {
-  context = Context {
+fn Context.new(table: Structure, ranges: [Range]) -> Context {
+  Context {
     table,
     grid: table.grid,
     ranges,
@@ -72,9 +76,27 @@ pub fn infer(table: Structure, ranges: [Range]) -> Wholes {
     total_rows: overall.totals(table, :down),
     total_columns: overall.totals(table, :across),
   }
+}
 
-  columns = table.grid.all_columns().map(column => context.column(column))
-  odd_rows = context.odd_rows(columns)
+pub fn infer(table: Structure, ranges: [Range]) -> Wholes {
+  claim result.account_for(table.grid)
+
+  // Rule 12 of NOTES.md.
+  claim every at, cells in table.grid.counted {
+    if Context(table, ranges).is_honest(cells) { result.columns[at].is_blameless(ranges) }
+  }
+
+  Context(table, ranges).wholes()
+}
+
+fn Context.wholes(self) -> Wholes {
+  claim result.account_for(@grid)
+  claim every at, cells in @grid.counted {
+    if @is_honest(cells) { result.columns[at].is_blameless(@ranges) }
+  }
+
+  columns = List.filled_by(@grid.counted.size, column => @column(column))
+  odd_rows = @odd_rows(columns)
   in_question = Set.of(odd_rows.flat_map(odd => odd.misses.map(portion => portion.count)))
   Wholes { columns: columns.map(column => column.without(in_question)), odd_rows }
 }
@@ -98,6 +120,10 @@ fn Context.odd_rows(self, columns: [Column]) -> List<OddRow> {
 }
 
 fn Column.without(self, cells: Set<Size>) -> Column {
+  claim result.outcomes.size == @outcomes.size and every at, outcome in result.outcomes {
+    outcome == @outcomes[at] or (outcome is :row_in_question and not cells.is_empty())
+  }
+
   outcomes: List<Outcome> = @outcomes.map(outcome => match outcome {
     :of_column_whole(portion) if cells.has(portion.count) => Outcome.row_in_question
     else => outcome
@@ -107,18 +133,27 @@ fn Column.without(self, cells: Set<Size>) -> Column {
 }
 
 fn Context.column(self, column: Size) -> Column {
+  claim result.accounts_for(@grid.counted[column])
+  claim every outcome in result.outcomes { outcome is not :row_in_question }
+  claim if @is_honest(@grid.counted[column]) { result.is_blameless(@ranges) }
+
   cells = @grid.counted[column]
   others = cells.filter(cell => cell.whole is none)
   whole = @best_whole(others)
+  prove if @is_honest(cells) and whole is some(best) {
+    every cell in cells { cell.whole is not none or @speaks_for(cell, best) }
+  }
+
   found = @indented_rows
     .filter_map(rows => groups.of_their_sum(rows, column, @grid, @counted, @ranges))
     .filter(group => not @all_fit(group, whole))
-  grouped = Map.of(found.flat_map(group => group.portions), portion => (portion.count, portion))
+  grouped = Map.of(found.flat_map(group => group.portions), portion => (portion.percent, portion))
 
-  outside = others.filter(cell => not grouped.has(cell.cell))
+  prove every _, portion in grouped { portion.is_within_rounding(@ranges) }
+  outside = others.filter(cell => not grouped.has(cell.percent))
   settled = if whole is some(best) and @is_sure(best, outside) { best } else { none }
   outcomes = cells.map(cell => {
-    if grouped.get(cell.cell) is some(portion) {
+    if grouped.get(cell.percent) is some(portion) {
       :of_group(portion)
     } else {
       @outcome(cell, settled)
@@ -136,9 +171,43 @@ fn Context.all_fit(self, group: Group, whole: Whole?) -> Bool {
 }
 
 fn Context.best_whole(self, cells: [Counted]) -> Whole? {
-  Whole.all
-    .filter(whole => @is_given(whole, cells))
-    .max_by(whole => cells.count(cell => @speaks_for(cell, whole)))
+  claim every whole: Whole {
+    if (every cell in cells { @gives(whole, cell) }) and result is some(best) {
+      every cell in cells { @speaks_for(cell, best) }
+    }
+  }
+
+  var best: Whole? = none, most = -1
+  for at, whole in Whole.all {
+    invariant most <= cells.size
+    invariant if best is some(chosen) and most == cells.size {
+      every cell in cells { @speaks_for(cell, chosen) }
+    }
+
+    invariant every done in Whole.all[..at] {
+      if not cells.is_empty() and every cell in cells { @gives(done, cell) } { most == cells.size }
+    }
+
+    fitting = @support_for(whole, cells)
+    if fitting > most and @is_given(whole, cells) { (best, most) = (whole, fitting) }
+  }
+
+  best
+}
+
+fn Context.support_for(self, whole: Whole, cells: [Counted]) -> Int {
+  claim 0 <= result <= cells.size
+  claim if every cell in cells { @gives(whole, cell) } { result == cells.size }
+  claim if result == cells.size {
+    every cell in cells { @speaks_for(cell, whole) }
+  }
+
+  var support = 0
+  for cell in cells {
+    if @speaks_for(cell, whole) { support += 1 }
+  }
+
+  support
 }
 
 fn Context.is_given(self, whole: Whole, cells: [Counted]) -> Bool {
@@ -147,6 +216,8 @@ fn Context.is_given(self, whole: Whole, cells: [Counted]) -> Bool {
 
 // 0 out of 0 can't be worked out, but that mustn't let a wrong whole beat the true one.
 fn Context.speaks_for(self, cell: Counted, whole: Whole) -> Bool {
+  claim if @gives(whole, cell) { result }
+
   given = @figure_for(cell, whole) else return false
   portion = @portion(cell, given) else return @ranges[cell.cell].printed == 0
   portion.is_possible(@ranges)
@@ -167,6 +238,14 @@ fn Outcome.misses(self, ranges: [Range]) -> Bool {
 }
 
 fn Context.outcome(self, cell: Counted, whole: Whole?) -> Outcome {
+  claim result is not :row_in_question
+  claim if result.checked() is some(portion) { portion.percent == cell.percent }
+  claim if result is not :of_own_whole(_) and result.checked() is some(portion) {
+    cell.whole is none
+      and whole is some(settled)
+      and (portion.is_within_rounding(@ranges) or not @speaks_for(cell, settled))
+  }
+
   if cell.whole is some(own) {
     return :of_own_whole(@portion(cell, own) else return :unworkable)
   }
@@ -179,6 +258,11 @@ fn Context.outcome(self, cell: Counted, whole: Whole?) -> Outcome {
 
 // Returns none unless the cell is in a total row, and fits in one of the ways that only those may.
 fn Context.as_a_total(self, cell: Counted) -> Outcome? {
+  claim result is none | some(:sum_of_its_parts)
+    or (result is some(:of_another_whole(portion))
+      and portion.percent == cell.percent
+      and portion.is_within_rounding(@ranges))
+
   row = @grid.row_of(cell.cell)
   sums = @table.totals
     .filter(total => total.direction is :down and total.group.total == row)
@@ -213,7 +297,7 @@ fn Context.portion_of(self, cell: Counted, whole: Whole) -> Portion? {
 fn Context.figure_for(self, cell: Counted, whole: Whole) -> Size? {
   (row, column) = (@grid.row_of(cell.cell), @grid.column_of(cell.cell))
   found = match whole {
-    :size => try @grid.sizes.get(column)
+    :size => try @grid.sizes[column]
     :total => @grid.cell(try @total_rows[row], column)
     :row_total => @grid.cell(row, try @total_columns[column])
   }
