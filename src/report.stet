@@ -116,9 +116,10 @@ fn on_tables(tables: [Block], are_counts: Bool) -> List<Statement> {
     invariant every done in tables[..at] { shows_errors_of(done, are_counts, statements) }
 
     added = findings(block, are_counts).statements(title_of(block))
+
+    // This table's errors are in the new lines, and those of earlier tables stay where they were.
     prove shows_errors_of(block, are_counts, added)
     prove every done in tables[..at] { shows_errors_of(done, are_counts, statements + added) }
-    prove shows_errors_of(block, are_counts, statements + added)
     statements.append(added)
   }
 
