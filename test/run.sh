@@ -72,6 +72,42 @@ for _ in $(seq 500); do cat one; done > book
 expect_exit 0 < book
 expect_text out '500 tables, 0 errors, 0 questions.'
 
+# Prints a table of counts with their percentages, with this many rows indented under one line. The
+# second argument is added to the first count, and the third to each column's size.
+counted() {
+  awk -v rows="$1" -v slip="$2" -v missing="$3" 'BEGIN {
+    state = 1
+    for (r = 1; r <= rows; r++) for (c = 1; c <= 10; c++) {
+      state = state * 16807 % 2147483647
+      count[r, c] = (r == 1 && c == 1) ? 1234 : state % 5000
+      count[r, 11] += count[r, c]
+      size[c] += count[r, c]
+      size[11] += count[r, c]
+    }
+    printf "|Place, n (%%)"
+    for (c = 1; c <= 11; c++) printf "|%s (n=%d)", c == 11 ? "Total" : "Kind " c, size[c] + missing
+    print "|\n|Towns|"
+    for (r = 1; r <= rows; r++) {
+      printf "|  Town %d", r
+      for (c = 1; c <= 11; c++)
+        printf "|%d (%.4f)", count[r, c] + (r == 1 && c == 1) * slip, 100 * count[r, c] / size[c]
+      print "|"
+    }
+  }'
+}
+
+counted 5000 0 0 > counts
+expect_exit 0 --counts counts
+expect_text out '60,000 checks made. They agree exactly.'
+
+counted 1000 900 0 > counts
+expect_exit 1 --counts counts
+expect_text out 'should 2134 be 1234 (two digits swapped)?'
+
+counted 1000 0 500000 > counts
+expect_exit 0 --counts counts
+expect_text out 'lines 3-1002 in column "Kind 1'
+
 printf 'a  1\n\377\n' > binary
 expect_exit 2 binary
 expect_text err "isn't UTF-8"
