@@ -65,6 +65,7 @@ Precision:
 
 Structure:
 - Two figures in parentheses, such as `(2,951) (2,702)`, are two cells even if one space parts them.
+- A cell such as `70/120 (58.3)` is never split, even in a table that has no counted cells.
 - A label that lines up with the second label of a row above isn't indented, since the first was only
   left blank.
 - A line with a cell such as `70 (58.3)` is a row, unless it's ruled off at the top or names years.
