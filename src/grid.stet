@@ -43,8 +43,9 @@ pub data Misaligned { line: Int }
 pub fn Grid.all_rows(self) -> List<Size> { List.filled_by(@rows.size, row => row) }
 pub fn Grid.all_columns(self) -> List<Size> { List.filled_by(@headings.size, column => column) }
 
+// The columns that still have something in them, once the statistics are left out.
 pub fn Grid.kept_columns(self) -> List<Size> {
-  @all_columns().filter(column => not @left_out.columns.has(column))
+  @all_columns().filter(column => @rows.any(row => row.entries[column] is not :blank))
 }
 
 // Cells are numbered across each row in turn, and the asides after them.

@@ -57,3 +57,9 @@ test "a row with only a P value heads a section, even right below the header" {
     "|%|A (n=100)|P|;|Sex||{each("0.81", "<0.001", "NS")}|;|  Men|10 (25)||;|  Women|30 (75)||"
   expect report_on(table).contains("their sum, 40") and unchecked_in(table) == [`column "P"`]
 }
+
+test "a column that only a statistic has a figure in isn't part of a total" {
+  table =
+    "%|A|B|Gap|Total;Age, mean (SD)|61 (9)|60 (9)|1.0|60 (9);a|3 (30)|2 (20)||5;b|7 (70)|8 (80)||15"
+  expect report_on(table).contains("= columns \"A\" + \"B\"\n")
+}
