@@ -31,6 +31,10 @@
     `not checked`, if only with its row or column.
 12. If a column's percentages were all honestly worked out from its size, its overall total or each
     row's overall total, none is called an error.
+13. That an unmarked row isn't the sum of other rows never gives an error or a correction. A row is
+    unmarked if it has a counted cell whose percentage isn't 100, and a label that doesn't suggest a total.
+14. No other total becomes an error just because an unmarked row isn't taken for its subtotal. If
+    that's why it misses, I get a question.
 
 ## Other rules
 Precision:

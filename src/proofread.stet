@@ -12,6 +12,7 @@ import ./precision { Precision, Role }
 import ./rounding { Range }
 import ./slips
 import ./structure { Structure }
+import ./unmarked
 import ./verdicts { Judgment }
 import ./wholes { Wholes }
 
@@ -67,6 +68,9 @@ pub fn table(block: Block, are_counts: Bool) -> Proofed {
     covers_counts(result.plan, result.wholes, result.structure.grid)
   }
 
+  // Rule 13 of NOTES.md: only a check that fails can be an error, or lead to a correction.
+  claim if succeeds { spares_unmarked_rows(result.plan, result.structure.grid, result.ranges) }
+
   // Rule 9 of NOTES.md: nothing is corrected if the rounding is unclear.
   claim if succeeds {
     result.is_unclear
@@ -98,6 +102,12 @@ spec fn is_sure(check: Check, structure: Structure, found: Wholes) -> Bool {
 spec fn covers_counts(planned: Plan, found: Wholes, grid: Grid) -> Bool {
   found.account_for(grid) and every portion: Portion {
     if found.has_checked(portion) { planned.checks.has(Check.portion(portion)) }
+  }
+}
+
+spec fn spares_unmarked_rows(planned: Plan, grid: Grid, ranges: [Range]) -> Bool {
+  every check in planned.checks {
+    if unmarked.is_its_sum(check, grid) { check.is_within_rounding(ranges) }
   }
 }
 

@@ -10,6 +10,7 @@ import ./lines
 import ./names
 import ./proofread { Proofed, Suggestion }
 import ./questions
+import ./unmarked
 import ./verdicts { Conflict, Verdict }
 
 pub type Report {
