@@ -138,6 +138,22 @@ Counted cells:
 - A column whose counted cells are all in groups, or all have their own wholes, gets no `read as`.
 - Questions on columns come before those on rows.
 
+Unmarked rows:
+- A row with no label isn't unmarked. Nor is one whose percentages are all 100, even by rounding.
+- A row's sum misses if it's beyond rounding in any column, counted or not, unless that holds rates and
+  the row lies among its parts.
+- Rows that are indented under a later heading aren't indented below the row.
+- A list after "of which" that misses is only included, even if it's off by one with `--counts`.
+- Each breakdown of a row is judged by itself, and only the first that misses is asked about.
+- A row that's in question counts as any such total does: it can be a whole, and can put in question a
+  total that takes it in.
+- Where a row turns out to be ordinary, a total that took it in takes in its supposed parts too, and is a
+  question if it then misses. One that only the figures point to keeps its parts, if it's unmarked
+  itself or those rows all lie beyond them. It's still the whole for those rows.
+- A total that misses is a question if it adds up better without an unmarked part, or without the parts
+  that are indented or ruled off above that one.
+- Sums that are impossible together are a question if one of them is an unmarked row's.
+
 Corrections:
 - A failing percentage that has a cell to itself counts as a failing row.
 - A correction repairs a sum if it brings it within rounding. The one that leaves the smallest gaps is

@@ -3,6 +3,7 @@
 import ./fit { Fit, Tally }
 import ./items { HeaderValue, Item, Items }
 import ./readings { Doubt, Group, Part, Rival }
+import ./unmarked
 
 // `table` has the precision that the sums will be judged by.
 pub fn review(take groups: List<Group>, table: Items, loose_line: Int? = none) -> List<Group> {
@@ -12,6 +13,7 @@ pub fn review(take groups: List<Group>, table: Items, loose_line: Int? = none) -
     group.doubt = stranded_part(group, table)
       else better_reading(group, table, totals)
       else lost_row(group, table, loose_line)
+      else unmarked.doubt_about(group, table)
   }
 
   in_question = groups.filter(is_in_question)
@@ -19,7 +21,7 @@ pub fn review(take groups: List<Group>, table: Items, loose_line: Int? = none) -
     if group.doubt is none { group.doubt = knock_on(group, in_question, table) }
   }
 
-  groups
+  unmarked.asked_once(groups, table)
 }
 
 // A wrong guess about one total can be the reason why another misses.
@@ -43,7 +45,7 @@ fn rests_on_figures(group: Group, table: Items) -> Bool {
     and group.parts.all(part => table.at(part.position).indent == total.indent)
 }
 
-fn misses(group: Group, table: Items) -> Bool {
+pub fn misses(group: Group, table: Items) -> Bool {
   own = fit_of(group.total, group.parts, table)
   own.misses + own.averages > 0
 }
@@ -92,11 +94,11 @@ fn better_reading(group: Group, table: Items, totals: Set<Size>) -> Doubt? {
   :fits_otherwise(better)
 }
 
-fn fit_of(total: Size, parts: [Part], table: Items) -> Fit {
+pub fn fit_of(total: Size, parts: [Part], table: Items) -> Fit {
   fit.measure(table.at(total).values, tallies_of(parts, table), table.rate_lanes)
 }
 
-fn tallies_of(parts: [Part], table: Items) -> List<Tally> {
+pub fn tallies_of(parts: [Part], table: Items) -> List<Tally> {
   var tallies = List.filled(table.rate_lanes.size, Tally {})
   for part in parts {
     for lane, value in table.at(part.position).values {
@@ -116,8 +118,32 @@ fn rivals(group: Group, table: Items, totals: Set<Size>) -> List<Rival> {
     + all_or_one(subtracted)
     + [all_the_rest(group, table)]
   additions.map(chosen => Rival { change: :add, items: chosen })
-    + all_or_one(unclaimed).map(chosen => Rival { change: :drop, items: chosen })
+    + (all_or_one(unclaimed) + counted_twice(parts, table)).map(chosen => Rival {
+      change: :drop,
+      items: chosen,
+    })
     + under_deductions(parts, table).map(chosen => Rival { change: :subtract, items: chosen })
+}
+
+// An unmarked part may be a subtotal of the parts that are indented or ruled off above it, though
+// it wasn't taken for one. Then either it or they should be left out.
+fn counted_twice(parts: [Size], table: Items) -> List<List<Size>> {
+  var subtotals = List<Size>(), runs = List<List<Size>>()
+  for at, part in parts {
+    row = table.at(part)
+    if not row.is_unmarked { continue }
+    outside = parts[..at].find_last_where(above => {
+      if row.is_set_off { table.at(above).is_set_off } else { table.at(above).indent <= row.indent }
+    })
+
+    start = (outside else -1) + 1
+    if start == at { continue }
+    subtotals.push(part)
+    runs.push(parts[start..at])
+  }
+
+  if runs.size > 1 { runs.insert(0, runs.flat_map(run => run)) }
+  all_or_one(subtotals) + runs
 }
 
 // Every item on the same side of a total as its parts that isn't already added to it.

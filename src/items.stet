@@ -4,6 +4,7 @@ import ./fit { Value }
 import ./grid { Grid, RowKind }
 import ./labels { Wording }
 import ./precision { Precision }
+import ./unmarked
 
 pub data Item {
   position: Size,  // the row's or column's index in the grid
@@ -11,7 +12,8 @@ pub data Item {
   label: Text,
   wording: Wording,
   indent: Int = 0,
-  is_set_off: Bool = false,  // A rule above it, or the lack of a label, hints that it's a total.
+  is_set_off: Bool = false,   // A rule above it, or the lack of a label, hints that it's a total.
+  is_unmarked: Bool = false,  // It has counted cells, and nothing says that it's a total.
   is_subtracted: Bool,
   values: List<Value>,  // There's one for each lane.
 }
@@ -43,6 +45,10 @@ fn Items.new(
 pub fn Items.at(self, position: Size) -> read Item {
   if find(@list, position) is some(at) { return @list[at] }
   @statistics[find(@statistics, position) else panic("a total and its parts are items")]
+}
+
+pub fn Items.after(self, position: Size) -> [Item] {
+  @list[@list.partition_point(item => item.position <= position)..]
 }
 
 pub fn Items.figure_positions(self) -> List<Size> {
@@ -118,6 +124,7 @@ fn is_subtracted(label: Str, values: [Value]) -> Bool {
 pub fn of_rows(grid: Grid, precision: Precision) -> Items {
   rate_lanes = List.filled_by(grid.headings.size, column => is_marked_rate(grid, column))
   statistics = statistic_rows(grid)
+  unmarked_rows = unmarked.rows(grid)
   ignored = [RowKind.rule, RowKind.gap].filter(kind => is_between_most_rows(grid, kind))
 
   var list = List<Item>(), left_out = List<Item>()
@@ -136,6 +143,7 @@ pub fn of_rows(grid: Grid, precision: Precision) -> Items {
       wording: if is_bare and is_ruled { :subtotal } else { labels.wording(row.label) },
       indent: if is_bare { 0 } else { row.indent },
       is_set_off: is_ruled or is_bare,
+      is_unmarked: unmarked_rows.has(position),
       is_subtracted: is_subtracted(row.label, values),
       values,
     }

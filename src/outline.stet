@@ -6,6 +6,7 @@ import ./by_indentation
 import ./by_label
 import ./items { Item, Items }
 import ./readings { Finding, Group, Open }
+import ./unmarked
 
 data Convention {
   totals_lead: Bool,    // A row that's labeled as a total comes before its parts.
@@ -18,19 +19,22 @@ data Attempt {
   table: read Items,
   convention: Convention,
   groups: List<Group> = [],
-  evidence: Int = 0,
-  sure_count: Int = 0,
+  sure: List<Group> = [],  // those that the layout points to, and that aren't in doubt
 }
 
-pub fn infer(table: Items) -> List<Group> {
+pub fn infer(table: Items) -> List<Group> { infer_judged_by(table, table) }
+
+// `judged` is the same table, with the precision that its sums will be judged by.
+pub fn infer_judged_by(table: Items, judged: Items) -> List<Group> {
   var best: Attempt? = none
   for convention in conventions_for(table) {
     attempt = attempt_with(table, convention)
-    if best is some(earlier) and attempt.score() <= earlier.score() { continue }
+    if best is some(earlier) and attempt.score(judged) <= earlier.score(judged) { continue }
     best = attempt
   }
 
-  (best else panic("there's always a convention")).groups.sorted_by(group => group.total)
+  groups = (best else panic("there's always a convention")).groups
+  unmarked.without_mistaken(groups.sorted_by(group => group.total), judged)
 }
 
 // The commonest come first, and win a tie.
@@ -60,8 +64,19 @@ fn choices(is_open: Bool) -> List<Bool> {
 }
 
 // Only totals that the layout points to are scored. So a doubtful match of figures is believed, or
-// a strong one is dismissed, only if that makes those totals add up.
-fn Attempt.score(self) -> (Int, Int) { (@evidence, @sure_count) }
+// a strong one is dismissed, only if that makes those totals add up. An ordinary row that only
+// comes near a sum is no sign of a convention.
+fn Attempt.score(self, judged: Items) -> (Int, Int) {
+  believed = @sure.filter(group => not unmarked.is_mistaken(group, judged))
+  sure = if believed.size < @sure.size and unmarked.were_meant(@groups, judged) {
+    @sure
+  } else {
+    believed
+  }
+
+  confirmed = sure.filter(group => group.fit.confirms())
+  (confirmed.sum(group => group.fit.evidence + group.fit.matches), sure.size)
+}
 
 // Totals above their parts are found first, by going up, and then those below their parts. A total
 // of the whole table at the other end waits until its subtotals are known.
@@ -164,10 +179,6 @@ fn is_confirmed(finding: Finding) -> Bool {
 }
 
 fn Attempt.record(edit self, finding: Finding) {
-  for group in finding.groups {
-    @groups.push(group)
-    if group.doubt is not none { continue }
-    @sure_count += 1
-    if group.fit.confirms() { @evidence += group.fit.evidence + group.fit.matches }
-  }
+  @groups.extend(finding.groups)
+  @sure.extend(finding.groups.filter(group => group.doubt is none))
 }

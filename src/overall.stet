@@ -32,7 +32,7 @@ pub fn totals(table: Structure, direction: Direction) -> List<Size?> {
 fn tops_of(count: Size, groups: [Group]) -> List<Size> {
   var parents: List<Size?> = List.filled(count, none)
   for group in groups {
-    for part in group.parts { parents[part.position] = group.total }
+    for part in group.parts + group.freed { parents[part.position] = group.total }
   }
 
   List.filled_by(count, position => {

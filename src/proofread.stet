@@ -1,6 +1,6 @@
 // Takes one table from its lines to its verdicts and corrections.
 import ./blocks { Block }
-import ./checks { Check }
+import ./checks { Check, Direction }
 import ./clarity
 import ./corrections { Correction }
 import ./figure { Figure }
@@ -69,7 +69,9 @@ pub fn table(block: Block, are_counts: Bool) -> Proofed {
   }
 
   // Rule 13 of NOTES.md: only a check that fails can be an error, or lead to a correction.
-  claim if succeeds { spares_unmarked_rows(result.plan, result.structure.grid, result.ranges) }
+  claim if succeeds {
+    spares_unmarked_rows(result.plan, result.structure.grid, result.ranges)
+  }
 
   // Rule 9 of NOTES.md: nothing is corrected if the rounding is unclear.
   claim if succeeds {
@@ -82,8 +84,8 @@ pub fn table(block: Block, are_counts: Bool) -> Proofed {
   precision = precision.of(arranged, block.notes, are_counts)
   is_all_percentages = labels.names_a_percentage(block.caption?.text else "")
   var structure = structure.infer(arranged, precision)
-  (plan, roles, wholes) = settle(edit structure, precision, is_all_percentages)
-  var ranges = precision.ranges(structure.grid, cell => roles[cell])
+  (plan, roles, wholes, settled) = settle(edit structure, precision, is_all_percentages)
+  var ranges = settled
   judgment = verdicts.judge(plan.checks, ranges)
   is_unclear = clarity.is_unclear(block, structure.grid, precision, roles)
   suggestions: List<Suggestion> = if is_unclear {
@@ -170,26 +172,32 @@ spec fn are_settled(planned: Plan, grid: Grid, precision: Precision, roles: [Rol
 }
 
 // Plans the checks, and doubts any total that then adds up nowhere, as it may not be a sum at all.
-// That goes by the very sums that would be judged, so it holds however the total was inferred.
-// Each round but the last leaves fewer totals that are sure.
+// Nor may an unmarked row that misses anywhere. That goes by the very sums that would be judged, so
+// it holds however the total was inferred. Each round but the last leaves fewer totals that are
+// sure.
 fn settle(
   edit structure: Structure,
   precision: Precision,
   is_all_percentages: Bool,
-) -> (Plan, List<Role>, Wholes) {
+) -> (Plan, List<Role>, Wholes, List<Range>) {
   claim structure.grid == old structure.grid
   claim every check in result.0.checks { is_sure(check, structure, result.2) }
   claim covers_counts(result.0, result.2, structure.grid)
   claim are_settled(result.0, structure.grid, precision, result.1)
+  claim spares_unmarked_rows(result.0, structure.grid, result.3)
+  claim precision.are_ranges_for(result.3, structure.grid, result.1)
 
   loop {
     var planned = plan.make(structure, precision)
     roles = planned.roles(structure, precision, is_all_percentages)
-    found = wholes.infer(structure, precision.ranges(structure.grid, cell => roles[cell]))
+    ranges = precision.ranges(structure.grid, cell => roles[cell])
+    found = wholes.infer(structure, ranges)
     planned.checks.append(found.checked().map(portion => Check.portion(portion)))
-    ranges = precision.lenient().ranges(structure.grid, cell => roles[cell])
-    doubted = planned.adding_up_nowhere(structure.grid, ranges)
-    if doubted.is_empty() { return (planned, roles, found) }
+    lenient = precision.lenient().ranges(structure.grid, cell => roles[cell])
+    var doubted = planned.adding_up_nowhere(structure.grid, lenient)
+    missing = unmarked.failing_rows(planned.checks, structure.grid, ranges)
+    if doubted.is_empty() and missing.is_empty() { return (planned, roles, found, ranges) }
+    for row in missing { doubted.add((Direction.down, row)) }
     structure.doubt(doubted, precision)
   }
 }

@@ -88,7 +88,8 @@ fn consequence(total: Total, table: Proofed) -> Text {
 fn with_exact_hundreds(total: Total, table: Proofed) -> List<Range> {
   var ranges = copy table.ranges
   for sum in table.structure.sums_of(total) {
-    if ranges[sum.total].printed == precision.hundred {
+    is_a_count = table.structure.grid.has_counts(table.structure.grid.column_of(sum.total))
+    if ranges[sum.total].printed == precision.hundred and not is_a_count {
       ranges[sum.total] = rounding.exactly(precision.hundred)
     }
   }

@@ -18,7 +18,14 @@ pub type Doubt =
   | is_partial        // The parts follow "of which", so they needn't add up.
 
 pub data Part { position: Size, is_subtracted: Bool }
-pub data Group { total: Size, parts: List<Part>, doubt: Doubt?, fit: Fit }
+
+pub data Group {
+  total: Size,
+  parts: List<Part>,
+  doubt: Doubt?,
+  fit: Fit,
+  freed: List<Part> = [],  // It took these in by way of a row that turned out to be no subtotal.
+}
 
 // Another way to take some of the items beside a total.
 pub type Change = add | subtract | drop

@@ -265,6 +265,7 @@ fn Findings.add_conflicts(edit self, table: Proofed) {
 
   grid = table.structure.grid
   has_errors = table.judgment.verdicts.has(Verdict.error)
+  may_be_no_sums = unmarked.sums_among(table.plan.checks, grid)
   for conflict in table.judgment.conflicts {
     mismatches = conflict.checks
       .filter(at => table.judgment.verdicts[at] is :in_conflict)
@@ -273,7 +274,7 @@ fn Findings.add_conflicts(edit self, table: Proofed) {
       @unchecked.append(
         mismatches.map(text => "{text} It can't be excused until the errors are mended.")
       )
-    } else if conflict.is_certain {
+    } else if conflict.is_certain and not conflict.checks.any(at => may_be_no_sums[at]) {
       @errors.push(
         "No unrounded figures satisfy all the sums for {totals_in(conflict, table)} at once, though rounding could explain each alone. {mismatches.join(" ")}"
       )

@@ -8,6 +8,7 @@ import ./outline
 import ./precision { Precision, hundred }
 import ./readings { Group }
 import ./rounding { Range, Sum, Term }
+import ./unmarked
 
 pub data Structure {
   grid: Grid,
@@ -22,9 +23,10 @@ pub data Total { group: Group, direction: Direction }
 
 pub fn infer(take grid: Grid, precision: Precision) -> Structure {
   lenient = precision.lenient()
+  judged = items.of_rows(grid, precision)
   rows = doubts.review(
-    outline.infer(items.of_rows(grid, lenient)),
-    items.of_rows(grid, precision),
+    outline.infer_judged_by(items.of_rows(grid, lenient), judged),
+    judged,
     grid.loose_line,
   )
   columns = bases.infer(grid, lenient, rows)
@@ -37,8 +39,8 @@ pub fn infer(take grid: Grid, precision: Precision) -> Structure {
   structure
 }
 
-// Makes questions of these total rows and columns. Percentages may have been explained by taking
-// one of them for a misprint, so they're inferred again.
+// Makes questions of these total rows and columns, or ordinary rows of those that are mistaken.
+// Percentages may have been explained by taking one for a misprint, so they're inferred again.
 pub fn Structure.doubt(edit self, doubted: Set<(Direction, Size)>, precision: Precision) {
   for edit total in @totals {
     if total.group.doubt is none and doubted.has((total.direction, total.group.total)) {
@@ -46,7 +48,12 @@ pub fn Structure.doubt(edit self, doubted: Set<(Direction, Size)>, precision: Pr
     }
   }
 
-  rows = @totals.filter(total => total.direction is :down).map(total => total.group)
+  rows = unmarked.without_mistaken(
+    @totals.filter(total => total.direction is :down).map(total => total.group),
+    items.of_rows(@grid, precision),
+  )
+  @totals = rows.map(group => Total { group, direction: :down })
+    + @totals.filter(total => total.direction is :across)
   @columns = bases.infer(@grid, precision.lenient(), rows)
 }
 

@@ -140,6 +140,9 @@ test "a class of events is checked if it adds up, and otherwise gets one questio
   classes = List.filled_by(3, _ => trial.class())
   text = report.of(trial.manuscript(classes.flat_map(rows => rows)), are_counts: true).text
 
+  // An event that adds up the next rows by chance may be taken for their total, as any row may.
+  if text.contains(`Is "Event"`) or text.contains(`read as: "Event"`) { return }
+
   columns = with_total(trial.sizes).size
   var checks = 9 * columns + if arms > 1 { 9 } else { 0 }
   for at, rows in classes {
@@ -189,4 +192,117 @@ test "a total isn't an error because an unmarked subtotal isn't the sum of its p
   rows.push(Printed { label: "Total", counts: trial.sizes })
   text = report.of(trial.manuscript(rows), are_counts).text
   expect tagged("ERROR", text) == [] and tagged("CORRECTION?", text) == []
+}
+
+// Takes the rows of a column of 200, with a semicolon for each line break and a dot for each
+// indent. A count that's given alone gets its true percentage.
+fn report_on(rows: Str, are_counts: Bool = true, heading: Str = "A (n=200)") -> Text {
+  body = rows.split(';').map(row => {
+    parts = row.split('|').list()
+    cells = parts[1..].map(cell => {
+      if cell.to_int() is some(count) { "{count} ({count / 2}.{count % 2 * 5})" } else { "{cell}" }
+    })
+
+    as_line(parts[0].replace(".", "  "), cells)
+  })
+
+  headings = heading.split('|').map(each => "{each}")
+  report.of("{as_line("Patients, n (%)", headings)}\n{body.join("\n")}", are_counts).text
+}
+
+const sexes = "Sex;.Men|110;.Women|90"
+const agreed = "They agree exactly.\n\n1 table, 0 errors, 0 questions.\n"
+
+test "a rule doesn't mark a row, but a total's label or the lack of any does" {
+  expect report_on("{sexes};{each("", "-----;")}White|190").ends_with(agreed)
+  expect report_on("{sexes};{each("Total", "Subtotal", "All patients", "")}|190")
+    .contains("is 190, but the sum of lines 3-4 is 200.")
+}
+
+test "an unmarked row that adds up is a total, and so is one that rounding explains" {
+  expect report_on("Sick|40;.a|25;.b|15").contains(`read as: "Sick" (line 2) = lines 3-4`)
+  expect report_on(".a|25;.b|15;Sick|40").contains(`read as: "Sick" (line 4) = lines 2-3`)
+  expect report_on("Sick|41;.a|25;.b|15", are_counts: false).contains("rounding is justified")
+  expect report_on("Sick|41;.a|25;.b|15").contains("0 errors, 1 question")
+}
+
+test "rows that are indented under the next heading aren't a row's own" {
+  rows = "Treated|149|148;Outcome;.Completed|131|125;.Stopped|19|23"
+  expect report_on(rows, heading: "A (n=200)|B (n=200)").ends_with(agreed)
+}
+
+test "a list after 'of which' that's off by one is only included" {
+  text = report_on("Sick|40|30;.of which a|25|20;.of which b|14|10", heading: "A (n=200)|B (n=200)")
+  expect text.contains(`"Sick" (line 2) includes lines 3-4`) and text.ends_with(agreed)
+}
+
+test "a row that's broken down twice gets one question" {
+  text = report_on("Sick|80;.Sex;..Men|50;..Women|31;.Age;..Old|45;..Young|{each(36, 37)}")
+  expect text.count("QUESTION") == 1 and text.contains("meant to be the sum of lines 4-5?")
+}
+
+test "a count of 100 in a question isn't taken for an exact 100 percent" {
+  expect report_on(
+    "Sick|100|60;.a|70|35;.b|35|25",
+    are_counts: false,
+    heading: "A (n=200)|B (n=200)",
+  ).contains("The gap is 5, and rounding can explain less than 1.5.")
+}
+
+test "a row that comes near the rows above it doesn't hide the totals that head their parts" {
+  expect tagged("read as", report_on("{sexes};White|199;Sick|4;.a|3;.b|1"))
+    .has(`"Sick" (line 6) = lines 7-8`)
+  expect report_on("{sexes};White|190;Sick|40;.a|35;.b|25").contains(`Is "Sick" (line 6) meant`)
+}
+
+test "nor is it asked about the next rows, if the table's subtotals come last" {
+  expect report_on(".a|43;.b|30;North|70;.c|81;.d|52;South|130").ends_with(agreed)
+}
+
+test "a total that has lost a subtotal is a question, and is still the whole" {
+  north = each(".a|43;.b|30;North|70", ".a|43;.b|27;North|74", ".a|43;.b|27;North|20")
+  text = report_on("{north};.c|81;.d|49;South|130;Total|200", heading: "A")
+  expect tagged("QUESTION", text) is [question] and question.starts_with(`Is "Total" (line 8)`)
+  expect text.contains("has percentages of its total") and text.contains(" 0 errors")
+}
+
+test "so is one that misses because a subtotal wasn't found" {
+  expect report_on("Wales|130;North;.a|43;.b|{each(27, 57)};Northern|70;Total|200")
+    .contains(" 0 errors, 1 question")
+  expect report_on("a|103;b|90;-----;North|170;c|2;d|1;-----;South|3;Total|173")
+    .contains(" 0 errors, 1 question")
+}
+
+test "a total takes in the rows that an ordinary row was taken to add up" {
+  rows = ".a|43;.b|27;North|70;Wales;.c|40;.d|26;Scotland|64"
+  expect report_on("{rows};Total|200").contains(`read as: "Total" (line 9) = lines 4, 6-8`)
+  expect report_on("White;.c|70;.d|31;Asian|99;Total|209 (100)", heading: "A")
+    .contains("ERROR: \"Total\" (line 6) is 209, but the sum of lines 3-5 is 200.")
+}
+
+test "a row that heads its parts takes in no others" {
+  expect report_on("Class|11;.a|6;.b|5;Class|8;.Event|8;.b|4;Class|5;.a|3;.b|2")
+    .contains(`Is "Class" (line 5) meant to be the sum of lines 6-7?`)
+}
+
+test "a total that only the figures show needn't, and is still the whole for those rows" {
+  (percent, errors) = each(("14.1", 0), ("41.1", 1))
+  allotted = "Randomised|2000 (100)|2000 (100);Excluded|410 (20.5)|320 (16)"
+  outcomes = "Completed|1310 (65.5)|1250 (62.5);Stopped|281 ({percent})|430 (21.5)"
+  text = report_on("{allotted};Treated|1590 (79.5)|1680 (84);{outcomes}", heading: "A|B")
+  expect text.contains(`read as: "Randomised" (line 2) = lines 3-4`)
+  expect text.contains(" 0 questions") and text.count("ERROR") == errors
+}
+
+test "a miss beside the counted cells is no error either" {
+  headings = "A (n=200)|Price"
+  expect report_on("Sick|40|$31;.a|25|$20;.b|15|$10", heading: headings)
+    .contains("0 errors, 1 question")
+  expect report_on(".a|25|$20;.b|15|$10;Sick|40|$31", heading: headings).ends_with(agreed)
+}
+
+test "sums that are impossible together are a question if one is an unmarked row's" {
+  (label, verdict) = each(("Sick", "0 errors, 1 question"), ("Subtotal", "1 error, 0 questions"))
+  rows = ".a|10;.b|10;.c|10;.d|10;{label}|42;e|10;Total|53"
+  expect report_on(rows, are_counts: false).contains(verdict)
 }

@@ -41,13 +41,12 @@ spec fn describes(sentence: Str, verdict: Verdict, table: Proofed) -> Bool {
 // Some sums are impossible together, and neither another error nor an unmarked row could be the
 // cause.
 spec fn has_clash(table: Proofed) -> Bool {
-  not table.judgment.verdicts.has(Verdict.error)
-    and any conflict in table.judgment.conflicts {
-      conflict.is_certain and every at in conflict.checks {
-        table.plan.checks.get(at) is some(check)
-          and not unmarked.is_its_sum(check, table.structure.grid)
-      }
+  not table.judgment.verdicts.has(Verdict.error) and any conflict in table.judgment.conflicts {
+    conflict.is_certain and every at in conflict.checks {
+      table.plan.checks.get(at) is some(check)
+        and not unmarked.is_its_sum(check, table.structure.grid)
     }
+  }
 }
 
 spec fn is_clean(table: Proofed) -> Bool {
