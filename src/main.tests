@@ -856,3 +856,44 @@ test "a row of 100s is a total, whatever its label" with scenarios {
     """
   expect_report(manuscript, printed, exit_code: 1, args: "--counts")
 }
+
+test "a section's heading may say that its rows have percentages" with scenarios {
+  manuscript = """
+    Table 7. Participants
+
+    Characteristic   Cases (n=85)   Controls (n=170)
+    Smoking, n (%)
+      Never             30 (35.3)          90 (52.9)
+      Former            34 (40.0)          50 (29.4)
+      Current           21 (42.7)          30 (17.6)
+    """
+  printed = """
+    Table 7. Participants (line 1)
+      read as: column "Cases (n=85)" has percentages of 85
+      read as: column "Controls (n=170)" has percentages of 170
+      ERROR: "Current" (line 7) in column "Cases (n=85)" is 42.7, but 21 out of 85 is 24.7%. Rounding allows only 24.7%.
+      verdict: 6 checks made. A note about rounding would not cover this table.
+
+    1 table, 1 error, 0 questions.
+    """
+  expect_report(manuscript, printed, exit_code: 1, args: "--counts")
+}
+
+test "it says nothing of other rows" with scenarios {
+  manuscript = """
+    Characteristic   Cases (n=85)
+    Age, years            61 (10)
+    Smoking, n (%)
+      Never             30 (35.3)
+      Ever              55 (64.7)
+    """
+  printed = """
+    Table at line 1
+      read as: column "Cases (n=85)" has percentages of 85
+      QUESTION: What figure is meant by "61 (10)", at "Age, years" (line 2)? It can't be read.
+      verdict: 2 checks made. Settle the questions before relying on a note about rounding.
+
+    1 table, 0 errors, 1 question.
+    """
+  expect_report(manuscript, printed, exit_code: 3, args: "--counts")
+}
