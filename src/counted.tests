@@ -94,3 +94,74 @@ test "a column of plain zeros beside counted cells holds counts too" {
   found = report.of(table, are_counts: true)
   expect found.questions == 0 and found.text.contains(`= columns "A, n (%)" + "B, n (%)"`)
 }
+
+type Depth = Int where 0 <= it <= 3
+type Mark = unmarked | sign | word
+type Separator = spaces | tabs | bars
+
+data Drawn {
+  depth: Depth,
+  mark: Mark,
+  has_figures: Bool,
+  has_own_whole: Bool,
+  follows_a_rule: Bool,
+}
+
+fn Drawn.printed(self, at: Size, separator: Separator) -> Text {
+  name = match @mark {
+    :unmarked => "Kind"
+    :sign => "Kind, n (%)"
+    :word => "Kind, percent"
+  }
+
+  // Labels that all end together would be set right, and not indented.
+  indent = if separator is :tabs { "\t" } else { "  " }
+  label = "{indent.repeat(@depth)}{"Long ".repeat(2 * at)}{name}"
+  cell = if not @has_figures { "" } else if @has_own_whole { "7/10 (70)" } else { "7 (70)" }
+  line = match separator {
+    :spaces => "{label.pad_end(90)}{cell.pad_start(9)}"
+    :tabs => "{label}\t{cell}"
+    :bars => "|{label}|{cell}|"
+  }
+
+  if @follows_a_rule { "-----\n{line}" } else { line }
+}
+
+// A row is under a line if it's indented further, and so is everything between them.
+fn is_marked_in(rows: [Drawn], at: Size) -> Bool {
+  (at + 1).any_below(line => {
+    rows[line].mark is not :unmarked
+      and rows[line + 1..at + 1].all(row => row.depth > rows[line].depth)
+  })
+}
+
+test "a cell is counted just if its row, or a line that it's indented under, has a percent mark" (
+  drawn: [Drawn],
+  separator: Separator,
+) {
+  // A heading with no row after it would be a note on the whole table.
+  plain = Drawn {
+    depth: 0,
+    mark: :unmarked,
+    has_figures: true,
+    has_own_whole: false,
+    follows_a_rule: true,
+  }
+
+  rows = [plain] + drawn.first_items(5) + [plain]
+  body = List.filled_by(rows.size, at => rows[at].printed(at, separator))
+  header = match separator {
+    :spaces => "{"Item".pad_end(90)}    Cases"
+    :tabs => "Item\tCases"
+    :bars => "|Item|Cases|"
+  }
+
+  expected = List
+    .filled_by(rows.size, at => at)
+    .filter(at => rows[at].has_figures and is_marked_in(rows, at))
+  table = grid_of("{header}\n{body.join("\n")}")
+  found = table.counted
+    .flat_map(cells => cells)
+    .map(each => table.rows[table.row_of(each.cell)].label.count("Long") / 2)
+  expect found == expected
+}
