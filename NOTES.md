@@ -1,10 +1,10 @@
 # Notes
 
 ## Open questions about the spec
-- Should a section's heading, such as "Smoking, n (%)", make counted cells of the rows under it? The
-  ticket names only the cell, its row's label, the header and the notes, so they stay unreadable.
-- Should a column of sizes, headed "N", be a whole for each row? It's none of the three wholes unless
-  it's found to be a total, so the counted columns beside it get a question.
+- Should an unmarked row that's level with its parts, has no rule above it and isn't their sum be
+  suspected of being a subtotal? Nothing shows that it is one, so a "Total" of one column that takes in
+  both it and its parts is an error. That follows "other rows are treated as today", though rule 13 could
+  be read against it.
 
 ## Rules that must always hold
 1. Rounding is never blamed unless there are unrounded figures that would print as these do, and
@@ -119,6 +119,7 @@ Counted cells:
   them may have a footnote's mark.
 - "Percentage" and "per cent" say "percent", and "percentile" doesn't. Any % sign in the header or the
   notes will do, even that of "95% CI".
+- A row with no label isn't indented under any line. Nor are labels that are only set right.
 - A column with a counted cell holds amounts, whatever its heading or the caption says, and even if it
   comes to 100. So does a total column that takes it in, and a column of zeros beside it.
 - A statistic is listed even if its cells aren't figures, as with "61 (52 to 70)". A row that has only

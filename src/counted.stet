@@ -38,18 +38,30 @@ fn mentions_percent(text: Str) -> Bool {
     or " {labels.words_of(text).join(" ")} ".contains(" per cent ")
 }
 
-fn is_marked_throughout(block: Block) -> Bool {
-  mentions_percent(block.notes) or block.header.any(line => mentions_percent(line.text))
+// The numbers of the lines whose cells needn't have % signs of their own. A mark in a label covers
+// its row, and all the rows that are indented under it.
+fn marked_lines(rows: [Row], block: Block) -> Set<Int> {
+  is_throughout =
+    mentions_percent(block.notes) or block.header.any(line => mentions_percent(line.text))
+  var marked = Set<Int>()
+  for at, above in grid.lines_above(rows) {
+    is_under_a_mark = above is some(line) and marked.has(rows[line].line)
+    if is_throughout or is_under_a_mark or mentions_percent(rows[at].label) {
+      marked.add(rows[at].line)
+    }
+  }
+
+  marked
 }
 
 pub fn has_the_form(line: Line) -> Bool { line.fields.any(field => parse(field.text) is not none) }
 
 // Says whether a table has counted cells, before it's arranged.
 pub fn is_in(block: Block) -> Bool {
-  is_marked = is_marked_throughout(block)
-  block.body.any(line => line.fields.any(field => {
-    parse(field.text) is some(printed) and (is_marked or printed.is_marked_by(line.fields[0].text))
-  }))
+  if not block.body.any(has_the_form) { return false }
+  rows = grid.unarranged_rows(block)
+  marked = marked_lines(rows, block)
+  rows.any(row => row.entries.size.any_below(column => cell_in(row, column, marked) is not none))
 }
 
 // Lets each count stand for its cell while tables are found and laid out, and each mean or median
@@ -102,16 +114,16 @@ fn rows_in_header(block: Block) -> List<Int> {
 // Leaves each counted cell with its count, and sets its other figures aside. Statistics are left
 // out first, since that changes how the cells are numbered.
 pub fn read(edit table: Grid, block: Block) {
-  is_marked = is_marked_throughout(block)
+  marked = marked_lines(table.rows, block)
   has_counts = table.all_columns()
-    .map(column => table.rows.any(row => cell_in(row, column, is_marked) is not none))
+    .map(column => table.rows.any(row => cell_in(row, column, marked) is not none))
   if not has_counts.has(true) { return }
 
   left_out.remove_statistics(edit table, has_counts)
   table.left_out.header_lines = rows_in_header(block)
   for column in table.all_columns() {
     for row in table.all_rows() {
-      printed = cell_in(table.rows[row], column, is_marked) else continue
+      printed = cell_in(table.rows[row], column, marked) else continue
       table.rows[row].entries[column] = :number(printed.count)
       percent = set_aside(edit table, printed.percent, is_percentage: true)
       whole = printed.whole.map(number => set_aside(edit table, number, is_percentage: false))
@@ -124,14 +136,10 @@ pub fn read(edit table: Grid, block: Block) {
   }
 }
 
-fn cell_in(row: Row, column: Size, is_marked: Bool) -> Printed? {
+fn cell_in(row: Row, column: Size, marked: Set<Int>) -> Printed? {
   :unreadable(text) = row.entries[column] else return none
   printed = try parse(text)
-  if is_marked or printed.is_marked_by(row.label) { printed } else { none }
-}
-
-fn Printed.is_marked_by(self, label: Str) -> Bool {
-  @percent.has_percent_sign or mentions_percent(label)
+  if printed.percent.has_percent_sign or marked.has(row.line) { printed } else { none }
 }
 
 // Returns the number that the figure goes by.

@@ -1,3 +1,4 @@
+import ./lines
 import ./report
 import ./samples { grid_of }
 
@@ -116,7 +117,7 @@ fn Drawn.printed(self, at: Size, separator: Separator) -> Text {
 
   // Labels that all end together would be set right, and not indented.
   indent = if separator is :tabs { "\t" } else { "  " }
-  label = "{indent.repeat(@depth)}{"Long ".repeat(2 * at)}{name}"
+  label = "{indent.repeat(@depth)}{"z".repeat(10 * at)}{name}"
   cell = if not @has_figures { "" } else if @has_own_whole { "7/10 (70)" } else { "7 (70)" }
   line = match separator {
     :spaces => "{label.pad_end(90)}{cell.pad_start(9)}"
@@ -162,6 +163,22 @@ test "a cell is counted just if its row, or a line that it's indented under, has
   table = grid_of("{header}\n{body.join("\n")}")
   found = table.counted
     .flat_map(cells => cells)
-    .map(each => table.rows[table.row_of(each.cell)].label.count("Long") / 2)
+    .map(each => table.rows[table.row_of(each.cell)].label.count("z") / 10)
   expect found == expected
+}
+
+test "a heading's mark covers a statistic's rows, and rows beyond a blank line" {
+  table = "Item                Cases\nAge, mean (%)    61 (10)\n  Old             7 (70)\n\n  Young           3 (30)"
+  expect counted_in(table) == 2
+}
+
+test "a label that's only set right isn't under the one before it" {
+  table = "          Item       Cases\nSmoking, n (%)          12\n         Never   7/10 (70)\n          Ever      3 (30)"
+  expect counted_in(table) == 0 and not is_in(blocks.find(lines.read(table))[0])
+}
+
+test "rules or headings of one length don't hide the indentation between tabs" {
+  section = each("Smoking, n (%)", "-----\nSmoking, n (%)")
+  expect counted_in("Item\tCases\n{"{section}\n  a\t7 (70)\n  b\t3 (30)\n".repeat(3)}") == 6
+  expect counted_in("Item\tCases\n{"-----\nSex, %\t10\n  a\t7 (70)\n".repeat(3)}") == 3
 }

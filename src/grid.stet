@@ -64,6 +64,19 @@ pub fn Grid.entry(self, cell: Size) -> read Entry {
 
 pub fn Grid.has_counts(self, column: Size) -> Bool { not @counted[column].is_empty() }
 
+// For each row, gives the line that it's indented directly under. One with no label is under none.
+pub fn lines_above(rows: [Row]) -> List<Size?> {
+  var found: List<Size?> = List.filled(rows.size, none), above = List<Size>()
+  for at, row in rows {
+    if row.kind is :rule | :gap or row.label.is_empty() { continue }
+    while above.last() is some(last) and rows[last].indent >= row.indent { _ = above.pop() }
+    found[at] = above.last()
+    above.push(at)
+  }
+
+  found
+}
+
 // The stretch of each line that a column takes up.
 data Extent { start: Int, end: Int }
 
@@ -80,9 +93,10 @@ pub fn arrange(block: Block) -> Grid {
 
 fn lay_out(block: Block) -> Grid {
   splits = split_off_labels(block.body)
-  extents = extents_of(splits, statistic_headings(block))
+  has_counts = counted.is_in(block)
+  extents = extents_of(splits, if has_counts { statistic_headings(block) } else { [] })
   if count_in_every_row(block, splits, extents) is some(count) {
-    return by_order(block, splits, count)
+    return by_order(block, splits, count, has_counts)
   }
 
   var rows = List<Row>()
@@ -102,10 +116,20 @@ fn lay_out(block: Block) -> Grid {
     header_figures: block.header.flat_map(
       line => figures_among(headings_over([line], extents), line)
     ),
-    rows: tidied(rows, splits),
+    rows: tidied(rows, splits, has_counts),
     loose_line: block.loose_line,
     counted: List.filled(extents.size, []),
   }
+}
+
+// The rows as they'd be in a table with counted cells, before those are put in columns.
+pub fn unarranged_rows(block: Block) -> List<Row> {
+  splits = split_off_labels(block.body)
+  tidied(
+    splits.map(split => row_from(split, split.cells.map(counted.entry_of))),
+    splits,
+    has_counts: true,
+  )
 }
 
 fn split_off_labels(body: [Line]) -> List<Split> {
@@ -136,7 +160,6 @@ fn label_field_count(line: Line, figures_start: Int) -> Size {
 }
 
 fn statistic_headings(block: Block) -> List<Field> {
-  if not counted.is_in(block) { return [] }
   block.header.flat_map(line => line.fields.filter(field => labels.names_an_inference(field.text)))
 }
 
@@ -181,7 +204,7 @@ fn count_in_every_row(block: Block, splits: [Split], extents: [Extent]) -> Size?
   }
 }
 
-fn by_order(block: Block, splits: [Split], count: Size) -> Grid {
+fn by_order(block: Block, splits: [Split], count: Size, has_counts: Bool) -> Grid {
   rows = splits.map(split => {
     row_from(
       split,
@@ -198,7 +221,7 @@ fn by_order(block: Block, splits: [Split], count: Size) -> Grid {
     header_figures: block.header.flat_map(
       line => figures_among(headings_in_order([line], count), line)
     ),
-    rows: tidied(rows, splits),
+    rows: tidied(rows, splits, has_counts),
     loose_line: block.loose_line,
     counted: List.filled(count, []),
   }
@@ -288,11 +311,17 @@ fn column_under(field: Field, line: Line, extents: [Extent]) -> Size? {
 }
 
 // Joins labels that wrap onto a second line, and drops indentation that only aligns labels right.
-fn tidied(take rows: List<Row>, splits: [Split]) -> List<Row> {
+fn tidied(take rows: List<Row>, splits: [Split], has_counts: Bool) -> List<Row> {
   label_ends = splits
     .filter(split => not split.label.is_empty() and split.line.separator is :spaces)
     .map(split => split.line.fields[0].end)
-  is_set_right = label_ends.size > 2 and label_ends.min() == label_ends.max()
+
+  // Between tabs or bars, only rules and headings are measured, and they may be alike by chance.
+  has_spaced_rows =
+    splits.any(split => split.line.separator is :spaces and not split.cells.is_empty())
+  is_set_right = label_ends.size > 2
+    and label_ends.min() == label_ends.max()
+    and (has_spaced_rows or not has_counts)
 
   align_second_labels(edit rows, splits)
   var kept = List<Row>()

@@ -7,13 +7,10 @@ import ./rounding { Range, Term }
 pub data Group { rows: List<Size>, sum: i128, portions: List<Portion> }
 
 // Lists each set of two or more rows that are indented directly under one line, from the top.
-pub fn indented_rows(grid: Grid) -> List<List<Size>> {
-  var under = Map<Size, List<Size>>(), above = List<Size>()
-  for at, row in grid.rows {
-    if row.kind is :rule | :gap or row.label.is_empty() { continue }
-    while above.last() is some(last) and grid.rows[last].indent >= row.indent { _ = above.pop() }
-    if above.last() is some(line) { under.get_or_insert(line, []).push(at) }
-    above.push(at)
+pub fn indented_rows(table: Grid) -> List<List<Size>> {
+  var under = Map<Size, List<Size>>()
+  for at, above in grid.lines_above(table.rows) {
+    if above is some(line) { under.get_or_insert(line, []).push(at) }
   }
 
   under.values().filter(rows => rows.size >= 2)
