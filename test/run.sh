@@ -108,6 +108,46 @@ counted 1000 0 500000 > counts
 expect_exit 0 --counts counts
 expect_text out 'lines 3-1002 in column "Kind 1'
 
+# Prints this many classes of two events each, in ten columns, and a total. One patient has both
+# events of each class. The second argument says whether a class is above its events or below them.
+classes() {
+  awk -v classes="$1" -v place="$2" '
+  function row(label, kind, k) {
+    printf "|%s", label
+    for (c = 1; c <= 10; c++) printf "|%d (%.4f)", count[k, c, kind], 100 * count[k, c, kind] / size[c]
+    print "|"
+  }
+  BEGIN {
+    state = 1
+    for (k = 1; k <= classes; k++) for (c = 1; c <= 10; c++) {
+      for (e = 1; e <= 2; e++) {
+        state = state * 16807 % 2147483647
+        count[k, c, e] = 1 + state % 5000
+      }
+      size[c] += count[k, c, 0] = count[k, c, 1] + count[k, c, 2] - 1
+    }
+    printf "|Event, n (%%)"
+    for (c = 1; c <= 10; c++) printf "|Site %d", c
+    print "|"
+    for (k = 1; k <= classes; k++) {
+      if (place == "above") row("Class " k, 0, k)
+      row("  Mild", 1, k)
+      row("  Severe", 2, k)
+      if (place == "below") row("Class " k, 0, k)
+    }
+    for (c = 1; c <= 10; c++) count[0, c, 0] = size[c]
+    row("Total", 0, 0)
+  }'
+}
+
+classes 1666 above > events
+expect_exit 3 --counts events
+expect_text out '1 table, 0 errors, 1,666 questions.'
+
+classes 1666 below > events
+expect_exit 3 --counts events
+expect_text out '1 table, 0 errors, 1 question.'
+
 printf 'a  1\n\377\n' > binary
 expect_exit 2 binary
 expect_text err "isn't UTF-8"
