@@ -1,10 +1,10 @@
 # Notes
 
 ## Open questions about the spec
-- Should an unmarked row that's level with its parts, has no rule above it and isn't their sum be
-  suspected of being a subtotal? Nothing shows that it is one, so a "Total" of one column that takes in
-  both it and its parts is an error. That follows "other rows are treated as today", though rule 13 could
-  be read against it.
+- What should be said of a sum that only comes out if a small figure is above 0, such as 120 + 85 + `<5`
+  = 208? Counting `<5` as 0 would call that honest sum an error, against rule 2. So it's excused as
+  `rounding`, even with `--counts`, and a note about rounding is called justified. It could be a question
+  or `not checked` instead, since a note that small figures are withheld might suit it better.
 
 ## Rules that must always hold
 1. Rounding is never blamed unless there are unrounded figures that would print as these do, and
@@ -12,7 +12,8 @@
    excused, and all that add up as printed.
 2. A sum whose figures were honestly rounded is never called an error. That includes amounts that
    were rounded to the one step that their notes give. Halves are taken to round away from zero, and a
-   printed 0 isn't below zero in a table with no negative figure.
+   printed 0 isn't below zero in a table with no negative figure. It also includes a sum with a small
+   figure, such as `<5`, whatever amount from 0 up to that limit it stands for.
 3. A suggested correction repairs every failing sum that contains its cell, and breaks no other.
 4. A suggested correction changes one digit or swaps two neighbors, in a cell where a failing row
    crosses a failing column. A failing percentage in a counted cell also crosses any failing sum that
@@ -35,6 +36,7 @@
     unmarked if it has a counted cell whose percentage isn't 100, and a label that doesn't suggest a total.
 14. No other total becomes an error just because an unmarked row isn't taken for its subtotal. If
     that's why it misses, I get a question.
+15. A small figure is never itself corrected.
 
 ## Other rules
 Precision:
@@ -58,7 +60,7 @@ Precision:
   column whose shares are given in a column that's marked as percentages or rates. Nor does it make a
   total column, or one of its parts, the shares of another. A 100 that's added into a larger total is
   an amount.
-- A dash or a blank part is exactly nothing. A sum with a mark such as n/a, x or <1 isn't checked.
+- A dash or a blank part is exactly nothing. A sum with a mark such as n/a or x isn't checked.
 - Under a caption that names percentages, a total of 100 and its parts are percentages.
 - A total of 100 percent is exact.
 - Each percentage is judged by itself against its part and its whole, and not together with the sums
@@ -154,6 +156,18 @@ Unmarked rows:
 - A total that misses is a question if it adds up better without an unmarked part, or without the parts
   that are indented or ruled off above that one.
 - Sums that are impossible together are a question if one of them is an unmarked row's.
+
+Small figures:
+- A small figure is `<` and a figure above 0. It counts as 0 in each sum that it's a part of, even if it's
+  a subtotal. A sum whose total is one isn't checked. `<0` and `<-1` are marks like n/a.
+- It may stand for anything from 0 to just short of its limit, and is never negative. That's allowed for
+  in finding totals, in judging them and in trying corrections.
+- With `--counts`, `<5` is at most 4, unless it's a percentage or the table has a figure with decimals
+  that isn't marked as a percentage by its sign or its heading.
+- What rounding is said to explain leaves the small figures at 0. A gap that needs more of them is
+  worded as such, with no amount.
+- A sum of nothing but small figures, zeros, dashes and blanks counts as a sum of zeros, as in rule 7.
+- A small figure isn't in a group's sum, or one of its two rows.
 
 Corrections:
 - A failing percentage that has a cell to itself counts as a failing row.
