@@ -77,7 +77,9 @@ pub fn has_figures(line: Line) -> Bool {
   // Among words, a mark such as C or NA is just another heading.
   cells = line.fields[1..]
   cells.all(field => field.entry.is_figure_like())
-    or cells.any(field => field.entry.is_figure_like() and field.entry is not :withheld)
+    or cells.any(
+      field => field.entry.is_figure_like() and field.entry is not (:withheld | :small(_))
+    )
 }
 
 // Returns the index after the last row with cells.

@@ -3,7 +3,8 @@ import ./figure { Figure }
 
 pub type Entry =
   | number(Figure)
-  | nil  // a dash, which stands for exactly nothing
+  | small(limit: Figure)  // such as <1, which stands for an amount from 0 to just short of that
+  | nil                   // a dash, which stands for exactly nothing
   | blank
   | withheld  // a mark such as n/a, which stands for an amount that isn't given
   | unreadable(Text)
@@ -18,8 +19,11 @@ pub fn parse(text: Str) -> Entry {
   if figure.parse(text) is some(number) { return :number(number) }
   mark = figure.without_footnotes(text).lower_ascii()
   if nil_marks.has(mark) { return :nil }
-  is_bound = mark.strip_prefix("<") is some(limit) and figure.parse(limit.trim()) is not none
-  if is_bound or withheld_marks.has(mark) { :withheld } else { :unreadable(text) }
+  if mark.strip_prefix("<") is some(rest) and figure.parse(rest.trim()) is some(limit) {
+    return if limit.value > 0 { :small(limit) } else { :withheld }
+  }
+
+  if withheld_marks.has(mark) { :withheld } else { :unreadable(text) }
 }
 
 // True of a figure with another beside it in parentheses, such as `70 (58.3)`. That's one cell,
@@ -50,7 +54,12 @@ pub fn Entry.is_figure_like(self) -> Bool {
 }
 
 expect parse("—") == :nil
-expect parse(each("N/A", "*", "[c]", "<0.5", "..")) == :withheld
+expect parse(each("N/A", "*", "[c]", "<0", "<0.0", "<-1", "..")) == :withheld
+
+expect parse(each("<0.5", "< 0.5", "<.5", "<0.5%", "<$0.50", "<0.5*", "<0.5 [a]")) is :small(limit)
+  and 2 * limit.value == figure.ticks_in_one
+
+expect parse(each(">99", "1 (<1)", "<", "<<1", "<1m")) is :unreadable(_)
 expect parse(each("1O5", "3O", "12,5", "1.2m")).is_figure_like()
 expect not parse(each("Q1", "1Q", "Wales", "12 of 13")).is_figure_like()
 expect parse(each("70 (58%)", "1 200 (58.3 %)", "$5* $(3)")).is_pair()

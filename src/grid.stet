@@ -152,7 +152,7 @@ fn split_off_labels(body: [Line]) -> List<Split> {
 fn label_field_count(line: Line, figures_start: Int) -> Size {
   if line.kind is :blank | :rule { return line.fields.size }
   before_figures = line.fields.count(field => field.end <= figures_start)
-  if line.fields[0].entry is :unreadable(_) | :withheld {
+  if line.fields[0].entry is :unreadable(_) | :withheld | :small(_) {
     max(before_figures, 1)
   } else {
     before_figures

@@ -5,6 +5,7 @@ fn show(text: Str) -> Text {
   rows = grid.rows.filter(row => row.kind is :figures).map(row => {
     cells = row.entries.map(each => match each {
       :number(figure) => figure.text
+      :small(limit) => "<{limit.text}"
       :unreadable(words) => "?{words}"
       :nil => "nil"
       :blank => "_"
@@ -146,4 +147,9 @@ test "a figure with another in parentheses is one cell, whatever separates the c
   }
 
   expect show(laid_out(rows, between, is_crowded)).ends_with(": {expected.join(" ")}")
+}
+
+test "a bound such as <5 is a small figure among the cells, and may also be a label or a heading" {
+  expect show("Age  <5  Older\n<1   < 1      2\n1-4    3  <0.5*") == "<5,Older: <1=<1,2 1-4=3,<0.5"
+  expect show("<5\t1\t2\n\t3\t<5") == ",: <5=1,2 =3,<5"
 }

@@ -115,7 +115,7 @@ pub fn treatment(
     return :nothing
   }
 
-  if (parts + [sum.total]).any(cell => grid.entry(cell) is :withheld | :unreadable(_)) {
+  if (parts + [sum.total]).any(cell => grid.entry(cell) is :small(_) | :withheld | :unreadable(_)) {
     return :incomplete
   }
 
@@ -228,7 +228,7 @@ spec fn holds_something(cell: Size, grid: Grid) -> Bool {
   match grid.entry(cell) {
     :number(number) => number.value != 0
     :nil | :blank => false
-    :withheld | :unreadable(_) => true
+    :small(_) | :withheld | :unreadable(_) => true
   }
 }
 

@@ -73,7 +73,7 @@ pub fn Precision.range(self, entry: Entry, role: Role) -> Range? {
   match entry {
     :number(number) => @range_of(number, role)
     :nil | :blank => rounding.exactly(0)
-    :withheld | :unreadable(_) => none
+    :small(_) | :withheld | :unreadable(_) => none
   }
 }
 
