@@ -4,7 +4,7 @@ import ./figure
 import ./grid { Grid }
 import ./names
 import ./readings { Part }
-import ./rounding { Range, Term }
+import ./rounding { Range, Sum, Term }
 
 // Says what's printed, what it should come to, and how much of the difference could be rounding.
 pub fn mismatch(check: Check, grid: Grid, ranges: [Range]) -> Text {
@@ -22,7 +22,7 @@ pub fn mismatch(check: Check, grid: Grid, ranges: [Range]) -> Text {
         is_subtracted: term.is_subtracted,
       })
 
-      "{subject}, but the sum of {names.parts(grid, direction, parts)} is {gap(ranges[sum.total], worked_out, places_in(check.cells(), grid))}"
+      "{subject}, but the sum of {names.parts(grid, direction, parts)} is {gap(sum, grid, ranges, places_in(check.cells(), grid))}"
     }
     :share(share) => {
       (part, whole) = (printed(grid, share.part), printed(grid, share.whole))
@@ -60,20 +60,30 @@ fn places_in(cells: [Size], grid: Grid) -> figure.Places {
   most
 }
 
-fn gap(total: Range, parts: Range, places: figure.Places) -> Text {
+// Small figures count as 0 here, unless it takes more of them to close the gap.
+fn gap(sum: Sum, grid: Grid, ranges: [Range], places: figure.Places) -> Text {
+  total = ranges[sum.total]
+  parts = rounding.add_up(sum.parts.filter(term => grid.entry(term.cell) is not :small(_)), ranges)
   difference = figure.format((total.printed - parts.printed).abs(), places)
+  explained = if not total.overlaps(parts) and sum.is_possible(ranges) {
+    "it if a small figure is above 0"
+  } else {
+    reach_of_rounding(total, parts, places)
+  }
 
+  "{figure.format(parts.printed, places)}. The gap is {difference}, and rounding can explain {explained}."
+}
+
+fn reach_of_rounding(total: Range, parts: Range, places: figure.Places) -> Text {
   // A range stops a tick short of the half that rounds the other way, which nobody wants to read.
   allowance = rounding.allowance(total, parts)
   half_unit = figure.ticks_per_digit(places) / 2
   tidy = (allowance + half_unit - 1) / half_unit * half_unit
-  limit = if tidy == 0 {
+  if tidy == 0 {
     "none of it"
   } else {
     "{if tidy > allowance { "less than" } else { "up to" }} {figure.format(tidy, places)}"
   }
-
-  "{figure.format(parts.printed, places)}. The gap is {difference}, and rounding can explain {limit}."
 }
 
 fn calculation(cell: Size, worked_out: Range, grid: Grid) -> Text {

@@ -4,7 +4,11 @@
 // code serves both directions.
 import ./rounding { Range }
 
-pub type Value = known(Range) | blank | unknown
+pub type Value =
+  | known(Range)
+  | small(Range)  // This is added like any part, but shows nothing as a total.
+  | blank
+  | unknown
 
 // What the parts come to in one lane.
 pub data Tally {
@@ -21,7 +25,7 @@ pub fn Tally.add(edit self, value: Value, is_subtracted: Bool) {
   match value {
     :blank => {}
     :unknown => @has_unknown = true
-    :known(range) => {
+    :known(range) | :small(range) => {
       part = if is_subtracted { range.negated() } else { range }
       @reach = @reach.plus(part)
       @least = min(@least, part.low)

@@ -113,7 +113,7 @@ fn is_on_a_scale(grid: Grid, at: Size) -> Bool {
 fn value_of(entry: Entry, is_rate: Bool, precision: Precision) -> Value {
   if entry is :blank { return :blank }
   range = precision.range(entry, if is_rate { :percentage } else { :amount }) else return :unknown
-  :known(range)
+  if entry is :small(_) { :small(range) } else { :known(range) }
 }
 
 // "Less: returns" is subtracted, unless its figures are already printed as negative.

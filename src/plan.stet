@@ -34,7 +34,7 @@ pub spec fn is_sure(check: Check, table: Structure) -> Bool {
 pub fn make(table: Structure, precision: Precision) -> Plan {
   claim every check in result.checks { is_sure(check, table) }
 
-  // A figure that isn't known is never added as a zero.
+  // A withheld or unreadable figure is never added as a zero, and a small one is never the total.
   claim every check in result.checks {
     if check is :sum(sum, _) { are_known(sum, table.grid) }
   }
@@ -96,8 +96,9 @@ fn additive_lanes(table: Structure, sure: [Total], ranges: [Range]) -> Set<(Dire
 }
 
 pub spec fn are_known(sum: Sum, grid: Grid) -> Bool {
-  grid.entry(sum.total) is :number(_) | :nil
-    and every term in sum.parts { grid.entry(term.cell) is :number(_) | :nil | :blank }
+  grid.entry(sum.total) is :number(_) | :nil and every term in sum.parts {
+    grid.entry(term.cell) is :number(_) | :small(_) | :nil | :blank
+  }
 }
 
 pub fn treatment(
@@ -115,7 +116,8 @@ pub fn treatment(
     return :nothing
   }
 
-  if (parts + [sum.total]).any(cell => grid.entry(cell) is :small(_) | :withheld | :unreadable(_)) {
+  if grid.entry(sum.total) is :small(_)
+      or (parts + [sum.total]).any(cell => grid.entry(cell) is :withheld | :unreadable(_)) {
     return :incomplete
   }
 
@@ -213,7 +215,7 @@ fn is_sum_of_shares(table: Structure, found: Explanation, sum: Sum, total: Range
 }
 
 // Says whether a check is one of the sums of the total row or column at this position. One that has
-// nothing but zeros, dashes and blanks doesn't count.
+// nothing but zeros, small figures, dashes and blanks doesn't count.
 spec fn is_of(check: Check, total: (Direction, Size), grid: Grid) -> Bool {
   width = grid.headings.size
   check is :sum(sum, direction)
@@ -227,8 +229,8 @@ spec fn is_of(check: Check, total: (Direction, Size), grid: Grid) -> Bool {
 spec fn holds_something(cell: Size, grid: Grid) -> Bool {
   match grid.entry(cell) {
     :number(number) => number.value != 0
-    :nil | :blank => false
-    :small(_) | :withheld | :unreadable(_) => true
+    :small(_) | :nil | :blank => false
+    :withheld | :unreadable(_) => true
   }
 }
 
@@ -263,7 +265,7 @@ pub fn Plan.adding_up_nowhere(self, grid: Grid, ranges: [Range]) -> Set<(Directi
     }
 
     :sum(sum, direction) = check else continue
-    if check.cells().all(cell => grid.entry(cell).is_nothing()) { continue }
+    if check.cells().all(cell => grid.entry(cell).counts_as_zero()) { continue }
     position = if direction is :down { grid.row_of(sum.total) } else { grid.column_of(sum.total) }
     if sum.is_possible(ranges) {
       adding_up.add((direction, position))

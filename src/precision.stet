@@ -17,6 +17,7 @@ pub data Precision {
   step: i128?,       // what a note says the amounts were rounded to
   are_counts: Bool,  // Whole amounts weren't rounded.
   has_negatives: Bool,
+  has_fractions: Bool = false,  // Some amounts have decimals, so a small figure may have too.
 }
 
 pub fn of(grid: Grid, note_text: Str, are_counts: Bool) -> Precision {
@@ -35,17 +36,18 @@ pub fn of(grid: Grid, note_text: Str, are_counts: Bool) -> Precision {
       column => grid.has_counts(column) or not labels.names_a_percentage(grid.headings[column])
     )
     .flat_map(column => figures_in(grid, column))
-    .filter(each => each.places == 0 and not each.has_percent_sign and each.value != 0)
+    .filter(each => not each.has_percent_sign)
+  whole = amounts.filter(each => each.places == 0 and each.value != 0)
 
   // A table in thousands may say "to the nearest thousand" too, so the figures have to agree. Zeros
   // would agree with any step, so they have no say.
   step = notes.steps(note_text)
     .map(noted => i128(noted) * ticks_in_one)
-    .filter(noted => 2 * amounts.count(each => each.value % noted == 0) > amounts.size)
+    .filter(noted => 2 * whole.count(each => each.value % noted == 0) > whole.size)
     .min()
   has_negatives =
     grid.rows.any(row => row.entries.any(each => each is :number(number) and number.value < 0))
-  Precision { step, are_counts, has_negatives }
+  Precision { step, are_counts, has_negatives, has_fractions: amounts.any(each => each.places > 0) }
 }
 
 fn figures_in(grid: Grid, column: Size) -> List<Figure> {
@@ -72,8 +74,9 @@ pub fn Precision.lenient(self) -> Precision { Precision { ..self, are_counts: fa
 pub fn Precision.range(self, entry: Entry, role: Role) -> Range? {
   match entry {
     :number(number) => @range_of(number, role)
+    :small(limit) => @range_below(limit, role)
     :nil | :blank => rounding.exactly(0)
-    :small(_) | :withheld | :unreadable(_) => none
+    :withheld | :unreadable(_) => none
   }
 }
 
@@ -104,6 +107,18 @@ pub fn Precision.range_of(self, number: Figure, role: Role) -> Range {
   if number.value == 0 and not @has_negatives { Range { ..range, low: 0 } } else { range }
 }
 
+// A small figure counts as 0, but an honest sum may have anything in it that's short of its limit.
+fn Precision.range_below(self, limit: Figure, role: Role) -> Range {
+  claim @is_range_below(result, limit, role)
+
+  is_count = @are_counts
+    and not @has_fractions
+    and role is :amount
+    and limit.places == 0
+    and not limit.has_percent_sign
+  Range { printed: 0, low: 0, high: limit.value - if is_count { ticks_in_one } else { 1 } }
+}
+
 // Says whether an unrounded `value` would be printed as `number`, by the rules in NOTES.md.
 pub spec fn Precision.prints_as(self, value: Int, number: Figure, role: Role) -> Bool {
   if role is :whole and number.value == hundred { return value == hundred }
@@ -125,11 +140,27 @@ pub spec fn Precision.is_range_of(self, range: Range, number: Figure, role: Role
   }
 }
 
-pub spec fn Precision.is_range_for(self, range: Range, entry: Entry, role: Role) -> Bool {
-  if entry is :number(number) {
-    @is_range_of(range, number, role)
+// Says whether `value` could be printed as "<" and `limit`. A count is short of it by a whole one.
+pub spec fn Precision.prints_below(self, value: Int, limit: Figure, role: Role) -> Bool {
+  is_whole_amount = role is :amount and limit.places == 0 and not limit.has_percent_sign
+  if is_whole_amount and @are_counts and not @has_fractions {
+    0 <= value and value + ticks_in_one <= limit.value
   } else {
-    range.low == 0 and range.high == 0
+    0 <= value < limit.value
+  }
+}
+
+pub spec fn Precision.is_range_below(self, range: Range, limit: Figure, role: Role) -> Bool {
+  range.printed == 0 and every value: i128 {
+    rounding.is_within(value, range) == @prints_below(value, limit, role)
+  }
+}
+
+pub spec fn Precision.is_range_for(self, range: Range, entry: Entry, role: Role) -> Bool {
+  match entry {
+    :number(number) => @is_range_of(range, number, role)
+    :small(limit) => @is_range_below(range, limit, role)
+    else => range.low == 0 and range.high == 0
   }
 }
 

@@ -22,6 +22,19 @@ test "a dash is exact, and a withheld figure is unknown" {
   expect span(with_notes(""), "n/a") == "unknown"
 }
 
+test "a small figure runs from 0 to its limit, whatever the step or the other figures' signs" {
+  precision = each(with_notes("nearest 100"), of(grid_of("a  -1\nb  0"), "", false))
+  expect span(precision, "<100") == "0 to 100" and span(precision, "<0.1") == "0 to 0.1"
+}
+
+test "a small count is short of its limit by 1, unless the table has amounts with decimals" {
+  counts = of(grid_of("Item  N  %\na  12  0.5\nb  1.5%  7"), "", are_counts: true)
+  expect span(counts, "<5") == "0 to 4"
+  expect span(counts, each("<5%", "<5.0")) == "0 to 5"
+  expect span(counts, "<5", :percentage) == "0 to 5"
+  expect span(of(grid_of("a  12\nb  1.5"), "", are_counts: true), "<5") == "0 to 5"
+}
+
 test "a note widens the figures that agree with it" {
   noted = with_notes(each("Rounded to the nearest 100.", "(to the nearest hundred)"))
   expect span(noted, "1,200") == "1,150 to 1,250"
