@@ -162,6 +162,8 @@ Small figures:
   a subtotal. A sum whose total is one isn't checked. `<0` and `<-1` are marks like n/a.
 - It may stand for anything from 0 to just short of its limit, and is never negative. That's allowed for
   in finding totals, in judging them and in trying corrections.
+- In a table with small figures, a reading of the layout in which a total misses gives way to one that's
+  sure of more totals, and in which none misses.
 - With `--counts`, `<5` is at most 4, unless it's a percentage or the table has a figure with decimals
   that isn't marked as a percentage by its sign or its heading.
 - What rounding is said to explain leaves the small figures at 0. A gap that needs more of them is

@@ -55,6 +55,10 @@ pub fn Items.figure_positions(self) -> List<Size> {
   @list.filter(item => item.kind is :figures).map(item => item.position)
 }
 
+pub fn Items.has_small_figures(self) -> Bool {
+  @list.any(item => item.values.any(value => value is :small(_)))
+}
+
 fn find(list: [Item], position: Size) -> Size? {
   at = list.partition_point(item => item.position < position)
   if list.get(at)?.position == position { at } else { none }

@@ -4,6 +4,7 @@
 import ./by_figures { Trust }
 import ./by_indentation
 import ./by_label
+import ./doubts
 import ./items { Item, Items }
 import ./readings { Finding, Group, Open }
 import ./unmarked
@@ -26,15 +27,21 @@ pub fn infer(table: Items) -> List<Group> { infer_judged_by(table, table) }
 
 // `judged` is the same table, with the precision that its sums will be judged by.
 pub fn infer_judged_by(table: Items, judged: Items) -> List<Group> {
-  var best: Attempt? = none
-  for convention in conventions_for(table) {
-    attempt = attempt_with(table, convention)
-    if best is some(earlier) and attempt.score(judged) <= earlier.score(judged) { continue }
-    best = attempt
-  }
+  attempts = conventions_for(table).map(convention => attempt_with(table, convention))
+  best = attempts.max_by(attempt => attempt.score(judged)) else panic("there's always a convention")
+  chosen = clean_rival(best, attempts, judged) else best
+  unmarked.without_mistaken(chosen.groups.sorted_by(group => group.total), judged)
+}
 
-  groups = (best else panic("there's always a convention")).groups
-  unmarked.without_mistaken(groups.sorted_by(group => group.total), judged)
+// Small figures leave so much room that a wrong convention can score best by chance. So if that one
+// has a miss, it gives way to one that's sure of more totals and has none.
+fn clean_rival(best: Attempt, attempts: [Attempt], judged: Items) -> read Attempt? {
+  if not judged.has_small_figures() or not best.has_a_miss(judged) { return none }
+  attempts.first_where(other => other.sure.size > best.sure.size and not other.has_a_miss(judged))
+}
+
+fn Attempt.has_a_miss(self, judged: Items) -> Bool {
+  @sure.any(group => doubts.misses(group, judged))
 }
 
 // The commonest come first, and win a tie.

@@ -309,3 +309,17 @@ test "a ruled row whose parts are guesses isn't in conflict with the total" {
   table = "Place  Men/a  3/b  2/c  1/d  0/e  0/---/North  6//i  1/j  4/k  4/l  2/m  2/---/South  13//q  4/r  0/s  2/t  2/---/West  7//Total  25"
   expect report_on(table).contains(" 0 errors")
 }
+
+test "subtotals aren't blamed for adding up small figures on their other side by chance" {
+  table = each(
+    "N total  <10/a  <10/b  <10/S total  <10/c  <10/d  <10/W total  21/e  0/f  18/g  <10/Total  38",
+    "N total  10/a  <5/b  7/S total  17/c  16/d  <5/E total  <5/e  <5/f  <5/g  <5/h  0/W total  7/i  <5/j  <5/Total  38",
+    "a  <3/b  9/c  0/Subtotal  10/d  <3/e  0/f  0/Subtotal  <3/g  <3/h  <3/i  0/j  <3/Subtotal  5/k  <3/l  0/Subtotal  <3/Grand total  19",
+  )
+  expect report_on_counts(table).ends_with("0 errors, 0 questions.\n")
+}
+
+test "a slip beside a small figure isn't lost to a reading that has fewer totals" {
+  table = "North  30/  a  30/  b  <1/South  50/  c  20/  d  30/Total staff  85"
+  expect report_on(table).contains(`ERROR: "Total staff" (line 7) is 85`)
+}
