@@ -285,3 +285,55 @@ test "an honest table whose shares aren't marked has no error" (
   found = report.of(text, are_counts: false)
   expect found.errors == 0 and not found.text.contains(`column "Men" =`)
 }
+
+type Limit = Int where 1 <= it <= 10
+
+// Two sections with a total column, in which about a third of the hidden figures are below `limit`.
+// They're in tenths, and any that's between 0 and the limit is printed as a small figure.
+fn with_small_figures(seed: u64, limit: Limit, are_counts: Bool) -> List<Printed> {
+  var rng = random.new(seed)
+  hidden = List.filled_by(6, _ => List.filled_by(2, _ => {
+    tenths = if rng.below(3) == 0 { rng.below(10 * limit) } else { 1000 + rng.below(9000) }
+    if are_counts { tenths / 10 * 10 } else { tenths }
+  }))
+
+  two_sections.map(((label, from, to)) => {
+    sums = List.filled_by(2, column => hidden[from..to].sum(row => row[column]))
+    cells = (sums + [sums.sum()]).map(sum => if 0 < sum < 10 * limit {
+      "<{limit}"
+    } else {
+      "{(sum + 5) / 10}"
+    })
+
+    Printed { label, cells }
+  })
+}
+
+test "an honest table with small figures has no error, and only sums with small totals are unchecked" (
+  seed: u64,
+  limit: Limit,
+  are_counts: Bool,
+) {
+  printed = with_small_figures(seed, limit, are_counts)
+  totals = printed.map(row => row.cells[2])
+    + printed.filter(row => row.label.size > 1).flat_map(row => row.cells)
+  small = totals.count(cell => cell.starts_with("<"))
+
+  found = report.of(manuscript(printed), are_counts)
+  expect found.errors == 0 and found.questions == 0
+  expect found.text.count("not checked: ") == small
+  expect found.text.contains("verdict: {totals.size - small} checks made.")
+}
+
+test "a small figure is never corrected, even where a failing row crosses a failing column" {
+  table =
+    "Port  A  B  Total\na  120  <1  127\nb  310  132  442\nc  75  61  136\nTotal  505  200  705"
+  found = report.of(table, are_counts: each(false, true))
+  expect found.errors == 2 and not found.text.contains("CORRECTION")
+}
+
+test "a correction may need a small figure to be above 0" {
+  table =
+    "Port  A  B  Total\na  254  <5  248\nb  310  132  442\nc  75  61  136\nTotal  630  196  826"
+  expect report.of(table, are_counts: true).text.contains("should 254 be 245 (two digits swapped)?")
+}
