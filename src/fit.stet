@@ -13,6 +13,7 @@ pub type Value =
 // What the parts come to in one lane.
 pub data Tally {
   reach: Range = rounding.exactly(0),
+  hidden: Range = rounding.exactly(0),  // what the small figures add to `reach`
   least: i128 = i128.max_value(),
   most: i128 = i128.min_value(),
   largest: i128 = 0,  // the size of the largest part
@@ -28,6 +29,7 @@ pub fn Tally.add(edit self, value: Value, is_subtracted: Bool) {
     :known(range) | :small(range) => {
       part = if is_subtracted { range.negated() } else { range }
       @reach = @reach.plus(part)
+      if value is :small(_) { @hidden = @hidden.plus(part) }
       @least = min(@least, part.low)
       @most = max(@most, part.high)
       @largest = max(@largest, part.printed.abs())
@@ -58,9 +60,15 @@ pub const near = 0.1
 // that repeats another is no sign of a total.
 fn Tally.evidence(self, total: Range) -> Int {
   is_exact = total.printed == @reach.printed
-  width = (total.high - total.low) + if is_exact { 0 } else { @reach.high - @reach.low }
+  width = (total.high - total.low) + if is_exact { 0 } else { @width_to_meet(total) }
   if width == 0 { return 0 }
   Int(min((@bulk - @largest) / width, Int.max_value())).bit_width()
+}
+
+// What small figures may hide only weakens a match that needs it.
+fn Tally.width_to_meet(self, total: Range) -> i128 {
+  (low, high) = (@reach.low - @hidden.low, @reach.high - @hidden.high)
+  if low <= total.high and total.low <= high { high - low } else { @reach.high - @reach.low }
 }
 
 // Counts the lanes by what they show. One with an unknown figure, or only zeros, shows nothing.

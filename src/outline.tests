@@ -136,3 +136,8 @@ test "a match is chance if the total needs it to be" {
 test "a name that begins with All isn't a total" {
   expect outline_of("a  10/b  20/All Saints  7/Total  37") == "Total=a+b+All Saints"
 }
+
+test "a total that only the figures point to is found as readily with a small figure as with a dash" {
+  small = each("-", "<1", "<100")
+  expect outline_of("a  4,210/b  3,850/c  {small}/d  2,170/Britain  10,231") == "Britain=a+b+c+d"
+}
