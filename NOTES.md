@@ -161,7 +161,8 @@ Small figures:
 - A small figure is `<` and a figure above 0. It counts as 0 in each sum that it's a part of, even if it's
   a subtotal. A sum whose total is one isn't checked. `<0` and `<-1` are marks like n/a.
 - It may stand for anything from 0 to just short of its limit, and is never negative. That's allowed for
-  in finding totals, in judging them and in trying corrections.
+  in finding totals, in judging them and in trying corrections. So a total that misses is a question if
+  it would come out with a small "Less" row added.
 - In a table with small figures, a reading of the layout in which a total misses gives way to one that's
   sure of more totals, and in which none misses.
 - With `--counts`, `<5` is at most 4, unless it's a percentage or the table has a figure with decimals

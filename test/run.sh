@@ -72,6 +72,22 @@ for _ in $(seq 500); do cat one; done > book
 expect_exit 0 < book
 expect_text out '500 tables, 0 errors, 0 questions.'
 
+# Prints a table with each figure below this limit as a small figure, such as <500.
+with_small() {
+  awk -F '\t' -v OFS='\t' -v limit="$1" '{
+    for (c = 2; NR > 1 && c <= NF; c++) if ($c + 0 < limit) $c = "<" limit
+    print
+  }'
+}
+
+table 5000 0 | with_small 500 > small
+expect_exit 0 small
+expect_text out '5,012 checks made. A note about rounding is justified.'
+
+table 1000 900 | with_small 5 > small
+expect_exit 1 small
+expect_text out 'should 2134 be 1234 (two digits swapped)?'
+
 # Prints a table of counts with their percentages, with this many rows indented under one line. The
 # second argument is added to the first count, and the third to each column's size.
 counted() {
