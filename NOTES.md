@@ -1,10 +1,7 @@
 # Notes
 
 ## Open questions about the spec
-- What should be said of a sum that only comes out if a small figure is above 0, such as 120 + 85 + `<5`
-  = 208? Counting `<5` as 0 would call that honest sum an error, against rule 2. So it's excused as
-  `rounding`, even with `--counts`, and a note about rounding is called justified. It could be a question
-  or `not checked` instead, since a note that small figures are withheld might suit it better.
+None.
 
 ## Rules that must always hold
 1. Rounding is never blamed unless there are unrounded figures that would print as these do, and
@@ -168,7 +165,7 @@ Small figures:
 - With `--counts`, `<5` is at most 4, unless it's a percentage or the table has a figure with decimals
   that isn't marked as a percentage by its sign or its heading.
 - What rounding is said to explain leaves the small figures at 0. A gap that needs more of them is
-  worded as such, with no amount.
+  worded as such, with no amount. It's excused, with exit code 0, even with `--counts`.
 - A sum of nothing but small figures, zeros, dashes and blanks counts as a sum of zeros, as in rule 7.
 - A small figure isn't in a group's sum, or one of its two rows.
 
