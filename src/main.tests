@@ -1091,3 +1091,40 @@ test "a sum that's honest if its small figure is above 0 isn't an error" with sc
     """
   expect_report(manuscript, printed, exit_code: 0, args: "--counts")
 }
+
+test "a heading such as <18 beside a band isn't a small figure" with scenarios {
+  manuscript = """
+    Table 1. Patients by age
+
+    Area    <18   18-64   65+
+    North    12     140    20
+    South    30     310    30
+    Total    52     450    50
+    """
+  printed = """
+    Table 1. Patients by age (line 1)
+      read as: "Total" (line 6) = lines 4-5
+      ERROR: "Total" (line 6) in column "<18" is 52, but the sum of lines 4-5 is 42. The gap is 10, and rounding can explain less than 1.5.
+      verdict: 3 checks made. A note about rounding would not cover this table.
+
+    1 table, 1 error, 0 questions.
+    """
+  expect_report(manuscript, printed, exit_code: 1)
+}
+
+test "a first line of small figures is asked about, and excuses nothing" with scenarios {
+  manuscript = """
+    District  <$10,000  <$25,000
+    North          120       140
+    South          300       310
+    Total        4,200       450
+    """
+  printed = """
+    Table at line 1
+      QUESTION: Is "Total" (line 4) meant to be the sum of lines 2-3? Line 1 may be a row of this table too. If so, "Total" (line 4) in column "<$10,000" is 4,200, but the sum of lines 2-3 is 420. The gap is 3,780, and rounding can explain less than 1.5.
+      verdict: 0 checks made. Settle the questions before relying on a note about rounding.
+
+    1 table, 0 errors, 1 question.
+    """
+  expect_report(manuscript, printed, exit_code: 3)
+}
