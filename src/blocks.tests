@@ -1,4 +1,6 @@
 import ./lines
+import ./report
+import ./samples { Between, typeset }
 
 // Gives the line numbers of each table's header and body.
 fn shapes(text: Str) -> List<Text> {
@@ -98,4 +100,99 @@ test "a lone heading above the figures is a header" {
 
 test "a total needs no label, but a page number isn't one" {
   expect shapes("a  1\nb  2\n  ---\n   3\n\n   17") == ["[] 1-4"]
+}
+
+type Amount = Int where 100 <= it <= 600
+type Gap = Int where -30 <= it <= 30
+
+// Two rows and their total, which is out by `gap` in its first column.
+fn body(amounts: [Amount], gap: Int, width: Size) -> List<List<Text>> {
+  (north, south) = (amounts[..width], amounts[width..2 * width])
+  totals = List.filled_by(width, at => north[at] + south[at] + if at == 0 { gap } else { 0 })
+  [
+    ["North"] + north.map(each => "{each}"),
+    ["South"] + south.map(each => "{each}"),
+    ["Total"] + totals.map(each => "{each}"),
+  ]
+}
+
+// Headings with a bound, and the same with a range in its place.
+table Banded | bound: Str | range: Str | others: [Str; 2] {
+  ages       | "<18"      | "0-17"     | ["18-64", "65+"]
+  spaced     | "< 18"     | "0-17"     | ["18–64", "≥65"]
+  worded     | "<18"      | "0-17"     | ["18 to 64", ">64"]
+  money      | "<$10,000" | "$0-9,999" | ["$10,000-$24,999", "$25,000+"]
+  decimals   | "<18.5"    | "0-18.4"   | ["18.5-24.9", ">=25"]
+  years      | "<2020"    | "2000-19"  | ["2020", "2021"]
+}
+
+type Above = nothing | title | caption | spanner
+
+fn Above.rows(self) -> List<List<Text>> {
+  match self {
+    :nothing => []
+    :title => [["People by area"]]
+    :caption => [["Table 1. People"], []]
+    :spanner => [["", "Aged", "Aged", "Aged"]]
+  }
+}
+
+test "a heading with a bound beside a band is read as a range would be" (
+  amounts: [Amount; 6],
+  gap: Gap,
+  banded: Banded,
+  above: Above,
+  has_stub: Bool,
+  is_ruled_off: Bool,
+  between: Between,
+  are_counts: Bool,
+) {
+  // Below another line of header, years with a label may be a row.
+  stub = if has_stub and not (banded is :years and above is :spanner) { "Area" } else { "" }
+  reports = [banded.bound, banded.range][..].map(first => {
+    var rows = above.rows() + [["{stub}", "{first}"] + banded.others.map(each => "{each}")]
+    if is_ruled_off { rows.push(["---"]) }
+    report.of(typeset(rows + body(amounts, gap, 3), between), are_counts)
+  })
+
+  expect reports[0].text == reports[1].text.replace(banded.range, banded.bound)
+  expect reports[0].errors == if gap.abs() > if are_counts { 0 } else { 1 } { 1 } else { 0 }
+}
+
+type Limit = Int where 1 <= it <= 20
+type Width = Int where 1 <= it <= 3
+
+test "a first line of small figures never excuses a gap, and is asked about just if it could" (
+  amounts: [Amount; 6],
+  gap: Gap,
+  limit: Limit,
+  width: Width,
+  above: Above,
+  is_ruled_off: Bool,
+  between: Between,
+  are_counts: Bool,
+) {
+  // Below a full line of header, one with a label is the first row unless it's ruled off.
+  stub = if above is :spanner and not is_ruled_off { "" } else { "District" }
+  var rows = above.rows() + [["{stub}"] + List.filled_by(width, at => "<{limit * (at + 1)}")]
+  if stub.is_empty() and width == 1 { return }
+  line = rows.size
+  if is_ruled_off { rows.push(["---"]) }
+  found = report.of(typeset(rows + body(amounts, gap, width), between), are_counts)
+
+  (rounding, hidden) = if are_counts { (0, limit - 1) } else { (1, limit + 1) }
+  is_sure_header = is_ruled_off and above is not :spanner
+  expect not found.text.contains("if a small figure is above 0")
+  expect (found.errors, found.questions)
+    == if gap.abs() <= rounding {
+      (0, 0)
+    } else if 0 < gap <= hidden and not is_sure_header {
+      (0, 1)
+    } else {
+      (1, 0)
+    }
+
+  if found.questions > 0 {
+    expect found.text.contains("Line {line} may be a row of this table")
+  }
 }
