@@ -34,6 +34,7 @@ None.
 14. No other total becomes an error just because an unmarked row isn't taken for its subtotal. If
     that's why it misses, I get a question.
 15. A small figure is never itself corrected.
+16. A column's heading never excuses a gap.
 
 ## Other rules
 Precision:
@@ -168,6 +169,12 @@ Small figures:
   worded as such, with no amount. It's excused, with exit code 0, even with `--counts`.
 - A sum of nothing but small figures, zeros, dashes and blanks counts as a sum of zeros, as in rule 7.
 - A small figure isn't in a group's sum, or one of its two rows.
+- A band has a dash or a plus after a digit, or begins with ≥, ≤, > or <. It may be anywhere among the
+  line's cells, but not in its label. `>99` and a cell such as `1.2 (0.8-1.9)` aren't bands. `<2020` among
+  years is a year.
+- A line of small figures that's labeled as a plain total, a subtotal or a grand total is a row.
+- If a line of small figures could be a row, a total of 100 is held to be exact in asking about it, and
+  sums that are impossible together are a question.
 
 Corrections:
 - A failing percentage that has a cell to itself counts as a failing row.

@@ -1,5 +1,6 @@
 // Finds the runs of lines in a manuscript that are tables.
 import ./counted
+import ./header_lines
 import ./labels
 import ./lines { Field, Line }
 import ./loose_lines
@@ -10,6 +11,7 @@ pub data Block {
   body: List<Line>,
   notes: Text,              // the paragraphs just above and below, one to a line
   loose_line: Int? = none,  // a line that may be a row, though it wasn't read as one
+  small_line: Int?,         // a line of small figures that's taken for a header, but could be a row
 }
 
 pub fn Block.first_line(self) -> Int { (@header.first() else @body[0]).number }
@@ -84,7 +86,7 @@ pub fn has_figures(line: Line) -> Bool {
 
 // Returns the index after the last row with cells.
 fn end_of_table(all: [Line], start: Size) -> Size {
-  var last = start, is_past_header = not is_header(all, start, is_first: true)
+  var last = start, is_past_header = not is_header(all, start, start)
   for at in start + 1..all.size {
     if all[at].kind is :caption | :prose { break }
     if not has_cells(all, at) { continue }
@@ -92,8 +94,9 @@ fn end_of_table(all: [Line], start: Size) -> Size {
     between = all[last + 1..at]
     if not can_bridge(all[last], between, all[at]) { break }
     if not is_past_header {
-      is_past_header = not is_header(all, at, is_first: false)
-    } else if between.any(line => line.kind is :blank) and is_new_header(all[at]) {
+      is_past_header = not is_header(all, start, at)
+    } else if between.any(line => line.kind is :blank)
+        and (is_new_header(all[at]) or has_new_bounds(all, start, last, at)) {
       break
     }
 
@@ -128,16 +131,37 @@ fn is_new_header(line: Line) -> Bool {
     and (not has_figures(line) or names_a_total_column(line) or is_run_of_years(line))
 }
 
-// Headings can be figures too, such as years, sizes and column numbers.
-fn is_header(all: [Line], at: Size, is_first: Bool) -> Bool {
-  line = all[at]
+// Headings such as "<18" begin another table if they follow a total, or repeat this table's.
+fn has_new_bounds(all: [Line], start: Size, last: Size, at: Size) -> Bool {
+  follows_a_total = labels.wording(all[last].fields[0].text) is not (:ordinary | :subtotal)
+  (header_lines.has_bands(all, at) or header_lines.has_rising_bounds(all[at]))
+    and (follows_a_total or all[at].text == all[start].text)
+}
+
+// The rows that a line is close enough above to be the headings of.
+pub fn rows_below(all: [Line], at: Size) -> List<Line> {
+  all[at + 1..].first_items(header_depth).filter(other => other.kind is :row)
+}
+
+// Takes in the title, the lone headings and the rules above a table's first line with cells.
+fn top_of(all: [Line], start: Size) -> Size {
+  var top = start
+  while top > 0 and all[top - 1].kind is :phrase | :rule { top -= 1 }
+  top
+}
+
+// Headings can be figures too, such as years, sizes and column numbers. `start` is the table's
+// first line with cells.
+fn is_header(all: [Line], start: Size, at: Size) -> Bool {
+  (line, is_first) = (all[at], at == start)
   if not has_figures(line) or names_a_total_column(line) { return true }
+  if header_lines.has_bounds(all, top_of(all, start), at) { return true }
   has_pairs = line.fields[1..].any(field => field.entry.is_pair())
   if line.fields.all(field => field.entry is :unreadable(_)) and not has_pairs {
     if labels.wording(line.fields[0].text) is :total | :grand_total { return false }
 
     // These are headings such as "15-64" if readable figures follow, and otherwise they're a row.
-    next = all[at + 1..].first_items(header_depth).filter(other => other.kind is :row)
+    next = rows_below(all, at)
     return is_first
       or next.any(other => other.fields[1..].any(field => field.entry.is_number_or_pair()))
   }
@@ -161,8 +185,9 @@ fn names_a_total_column(line: Line) -> Bool {
 
 fn is_year(field: Field) -> Bool { year_of(field) is not none }
 
-// A year may have a footnote's number beside it, as in "2024 (1)".
+// A year may have a footnote's number beside it, as in "2024 (1)", or be a bound, as in "<2020".
 fn year_of(field: Field) -> Int? {
+  if field.text.strip_prefix("<") is some(limit) { return as_year(limit).map(year => year - 1) }
   as_year(if field.entry.is_pair() { field.text.cut(' ').0 } else { field.text[..] })
 }
 
@@ -189,9 +214,7 @@ fn is_stub_heading(label: Str) -> Bool {
 
 fn block_at(all: [Line], start: Size, end: Size) -> Block? {
   var body_start = start, body_end = end
-  while body_start < end
-      and (not has_cells(all, body_start)
-        or is_header(all, body_start, is_first: body_start == start)) {
+  while body_start < end and (not has_cells(all, body_start) or is_header(all, start, body_start)) {
     body_start += 1
   }
 
@@ -200,8 +223,7 @@ fn block_at(all: [Line], start: Size, end: Size) -> Block? {
   if body_start == body_end { return none }
 
   // A lone phrase above the figures is a column's heading, and one above the labels is a section's.
-  var top = start
-  while top > 0 and all[top - 1].kind is :phrase | :rule { top -= 1 }
+  top = top_of(all, start)
   label_end = all[body_start].fields[0].end
   last_header = all[top..body_start].find_last_where(
     line => line.kind is :row or (line.kind is :phrase and line.fields[0].start >= label_end)
@@ -218,7 +240,18 @@ fn block_at(all: [Line], start: Size, end: Size) -> Block? {
     header,
     body,
     notes: as_paragraphs(above[(caption_at else above.size)..] + all[top..start]),
+    small_line: small_line_in(all, start, header_end),
   }
+}
+
+// A table's first line is surely a header if it's ruled off.
+fn small_line_in(all: [Line], start: Size, header_end: Size) -> Int? {
+  for at in reverse start..header_end {
+    is_sure = header_lines.has_bands(all, at) or (at == start and all[at + 1].kind is :rule)
+    if header_lines.is_all_small(all[at]) and not is_sure { return all[at].number }
+  }
+
+  none
 }
 
 // The paragraph below a table, and those straight after it that say they're notes. `following`

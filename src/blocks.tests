@@ -116,14 +116,14 @@ fn body(amounts: [Amount], gap: Int, width: Size) -> List<List<Text>> {
   ]
 }
 
-// Headings with a bound, and the same with a range in its place.
+// Headings with a bound, and the same with a range or a year in its place.
 table Banded | bound: Str | range: Str | others: [Str; 2] {
   ages       | "<18"      | "0-17"     | ["18-64", "65+"]
   spaced     | "< 18"     | "0-17"     | ["18–64", "≥65"]
   worded     | "<18"      | "0-17"     | ["18 to 64", ">64"]
   money      | "<$10,000" | "$0-9,999" | ["$10,000-$24,999", "$25,000+"]
   decimals   | "<18.5"    | "0-18.4"   | ["18.5-24.9", ">=25"]
-  years      | "<2020"    | "2000-19"  | ["2020", "2021"]
+  years      | "<2020"    | "2019"     | ["2020", "2021"]
 }
 
 type Above = nothing | title | caption | spanner
@@ -195,4 +195,32 @@ test "a first line of small figures never excuses a gap, and is asked about just
   if found.questions > 0 {
     expect found.text.contains("Line {line} may be a row of this table")
   }
+}
+
+test "a row of small figures stays a row under a header, or if it's a total" {
+  top = each("Area  Men  Women/North", "       Men  Women/North", "Age  Men  Women/18-64")
+  expect shapes("{top}  <5  {each("<5", "<10", ">99")}/a  1  2".replace("/", "\n")) == ["[1] 2-3"]
+  expect shapes("      Cost\nRent    <5\nFood   500") == ["[1] 2-3"]
+  expect shapes("Total  <5\na  1\nb  2") == ["[] 1-3"]
+}
+
+test "bounds below headings that span their columns are a header" {
+  text = "            Men       Women\nArea   <18  <65    <18  <65\nNorth    1    2      3    4"
+  expect shapes(text) == ["[1, 2] 3-3"]
+}
+
+test "bounds after a blank line begin a new table if they follow a total, or repeat the header" {
+  header = each("Area  <18  18-64", "Area  <18  <65")
+  expect shapes("a  1  2\nTotal  1  2\n\n{header}\nb  3  4") == ["[] 1-2", "[4] 5-5"]
+  expect shapes("{header}\na  1  2\n\n{header}\nb  3  4") == ["[1] 2-2", "[4] 5-5"]
+  expect shapes("a  1  2\nTotal  1  2\n\nb  <5  <5\nc  3  4") == ["[] 1-5"]
+}
+
+test "an honest table isn't blamed for a first row of small figures that was taken for a header" {
+  table = each(
+    "Other  <0.5%/Yes  60.0%/No  39.7%/Total  100%",
+    "f  <5/a  10/b  10/c  10/d  10/Subtotal  42/e  10/Total  53",
+  )
+  found = report.of(table.replace("/", "\n"), are_counts: false)
+  expect found.errors == 0 and found.questions == 1
 }

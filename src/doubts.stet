@@ -2,15 +2,22 @@
 // from how the table was read.
 import ./fit { Fit, Tally }
 import ./items { HeaderValue, Item, Items }
+import ./precision { hundred }
 import ./readings { Doubt, Group, Part, Rival }
+import ./rounding
 import ./unmarked
 
 // `table` has the precision that the sums will be judged by.
 pub fn review(take groups: List<Group>, table: Items, loose_line: Int? = none) -> List<Group> {
   totals = Set.of(groups.map(group => group.total))
   for edit group in groups {
+    if group.doubt == :does_not_fit {
+      group.doubt = lost_small_row(group, table) else :does_not_fit
+    }
+
     if group.doubt is not none { continue }
     group.doubt = stranded_part(group, table)
+      else lost_small_row(group, table)
       else better_reading(group, table, totals)
       else lost_row(group, table, loose_line)
       else unmarked.doubt_about(group, table)
@@ -66,6 +73,26 @@ fn share_a_lane(part: Item, total: Item) -> Bool {
   total.values.size.any_below(
     lane => total.values[lane] is not :blank and part.values[lane] is not :blank
   )
+}
+
+// Small figures count as 0, so a total's other sums can add up without a row of them.
+fn lost_small_row(group: Group, table: Items) -> Doubt? {
+  smalls = table.header.filter(extra => extra.value is :small(_))
+  if smalls.is_empty() { return none }
+  tallies = tallies_of(group.parts, table)
+  mending = try smalls.first_where(extra => {
+    tally = tallies[extra.lane]
+    :known(total) = table.at(group.total).values[extra.lane] else return false
+    :small(hidden) = extra.value else return false
+
+    // A total of 100 may yet be found to be a percentage, and then it's exact.
+    strict = if total.printed == hundred { rounding.exactly(hundred) } else { total }
+    not tally.has_unknown
+      and not strict.overlaps(tally.reach)
+      and total.overlaps(tally.reach.plus(hidden))
+  })
+
+  :may_lack(mending.line)
 }
 
 // Other sums would show whether a row was lost, but a total with only one can't.

@@ -2,7 +2,6 @@
 import ./blocks { Block }
 import ./counted
 import ./entry { Entry }
-import ./figure { Figure }
 import ./labels
 import ./left_out { LeftOut }
 import ./lines { Field, Line }
@@ -17,8 +16,8 @@ pub data Row {
   entries: List<Entry>,  // There's one for each column.
 }
 
-// A figure that heads a column, such as a year. Its line may really be a row.
-pub data HeaderFigure { line: Int, column: Size, number: Figure }
+// A figure that heads a column, such as a year or <18. Its line may really be a row.
+pub data HeaderFigure { line: Int, column: Size, entry: Entry }
 
 // A figure that's in no sum, such as the percentage in `70 (58.3)`.
 pub data Aside { entry: Entry, is_percentage: Bool }
@@ -63,6 +62,11 @@ pub fn Grid.entry(self, cell: Size) -> read Entry {
 }
 
 pub fn Grid.has_counts(self, column: Size) -> Bool { not @counted[column].is_empty() }
+
+// True if a line of small figures was taken for a header, though it could be a row.
+pub fn Grid.may_lack_small_figures(self) -> Bool {
+  @header_figures.any(each => each.entry is :small(_))
+}
 
 // For each row, gives the line that it's indented directly under. One with no label is under none.
 pub fn lines_above(rows: [Row]) -> List<Size?> {
@@ -114,7 +118,7 @@ fn lay_out(block: Block) -> Grid {
   Grid {
     headings: headings_over(block.header, extents),
     header_figures: block.header.flat_map(
-      line => figures_among(headings_over([line], extents), line)
+      line => figures_among(headings_over([line], extents), line, block)
     ),
     rows: tidied(rows, splits, has_counts),
     loose_line: block.loose_line,
@@ -219,7 +223,7 @@ fn by_order(block: Block, splits: [Split], count: Size, has_counts: Bool) -> Gri
   Grid {
     headings: headings_in_order(block.header, count),
     header_figures: block.header.flat_map(
-      line => figures_among(headings_in_order([line], count), line)
+      line => figures_among(headings_in_order([line], count), line, block)
     ),
     rows: tidied(rows, splits, has_counts),
     loose_line: block.loose_line,
@@ -239,11 +243,12 @@ fn headings_in_order(header: [Line], count: Size) -> List<Text> {
   headings
 }
 
-fn figures_among(headings: [Text], line: Line) -> List<HeaderFigure> {
+fn figures_among(headings: [Text], line: Line, block: Block) -> List<HeaderFigure> {
   var found = List<HeaderFigure>()
   for column, heading in headings {
-    if figure.parse(heading) is some(number) {
-      found.push(HeaderFigure { line: line.number, column, number })
+    printed = entry.parse(heading)
+    if printed is :number(_) or (printed is :small(_) and block.small_line == line.number) {
+      found.push(HeaderFigure { line: line.number, column, entry: printed })
     }
   }
 

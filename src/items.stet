@@ -159,7 +159,7 @@ pub fn of_rows(grid: Grid, precision: Precision) -> Items {
   header = grid.header_figures.map(each => HeaderValue {
     line: each.line,
     lane: each.column,
-    value: value_of(:number(each.number), rate_lanes[each.column], precision),
+    value: value_of(each.entry, rate_lanes[each.column], precision),
   })
 
   Items(list, left_out, header, rate_lanes)

@@ -210,7 +210,7 @@ fn crowded_fields(lines: [Line], at: Size) -> List<Field>? {
   line = lines[at]
   if line.separator is not :spaces or line.kind is not (:phrase | :row) { return none }
   first = line.fields[0]
-  if first.entry is :number(_) { return none }
+  if first.entry is :number(_) | :small(_) { return none }
   last = try last_cell(first)
 
   lines_up = lines[max(at - 2, 0)..min(at + 3, lines.size)].any(other => {

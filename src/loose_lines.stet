@@ -1,6 +1,7 @@
 // Looks in and around a table for a line that wasn't read as one of its rows, but may be one.
 import ./blocks { Block }
 import ./entry
+import ./header_lines
 import ./labels
 import ./lines { Line }
 
@@ -10,20 +11,26 @@ const reach = 10
 // Returns the line's number.
 pub fn find(block: Block, all: [Line]) -> Int? {
   last = block.body[block.body.size - 1]
-  in_header(block)
+  in_header(block, all)
     else block.body.first_where(is_unread_row)?.number
     else above(all[..block.first_line() - 1].last_items(reach))
     else if ends_a_table(last) { none } else { below(all[last.number..].first_items(reach)) }
 }
 
-// A header has one line with a label, and figures only if they're headings such as years.
-fn in_header(block: Block) -> Int? {
+// A header has one line with a label, and figures only if they're headings such as years or bounds.
+fn in_header(block: Block, all: [Line]) -> Int? {
   first_row = try block.body.first_where(line => line.kind is :row)
   labeled = block.header.filter(
     line => line.kind is :row and line.fields[0].start <= first_row.fields[0].start
   )
   lowest = try labeled.last()
-  has_figures = lowest.fields[1..].any(field => may_be_a_figure(field.text))
+
+  // Small figures are tried in the sums, which shows nothing if their line may be a subtotal.
+  has_bounds = header_lines.has_bands(all, lowest.number - 1)
+    or (header_lines.is_all_small(lowest) and labels.wording(lowest.fields[0].text) is :ordinary)
+  has_figures = lowest.fields[1..].any(
+    field => may_be_a_figure(field.text) and not (has_bounds and field.entry is :small(_))
+  )
   if labeled.size > 1 or has_figures { lowest.number } else { none }
 }
 

@@ -274,7 +274,9 @@ fn Findings.add_conflicts(edit self, table: Proofed) {
       @unchecked.append(
         mismatches.map(text => "{text} It can't be excused until the errors are mended.")
       )
-    } else if conflict.is_certain and not conflict.checks.any(at => may_be_no_sums[at]) {
+    } else if conflict.is_certain
+        and not conflict.checks.any(at => may_be_no_sums[at])
+        and not grid.may_lack_small_figures() {
       @errors.push(
         "No unrounded figures satisfy all the sums for {totals_in(conflict, table)} at once, though rounding could explain each alone. {mismatches.join(" ")}"
       )

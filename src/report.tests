@@ -317,7 +317,10 @@ test "subtotals aren't blamed for adding up small figures on their other side by
     "N total  10/a  <5/b  7/S total  17/c  16/d  <5/E total  <5/e  <5/f  <5/g  <5/h  0/W total  7/i  <5/j  <5/Total  38",
     "a  <3/b  9/c  0/Subtotal  10/d  <3/e  0/f  0/Subtotal  <3/g  <3/h  <3/i  0/j  <3/Subtotal  5/k  <3/l  0/Subtotal  <3/Grand total  19",
   )
-  expect report_on_counts(table).ends_with("0 errors, 0 questions.\n")
+  expect report_on_counts("Item  N/{table}").ends_with("0 errors, 0 questions.\n")
+
+  // With no header, the first line is taken for one, which may raise a question.
+  expect report_on_counts(table).contains(" 0 errors")
 }
 
 test "a slip beside a small figure isn't lost to a reading that has fewer totals" {
