@@ -1128,3 +1128,46 @@ test "a first line of small figures is asked about, and excuses nothing" with sc
     """
   expect_report(manuscript, printed, exit_code: 3)
 }
+
+test "bare figures over a total of 100% are percentages" with scenarios {
+  manuscript = """
+    Table 2. Main source of news
+
+    Source       Men  Women
+    Television    54     48
+    Online        41     39
+    Radio         14     13
+    Total       100%   100%
+    """
+  printed = """
+    Table 2. Main source of news (line 1)
+      read as: "Total" (line 7) = lines 4-6
+      ERROR: "Total" (line 7) in column "Men" is 100%, but the sum of lines 4-6 is 109. The gap is 9, and rounding can explain up to 1.5.
+      verdict: 2 checks made. A note about rounding would not cover this table.
+
+    1 table, 1 error, 0 questions.
+    """
+  expect_report(manuscript, printed, exit_code: 1)
+}
+
+test "a share of 100% doesn't hide a wrong total beside it" with scenarios {
+  manuscript = """
+    Region  Staff  Share
+    North     120   30.0
+    South     280   70.0
+    Total     900   100%
+    """
+  printed = """
+    Table at line 1
+      read as: "Total" (line 4) = lines 2-3
+      read as: column "Share" = column "Staff" as a percentage of its total
+      ERROR: "Total" (line 4) in column "Staff" is 900, but the sum of lines 2-3 is 400. The gap is 500, and rounding can explain less than 1.5.
+      ERROR: "North" (line 2) in column "Share" is 30.0, but 120 out of 900 is 13.3%. Rounding allows 13.3% to 13.4%.
+      ERROR: "South" (line 3) in column "Share" is 70.0, but 280 out of 900 is 31.1%. Rounding allows 31.0% to 31.2%.
+      CORRECTION?: "Total" (line 4) in column "Staff": should 900 be 400 (one digit changed)? That repairs every failing sum it is in. Ask the author to confirm.
+      verdict: 4 checks made. A note about rounding would not cover this table.
+
+    1 table, 3 errors, 0 questions.
+    """
+  expect_report(manuscript, printed, exit_code: 1)
+}
