@@ -35,6 +35,7 @@ None.
     that's why it misses, I get a question.
 15. A small figure is never itself corrected.
 16. A column's heading never excuses a gap.
+17. A `100%` never hides a wrong total in its row.
 
 ## Other rules
 Precision:
@@ -61,6 +62,8 @@ Precision:
 - A dash or a blank part is exactly nothing. A sum with a mark such as n/a or x isn't checked.
 - Under a caption that names percentages, a total of 100 and its parts are percentages.
 - A total of 100 percent is exact.
+- The parts of any total row with a % sign are neither counts nor rounded to a step. Only those of 100% are
+  read as if they had the sign, and so can make a percentage column.
 - Each percentage is judged by itself against its part and its whole, and not together with the sums
   or the other percentages. One that's exactly a half, to a trillionth of a point, may be rounded either
   way. One whose whole could be zero, or a change from a negative figure, isn't checked.
@@ -103,6 +106,9 @@ Structure:
   just as it would under "Share (%)", even if other sums show that the column adds up.
 - Rows that begin "Less" are subtracted. Rows after "of which" needn't add up. Rows such as "Average"
   or "% of total" are left out of totals. Products and other formulas aren't checked.
+- A row with a % sign in a column that mostly has none is left out too, unless it's found to be a total, or
+  is a part of such a total with no bare figure above it in its section.
+- A % sign on a total below counted cells leaves their sum `not checked`.
 - A label that begins with the word "o/w", in any letter case, means "of which".
 - A total that misses is a question if more of its sums would add up with such a row added, with every
   row before it added, with the rows under a heading such as "Less:" subtracted, or without a row

@@ -13,7 +13,7 @@ pub data Figure {
   text: Text,
   value: i128,  // This is in ticks.
   places: Places,
-  has_percent_sign: Bool,
+  has_percent_sign: Bool,  // A part of a total of 100% is given one, though its text has none.
 }
 
 pub const currency_signs: List<Text> = ["$", "£", "€", "¥", "₹"]

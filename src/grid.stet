@@ -5,6 +5,7 @@ import ./entry { Entry }
 import ./labels
 import ./left_out { LeftOut }
 import ./lines { Field, Line }
+import ./percent_signs
 
 pub type RowKind = figures | heading | rule | gap
 
@@ -13,7 +14,8 @@ pub data Row {
   kind: RowKind,
   label: Text = "",
   indent: Int = 0,
-  entries: List<Entry>,  // There's one for each column.
+  entries: List<Entry>,          // There's one for each column.
+  has_stray_sign: Bool = false,  // A % sign among amounts makes it a statistic.
 }
 
 // A figure that heads a column, such as a year or <18. Its line may really be a row.
@@ -92,6 +94,7 @@ data Split { line: read Line, label: Text, cells: [Field] }
 pub fn arrange(block: Block) -> Grid {
   var arranged = lay_out(block)
   counted.read(edit arranged, block)
+  percent_signs.read(edit arranged, block.notes)
   arranged
 }
 

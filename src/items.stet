@@ -91,17 +91,10 @@ pub fn is_marked_rate(grid: Grid, column: Size) -> Bool {
 
 // Says for each row whether it's a statistic, such as an average, which no total takes in.
 pub fn statistic_rows(grid: Grid) -> List<Bool> {
-  percent_columns = List.filled_by(grid.headings.size, column => is_marked_percent(grid, column))
   List.filled_by(grid.rows.size, at => {
     row = grid.rows[at]
-    has_stray_percent = row.entries.size.any_below(column => {
-      row.entries[column] is :number(number)
-        and number.has_percent_sign
-        and not percent_columns[column]
-    })
-
     row.kind is :figures
-      and (has_stray_percent or (labels.is_statistic(row.label) and not is_on_a_scale(grid, at)))
+      and (row.has_stray_sign or (labels.is_statistic(row.label) and not is_on_a_scale(grid, at)))
   })
 }
 

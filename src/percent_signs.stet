@@ -1,1 +1,148 @@
 // Works out what a % sign says of a table that prints it on only some of its rows.
+import ./entry { Entry }
+import ./grid { Grid, Row }
+import ./items
+import ./labels
+import ./outline
+import ./precision { Precision, hundred }
+import ./readings { Group }
+
+// A sign in a column that mostly has none makes a statistic of its row, as with "Growth 5%". But
+// printers also set it on just a total, or on that and its first row.
+pub fn read(edit table: Grid, notes: Str) {
+  unmarked = table.all_columns().filter(column => not items.is_marked_percent(table, column))
+  for edit row in table.rows {
+    row.has_stray_sign = unmarked.any(column => is_signed(row.entries[column]))
+  }
+
+  rounded = precision.of(table, notes, are_counts: false)
+  restore_totals(edit table, rounded)
+  sign_the_parts(edit table, rounded)
+}
+
+fn is_signed(cell: Entry) -> Bool { cell is :number(number) and number.has_percent_sign }
+fn is_bare(cell: Entry) -> Bool { cell is :number(number) and not number.has_percent_sign }
+fn is_hundred(cell: Entry) -> Bool { cell is :number(number) and number.value == hundred }
+fn is_hundred_percent(cell: Entry) -> Bool { is_signed(cell) and is_hundred(cell) }
+
+// Outlines the table as if the signs of its likely totals and first rows weren't stray, and keeps
+// the rows that then turn out to be totals, with their first rows.
+fn restore_totals(edit table: Grid, rounded: Precision) {
+  last = table.rows.find_last_where(may_be_a_total) else return
+  are_first = first_rows(table, last)
+  var trial = copy table
+  for at, edit row in trial.rows {
+    if not may_be_a_total(row) and not are_first[at] { continue }
+    row.has_stray_sign = false
+
+    // Below counted cells, a percentage alone leaves their total unknown.
+    for column, edit cell in row.entries {
+      if table.has_counts(column) and is_signed(cell) { cell = Entry.withheld }
+    }
+  }
+
+  groups = outline.infer(items.of_rows(trial, rounded))
+  parts = parts_by_total(groups)
+  restored =
+    groups.filter(group => table.rows[group.total].has_stray_sign and is_a_sum(group, trial, parts))
+  for group in restored {
+    table.rows[group.total] = trial.rows[group.total]
+    var waiting = group.parts.map(part => part.position)
+    while waiting.pop() is some(part) {
+      if are_first[part] { table.rows[part] = trial.rows[part] }
+      if parts.get(part) is some(below) { waiting.extend(below) }
+    }
+  }
+}
+
+// "Growth" and "Total growth" are statistics, but "Total share" may be a total of 100%.
+fn may_be_a_total(row: Row) -> Bool {
+  if not row.has_stray_sign { return false }
+  is_labeled = labels.wording(row.label) is not :ordinary or row.label.is_empty()
+  has_hundred = row.entries.any(is_hundred_percent)
+  if labels.names_a_rate(row.label) {
+    is_labeled and has_hundred
+  } else {
+    is_labeled or has_hundred
+  }
+}
+
+// Says for each row whether it has a stray sign, with no bare figure above that in its section.
+// Sections after the last likely total have no first rows.
+fn first_rows(table: Grid, last_total: Size) -> List<Bool> {
+  var are_first = List<Bool>(), under_bare = Set<Size>()
+  for at, row in table.rows {
+    if row.kind is :heading | :gap and at < last_total { under_bare = Set() }
+    are_first.push(
+      row.has_stray_sign
+        and table.all_columns()
+          .all(column => not (is_signed(row.entries[column]) and under_bare.has(column)))
+    )
+    under_bare.extend(table.all_columns().filter(column => is_bare(row.entries[column])))
+  }
+
+  are_first
+}
+
+fn parts_by_total(groups: [Group]) -> Map<Size, List<Size>> {
+  var parts = Map<Size, List<Size>>()
+  for group in groups {
+    parts.get_or_insert(group.total, []).append(group.parts.map(part => part.position))
+  }
+
+  parts
+}
+
+// A row of nothing but percentages may only describe the rows above, as "Total margin" does, or
+// restate their total, as "Total (%)" does.
+fn is_a_sum(group: Group, table: Grid, parts: Map<Size, List<Size>>) -> Bool {
+  total = table.rows[group.total]
+  if total.entries.any(is_bare) { return true }
+  if group.parts is [only] and parts.has(only.position) { return false }
+  if total.entries.any(is_hundred_percent) { return true }
+
+  signed = table.all_columns().filter(column => is_signed(total.entries[column]))
+  cells =
+    group.parts.flat_map(part => signed.map(column => table.rows[part.position].entries[column]))
+  is_plain = labels.wording(total.label) is :total | :subtotal | :grand_total
+  cells.any(is_bare)
+    and (is_plain or not cells.any(cell => cell is :number(number) and number.value > hundred))
+}
+
+// Gives a sign to each figure that's added into a total of 100%, down or across, if only by way of
+// other totals. Its text stays as printed.
+fn sign_the_parts(edit table: Grid, rounded: Precision) {
+  statistics = items.statistic_rows(table)
+  var waiting = List<(Size, Size)>()
+  for at, row in table.rows {
+    for column, cell in row.entries {
+      if is_hundred_percent(cell) and not statistics[at] { waiting.push((at, column)) }
+    }
+  }
+
+  if waiting.is_empty() or not table.rows.any(row => row.entries.any(is_bare)) { return }
+  down = parts_by_total(outline.infer(items.of_rows(table, rounded)))
+  across = parts_by_total(total_columns(table, rounded))
+  var seen = Set<(Size, Size)>()
+  while waiting.pop() is some((row, column)) {
+    if seen.has((row, column)) or table.has_counts(column) { continue }
+    seen.add((row, column))
+    if edit table.rows[row].entries[column] is :number(number) | :small(number) {
+      number.has_percent_sign = true
+    }
+
+    if down.get(row) is some(parts) { waiting.append(parts.map(part => (part, column))) }
+    if across.get(column) is some(parts) { waiting.append(parts.map(part => (row, part))) }
+  }
+}
+
+// A column such as "Total (%)" may give the shares of the amounts beside it. So one that's in doubt
+// counts only if it's 100 throughout.
+fn total_columns(table: Grid, rounded: Precision) -> List<Group> {
+  outline.infer(items.of_columns(table, table.kept_columns(), false, rounded)).filter(group => {
+    group.doubt is none
+      or table.rows.all(
+        row => row.entries[group.total] is not :number(_) or is_hundred(row.entries[group.total])
+      )
+  })
+}

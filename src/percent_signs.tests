@@ -98,3 +98,32 @@ test "a row that only describes the others is still left out" {
   expect text.contains("which is taken for a statistic")
     and text.contains("2 checks made. They agree")
 }
+
+test "a total's label doesn't make a sum of a row that restates or describes the rows above" {
+  below = each("Total  400/Total (%)  100%", "Total growth  5%", "Total margin  12%")
+  expect report_on("Item  N/a  120/b  280/{below}").ends_with("0 errors, 0 questions.\n")
+}
+
+test "a total with a sign is checked even if it isn't 100" {
+  expect report_on("Item  N  Growth/a  120  5.0/b  280  3.0/Total  900  3.6%").contains("1 error")
+  expect report_on("Item  N/a  40/b  22/Total agree  82%").contains("The gap is 20")
+  expect report_on("Item  N/a  33/b  33/Subtotal  67%").contains("is justified")
+}
+
+test "figures may be added into 100% across, or by way of other totals" {
+  expect report_on("Sex  Yes  No  Total/Men  45  55  100%/Women  50  59  100%")
+    .contains(`ERROR: "Women" (line 3) in column "Total" is 100%`)
+  expect report_on("Sex  A  B  Total/Men  10  20  30/Women  30  41  70/Total  40  60  100%")
+    .contains("6 checks made. A note about rounding is justified.")
+}
+
+test "amounts are still exact beside a column of their shares that's headed as a total" {
+  expect report_on(
+    "Area  Men  Women  Total %/a  50  70  30.0/b  130  150  70.0/Total  181  220  100%"
+  ).contains(`ERROR: "Total" (line 4) in column "Men" is 181`)
+}
+
+test "100% below counted cells isn't their count, and hides no other total" {
+  text = report_on("Group  Drug  Staff/a  70 (58.3%)  10/b  50 (41.7%)  20/Total  100%  90")
+  expect text.contains(`ERROR: "Total" (line 4) in column "Staff"`) and text.contains(" 1 error")
+}

@@ -14,8 +14,8 @@ pub data Structure {
   grid: Grid,
   totals: List<Total>,
   columns: List<Column>,
-  making_hundred: Set<Size>,  // the cells that only their total of 100 shows to be percentages
-  statistics: List<Bool>,     // This says which rows are left out of the totals.
+  percentages: Set<Size>,  // the cells that only their total shows to be percentages
+  statistics: List<Bool>,  // This says which rows are left out of the totals.
 }
 
 // A total row, whose sums go down each column, or a total column, whose sums go across each row.
@@ -33,9 +33,13 @@ pub fn infer(take grid: Grid, precision: Precision) -> Structure {
   totals = rows.map(group => Total { group, direction: :down })
     + total_columns(grid, precision, columns).map(group => Total { group, direction: :across })
   statistics = items.statistic_rows(grid)
-  var structure = Structure { grid, totals, columns, making_hundred: Set(), statistics }
-  structure.making_hundred =
-    Set.of(structure.totals.flat_map(total => structure.cells_making_hundred(total, precision)))
+  var structure = Structure { grid, totals, columns, percentages: Set(), statistics }
+  structure.percentages = Set.of(
+    structure.totals.flat_map(
+      total => structure.cells_making_hundred(total, precision)
+        + structure.parts_of_percentages(total)
+    )
+  )
   structure
 }
 
@@ -73,6 +77,14 @@ fn Structure.cells_making_hundred(self, total: Total, precision: Precision) -> L
   } else {
     cells
   }
+}
+
+// The parts of a total with a % sign are neither exact counts nor rounded to a step.
+fn Structure.parts_of_percentages(self, total: Total) -> List<Size> {
+  if total.direction is :across { return [] }
+  @sums_of(total)
+    .filter(sum => @grid.entry(sum.total) is :number(number) and number.has_percent_sign)
+    .flat_map(sum => sum.parts.map(term => term.cell))
 }
 
 // Says whether a total of 100 is added the other way into a larger one, as a whole wouldn't be.
@@ -146,7 +158,7 @@ pub fn Structure.is_subtotal(self, total: Total) -> Bool {
 pub fn Structure.is_percentage(self, cell: Size) -> Bool {
   if @grid.aside(cell) is some(aside) { return aside.is_percentage }
   @columns[@grid.column_of(cell)] is not :amounts
-    or @making_hundred.has(cell)
+    or @percentages.has(cell)
     or (@grid.entry(cell) is :number(number) and number.has_percent_sign)
 }
 
