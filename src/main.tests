@@ -1171,3 +1171,27 @@ test "a share of 100% doesn't hide a wrong total beside it" with scenarios {
     """
   expect_report(manuscript, printed, exit_code: 1)
 }
+
+test "a total's label may wrap onto the line with its figures" with scenarios {
+  manuscript = """
+    Item             2023  2024
+    Sales             500   600
+    Fees              100   110
+    Total income      600   710
+
+    Wages             120   130
+    Rent              280   290
+    Total operating
+      expenses        400   920
+    """
+  printed = """
+    Table at line 1
+      read as: "Total income" (line 4) = lines 2-3
+      read as: "Total operating expenses" (line 9) = lines 6-7
+      ERROR: "Total operating expenses" (line 9) in column "2024" is 920, but the sum of lines 6-7 is 420. The gap is 500, and rounding can explain less than 1.5.
+      verdict: 4 checks made. A note about rounding would not cover this table.
+
+    1 table, 1 error, 0 questions.
+    """
+  expect_report(manuscript, printed, exit_code: 1)
+}
