@@ -95,6 +95,8 @@ Structure:
   header, a row of words, or a row within ten lines that no Total or new caption sets apart.
   It's also a line of the header whose figure over that column, even a year, would bring the sum within
   rounding if it were added. Then that's the line that's asked about.
+- A total's label that wraps may be any that suggests a total, even "All staff". It also joins figures with no
+  label right below it. A blank line or a rule between the two lines keeps them apart.
 - A footnote's mark after a label, as in "Total [a]" or "Total1", isn't part of it.
 - A total that fits only without some of the rows or columns before it is a question.
 - A total that lies among its parts may be an average, and is a question, unless its heading names a

@@ -1,4 +1,5 @@
 // Arranges a table's fields into labeled rows and columns of figures.
+import unicode
 import ./blocks { Block }
 import ./counted
 import ./entry { Entry }
@@ -332,12 +333,18 @@ fn tidied(take rows: List<Row>, splits: [Split], has_counts: Bool) -> List<Row> 
     and (has_spaced_rows or not has_counts)
 
   align_second_labels(edit rows, splits)
+  if is_set_right {
+    for edit row in rows { row.indent = 0 }
+  }
+
   var kept = List<Row>()
-  for row in take rows {
+  for at, row in rows {
     var next = row
-    if is_set_right { next.indent = 0 }
-    if kept.last() is some(above) and is_continued(above, next) {
-      next.label = "{above.label} {next.label}"
+    if kept.last() is some(above)
+        and (is_continued(above, next)
+          or (splits[at - 1].line.kind is :phrase
+            and is_wrapped_total(above, next, rows[at + 1..]))) {
+      next.label = "{above.label} {next.label}".trim_end()
       next.indent = above.indent
       _ = kept.pop()
     }
@@ -366,4 +373,24 @@ fn is_continued(above: Row, row: Row) -> Bool {
   has_loose_end =
     ["and", "or", "of", "for", "in", "the", "&"].any(word => above.label.ends_with(" {word}"))
   above.kind is :heading and row.kind is :figures and (has_loose_end or above.label.ends_with(","))
+}
+
+// Otherwise a line with only a total's label heads a section.
+fn is_wrapped_total(above: Row, row: Row, rest: [Row]) -> Bool {
+  if above.kind is not :heading
+      or row.kind is not :figures
+      or labels.wording(above.label) is :ordinary {
+    return false
+  }
+
+  if row.indent > above.indent or row.label.is_empty() {
+    next = rest.first_where(
+      other => other.kind is :figures | :heading and not other.label.is_empty()
+    ) else return true
+    next.indent <= above.indent
+  } else {
+    row.indent == above.indent
+      and row.label.chars.first() is some(first)
+      and unicode.is_lower(first)
+  }
 }

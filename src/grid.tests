@@ -212,6 +212,6 @@ test "a total's label still heads a section of several rows, or one that begins 
   expect show("Item  N\nTotal staff\n  men  1\n  women  2") == "N: men=1 women=2"
   expect show("Item  N\nTotal staff\n  men    1\n\n  Women\n    old  2") == "N: men=1 old=2"
   expect show("Item  N\nTotal staff\nMen  1\nWomen  2") == "N: Men=1 Women=2"
-  expect show("Item  N\nTotal staff\n\n  men  1\nCars  2") == "N: men=1 Cars=2"
+  expect show("Item   N\nTotal staff\n\n  men  1\nCars   2") == "N: men=1 Cars=2"
   expect show("Item  N\nStaff\n  men  1\nCars  2") == "N: men=1 Cars=2"
 }
