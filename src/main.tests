@@ -1195,3 +1195,38 @@ test "a total's label may wrap onto the line with its figures" with scenarios {
     """
   expect_report(manuscript, printed, exit_code: 1)
 }
+
+test "a first row that can't be read is asked about, and a second line of header isn't"
+    with scenarios {
+  manuscript = """
+    Table 3. Costs
+
+    Item   Cost
+    Rent   12,5
+    Pay      13
+    Fees     14
+    Total    27
+
+    Table 4. Spending
+
+    Kind of     Actual   Budget
+    spending   2023/24  2024/25
+    Pay            130      135
+    Fees           140      150
+    Total          270      285
+    """
+  printed = """
+    Table 3. Costs (line 1)
+      read as: "Total" (line 7) = lines 4-6
+      QUESTION: What figure is meant by "12,5", at "Rent" (line 4)? It can't be read.
+      not checked: "Total" (line 7), as its sum needs a figure that isn't given.
+      verdict: 0 checks made. Settle the questions before relying on a note about rounding.
+
+    Table 4. Spending (line 9)
+      read as: "Total" (line 15) = lines 13-14
+      verdict: 2 checks made. They agree exactly.
+
+    2 tables, 0 errors, 1 question.
+    """
+  expect_report(manuscript, printed, exit_code: 3)
+}
