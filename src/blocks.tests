@@ -224,3 +224,56 @@ test "an honest table isn't blamed for a first row of small figures that was tak
   found = report.of(table.replace("/", "\n"), are_counts: false)
   expect found.errors == 0 and found.questions == 1
 }
+
+table Garbled | text: Str {
+  comma       | "12,5"
+  unit        | "1.2m"
+  letter      | "1O5"
+  leading     | "l25"
+  marked      | "1,204a"
+  negative    | "-12,5"
+  positive    | "+12,5"
+  money       | "£1.234,50"
+}
+
+table Second | cells: [Str; 3] {
+  absent     | ["", "", ""]
+  seasons    | ["2023/24", "2024/25", "2025-26"]
+  units      | ["£000", "(£'000)", "per 1,000"]
+  quarters   | ["Q1", "Q2 24", "3Q24"]
+  sizes      | ["n=120", "(N=1,200)", "n=85"]
+  bands      | ["0-17", "65+", "≥65"]
+  dates      | ["31.12.2023", "FY2024", "2025e"]
+}
+
+test "a row that can't be read gets the same report at the top of its table as lower down" (
+  amounts: [Amount; 6],
+  gap: Gap,
+  garbled: Garbled,
+  width: Width,
+  has_stub: Bool,
+  second: Second,
+  is_ruled_off: Bool,
+  between: Between,
+) {
+  var header = [[if has_stub { "Kind of" } else { "" }] + List.filled(width, "Cost")][..].map(
+    row => row.map(cell => "{cell}")
+  )
+  if second is not :absent {
+    header.push(
+      [if has_stub or width == 1 { "spending" } else { "" }]
+        + second.cells[..width].map(cell => "{cell}")
+    )
+  }
+
+  if is_ruled_off { header.push(["---"]) }
+  rows = body(amounts, gap, width)
+  rent: List<Text> = ["Rent"] + List.filled(width, "{garbled.text}")
+  first = report.of(typeset(header + [rent] + rows, between), are_counts: false)
+  lower = report.of(typeset(header + rows[..1] + [rent] + rows[1..], between), are_counts: false)
+
+  line = header.size + 1
+  expect first.text == lower.text.replace("\"Rent\" (line {line + 1})", "\"Rent\" (line {line})")
+  expect first.questions == width
+    and first.text.count("What figure is meant by \"{garbled.text}\"") == width
+}
