@@ -78,6 +78,7 @@ Structure:
 - A line with a cell such as `70 (58.3)` is a row, unless it's ruled off at the top or names years.
   In a table with counted cells, such a header is listed as `not checked`, unless its parentheses hold
   single digits after years, as in "2024 (1)". A year with a decimal or a % sign beside it is a count.
+- A line below the first isn't ruled off as a header if there's a rule above it too, or a total comes next.
 - A total row or column with two or more sums, all beyond rounding, is a question however close it
   comes. `--counts` has no say in that. Subtraction is never inferred from the figures.
 - Any other total that the layout points to is sure if at least half of its sums add up, or if all are
@@ -98,7 +99,8 @@ Structure:
 - A total's label that wraps may be any that suggests a total, even "All staff". It also joins figures with no
   label right below it. A blank line or a rule between the two lines keeps them apart.
 - A footnote's mark after a label, as in "Total [a]" or "Total1", isn't part of it.
-- A total that fits only without some of the rows or columns before it is a question.
+- A total that fits only without some of the rows or columns before it is a question. If those are rows that
+  can't be read, only their figures are asked about.
 - A total that lies among its parts may be an average, and is a question, unless its heading names a
   rate or other sums show that it holds amounts.
 - A total of percentages that lies among its parts is a rate. But it's a question if they make 100 or

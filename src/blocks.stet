@@ -155,10 +155,12 @@ fn top_of(all: [Line], start: Size) -> Size {
 fn is_header(all: [Line], start: Size, at: Size) -> Bool {
   (line, is_first) = (all[at], at == start)
   if not has_figures(line) or names_a_total_column(line) { return true }
-  if header_lines.has_bounds(all, top_of(all, start), at) { return true }
+  top = top_of(all, start)
+  if header_lines.has_bounds(all, top, at) { return true }
   has_pairs = line.fields[1..].any(field => field.entry.is_pair())
   if line.fields.all(field => field.entry is :unreadable(_)) and not has_pairs {
     if labels.wording(line.fields[0].text) is :total | :grand_total { return false }
+    if header_lines.is_garbled_row(all, top, at) { return false }
 
     // These are headings such as "15-64" if readable figures follow, and otherwise they're a row.
     next = rows_below(all, at)

@@ -277,3 +277,11 @@ test "a row that can't be read gets the same report at the top of its table as l
   expect first.questions == width
     and first.text.count("What figure is meant by \"{garbled.text}\"") == width
 }
+
+test "a second line of figures with units is a header if it has no label or is ruled off" {
+  expect shapes("Event   Drug  Drug\n       100mg  200mg\nRash       1      2") == ["[1, 2] 3-3"]
+  expect shapes("Kind of   Drug\nevent    100mg\n-----\nRash         1") == ["[1, 2] 3-4"]
+
+  // A rule above a total belongs to that.
+  expect shapes("Item   Cost\nRent   12,5\n-----\nTotal    13") == ["[1] 2-4"]
+}

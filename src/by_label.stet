@@ -43,7 +43,8 @@ pub fn find(table: Items, open: [Open], total: Item, is_downward: Bool) -> Findi
   }
 
   if all.filter(is_notable).max_by(reading => reading.fit.strength()) is some(odd)
-      and not odd.is_natural {
+      and not odd.is_natural
+      and not only_drops_garbled(open, expected, odd) {
     return odd.finding(open, total, left_out(open, odd))
   }
 
@@ -66,6 +67,14 @@ fn is_as_good(expected: Fit, rival: Fit) -> Bool {
 
 fn is_notable(reading: Reading) -> Bool {
   reading.fit.confirms() and reading.fit.strength() >= notable_strength
+}
+
+// A row that can't be read gets its own question, and may for all we know be 0.
+fn only_drops_garbled(open: [Open], expected: Reading, rival: Reading) -> Bool {
+  expected.start < rival.start
+    and open[expected.start..rival.start].all(
+      each => each.item.kind is not :figures or each.item.is_garbled
+    )
 }
 
 fn left_out(open: [Open], reading: Reading) -> Doubt? {

@@ -2,6 +2,7 @@
 import ./blocks
 import ./labels
 import ./lines { Field, Line }
+import ./loose_lines
 
 // Says whether a line begins with a label, as the rows below it do, or with a column's heading.
 fn has_label(all: [Line], at: Size) -> Bool {
@@ -72,4 +73,21 @@ pub fn has_rising_bounds(line: Line) -> Bool {
   is_all_small(line)
     and limits.size > 1
     and (limits.size - 1).all_below(at => limits[at] < limits[at + 1])
+}
+
+// Says whether a line with nothing readable in it is the first row, and not more of the header.
+pub fn is_garbled_row(all: [Line], top: Size, at: Size) -> Bool {
+  (line, above) = (all[at], all[top..at])
+  (above.any(other => other.kind is :row) or has_headings(above, line))
+    and has_label(all, at)
+    and not ends_the_header(all, at)
+    and line.fields[1..].any(is_garbled_figure)
+}
+
+// False of a year, a band, a unit, a quarter or a size.
+fn is_garbled_figure(field: Field) -> Bool {
+  loose_lines.may_be_a_figure(field.text.trim_prefix("+"))
+    and not is_band(field)
+    and not field.text.chars.any(char => char is 'Q' | 'H' | '=')
+    and not labels.words_of(field.text).has("per")
 }

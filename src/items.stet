@@ -14,6 +14,7 @@ pub data Item {
   indent: Int = 0,
   is_set_off: Bool = false,   // A rule above it, or the lack of a label, hints that it's a total.
   is_unmarked: Bool = false,  // It has counted cells, and nothing says that it's a total.
+  is_garbled: Bool = false,   // It has a figure that can't be read, and none that can.
   is_subtracted: Bool,
   values: List<Value>,  // There's one for each lane.
 }
@@ -141,6 +142,8 @@ pub fn of_rows(grid: Grid, precision: Precision) -> Items {
       indent: if is_bare { 0 } else { row.indent },
       is_set_off: is_ruled or is_bare,
       is_unmarked: unmarked_rows.has(position),
+      is_garbled: row.entries.any(each => each is :unreadable(_))
+        and not row.entries.any(each => each is :number(_)),
       is_subtracted: is_subtracted(row.label, values),
       values,
     }

@@ -43,7 +43,7 @@ fn is_unread_row(line: Line) -> Bool {
 }
 
 // False of a year, a range or a unit such as £000.
-fn may_be_a_figure(text: Str) -> Bool {
+pub fn may_be_a_figure(text: Str) -> Bool {
   entry.parse(text).is_figure_like()
     and text.bytes.any(byte => byte is '1'..='9')
     and not text.chars.any(char => char is '/' | '+')

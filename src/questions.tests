@@ -322,7 +322,7 @@ test "a page number isn't counted as a part to make an error" {
 
 test "a row that wasn't read as one doesn't make an error of its total" {
   table = each(
-    "Region  People/North  1O5/South  200/West  300/Total  605",
+    "North  1O5/South  200/West  300/Total  605",
     "North  1.2m/South  300,000/West  200,000/Total  1,700,000",
     "Region  People/North  suppressed/South  300/West  200/Total  520",
     "|Rent|100|/|---|---|/|Food|200|/|---|---|/|Fuel|300|/|---|---|/|Total|600|",
