@@ -1230,3 +1230,52 @@ test "a first row that can't be read is asked about, and a second line of header
     """
   expect_report(manuscript, printed, exit_code: 3)
 }
+
+test "shares within sections needn't add up to the section's own percentage" with scenarios {
+  manuscript = """
+    Area      Staff  Percent
+    North       600     60.0
+      Leeds     150     25.0
+      York      450     75.0
+    South       400     40.0
+      Hove      100     25.0
+      Bath      300     75.0
+    """
+  printed = """
+    Table at line 1
+      read as: "North" (line 2) = lines 3-4
+      read as: "South" (line 5) = lines 6-7
+      read as: column "Percent" = column "Staff" as a percentage of its total
+      not checked: "North" (line 2) in column "Percent", which is taken for a rate or an average.
+      not checked: "South" (line 5) in column "Percent", which is taken for a rate or an average.
+      verdict: 6 checks made. They agree exactly.
+
+    1 table, 0 errors, 0 questions.
+    """
+  expect_report(manuscript, printed, exit_code: 0)
+}
+
+test "a wrong share within a section is still an error" with scenarios {
+  manuscript = """
+    Area      Staff  Percent
+    North       600     60.0
+      Leeds     150     35.0
+      York      450     75.0
+    South       400     40.0
+      Hove      100     25.0
+      Bath      300     75.0
+    """
+  printed = """
+    Table at line 1
+      read as: "North" (line 2) = lines 3-4
+      read as: "South" (line 5) = lines 6-7
+      read as: column "Percent" = column "Staff" as a percentage of its total
+      ERROR: "Leeds" (line 3) in column "Percent" is 35.0, but 150 out of 600 is 25.0%. Rounding allows 24.9% to 25.1%.
+      not checked: "North" (line 2) in column "Percent", which is taken for a rate or an average.
+      not checked: "South" (line 5) in column "Percent", which is taken for a rate or an average.
+      verdict: 6 checks made. A note about rounding would not cover this table.
+
+    1 table, 1 error, 0 questions.
+    """
+  expect_report(manuscript, printed, exit_code: 1)
+}
