@@ -1,4 +1,5 @@
-import ./samples { grid_of }
+import ./report
+import ./samples { grid_of, typeset }
 
 // Takes a table with a slash for each line break, and counts what's planned for it.
 fn counts(text: Str) -> Text {
@@ -69,4 +70,74 @@ test "only a total of 100 under the word share is asked about, and other rates a
     )
   ) == "1 rates"
   expect counts("Item  Share/a  45/b  35/Total  100") == "1 down"
+}
+
+type Layout = indented | subtotals_below | totals_below | named_above | named_below
+type Marking = heading | signs | share | only_percentages
+type Places = Int where 0 <= it <= 1
+type Staff = Int where 10 <= it <= 5000
+type Towns = List<Staff> where 2 <= it.size <= 4
+type Sections = List<Towns> where 2 <= it.size <= 3
+
+// Each town is a share of its section, and each section of all staff. The first town's share is
+// out by `slip` points.
+data Sectioned {
+  sections: Sections,
+  layout: Layout,
+  marking: Marking,
+  places: Places,
+  has_grand_total: Bool,
+}
+
+fn Sectioned.row(self, label: Str, part: Int, whole: Int, slip: Int = 0) -> List<Text> {
+  scale = 10.pow(@places)
+  rounded = (200 * scale * part + whole) / (2 * whole) + slip * scale
+  share =
+    "{(F64(rounded) / F64(scale)).to_fixed(@places)}{if @marking is :signs { "%" } else { "" }}"
+  if @marking is :only_percentages { [label, share] } else { [label, "{part}", share] }
+}
+
+fn Sectioned.report(self, slip: Int) -> report.Report {
+  all = @sections.sum(towns => towns.sum(each => Int(each)))
+  var rows: List<List<Text>> = [
+    match @marking {
+      :heading => ["Area", "Staff", "Percent"]
+      :signs => ["Area", "Staff", "Split"]
+      :share => ["Area", "Staff", "Share"]
+      :only_percentages => ["Area", "Percent"]
+    },
+  ]
+  for at, towns in @sections {
+    sum = towns.sum(each => Int(each))
+    parts = List.filled_by(towns.size, town => {
+      label = if @layout is :indented { "  Town" } else { "Town" }
+      @row(label, towns[town], sum, if at + town == 0 { slip } else { 0 })
+    })
+
+    rows += match @layout {
+      :indented => [@row("County", sum, all)] + parts
+      :subtotals_below => parts + [@row("Subtotal", sum, all)]
+      :totals_below => parts + [@row("Total", sum, all)]
+      :named_above => [@row("County total", sum, all)] + parts
+      :named_below => parts + [@row("County total", sum, all)]
+    }
+  }
+
+  if @has_grand_total { rows.push(@row("Grand total", all, all)) }
+  report.of(typeset(rows, :spaces), are_counts: true)
+}
+
+test "honest shares within sections are never errors, with or without a grand total" (
+  table: Sectioned,
+) {
+  found = table.report(slip: 0)
+  expect found.errors == 0
+  if table.marking is :heading | :signs { expect found.questions == 0 }
+}
+
+test "a wrong share within a section is an error, and nothing else is" (table: Sectioned) {
+  if table.marking is :share | :only_percentages { return }
+  errors = table.report(slip: 7).text.lines().filter(line => line.starts_with("  ERROR"))
+  expect errors.any(line => line.contains("\"Town\"") and line.contains("Rounding allows"))
+  expect errors.size == 1
 }
