@@ -36,6 +36,7 @@ None.
 15. A small figure is never itself corrected.
 16. A column's heading never excuses a gap.
 17. A `100%` never hides a wrong total in its row.
+18. Honest shares within sections are never errors, with or without a grand total.
 
 ## Other rules
 Precision:
@@ -105,7 +106,11 @@ Structure:
   rate or other sums show that it holds amounts.
 - A total of percentages that lies among its parts is a rate. But it's a question if they make 100 or
   it is 100, provided that its row or column has no other such total, or one that adds up to 100.
-  Parts that make 100 may also be shares of a subtotal that's below 100.
+- Parts that make 100 may be shares of a section whose own percentage is below 100. That isn't a miss in
+  finding totals, and counts for a reading of the layout. A total is a section's if another takes it in, or
+  if a row outside it has a percentage too and it's neither a grand total nor the only plain "Total".
+- A section's percentage that's exactly the sum of its shares, such as 99.9, is a check that agrees.
+- If a column gives too few shares to show that it holds percentages, a section's figure there is a question.
 - Under a heading with the word "share", a total of 100 that lies among its parts gets that question
   just as it would under "Share (%)", even if other sums show that the column adds up.
 - Rows that begin "Less" are subtracted. Rows after "of which" needn't add up. Rows such as "Average"
@@ -145,6 +150,8 @@ Counted cells:
   of its two rows. The sum has the rounding of all its counts.
 - A total row's percentage is judged against its column's whole if it fits that, and else against the
   first other whole that it fits. One that only equals the sum of its parts' is a check that agrees.
+- A cell that would be an error is checked against its section's total instead, if all the section's parts fit
+  that. Such a total is `not checked` if the only whole that's found for it is itself.
 - A percentage whose own row has no whole, or whose whole could be zero, is listed as `not checked`.
 - A column whose counted cells are all in groups, or all have their own wholes, gets no `read as`.
 - Questions on columns come before those on rows.

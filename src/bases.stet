@@ -1,6 +1,7 @@
 // Finds the columns that hold percentages, and what each is a percentage of.
 import ./checks { Check }
 import ./figure { ticks_in_one }
+import ./fit
 import ./grid { Grid }
 import ./items
 import ./labels
@@ -35,6 +36,7 @@ data Context {
   parents: List<Size?>,
   ranges: List<Range>,
   rebuilt: List<Range>,  // Here each total that's wrong is replaced by the sum of its parts.
+  rebased: Set<Size>,    // the cells of sections whose parts make 100, though they don't
 }
 
 pub fn infer(grid: Grid, precision: Precision, groups: [Group]) -> List<Column> {
@@ -63,26 +65,30 @@ pub fn infer(grid: Grid, precision: Precision, groups: [Group]) -> List<Column> 
 
 fn context_of(grid: Grid, precision: Precision, groups: [Group], marked: [Bool]) -> Context {
   statistics = items.statistic_rows(grid)
+  sections = items.section_rows(grid)
   rows = grid.all_rows().filter(row => grid.rows[row].kind is :figures and not statistics[row])
   ranges =
     precision.ranges(grid, cell => if marked[grid.column_of(cell)] { :percentage } else { :amount })
   var parents: List<Size?> = List.filled(grid.rows.size, none), rebuilt = copy ranges
+  var rebased = Set<Size>()
   for group in groups {
     for part in group.parts { parents[part.position] = group.total }
-    if group.doubt is not none { continue }
     for column in 0..grid.headings.size {
       reach = rounding.add_up(terms_of(group, column, grid), ranges)
       total = grid.cell(group.total, column)
-      if not reach.overlaps(ranges[total]) { rebuilt[total] = reach }
+      if sections[group.total] and fit.is_rebased(ranges[total], reach) { rebased.add(total) }
+      may_be_right = reach.overlaps(ranges[total]) or (marked[column] and rebased.has(total))
+      if group.doubt is none and not may_be_right { rebuilt[total] = reach }
     }
   }
 
-  Context { grid, rows, parents, ranges, rebuilt }
+  Context { grid, rows, parents, ranges, rebuilt, rebased }
 }
 
 // An unmarked column is suspected if its heading suggests a rate, or if a total in it is 100, or
-// if a sure one isn't the sum of its parts and is less than one of them. A total column and its
-// parts may come to 100 like any other amount.
+// if a sure one isn't the sum of its parts and is less than one of them, or if a section's parts
+// make 100 and its total is less. A total column and its parts may come to 100 like any other
+// amount.
 fn Context.could_be_percentages(self, column: Size, groups: [Group], precision: Precision) -> Bool {
   is_on_step = precision.are_on_step(@grid, @rows.map(row => @grid.cell(row, column)))
   is_total = labels.wording(@grid.headings[column]) is :total | :subtotal | :grand_total
@@ -97,6 +103,7 @@ fn Context.could_be_percentages(self, column: Size, groups: [Group], precision: 
         and not is_part_of_more
         and not is_total
         and not is_added_across(@grid, column, precision))
+      or @rebased.has(@grid.cell(group.total, column))
       or (group.doubt is none
         and not is_sum
         and parts.any(part => @ranges[part.cell].printed > total.printed))
@@ -119,11 +126,19 @@ fn terms_of(group: Group, column: Size, grid: Grid) -> List<Term> {
   })
 }
 
-// The simplest and nearest bases come first, and win a tie.
+// The simplest and nearest bases come first, and win a tie. A large subtotal may be so near the
+// total that its shares fit both, and then it goes by whether they make 100.
 fn Context.explanations(self, column: Size, sources: [Size]) -> List<Explanation> {
   nearest = sources.sorted_by(source => (source > column, (source - column).abs()))
-  var bases =
-    nearest.flat_map(source => Scope.all.map(scope => Basis.share_of_column(source, scope)))
+  has_rebased_subtotal =
+    @rows.any(row => @parents[row] is not none and @rebased.has(@grid.cell(row, column)))
+  scopes: List<Scope> = if has_rebased_subtotal {
+    [:nearest_total, :top_total, :marked_row]
+  } else {
+    Scope.all
+  }
+
+  var bases = nearest.flat_map(source => scopes.map(scope => Basis.share_of_column(source, scope)))
   for first in nearest {
     for second in nearest {
       if first != second {
@@ -205,13 +220,19 @@ fn Context.whole_row(self, row: Size, column: Size, scope: Scope) -> Size? {
     :marked_row => {
       if @is_hundred(row, column) { return none }
       @ancestors(row).first_where(other => @is_hundred(other, column))
-        else @rows.first_items(1).first_where(first => @is_hundred(first, column))
+        else @rows.first_items(1)
+          .first_where(first => @is_hundred(first, column) and not @is_in_a_section(first, column))
     }
   }
 }
 
 fn Context.is_hundred(self, row: Size, column: Size) -> Bool {
   @ranges[@grid.cell(row, column)].printed == hundred
+}
+
+// A section's only row is 100 percent of it, and isn't the whole for the other rows.
+fn Context.is_in_a_section(self, row: Size, column: Size) -> Bool {
+  @parents[row] is some(parent) and @rebased.has(@grid.cell(parent, column))
 }
 
 // The totals that take a row in, from the nearest outward.

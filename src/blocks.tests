@@ -107,7 +107,9 @@ type Gap = Int where -30 <= it <= 30
 
 // Two rows and their total, which is out by `gap` in its first column.
 fn body(amounts: [Amount], gap: Int, width: Size) -> List<List<Text>> {
-  (north, south) = (amounts[..width], amounts[width..2 * width])
+  // The columns differ in size, so that none is the total of the others by chance.
+  north = List.filled_by(width, at => amounts[at] + 3000 * at * at)
+  south = List.filled_by(width, at => amounts[width + at] + 3000 * at * at)
   totals = List.filled_by(width, at => north[at] + south[at] + if at == 0 { gap } else { 0 })
   [
     ["North"] + north.map(each => "{each}"),

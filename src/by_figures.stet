@@ -1,4 +1,5 @@
 // Decides whether an item that isn't labeled or indented as a total is one all the same.
+import ./by_label
 import ./fit { Fit, near }
 import ./items { Item, Items }
 import ./readings { Finding, Open, Reading }
@@ -26,9 +27,20 @@ pub fn find(
   is_at_end: Bool,
 ) -> Finding? {
   lanes = total.values.count(value => value is :known(_))
+
+  // In a table of percentages, a section's shares come to more than its total, so all are tried.
+  tries_section = trust is :hinted_matches and is_hinted and not table.rate_lanes.has(false)
+  section = if tries_section
+      and open.find_last_where(each => each.item.kind is :figures) is some(nearest) {
+    by_label.section_start(open, nearest)
+  } else {
+    open.size
+  }
+
   all = readings.list(table, open, total, reading => {
     // Without negative figures, a sum that's too large only gets larger.
     is_too_large = not table.has_negatives
+      and reading.start < section
       and not reading.fit.is_near_miss()
       and 2 * reading.fit.overshoots > lanes
     is_too_large or open[reading.start].is_unread_total()
@@ -81,7 +93,7 @@ fn is_convincing(reading: Reading, item_count: Size) -> Bool {
 fn is_perfect(fit: Fit) -> Bool { fit.evidence > 0 and fit.misses + fit.averages == 0 }
 
 fn never_misses(fit: Fit) -> Bool {
-  fit.matches + fit.zeros > 0 and fit.misses + fit.averages == 0
+  fit.matches + fit.zeros + fit.rebased > 0 and fit.misses + fit.averages == 0
 }
 
 fn is_close(fit: Fit, limit: F64) -> Bool {

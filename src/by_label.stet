@@ -44,6 +44,7 @@ pub fn find(table: Items, open: [Open], total: Item, is_downward: Bool) -> Findi
 
   if all.filter(is_notable).max_by(reading => reading.fit.strength()) is some(odd)
       and not odd.is_natural
+      and expected.fit.rebased == 0
       and not only_drops_garbled(open, expected, odd) {
     return odd.finding(open, total, left_out(open, odd))
   }
@@ -102,7 +103,7 @@ fn is_for_whole_table(table: Items, total: Item) -> Bool {
 }
 
 // A total right after another covers everything. Otherwise it goes back to the last break.
-fn section_start(open: [Open], nearest: Size) -> Size {
+pub fn section_start(open: [Open], nearest: Size) -> Size {
   if open[nearest].is_total { return 0 }
   break_at =
     open[..nearest].find_last_where(each => each.is_total or each.item.kind is :heading | :gap)
@@ -161,7 +162,8 @@ fn unconfirmed(
   }
 
   // "Total sales" after a single item is more likely an item itself.
-  if expected.count == 1 and not is_plain and not expected.fit.is_near_miss() { return none }
+  is_total_like = is_plain or expected.fit.is_near_miss() or expected.fit.rebased > 0
+  if expected.count == 1 and not is_total_like { return none }
 
   is_only_lane = expected.fit.misses == 1 and expected.fit.matches + expected.fit.averages == 0
   is_clear = expected.count > 1

@@ -106,7 +106,8 @@ fn lost_row(group: Group, table: Items, loose_line: Int?) -> Doubt? {
 fn adds_up_with(extra: HeaderValue, group: Group, table: Items) -> Bool {
   var tallies = tallies_of(group.parts, table)
   tallies[extra.lane].add(extra.value, is_subtracted: false)
-  mended = fit.measure(table.at(group.total).values, tallies, table.rate_lanes)
+  total = table.at(group.total)
+  mended = fit.measure(total.values, tallies, table.rate_lanes, total.may_be_a_section)
   mended.matches > 0 and mended.misses + mended.averages == 0
 }
 
@@ -122,7 +123,8 @@ fn better_reading(group: Group, table: Items, totals: Set<Size>) -> Doubt? {
 }
 
 pub fn fit_of(total: Size, parts: [Part], table: Items) -> Fit {
-  fit.measure(table.at(total).values, tallies_of(parts, table), table.rate_lanes)
+  item = table.at(total)
+  fit.measure(item.values, tallies_of(parts, table), table.rate_lanes, item.may_be_a_section)
 }
 
 pub fn tallies_of(parts: [Part], table: Items) -> List<Tally> {

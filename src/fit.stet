@@ -2,6 +2,7 @@
 //
 // An item is a row or a column, and its lanes are the columns or rows that cross it, so the same
 // code serves both directions.
+import ./precision { hundred }
 import ./rounding { Range }
 
 pub type Value =
@@ -71,6 +72,13 @@ fn Tally.width_to_meet(self, total: Range) -> i128 {
   if low <= total.high and total.low <= high { high - low } else { @reach.high - @reach.low }
 }
 
+pub fn makes_hundred(parts: Range) -> Bool { parts.overlaps(rounding.exactly(hundred)) }
+
+// True of a total below 100 whose parts make 100 instead, as shares of it would.
+pub fn is_rebased(total: Range, parts: Range) -> Bool {
+  total.printed < hundred and makes_hundred(parts) and not total.overlaps(parts)
+}
+
 // Counts the lanes by what they show. One with an unknown figure, or only zeros, shows nothing.
 pub data Fit {
   matches: Int = 0,
@@ -78,12 +86,19 @@ pub data Fit {
   averages: Int = 0,    // These are far from the sum, and could be averages.
   overshoots: Int = 0,  // The parts come to too much in these.
   zeros: Int = 0,       // These hold only zeros.
+  rebased: Int = 0,     // The parts make 100 in these, and may be shares of a section.
   evidence: Int = 0,
   distance: F64 = 0.0,  // This is the worst miss's.
 }
 
-// A lane that's known to hold rates counts if it adds up, and is passed over if it averages.
-pub fn measure(totals: [Value], tallies: [Tally], rate_lanes: [Bool]) -> Fit {
+// A lane that's known to hold rates counts if it adds up, and is passed over if it averages. So
+// is one that may hold shares within a section, if it holds rates or another lane adds up.
+pub fn measure(
+  totals: [Value],
+  tallies: [Tally],
+  rate_lanes: [Bool],
+  may_be_a_section: Bool = false,
+) -> Fit {
   var fit = Fit {}
   for lane, tally in tallies {
     :known(total) = totals[lane] else continue
@@ -93,12 +108,18 @@ pub fn measure(totals: [Value], tallies: [Tally], rate_lanes: [Bool]) -> Fit {
       continue
     }
 
+    are_shares = may_be_a_section
+      and total.printed < hundred
+      and makes_hundred(tally.reach)
+      and (rate_lanes[lane] or adds_up_anywhere(totals, tallies))
+    if are_shares { fit.rebased += 1 }
     if total.overlaps(tally.reach) {
       fit.matches += 1
       fit.evidence += tally.evidence(total)
       continue
     }
 
+    if are_shares { continue }
     if tally.reach.low > total.high { fit.overshoots += 1 }
     if tally.surrounds(total) and rate_lanes[lane] { continue }
     distance = tally.distance(total)
@@ -111,6 +132,15 @@ pub fn measure(totals: [Value], tallies: [Tally], rate_lanes: [Bool]) -> Fit {
   }
 
   fit
+}
+
+fn adds_up_anywhere(totals: [Value], tallies: [Tally]) -> Bool {
+  tallies.size.any_below(lane => {
+    totals[lane] is :known(total)
+      and total.printed != 0
+      and not tallies[lane].has_unknown
+      and total.overlaps(tallies[lane].reach)
+  })
 }
 
 // One short match could be chance, so a tie with a distant miss needs this much evidence.

@@ -82,8 +82,15 @@ fn Attempt.score(self, judged: Items) -> (Int, Int) {
   }
 
   confirmed = sure.filter(group => group.fit.confirms())
-  (confirmed.sum(group => group.fit.evidence + group.fit.matches), sure.size)
+  rebased = sure.sum(group => group.fit.rebased)
+  (
+    confirmed.sum(group => group.fit.evidence + group.fit.matches) + rebased * rebased_bits,
+    sure.size,
+  )
 }
+
+// Shares that make 100 in their section are about as telling as a match of two digits.
+const rebased_bits = 6
 
 // Totals above their parts are found first, by going up, and then those below their parts. A total
 // of the whole table at the other end waits until its subtotals are known.

@@ -7,6 +7,7 @@ import ./items
 import ./labels
 import ./precision { Precision, Role, hundred }
 import ./rounding { Range, Sum }
+import ./shares { Share }
 import ./structure { Structure, Total }
 
 pub data Plan {
@@ -131,8 +132,9 @@ pub fn treatment(
   }
 
   column = grid.column_of(sum.total)
+  if of.direction is :down and of_rebased(table, sum, of, ranges) is some(choice) { return choice }
   if of.direction is :down and table.columns[column] is :explained(found) {
-    return if is_sum_of_shares(table, found, sum, total) { :check } else { :rate }
+    return of_shares(table, found, sum, of, ranges)
   }
 
   var tally = Tally {}
@@ -178,7 +180,7 @@ fn of_wrong_percentage(
   total = ranges[sum.total]
 
   // Parts that make 100 are shares of their subtotal, which may be a share of something else.
-  is_rebased = parts.reach.overlaps(rounding.exactly(hundred)) and parts.distance(total) > fit.near
+  is_rebased = fit.makes_hundred(parts.reach) and parts.distance(total) > fit.near
   if is_rebased and table.is_subtotal(of) and total.printed < hundred { return :rate }
   if not parts.surrounds(total) {
     return if is_rebased { :ask } else { :check }
@@ -201,17 +203,63 @@ fn is_of_a_whole(sum: Sum, ranges: [Range]) -> Bool {
 }
 
 // Shares add up only if they're all of the same whole, or if their total is that whole.
-fn is_sum_of_shares(table: Structure, found: Explanation, sum: Sum, total: Range) -> Bool {
-  if found.basis is not :share_of_column(_, _) { return false }
+fn of_shares(
+  table: Structure,
+  found: Explanation,
+  sum: Sum,
+  of: Total,
+  ranges: [Range],
+) -> Treatment {
+  if found.basis is not :share_of_column(_, _) { return :rate }
   wholes = Map.of(found.shares, share => (share.percent, share.whole))
   of_parts = sum.parts.filter_map(term => wholes.get(term.cell))
-  whole = of_parts.first() else return false
-  if of_parts.any(other => other != whole) { return false }
-  if table.grid.row_of(whole) == table.grid.row_of(sum.total) {
-    return total.printed == hundred or not wholes.has(sum.total)
+  whole = of_parts.first() else return :rate
+  if of_parts.any(other => other != whole) { return :rate }
+  if table.grid.row_of(whole) != table.grid.row_of(sum.total) {
+    return if wholes.get(sum.total) == whole { :check } else { :rate }
   }
 
-  wholes.get(sum.total) == whole
+  total = ranges[sum.total]
+  if total.printed == hundred { return :check }
+  if wholes.has(sum.total) { return :rate }
+  if total.printed == rounding.add_up(sum.parts, ranges).printed { return :check }
+  of_a_section(table, sum, of, ranges) else :check
+}
+
+// Decides about a total row's figure that's below 100, if its parts make 100 and it isn't their
+// sum.
+fn of_rebased(table: Structure, sum: Sum, of: Total, ranges: [Range]) -> Treatment? {
+  if not fit.is_rebased(ranges[sum.total], rounding.add_up(sum.parts, ranges)) { return none }
+  if table.is_percentage(sum.total) { return of_a_section(table, sum, of, ranges) }
+
+  // A column may give too few shares to show that it holds percentages.
+  grid = table.grid
+  has_a_source = grid.all_columns().any(source => sum.parts.all(term => {
+    share = Share {
+      percent: term.cell,
+      part: grid.cell(grid.row_of(term.cell), source),
+      whole: grid.cell(of.group.total, source),
+    }
+
+    share.part != share.percent and share.work_out(ranges) is not none and share.is_possible(ranges)
+  }))
+
+  if has_a_source and of_a_section(table, sum, of, ranges) is not none { :ask } else { none }
+}
+
+// Decides about the percentage of a total row whose parts are shares of it. A section's may be of a
+// whole that isn't printed. Returns none for the total of the whole table.
+fn of_a_section(table: Structure, sum: Sum, of: Total, ranges: [Range]) -> Treatment? {
+  if table.is_of_a_section(of, table.grid.column_of(sum.total)) { return :rate }
+
+  // "North" or "Subtotal" may be the only section that's shown.
+  label = table.grid.rows[of.group.total].label
+  may_be_one = not label.is_empty() and labels.wording(label) is :ordinary | :subtotal
+  if may_be_one and ranges[sum.total].printed < hundred and not sum.is_possible(ranges) {
+    :ask
+  } else {
+    none
+  }
 }
 
 // Says whether a check is one of the sums of the total row or column at this position. One that has

@@ -74,7 +74,7 @@ pub fn list(
     reading = Reading {
       start,
       count: readings.size + 1,
-      fit: fit.measure(total.values, tallies, table.rate_lanes),
+      fit: fit.measure(total.values, tallies, table.rate_lanes, total.may_be_a_section),
       is_natural: is_at_a_break(open, start),
     }
 

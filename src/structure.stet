@@ -2,6 +2,7 @@
 import ./bases { Column }
 import ./checks { Direction }
 import ./doubts
+import ./figure { ticks_in_one }
 import ./grid { Grid }
 import ./items
 import ./outline
@@ -16,6 +17,7 @@ pub data Structure {
   columns: List<Column>,
   percentages: Set<Size>,  // the cells that only their total shows to be percentages
   statistics: List<Bool>,  // This says which rows are left out of the totals.
+  sections: List<Bool>,    // This says which rows' labels allow them to be for just a section.
 }
 
 // A total row, whose sums go down each column, or a total column, whose sums go across each row.
@@ -33,7 +35,8 @@ pub fn infer(take grid: Grid, precision: Precision) -> Structure {
   totals = rows.map(group => Total { group, direction: :down })
     + total_columns(grid, precision, columns).map(group => Total { group, direction: :across })
   statistics = items.statistic_rows(grid)
-  var structure = Structure { grid, totals, columns, percentages: Set(), statistics }
+  sections = items.section_rows(grid)
+  var structure = Structure { grid, totals, columns, percentages: Set(), statistics, sections }
   structure.percentages = Set.of(
     structure.totals.flat_map(
       total => structure.cells_making_hundred(total, precision)
@@ -153,6 +156,36 @@ pub fn Structure.is_subtotal(self, total: Total) -> Bool {
     other.direction == total.direction
       and other.group.parts.any(part => part.position == total.group.total)
   })
+}
+
+// Says whether a total row's percentage may be of something larger. It may if another total takes
+// the row in, or if a row outside it has a percentage too. But if another section prints 100, each
+// is a whole by itself, unless this one is too small to matter.
+pub fn Structure.is_of_a_section(self, total: Total, column: Size) -> Bool {
+  if @is_subtotal(total) { return true }
+  own = total.group.total
+  if not @sections[own] { return false }
+  groups = @totals.filter(other => other.direction is :down).map(other => other.group)
+  parts = Set.of(groups.flat_map(group => group.parts.map(part => part.position)))
+  outside = Set.of(
+    @grid.all_rows().filter(row => row != own and not @statistics[row] and not parts.has(row))
+  )
+  has_a_whole = groups.any(group => {
+    outside.has(group.total)
+      and @sections[group.total]
+      and @figure_at(group.total, column) == hundred
+  })
+
+  if has_a_whole and (@figure_at(own, column) else 0) > ticks_in_one { return false }
+  outside.any(row => @figure_at(row, column) is some(value) and value <= hundred)
+}
+
+fn Structure.figure_at(self, row: Size, column: Size) -> i128? {
+  if @grid.rows[row].entries[column] is :number(number) | :small(number) {
+    number.value
+  } else {
+    none
+  }
 }
 
 pub fn Structure.is_percentage(self, cell: Size) -> Bool {

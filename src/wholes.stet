@@ -18,9 +18,9 @@ pub type Outcome =
   | of_own_whole(Portion)
   | of_group(Portion)
   | of_column_whole(Portion)
-  | of_another_whole(Portion)  // This and the next are only for a total row.
-  | sum_of_its_parts
-  | unworkable  // Its whole isn't given, or could be zero.
+  | of_another_whole(Portion)  // This is for a total row, or a part of a section.
+  | sum_of_its_parts           // This is only for a total row.
+  | unworkable                 // Its whole isn't given, or could be zero.
   | column_in_question
   | row_in_question
 
@@ -152,15 +152,62 @@ fn Context.column(self, column: Size) -> Column {
   prove every _, portion in grouped { portion.is_within_rounding(@ranges) }
   outside = others.filter(cell => not grouped.has(cell.percent))
   settled = if whole is some(best) and @is_sure(best, outside) { best } else { none }
+  sections = @sections_of_shares(column)
   outcomes = cells.map(cell => {
-    if grouped.get(cell.percent) is some(portion) {
-      :of_group(portion)
+    if grouped.get(cell.percent) is some(portion) { return :of_group(portion) }
+    outcome = @outcome(cell, settled)
+    if outcome.misses(@ranges) {
+      @in_a_section(cell, outcome, sections) else outcome
     } else {
-      @outcome(cell, settled)
+      outcome
     }
   })
 
   Column { whole: settled, groups: found, outcomes }
+}
+
+// The totals in one column whose parts are all percentages of them.
+data Sections {
+  wholes: Map<Size, Size>,  // each part's total, by cell
+  totals: Set<Size>,        // those that aren't for the whole table
+}
+
+fn Context.sections_of_shares(self, column: Size) -> Sections {
+  var found = Sections { wholes: Map(), totals: Set() }
+  for total in @table.totals {
+    if total.direction is :across { continue }
+    whole = @grid.cell(total.group.total, column)
+    parts = total.group.parts.filter_map(part => @counted.get(@grid.cell(part.position, column)))
+    if parts.is_empty()
+        or not parts.all(
+          part => @portion(part, whole) is some(portion) and portion.is_possible(@ranges)
+        ) {
+      continue
+    }
+
+    for part in parts { found.wholes[part.cell] = whole }
+    if @table.sections[total.group.total] { found.totals.add(whole) }
+  }
+
+  found
+}
+
+// A cell that misses its column's whole may be a share of its section. Or it may be a section's own
+// share of something that isn't printed, if the only whole that was found for it is itself.
+fn Context.in_a_section(self, cell: Counted, missed: Outcome, sections: Sections) -> Outcome? {
+  claim result is none | some(:unworkable)
+    or (result is some(:of_another_whole(portion))
+      and portion.percent == cell.percent
+      and portion.is_within_rounding(@ranges))
+
+  if sections.wholes.get(cell.cell) is some(whole)
+      and @portion(cell, whole) is some(portion)
+      and portion.is_possible(@ranges) {
+    return :of_another_whole(portion)
+  }
+
+  is_own_whole = missed.checked() is some(portion) and portion.whole[0].cell == cell.cell
+  if is_own_whole and sections.totals.has(cell.cell) { :unworkable } else { none }
 }
 
 fn Context.all_fit(self, group: Group, whole: Whole?) -> Bool {
