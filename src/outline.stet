@@ -82,14 +82,20 @@ fn Attempt.score(self, judged: Items) -> (Int, Int) {
   }
 
   confirmed = sure.filter(group => group.fit.confirms())
-  rebased = sure.sum(group => group.fit.rebased)
-  (
-    confirmed.sum(group => group.fit.evidence + group.fit.matches) + rebased * rebased_bits,
-    sure.size,
-  )
+  evidence = confirmed.sum(group => group.fit.evidence + group.fit.matches)
+
+  // Shares that make 100 speak for a convention only if several sections have them.
+  sections = sure.filter(group => group.fit.rebased > 0)
+  if sections is [only] {
+    is_a_guess = not only.fit.confirms() and judged.at(only.total).wording is :ordinary
+    return (evidence, if is_a_guess { sure.size - 1 } else { sure.size })
+  }
+
+  telling = sections.filter(group => group.parts.size > 1 or group.fit.confirms())
+  (evidence + rebased_bits * telling.sum(group => group.fit.rebased), sure.size)
 }
 
-// Shares that make 100 in their section are about as telling as a match of two digits.
+// Shares that make 100 are about as telling as a match of two digits.
 const rebased_bits = 6
 
 // Totals above their parts are found first, by going up, and then those below their parts. A total

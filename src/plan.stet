@@ -132,10 +132,11 @@ pub fn treatment(
   }
 
   column = grid.column_of(sum.total)
-  if of.direction is :down and of_rebased(table, sum, of, ranges) is some(choice) { return choice }
   if of.direction is :down and table.columns[column] is :explained(found) {
     return of_shares(table, found, sum, of, ranges)
   }
+
+  if of.direction is :down and of_rebased(table, sum, of, ranges) is some(choice) { return choice }
 
   var tally = Tally {}
   for term in sum.parts {

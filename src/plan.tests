@@ -187,3 +187,14 @@ test "where one section's total is 100, another's that isn't is still queried" {
   table = "Answer  %/Yes  45/No  55/Total  100/Men  48/Women  52/Total  {each(10, 95)}"
   expect not report_on(table).ends_with("0 errors, 0 questions.\n")
 }
+
+test "parts that make 100 by a slip, or by chance, aren't taken for shares of a section" {
+  expect report_on(
+    "Area  N  %/South  910  91/  a  400  49/  b  510  51/North  90  9/Total  1,000  100"
+  ).contains("should 49 be 40 (one digit changed)?")
+  expect report_on("Area  Men %  Women %/Staff:/  a  46  80/  b  54  20/Growth  2  1")
+    .ends_with("0 errors, 0 questions.\n")
+  expect report_on(
+    "Area  n (%)/South total  127 (100.0)/a  50 (39.4)/b  77 (60.6)/All staff  127 (160.0)"
+  ).contains(`ERROR: "All staff"`)
+}

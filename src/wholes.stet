@@ -3,8 +3,10 @@ part proofs/wholes
 
 import ./grid { Counted, Grid }
 import ./groups { Group }
+import ./labels
 import ./overall
 import ./portions { Portion }
+import ./precision { hundred }
 import ./readings { Part }
 import ./rounding { Range, Term }
 import ./shares { Share }
@@ -166,10 +168,10 @@ fn Context.column(self, column: Size) -> Column {
   Column { whole: settled, groups: found, outcomes }
 }
 
-// The totals in one column whose parts are all percentages of them.
+// The totals in one column that are below 100 percent, and whose parts are all percentages of them.
 data Sections {
   wholes: Map<Size, Size>,  // each part's total, by cell
-  totals: Set<Size>,        // those that aren't for the whole table
+  totals: Set<Size>,        // those that are one of several plain totals
 }
 
 fn Context.sections_of_shares(self, column: Size) -> Sections {
@@ -177,6 +179,7 @@ fn Context.sections_of_shares(self, column: Size) -> Sections {
   for total in @table.totals {
     if total.direction is :across { continue }
     whole = @grid.cell(total.group.total, column)
+    if @counted.get(whole) is some(own) and @ranges[own.percent].printed >= hundred { continue }
     parts = total.group.parts.filter_map(part => @counted.get(@grid.cell(part.position, column)))
     if parts.is_empty()
         or not parts.all(
@@ -186,7 +189,8 @@ fn Context.sections_of_shares(self, column: Size) -> Sections {
     }
 
     for part in parts { found.wholes[part.cell] = whole }
-    if @table.sections[total.group.total] { found.totals.add(whole) }
+    is_plain = labels.wording(@grid.rows[total.group.total].label) is :total
+    if is_plain and @table.sections[total.group.total] { found.totals.add(whole) }
   }
 
   found
@@ -207,7 +211,11 @@ fn Context.in_a_section(self, cell: Counted, missed: Outcome, sections: Sections
   }
 
   is_own_whole = missed.checked() is some(portion) and portion.whole[0].cell == cell.cell
-  if is_own_whole and sections.totals.has(cell.cell) { :unworkable } else { none }
+  if is_own_whole and sections.totals.size > 1 and sections.totals.has(cell.cell) {
+    :unworkable
+  } else {
+    none
+  }
 }
 
 fn Context.all_fit(self, group: Group, whole: Whole?) -> Bool {
