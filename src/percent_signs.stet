@@ -120,9 +120,15 @@ fn sign_the_parts(edit table: Grid, rounded: Precision) {
     }
   }
 
-  if waiting.is_empty() or not table.rows.any(row => row.entries.any(is_bare)) { return }
-  down = parts_by_total(outline.infer(items.of_rows(table, rounded)))
+  if waiting.is_empty() { return }
   across = parts_by_total(total_columns(table, rounded))
+
+  // Outlining a long table is slow, and needless if every figure in reach has its sign.
+  may_lack_signs = Set.of(waiting.map(cell => cell.1))
+    .any(column => across.has(column) or table.rows.any(row => is_bare(row.entries[column])))
+  if not may_lack_signs { return }
+
+  down = parts_by_total(outline.infer(items.of_rows(table, rounded)))
   var seen = Set<(Size, Size)>()
   while waiting.pop() is some((row, column)) {
     if seen.has((row, column)) or table.has_counts(column) { continue }
