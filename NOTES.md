@@ -1,7 +1,9 @@
 # Notes
 
 ## Open questions about the spec
-None.
+- If one section's own percentage is 100 and another's is 90, and there's no grand total, is the 90 `not checked`?
+  They can't both be shares of one whole, so it's taken for a slip, and is an error or a question. So is the
+  percentage of a table's only section, since that may be the table's total.
 
 ## Rules that must always hold
 1. Rounding is never blamed unless there are unrounded figures that would print as these do, and
@@ -93,7 +95,7 @@ Structure:
   nowhere is a question if any of its parts is.
 - A total that adds up nowhere is a question if one of its parts has no figure in line with its own.
 - A total whose only sum misses is a question if a line may be a row that wasn't read. That's a
-  heading or a header with a figure that isn't a year, a range or a unit, a second labeled line of
+  heading or a header with a figure that isn't a year, a range, a bound or a unit, a second labeled line of
   header, a row of words, or a row within ten lines that no Total or new caption sets apart.
   It's also a line of the header whose figure over that column, even a year, would bring the sum within
   rounding if it were added. Then that's the line that's asked about.

@@ -5,6 +5,7 @@ Tried about 110 tables by hand: small figures in every position, headings that l
 that look like headings, columns of words, units, steps, counted cells and repeated tables. Also tried
 input that's empty, cut short, linked, not UTF-8 or the program's own report, and tables of up to 5,000
 rows or 100 columns. 200,000 random odd tables gave no panic. Seven bugs were found, worst first.
+Bug 1 has since been fixed.
 
 ### 1. Headings such as `<$10,000` excuse a total that's ten times too large
     District  <$10,000  <$25,000
@@ -122,6 +123,7 @@ other ways to print `n (%)`, and bad arguments. That took about 200 tables by ha
 honest tables in nine layouts, which showed bugs 4 and 7, and 20,000 with a wrong first digit, of which one
 passed by chance. Long prose, a 20,000-line index, 200 columns and nested subtotals all took a second or less,
 and 5,000 rows with negative figures took 15. Nothing panicked. Eleven bugs were found, worst first.
+Bugs 1, 4, 5 and 6 have since been fixed.
 
 ### 1. A % sign in the total row alone turns off every check
     Region  Staff  Share

@@ -164,6 +164,39 @@ classes 1666 below > events
 expect_exit 3 --counts events
 expect_text out '1 table, 0 errors, 1 question.'
 
+# Prints this many sections of two towns under bounds and bands, with each town's share of its
+# section. Its subtotal's label wraps. The second argument is the label of a last row of 100%.
+sections() {
+  awk -v sections="$1" -v last="${2:-}" 'BEGIN {
+    print "Area\t<18\tShare\t65+\tShare"
+    state = 1
+    for (k = 1; k <= sections; k++) for (t = 1; t <= 2; t++) for (c = 1; c <= 2; c++) {
+      state = state * 16807 % 2147483647
+      sum[k, c] += count[k, t, c] = 1000 + state % 5000
+      all[c] += count[k, t, c]
+    }
+    for (k = 1; k <= sections; k++) {
+      for (t = 1; t <= 2; t++) {
+        printf "Town"
+        for (c = 1; c <= 2; c++) printf "\t%d\t%.3f", count[k, t, c], 100 * count[k, t, c] / sum[k, c]
+        print ""
+      }
+      printf "Total, rural\n  county"
+      for (c = 1; c <= 2; c++) printf "\t%d\t%.3f", sum[k, c], 100 * sum[k, c] / all[c]
+      print ""
+    }
+    if (last != "") printf "%s\t%d\t100%%\t%d\t100%%\n", last, all[1], all[2]
+  }'
+}
+
+sections 1666 > shares
+expect_exit 0 --counts shares
+expect_text out '9,996 checks made. They agree exactly.'
+
+sections 500 'Grand total' > shares
+expect_exit 0 --counts shares
+expect_text out '1 table, 0 errors, 0 questions.'
+
 printf 'a  1\n\377\n' > binary
 expect_exit 2 binary
 expect_text err "isn't UTF-8"
