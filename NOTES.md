@@ -1,10 +1,5 @@
 # Notes
 
-## Open questions about the spec
-- If one section's own percentage is 100 and another's is 90, and there's no grand total, is the 90 `not checked`?
-  They can't both be shares of one whole, so it's taken for a slip, and is an error or a question. So is the
-  percentage of a table's only section, since that may be the table's total.
-
 ## Rules that must always hold
 1. Rounding is never blamed unless there are unrounded figures that would print as these do, and
    that make the sums come out exactly, all at the same time. Those are all the sums that are
@@ -111,6 +106,8 @@ Structure:
 - Parts that make 100 may be shares of a section whose own percentage is below 100. That isn't a miss in
   finding totals, and counts for a reading of the layout. A total is a section's if another takes it in, or
   if a row outside it has a percentage too and it's neither a grand total nor the only plain "Total".
+- A section's own percentage is still queried if another section prints 100, since they can't both be shares of
+  one whole. So is that of a table's only section, since it may be the table's total.
 - A section's percentage that's exactly the sum of its shares, such as 99.9, is a check that agrees.
 - If a column gives too few shares to show that it holds percentages, a section's figure there is a question.
 - Under a heading with the word "share", a total of 100 that lies among its parts gets that question
