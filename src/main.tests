@@ -1279,3 +1279,209 @@ test "a wrong share within a section is still an error" with scenarios {
     """
   expect_report(manuscript, printed, exit_code: 1)
 }
+
+test "sums that rounding explains one at a time may be impossible together" with scenarios {
+  manuscript = """
+    Item      Cost
+    Pens        12
+    Ink         17
+    Paper       31
+    Stamps      24
+    Subtotal    86
+    Rent       140
+    Total      227
+    """
+  printed = """
+    Table at line 1
+      read as: "Subtotal" (line 6) = lines 2-5
+      read as: "Total" (line 8) = lines 6-7
+      ERROR: No unrounded figures satisfy all the sums for lines 6, 8 at once, though rounding could explain each alone. "Subtotal" (line 6) is 86, but the sum of lines 2-5 is 84. The gap is 2, and rounding can explain less than 2.5. "Total" (line 8) is 227, but the sum of lines 6-7 is 226. The gap is 1, and rounding can explain less than 1.5.
+      verdict: 2 checks made. A note about rounding would not cover this table.
+
+    1 table, 1 error, 0 questions.
+    """
+  expect_report(manuscript, printed, exit_code: 1)
+}
+
+test "a percentage may be the change between two columns" with scenarios {
+  manuscript = """
+    Region   2023   2024  Change (%)
+    North     600    750        25.0
+    South     500    450       -10.0
+    East      800    920        51.0
+    West      400    420         5.0
+    Total   2,300  2,540        10.4
+    """
+  printed = """
+    Table at line 1
+      read as: "Total" (line 6) = lines 2-5
+      read as: column "Change (%)" = the percentage change from column "2023" to column "2024"
+      ERROR: "East" (line 4) in column "Change (%)" is 51.0, but the change from 800 to 920 is 15.0%. Rounding allows 14.9% to 15.1%.
+      verdict: 7 checks made. A note about rounding would not cover this table.
+
+    1 table, 1 error, 0 questions.
+    """
+  expect_report(manuscript, printed, exit_code: 1)
+}
+
+test "a percentage may be the ratio of two columns, in the total row too" with scenarios {
+  manuscript = """
+    School  Passed  Entered  Pass rate (%)
+    Avon        90      120           75.0
+    Bute        51       85           60.0
+    Clare       33       40           82.5
+    Total      174      245           72.5
+    """
+  printed = """
+    Table at line 1
+      read as: "Total" (line 5) = lines 2-4
+      read as: column "Pass rate (%)" = column "Passed" as a percentage of column "Entered"
+      ERROR: "Total" (line 5) in column "Pass rate (%)" is 72.5, but 174 out of 245 is 71.0%. Rounding allows only 71.0%.
+      verdict: 6 checks made. A note about rounding would not cover this table.
+
+    1 table, 1 error, 0 questions.
+    """
+  expect_report(manuscript, printed, exit_code: 1, args: "--counts")
+}
+
+test "a row that begins with Less is subtracted" with scenarios {
+  manuscript = """
+    Item            2024   2023
+    Sales          1,250  1,100
+    Fees             310    290
+    Less returns      60     45
+    Total          1,501  1,354
+    """
+  printed = """
+    Table at line 1
+      read as: "Total" (line 5) = lines 2-3 less line 4
+      ERROR: "Total" (line 5) in column "2023" is 1,354, but the sum of lines 2-3 less line 4 is 1,345. The gap is 9, and rounding can explain less than 2.
+      rounding: "Total" (line 5) in column "2024" is 1,501, but the sum of lines 2-3 less line 4 is 1,500. The gap is 1, and rounding can explain less than 2.
+      verdict: 2 checks made. A note about rounding would not cover this table.
+
+    1 table, 1 error, 0 questions.
+    """
+  expect_report(manuscript, printed, exit_code: 1)
+}
+
+test "a total may be an average, out of line or unlabeled, and is then a question" with scenarios {
+  manuscript = """
+    Table 1. Ages
+
+    Group   Age
+    Men      40
+    Women    50
+    All      46
+
+    Table 2. Assets
+
+    Item      £      £
+    Cash    100
+    Stock   200
+    Total          350
+
+    Table 3. People
+
+    Nation       People
+    England      56,536
+    Wales         3,105
+    Scotland      5,480
+    Ulster        1,905
+    UK           67,062
+    """
+  printed = """
+    Table 1. Ages (line 1)
+      QUESTION: Is "All" (line 6) meant to be the sum of lines 4-5? It lies among them, as an average would.
+      verdict: 0 checks made. Settle the questions before relying on a note about rounding.
+
+    Table 2. Assets (line 8)
+      QUESTION: Is "Total" (line 13) meant to be the sum of lines 11-12? It doesn't line up with "Cash" (line 11).
+      verdict: 0 checks made. Settle the questions before relying on a note about rounding.
+
+    Table 3. People (line 15)
+      QUESTION: Is "UK" (line 22) meant to be the sum of lines 18-21? It may be, but it isn't labeled as a total. If so, "UK" (line 22) is 67,062, but the sum of lines 18-21 is 67,026. The gap is 36, and rounding can explain less than 2.5.
+      verdict: 0 checks made. Settle the questions before relying on a note about rounding.
+
+    3 tables, 0 errors, 3 questions.
+    """
+  expect_report(manuscript, printed, exit_code: 3)
+}
+
+test "a section's own percentage is queried if another section prints 100" with scenarios {
+  manuscript = """
+    Area      Staff  Percent
+    North       600    100.0
+      Leeds     150     25.0
+      York      450     75.0
+    South       400     90.0
+      Hove      120     30.0
+      Bath      280     70.0
+    """
+  printed = """
+    Table at line 1
+      read as: "North" (line 2) = lines 3-4
+      read as: "South" (line 5) = lines 6-7
+      read as: column "Percent" = column "Staff" as a percentage of its total
+      QUESTION: Is column "Percent" meant to add up? Its total doesn't look like a sum. If so, "South" (line 5) in column "Percent" is 90.0, but the sum of lines 6-7 is 100.0. The gap is 10.0, and rounding can explain less than 0.15.
+      verdict: 7 checks made. Settle the questions before relying on a note about rounding.
+
+    1 table, 0 errors, 1 question.
+    """
+  expect_report(manuscript, printed, exit_code: 3)
+}
+
+test "parts that make 100 are a section's shares among percentages, but not among amounts"
+    with scenarios {
+  manuscript = """
+    Table 1. Staff
+
+    Area      Percent
+    North        95.0
+      Leeds      25.0
+      York       75.0
+    South         5.0
+      Hove       30.0
+      Bath       70.0
+    Total       100.0
+
+    Table 2. Costs
+
+    Item       2023  2024
+    Wages        60    95
+    Rent         40    20
+    Subtotal     90   115
+    Fuel         20    25
+    Tax          15    16
+    Subtotal     35    41
+    """
+  printed = """
+    Table 1. Staff (line 1)
+      read as: "Total" (line 10) = lines 4, 7
+      not checked: "North" (line 4), which is taken for a rate or an average.
+      not checked: "South" (line 7), which is taken for a rate or an average.
+      verdict: 1 check made. They agree exactly.
+
+    Table 2. Costs (line 12)
+      read as: "Subtotal" (line 17) = lines 15-16
+      read as: "Subtotal" (line 20) = lines 18-19
+      ERROR: "Subtotal" (line 17) in column "2023" is 90, but the sum of lines 15-16 is 100. The gap is 10, and rounding can explain less than 1.5.
+      verdict: 4 checks made. A note about rounding would not cover this table.
+
+    2 tables, 1 error, 0 questions.
+    """
+  expect_report(manuscript, printed, exit_code: 1)
+}
+
+test "a total whose columns are one space apart is asked about" with scenarios {
+  manuscript = """
+    North 12 15
+    South 30 31
+    Total 42 64
+    """
+  printed = """
+    QUESTION: Is line 3 a row of a table? It wasn't checked, as its columns aren't two spaces apart.
+    No tables were found. Columns have to be separated by two spaces, tabs or bars.
+    0 tables, 0 errors, 1 question.
+    """
+  expect_report(manuscript, printed, exit_code: 3)
+}
