@@ -7,7 +7,7 @@ import ./items
 import ./labels
 import ./outline
 import ./precision { Precision, hundred }
-import ./readings { Group }
+import ./readings { Breakdown }
 import ./rounding { Range, Term }
 import ./shares { Share }
 
@@ -39,15 +39,15 @@ data Context {
   rebased: Set<Size>,    // the cells of sections whose parts make 100, though they don't
 }
 
-pub fn infer(grid: Grid, precision: Precision, groups: [Group]) -> List<Column> {
+pub fn infer(grid: Grid, precision: Precision, breakdowns: [Breakdown]) -> List<Column> {
   marked = List.filled_by(grid.headings.size, column => items.is_marked_percent(grid, column))
   is_rate = List.filled_by(grid.headings.size, column => items.is_marked_rate(grid, column))
-  context = context_of(grid, precision, groups, marked)
+  context = context_of(grid, precision, breakdowns, marked)
   var columns = List<Column>()
   for column, is_marked in marked {
     if grid.has_counts(column)
         or grid.left_out.columns.has(column)
-        or (not is_marked and not context.could_be_percentages(column, groups, precision)) {
+        or (not is_marked and not context.could_be_percentages(column, breakdowns, precision)) {
       columns.push(:amounts)
       continue
     }
@@ -63,7 +63,12 @@ pub fn infer(grid: Grid, precision: Precision, groups: [Group]) -> List<Column> 
   columns
 }
 
-fn context_of(grid: Grid, precision: Precision, groups: [Group], marked: [Bool]) -> Context {
+fn context_of(
+  grid: Grid,
+  precision: Precision,
+  breakdowns: [Breakdown],
+  marked: [Bool],
+) -> Context {
   statistics = items.statistic_rows(grid)
   sections = items.section_rows(grid)
   rows = grid.all_rows().filter(row => grid.rows[row].kind is :figures and not statistics[row])
@@ -71,14 +76,14 @@ fn context_of(grid: Grid, precision: Precision, groups: [Group], marked: [Bool])
     precision.ranges(grid, cell => if marked[grid.column_of(cell)] { :percentage } else { :amount })
   var parents: List<Size?> = List.filled(grid.rows.size, none), rebuilt = copy ranges
   var rebased = Set<Size>()
-  for group in groups {
-    for part in group.parts { parents[part.position] = group.total }
+  for breakdown in breakdowns {
+    for part in breakdown.parts { parents[part.position] = breakdown.total }
     for column in 0..grid.headings.size {
-      reach = rounding.add_up(terms_of(group, column, grid), ranges)
-      total = grid.cell(group.total, column)
-      if sections[group.total] and fit.is_rebased(ranges[total], reach) { rebased.add(total) }
+      reach = rounding.add_up(terms_of(breakdown, column, grid), ranges)
+      total = grid.cell(breakdown.total, column)
+      if sections[breakdown.total] and fit.is_rebased(ranges[total], reach) { rebased.add(total) }
       may_be_right = reach.overlaps(ranges[total]) or (marked[column] and rebased.has(total))
-      if group.doubt is none and not may_be_right { rebuilt[total] = reach }
+      if breakdown.doubt is none and not may_be_right { rebuilt[total] = reach }
     }
   }
 
@@ -89,22 +94,27 @@ fn context_of(grid: Grid, precision: Precision, groups: [Group], marked: [Bool])
 // if a sure one isn't the sum of its parts and is less than one of them, or if a section's parts
 // make 100 and its total is less. A total column and its parts may come to 100 like any other
 // amount.
-fn Context.could_be_percentages(self, column: Size, groups: [Group], precision: Precision) -> Bool {
+fn Context.could_be_percentages(
+  self,
+  column: Size,
+  breakdowns: [Breakdown],
+  precision: Precision,
+) -> Bool {
   is_on_step = precision.are_on_step(@grid, @rows.map(row => @grid.cell(row, column)))
   is_total = labels.wording(@grid.headings[column]) is :total | :subtotal | :grand_total
-  labels.names_a_rate(@grid.headings[column]) or groups.any(group => {
-    total = @ranges[@grid.cell(group.total, column)]
-    parts = terms_of(group, column, @grid)
+  labels.names_a_rate(@grid.headings[column]) or breakdowns.any(breakdown => {
+    total = @ranges[@grid.cell(breakdown.total, column)]
+    parts = terms_of(breakdown, column, @grid)
     is_sum = total.overlaps(rounding.add_up(parts, @ranges))
-    is_part_of_more = @parents[group.total] is some(parent)
+    is_part_of_more = @parents[breakdown.total] is some(parent)
       and @ranges[@grid.cell(parent, column)].printed > hundred
     (total.printed == hundred
         and not is_on_step
         and not is_part_of_more
         and not is_total
         and not is_added_across(@grid, column, precision))
-      or @rebased.has(@grid.cell(group.total, column))
-      or (group.doubt is none
+      or @rebased.has(@grid.cell(breakdown.total, column))
+      or (breakdown.doubt is none
         and not is_sum
         and parts.any(part => @ranges[part.cell].printed > total.printed))
   })
@@ -112,15 +122,15 @@ fn Context.could_be_percentages(self, column: Size, groups: [Group], precision: 
 
 fn is_added_across(grid: Grid, column: Size, precision: Precision) -> Bool {
   unmarked = grid.kept_columns().filter(other => not items.is_marked_rate(grid, other))
-  outline.infer(items.of_columns(grid, unmarked, false, precision)).any(group => {
-    group.fit.confirms()
-      and group.parts.size > 1
-      and group.parts.any(part => part.position == column)
+  outline.infer(items.of_columns(grid, unmarked, false, precision)).any(breakdown => {
+    breakdown.fit.confirms()
+      and breakdown.parts.size > 1
+      and breakdown.parts.any(part => part.position == column)
   })
 }
 
-fn terms_of(group: Group, column: Size, grid: Grid) -> List<Term> {
-  group.parts.map(part => Term {
+fn terms_of(breakdown: Breakdown, column: Size, grid: Grid) -> List<Term> {
+  breakdown.parts.map(part => Term {
     cell: grid.cell(part.position, column),
     is_subtracted: part.is_subtracted,
   })

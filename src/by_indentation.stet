@@ -23,7 +23,7 @@ pub fn find(table: Items, open: [Open], total: Item) -> Finding? {
     by_label.doubt_about(fit)
   }
 
-  Finding { groups: [whole.group(block, total, doubt)], start: start + whole.start }
+  Finding { breakdowns: [whole.breakdown(block, total, doubt)], start: start + whole.start }
 }
 
 // Accounts indent a total beyond its parts, so a total that's still to be found ends the block.

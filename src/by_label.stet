@@ -2,7 +2,7 @@
 import ./fit { Fit }
 import ./items { Item, Items }
 import ./labels
-import ./readings { Doubt, Finding, Group, Open, Reading }
+import ./readings { Breakdown, Doubt, Finding, Open, Reading }
 
 // The strength at which figures are worth a question, though they go against the layout.
 const notable_strength = 3
@@ -12,7 +12,9 @@ pub fn find(table: Items, open: [Open], total: Item, is_downward: Bool) -> Findi
   if all.is_empty() {
     if total.wording is :named | :inclusive or table.list.size < 2 { return none }
     return Finding {
-      groups: [Group { total: total.position, parts: [], doubt: :has_no_parts, fit: Fit {} }],
+      breakdowns: [
+        Breakdown { total: total.position, parts: [], doubt: :has_no_parts, fit: Fit {} },
+      ],
       start: open.size,
     }
   }
@@ -117,7 +119,7 @@ pub fn as_breakdowns(table: Items, open: [Open], total: Item, from: Size) -> Fin
   }
 
   sections = open[from..].split_where(each => each.item.kind is :heading | :gap)
-  var groups = List<Group>()
+  var breakdowns = List<Breakdown>()
   for section in sections {
     if ends_in_unread_subtotal(section) { return none }
     whole = readings.list(table, section, total, _ => false).last() else continue
@@ -127,12 +129,13 @@ pub fn as_breakdowns(table: Items, open: [Open], total: Item, from: Size) -> Fin
       doubt_about(whole.fit)
     }
 
-    groups.push(whole.group(section, total, doubt))
+    breakdowns.push(whole.breakdown(section, total, doubt))
   }
 
-  confirmed = groups.count(group => group.fit.confirms() and group.parts.size > 1)
-  is_likely = confirmed >= 2 or (confirmed == 1 and groups.all(group => group.doubt is none))
-  if groups.size >= 2 and is_likely { Finding { groups, start: from } } else { none }
+  confirmed = breakdowns.count(breakdown => breakdown.fit.confirms() and breakdown.parts.size > 1)
+  is_likely =
+    confirmed >= 2 or (confirmed == 1 and breakdowns.all(breakdown => breakdown.doubt is none))
+  if breakdowns.size >= 2 and is_likely { Finding { breakdowns, start: from } } else { none }
 }
 
 fn ends_in_unread_subtotal(section: [Open]) -> Bool {

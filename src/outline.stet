@@ -6,7 +6,7 @@ import ./by_indentation
 import ./by_label
 import ./doubts
 import ./items { Item, Items }
-import ./readings { Finding, Group, Open }
+import ./readings { Breakdown, Finding, Open }
 import ./unmarked
 
 data Convention {
@@ -19,18 +19,18 @@ data Convention {
 data Attempt {
   table: read Items,
   convention: Convention,
-  groups: List<Group> = [],
-  sure: List<Group> = [],  // those that the layout points to, and that aren't in doubt
+  breakdowns: List<Breakdown> = [],
+  sure: List<Breakdown> = [],  // those that the layout points to, and that aren't in doubt
 }
 
-pub fn infer(table: Items) -> List<Group> { infer_judged_by(table, table) }
+pub fn infer(table: Items) -> List<Breakdown> { infer_judged_by(table, table) }
 
 // `judged` is the same table, with the precision that its sums will be judged by.
-pub fn infer_judged_by(table: Items, judged: Items) -> List<Group> {
+pub fn infer_judged_by(table: Items, judged: Items) -> List<Breakdown> {
   attempts = conventions_for(table).map(convention => attempt_with(table, convention))
   best = attempts.max_by(attempt => attempt.score(judged)) else panic("there's always a convention")
   chosen = clean_rival(best, attempts, judged) else best
-  unmarked.without_mistaken(chosen.groups.sorted_by(group => group.total), judged)
+  unmarked.without_mistaken(chosen.breakdowns.sorted_by(breakdown => breakdown.total), judged)
 }
 
 // Small figures leave so much room that a wrong convention can score best by chance. So if that one
@@ -41,7 +41,7 @@ fn clean_rival(best: Attempt, attempts: [Attempt], judged: Items) -> read Attemp
 }
 
 fn Attempt.has_a_miss(self, judged: Items) -> Bool {
-  @sure.any(group => doubts.misses(group, judged))
+  @sure.any(breakdown => doubts.misses(breakdown, judged))
 }
 
 // The commonest come first, and win a tie.
@@ -74,25 +74,25 @@ fn choices(is_open: Bool) -> List<Bool> {
 // a strong one is dismissed, only if that makes those totals add up. An ordinary row that only
 // comes near a sum is no sign of a convention.
 fn Attempt.score(self, judged: Items) -> (Int, Int) {
-  believed = @sure.filter(group => not unmarked.is_mistaken(group, judged))
-  sure = if believed.size < @sure.size and unmarked.were_meant(@groups, judged) {
+  believed = @sure.filter(breakdown => not unmarked.is_mistaken(breakdown, judged))
+  sure = if believed.size < @sure.size and unmarked.were_meant(@breakdowns, judged) {
     @sure
   } else {
     believed
   }
 
-  confirmed = sure.filter(group => group.fit.confirms())
-  evidence = confirmed.sum(group => group.fit.evidence + group.fit.matches)
+  confirmed = sure.filter(breakdown => breakdown.fit.confirms())
+  evidence = confirmed.sum(breakdown => breakdown.fit.evidence + breakdown.fit.matches)
 
   // Shares that make 100 speak for a convention only if several sections have them.
-  sections = sure.filter(group => group.fit.rebased > 0)
+  sections = sure.filter(breakdown => breakdown.fit.rebased > 0)
   if sections is [only] {
     is_a_guess = not only.fit.confirms() and judged.at(only.total).wording is :ordinary
     return (evidence, if is_a_guess { sure.size - 1 } else { sure.size })
   }
 
-  telling = sections.filter(group => group.parts.size > 1 or group.fit.confirms())
-  (evidence + rebased_bits * telling.sum(group => group.fit.rebased), sure.size)
+  telling = sections.filter(breakdown => breakdown.parts.size > 1 or breakdown.fit.confirms())
+  (evidence + rebased_bits * telling.sum(breakdown => breakdown.fit.rebased), sure.size)
 }
 
 // Shares that make 100 are about as telling as a match of two digits.
@@ -139,9 +139,9 @@ fn Attempt.scan(edit self, items: [Open], is_downward: Bool) -> List<Open> {
     if has_figures(open)
         and @find(stack, open, is_downward, is_at_end: at == end) is some(finding) {
       stack.truncate(finding.start)
-      if finding.groups.all(group => group.doubt != :is_partial) {
+      if finding.breakdowns.all(breakdown => breakdown.doubt != :is_partial) {
         open.is_total = true
-        open.is_doubted = finding.groups.any(group => group.doubt is not none)
+        open.is_doubted = finding.breakdowns.any(breakdown => breakdown.doubt is not none)
       }
     }
 
@@ -169,7 +169,7 @@ fn Attempt.find(
   finding = try by_figures.find(
     @table, stack, next.item, @convention.trust, is_hinted, ends_unlabeled_table,
   )
-  @groups.extend(finding.groups)
+  @breakdowns.extend(finding.breakdowns)
   finding
 }
 
@@ -195,10 +195,10 @@ fn Attempt.by_layout(
 }
 
 fn is_confirmed(finding: Finding) -> Bool {
-  finding.groups.any(group => group.doubt is none and group.fit.confirms())
+  finding.breakdowns.any(breakdown => breakdown.doubt is none and breakdown.fit.confirms())
 }
 
 fn Attempt.record(edit self, finding: Finding) {
-  @groups.extend(finding.groups)
-  @sure.extend(finding.groups.filter(group => group.doubt is none))
+  @breakdowns.extend(finding.breakdowns)
+  @sure.extend(finding.breakdowns.filter(breakdown => breakdown.doubt is none))
 }

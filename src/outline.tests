@@ -4,19 +4,19 @@ import ./samples { grid_of }
 // Takes a table with a slash for each line break, and shows its totals, with any doubts.
 fn outline_of(table: Str) -> Text {
   grid = grid_of(table.replace("/", "\n"))
-  groups = infer(items.of_rows(grid, precision.of(grid, "", false)))
-  groups
-    .map(group => {
-      parts = group.parts.map(
+  breakdowns = infer(items.of_rows(grid, precision.of(grid, "", false)))
+  breakdowns
+    .map(breakdown => {
+      parts = breakdown.parts.map(
         part => "{if part.is_subtracted { "-" } else { "+" }}{grid.rows[part.position].label}"
       )
-      doubt = match group.doubt {
+      doubt = match breakdown.doubt {
         none => ""
         some(:leaves_out(row)) => " (without {grid.rows[row].label}?)"
         some(other) => " ({other}?)"
       }
 
-      "{grid.rows[group.total].label}={parts.join("").trim_prefix("+")}{doubt}"
+      "{grid.rows[breakdown.total].label}={parts.join("").trim_prefix("+")}{doubt}"
     })
     .join("; ")
 }

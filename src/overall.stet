@@ -2,25 +2,27 @@
 import ./checks { Direction }
 import ./grid { Grid }
 import ./labels
-import ./readings { Group }
+import ./readings { Breakdown }
 import ./structure { Structure }
 
 // Going down, this gives each row's total row. Going across, it gives each column's total column.
 pub fn totals(table: Structure, direction: Direction) -> List<Size?> {
   grid = table.grid
-  groups = table.totals
+  breakdowns = table.totals
     .filter(total => total.direction == direction)
-    .map(total => total.group)
-    .filter(group => direction is :down or table.columns[group.total] is :amounts)
-  tops = tops_of(if direction is :down { grid.rows.size } else { grid.headings.size }, groups)
-  outermost = groups.filter(group => tops[group.total] == group.total)
-  is_alone = outermost.all(group => group.total == outermost[0].total)
+    .map(total => total.breakdown)
+    .filter(breakdown => direction is :down or table.columns[breakdown.total] is :amounts)
+  tops = tops_of(if direction is :down { grid.rows.size } else { grid.headings.size }, breakdowns)
+  outermost = breakdowns.filter(breakdown => tops[breakdown.total] == breakdown.total)
+  is_alone = outermost.all(breakdown => breakdown.total == outermost[0].total)
   counted_tops = Set.of(counted_positions(grid, direction).map(position => tops[position]))
 
   var overall = Set<Size>()
-  for group in outermost {
-    takes_in_all = counted_tops.all(top => top == group.total)
-    if takes_in_all or is_labeled_so(group, direction, grid, is_alone) { overall.add(group.total) }
+  for breakdown in outermost {
+    takes_in_all = counted_tops.all(top => top == breakdown.total)
+    if takes_in_all or is_labeled_so(breakdown, direction, grid, is_alone) {
+      overall.add(breakdown.total)
+    }
   }
 
   // If there's only one, it also serves a row such as "Missing" that it doesn't take in.
@@ -29,10 +31,10 @@ pub fn totals(table: Structure, direction: Direction) -> List<Size?> {
 }
 
 // For each position, the last of the totals that take it in, or else itself.
-fn tops_of(count: Size, groups: [Group]) -> List<Size> {
+fn tops_of(count: Size, breakdowns: [Breakdown]) -> List<Size> {
   var parents: List<Size?> = List.filled(count, none)
-  for group in groups {
-    for part in group.parts + group.freed { parents[part.position] = group.total }
+  for breakdown in breakdowns {
+    for part in breakdown.parts + breakdown.freed { parents[part.position] = breakdown.total }
   }
 
   List.filled_by(count, position => {
@@ -53,10 +55,17 @@ fn counted_positions(grid: Grid, direction: Direction) -> List<Size> {
 }
 
 // "Total infections", with its kinds indented under it, is just one of a table's rows.
-fn is_labeled_so(group: Group, direction: Direction, grid: Grid, is_alone: Bool) -> Bool {
-  label = if direction is :down { grid.rows[group.total].label } else { grid.headings[group.total] }
+fn is_labeled_so(breakdown: Breakdown, direction: Direction, grid: Grid, is_alone: Bool) -> Bool {
+  label = if direction is :down {
+    grid.rows[breakdown.total].label
+  } else {
+    grid.headings[breakdown.total]
+  }
+
   heads_its_parts = direction is :down
-    and group.parts.any(part => grid.rows[part.position].indent > grid.rows[group.total].indent)
+    and breakdown.parts.any(
+      part => grid.rows[part.position].indent > grid.rows[breakdown.total].indent
+    )
   match labels.wording(label) {
     :total | :grand_total => true
     :named | :inclusive => is_alone and not heads_its_parts

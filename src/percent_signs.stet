@@ -5,7 +5,7 @@ import ./items
 import ./labels
 import ./outline
 import ./precision { Precision, hundred }
-import ./readings { Group }
+import ./readings { Breakdown }
 
 // A sign in a column that mostly has none makes a statistic of its row, as with "Growth 5%". But
 // printers also set it on just a total, or on that and its first row.
@@ -41,13 +41,14 @@ fn restore_totals(edit table: Grid, rounded: Precision) {
     }
   }
 
-  groups = outline.infer(items.of_rows(trial, rounded))
-  parts = parts_by_total(groups)
-  restored =
-    groups.filter(group => table.rows[group.total].has_stray_sign and is_a_sum(group, trial, parts))
-  for group in restored {
-    table.rows[group.total] = trial.rows[group.total]
-    var waiting = group.parts.map(part => part.position)
+  breakdowns = outline.infer(items.of_rows(trial, rounded))
+  parts = parts_by_total(breakdowns)
+  restored = breakdowns.filter(
+    breakdown => table.rows[breakdown.total].has_stray_sign and is_a_sum(breakdown, trial, parts)
+  )
+  for breakdown in restored {
+    table.rows[breakdown.total] = trial.rows[breakdown.total]
+    var waiting = breakdown.parts.map(part => part.position)
     while waiting.pop() is some(part) {
       if are_first[part] { table.rows[part] = trial.rows[part] }
       if parts.get(part) is some(below) { waiting.extend(below) }
@@ -84,10 +85,10 @@ fn first_rows(table: Grid, last_total: Size) -> List<Bool> {
   are_first
 }
 
-fn parts_by_total(groups: [Group]) -> Map<Size, List<Size>> {
+fn parts_by_total(breakdowns: [Breakdown]) -> Map<Size, List<Size>> {
   var parts = Map<Size, List<Size>>()
-  for group in groups {
-    parts.get_or_insert(group.total, []).append(group.parts.map(part => part.position))
+  for breakdown in breakdowns {
+    parts.get_or_insert(breakdown.total, []).append(breakdown.parts.map(part => part.position))
   }
 
   parts
@@ -95,15 +96,16 @@ fn parts_by_total(groups: [Group]) -> Map<Size, List<Size>> {
 
 // A row of nothing but percentages may only describe the rows above, as "Total margin" does, or
 // restate their total, as "Total (%)" does.
-fn is_a_sum(group: Group, table: Grid, parts: Map<Size, List<Size>>) -> Bool {
-  total = table.rows[group.total]
+fn is_a_sum(breakdown: Breakdown, table: Grid, parts: Map<Size, List<Size>>) -> Bool {
+  total = table.rows[breakdown.total]
   if total.entries.any(is_bare) { return true }
-  if group.parts is [only] and parts.has(only.position) { return false }
+  if breakdown.parts is [only] and parts.has(only.position) { return false }
   if total.entries.any(is_hundred_percent) { return true }
 
   signed = table.all_columns().filter(column => is_signed(total.entries[column]))
-  cells =
-    group.parts.flat_map(part => signed.map(column => table.rows[part.position].entries[column]))
+  cells = breakdown.parts.flat_map(
+    part => signed.map(column => table.rows[part.position].entries[column])
+  )
   is_plain = labels.wording(total.label) is :total | :subtotal | :grand_total
   cells.any(is_bare)
     and (is_plain or not cells.any(cell => cell is :number(number) and number.value > hundred))
@@ -144,11 +146,12 @@ fn sign_the_parts(edit table: Grid, rounded: Precision) {
 
 // A column such as "Total (%)" may give the shares of the amounts beside it. So one that's in doubt
 // counts only if it's 100 throughout.
-fn total_columns(table: Grid, rounded: Precision) -> List<Group> {
-  outline.infer(items.of_columns(table, table.kept_columns(), false, rounded)).filter(group => {
-    group.doubt is none
+fn total_columns(table: Grid, rounded: Precision) -> List<Breakdown> {
+  outline.infer(items.of_columns(table, table.kept_columns(), false, rounded)).filter(breakdown => {
+    breakdown.doubt is none
       or table.rows.all(
-        row => row.entries[group.total] is not :number(_) or is_hundred(row.entries[group.total])
+        row => row.entries[breakdown.total] is not :number(_)
+          or is_hundred(row.entries[breakdown.total])
       )
   })
 }

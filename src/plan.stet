@@ -23,7 +23,7 @@ pub type Treatment = check | ask | incomplete | rate | nothing
 pub spec fn is_sure(check: Check, table: Structure) -> Bool {
   match check {
     :sum(sum, direction) => any total in table.totals {
-      total.group.doubt is none and total.direction == direction and table.is_sum_of(sum, total)
+      total.breakdown.doubt is none and total.direction == direction and table.is_sum_of(sum, total)
     }
     :share(share) => any column in table.columns {
       column is :explained(found) and found.shares.has(share)
@@ -41,7 +41,7 @@ pub fn make(table: Structure, precision: Precision) -> Plan {
   }
 
   ranges = table.ranges(precision.lenient())
-  sure = table.totals.filter(total => total.group.doubt is none)
+  sure = table.totals.filter(total => total.breakdown.doubt is none)
   additive = additive_lanes(table, sure, ranges)
 
   var plan = Plan {}
@@ -50,7 +50,7 @@ pub fn make(table: Structure, precision: Precision) -> Plan {
       check = Check.sum(sum, total.direction)
 
       // Where several of a total's sums look like averages, they aren't each a misprint.
-      is_additive = total.group.fit.averages <= 1 and additive.has((total.direction, lane))
+      is_additive = total.breakdown.fit.averages <= 1 and additive.has((total.direction, lane))
       match treatment(table, sum, total, ranges, is_additive) {
         :check => plan.checks.push(check)
         :ask => plan.averages.push(check)
@@ -81,10 +81,10 @@ fn additive_lanes(table: Structure, sure: [Total], ranges: [Range]) -> Set<(Dire
       }
     }
 
-    if not total.group.fit.confirms() { continue }
+    if not total.breakdown.fit.confirms() { continue }
     crossing: Direction = if total.direction is :down { :across } else { :down }
-    lanes.add((crossing, total.group.total))
-    for part in total.group.parts { lanes.add((crossing, part.position)) }
+    lanes.add((crossing, total.breakdown.total))
+    for part in total.breakdown.parts { lanes.add((crossing, part.position)) }
   }
 
   for column in table.columns {
@@ -239,7 +239,7 @@ fn of_rebased(table: Structure, sum: Sum, of: Total, ranges: [Range]) -> Treatme
     share = Share {
       percent: term.cell,
       part: grid.cell(grid.row_of(term.cell), source),
-      whole: grid.cell(of.group.total, source),
+      whole: grid.cell(of.breakdown.total, source),
     }
 
     share.part != share.percent and share.work_out(ranges) is not none and share.is_possible(ranges)
@@ -254,7 +254,7 @@ fn of_a_section(table: Structure, sum: Sum, of: Total, ranges: [Range]) -> Treat
   if table.is_of_a_section(of, table.grid.column_of(sum.total)) { return :rate }
 
   // "North" or "Subtotal" may be the only section that's shown.
-  label = table.grid.rows[of.group.total].label
+  label = table.grid.rows[of.breakdown.total].label
   may_be_one = not label.is_empty() and labels.wording(label) is :ordinary | :subtotal
   if may_be_one and ranges[sum.total].printed < hundred and not sum.is_possible(ranges) {
     :ask

@@ -66,7 +66,7 @@ test "an honest table is read in full, and all its mismatches are excused" (samp
   printed = sample.print()
   result = proofed(printed)
   expect result.plan.checks.size == (sample.sections + 1) * (sample.columns + 1) + printed.size
-  expect result.structure.totals.all(total => total.group.doubt is none)
+  expect result.structure.totals.all(total => total.breakdown.doubt is none)
   expect result.judgment.verdicts.all(verdict => verdict is :exact | :excused)
   expect result.suggestions.is_empty()
 }

@@ -15,7 +15,7 @@ pub spec fn needs_a_question(table: Proofed) -> Bool {
   table.wholes.leave_a_question()
     or not table.plan.averages.is_empty()
     or any total in table.structure.totals {
-      total.group.doubt is some(doubt) and doubt is not (:is_partial | :averages)
+      total.breakdown.doubt is some(doubt) and doubt is not (:is_partial | :averages)
     }
 }
 
@@ -31,15 +31,15 @@ pub fn about(table: Proofed) -> List<Text> {
 }
 
 fn about_total(total: Total, table: Proofed) -> Text? {
-  claim if total.group.doubt is some(doubt) and doubt is not (:is_partial | :averages) {
+  claim if total.breakdown.doubt is some(doubt) and doubt is not (:is_partial | :averages) {
     result is not none
   }
 
   grid = table.structure.grid
-  name = names.item(grid, total.direction, total.group.total)
+  name = names.item(grid, total.direction, total.breakdown.total)
   guess =
-    "Is {name} meant to be the sum of {names.parts(grid, total.direction, total.group.parts)}?"
-  question = match try total.group.doubt {
+    "Is {name} meant to be the sum of {names.parts(grid, total.direction, total.breakdown.parts)}?"
+  question = match try total.breakdown.doubt {
     :is_partial => return none
     :has_no_parts => return "What is {name} the total of? Nothing was found for it to add up."
     :averages => {
@@ -76,7 +76,8 @@ fn is_of_percentages(total: Total, table: Proofed) -> Bool {
 
 // Says what would be wrong if the answer were yes.
 fn consequence(total: Total, table: Proofed) -> Text {
-  is_doubted_though_it_fit = total.group.doubt == :does_not_fit and total.group.fit.confirms()
+  is_doubted_though_it_fit =
+    total.breakdown.doubt == :does_not_fit and total.breakdown.fit.confirms()
   if is_doubted_though_it_fit {
     failures(total, table, with_exact_hundreds(total, table))
   } else {
@@ -165,8 +166,8 @@ fn about_percentages(table: Proofed) -> List<Text> {
 fn is_share_of_row(table: Proofed, column: Size) -> Bool {
   table.structure.totals.any(total => {
     total.direction is :across
-      and is_all_hundreds(table.structure.grid, total.group.total)
-      and total.group.parts.any(part => part.position == column)
+      and is_all_hundreds(table.structure.grid, total.breakdown.total)
+      and total.breakdown.parts.any(part => part.position == column)
   })
 }
 

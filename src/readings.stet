@@ -19,7 +19,8 @@ pub type Doubt =
 
 pub data Part { position: Size, is_subtracted: Bool }
 
-pub data Group {
+// A total with its parts. One total may have several breakdowns, as by sex and by age.
+pub data Breakdown {
   total: Size,
   parts: List<Part>,
   doubt: Doubt?,
@@ -57,8 +58,8 @@ pub data Reading {
   is_natural: Bool,  // The run begins where the layout has a break.
 }
 
-// What was decided about an item: its groups, and where on the stack their parts begin.
-pub data Finding { groups: List<Group>, start: Size }
+// What was decided about an item: its breakdowns, and where on the stack their parts begin.
+pub data Finding { breakdowns: List<Breakdown>, start: Size }
 
 // Returns the readings from the shortest to the longest, until `is_hopeless` says to stop.
 pub fn list(
@@ -93,13 +94,18 @@ fn is_at_a_break(open: [Open], start: Size) -> Bool {
     or before.item.indent != open[start].item.indent
 }
 
-pub fn Reading.group(self, open: [Open], total: Item, doubt: Doubt?) -> Group {
+pub fn Reading.breakdown(self, open: [Open], total: Item, doubt: Doubt?) -> Breakdown {
   parts = open[@start..]
     .filter(each => each.item.kind is :figures)
     .map(each => Part { position: each.item.position, is_subtracted: each.item.is_subtracted })
-  Group { total: total.position, parts: parts.sorted_by(part => part.position), doubt, fit: @fit }
+  Breakdown {
+    total: total.position,
+    parts: parts.sorted_by(part => part.position),
+    doubt,
+    fit: @fit,
+  }
 }
 
 pub fn Reading.finding(self, open: [Open], total: Item, doubt: Doubt?) -> Finding {
-  Finding { groups: [@group(open, total, doubt)], start: @start }
+  Finding { breakdowns: [@breakdown(open, total, doubt)], start: @start }
 }

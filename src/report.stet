@@ -312,11 +312,11 @@ fn structure_of(table: Proofed) -> List<Text> {
   )
   var sentences = List<Text>()
   for total in table.structure.totals {
-    name = names.item(grid, total.direction, total.group.total)
-    parts = names.parts(grid, total.direction, total.group.parts)
+    name = names.item(grid, total.direction, total.breakdown.total)
+    parts = names.parts(grid, total.direction, total.breakdown.parts)
     is_summed = table.structure.sums_of(total).any(sum => summed.has((total.direction, sum.total)))
-    if total.group.doubt is none and is_summed { sentences.push("{name} = {parts}") }
-    if total.group.doubt is some(:is_partial) { sentences.push("{name} includes {parts}") }
+    if total.breakdown.doubt is none and is_summed { sentences.push("{name} = {parts}") }
+    if total.breakdown.doubt is some(:is_partial) { sentences.push("{name} includes {parts}") }
   }
 
   for at in grid.all_columns() {

@@ -7,7 +7,7 @@ import ./grid { Grid }
 import ./items
 import ./outline
 import ./precision { Precision, hundred }
-import ./readings { Group }
+import ./readings { Breakdown }
 import ./rounding { Range, Sum, Term }
 import ./unmarked
 
@@ -21,7 +21,7 @@ pub data Structure {
 }
 
 // A total row, whose sums go down each column, or a total column, whose sums go across each row.
-pub data Total { group: Group, direction: Direction }
+pub data Total { breakdown: Breakdown, direction: Direction }
 
 pub fn infer(take grid: Grid, precision: Precision) -> Structure {
   lenient = precision.lenient()
@@ -32,8 +32,9 @@ pub fn infer(take grid: Grid, precision: Precision) -> Structure {
     grid.loose_line,
   )
   columns = bases.infer(grid, lenient, rows)
-  totals = rows.map(group => Total { group, direction: :down })
-    + total_columns(grid, precision, columns).map(group => Total { group, direction: :across })
+  totals = rows.map(breakdown => Total { breakdown, direction: :down })
+    + total_columns(grid, precision, columns)
+      .map(breakdown => Total { breakdown, direction: :across })
   statistics = items.statistic_rows(grid)
   sections = items.section_rows(grid)
   var structure = Structure { grid, totals, columns, percentages: Set(), statistics, sections }
@@ -50,16 +51,16 @@ pub fn infer(take grid: Grid, precision: Precision) -> Structure {
 // Percentages may have been explained by taking one for a misprint, so they're inferred again.
 pub fn Structure.doubt(edit self, doubted: Set<(Direction, Size)>, precision: Precision) {
   for edit total in @totals {
-    if total.group.doubt is none and doubted.has((total.direction, total.group.total)) {
-      total.group.doubt = :does_not_fit
+    if total.breakdown.doubt is none and doubted.has((total.direction, total.breakdown.total)) {
+      total.breakdown.doubt = :does_not_fit
     }
   }
 
   rows = unmarked.without_mistaken(
-    @totals.filter(total => total.direction is :down).map(total => total.group),
+    @totals.filter(total => total.direction is :down).map(total => total.breakdown),
     items.of_rows(@grid, precision),
   )
-  @totals = rows.map(group => Total { group, direction: :down })
+  @totals = rows.map(breakdown => Total { breakdown, direction: :down })
     + @totals.filter(total => total.direction is :across)
   @columns = bases.infer(@grid, precision.lenient(), rows)
 }
@@ -67,7 +68,7 @@ pub fn Structure.doubt(edit self, doubted: Set<(Direction, Size)>, precision: Pr
 // One total of 100 may be an amount, but if most of a row or a column of totals are, they're
 // wholes.
 fn Structure.cells_making_hundred(self, total: Total, precision: Precision) -> List<Size> {
-  if total.group.doubt is not none { return [] }
+  if total.breakdown.doubt is not none { return [] }
   printed = @sums_of(total).filter(sum => @grid.entry(sum.total) is :number(_))
   wholes = printed
     .filter(sum => @grid.entry(sum.total) is :number(number) and number.value == hundred)
@@ -96,9 +97,9 @@ fn Structure.is_part_of_more(self, cell: Size, direction: Direction) -> Bool {
   (position, lane) = if direction is :down { (column, row) } else { (row, column) }
   @totals.any(other => {
     other.direction != direction
-      and other.group.doubt is none
-      and other.group.parts.any(part => part.position == position)
-      and @grid.entry(@cell_at(other.direction, other.group.total, lane)) is :number(number)
+      and other.breakdown.doubt is none
+      and other.breakdown.parts.any(part => part.position == position)
+      and @grid.entry(@cell_at(other.direction, other.breakdown.total, lane)) is :number(number)
       and number.value > hundred
   })
 }
@@ -117,13 +118,13 @@ pub fn Structure.has_its_percentages(self, column: Size) -> Bool {
 fn Structure.takes_in_counts(self, column: Size) -> Bool {
   @grid.has_counts(column) or @totals.any(total => {
     total.direction is :across
-      and total.group.total == column
-      and total.group.parts.any(part => @takes_in_counts(part.position))
+      and total.breakdown.total == column
+      and total.breakdown.parts.any(part => @takes_in_counts(part.position))
   })
 }
 
 // Amounts and percentages are never added to each other, so each kind is outlined by itself.
-fn total_columns(grid: Grid, precision: Precision, columns: [Column]) -> List<Group> {
+fn total_columns(grid: Grid, precision: Precision, columns: [Column]) -> List<Breakdown> {
   amounts = grid.kept_columns().filter(column => columns[column] is :amounts)
   percentages = grid.kept_columns().filter(column => columns[column] is not :amounts)
 
@@ -135,26 +136,31 @@ fn total_columns(grid: Grid, precision: Precision, columns: [Column]) -> List<Gr
 
   // A column that's headed "Total" is often the total of something that isn't shown, or a product.
   (best + of_percentages).filter(
-    group => group.doubt is none or group.parts.size > 1 or group.fit.is_near_miss()
+    breakdown => breakdown.doubt is none or breakdown.parts.size > 1 or breakdown.fit.is_near_miss()
   )
 }
 
-fn outline_of(grid: Grid, columns: [Size], are_rates: Bool, precision: Precision) -> List<Group> {
-  groups = outline.infer(items.of_columns(grid, columns, are_rates, precision.lenient()))
-  doubts.review(groups, items.of_columns(grid, columns, are_rates, precision))
+fn outline_of(
+  grid: Grid,
+  columns: [Size],
+  are_rates: Bool,
+  precision: Precision,
+) -> List<Breakdown> {
+  breakdowns = outline.infer(items.of_columns(grid, columns, are_rates, precision.lenient()))
+  doubts.review(breakdowns, items.of_columns(grid, columns, are_rates, precision))
 }
 
-fn matches_in(groups: [Group]) -> Int {
-  groups
-    .filter(group => group.doubt is none and group.fit.confirms())
-    .sum(group => group.fit.matches)
+fn matches_in(breakdowns: [Breakdown]) -> Int {
+  breakdowns
+    .filter(breakdown => breakdown.doubt is none and breakdown.fit.confirms())
+    .sum(breakdown => breakdown.fit.matches)
 }
 
 // Says whether another total takes this one in.
 pub fn Structure.is_subtotal(self, total: Total) -> Bool {
   @totals.any(other => {
     other.direction == total.direction
-      and other.group.parts.any(part => part.position == total.group.total)
+      and other.breakdown.parts.any(part => part.position == total.breakdown.total)
   })
 }
 
@@ -163,17 +169,17 @@ pub fn Structure.is_subtotal(self, total: Total) -> Bool {
 // is a whole by itself, unless this one is too small to matter.
 pub fn Structure.is_of_a_section(self, total: Total, column: Size) -> Bool {
   if @is_subtotal(total) { return true }
-  own = total.group.total
+  own = total.breakdown.total
   if not @sections[own] { return false }
-  groups = @totals.filter(other => other.direction is :down).map(other => other.group)
-  parts = Set.of(groups.flat_map(group => group.parts.map(part => part.position)))
+  breakdowns = @totals.filter(other => other.direction is :down).map(other => other.breakdown)
+  parts = Set.of(breakdowns.flat_map(breakdown => breakdown.parts.map(part => part.position)))
   outside = Set.of(
     @grid.all_rows().filter(row => row != own and not @statistics[row] and not parts.has(row))
   )
-  has_a_whole = groups.any(group => {
-    outside.has(group.total)
-      and @sections[group.total]
-      and @figure_at(group.total, column) == hundred
+  has_a_whole = breakdowns.any(breakdown => {
+    outside.has(breakdown.total)
+      and @sections[breakdown.total]
+      and @figure_at(breakdown.total, column) == hundred
   })
 
   if has_a_whole and (@figure_at(own, column) else 0) > ticks_in_one { return false }
@@ -203,9 +209,9 @@ pub fn Structure.ranges(self, precision: Precision) -> List<Range> {
 pub spec fn Structure.is_sum_of(self, sum: Sum, total: Total) -> Bool {
   width = @grid.headings.size
   lanes = if total.direction is :down { width } else { @grid.rows.size }
-  sum.parts.size == total.group.parts.size and any lane in 0..lanes {
-    sum.total == cell_number(total.direction, total.group.total, lane, width)
-      and every at, part in total.group.parts {
+  sum.parts.size == total.breakdown.parts.size and any lane in 0..lanes {
+    sum.total == cell_number(total.direction, total.breakdown.total, lane, width)
+      and every at, part in total.breakdown.parts {
         sum.parts[at].cell == cell_number(total.direction, part.position, lane, width)
           and sum.parts[at].is_subtracted == part.is_subtracted
       }
@@ -222,8 +228,8 @@ pub fn Structure.sums_of(self, total: Total) -> List<Sum> {
 
   lanes = if total.direction is :down { @grid.all_columns() } else { @grid.all_rows() }
   lanes.map(lane => Sum {
-    total: @cell_at(total.direction, total.group.total, lane),
-    parts: total.group.parts.map(part => Term {
+    total: @cell_at(total.direction, total.breakdown.total, lane),
+    parts: total.breakdown.parts.map(part => Term {
       cell: @cell_at(total.direction, part.position, lane),
       is_subtracted: part.is_subtracted,
     }),

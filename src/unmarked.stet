@@ -5,7 +5,7 @@ import ./grid { Grid }
 import ./items { Items }
 import ./labels
 import ./precision { hundred }
-import ./readings { Doubt, Group, Part }
+import ./readings { Breakdown, Doubt, Part }
 import ./rounding { Range }
 
 // Neither the label nor the percentages of an unmarked row say that it's a total.
@@ -96,19 +96,19 @@ pub fn failing_rows(checks: [Check], grid: Grid, ranges: [Range]) -> List<Size> 
 }
 
 // From here on, `table` has the precision that the sums will be judged by.
-fn is_missing(group: Group, table: Items) -> Bool {
-  table.at(group.total).is_unmarked
-    and (group.doubt == :does_not_fit or doubts.misses(group, table))
+fn is_missing(breakdown: Breakdown, table: Items) -> Bool {
+  table.at(breakdown.total).is_unmarked
+    and (breakdown.doubt == :does_not_fit or doubts.misses(breakdown, table))
 }
 
 // True of an unmarked row that was taken for a total, but is just an ordinary row.
-pub fn is_mistaken(group: Group, table: Items) -> Bool {
-  is_missing(group, table) and not heads_its_parts(group, table)
+pub fn is_mistaken(breakdown: Breakdown, table: Items) -> Bool {
+  is_missing(breakdown, table) and not heads_its_parts(breakdown, table)
 }
 
-fn heads_its_parts(group: Group, table: Items) -> Bool {
-  last = group.parts.last() else return false
-  group.total < last.position < end_of_rows_under(group.total, table)
+fn heads_its_parts(breakdown: Breakdown, table: Items) -> Bool {
+  last = breakdown.parts.last() else return false
+  breakdown.total < last.position < end_of_rows_under(breakdown.total, table)
 }
 
 // Rows that are indented under a later heading aren't this row's.
@@ -120,45 +120,47 @@ fn end_of_rows_under(position: Size, table: Items) -> Int {
 }
 
 // For an unmarked row that heads its parts. Those after "of which" needn't add up.
-pub fn doubt_about(group: Group, table: Items) -> Doubt? {
-  if not is_missing(group, table) { return none }
-  next = try table.after(group.total).first()
+pub fn doubt_about(breakdown: Breakdown, table: Items) -> Doubt? {
+  if not is_missing(breakdown, table) { return none }
+  next = try table.after(breakdown.total).first()
   if labels.is_partial_list(next.label) { :is_partial } else { :does_not_fit }
 }
 
 // Takes the mistaken rows for ordinary ones. Their parts pass to any total that took them in.
-pub fn without_mistaken(groups: [Group], table: Items) -> List<Group> {
-  mistaken = parts_of_mistaken(groups, table)
-  groups.filter(group => not is_mistaken(group, table)).map(group => {
-    if not group.parts.any(part => mistaken.has(part.position)) { return group }
-    freed = freed_from(group, mistaken)
-    parts = (group.parts + taken_in(freed, group, table)).sorted_by(part => part.position)
+pub fn without_mistaken(breakdowns: [Breakdown], table: Items) -> List<Breakdown> {
+  mistaken = parts_of_mistaken(breakdowns, table)
+  breakdowns.filter(breakdown => not is_mistaken(breakdown, table)).map(breakdown => {
+    if not breakdown.parts.any(part => mistaken.has(part.position)) { return breakdown }
+    freed = freed_from(breakdown, mistaken)
+    parts = (breakdown.parts + taken_in(freed, breakdown, table)).sorted_by(part => part.position)
 
     // If it misses, that may be only because it has lost a subtotal.
-    doubt: Doubt? = match group.doubt {
-      some(:is_partial | :rests_on_figures) => group.doubt
-      _ if doubts.misses(Group { ..group, parts }, table) => :does_not_fit
+    doubt: Doubt? = match breakdown.doubt {
+      some(:is_partial | :rests_on_figures) => breakdown.doubt
+      _ if doubts.misses(Breakdown { ..breakdown, parts }, table) => :does_not_fit
       some(:does_not_fit | :averages) => none
-      else => group.doubt
+      else => breakdown.doubt
     }
 
-    fit = doubts.fit_of(group.total, parts, table)
-    Group { total: group.total, parts, doubt, fit, freed: group.freed + freed }
+    fit = doubts.fit_of(breakdown.total, parts, table)
+    Breakdown { total: breakdown.total, parts, doubt, fit, freed: breakdown.freed + freed }
   })
 }
 
-fn parts_of_mistaken(groups: [Group], table: Items) -> Map<Size, List<Part>> {
+fn parts_of_mistaken(breakdowns: [Breakdown], table: Items) -> Map<Size, List<Part>> {
   var parts = Map<Size, List<Part>>()
-  for group in groups {
-    if is_mistaken(group, table) { parts.get_or_insert(group.total, []).extend(group.parts) }
+  for breakdown in breakdowns {
+    if is_mistaken(breakdown, table) {
+      parts.get_or_insert(breakdown.total, []).extend(breakdown.parts)
+    }
   }
 
   parts
 }
 
 // The rows that a total took in only by way of mistaken subtotals.
-fn freed_from(group: Group, mistaken: Map<Size, List<Part>>) -> List<Part> {
-  var freed = List<Part>(), waiting = group.parts
+fn freed_from(breakdown: Breakdown, mistaken: Map<Size, List<Part>>) -> List<Part> {
+  var freed = List<Part>(), waiting = breakdown.parts
   while waiting.pop() is some(part) {
     below = mistaken.get(part.position) else continue
     freed.extend(below)
@@ -170,15 +172,15 @@ fn freed_from(group: Group, mistaken: Map<Size, List<Part>>) -> List<Part> {
 
 // A total takes in the freed rows if its label or their place says so. An unmarked one that doesn't
 // head them has been found to add up as it is.
-fn taken_in(freed: [Part], group: Group, table: Items) -> List<Part> {
-  total = table.at(group.total)
-  if heads_its_parts(group, table) {
-    end = end_of_rows_under(group.total, table)
+fn taken_in(freed: [Part], breakdown: Breakdown, table: Items) -> List<Part> {
+  total = table.at(breakdown.total)
+  if heads_its_parts(breakdown, table) {
+    end = end_of_rows_under(breakdown.total, table)
     return freed.filter(part => part.position < end)
   }
 
-  reach = group.parts.map(part => (part.position - group.total).abs()).max() else 0
-  are_among_parts = freed.any(part => (part.position - group.total).abs() < reach)
+  reach = breakdown.parts.map(part => (part.position - breakdown.total).abs()).max() else 0
+  are_among_parts = freed.any(part => (part.position - breakdown.total).abs() < reach)
   if total.wording is not :ordinary or (are_among_parts and not total.is_unmarked) {
     freed
   } else {
@@ -188,17 +190,17 @@ fn taken_in(freed: [Part], group: Group, table: Items) -> List<Part> {
 
 // Says whether the mistaken rows were meant for subtotals all the same. They were if the table
 // begins with indented rows, or if a total comes nearer with them than with their parts as well.
-pub fn were_meant(groups: [Group], table: Items) -> Bool {
+pub fn were_meant(breakdowns: [Breakdown], table: Items) -> Bool {
   lines = table.list.filter(item => item.kind is :figures | :heading)
   if lines.any(item => item.indent < lines[0].indent) { return true }
-  mistaken = parts_of_mistaken(groups, table)
-  groups.any(group => {
-    freed = freed_from(group, mistaken)
-    if freed.is_empty() or is_mistaken(group, table) { return false }
-    without = doubts.tallies_of(group.parts, table)
-    with_freed = doubts.tallies_of(group.parts + freed, table)
+  mistaken = parts_of_mistaken(breakdowns, table)
+  breakdowns.any(breakdown => {
+    freed = freed_from(breakdown, mistaken)
+    if freed.is_empty() or is_mistaken(breakdown, table) { return false }
+    without = doubts.tallies_of(breakdown.parts, table)
+    with_freed = doubts.tallies_of(breakdown.parts + freed, table)
     without.size.any_below(lane => {
-      table.at(group.total).values[lane] is :known(total)
+      table.at(breakdown.total).values[lane] is :known(total)
         and (total.printed - without[lane].reach.printed).abs()
           < (total.printed - with_freed[lane].reach.printed).abs()
     })
@@ -206,15 +208,15 @@ pub fn were_meant(groups: [Group], table: Items) -> Bool {
 }
 
 // A row that's broken down several times is asked about once. Its breakdowns are found going up.
-pub fn asked_once(groups: [Group], table: Items) -> List<Group> {
-  var asked = Set<Size>(), kept = List<Group>()
-  for group in reverse groups {
-    if group.doubt != :is_partial and is_missing(group, table) {
-      if asked.has(group.total) { continue }
-      asked.add(group.total)
+pub fn asked_once(breakdowns: [Breakdown], table: Items) -> List<Breakdown> {
+  var asked = Set<Size>(), kept = List<Breakdown>()
+  for breakdown in reverse breakdowns {
+    if breakdown.doubt != :is_partial and is_missing(breakdown, table) {
+      if asked.has(breakdown.total) { continue }
+      asked.add(breakdown.total)
     }
 
-    kept.push(group)
+    kept.push(breakdown)
   }
 
   kept.reversed()

@@ -178,9 +178,10 @@ fn Context.sections_of_shares(self, column: Size) -> Sections {
   var found = Sections { wholes: Map(), totals: Set() }
   for total in @table.totals {
     if total.direction is :across { continue }
-    whole = @grid.cell(total.group.total, column)
+    whole = @grid.cell(total.breakdown.total, column)
     if @counted.get(whole) is some(own) and @ranges[own.percent].printed >= hundred { continue }
-    parts = total.group.parts.filter_map(part => @counted.get(@grid.cell(part.position, column)))
+    parts =
+      total.breakdown.parts.filter_map(part => @counted.get(@grid.cell(part.position, column)))
     if parts.is_empty()
         or not parts.all(
           part => @portion(part, whole) is some(portion) and portion.is_possible(@ranges)
@@ -189,8 +190,8 @@ fn Context.sections_of_shares(self, column: Size) -> Sections {
     }
 
     for part in parts { found.wholes[part.cell] = whole }
-    is_plain = labels.wording(@grid.rows[total.group.total].label) is :total
-    if is_plain and @table.sections[total.group.total] { found.totals.add(whole) }
+    is_plain = labels.wording(@grid.rows[total.breakdown.total].label) is :total
+    if is_plain and @table.sections[total.breakdown.total] { found.totals.add(whole) }
   }
 
   found
@@ -320,9 +321,9 @@ fn Context.as_a_total(self, cell: Counted) -> Outcome? {
 
   row = @grid.row_of(cell.cell)
   sums = @table.totals
-    .filter(total => total.direction is :down and total.group.total == row)
-    .map(total => total.group)
-    .filter(group => group.doubt != :is_partial)
+    .filter(total => total.direction is :down and total.breakdown.total == row)
+    .map(total => total.breakdown)
+    .filter(breakdown => breakdown.doubt != :is_partial)
   if sums.is_empty() { return none }
 
   for whole in Whole.all {
@@ -331,7 +332,7 @@ fn Context.as_a_total(self, cell: Counted) -> Outcome? {
     }
   }
 
-  if sums.any(group => @is_sum_of(cell, group.parts)) { :sum_of_its_parts } else { none }
+  if sums.any(breakdown => @is_sum_of(cell, breakdown.parts)) { :sum_of_its_parts } else { none }
 }
 
 fn Context.is_sum_of(self, total: Counted, parts: [Part]) -> Bool {
