@@ -24,7 +24,8 @@ pub type Basis =
 
 pub data Explanation { basis: Basis, shares: List<Share>, matches: Int, misses: Int }
 
-pub type Column =
+// What a column holds.
+pub type Contents =
   | amounts
   | explained(Explanation)
   | unexplained(guess: Explanation?)  // percentages whose source isn't clear
@@ -39,14 +40,14 @@ data Context {
   rebased: Set<Size>,    // the cells of sections whose parts make 100, though they don't
 }
 
-pub fn infer(grid: Grid, precision: Precision, breakdowns: [Breakdown]) -> List<Column> {
+pub fn infer(grid: Grid, precision: Precision, breakdowns: [Breakdown]) -> List<Contents> {
   marked = List.filled_by(grid.headings.size, column => items.is_marked_percent(grid, column))
   is_rate = List.filled_by(grid.headings.size, column => items.is_marked_rate(grid, column))
   context = context_of(grid, precision, breakdowns, marked)
-  var columns = List<Column>()
+  var columns = List<Contents>()
   for column, is_marked in marked {
     if grid.has_counts(column)
-        or grid.left_out.columns.has(column)
+        or grid.removed_columns.has(column)
         or (not is_marked and not context.could_be_percentages(column, breakdowns, precision)) {
       columns.push(:amounts)
       continue
@@ -121,8 +122,8 @@ fn Context.could_be_percentages(
 }
 
 fn is_added_across(grid: Grid, column: Size, precision: Precision) -> Bool {
-  unmarked = grid.kept_columns().filter(other => not items.is_marked_rate(grid, other))
-  outline.infer(items.of_columns(grid, unmarked, false, precision)).any(breakdown => {
+  amounts = grid.kept_columns().filter(other => not items.is_marked_rate(grid, other))
+  outline.infer(items.of_columns(grid, amounts, false, precision)).any(breakdown => {
     breakdown.fit.confirms()
       and breakdown.parts.size > 1
       and breakdown.parts.any(part => part.position == column)
@@ -181,7 +182,7 @@ fn Context.try_basis(self, column: Size, basis: Basis) -> Explanation? {
 // A basis survives this many misprints at the top of its column.
 const patience = 3
 
-// Small figures could give almost any percentage, so a match shows something only if it's the one
+// Short figures could give almost any percentage, so a match shows something only if it's the one
 // that a calculator gives, or if the figures narrow it down to this.
 const telling_width: i128 = 3 * ticks_in_one
 
@@ -217,10 +218,10 @@ fn Context.share_in(self, row: Size, column: Size, basis: Basis) -> Share? {
     }
   }
 
-  has_figures = @grid.entry(percent) is :number(_)
+  are_printed = @grid.entry(percent) is :number(_)
     and @grid.entry(share.part) is :number(_) | :nil
     and @grid.entry(share.whole) is :number(_)
-  if has_figures { share } else { none }
+  if are_printed { share } else { none }
 }
 
 fn Context.whole_row(self, row: Size, column: Size, scope: Scope) -> Size? {
@@ -257,7 +258,7 @@ fn Context.ancestors(self, row: Size) -> List<Size> {
 }
 
 // With no percent sign or heading to go by, the figures have to be more convincing.
-fn verdict(explanations: [Explanation], is_marked: Bool) -> Column {
+fn verdict(explanations: [Explanation], is_marked: Bool) -> Contents {
   best = explanations.max_by(each => (each.matches - each.misses, each.matches))
     else return if is_marked { :unexplained(none) } else { :amounts }
   has_rival = best.misses > 0 and explanations.any(other => {

@@ -58,12 +58,12 @@ test "amounts that add up aren't taken for a percentage that they match by chanc
   expect last_column("a  600  750  25/b  500  450  -10/Total  1,100  1,200  15") == "amounts"
 }
 
-test "figures so small that they could be any percentage aren't taken for one" {
+test "figures so short that they could be any percentage aren't taken for one" {
   expect last_column("a  0  0  2/b  1  2  1/c  1  1  1/d  1  1  1/Total  -3  -4  -1") == "amounts"
   expect last_column("Item  A  B  Rate/a  1  1  2/b  2  2  3/c  1  1  7/d  2  2  5/e  90  9  4")
     == "amounts"
 }
 
-test "small counts still explain the percentages that they give exactly" {
+test "short counts still explain the percentages that they give exactly" {
   expect last_column("Item  N  Share/a  1  33/b  1  33/c  1  33/Total  3  100") == "0 of top_total"
 }

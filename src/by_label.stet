@@ -41,14 +41,14 @@ pub fn find(table: Items, open: [Open], total: Item, is_downward: Bool) -> Findi
   if best.fit.confirms() {
     if is_as_good(expected.fit, best.fit) { return expected.finding(open, total, none) }
     is_short = best.start > expected.start and (covers_all or heading is not none)
-    return best.finding(open, total, if is_short { left_out(open, best) } else { none })
+    return best.finding(open, total, if is_short { doubt_about_omission(open, best) } else { none })
   }
 
   if all.filter(is_notable).max_by(reading => reading.fit.strength()) is some(odd)
       and not odd.is_natural
       and expected.fit.rebased == 0
       and not only_drops_garbled(open, expected, odd) {
-    return odd.finding(open, total, left_out(open, odd))
+    return odd.finding(open, total, doubt_about_omission(open, odd))
   }
 
   unconfirmed(
@@ -80,7 +80,7 @@ fn only_drops_garbled(open: [Open], expected: Reading, rival: Reading) -> Bool {
     )
 }
 
-fn left_out(open: [Open], reading: Reading) -> Doubt? {
+fn doubt_about_omission(open: [Open], reading: Reading) -> Doubt? {
   :leaves_out(
     (try open[..reading.start].last_where(each => each.item.kind is :figures)).item.position
   )

@@ -16,10 +16,10 @@ pub fn is_unclear(block: Block, grid: Grid, precision: Precision, roles: [Role])
 
 // The grid leaves out a heading that spans several columns, or that's over labels or words.
 fn all_headings(block: Block, grid: Grid) -> List<Text> {
-  left_out = block.header
+  unplaced = block.header
     .flat_map(line => line.fields.map(field => field.text))
     .filter(text => not grid.headings.any(heading => " {heading} ".contains(" {text} ")))
-  grid.headings + left_out
+  grid.headings + unplaced
 }
 
 // Fewer different figures than this may well all end in 0 or 5 by chance.

@@ -5,7 +5,7 @@ import ./entry { Entry }
 import ./figure { Figure }
 import ./grid { Aside, Counted, Grid, Row }
 import ./labels
-import ./left_out
+import ./beside_counts
 import ./lines { Field, Line }
 import ./notes
 
@@ -29,7 +29,7 @@ fn unsigned(text: Str) -> Figure? {
 
 fn whole_number(text: Str) -> Figure? {
   number = try unsigned(text)
-  if number.places == 0 and not number.has_percent_sign { number } else { none }
+  if number.places == 0 and not number.is_in_percent { number } else { none }
 }
 
 fn mentions_percent(text: Str) -> Bool {
@@ -119,8 +119,8 @@ pub fn read(edit table: Grid, block: Block) {
     .map(column => table.rows.any(row => cell_in(row, column, marked) is not none))
   if not has_counts.has(true) { return }
 
-  left_out.remove_statistics(edit table, has_counts)
-  table.left_out.header_lines = rows_in_header(block)
+  beside_counts.remove_statistics(edit table, has_counts)
+  table.counted_header_lines = rows_in_header(block)
   for column in table.all_columns() {
     for row in table.all_rows() {
       printed = cell_in(table.rows[row], column, marked) else continue
@@ -139,7 +139,7 @@ pub fn read(edit table: Grid, block: Block) {
 fn cell_in(row: Row, column: Size, marked: Set<Int>) -> Printed? {
   :unreadable(text) = row.entries[column] else return none
   printed = try parse(text)
-  if printed.percent.has_percent_sign or marked.has(row.line) { printed } else { none }
+  if printed.percent.is_in_percent or marked.has(row.line) { printed } else { none }
 }
 
 // Returns the number that the figure goes by.

@@ -149,7 +149,7 @@ pub fn tallies_of(parts: [Part], table: Items) -> List<Tally> {
 fn rivals(breakdown: Breakdown, table: Items, totals: Set<Size>) -> List<Rival> {
   parts = breakdown.parts.map(part => part.position)
   subtracted = breakdown.parts.filter(part => part.is_subtracted).map(part => part.position)
-  unclaimed = parts.filter(part => table.at(part).may_be_a_total() and not totals.has(part))
+  unclaimed = parts.filter(part => table.at(part).is_hinted() and not totals.has(part))
   additions = all_or_one(statistics_among(breakdown, table))
     + all_or_one(subtracted)
     + [all_the_rest(breakdown, table)]

@@ -13,7 +13,7 @@ pub data Figure {
   text: Text,
   value: i128,  // This is in ticks.
   places: Places,
-  has_percent_sign: Bool,  // A part of a total of 100% is given one, though its text has none.
+  is_in_percent: Bool,  // It's printed with a % sign, or was found to be a part of 100%.
 }
 
 pub const currency_signs: List<Text> = ["$", "£", "€", "¥", "₹"]
@@ -49,7 +49,12 @@ pub fn parse(text: Str) -> Figure? {
   whole = if whole_text.is_empty() and places > 0 { 0 } else { try parse_whole(whole_text) }
   part = if fraction_text is none { 0 } else { try fraction.parse_digits(10) }
   size = i128(whole) * ticks_in_one + i128(part) * ticks_per_digit(places)
-  Figure { text, value: if is_negative { -size } else { size }, places, has_percent_sign }
+  Figure {
+    text,
+    value: if is_negative { -size } else { size },
+    places,
+    is_in_percent: has_percent_sign,
+  }
 }
 
 // Drops the marks that may follow a figure, as in `12*` and `12 [a]`.

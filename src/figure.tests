@@ -14,8 +14,8 @@ test "reads the usual ways to print a figure" {
 }
 
 test "notices a percent sign" {
-  expect parse(each("4.5%", "4.5 %", "(4.5)%", "(4.5%)", "4.5%*"))?.has_percent_sign == true
-  expect parse("4.5")?.has_percent_sign == false
+  expect parse(each("4.5%", "4.5 %", "(4.5)%", "(4.5%)", "4.5%*"))?.is_in_percent == true
+  expect parse("4.5")?.is_in_percent == false
 }
 
 test "refuses what it could only guess at" {
@@ -51,7 +51,7 @@ test "an amount keeps the digits that it has beyond the places asked for" {
 test "what is written reads back the same" (count: i32, places: Places) {
   value = i128(count) * ticks_per_digit(places)
   text = format(value, places)
-  expect parse(text) == Figure { text, value, places, has_percent_sign: false }
+  expect parse(text) == Figure { text, value, places, is_in_percent: false }
 }
 
 test "any text is read or refused" (text: Text) { _ = parse(text) }

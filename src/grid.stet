@@ -4,7 +4,6 @@ import ./blocks { Block }
 import ./counted
 import ./entry { Entry }
 import ./labels
-import ./left_out { LeftOut }
 import ./lines { Field, Line }
 import ./percent_signs
 
@@ -36,7 +35,11 @@ pub data Grid {
   counted: List<List<Counted>>,  // each column's, from top to bottom
   sizes: List<Size?> = [],       // each column's aside such as n=120, in a table with counted cells
   asides: List<Aside> = [],
-  left_out: LeftOut = LeftOut {},
+
+  // These are the statistics beside counted cells. The columns keep their places, but are blank.
+  removed_rows: List<Row> = [],
+  removed_columns: List<Size> = [],
+  counted_header_lines: List<Int> = [],  // Their headings look like counted cells.
 }
 
 // A row has two figures in what the other rows make one column.

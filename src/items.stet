@@ -21,7 +21,7 @@ pub data Item {
 }
 
 // True of an item that something hints is a total.
-pub fn Item.may_be_a_total(self) -> Bool { @is_set_off or @wording is not :ordinary }
+pub fn Item.is_hinted(self) -> Bool { @is_set_off or @wording is not :ordinary }
 
 // What a line of the header would add to one lane, if it were a row.
 pub data HeaderValue { line: Int, lane: Size, value: Value }
@@ -73,7 +73,7 @@ fn has_negative(values: [Value]) -> Bool {
 pub fn is_marked_percent(grid: Grid, column: Size) -> Bool {
   if grid.has_counts(column) { return false }
   numbers = grid.rows.filter_map(row => if row.entries[column] is :number(number) {
-    number.has_percent_sign
+    number.is_in_percent
   } else {
     none
   })
@@ -82,7 +82,7 @@ pub fn is_marked_percent(grid: Grid, column: Size) -> Bool {
   has_zero_counts = grid.counted.any(cells => not cells.is_empty())
     and grid.rows.all(row => row.entries[column].is_nothing())
   (labels.names_a_percentage(grid.headings[column]) and not has_zero_counts)
-    or 2 * numbers.count(has_sign => has_sign) > numbers.size
+    or 2 * numbers.count(is_in_percent => is_in_percent) > numbers.size
     or (numbers.first() == true and numbers.last() == true)
 }
 
@@ -130,12 +130,12 @@ fn is_subtracted(label: Str, values: [Value]) -> Bool {
 
 pub fn of_rows(grid: Grid, precision: Precision) -> Items {
   rate_lanes = List.filled_by(grid.headings.size, column => is_marked_rate(grid, column))
-  statistics = statistic_rows(grid)
+  are_statistics = statistic_rows(grid)
   sections = section_rows(grid)
   unmarked_rows = unmarked.rows(grid)
   ignored = [RowKind.rule, RowKind.gap].filter(kind => is_between_most_rows(grid, kind))
 
-  var list = List<Item>(), left_out = List<Item>()
+  var list = List<Item>(), statistics = List<Item>()
   for position, row in grid.rows {
     if ignored.has(row.kind) { continue }
     values = List.filled_by(
@@ -159,7 +159,7 @@ pub fn of_rows(grid: Grid, precision: Precision) -> Items {
       values,
     }
 
-    if statistics[position] { left_out.push(item) } else { list.push(item) }
+    if are_statistics[position] { statistics.push(item) } else { list.push(item) }
   }
 
   indent_partial_lists(edit list)
@@ -169,7 +169,7 @@ pub fn of_rows(grid: Grid, precision: Precision) -> Items {
     value: value_of(each.entry, rate_lanes[each.column], precision),
   })
 
-  Items(list, left_out, header, rate_lanes)
+  Items(list, statistics, header, rate_lanes)
 }
 
 // An "of which" row belongs under the row above it, even if it isn't indented. Under a heading

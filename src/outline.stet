@@ -104,9 +104,9 @@ fn attempt_with(table: Items, convention: Convention) -> Attempt {
   var attempt = Attempt { table, convention }
   var all = table.list.map(item => Open { item })
   end = if convention.totals_lead {
-    all.find_last_where(has_figures)
+    all.find_last_where(can_be_summed)
   } else {
-    all.find_where(has_figures)
+    all.find_where(can_be_summed)
   }
 
   waiting = if end is some(at) and all[at].item.wording is :total | :grand_total | :inclusive {
@@ -128,15 +128,15 @@ fn attempt_with(table: Items, convention: Convention) -> Attempt {
   attempt
 }
 
-fn has_figures(open: Open) -> Bool { open.item.kind is :figures }
+fn can_be_summed(open: Open) -> Bool { open.item.kind is :figures }
 
 // Returns the items that no total has taken in.
 fn Attempt.scan(edit self, items: [Open], is_downward: Bool) -> List<Open> {
   var stack = List<Open>()
-  end = items.find_last_where(has_figures)
+  end = items.find_last_where(can_be_summed)
   for at, next in items {
     var open = Open { ..next, is_total: false, has_parts: next.is_total }
-    if has_figures(open)
+    if can_be_summed(open)
         and @find(stack, open, is_downward, is_at_end: at == end) is some(finding) {
       stack.truncate(finding.start)
       if finding.breakdowns.all(breakdown => breakdown.doubt != :is_partial) {

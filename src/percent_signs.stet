@@ -10,29 +10,29 @@ import ./readings { Breakdown }
 // A sign in a column that mostly has none makes a statistic of its row, as with "Growth 5%". But
 // printers also set it on just a total, or on that and its first row.
 pub fn read(edit table: Grid, notes: Str) {
-  unmarked = table.all_columns().filter(column => not items.is_marked_percent(table, column))
+  mostly_bare = table.all_columns().filter(column => not items.is_marked_percent(table, column))
   for edit row in table.rows {
-    row.has_stray_sign = unmarked.any(column => is_signed(row.entries[column]))
+    row.has_stray_sign = mostly_bare.any(column => is_signed(row.entries[column]))
   }
 
   rounded = precision.of(table, notes, are_counts: false)
   restore_totals(edit table, rounded)
-  sign_the_parts(edit table, rounded)
+  put_parts_in_percent(edit table, rounded)
 }
 
-fn is_signed(cell: Entry) -> Bool { cell is :number(number) and number.has_percent_sign }
-fn is_bare(cell: Entry) -> Bool { cell is :number(number) and not number.has_percent_sign }
+fn is_signed(cell: Entry) -> Bool { cell is :number(number) and number.is_in_percent }
+fn is_bare(cell: Entry) -> Bool { cell is :number(number) and not number.is_in_percent }
 fn is_hundred(cell: Entry) -> Bool { cell is :number(number) and number.value == hundred }
 fn is_hundred_percent(cell: Entry) -> Bool { is_signed(cell) and is_hundred(cell) }
 
 // Outlines the table as if the signs of its likely totals and first rows weren't stray, and keeps
 // the rows that then turn out to be totals, with their first rows.
 fn restore_totals(edit table: Grid, rounded: Precision) {
-  last = table.rows.find_last_where(may_be_a_total) else return
+  last = table.rows.find_last_where(may_be_a_signed_total) else return
   are_first = first_rows(table, last)
   var trial = copy table
   for at, edit row in trial.rows {
-    if not may_be_a_total(row) and not are_first[at] { continue }
+    if not may_be_a_signed_total(row) and not are_first[at] { continue }
     row.has_stray_sign = false
 
     // Below counted cells, a percentage alone leaves their total unknown.
@@ -57,7 +57,7 @@ fn restore_totals(edit table: Grid, rounded: Precision) {
 }
 
 // "Growth" and "Total growth" are statistics, but "Total share" may be a total of 100%.
-fn may_be_a_total(row: Row) -> Bool {
+fn may_be_a_signed_total(row: Row) -> Bool {
   if not row.has_stray_sign { return false }
   is_labeled = labels.wording(row.label) is not :ordinary or row.label.is_empty()
   has_hundred = row.entries.any(is_hundred_percent)
@@ -111,9 +111,9 @@ fn is_a_sum(breakdown: Breakdown, table: Grid, parts: Map<Size, List<Size>>) -> 
     and (is_plain or not cells.any(cell => cell is :number(number) and number.value > hundred))
 }
 
-// Gives a sign to each figure that's added into a total of 100%, down or across, if only by way of
+// A figure is in percent if it's added into a total of 100%, down or across, if only by way of
 // other totals. Its text stays as printed.
-fn sign_the_parts(edit table: Grid, rounded: Precision) {
+fn put_parts_in_percent(edit table: Grid, rounded: Precision) {
   statistics = items.statistic_rows(table)
   var waiting = List<(Size, Size)>()
   for at, row in table.rows {
@@ -136,7 +136,7 @@ fn sign_the_parts(edit table: Grid, rounded: Precision) {
     if seen.has((row, column)) or table.has_counts(column) { continue }
     seen.add((row, column))
     if edit table.rows[row].entries[column] is :number(number) | :small(number) {
-      number.has_percent_sign = true
+      number.is_in_percent = true
     }
 
     if down.get(row) is some(parts) { waiting.append(parts.map(part => (part, column))) }

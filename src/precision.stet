@@ -36,7 +36,7 @@ pub fn of(grid: Grid, note_text: Str, are_counts: Bool) -> Precision {
       column => grid.has_counts(column) or not labels.names_a_percentage(grid.headings[column])
     )
     .flat_map(column => figures_in(grid, column))
-    .filter(each => not each.has_percent_sign)
+    .filter(each => not each.is_in_percent)
   whole = amounts.filter(each => each.places == 0 and each.value != 0)
 
   // A table in thousands may say "to the nearest thousand" too, so the figures have to agree. Zeros
@@ -115,7 +115,7 @@ fn Precision.range_below(self, limit: Figure, role: Role) -> Range {
     and not @has_fractions
     and role is :amount
     and limit.places == 0
-    and not limit.has_percent_sign
+    and not limit.is_in_percent
   Range { printed: 0, low: 0, high: limit.value - if is_count { ticks_in_one } else { 1 } }
 }
 
@@ -124,7 +124,7 @@ pub spec fn Precision.prints_as(self, value: Int, number: Figure, role: Role) ->
   if role is :whole and number.value == hundred { return value == hundred }
   if number.value == 0 and value < 0 and not @has_negatives { return false }
 
-  is_whole_amount = role is :amount and number.places == 0 and not number.has_percent_sign
+  is_whole_amount = role is :amount and number.places == 0 and not number.is_in_percent
   if is_whole_amount and @step is some(step) and step > 0 and number.value % step == 0 {
     rounding.rounds_to(value, number.value, step)
   } else if is_whole_amount and @are_counts {
@@ -142,7 +142,7 @@ pub spec fn Precision.is_range_of(self, range: Range, number: Figure, role: Role
 
 // Says whether `value` could be printed as "<" and `limit`. A count is short of it by a whole one.
 pub spec fn Precision.prints_below(self, value: Int, limit: Figure, role: Role) -> Bool {
-  is_whole_amount = role is :amount and limit.places == 0 and not limit.has_percent_sign
+  is_whole_amount = role is :amount and limit.places == 0 and not limit.is_in_percent
   if is_whole_amount and @are_counts and not @has_fractions {
     0 <= value and value + ticks_in_one <= limit.value
   } else {
@@ -173,7 +173,7 @@ pub spec fn Precision.are_ranges_for(self, ranges: [Range], grid: Grid, roles: [
 // Returns none for a figure that wasn't rounded.
 fn Precision.step_of(self, number: Figure, role: Role) -> i128? {
   if role is :whole and number.value == hundred { return none }
-  if role is not :amount or number.has_percent_sign or number.places > 0 { return number.unit() }
+  if role is not :amount or number.is_in_percent or number.places > 0 { return number.unit() }
   if @step is some(step) and number.value % step == 0 { return step }
   if @are_counts { none } else { number.unit() }
 }

@@ -188,8 +188,8 @@ const two_sections: List<(Text, Int, Int)> = [
 
 type Tenths = Int where 0 <= it <= 250
 
-// Small figures often match by chance, so they're the likeliest to be misread.
-test "an honest table of small figures, with their shares, has no error" (
+// Short figures often match by chance, so they're the likeliest to be misread.
+test "an honest table of short figures, with their shares, has no error" (
   hidden: [(Tenths, Tenths); 6],
   are_counts: Bool,
 ) {

@@ -234,7 +234,7 @@ fn findings_on(table: Proofed) -> Findings {
   }
 
   found.add_conflicts(table)
-  found.unchecked += beside_counts(table)
+  found.unchecked += counted_omissions(table)
   found
 }
 
@@ -375,7 +375,7 @@ fn omissions(table: Proofed) -> List<Text> {
 }
 
 // What's left out of a table with counted cells.
-fn beside_counts(table: Proofed) -> List<Text> {
+fn counted_omissions(table: Proofed) -> List<Text> {
   grid = table.structure.grid
   var unworkable = List<Text>()
   for column, found in table.wholes.columns {
@@ -386,9 +386,9 @@ fn beside_counts(table: Proofed) -> List<Text> {
     }
   }
 
-  statistics = grid.left_out.rows.map(names.of_row)
-    + grid.left_out.columns.map(column => names.column(grid, column))
+  statistics = grid.removed_rows.map(names.of_row)
+    + grid.removed_columns.map(column => names.column(grid, column))
   unworkable.map(name => "the percentage at {name}, as its whole isn't given or may be zero.")
-    + grid.left_out.header_lines.map(line => "line {line}, which is taken for headings.")
+    + grid.counted_header_lines.map(line => "line {line}, which is taken for headings.")
     + statistics.map(name => "{name}, which is taken for a statistic.")
 }

@@ -5,7 +5,7 @@ const share = Share { percent: 0, part: 1, whole: 2 }
 fn rounded(number: Int) -> Range { rounding.to_nearest(number * ticks_in_one, ticks_in_one) }
 fn counted(number: Int) -> Range { rounding.exactly(number * ticks_in_one) }
 
-test "small rounded figures leave a percentage a lot of room" {
+test "short rounded figures leave a percentage a lot of room" {
   expect share.is_possible([rounded(each(24, 30, 37)), rounded(3), rounded(10)])
   expect not share.is_possible([rounded(each(23, 38)), rounded(3), rounded(10)])
 }

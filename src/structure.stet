@@ -1,5 +1,5 @@
 // Gathers all that's inferred about one table: its totals both ways, and its percentages.
-import ./bases { Column }
+import ./bases { Contents }
 import ./checks { Direction }
 import ./doubts
 import ./figure { ticks_in_one }
@@ -14,7 +14,7 @@ import ./unmarked
 pub data Structure {
   grid: Grid,
   totals: List<Total>,
-  columns: List<Column>,
+  columns: List<Contents>,
   percentages: Set<Size>,  // the cells that only their total shows to be percentages
   statistics: List<Bool>,  // This says which rows are left out of the totals.
   sections: List<Bool>,    // This says which rows' labels allow them to be for just a section.
@@ -87,7 +87,7 @@ fn Structure.cells_making_hundred(self, total: Total, precision: Precision) -> L
 fn Structure.parts_of_percentages(self, total: Total) -> List<Size> {
   if total.direction is :across { return [] }
   @sums_of(total)
-    .filter(sum => @grid.entry(sum.total) is :number(number) and number.has_percent_sign)
+    .filter(sum => @grid.entry(sum.total) is :number(number) and number.is_in_percent)
     .flat_map(sum => sum.parts.map(term => term.cell))
 }
 
@@ -124,7 +124,7 @@ fn Structure.takes_in_counts(self, column: Size) -> Bool {
 }
 
 // Amounts and percentages are never added to each other, so each kind is outlined by itself.
-fn total_columns(grid: Grid, precision: Precision, columns: [Column]) -> List<Breakdown> {
+fn total_columns(grid: Grid, precision: Precision, columns: [Contents]) -> List<Breakdown> {
   amounts = grid.kept_columns().filter(column => columns[column] is :amounts)
   percentages = grid.kept_columns().filter(column => columns[column] is not :amounts)
 
@@ -198,7 +198,7 @@ pub fn Structure.is_percentage(self, cell: Size) -> Bool {
   if @grid.aside(cell) is some(aside) { return aside.is_percentage }
   @columns[@grid.column_of(cell)] is not :amounts
     or @percentages.has(cell)
-    or (@grid.entry(cell) is :number(number) and number.has_percent_sign)
+    or (@grid.entry(cell) is :number(number) and number.is_in_percent)
 }
 
 pub fn Structure.ranges(self, precision: Precision) -> List<Range> {

@@ -28,14 +28,16 @@ pub type Outcome =
 
 // There's an outcome for each of the column's counted cells. It has a whole only if that's sure,
 // and some cell is a percentage of it.
-pub data Column { whole: Whole?, groups: List<Group>, outcomes: List<Outcome> }
+pub data CountedColumn { whole: Whole?, groups: List<Group>, outcomes: List<Outcome> }
 
 // A row whose percentages all miss may hold something else, such as ages.
 pub data OddRow { row: Size, misses: List<Portion> }
 
-pub data Wholes { columns: List<Column>, odd_rows: List<OddRow> }
+pub data Wholes { columns: List<CountedColumn>, odd_rows: List<OddRow> }
 
-pub fn Column.is_in_question(self) -> Bool { @outcomes.any(each => each is :column_in_question) }
+pub fn CountedColumn.is_in_question(self) -> Bool {
+  @outcomes.any(each => each is :column_in_question)
+}
 
 pub fn Wholes.checked(self) -> List<Portion> {
   claim every portion: Portion { result.has(portion) == @has_checked(portion) }
@@ -103,7 +105,7 @@ fn Context.wholes(self) -> Wholes {
   Wholes { columns: columns.map(column => column.without(in_question)), odd_rows }
 }
 
-fn Context.odd_rows(self, columns: [Column]) -> List<OddRow> {
+fn Context.odd_rows(self, columns: [CountedColumn]) -> List<OddRow> {
   var misses = List.filled(@grid.rows.size, List<Portion>()), fitting = Set<Size>()
   for column, found in columns {
     for at, outcome in found.outcomes {
@@ -121,7 +123,7 @@ fn Context.odd_rows(self, columns: [Column]) -> List<OddRow> {
     .map(row => OddRow { row, misses: misses[row] })
 }
 
-fn Column.without(self, cells: Set<Size>) -> Column {
+fn CountedColumn.without(self, cells: Set<Size>) -> CountedColumn {
   claim result.outcomes.size == @outcomes.size and every at, outcome in result.outcomes {
     outcome == @outcomes[at] or (outcome is :row_in_question and not cells.is_empty())
   }
@@ -131,10 +133,10 @@ fn Column.without(self, cells: Set<Size>) -> Column {
     else => outcome
   })
 
-  Column { ..self, outcomes }
+  CountedColumn { ..self, outcomes }
 }
 
-fn Context.column(self, column: Size) -> Column {
+fn Context.column(self, column: Size) -> CountedColumn {
   claim result.accounts_for(@grid.counted[column])
   claim every outcome in result.outcomes { outcome is not :row_in_question }
   claim if @is_honest(@grid.counted[column]) { result.is_blameless(@ranges) }
@@ -165,7 +167,7 @@ fn Context.column(self, column: Size) -> Column {
     }
   })
 
-  Column { whole: settled, groups: found, outcomes }
+  CountedColumn { whole: settled, groups: found, outcomes }
 }
 
 // The totals in one column that are below 100 percent, and whose parts are all percentages of them.

@@ -21,14 +21,14 @@ pub spec fn Wholes.account_for(self, grid: Grid) -> Bool {
   }
 }
 
-spec fn Column.accounts_for(self, cells: [Counted]) -> Bool {
+spec fn CountedColumn.accounts_for(self, cells: [Counted]) -> Bool {
   @outcomes.size == cells.size and every at, outcome in @outcomes {
     if outcome.checked() is some(portion) { portion.percent == cells[at].percent }
   }
 }
 
 // No check can fail, unless it's against a cell's own whole.
-spec fn Column.is_blameless(self, ranges: [Range]) -> Bool {
+spec fn CountedColumn.is_blameless(self, ranges: [Range]) -> Bool {
   every outcome in @outcomes {
     if outcome is not :of_own_whole(_) and outcome.checked() is some(portion) {
       portion.is_within_rounding(ranges)

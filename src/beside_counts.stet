@@ -1,13 +1,8 @@
 // Takes the statistics out of a table with counted cells, so that nothing is inferred from them.
+// Those of `items.statistic_rows` stay in the grid, and are only kept out of the totals.
 import ./entry { Entry }
 import ./grid { Grid, Row }
 import ./labels
-
-pub data LeftOut {
-  rows: List<Row> = [],
-  columns: List<Size> = [],      // These keep their places in the grid, but are blank.
-  header_lines: List<Int> = [],  // Their headings look like counted cells.
-}
 
 // `has_counts` says which columns have counted cells.
 pub fn remove_statistics(edit table: Grid, has_counts: [Bool]) {
@@ -32,7 +27,8 @@ pub fn remove_statistics(edit table: Grid, has_counts: [Bool]) {
 
   table.rows = kept
   table.header_figures.retain(each => not columns.has(each.column))
-  table.left_out = LeftOut { rows: statistics, columns }
+  table.removed_rows = statistics
+  table.removed_columns = columns
 }
 
 // A row with no other figure, such as "Smoking" with its P value, only heads a section.
