@@ -1,12 +1,12 @@
 // Finds the columns that hold percentages, and what each is a percentage of.
 import ./checks { Check }
-import ./figure { ticks_in_one }
+import ./figure { hundred, ticks_in_one }
 import ./fit
 import ./grid { Grid }
 import ./items
 import ./labels
 import ./outline
-import ./precision { Precision, hundred }
+import ./precision { Precision }
 import ./readings { Breakdown }
 import ./rounding { Range, Term }
 import ./shares { Share }
@@ -109,7 +109,7 @@ fn Context.could_be_percentages(
     is_sum = total.overlaps(rounding.add_up(parts, @ranges))
     is_part_of_more = @parents[breakdown.total] is some(parent)
       and @ranges[@grid.cell(parent, column)].printed > hundred
-    (total.printed == hundred
+    (@is_hundred(breakdown.total, column)
         and not is_on_step
         and not is_part_of_more
         and not is_total
@@ -238,7 +238,7 @@ fn Context.whole_row(self, row: Size, column: Size, scope: Scope) -> Size? {
 }
 
 fn Context.is_hundred(self, row: Size, column: Size) -> Bool {
-  @ranges[@grid.cell(row, column)].printed == hundred
+  @grid.rows[row].entries[column].is_hundred()
 }
 
 // A section's only row is 100 percent of it, and isn't the whole for the other rows.

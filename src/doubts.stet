@@ -1,8 +1,8 @@
 // Takes a second look at the totals that the outline was sure of, for signs that a mismatch comes
 // from how the table was read.
+import ./figure { hundred }
 import ./fit { Fit, Tally }
 import ./items { HeaderValue, Item, Items }
-import ./precision { hundred }
 import ./readings { Breakdown, Doubt, Part, Rival }
 import ./rounding
 import ./unmarked

@@ -41,6 +41,8 @@ pub fn Entry.is_nothing(self) -> Bool {
 
 pub fn Entry.counts_as_zero(self) -> Bool { @is_nothing() or self is :small(_) }
 
+pub fn Entry.is_hundred(self) -> Bool { self is :number(number) and number.value == figure.hundred }
+
 pub fn Entry.is_number_or_pair(self) -> Bool { self is :number(_) or @is_pair() }
 
 // True of anything that could be meant for a figure's place, such as a figure with a letter in it.

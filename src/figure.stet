@@ -4,6 +4,7 @@
 // digit of any figure, and an i128 still has room for a hundred million of the largest figures.
 const tick_places = 12
 pub const ticks_in_one: i128 = 1_000_000_000_000
+pub const hundred: i128 = 100 * ticks_in_one
 const max_whole_digits = 18
 const max_places = 9
 

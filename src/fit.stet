@@ -2,7 +2,7 @@
 //
 // An item is a row or a column, and its lanes are the columns or rows that cross it, so the same
 // code serves both directions.
-import ./precision { hundred }
+import ./figure { hundred }
 import ./rounding { Range }
 
 pub type Value =

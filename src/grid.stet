@@ -67,6 +67,12 @@ pub fn Grid.entry(self, cell: Size) -> read Entry {
   @rows[@row_of(cell)].entries[@column_of(cell)]
 }
 
+pub fn Grid.is_hundred(self, cell: Size) -> Bool { @entry(cell).is_hundred() }
+
+pub fn Grid.is_all_hundreds(self, column: Size) -> Bool {
+  @rows.all(row => row.entries[column] is not :number(_) or row.entries[column].is_hundred())
+}
+
 pub fn Grid.has_counts(self, column: Size) -> Bool { not @counted[column].is_empty() }
 
 // True if a line of small figures was taken for a header, though it could be a row.

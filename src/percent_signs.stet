@@ -1,10 +1,11 @@
 // Works out what a % sign says of a table that prints it on only some of its rows.
 import ./entry { Entry }
+import ./figure { hundred }
 import ./grid { Grid, Row }
 import ./items
 import ./labels
 import ./outline
-import ./precision { Precision, hundred }
+import ./precision { Precision }
 import ./readings { Breakdown }
 
 // A sign in a column that mostly has none makes a statistic of its row, as with "Growth 5%". But
@@ -22,8 +23,7 @@ pub fn read(edit table: Grid, notes: Str) {
 
 fn is_signed(cell: Entry) -> Bool { cell is :number(number) and number.is_in_percent }
 fn is_bare(cell: Entry) -> Bool { cell is :number(number) and not number.is_in_percent }
-fn is_hundred(cell: Entry) -> Bool { cell is :number(number) and number.value == hundred }
-fn is_hundred_percent(cell: Entry) -> Bool { is_signed(cell) and is_hundred(cell) }
+fn is_hundred_percent(cell: Entry) -> Bool { is_signed(cell) and cell.is_hundred() }
 
 // Outlines the table as if the signs of its likely totals and first rows weren't stray, and keeps
 // the rows that then turn out to be totals, with their first rows.
@@ -148,10 +148,6 @@ fn put_parts_in_percent(edit table: Grid, rounded: Precision) {
 // counts only if it's 100 throughout.
 fn total_columns(table: Grid, rounded: Precision) -> List<Breakdown> {
   outline.infer(items.of_columns(table, table.kept_columns(), false, rounded)).filter(breakdown => {
-    breakdown.doubt is none
-      or table.rows.all(
-        row => row.entries[breakdown.total] is not :number(_)
-          or is_hundred(row.entries[breakdown.total])
-      )
+    breakdown.doubt is none or table.is_all_hundreds(breakdown.total)
   })
 }

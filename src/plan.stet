@@ -1,11 +1,12 @@
 // Decides which of a table's sums and percentages are sure enough to check.
 import ./bases { Explanation }
 import ./checks { Check, Direction }
+import ./figure { hundred }
 import ./fit { Tally }
 import ./grid { Grid }
 import ./items
 import ./labels
-import ./precision { Precision, Role, hundred }
+import ./precision { Precision, Role }
 import ./rounding { Range, Sum }
 import ./shares { Share }
 import ./structure { Structure, Total }
@@ -124,7 +125,7 @@ pub fn treatment(
 
   total = ranges[sum.total]
   if table.statistics[grid.row_of(sum.total)] {
-    return if table.is_percentage(sum.total) and total.printed == hundred {
+    return if table.is_percentage(sum.total) and grid.is_hundred(sum.total) {
       :check
     } else {
       :nothing
@@ -164,8 +165,7 @@ pub fn treatment(
 pub fn is_of_unmarked_shares(table: Structure, sum: Sum, direction: Direction) -> Bool {
   direction is :down
     and not table.is_percentage(sum.total)
-    and table.grid.entry(sum.total) is :number(number)
-    and number.value == hundred
+    and table.grid.is_hundred(sum.total)
     and not table.grid.has_counts(table.grid.column_of(sum.total))
     and labels.names_a_share(table.grid.headings[table.grid.column_of(sum.total)])
 }
@@ -188,19 +188,17 @@ fn of_wrong_percentage(
   }
 
   // A rate and its parts may look like a whole by chance, so the total's other sums have a say.
-  if not is_of_a_whole(sum, ranges) { return :rate }
+  if not is_of_a_whole(sum, table.grid, ranges) { return :rate }
   all = table.sums_of(of).filter(each => each.total == sum.total or table.is_percentage(each.total))
-  has_a_whole = all.any(each => ranges[each.total].printed == hundred and each.is_possible(ranges))
+  has_a_whole = all.any(each => table.grid.is_hundred(each.total) and each.is_possible(ranges))
   if all.size == 1 or has_a_whole { :ask } else { :rate }
 }
 
 // Says whether the parts make 100, or the total is 100 and they don't just repeat it.
-fn is_of_a_whole(sum: Sum, ranges: [Range]) -> Bool {
+fn is_of_a_whole(sum: Sum, grid: Grid, ranges: [Range]) -> Bool {
   rounding.add_up(sum.parts, ranges).overlaps(rounding.exactly(hundred))
-    or (ranges[sum.total].printed == hundred
-      and sum.parts.any(
-        term => 0 < ranges[term.cell].printed and ranges[term.cell].printed != hundred
-      ))
+    or (grid.is_hundred(sum.total)
+      and sum.parts.any(term => 0 < ranges[term.cell].printed and not grid.is_hundred(term.cell)))
 }
 
 // Shares add up only if they're all of the same whole, or if their total is that whole.
@@ -221,7 +219,7 @@ fn of_shares(
   }
 
   total = ranges[sum.total]
-  if total.printed == hundred { return :check }
+  if table.grid.is_hundred(sum.total) { return :check }
   if wholes.has(sum.total) { return :rate }
   if total.printed == rounding.add_up(sum.parts, ranges).printed { return :check }
   of_a_section(table, sum, of, ranges) else :check
@@ -349,10 +347,9 @@ pub fn Plan.roles(
 
   for check in @checks {
     :sum(sum, direction) = check else continue
-    is_hundred = table.grid.entry(sum.total) is :number(number) and number.value == hundred
     is_percent = roles[sum.total] is :percentage
       or (is_all_percentages
-        and is_hundred
+        and table.grid.is_hundred(sum.total)
         and not table.has_its_percentages(table.grid.column_of(sum.total))
         and not precision.are_on_step(table.grid, check.cells()))
     if not is_percent or inner.has((direction, sum.total)) { continue }

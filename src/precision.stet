@@ -1,12 +1,10 @@
 // Decides how finely each figure of a table was rounded.
 import ./entry { Entry }
-import ./figure { Figure, ticks_in_one }
+import ./figure { Figure, hundred, ticks_in_one }
 import ./grid { Grid }
 import ./labels
 import ./notes
 import ./rounding { Range }
-
-pub const hundred: i128 = 100 * ticks_in_one
 
 pub type Role =
   | amount

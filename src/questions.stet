@@ -1,10 +1,10 @@
 // Words the questions about a table whose structure is uncertain.
 import ./checks { Check }
 import ./explain
+import ./figure { hundred }
 import ./grid { Grid }
 import ./names
 import ./plan
-import ./precision
 import ./proofread { Proofed }
 import ./readings { Rival }
 import ./rounding { Range }
@@ -87,11 +87,11 @@ fn consequence(total: Total, table: Proofed) -> Text {
 
 // Inference lets a total of 100 percent be rounded, but a check wouldn't.
 fn with_exact_hundreds(total: Total, table: Proofed) -> List<Range> {
+  grid = table.structure.grid
   var ranges = copy table.ranges
   for sum in table.structure.sums_of(total) {
-    is_a_count = table.structure.grid.has_counts(table.structure.grid.column_of(sum.total))
-    if ranges[sum.total].printed == precision.hundred and not is_a_count {
-      ranges[sum.total] = rounding.exactly(precision.hundred)
+    if grid.is_hundred(sum.total) and not grid.has_counts(grid.column_of(sum.total)) {
+      ranges[sum.total] = rounding.exactly(hundred)
     }
   }
 
@@ -153,7 +153,7 @@ fn about_percentages(table: Proofed) -> List<Text> {
   if not table.structure.columns.any(column => column is :amounts) { return [] }
   grid.all_columns().filter_map(at => {
     :unexplained(guess) = table.structure.columns[at] else return none
-    if is_all_hundreds(grid, at) or is_share_of_row(table, at) { return none }
+    if grid.is_all_hundreds(at) or is_share_of_row(table, at) { return none }
     name = names.column(grid, at)
     if guess is some(found) {
       "Is {name} {names.basis(grid, found.basis)}? That fits {found.matches.with_noun("row")} and fails {found.misses}, which doesn't settle it."
@@ -166,15 +166,9 @@ fn about_percentages(table: Proofed) -> List<Text> {
 fn is_share_of_row(table: Proofed, column: Size) -> Bool {
   table.structure.totals.any(total => {
     total.direction is :across
-      and is_all_hundreds(table.structure.grid, total.breakdown.total)
+      and table.structure.grid.is_all_hundreds(total.breakdown.total)
       and total.breakdown.parts.any(part => part.position == column)
   })
-}
-
-fn is_all_hundreds(grid: Grid, column: Size) -> Bool {
-  grid.rows.all(
-    row => row.entries[column] is not :number(number) or number.value == precision.hundred
-  )
 }
 
 fn about_wholes(table: Proofed) -> List<Text> {

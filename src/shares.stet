@@ -1,7 +1,7 @@
 // What rounding can explain of a printed percentage.
 part proofs/shares
 
-import ./precision { hundred }
+import ./figure { hundred }
 import ./rounding { Range }
 
 // One cell gives another as a percentage of a third, or as a percentage change from it.

@@ -2,11 +2,11 @@
 import ./bases { Contents }
 import ./checks { Direction }
 import ./doubts
-import ./figure { ticks_in_one }
+import ./figure { hundred, ticks_in_one }
 import ./grid { Grid }
 import ./items
 import ./outline
-import ./precision { Precision, hundred }
+import ./precision { Precision }
 import ./readings { Breakdown }
 import ./rounding { Range, Sum, Term }
 import ./unmarked
@@ -71,7 +71,7 @@ fn Structure.cells_making_hundred(self, total: Total, precision: Precision) -> L
   if total.breakdown.doubt is not none { return [] }
   printed = @sums_of(total).filter(sum => @grid.entry(sum.total) is :number(_))
   wholes = printed
-    .filter(sum => @grid.entry(sum.total) is :number(number) and number.value == hundred)
+    .filter(sum => @grid.is_hundred(sum.total))
     .filter(sum => not @has_its_percentages(@grid.column_of(sum.total)))
     .filter(sum => not @is_part_of_more(sum.total, total.direction))
   if wholes.size < 2 or 2 * wholes.size <= printed.size { return [] }

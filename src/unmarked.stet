@@ -1,10 +1,10 @@
 // One patient can be in several rows, so a row of counted cells needn't be the sum of any others.
 import ./checks { Check }
 import ./doubts
+import ./figure { hundred }
 import ./grid { Grid }
 import ./items { Items }
 import ./labels
-import ./precision { hundred }
 import ./readings { Breakdown, Doubt, Part }
 import ./rounding { Range }
 

@@ -1,12 +1,12 @@
 // Decides what each counted cell is a percentage of, and whether that's sure enough to check.
 part proofs/wholes
 
+import ./figure { hundred }
 import ./grid { Counted, Grid }
 import ./groups { Group }
 import ./labels
 import ./overall
 import ./portions { Portion }
-import ./precision { hundred }
 import ./readings { Part }
 import ./rounding { Range, Term }
 import ./shares { Share }
