@@ -10,6 +10,7 @@ import ./precision { Precision }
 import ./readings { Breakdown }
 import ./rounding { Range, Term }
 import ./shares { Share }
+import ./tree { Tree }
 
 // Which row a share of a column is taken of.
 pub type Scope =
@@ -34,7 +35,7 @@ pub type Contents =
 data Context {
   grid: read Grid,
   rows: List<Size>,  // those that may have a percentage
-  parents: List<Size?>,
+  tree: Tree,
   ranges: List<Range>,
   rebuilt: List<Range>,  // Here each total that's wrong is replaced by the sum of its parts.
   rebased: Set<Size>,    // the cells of sections whose parts make 100, though they don't
@@ -75,10 +76,8 @@ fn context_of(
   rows = grid.all_rows().filter(row => grid.rows[row].kind is :figures and not statistics[row])
   ranges =
     precision.ranges(grid, cell => if marked[grid.column_of(cell)] { :percentage } else { :amount })
-  var parents: List<Size?> = List.filled(grid.rows.size, none), rebuilt = copy ranges
-  var rebased = Set<Size>()
+  var rebuilt = copy ranges, rebased = Set<Size>()
   for breakdown in breakdowns {
-    for part in breakdown.parts { parents[part.position] = breakdown.total }
     for column in 0..grid.headings.size {
       reach = rounding.add_up(terms_of(breakdown, column, grid), ranges)
       total = grid.cell(breakdown.total, column)
@@ -88,7 +87,7 @@ fn context_of(
     }
   }
 
-  Context { grid, rows, parents, ranges, rebuilt, rebased }
+  Context { grid, rows, tree: Tree.of(breakdowns), ranges, rebuilt, rebased }
 }
 
 // An unmarked column is suspected if its heading suggests a rate, or if a total in it is 100, or
@@ -107,7 +106,7 @@ fn Context.could_be_percentages(
     total = @ranges[@grid.cell(breakdown.total, column)]
     parts = terms_of(breakdown, column, @grid)
     is_sum = total.overlaps(rounding.add_up(parts, @ranges))
-    is_part_of_more = @parents[breakdown.total] is some(parent)
+    is_part_of_more = @tree.parent(breakdown.total) is some(parent)
       and @ranges[@grid.cell(parent, column)].printed > hundred
     (@is_hundred(breakdown.total, column)
         and not is_on_step
@@ -142,7 +141,7 @@ fn terms_of(breakdown: Breakdown, column: Size, grid: Grid) -> List<Term> {
 fn Context.explanations(self, column: Size, sources: [Size]) -> List<Explanation> {
   nearest = sources.sorted_by(source => (source > column, (source - column).abs()))
   has_rebased_subtotal =
-    @rows.any(row => @parents[row] is not none and @rebased.has(@grid.cell(row, column)))
+    @rows.any(row => @tree.is_part(row) and @rebased.has(@grid.cell(row, column)))
   scopes: List<Scope> = if has_rebased_subtotal {
     [:nearest_total, :top_total, :marked_row]
   } else {
@@ -226,11 +225,11 @@ fn Context.share_in(self, row: Size, column: Size, basis: Basis) -> Share? {
 
 fn Context.whole_row(self, row: Size, column: Size, scope: Scope) -> Size? {
   match scope {
-    :nearest_total => @parents[row]
-    :top_total => @ancestors(row).last()
+    :nearest_total => @tree.parent(row)
+    :top_total => @tree.ancestors(row).last()
     :marked_row => {
       if @is_hundred(row, column) { return none }
-      @ancestors(row).first_where(other => @is_hundred(other, column))
+      @tree.ancestors(row).first_where(other => @is_hundred(other, column))
         else @rows.first_items(1)
           .first_where(first => @is_hundred(first, column) and not @is_in_a_section(first, column))
     }
@@ -243,18 +242,7 @@ fn Context.is_hundred(self, row: Size, column: Size) -> Bool {
 
 // A section's only row is 100 percent of it, and isn't the whole for the other rows.
 fn Context.is_in_a_section(self, row: Size, column: Size) -> Bool {
-  @parents[row] is some(parent) and @rebased.has(@grid.cell(parent, column))
-}
-
-// The totals that take a row in, from the nearest outward.
-fn Context.ancestors(self, row: Size) -> List<Size> {
-  var found = List<Size>(), at = row
-  while @parents[at] is some(parent) {
-    found.push(parent)
-    at = parent
-  }
-
-  found
+  @tree.parent(row) is some(parent) and @rebased.has(@grid.cell(parent, column))
 }
 
 // With no percent sign or heading to go by, the figures have to be more convincing.

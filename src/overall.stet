@@ -4,6 +4,7 @@ import ./grid { Grid }
 import ./labels
 import ./readings { Breakdown }
 import ./structure { Structure }
+import ./tree { Tree }
 
 // Going down, this gives each row's total row. Going across, it gives each column's total column.
 pub fn totals(table: Structure, direction: Direction) -> List<Size?> {
@@ -30,18 +31,15 @@ pub fn totals(table: Structure, direction: Direction) -> List<Size?> {
   tops.map(top => if overall.has(top) { top } else { only })
 }
 
-// For each position, the last of the totals that take it in, or else itself.
+// For each position, the last of the totals that take it in, or else itself. A total is still the
+// whole for the rows that were freed from a mistaken subtotal.
 fn tops_of(count: Size, breakdowns: [Breakdown]) -> List<Size> {
-  var parents: List<Size?> = List.filled(count, none)
+  var tree = Tree()
   for breakdown in breakdowns {
-    for part in breakdown.parts + breakdown.freed { parents[part.position] = breakdown.total }
+    tree.add(breakdown.total, (breakdown.parts + breakdown.freed).map(part => part.position))
   }
 
-  List.filled_by(count, position => {
-    var top: Size = position
-    while parents[top] is some(parent) { top = parent }
-    top
-  })
+  List.filled_by(count, position => tree.ancestors(position).last() else position)
 }
 
 fn counted_positions(grid: Grid, direction: Direction) -> List<Size> {

@@ -7,6 +7,7 @@ import ./labels
 import ./outline
 import ./precision { Precision }
 import ./readings { Breakdown }
+import ./tree { Tree }
 
 // A sign in a column that mostly has none makes a statistic of its row, as with "Growth 5%". But
 // printers also set it on just a total, or on that and its first row.
@@ -42,16 +43,16 @@ fn restore_totals(edit table: Grid, rounded: Precision) {
   }
 
   breakdowns = outline.infer(items.of_rows(trial, rounded))
-  parts = parts_by_total(breakdowns)
+  tree = Tree.of(breakdowns)
   restored = breakdowns.filter(
-    breakdown => table.rows[breakdown.total].has_stray_sign and is_a_sum(breakdown, trial, parts)
+    breakdown => table.rows[breakdown.total].has_stray_sign and is_a_sum(breakdown, trial, tree)
   )
   for breakdown in restored {
     table.rows[breakdown.total] = trial.rows[breakdown.total]
-    var waiting = breakdown.parts.map(part => part.position)
-    while waiting.pop() is some(part) {
-      if are_first[part] { table.rows[part] = trial.rows[part] }
-      if parts.get(part) is some(below) { waiting.extend(below) }
+    for part in breakdown.parts {
+      for row in tree.descendants(part.position) + [part.position] {
+        if are_first[row] { table.rows[row] = trial.rows[row] }
+      }
     }
   }
 }
@@ -85,21 +86,12 @@ fn first_rows(table: Grid, last_total: Size) -> List<Bool> {
   are_first
 }
 
-fn parts_by_total(breakdowns: [Breakdown]) -> Map<Size, List<Size>> {
-  var parts = Map<Size, List<Size>>()
-  for breakdown in breakdowns {
-    parts.get_or_insert(breakdown.total, []).append(breakdown.parts.map(part => part.position))
-  }
-
-  parts
-}
-
 // A row of nothing but percentages may only describe the rows above, as "Total margin" does, or
 // restate their total, as "Total (%)" does.
-fn is_a_sum(breakdown: Breakdown, table: Grid, parts: Map<Size, List<Size>>) -> Bool {
+fn is_a_sum(breakdown: Breakdown, table: Grid, tree: Tree) -> Bool {
   total = table.rows[breakdown.total]
   if total.entries.any(is_bare) { return true }
-  if breakdown.parts is [only] and parts.has(only.position) { return false }
+  if breakdown.parts is [only] and tree.is_total(only.position) { return false }
   if total.entries.any(is_hundred_percent) { return true }
 
   signed = table.all_columns().filter(column => is_signed(total.entries[column]))
@@ -123,14 +115,14 @@ fn put_parts_in_percent(edit table: Grid, rounded: Precision) {
   }
 
   if waiting.is_empty() { return }
-  across = parts_by_total(total_columns(table, rounded))
+  across = Tree.of(total_columns(table, rounded))
 
   // Outlining a long table is slow, and needless if every figure in reach has its sign.
   may_lack_signs = Set.of(waiting.map(cell => cell.1))
-    .any(column => across.has(column) or table.rows.any(row => is_bare(row.entries[column])))
+    .any(column => across.is_total(column) or table.rows.any(row => is_bare(row.entries[column])))
   if not may_lack_signs { return }
 
-  down = parts_by_total(outline.infer(items.of_rows(table, rounded)))
+  down = Tree.of(outline.infer(items.of_rows(table, rounded)))
   var seen = Set<(Size, Size)>()
   while waiting.pop() is some((row, column)) {
     if seen.has((row, column)) or table.has_counts(column) { continue }
@@ -139,8 +131,8 @@ fn put_parts_in_percent(edit table: Grid, rounded: Precision) {
       number.is_in_percent = true
     }
 
-    if down.get(row) is some(parts) { waiting.append(parts.map(part => (part, column))) }
-    if across.get(column) is some(parts) { waiting.append(parts.map(part => (row, part))) }
+    waiting.append(down.parts_of(row).map(part => (part, column)))
+    waiting.append(across.parts_of(column).map(part => (row, part)))
   }
 }
 

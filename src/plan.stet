@@ -10,6 +10,7 @@ import ./precision { Precision, Role }
 import ./rounding { Range, Sum }
 import ./shares { Share }
 import ./structure { Structure, Total }
+import ./tree { Tree }
 
 pub data Plan {
   checks: List<Check> = [],
@@ -336,13 +337,11 @@ pub fn Plan.roles(
     if table.is_percentage(cell) { Role.percentage } else { Role.amount }
   })
 
-  var inner = Set<(Direction, Size)>(), parts = Map<(Direction, Size), List<Size>>()
+  var down = Tree(), across = Tree()
   for check in @checks {
     :sum(sum, direction) = check else continue
-    for term in sum.parts {
-      inner.add((direction, term.cell))
-      parts.get_or_insert((direction, sum.total), []).push(term.cell)
-    }
+    edit cells = if direction is :down { down } else { across }
+    cells.add(sum.total, sum.parts.map(term => term.cell))
   }
 
   for check in @checks {
@@ -352,9 +351,10 @@ pub fn Plan.roles(
         and table.grid.is_hundred(sum.total)
         and not table.has_its_percentages(table.grid.column_of(sum.total))
         and not precision.are_on_step(table.grid, check.cells()))
-    if not is_percent or inner.has((direction, sum.total)) { continue }
+    cells = if direction is :down { down } else { across }
+    if not is_percent or cells.is_part(sum.total) { continue }
     if roles[sum.total] is :amount {
-      for cell in parts_under(sum.total, direction, parts) {
+      for cell in cells.descendants(sum.total) {
         if roles[cell] is :amount { roles[cell] = :percentage }
       }
     }
@@ -363,20 +363,4 @@ pub fn Plan.roles(
   }
 
   roles
-}
-
-// The parts of a total, the parts of those that are subtotals, and so on.
-fn parts_under(
-  total: Size,
-  direction: Direction,
-  parts: Map<(Direction, Size), List<Size>>,
-) -> List<Size> {
-  var found = List<Size>(), waiting: List<Size> = [total]
-  while waiting.pop() is some(cell) {
-    below = parts.get((direction, cell)) else continue
-    found.extend(below)
-    waiting.extend(below)
-  }
-
-  found
 }

@@ -9,11 +9,13 @@ import ./outline
 import ./precision { Precision }
 import ./readings { Breakdown }
 import ./rounding { Range, Sum, Term }
+import ./tree { Tree }
 import ./unmarked
 
 pub data Structure {
   grid: Grid,
   totals: List<Total>,
+  row_tree: Tree,  // the totals that go down
   columns: List<Contents>,
   percentages: Set<Size>,  // the cells that only their total shows to be percentages
   statistics: List<Bool>,  // This says which rows are left out of the totals.
@@ -37,7 +39,16 @@ pub fn infer(take grid: Grid, precision: Precision) -> Structure {
       .map(breakdown => Total { breakdown, direction: :across })
   statistics = items.statistic_rows(grid)
   sections = items.section_rows(grid)
-  var structure = Structure { grid, totals, columns, percentages: Set(), statistics, sections }
+  var structure = Structure {
+    grid,
+    totals,
+    row_tree: Tree.of(rows),
+    columns,
+    percentages: Set(),
+    statistics,
+    sections,
+  }
+
   structure.percentages = Set.of(
     structure.totals.flat_map(
       total => structure.cells_making_hundred(total, precision)
@@ -62,6 +73,7 @@ pub fn Structure.doubt(edit self, doubted: Set<(Direction, Size)>, precision: Pr
   )
   @totals = rows.map(breakdown => Total { breakdown, direction: :down })
     + @totals.filter(total => total.direction is :across)
+  @row_tree = Tree.of(rows)
   @columns = bases.infer(@grid, precision.lenient(), rows)
 }
 
@@ -168,18 +180,13 @@ pub fn Structure.is_subtotal(self, total: Total) -> Bool {
 // the row in, or if a row outside it has a percentage too. But if another section prints 100, each
 // is a whole by itself, unless this one is too small to matter.
 pub fn Structure.is_of_a_section(self, total: Total, column: Size) -> Bool {
-  if @is_subtotal(total) { return true }
   own = total.breakdown.total
+  if @row_tree.is_part(own) { return true }
   if not @sections[own] { return false }
-  breakdowns = @totals.filter(other => other.direction is :down).map(other => other.breakdown)
-  parts = Set.of(breakdowns.flat_map(breakdown => breakdown.parts.map(part => part.position)))
-  outside = Set.of(
-    @grid.all_rows().filter(row => row != own and not @statistics[row] and not parts.has(row))
-  )
-  has_a_whole = breakdowns.any(breakdown => {
-    outside.has(breakdown.total)
-      and @sections[breakdown.total]
-      and @figure_at(breakdown.total, column) == hundred
+  outside = @grid.all_rows()
+    .filter(row => row != own and not @statistics[row] and not @row_tree.is_part(row))
+  has_a_whole = outside.any(row => {
+    @figure_at(row, column) == hundred and @sections[row] and @row_tree.is_total(row)
   })
 
   if has_a_whole and (@figure_at(own, column) else 0) > ticks_in_one { return false }

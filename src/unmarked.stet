@@ -7,6 +7,7 @@ import ./items { Items }
 import ./labels
 import ./readings { Breakdown, Doubt, Part }
 import ./rounding { Range }
+import ./tree { Tree }
 
 // Neither the label nor the percentages of an unmarked row say that it's a total.
 pub spec fn is_unmarked(row: Int, grid: Grid) -> Bool {
@@ -128,10 +129,10 @@ pub fn doubt_about(breakdown: Breakdown, table: Items) -> Doubt? {
 
 // Takes the mistaken rows for ordinary ones. Their parts pass to any total that took them in.
 pub fn without_mistaken(breakdowns: [Breakdown], table: Items) -> List<Breakdown> {
-  mistaken = parts_of_mistaken(breakdowns, table)
+  mistaken = tree_of_mistaken(breakdowns, table)
   breakdowns.filter(breakdown => not is_mistaken(breakdown, table)).map(breakdown => {
-    if not breakdown.parts.any(part => mistaken.has(part.position)) { return breakdown }
-    freed = freed_from(breakdown, mistaken)
+    if not breakdown.parts.any(part => mistaken.is_total(part.position)) { return breakdown }
+    freed = freed_from(breakdown, mistaken, table)
     parts = (breakdown.parts + taken_in(freed, breakdown, table)).sorted_by(part => part.position)
 
     // If it misses, that may be only because it has lost a subtotal.
@@ -147,27 +148,15 @@ pub fn without_mistaken(breakdowns: [Breakdown], table: Items) -> List<Breakdown
   })
 }
 
-fn parts_of_mistaken(breakdowns: [Breakdown], table: Items) -> Map<Size, List<Part>> {
-  var parts = Map<Size, List<Part>>()
-  for breakdown in breakdowns {
-    if is_mistaken(breakdown, table) {
-      parts.get_or_insert(breakdown.total, []).extend(breakdown.parts)
-    }
-  }
-
-  parts
+fn tree_of_mistaken(breakdowns: [Breakdown], table: Items) -> Tree {
+  Tree.of(breakdowns.filter(breakdown => is_mistaken(breakdown, table)))
 }
 
 // The rows that a total took in only by way of mistaken subtotals.
-fn freed_from(breakdown: Breakdown, mistaken: Map<Size, List<Part>>) -> List<Part> {
-  var freed = List<Part>(), waiting = breakdown.parts
-  while waiting.pop() is some(part) {
-    below = mistaken.get(part.position) else continue
-    freed.extend(below)
-    waiting.extend(below)
-  }
-
-  freed
+fn freed_from(breakdown: Breakdown, mistaken: Tree, table: Items) -> List<Part> {
+  breakdown.parts
+    .flat_map(part => mistaken.descendants(part.position))
+    .map(position => Part { position, is_subtracted: table.at(position).is_subtracted })
 }
 
 // A total takes in the freed rows if its label or their place says so. An unmarked one that doesn't
@@ -193,9 +182,9 @@ fn taken_in(freed: [Part], breakdown: Breakdown, table: Items) -> List<Part> {
 pub fn were_meant(breakdowns: [Breakdown], table: Items) -> Bool {
   lines = table.list.filter(item => item.kind is :figures | :heading)
   if lines.any(item => item.indent < lines[0].indent) { return true }
-  mistaken = parts_of_mistaken(breakdowns, table)
+  mistaken = tree_of_mistaken(breakdowns, table)
   breakdowns.any(breakdown => {
-    freed = freed_from(breakdown, mistaken)
+    freed = freed_from(breakdown, mistaken, table)
     if freed.is_empty() or is_mistaken(breakdown, table) { return false }
     without = doubts.tallies_of(breakdown.parts, table)
     with_freed = doubts.tallies_of(breakdown.parts + freed, table)
