@@ -1,7 +1,6 @@
 // Finds the columns that hold percentages, and what each is a percentage of.
 import ./checks { Check }
 import ./figure { hundred, ticks_in_one }
-import ./fit
 import ./grid { Grid }
 import ./items
 import ./labels
@@ -9,6 +8,7 @@ import ./outline
 import ./precision { Precision }
 import ./readings { Breakdown }
 import ./rounding { Range, Term }
+import ./sections
 import ./shares { Share }
 import ./tree { Tree }
 
@@ -37,8 +37,8 @@ data Context {
   rows: List<Size>,  // those that may have a percentage
   tree: Tree,
   ranges: List<Range>,
-  rebuilt: List<Range>,  // Here each total that's wrong is replaced by the sum of its parts.
-  rebased: Set<Size>,    // the cells of sections whose parts make 100, though they don't
+  rebuilt: List<Range>,       // Here each total that's wrong is replaced by the sum of its parts.
+  section_totals: Set<Size>,  // the cells that miss their sums, as section shares would explain
 }
 
 pub fn infer(grid: Grid, precision: Precision, breakdowns: [Breakdown]) -> List<Contents> {
@@ -72,22 +72,23 @@ fn context_of(
   marked: [Bool],
 ) -> Context {
   statistics = items.statistic_rows(grid)
-  sections = items.section_rows(grid)
   rows = grid.all_rows().filter(row => grid.rows[row].kind is :figures and not statistics[row])
   ranges =
     precision.ranges(grid, cell => if marked[grid.column_of(cell)] { :percentage } else { :amount })
-  var rebuilt = copy ranges, rebased = Set<Size>()
+  var rebuilt = copy ranges, section_totals = Set<Size>()
   for breakdown in breakdowns {
     for column in 0..grid.headings.size {
       reach = rounding.add_up(terms_of(breakdown, column, grid), ranges)
       total = grid.cell(breakdown.total, column)
-      if sections[breakdown.total] and fit.is_rebased(ranges[total], reach) { rebased.add(total) }
-      may_be_right = reach.overlaps(ranges[total]) or (marked[column] and rebased.has(total))
-      if breakdown.doubt is none and not may_be_right { rebuilt[total] = reach }
+      if reach.overlaps(ranges[total]) { continue }
+      has_shares = grid.rows[breakdown.total].may_be_a_section
+        and sections.could_be_shares(ranges[total], reach)
+      if has_shares { section_totals.add(total) }
+      if breakdown.doubt is none and not (has_shares and marked[column]) { rebuilt[total] = reach }
     }
   }
 
-  Context { grid, rows, tree: Tree.of(breakdowns), ranges, rebuilt, rebased }
+  Context { grid, rows, tree: Tree.of(breakdowns), ranges, rebuilt, section_totals }
 }
 
 // An unmarked column is suspected if its heading suggests a rate, or if a total in it is 100, or
@@ -113,7 +114,7 @@ fn Context.could_be_percentages(
         and not is_part_of_more
         and not is_total
         and not is_added_across(@grid, column, precision))
-      or @rebased.has(@grid.cell(breakdown.total, column))
+      or @section_totals.has(@grid.cell(breakdown.total, column))
       or (breakdown.doubt is none
         and not is_sum
         and parts.any(part => @ranges[part.cell].printed > total.printed))
@@ -140,9 +141,9 @@ fn terms_of(breakdown: Breakdown, column: Size, grid: Grid) -> List<Term> {
 // total that its shares fit both, and then it goes by whether they make 100.
 fn Context.explanations(self, column: Size, sources: [Size]) -> List<Explanation> {
   nearest = sources.sorted_by(source => (source > column, (source - column).abs()))
-  has_rebased_subtotal =
-    @rows.any(row => @tree.is_part(row) and @rebased.has(@grid.cell(row, column)))
-  scopes: List<Scope> = if has_rebased_subtotal {
+  has_inner_section =
+    @rows.any(row => @tree.is_part(row) and @section_totals.has(@grid.cell(row, column)))
+  scopes: List<Scope> = if has_inner_section {
     [:nearest_total, :top_total, :marked_row]
   } else {
     Scope.all
@@ -231,7 +232,7 @@ fn Context.whole_row(self, row: Size, column: Size, scope: Scope) -> Size? {
       if @is_hundred(row, column) { return none }
       @tree.ancestors(row).first_where(other => @is_hundred(other, column))
         else @rows.first_items(1)
-          .first_where(first => @is_hundred(first, column) and not @is_in_a_section(first, column))
+          .first_where(first => @is_hundred(first, column) and not @is_section_share(first, column))
     }
   }
 }
@@ -241,8 +242,8 @@ fn Context.is_hundred(self, row: Size, column: Size) -> Bool {
 }
 
 // A section's only row is 100 percent of it, and isn't the whole for the other rows.
-fn Context.is_in_a_section(self, row: Size, column: Size) -> Bool {
-  @tree.parent(row) is some(parent) and @rebased.has(@grid.cell(parent, column))
+fn Context.is_section_share(self, row: Size, column: Size) -> Bool {
+  @tree.parent(row) is some(parent) and @section_totals.has(@grid.cell(parent, column))
 }
 
 // With no percent sign or heading to go by, the figures have to be more convincing.

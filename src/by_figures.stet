@@ -93,7 +93,7 @@ fn is_convincing(reading: Reading, item_count: Size) -> Bool {
 fn is_perfect(fit: Fit) -> Bool { fit.evidence > 0 and fit.misses + fit.averages == 0 }
 
 fn never_misses(fit: Fit) -> Bool {
-  fit.matches + fit.zeros + fit.rebased > 0 and fit.misses + fit.averages == 0
+  fit.matches + fit.zeros + fit.section_shares > 0 and fit.misses + fit.averages == 0
 }
 
 fn is_close(fit: Fit, limit: F64) -> Bool {

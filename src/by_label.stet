@@ -46,7 +46,7 @@ pub fn find(table: Items, open: [Open], total: Item, is_downward: Bool) -> Findi
 
   if all.filter(is_notable).max_by(reading => reading.fit.strength()) is some(odd)
       and not odd.is_natural
-      and expected.fit.rebased == 0
+      and expected.fit.section_shares == 0
       and not only_drops_garbled(open, expected, odd) {
     return odd.finding(open, total, doubt_about_omission(open, odd))
   }
@@ -165,7 +165,7 @@ fn unconfirmed(
   }
 
   // "Total sales" after a single item is more likely an item itself.
-  is_total_like = is_plain or expected.fit.is_near_miss() or expected.fit.rebased > 0
+  is_total_like = is_plain or expected.fit.is_near_miss() or expected.fit.section_shares > 0
   if expected.count == 1 and not is_total_like { return none }
 
   is_only_lane = expected.fit.misses == 1 and expected.fit.matches + expected.fit.averages == 0

@@ -2,8 +2,8 @@
 //
 // An item is a row or a column, and its lanes are the columns or rows that cross it, so the same
 // code serves both directions.
-import ./figure { hundred }
 import ./rounding { Range }
+import ./sections
 
 pub type Value =
   | known(Range)
@@ -72,27 +72,20 @@ fn Tally.width_to_meet(self, total: Range) -> i128 {
   if low <= total.high and total.low <= high { high - low } else { @reach.high - @reach.low }
 }
 
-pub fn makes_hundred(parts: Range) -> Bool { parts.overlaps(rounding.exactly(hundred)) }
-
-// True of a total below 100 whose parts make 100 instead, as shares of it would.
-pub fn is_rebased(total: Range, parts: Range) -> Bool {
-  total.printed < hundred and makes_hundred(parts) and not total.overlaps(parts)
-}
-
 // Counts the lanes by what they show. One with an unknown figure, or only zeros, shows nothing.
 pub data Fit {
   matches: Int = 0,
   misses: Int = 0,
-  averages: Int = 0,    // These are far from the sum, and could be averages.
-  overshoots: Int = 0,  // The parts come to too much in these.
-  zeros: Int = 0,       // These hold only zeros.
-  rebased: Int = 0,     // The parts make 100 in these, and may be shares of a section.
+  averages: Int = 0,        // These are far from the sum, and could be averages.
+  overshoots: Int = 0,      // The parts come to too much in these.
+  zeros: Int = 0,           // These hold only zeros.
+  section_shares: Int = 0,  // The parts are taken for shares of the total in these.
   evidence: Int = 0,
   distance: F64 = 0.0,  // This is the worst miss's.
 }
 
 // A lane that's known to hold rates counts if it adds up, and is passed over if it averages. So
-// is one that may hold shares within a section, if it holds rates or another lane adds up.
+// is one that holds section shares. Those speak for a layout even if they add up as well.
 pub fn measure(
   totals: [Value],
   tallies: [Tally],
@@ -108,18 +101,19 @@ pub fn measure(
       continue
     }
 
-    are_shares = may_be_a_section
-      and total.printed < hundred
-      and makes_hundred(tally.reach)
+    // It isn't known yet which lanes hold percentages, and amounts can make 100 by chance. So the
+    // lane has to be marked as rates, or another has to add up.
+    are_section_shares = may_be_a_section
+      and sections.could_be_shares(total, tally.reach)
       and (rate_lanes[lane] or adds_up_anywhere(totals, tallies))
-    if are_shares { fit.rebased += 1 }
+    if are_section_shares { fit.section_shares += 1 }
     if total.overlaps(tally.reach) {
       fit.matches += 1
       fit.evidence += tally.evidence(total)
       continue
     }
 
-    if are_shares { continue }
+    if are_section_shares { continue }
     if tally.reach.low > total.high { fit.overshoots += 1 }
     if tally.surrounds(total) and rate_lanes[lane] { continue }
     distance = tally.distance(total)

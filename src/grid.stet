@@ -6,6 +6,7 @@ import ./entry { Entry }
 import ./labels
 import ./lines { Field, Line }
 import ./percent_signs
+import ./sections
 
 pub type RowKind = figures | heading | rule | gap
 
@@ -14,8 +15,9 @@ pub data Row {
   kind: RowKind,
   label: Text = "",
   indent: Int = 0,
-  entries: List<Entry>,          // There's one for each column.
-  has_stray_sign: Bool = false,  // A % sign among amounts makes it a statistic.
+  entries: List<Entry>,            // There's one for each column.
+  has_stray_sign: Bool = false,    // A % sign among amounts makes it a statistic.
+  may_be_a_section: Bool = false,  // It isn't labeled as the total of the whole table.
 }
 
 // A figure that heads a column, such as a year or <18. Its line may really be a row.
@@ -104,6 +106,7 @@ data Split { line: read Line, label: Text, cells: [Field] }
 pub fn arrange(block: Block) -> Grid {
   var arranged = lay_out(block)
   counted.read(edit arranged, block)
+  sections.mark_rows(edit arranged)
   percent_signs.read(edit arranged, block.notes)
   arranged
 }

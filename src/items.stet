@@ -15,7 +15,7 @@ pub data Item {
   is_set_off: Bool = false,  // A rule above it, or the lack of a label, hints that it's a total.
   is_unmarked: Bool = false,  // It has counted cells, and nothing says that it's a total.
   is_garbled: Bool = false,  // It has a figure that can't be read, and none that can.
-  may_be_a_section: Bool = false,  // Its label doesn't say that it's the total of the whole table.
+  may_be_a_section: Bool = false,  // This is its row's. A column is never a section.
   is_subtracted: Bool,
   values: List<Value>,  // There's one for each lane.
 }
@@ -100,14 +100,6 @@ pub fn statistic_rows(grid: Grid) -> List<Bool> {
   })
 }
 
-// Says for each row whether, as a total, it may be for just a section of the table.
-pub fn section_rows(grid: Grid) -> List<Bool> {
-  wordings =
-    grid.rows.map(row => if row.kind is :figures { labels.wording(row.label) } else { :ordinary })
-  has_several = wordings.count(wording => wording is :total | :grand_total) > 1
-  wordings.map(wording => wording is not :grand_total and (wording is not :total or has_several))
-}
-
 // "Average" between "Poor" and "Good" is an answer, and not a statistic.
 fn is_on_a_scale(grid: Grid, at: Size) -> Bool {
   next = grid.rows.get(at + 1) else return false
@@ -131,7 +123,6 @@ fn is_subtracted(label: Str, values: [Value]) -> Bool {
 pub fn of_rows(grid: Grid, precision: Precision) -> Items {
   rate_lanes = List.filled_by(grid.headings.size, column => is_marked_rate(grid, column))
   are_statistics = statistic_rows(grid)
-  sections = section_rows(grid)
   unmarked_rows = unmarked.rows(grid)
   ignored = [RowKind.rule, RowKind.gap].filter(kind => is_between_most_rows(grid, kind))
 
@@ -154,7 +145,7 @@ pub fn of_rows(grid: Grid, precision: Precision) -> Items {
       is_unmarked: unmarked_rows.has(position),
       is_garbled: row.entries.any(each => each is :unreadable(_))
         and not row.entries.any(each => each is :number(_)),
-      may_be_a_section: sections[position],
+      may_be_a_section: row.may_be_a_section,
       is_subtracted: is_subtracted(row.label, values),
       values,
     }

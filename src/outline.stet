@@ -85,18 +85,21 @@ fn Attempt.score(self, judged: Items) -> (Int, Int) {
   evidence = confirmed.sum(breakdown => breakdown.fit.evidence + breakdown.fit.matches)
 
   // Shares that make 100 speak for a convention only if several sections have them.
-  sections = sure.filter(breakdown => breakdown.fit.rebased > 0)
-  if sections is [only] {
+  with_shares = sure.filter(breakdown => breakdown.fit.section_shares > 0)
+  if with_shares is [only] {
     is_a_guess = not only.fit.confirms() and judged.at(only.total).wording is :ordinary
     return (evidence, if is_a_guess { sure.size - 1 } else { sure.size })
   }
 
-  telling = sections.filter(breakdown => breakdown.parts.size > 1 or breakdown.fit.confirms())
-  (evidence + rebased_bits * telling.sum(breakdown => breakdown.fit.rebased), sure.size)
+  telling = with_shares.filter(breakdown => breakdown.parts.size > 1 or breakdown.fit.confirms())
+  (
+    evidence + section_share_bits * telling.sum(breakdown => breakdown.fit.section_shares),
+    sure.size,
+  )
 }
 
 // Shares that make 100 are about as telling as a match of two digits.
-const rebased_bits = 6
+const section_share_bits = 6
 
 // Totals above their parts are found first, by going up, and then those below their parts. A total
 // of the whole table at the other end waits until its subtotals are known.

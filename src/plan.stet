@@ -8,6 +8,7 @@ import ./items
 import ./labels
 import ./precision { Precision, Role }
 import ./rounding { Range, Sum }
+import ./sections
 import ./shares { Share }
 import ./structure { Structure, Total }
 import ./tree { Tree }
@@ -138,7 +139,9 @@ pub fn treatment(
     return of_shares(table, found, sum, of, ranges)
   }
 
-  if of.direction is :down and of_rebased(table, sum, of, ranges) is some(choice) { return choice }
+  if of.direction is :down and of_section_shares(table, sum, of, ranges) is some(choice) {
+    return choice
+  }
 
   var tally = Tally {}
   for term in sum.parts {
@@ -182,10 +185,10 @@ fn of_wrong_percentage(
   total = ranges[sum.total]
 
   // Parts that make 100 are shares of their subtotal, which may be a share of something else.
-  is_rebased = fit.makes_hundred(parts.reach) and parts.distance(total) > fit.near
-  if is_rebased and table.is_subtotal(of) and total.printed < hundred { return :rate }
+  is_far_from_hundred = shares.make_hundred(parts.reach) and parts.distance(total) > fit.near
+  if is_far_from_hundred and table.is_subtotal(of) and total.printed < hundred { return :rate }
   if not parts.surrounds(total) {
-    return if is_rebased { :ask } else { :check }
+    return if is_far_from_hundred { :ask } else { :check }
   }
 
   // A rate and its parts may look like a whole by chance, so the total's other sums have a say.
@@ -197,7 +200,7 @@ fn of_wrong_percentage(
 
 // Says whether the parts make 100, or the total is 100 and they don't just repeat it.
 fn is_of_a_whole(sum: Sum, grid: Grid, ranges: [Range]) -> Bool {
-  rounding.add_up(sum.parts, ranges).overlaps(rounding.exactly(hundred))
+  shares.make_hundred(rounding.add_up(sum.parts, ranges))
     or (grid.is_hundred(sum.total)
       and sum.parts.any(term => 0 < ranges[term.cell].printed and not grid.is_hundred(term.cell)))
 }
@@ -223,14 +226,15 @@ fn of_shares(
   if table.grid.is_hundred(sum.total) { return :check }
   if wholes.has(sum.total) { return :rate }
   if total.printed == rounding.add_up(sum.parts, ranges).printed { return :check }
-  of_a_section(table, sum, of, ranges) else :check
+  of_own_percentage(table, sum, of, ranges) else :check
 }
 
 // Decides about a total row's figure that's below 100, if its parts make 100 and it isn't their
 // sum.
-fn of_rebased(table: Structure, sum: Sum, of: Total, ranges: [Range]) -> Treatment? {
-  if not fit.is_rebased(ranges[sum.total], rounding.add_up(sum.parts, ranges)) { return none }
-  if table.is_percentage(sum.total) { return of_a_section(table, sum, of, ranges) }
+fn of_section_shares(table: Structure, sum: Sum, of: Total, ranges: [Range]) -> Treatment? {
+  (total, parts) = (ranges[sum.total], rounding.add_up(sum.parts, ranges))
+  if total.overlaps(parts) or not sections.could_be_shares(total, parts) { return none }
+  if table.is_percentage(sum.total) { return of_own_percentage(table, sum, of, ranges) }
 
   // A column may give too few shares to show that it holds percentages.
   grid = table.grid
@@ -244,13 +248,18 @@ fn of_rebased(table: Structure, sum: Sum, of: Total, ranges: [Range]) -> Treatme
     share.part != share.percent and share.work_out(ranges) is not none and share.is_possible(ranges)
   }))
 
-  if has_a_source and of_a_section(table, sum, of, ranges) is not none { :ask } else { none }
+  if has_a_source and of_own_percentage(table, sum, of, ranges) is not none { :ask } else { none }
 }
 
 // Decides about the percentage of a total row whose parts are shares of it. A section's may be of a
 // whole that isn't printed. Returns none for the total of the whole table.
-fn of_a_section(table: Structure, sum: Sum, of: Total, ranges: [Range]) -> Treatment? {
-  if table.is_of_a_section(of, table.grid.column_of(sum.total)) { return :rate }
+fn of_own_percentage(table: Structure, sum: Sum, of: Total, ranges: [Range]) -> Treatment? {
+  column = table.grid.column_of(sum.total)
+  if sections.has_a_larger_whole(
+    of.breakdown.total, column, table.grid, table.row_tree, table.statistics,
+  ) {
+    return :rate
+  }
 
   // "North" or "Subtotal" may be the only section that's shown.
   label = table.grid.rows[of.breakdown.total].label

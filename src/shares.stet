@@ -7,6 +7,9 @@ import ./rounding { Range }
 // One cell gives another as a percentage of a third, or as a percentage change from it.
 pub data Share { percent: Size, part: Size, whole: Size, is_change: Bool = false }
 
+// Says whether parts that come to this could be all the shares of one whole.
+pub fn make_hundred(parts: Range) -> Bool { parts.overlaps(rounding.exactly(hundred)) }
+
 // A part this many times its whole is about the most that an i128 can hold as a percentage.
 const ratio_limit: i128 = 1_000_000_000_000_000_000_000_000
 

@@ -2,7 +2,7 @@
 import ./bases { Contents }
 import ./checks { Direction }
 import ./doubts
-import ./figure { hundred, ticks_in_one }
+import ./figure { hundred }
 import ./grid { Grid }
 import ./items
 import ./outline
@@ -19,7 +19,6 @@ pub data Structure {
   columns: List<Contents>,
   percentages: Set<Size>,  // the cells that only their total shows to be percentages
   statistics: List<Bool>,  // This says which rows are left out of the totals.
-  sections: List<Bool>,    // This says which rows' labels allow them to be for just a section.
 }
 
 // A total row, whose sums go down each column, or a total column, whose sums go across each row.
@@ -38,7 +37,6 @@ pub fn infer(take grid: Grid, precision: Precision) -> Structure {
     + total_columns(grid, precision, columns)
       .map(breakdown => Total { breakdown, direction: :across })
   statistics = items.statistic_rows(grid)
-  sections = items.section_rows(grid)
   var structure = Structure {
     grid,
     totals,
@@ -46,7 +44,6 @@ pub fn infer(take grid: Grid, precision: Precision) -> Structure {
     columns,
     percentages: Set(),
     statistics,
-    sections,
   }
 
   structure.percentages = Set.of(
@@ -174,31 +171,6 @@ pub fn Structure.is_subtotal(self, total: Total) -> Bool {
     other.direction == total.direction
       and other.breakdown.parts.any(part => part.position == total.breakdown.total)
   })
-}
-
-// Says whether a total row's percentage may be of something larger. It may if another total takes
-// the row in, or if a row outside it has a percentage too. But if another section prints 100, each
-// is a whole by itself, unless this one is too small to matter.
-pub fn Structure.is_of_a_section(self, total: Total, column: Size) -> Bool {
-  own = total.breakdown.total
-  if @row_tree.is_part(own) { return true }
-  if not @sections[own] { return false }
-  outside = @grid.all_rows()
-    .filter(row => row != own and not @statistics[row] and not @row_tree.is_part(row))
-  has_a_whole = outside.any(row => {
-    @figure_at(row, column) == hundred and @sections[row] and @row_tree.is_total(row)
-  })
-
-  if has_a_whole and (@figure_at(own, column) else 0) > ticks_in_one { return false }
-  outside.any(row => @figure_at(row, column) is some(value) and value <= hundred)
-}
-
-fn Structure.figure_at(self, row: Size, column: Size) -> i128? {
-  if @grid.rows[row].entries[column] is :number(number) | :small(number) {
-    number.value
-  } else {
-    none
-  }
 }
 
 pub fn Structure.is_percentage(self, cell: Size) -> Bool {

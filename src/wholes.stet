@@ -156,12 +156,12 @@ fn Context.column(self, column: Size) -> CountedColumn {
   prove every _, portion in grouped { portion.is_within_rounding(@ranges) }
   outside = others.filter(cell => not grouped.has(cell.percent))
   settled = if whole is some(best) and @is_sure(best, outside) { best } else { none }
-  sections = @sections_of_shares(column)
+  sections = @section_shares(column)
   outcomes = cells.map(cell => {
     if grouped.get(cell.percent) is some(portion) { return :of_group(portion) }
     outcome = @outcome(cell, settled)
     if outcome.misses(@ranges) {
-      @in_a_section(cell, outcome, sections) else outcome
+      @as_section_share(cell, outcome, sections) else outcome
     } else {
       outcome
     }
@@ -171,13 +171,14 @@ fn Context.column(self, column: Size) -> CountedColumn {
 }
 
 // The totals in one column that are below 100 percent, and whose parts are all percentages of them.
-data Sections {
+// Each share has its count beside it, so this needn't guess, as `sections.could_be_shares` does.
+data SectionShares {
   wholes: Map<Size, Size>,  // each part's total, by cell
   totals: Set<Size>,        // those that are one of several plain totals
 }
 
-fn Context.sections_of_shares(self, column: Size) -> Sections {
-  var found = Sections { wholes: Map(), totals: Set() }
+fn Context.section_shares(self, column: Size) -> SectionShares {
+  var found = SectionShares { wholes: Map(), totals: Set() }
   for total in @table.totals {
     if total.direction is :across { continue }
     whole = @grid.cell(total.breakdown.total, column)
@@ -192,8 +193,9 @@ fn Context.sections_of_shares(self, column: Size) -> Sections {
     }
 
     for part in parts { found.wholes[part.cell] = whole }
-    is_plain = labels.wording(@grid.rows[total.breakdown.total].label) is :total
-    if is_plain and @table.sections[total.breakdown.total] { found.totals.add(whole) }
+    row = @grid.rows[total.breakdown.total]
+    is_plain = labels.wording(row.label) is :total
+    if is_plain and row.may_be_a_section { found.totals.add(whole) }
   }
 
   found
@@ -201,7 +203,12 @@ fn Context.sections_of_shares(self, column: Size) -> Sections {
 
 // A cell that misses its column's whole may be a share of its section. Or it may be a section's own
 // share of something that isn't printed, if the only whole that was found for it is itself.
-fn Context.in_a_section(self, cell: Counted, missed: Outcome, sections: Sections) -> Outcome? {
+fn Context.as_section_share(
+  self,
+  cell: Counted,
+  missed: Outcome,
+  sections: SectionShares,
+) -> Outcome? {
   claim result is none | some(:unworkable)
     or (result is some(:of_another_whole(portion))
       and portion.percent == cell.percent
