@@ -4,11 +4,11 @@ import ./explain
 import ./figure { hundred }
 import ./grid { Grid }
 import ./names
-import ./plan
 import ./proofread { Proofed }
 import ./readings { Rival }
 import ./rounding { Range }
 import ./structure { Total }
+import ./treatments
 
 // Parts that follow "of which" needn't add up, and nor need percentages that look like averages.
 pub spec fn needs_a_question(table: Proofed) -> Bool {
@@ -100,7 +100,7 @@ fn with_exact_hundreds(total: Total, table: Proofed) -> List<Range> {
 
 fn failures(total: Total, table: Proofed, ranges: [Range]) -> Text {
   failing = table.structure.sums_of(total).filter(sum => {
-    treatment = plan.treatment(table.structure, sum, total, ranges, is_additive: false)
+    treatment = treatments.choose(table.structure, sum, total, ranges, is_additive: false)
     treatment is :check | :ask and not sum.is_possible(ranges)
   })
 
@@ -140,7 +140,8 @@ fn about_averages(table: Proofed) -> List<Text> {
 // Shares that add up to 100 are percentages, which neither a step nor --counts applies to.
 fn as_a_sum(check: Check, table: Proofed) -> Text {
   grid = table.structure.grid
-  if check is :sum(sum, direction) and plan.is_of_unmarked_shares(table.structure, sum, direction) {
+  if check is :sum(sum, direction)
+      and treatments.is_of_unmarked_shares(table.structure, sum, direction) {
     explain.mismatch(check, grid, table.precision.ranges(grid, _ => :percentage))
   } else {
     explain.mismatch(check, grid, table.ranges)
