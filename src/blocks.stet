@@ -4,6 +4,8 @@ import ./header_lines
 import ./labels
 import ./lines { Field, Line }
 import ./loose_lines
+import ./paragraphs
+import ./years
 
 pub data Block {
   caption: Line?,
@@ -15,9 +17,6 @@ pub data Block {
 }
 
 pub fn Block.first_line(self) -> Int { (@header.first() else @body[0]).number }
-
-// How far above a table its caption may be, in lines.
-const caption_reach = 6
 
 // How far below a line of headings the first figures may be.
 const header_depth = 4
@@ -57,8 +56,8 @@ fn find_among(all: [Line]) -> List<Block> {
     body = blocks[index].body
     last = body[body.size - 1].number
     next = blocks.get(index + 1)?.first_line() else all.size + 1
-    below = notes_below(all[last..next - 1])
-    blocks[index].notes.add("\n{as_paragraphs(below)}")
+    below = paragraphs.notes_below(all[last..next - 1])
+    blocks[index].notes.add("\n{paragraphs.joined(below)}")
     blocks[index].loose_line = loose_lines.find(blocks[index], all)
   }
 
@@ -128,7 +127,7 @@ fn can_bridge(above: Line, between: [Line], below: Line) -> Bool {
 
 fn is_new_header(line: Line) -> Bool {
   line.kind is :row
-    and (not has_figures(line) or names_a_total_column(line) or is_run_of_years(line))
+    and (not has_figures(line) or names_a_total_column(line) or years.run_across(line))
 }
 
 // Headings such as "<18" begin another table if they follow a total, or repeat this table's.
@@ -169,40 +168,19 @@ fn is_header(all: [Line], start: Size, at: Size) -> Bool {
   }
 
   has_label = line.fields[0].entry is :unreadable(_)
-  if not has_label and (is_run_of_years(line) or is_column_numbers(line)) { return true }
+  if not has_label and (years.run_across(line) or is_column_numbers(line)) { return true }
   is_ruled_off = all.get(at + 1)?.kind == :rule and labels.wording(line.fields[0].text) is :ordinary
-  names_years = line.fields.any(is_year)
-    and line.fields[1..].all(field => is_year(field) or field.entry is :unreadable(_))
+  names_years = years.are_its_only_figures(line)
   if not is_first {
     return names_years and is_ruled_off and all[at - 1].kind is not :rule
   }
 
-  is_ruled_off or is_run_of_years(line) or (names_years and is_stub_heading(line.fields[0].text))
+  is_ruled_off or years.run_across(line) or (names_years and is_stub_heading(line.fields[0].text))
 }
 
 // A second column of labels may say "Total" too, but then figures follow it.
 fn names_a_total_column(line: Line) -> Bool {
   line.fields.size > 1 and labels.wording(line.fields[line.fields.size - 1].text) is not :ordinary
-}
-
-fn is_year(field: Field) -> Bool { year_of(field) is not none }
-
-// A year may have a footnote's number beside it, as in "2024 (1)", or be a bound, as in "<2020".
-fn year_of(field: Field) -> Int? {
-  if field.text.strip_prefix("<") is some(limit) { return as_year(limit).map(year => year - 1) }
-  as_year(if field.entry.is_pair() { field.text.cut(' ').0 } else { field.text[..] })
-}
-
-pub fn as_year(digits: [u8]) -> Int? {
-  year = try digits.parse_digits(10)
-  if 1800 <= year <= 2100 { year } else { none }
-}
-
-fn is_run_of_years(line: Line) -> Bool {
-  years = line.fields.filter_map(year_of)
-  years.size >= 2
-    and line.fields[1..].all(field => is_year(field) or field.entry is :unreadable(_))
-    and (years.size - 1).all_below(at => 1 <= (years[at + 1] - years[at]).abs() <= 10)
 }
 
 fn is_column_numbers(line: Line) -> Bool {
@@ -235,13 +213,12 @@ fn block_at(all: [Line], start: Size, end: Size) -> Block? {
   body = all[header_end..body_end]
   if body.count(has_figures) < 2 and header.is_empty() { return none }
 
-  above = all[..top].last_items(caption_reach)
-  caption_at = above.find_last_where(line => line.kind is :caption)
+  above = paragraphs.from_caption(all[..top])
   Block {
-    caption: caption_at.map(at => above[at]),
+    caption: above.first(),
     header,
     body,
-    notes: as_paragraphs(above[(caption_at else above.size)..] + all[top..start]),
+    notes: paragraphs.joined(above + all[top..start]),
     small_line: small_line_in(all, start, header_end),
   }
 }
@@ -254,36 +231,4 @@ fn small_line_in(all: [Line], start: Size, header_end: Size) -> Int? {
   }
 
   none
-}
-
-// The paragraph below a table, and those straight after it that say they're notes. `following`
-// stops where the next table begins.
-fn notes_below(following: [Line]) -> [Line] {
-  var end = next_paragraph(following, 0).1
-  while end < following.size {
-    (next_start, next_end) = next_paragraph(following, end)
-    if next_start == next_end or not begins_a_note(following[next_start]) { break }
-    end = next_end
-  }
-
-  following[..end]
-}
-
-// Returns where the paragraph starts and ends. It's empty if a caption comes first.
-fn next_paragraph(text: [Line], from: Size) -> (Size, Size) {
-  var start = from
-  while text.get(start)?.kind is some(:blank | :rule) { start += 1 }
-  rest = text[start..]
-  (start, start + (rest.find_where(line => line.kind is :blank | :caption) else rest.size))
-}
-
-fn begins_a_note(line: Line) -> Bool {
-  labels.words_of(line.text).first() is some("note" | "notes" | "source" | "sources")
-}
-
-fn as_paragraphs(text: [Line]) -> Text {
-  text
-    .split_where(line => line.kind is :blank | :rule)
-    .map(paragraph => paragraph.map(line => line.text).join(" "))
-    .join("\n")
 }

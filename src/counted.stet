@@ -1,13 +1,14 @@
 // Reads the cells that give a count with its percentage, such as `70 (58.3)`.
 import unicode
+import ./beside_counts
 import ./blocks { Block }
 import ./entry { Entry }
 import ./figure { Figure }
 import ./grid { Aside, Counted, Grid, Row }
 import ./labels
-import ./beside_counts
 import ./lines { Field, Line }
 import ./notes
+import ./years
 
 // The figures in a cell such as `70/120 (58.3)`.
 pub data Printed { count: Figure, whole: Figure?, percent: Figure }
@@ -96,7 +97,7 @@ pub fn entry_of(field: Field) -> Entry {
 
 // A heading such as "2024 (1)" or "2023/24 (1)" is a year with a footnote's number.
 fn Printed.may_be_a_year(self) -> Bool {
-  year = blocks.as_year(@count.text) else return false
+  year = years.parse(@count.text) else return false
   whole_number(@percent.text) is not none
     and (@whole is not some(whole) or whole.text.ends_with(((year + 1) % 100).zero_pad(2)))
 }

@@ -4,6 +4,7 @@ import ./entry
 import ./header_lines
 import ./labels
 import ./lines { Line }
+import ./years
 
 // How many lines a page break may put between two rows.
 const reach = 10
@@ -48,9 +49,7 @@ pub fn may_be_a_figure(text: Str) -> Bool {
     and text.bytes.any(byte => byte is '1'..='9')
     and not text.chars.any(char => char is '/' | '+')
     and not text.trim_start_chars("-").chars.any(char => char is '-' | '–')
-    and not text.bytes
-      .split_where(byte => not byte.is_digit())
-      .any(digits => blocks.as_year(digits) is not none)
+    and not years.are_in(text)
 }
 
 fn above(before: [Line]) -> Int? {
