@@ -1,8 +1,8 @@
 // Tells headings from figures, in the lines at the top of a table that could be either.
 import ./blocks
+import ./forms
 import ./labels
 import ./lines { Field, Line }
-import ./loose_lines
 
 // Says whether a line begins with a label, as the rows below it do, or with a column's heading.
 fn has_label(all: [Line], at: Size) -> Bool {
@@ -31,22 +31,15 @@ fn ends_the_header(all: [Line], at: Size) -> Bool {
     and labels.wording(next.fields[0].text) is :ordinary
 }
 
-// True of a heading such as 18-64, 65+ or ≥65. But >99 is a figure, as <1 is.
-fn is_band(field: Field) -> Bool {
-  :unreadable(text) = field.entry else return false
-  from_digit = text[(text.find_in(ascii_set("0123456789")) else return false)..]
-  if from_digit.has('(') or text.replace(" ", "").starts_with(">99") { return false }
-  text.chars.first() is some('≥' | '≤' | '>' | '<')
-    or from_digit.chars.any(char => char is '-' | '–' | '—' | '−' | '+')
-}
-
 // True of a line such as "Area  <18  18-64  65+". A label may be a band too, but that shows
 // nothing.
 pub fn has_bands(all: [Line], at: Size) -> Bool {
   fields = all[at].fields
   fields.any(field => field.entry is :small(_))
     and not fields.any(field => field.entry.is_number_or_pair())
-    and fields[if has_label(all, at) { 1 } else { 0 }..].any(is_band)
+    and fields[if has_label(all, at) { 1 } else { 0 }..].any(
+      field => field.entry is :unreadable(text) and forms.is_band(text)
+    )
 }
 
 pub fn is_all_small(line: Line) -> Bool {
@@ -81,13 +74,5 @@ pub fn is_garbled_row(all: [Line], top: Size, at: Size) -> Bool {
   (above.any(other => other.kind is :row) or has_headings(above, line))
     and has_label(all, at)
     and not ends_the_header(all, at)
-    and line.fields[1..].any(is_garbled_figure)
-}
-
-// False of a year, a band, a unit, a quarter or a size.
-fn is_garbled_figure(field: Field) -> Bool {
-  loose_lines.may_be_a_figure(field.text.trim_prefix("+"))
-    and not is_band(field)
-    and not field.text.chars.any(char => char is 'Q' | 'H' | '=')
-    and not labels.words_of(field.text).has("per")
+    and line.fields[1..].any(field => forms.of(field.text).makes_a_row)
 }

@@ -1,10 +1,9 @@
 // Looks in and around a table for a line that wasn't read as one of its rows, but may be one.
 import ./blocks { Block }
-import ./entry
+import ./forms
 import ./header_lines
 import ./labels
 import ./lines { Line }
-import ./years
 
 // How many lines a page break may put between two rows.
 const reach = 10
@@ -30,7 +29,8 @@ fn in_header(block: Block, all: [Line]) -> Int? {
   has_bounds = header_lines.has_bands(all, lowest.number - 1)
     or (header_lines.is_all_small(lowest) and labels.wording(lowest.fields[0].text) is :ordinary)
   has_figures = lowest.fields[1..].any(
-    field => may_be_a_figure(field.text) and not (has_bounds and field.entry is :small(_))
+    field => forms.of(field.text).raises_a_question
+      and not (has_bounds and field.entry is :small(_))
   )
   if labeled.size > 1 or has_figures { lowest.number } else { none }
 }
@@ -38,18 +38,9 @@ fn in_header(block: Block, all: [Line]) -> Int? {
 fn is_unread_row(line: Line) -> Bool {
   match line.kind {
     :row => not blocks.has_figures(line)
-    :phrase => line.text.cut_last(' ').1 is some(word) and may_be_a_figure(word)
+    :phrase => line.text.cut_last(' ').1 is some(word) and forms.of(word).raises_a_question
     :blank | :rule | :caption | :prose => false
   }
-}
-
-// False of a year, a range or a unit such as £000.
-pub fn may_be_a_figure(text: Str) -> Bool {
-  entry.parse(text).is_figure_like()
-    and text.bytes.any(byte => byte is '1'..='9')
-    and not text.chars.any(char => char is '/' | '+')
-    and not text.trim_start_chars("-").chars.any(char => char is '-' | '–')
-    and not years.are_in(text)
 }
 
 fn above(before: [Line]) -> Int? {
