@@ -3,6 +3,7 @@ import unicode
 import ./counted
 import ./entry { Entry }
 import ./figure
+import ./labels { Wording }
 
 pub type Separator = spaces | tabs | bars
 
@@ -34,6 +35,23 @@ pub fn Field.overlaps(self, other: Field) -> Bool { @start < other.end and other
 fn Field.is_pair(self) -> Bool { @entry.is_pair() or counted.parse(@text) is not none }
 
 fn Field.is_number_or_pair(self) -> Bool { @entry is :number(_) or @is_pair() }
+
+pub fn Line.has_figures(self) -> Bool {
+  if @kind is :phrase { return @fields[0].entry is :number(_) }
+  if @kind is not :row { return false }
+
+  // Among words, a mark such as C or NA is just another heading.
+  cells = @fields[1..]
+  cells.all(field => field.entry.is_figure_like())
+    or cells.any(
+      field => field.entry.is_figure_like() and field.entry is not (:withheld | :small(_))
+    )
+}
+
+// This goes by the line's first field, so it has to have one.
+pub fn Line.wording(self) -> Wording { labels.wording(@fields[0].text) }
+
+pub fn Line.is_final_total(self) -> Bool { @wording() is :total | :grand_total }
 
 fn field_at(text: Str, start: Int, end: Int) -> Field {
   Field { text, start, end, entry: entry.parse(text) }
