@@ -1,11 +1,11 @@
 // Arranges a table's fields into labeled rows and columns of figures.
-import unicode
 import ./blocks { Block }
 import ./counted
 import ./entry { Entry }
 import ./labels
 import ./lines { Field, Line }
 import ./percent_signs
+import ./row_labels { Split }
 import ./sections
 
 pub type RowKind = figures | heading | rule | gap
@@ -100,9 +100,6 @@ data Extent { start: Int, end: Int }
 
 fn Extent.holds(self, field: Field) -> Bool { field.start < @end and @start < field.end }
 
-// A line of the body, with its label set apart from its cells.
-data Split { line: read Line, label: Text, cells: [Field] }
-
 pub fn arrange(block: Block) -> Grid {
   var arranged = lay_out(block)
   counted.read(edit arranged, block)
@@ -112,14 +109,14 @@ pub fn arrange(block: Block) -> Grid {
 }
 
 fn lay_out(block: Block) -> Grid {
-  splits = split_off_labels(block.body)
-  has_counts = counted.is_in(block)
-  extents = extents_of(splits, if has_counts { statistic_headings(block) } else { [] })
+  splits = row_labels.split_off(block.body)
+  has_counted_cells = counted.is_in(block)
+  extents = extents_of(splits, if has_counted_cells { statistic_headings(block) } else { [] })
   if count_in_every_row(block, splits, extents) is some(count) {
-    return by_order(block, splits, count, has_counts)
+    return by_order(block, splits, count, has_counted_cells)
   }
 
-  var rows = List<Row>()
+  var rows = List<List<Entry>>()
   for split in splits {
     var entries = List.filled(extents.size, Entry.blank)
     for field in split.cells {
@@ -128,7 +125,7 @@ fn lay_out(block: Block) -> Grid {
       entries[column] = counted.entry_of(field)
     }
 
-    rows.push(row_from(split, entries))
+    rows.push(entries)
   }
 
   Grid {
@@ -136,7 +133,7 @@ fn lay_out(block: Block) -> Grid {
     header_figures: block.header.flat_map(
       line => figures_among(headings_over([line], extents), line, block)
     ),
-    rows: tidied(rows, splits, has_counts),
+    rows: row_labels.as_rows(splits, rows, has_counted_cells),
     loose_line: block.loose_line,
     counted: List.filled(extents.size, []),
   }
@@ -144,39 +141,9 @@ fn lay_out(block: Block) -> Grid {
 
 // The rows as they'd be in a table with counted cells, before those are put in columns.
 pub fn unarranged_rows(block: Block) -> List<Row> {
-  splits = split_off_labels(block.body)
-  tidied(
-    splits.map(split => row_from(split, split.cells.map(counted.entry_of))),
-    splits,
-    has_counts: true,
-  )
-}
-
-fn split_off_labels(body: [Line]) -> List<Split> {
-  starts = body.filter(line => line.kind is :row).filter_map(line => {
-    line.fields[1..].first_where(field => field.entry.is_figure_like())?.start
-  })
-
-  figures_start = starts.min() else Int.max_value()
-  body.map(line => {
-    count = label_field_count(line, figures_start)
-    Split {
-      line,
-      label: line.fields[..count].map(field => field.text).join(" "),
-      cells: line.fields[count..],
-    }
-  })
-}
-
-// A label may take several fields, and may be a number, such as a year.
-fn label_field_count(line: Line, figures_start: Int) -> Size {
-  if line.kind is :blank | :rule { return line.fields.size }
-  before_figures = line.fields.count(field => field.end <= figures_start)
-  if line.fields[0].entry is :unreadable(_) | :withheld | :small(_) {
-    max(before_figures, 1)
-  } else {
-    before_figures
-  }
+  splits = row_labels.split_off(block.body)
+  entries = splits.map(split => split.cells.map(counted.entry_of))
+  row_labels.as_rows(splits, entries, has_counted_cells: true)
 }
 
 fn statistic_headings(block: Block) -> List<Field> {
@@ -224,16 +191,13 @@ fn count_in_every_row(block: Block, splits: [Split], extents: [Extent]) -> Size?
   }
 }
 
-fn by_order(block: Block, splits: [Split], count: Size, has_counts: Bool) -> Grid {
+fn by_order(block: Block, splits: [Split], count: Size, has_counted_cells: Bool) -> Grid {
   rows = splits.map(split => {
-    row_from(
-      split,
-      if split.cells.is_empty() {
-        List.filled(count, Entry.blank)
-      } else {
-        split.cells.map(counted.entry_of)
-      },
-    )
+    if split.cells.is_empty() {
+      List.filled(count, Entry.blank)
+    } else {
+      split.cells.map(counted.entry_of)
+    }
   })
 
   Grid {
@@ -241,7 +205,7 @@ fn by_order(block: Block, splits: [Split], count: Size, has_counts: Bool) -> Gri
     header_figures: block.header.flat_map(
       line => figures_among(headings_in_order([line], count), line, block)
     ),
-    rows: tidied(rows, splits, has_counts),
+    rows: row_labels.as_rows(splits, rows, has_counted_cells),
     loose_line: block.loose_line,
     counted: List.filled(count, []),
   }
@@ -269,16 +233,6 @@ fn figures_among(headings: [Text], line: Line, block: Block) -> List<HeaderFigur
   }
 
   found
-}
-
-fn row_from(split: Split, take entries: List<Entry>) -> Row {
-  kind: RowKind = match split.line.kind {
-    :blank => :gap
-    :rule => :rule
-    else => if entries.all(each => each is :blank) { :heading } else { :figures }
-  }
-
-  Row { line: split.line.number, kind, label: split.label, indent: split.line.indent, entries }
 }
 
 fn add_words(edit text: Text, words: Str) {
@@ -329,80 +283,4 @@ fn column_under(field: Field, line: Line, extents: [Extent]) -> Size? {
     extent.start >= field.end
       and not line.fields.any(other => other.start > field.start and other.start < extent.end)
   })
-}
-
-// Joins labels that wrap onto a second line, and drops indentation that only aligns labels right.
-fn tidied(take rows: List<Row>, splits: [Split], has_counts: Bool) -> List<Row> {
-  label_ends = splits
-    .filter(split => not split.label.is_empty() and split.line.separator is :spaces)
-    .map(split => split.line.fields[0].end)
-
-  // Between tabs or bars, only rules and headings are measured, and they may be alike by chance.
-  has_spaced_rows =
-    splits.any(split => split.line.separator is :spaces and not split.cells.is_empty())
-  is_set_right = label_ends.size > 2
-    and label_ends.min() == label_ends.max()
-    and (has_spaced_rows or not has_counts)
-
-  align_second_labels(edit rows, splits)
-  if is_set_right {
-    for edit row in rows { row.indent = 0 }
-  }
-
-  var kept = List<Row>()
-  for at, row in rows {
-    var next = row
-    if kept.last() is some(above)
-        and (is_continued(above, next)
-          or (splits[at - 1].line.kind is :phrase
-            and is_wrapped_total(above, next, rows[at + 1..]))) {
-      next.label = "{above.label} {next.label}".trim_end()
-      next.indent = above.indent
-      _ = kept.pop()
-    }
-
-    kept.push(next)
-  }
-
-  kept
-}
-
-// Where a first label is given once for several rows, the rest only seem to be indented.
-fn align_second_labels(edit rows: List<Row>, splits: [Split]) {
-  var later_labels = List<(Int, Int)>()  // where each starts, and how far its row is indented
-  for at, split in splits {
-    if split.label.is_empty() or split.cells.is_empty() { continue }
-    labels = split.line.fields[..split.line.fields.size - split.cells.size]
-    if later_labels.first_where(((start, _)) => start == labels[0].start) is some((_, indent)) {
-      rows[at].indent = indent
-    } else if later_labels.all(((start, _)) => labels[0].start < start) {
-      later_labels = labels[1..].map(label => (label.start, split.line.indent))
-    }
-  }
-}
-
-fn is_continued(above: Row, row: Row) -> Bool {
-  has_loose_end =
-    ["and", "or", "of", "for", "in", "the", "&"].any(word => above.label.ends_with(" {word}"))
-  above.kind is :heading and row.kind is :figures and (has_loose_end or above.label.ends_with(","))
-}
-
-// Otherwise a line with only a total's label heads a section.
-fn is_wrapped_total(above: Row, row: Row, rest: [Row]) -> Bool {
-  if above.kind is not :heading
-      or row.kind is not :figures
-      or labels.wording(above.label) is :ordinary {
-    return false
-  }
-
-  if row.indent > above.indent or row.label.is_empty() {
-    next = rest.first_where(
-      other => other.kind is :figures | :heading and not other.label.is_empty()
-    ) else return true
-    next.indent <= above.indent
-  } else {
-    row.indent == above.indent
-      and row.label.chars.first() is some(first)
-      and unicode.is_lower(first)
-  }
 }

@@ -15,7 +15,7 @@ pub data Item {
   is_set_off: Bool = false,  // A rule above it, or the lack of a label, hints that it's a total.
   is_unmarked: Bool = false,  // It has counted cells, and nothing says that it's a total.
   is_garbled: Bool = false,  // It has a figure that can't be read, and none that can.
-  may_be_a_section: Bool = false,  // This is its row's. A column is never a section.
+  may_be_a_section: Bool = false,  // This is its row's, and is false of a column.
   is_subtracted: Bool,
   values: List<Value>,  // There's one for each lane.
 }
