@@ -4,7 +4,6 @@ import ./header_lines { Top }
 import ./lines { Field, Line }
 import ./loose_lines
 import ./paragraphs
-import ./years
 
 pub data Block {
   caption: Line?,

@@ -8,6 +8,7 @@ import ./grid { Aside, Counted, Grid, Row }
 import ./labels
 import ./lines { Field, Line }
 import ./notes
+import ./row_labels
 import ./years
 
 // The figures in a cell such as `70/120 (58.3)`.
@@ -60,9 +61,16 @@ pub fn has_the_form(line: Line) -> Bool { line.fields.any(field => parse(field.t
 // Says whether a table has counted cells, before it's arranged.
 pub fn is_in(block: Block) -> Bool {
   if not block.body.any(has_the_form) { return false }
-  rows = grid.unarranged_rows(block)
+  rows = unarranged_rows(block)
   marked = marked_lines(rows, block)
   rows.any(row => row.entries.size.any_below(column => cell_in(row, column, marked) is not none))
+}
+
+// The rows as they'd be in a table with counted cells, before those are put in columns.
+fn unarranged_rows(block: Block) -> List<Row> {
+  splits = row_labels.split_off(block.body)
+  entries = splits.map(split => split.cells.map(entry_of))
+  row_labels.as_rows(splits, entries, has_counted_cells: true)
 }
 
 // Lets each count stand for its cell while tables are found and laid out, and each mean or median

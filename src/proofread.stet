@@ -6,6 +6,7 @@ import ./corrections { Correction }
 import ./figure { Figure }
 import ./grid { Grid }
 import ./labels
+import ./layout
 import ./plan { Plan }
 import ./portions { Portion }
 import ./precision { Precision, Role }
@@ -51,7 +52,7 @@ pub fn table(block: Block, are_counts: Bool) -> Proofed {
   }
 
   claim if succeeds {
-    result.structure.grid == grid.arrange(block)
+    result.structure.grid == layout.arrange(block)
       and result.precision == precision.of(result.structure.grid, block.notes, are_counts)
   }
 
@@ -80,7 +81,7 @@ pub fn table(block: Block, are_counts: Bool) -> Proofed {
       and (result.suggestions.is_empty() or not result.is_unclear)
   }
 
-  arranged = grid.arrange(block)
+  arranged = layout.arrange(block)
   precision = precision.of(arranged, block.notes, are_counts)
   is_all_percentages = labels.names_a_percentage(block.caption?.text else "")
   var structure = structure.infer(arranged, precision)

@@ -3,9 +3,10 @@ part proofs/report
 
 import printf
 import ./blocks { Block }
+import ./columns { Misaligned }
 import ./explain
 import ./figure
-import ./grid { Grid, Misaligned }
+import ./grid { Grid }
 import ./lines
 import ./names
 import ./proofread { Proofed, Suggestion }

@@ -1,9 +1,10 @@
 // Helpers that the tests of several modules share.
 import ./blocks
 import ./grid { Grid }
+import ./layout
 import ./lines
 
-pub fn grid_of(text: Str) -> Grid { grid.arrange(blocks.find(lines.read(text))[0]) }
+pub fn grid_of(text: Str) -> Grid { layout.arrange(blocks.find(lines.read(text))[0]) }
 
 pub type Between = spaces | tabs | bars
 

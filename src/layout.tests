@@ -35,7 +35,7 @@ test "ragged rows are read in order" {
 }
 
 test "a ragged row with a cell missing can't be placed" {
-  expect show("Item  A  B  C\nx  1  2  3\ny  100000000  4") fails Misaligned { line: 2 }
+  expect show("Item  A  B  C\nx  1  2  3\ny  100000000  4") fails columns.Misaligned { line: 2 }
 }
 
 test "headings may take several lines, span columns or be crowded" {
