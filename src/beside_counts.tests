@@ -1,10 +1,7 @@
-import ./report
-
-// Takes a table with bars between its cells, and a semicolon for each line break.
-fn report_on(table: Str) -> Text { report.of(table.replace(";", "\n"), are_counts: true).text }
+import ./samples { report_on }
 
 fn unchecked_in(table: Str) -> List<Text> {
-  report_on(table)
+  report_on(table, are_counts: true)
     .lines()
     .filter_map(line => line.strip_prefix("  not checked: "))
     .map(line => "{line.trim_suffix(", which is taken for a statistic.")}")
@@ -26,16 +23,18 @@ test "a statistic gets one line and changes nothing else, wherever it is and how
   expect unchecked_in(table) is [row, column]
     and row.starts_with("\"{statistic.cut('|').0}\" (line")
     and column == `column "P"`
-  expect report_on(table).contains(`read as: column "Total" = columns "A" + "B"`)
-  expect not report_on(table).contains("What figure") and report_on(table).contains(" 0 errors")
+  expect report_on(table, are_counts: true).contains(`read as: column "Total" = columns "A" + "B"`)
+  expect not report_on(table, are_counts: true).contains("What figure")
+    and report_on(table, are_counts: true).contains(" 0 errors")
 }
 
 test "a column of statistics is in no sum, and needn't hold figures" {
   cell = each("0.04", "<0.001", "NS", "1.2 (0.8 to 1.9)", "-1.5")
   table = "n (%)|A|95% CI|B|Total;a|3 (30)|{cell}|2 (20)|5;b|7 (70)|{cell}|8 (80)|15;Total|10|{cell}|10|20"
   expect unchecked_in(table) == [`column "95% CI"`]
-  expect report_on(table).contains(`read as: column "Total" = columns "A" + "B"`)
-  expect not report_on(table).contains("What figure") and report_on(table).contains(" 0 errors")
+  expect report_on(table, are_counts: true).contains(`read as: column "Total" = columns "A" + "B"`)
+  expect not report_on(table, are_counts: true).contains("What figure")
+    and report_on(table, are_counts: true).contains(" 0 errors")
 }
 
 test "a column with a counted cell is never a statistic" {
@@ -43,23 +42,24 @@ test "a column with a counted cell is never a statistic" {
 }
 
 test "a table without counted cells has no such statistics" {
-  text = report_on("Item|N|P;a|3|0.1;Age, mean (SD)|6.1 (1.2)|0.2;Total|3|0.3")
+  text = report_on("Item|N|P;a|3|0.1;Age, mean (SD)|6.1 (1.2)|0.2;Total|3|0.3", are_counts: true)
   expect not text.contains("statistic") and text.contains(`What figure is meant by "6.1 (1.2)"`)
 }
 
 test "rows under a statistic aren't the parts of the row before it" {
   table = "Item|n (%);Women|70 (58);Age, mean (SD)|61 (10);  Young|30 (25);  Old|90 (75)"
-  expect not report_on(table).contains("Women")
+  expect not report_on(table, are_counts: true).contains("Women")
 }
 
 test "a row with only a P value heads a section, even right below the header" {
   table =
     "|%|A (n=100)|P|;|Sex||{each("0.81", "<0.001", "NS")}|;|  Men|10 (25)||;|  Women|30 (75)||"
-  expect report_on(table).contains("their sum, 40") and unchecked_in(table) == [`column "P"`]
+  expect report_on(table, are_counts: true).contains("their sum, 40")
+    and unchecked_in(table) == [`column "P"`]
 }
 
 test "a column that only a statistic has a figure in isn't part of a total" {
   table =
     "%|A|B|Gap|Total;Age, mean (SD)|61 (9)|60 (9)|1.0|60 (9);a|3 (30)|2 (20)||5;b|7 (70)|8 (80)||15"
-  expect report_on(table).contains("= columns \"A\" + \"B\"\n")
+  expect report_on(table, are_counts: true).contains("= columns \"A\" + \"B\"\n")
 }

@@ -1,6 +1,6 @@
 import ./lines
 import ./report
-import ./samples { Between, typeset }
+import ./samples { Between, typeset, unfolded }
 
 // Gives the line numbers of each table's header and body.
 fn shapes(text: Str) -> List<Text> {
@@ -172,8 +172,8 @@ test "a first line of small figures never excuses a gap, and is asked about just
 }
 
 test "a row of small figures stays a row under a header, or if it's a total" {
-  top = each("Area  Men  Women/North", "       Men  Women/North", "Age  Men  Women/18-64")
-  expect shapes("{top}  <5  {each("<5", "<10", ">99")}/a  1  2".replace("/", "\n")) == ["[1] 2-3"]
+  top = each("Area  Men  Women;North", "       Men  Women;North", "Age  Men  Women;18-64")
+  expect shapes(unfolded("{top}  <5  {each("<5", "<10", ">99")};a  1  2")) == ["[1] 2-3"]
   expect shapes("      Cost\nRent    <5\nFood   500") == ["[1] 2-3"]
   expect shapes("Total  <5\na  1\nb  2") == ["[] 1-3"]
 }
@@ -192,10 +192,10 @@ test "bounds after a blank line begin a new table if they follow a total, or rep
 
 test "an honest table isn't blamed for a first row of small figures that was taken for a header" {
   table = each(
-    "Other  <0.5%/Yes  60.0%/No  39.7%/Total  100%",
-    "f  <5/a  10/b  10/c  10/d  10/Subtotal  42/e  10/Total  53",
+    "Other  <0.5%;Yes  60.0%;No  39.7%;Total  100%",
+    "f  <5;a  10;b  10;c  10;d  10;Subtotal  42;e  10;Total  53",
   )
-  found = report.of(table.replace("/", "\n"), are_counts: false)
+  found = report.of(unfolded(table), are_counts: false)
   expect found.errors == 0 and found.questions == 1
 }
 

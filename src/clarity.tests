@@ -1,6 +1,7 @@
 // These tests put tables whose rounding may be unclear through the whole report.
 import random
 import ./report
+import ./samples { unfolded }
 
 const preamble = "How were the figures rounded? The notes don't settle it."
 const width = 80  // of each column
@@ -136,35 +137,35 @@ test "just the tables whose rounding is unclear have their errors turned into qu
   expect slip < 2 or clear.errors > 0
 }
 
-// Takes a table with a slash for each line break, and gives its errors and questions.
+// Gives its errors and questions.
 fn counts_with(note: Str, table: Str) -> (Int, Int) {
-  found = report.of("{table.replace("/", "\n")}\n\nNote: {note}", are_counts: false)
+  found = report.of("{unfolded(table)}\n\nNote: {note}", are_counts: false)
   (found.errors, found.questions)
 }
 
 test "a column's last printed digits count, whatever its other cells and marks" {
   table = each(
-    "a  1.5/b  2.0/Total  4.5",
-    "a  15*/b  (5)/c  -/Total  $30",
-    "a  11  5/b  20  n.a./c  30  10/d  1/Total  90  25",
-    "a  0/b  10/c  10/Total  30",
+    "a  1.5;b  2.0;Total  4.5",
+    "a  15*;b  (5);c  -;Total  $30",
+    "a  11  5;b  20  n.a.;c  30  10;d  1;Total  90  25",
+    "a  0;b  10;c  10;Total  30",
   )
   expect counts_with("To the nearest unit.", table) == (0, 1)
 }
 
 test "a nearest is clear without three different figures that all end in 0 or 5" {
   table =
-    each("a  10/b  10/c  -/Total  30", "a  10/b  21/c  30/Total  70", "a  5.1/b  10/Total  20")
+    each("a  10;b  10;c  -;Total  30", "a  10;b  21;c  30;Total  70", "a  5.1;b  10;Total  20")
   expect counts_with("To the nearest unit.", table) == (1, 0)
 }
 
 test "a step is clear only if every figure of a round column is taken as rounded to it" {
   note = "To the nearest 10, that is, the nearest ten."
-  expect counts_with(note, "a  100/b  200/c  300/Total  700") == (1, 0)
+  expect counts_with(note, "a  100;b  200;c  300;Total  700") == (1, 0)
   table = each(
-    "a  105/b  200/c  300/Total  700",
-    "a  100.0/b  200/c  300/Total  700",
-    "Item  M  N  %/a  110  200  20/b  220  300  30/c  330  500  50/Total  700  1,000  100",
+    "a  105;b  200;c  300;Total  700",
+    "a  100.0;b  200;c  300;Total  700",
+    "Item  M  N  %;a  110  200  20;b  220  300  30;c  330  500  50;Total  700  1,000  100",
   )
   expect counts_with(note, table) == (0, 1)
 }

@@ -1,13 +1,12 @@
 import ./rounding { Term }
+import ./sample_sums { rounded }
 
 // Four figures make a subtotal, which with one more makes the total.
 const subtotal = Sum { total: 4, parts: List.filled_by(4, cell => Term { cell }) }
 const total = Sum { total: 6, parts: [Term { cell: 4 }, Term { cell: 5 }] }
 
 fn clash(printed_total: Int, of_subtotal: Int, of_total: Int) -> Bool {
-  ranges = [10, 10, 10, 10, 42, 10, printed_total][..].map(
-    figure => rounding.to_nearest(figure * 100, 100)
-  )
+  ranges = rounded([10, 10, 10, 10, 42, 10, printed_total])
   is_impossible(
     [Multiple { sum: subtotal, times: of_subtotal }, Multiple { sum: total, times: of_total }],
     ranges,

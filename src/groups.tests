@@ -1,18 +1,18 @@
-import ./report
+import ./samples { report_on }
 
 // Takes the rows of a column of 200, with a semicolon for each line break and a dot for each
 // indent.
-fn report_on(rows: Str, are_counts: Bool = true) -> Text {
+fn column_of_200(rows: Str) -> Text {
   lines = rows.split(';').map(row => {
     (label, cell) = row.cut('|')
     "{label.replace(".", "  ").pad_end(20)}{(cell else "").pad_start(14)}"
   })
 
-  report.of("%{"A (n=200)".pad_start(33)}\n{lines.join("\n")}", are_counts).text
+  "%{"A (n=200)".pad_start(33)}\n{lines.join("\n")}"
 }
 
 fn groups_in(rows: Str) -> List<Text> {
-  text = report_on(rows)
+  text = report_on(column_of_200(rows), are_counts: true)
   expect text.ends_with(" 0 errors, 0 questions.\n")
   text.lines()
     .filter_map(line => line.strip_prefix("  read as: "))
@@ -31,9 +31,12 @@ test "rows that all fit the column's whole aren't a group" {
 
 test "nor is a lone row, or rows that aren't indented, or that don't all fit their sum" {
   others = "Women|90 (45);Old|22 (11);Ill|154 (77)"
-  expect report_on("{others};Smokers;.a|10 (100)").contains("1 error")
-  expect report_on("{others};Smokers;{each("a|10 (25);b|30 (75)", ".a|10 (25);.b|30 (57)")}")
-    .contains("2 errors")
+  expect report_on(column_of_200("{others};Smokers;.a|10 (100)"), are_counts: true)
+    .contains("1 error")
+  expect report_on(
+    column_of_200("{others};Smokers;{each("a|10 (25);b|30 (75)", ".a|10 (25);.b|30 (57)")}"),
+    are_counts: true,
+  ).contains("2 errors")
 }
 
 test "groups may be nested" {
@@ -42,11 +45,12 @@ test "groups may be nested" {
 }
 
 test "a column that's all groups isn't said to have a whole" {
-  expect not report_on("Smokers;.a|10 (25);.b|30 (75)").contains("has percentages")
+  expect not report_on(column_of_200("Smokers;.a|10 (25);.b|30 (75)"), are_counts: true)
+    .contains("has percentages")
 }
 
 test "a group is checked though the rest of its column is in question" {
-  text = report_on("Women|90 (12);Smokers;.a|10 (25);.b|30 (75)")
+  text = report_on(column_of_200("Women|90 (12);Smokers;.a|10 (25);.b|30 (75)"), are_counts: true)
   expect text.contains("What is the whole") and text.contains("2 checks made")
 }
 
@@ -59,6 +63,6 @@ test "the sum leaves out plain figures, own wholes and a subtotal" {
 }
 
 test "the sum has the rounding of all its counts" {
-  expect report_on("Smokers;.a|10 (26.5);.b|30 (73.5)", are_counts: false)
+  expect report_on(column_of_200("Smokers;.a|10 (26.5);.b|30 (73.5)"), are_counts: false)
     .contains("is 26.5, but 10 out of 40 is 25.0%. Rounding allows 23.2% to 26.9%.")
 }

@@ -1,6 +1,7 @@
 // These tests write the notes for a step that they know, and put them through the whole report.
 import random
 import ./report
+import ./samples { unfolded }
 
 table Base    | text: Str     | value: Int {
   digit       | "2"           | 2
@@ -175,13 +176,13 @@ test "any text can follow a nearest" (text: Text) {
 
 test "amounts that are rounded to a total of 100 aren't taken for percentages" {
   table = each(
-    "a  30  40/b  30  30/c  30  30/Total  100  100",
-    "a  40  40  30/b  20  20  30/c  30  20  30/Total  80  70  100",
-    "Place  People  %/a  20  24/b  40  42/c  40  34/Total  100  100",
-    "Place  People  %/a  30  27/b  80  73/Total  100  100",
+    "a  30  40;b  30  30;c  30  30;Total  100  100",
+    "a  40  40  30;b  20  20  30;c  30  20  30;Total  80  70  100",
+    "Place  People  %;a  20  24;b  40  42;c  40  34;Total  100  100",
+    "Place  People  %;a  30  27;b  80  73;Total  100  100",
   )
   note = "People to the nearest 10, and percent."
-  found = report.of(with_note(table.replace("/", "\n"), note, each(Place.all)), false)
+  found = report.of(with_note(unfolded(table), note, each(Place.all)), false)
   expect found.errors == 0 and found.questions == 0
 }
 

@@ -1,6 +1,6 @@
 // These tests put tables that have % signs on only some of their rows through the whole report.
 import ./report { Report }
-import ./samples { Between, typeset }
+import ./samples { Between, report_on, typeset }
 
 type Signs = total_only | first_and_total | every_row
 
@@ -84,46 +84,52 @@ test "bare figures that make 100% get the report that they would with signs" (
   expect (found.errors + found.questions > 0) == (slip.abs() > 1)
 }
 
-// Takes a table with a slash for each line break.
-fn report_on(text: Str) -> Text { report.of(text.replace("/", "\n"), are_counts: true).text }
-
 test "a row that only describes the others is still left out" {
   row = each("Growth  5%  8%", "Growth  100%  100%", "% of total  100%  100%")
   table = each(
-    "a  54  48/b  46  52/Total  100%  100%/{row}",
-    "a  54  48/{row}/b  46  52/Total  100%  100%",
-    "a  540  480/b  460  520/Total  1,000  1,000/{row}",
+    "a  54  48;b  46  52;Total  100%  100%;{row}",
+    "a  54  48;{row};b  46  52;Total  100%  100%",
+    "a  540  480;b  460  520;Total  1,000  1,000;{row}",
   )
-  text = report_on("Item  Men  Women/{table}")
+  text = report_on("Item  Men  Women;{table}", are_counts: true)
   expect text.contains("which is taken for a statistic")
     and text.contains("2 checks made. They agree")
 }
 
 test "a total's label doesn't make a sum of a row that restates or describes the rows above" {
-  below = each("Total  400/Total (%)  100%", "Total growth  5%", "Total margin  12%")
-  expect report_on("Item  N/a  120/b  280/{below}").ends_with("0 errors, 0 questions.\n")
+  below = each("Total  400;Total (%)  100%", "Total growth  5%", "Total margin  12%")
+  expect report_on("Item  N;a  120;b  280;{below}", are_counts: true)
+    .ends_with("0 errors, 0 questions.\n")
 }
 
 test "a total with a sign is checked even if it isn't 100" {
-  expect report_on("Item  N  Growth/a  120  5.0/b  280  3.0/Total  900  3.6%").contains("1 error")
-  expect report_on("Item  N/a  40/b  22/Total agree  82%").contains("The gap is 20")
-  expect report_on("Item  N/a  33/b  33/Subtotal  67%").contains("is justified")
+  expect report_on("Item  N  Growth;a  120  5.0;b  280  3.0;Total  900  3.6%", are_counts: true)
+    .contains("1 error")
+  expect report_on("Item  N;a  40;b  22;Total agree  82%", are_counts: true)
+    .contains("The gap is 20")
+  expect report_on("Item  N;a  33;b  33;Subtotal  67%", are_counts: true).contains("is justified")
 }
 
 test "figures may be added into 100% across, or by way of other totals" {
-  expect report_on("Sex  Yes  No  Total/Men  45  55  100%/Women  50  59  100%")
+  expect report_on("Sex  Yes  No  Total;Men  45  55  100%;Women  50  59  100%", are_counts: true)
     .contains(`ERROR: "Women" (line 3) in column "Total" is 100%`)
-  expect report_on("Sex  A  B  Total/Men  10  20  30/Women  30  41  70/Total  40  60  100%")
-    .contains("6 checks made. A note about rounding is justified.")
+  expect report_on(
+    "Sex  A  B  Total;Men  10  20  30;Women  30  41  70;Total  40  60  100%",
+    are_counts: true,
+  ).contains("6 checks made. A note about rounding is justified.")
 }
 
 test "amounts are still exact beside a column of their shares that's headed as a total" {
   expect report_on(
-    "Area  Men  Women  Total %/a  50  70  30.0/b  130  150  70.0/Total  181  220  100%"
+    "Area  Men  Women  Total %;a  50  70  30.0;b  130  150  70.0;Total  181  220  100%",
+    are_counts: true,
   ).contains(`ERROR: "Total" (line 4) in column "Men" is 181`)
 }
 
 test "100% below counted cells isn't their count, and hides no other total" {
-  text = report_on("Group  Drug  Staff/a  70 (58.3%)  10/b  50 (41.7%)  20/Total  100%  90")
+  text = report_on(
+    "Group  Drug  Staff;a  70 (58.3%)  10;b  50 (41.7%)  20;Total  100%  90",
+    are_counts: true,
+  )
   expect text.contains(`ERROR: "Total" (line 4) in column "Staff"`) and text.contains(" 1 error")
 }

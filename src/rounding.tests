@@ -1,10 +1,8 @@
-// Figures are rounded to 100 ticks here, and the total comes last.
-fn rounded(figures: [Int]) -> List<Range> { figures.map(figure => to_nearest(figure * 100, 100)) }
+import ./sample_sums { rounded, sum_of }
 
-fn sum_of_first(count: Size) -> Sum {
-  Sum { total: count, parts: List.filled_by(count, cell => Term { cell }) }
-}
+fn sum_of_first(count: Size) -> Sum { sum_of(count, List.filled_by(count, cell => cell)) }
 
+// The total comes last.
 fn could_add_up(figures: [Int]) -> Bool {
   sum_of_first(figures.size - 1).is_possible(rounded(figures))
 }

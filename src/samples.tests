@@ -3,8 +3,21 @@ import ./blocks
 import ./grid { Grid }
 import ./layout
 import ./lines
+import ./report
 
-pub fn grid_of(text: Str) -> Grid { layout.arrange(blocks.find(lines.read(text))[0]) }
+// A short table may be written on one line, with a semicolon for each line break.
+pub fn unfolded(table: Str) -> Text { table.replace(";", "\n") }
+
+pub fn grid_of(table: Str) -> Grid { layout.arrange(blocks.find(lines.read(unfolded(table)))[0]) }
+
+pub fn report_on(table: Str, are_counts: Bool) -> Text {
+  report.of(unfolded(table), are_counts).text
+}
+
+// The lines of a report that have this tag, without it.
+pub fn tagged(tag: Str, text: Str) -> List<Text> {
+  text.lines().filter_map(line => line.strip_prefix("  {tag}: ")).map(line => "{line}")
+}
 
 pub type Between = spaces | tabs | bars
 

@@ -1,6 +1,6 @@
 // These tests put tables of shares within sections through the whole report.
 import ./report
-import ./samples { typeset }
+import ./samples { report_on, typeset }
 
 type Layout = indented | subtotals_below | totals_below | named_above | named_below
 type Marking = heading | signs | share | only_percentages
@@ -85,46 +85,49 @@ test "a wrong share within a section is an error, and nothing else is" (table: S
   expect found.errors == 1 and found.text.contains("ERROR: \"Town\"")
 }
 
-// Takes a table with a slash for each line break.
-fn report_on(text: Str) -> Text { report.of(text.replace("/", "\n"), are_counts: true).text }
-
 test "honest shares within sections aren't errors in less common layouts" {
   table = each(
-    "Area  N  %/Leeds  60  100/Total  60  50/Hove  36  60/Bath  24  40/Total  60  50",
-    "Area  N  %/Hove  36  60/Bath  24  40/South total  60  75/Leeds  20  100/North total  20  25/Total  80  100",
-    "Area  N  %/South  14  93/  Hove  8  57/  Bath  6  43/North  1  7/Total  15  100",
-    "Area  N  Split/South  460  70.8/  Hove  300  65.2/  Bath  160  34.8/North  190  29.2",
-    "Area  %/Hove  18/Bath  29/Deal  53/---/South  68//Leeds  13/York  87/---/North  32//Total  100",
-    "Area  %/Hove  50/Bath  50/Total  1/Leeds  92/York  8/Total  99",
-    "Area  n (%)/South  995 (24.2)/  Hove  995 (100.0)/North  3116 (75.8)/Total  4111 (100.0)",
-    "Area  n (%)/Hove  506 (45)/Bath  630 (55)/Total  1136 (59)/Leeds  795 (100)/Total  795 (41)",
+    "Area  N  %;Leeds  60  100;Total  60  50;Hove  36  60;Bath  24  40;Total  60  50",
+    "Area  N  %;Hove  36  60;Bath  24  40;South total  60  75;Leeds  20  100;North total  20  25;Total  80  100",
+    "Area  N  %;South  14  93;  Hove  8  57;  Bath  6  43;North  1  7;Total  15  100",
+    "Area  N  Split;South  460  70.8;  Hove  300  65.2;  Bath  160  34.8;North  190  29.2",
+    "Area  %;Hove  18;Bath  29;Deal  53;---;South  68;;Leeds  13;York  87;---;North  32;;Total  100",
+    "Area  %;Hove  50;Bath  50;Total  1;Leeds  92;York  8;Total  99",
+    "Area  n (%);South  995 (24.2);  Hove  995 (100.0);North  3116 (75.8);Total  4111 (100.0)",
+    "Area  n (%);Hove  506 (45);Bath  630 (55);Total  1136 (59);Leeds  795 (100);Total  795 (41)",
   )
-  expect report_on(table).ends_with("0 errors, 0 questions.\n")
+  expect report_on(table, are_counts: true).ends_with("0 errors, 0 questions.\n")
 }
 
 test "the shares of a whole table still have to add up to its total's percentage" {
   label = each("Total", "Total staff", "All areas")
-  text = report_on("Area  N  %/Leeds  150  25.0/York  450  75.0/{label}  600  60.0")
+  text =
+    report_on("Area  N  %;Leeds  150  25.0;York  450  75.0;{label}  600  60.0", are_counts: true)
   expect text.contains("ERROR: \"{label}\" (line 4) in column \"%\" is 60.0")
 }
 
 test "a lone section may be the whole table, so its percentage is a question" {
-  text = report_on("Area  N  %/North  600  60.0/  Leeds  150  25.0/  York  450  75.0")
+  text =
+    report_on("Area  N  %;North  600  60.0;  Leeds  150  25.0;  York  450  75.0", are_counts: true)
   expect text.contains("meant to add up?") and text.ends_with("0 errors, 1 question.\n")
 }
 
 test "where one section's total is 100, another's that isn't is still queried" {
-  table = "Answer  %/Yes  45/No  55/Total  100/Men  48/Women  52/Total  {each(10, 95)}"
-  expect not report_on(table).ends_with("0 errors, 0 questions.\n")
+  table = "Answer  %;Yes  45;No  55;Total  100;Men  48;Women  52;Total  {each(10, 95)}"
+  expect not report_on(table, are_counts: true).ends_with("0 errors, 0 questions.\n")
 }
 
 test "parts that make 100 by a slip, or by chance, aren't taken for shares of a section" {
   expect report_on(
-    "Area  N  %/South  910  91/  a  400  49/  b  510  51/North  90  9/Total  1,000  100"
+    "Area  N  %;South  910  91;  a  400  49;  b  510  51;North  90  9;Total  1,000  100",
+    are_counts: true,
   ).contains("should 49 be 40 (one digit changed)?")
-  expect report_on("Area  Men %  Women %/Staff:/  a  46  80/  b  54  20/Growth  2  1")
-    .ends_with("0 errors, 0 questions.\n")
   expect report_on(
-    "Area  n (%)/South total  127 (100.0)/a  50 (39.4)/b  77 (60.6)/All staff  127 (160.0)"
+    "Area  Men %  Women %;Staff:;  a  46  80;  b  54  20;Growth  2  1",
+    are_counts: true,
+  ).ends_with("0 errors, 0 questions.\n")
+  expect report_on(
+    "Area  n (%);South total  127 (100.0);a  50 (39.4);b  77 (60.6);All staff  127 (160.0)",
+    are_counts: true,
   ).contains(`ERROR: "All staff"`)
 }

@@ -1,6 +1,7 @@
 // Draws honest clinical tables, patient by patient, and reads their reports as a checker would.
 import random
 import ./report
+import ./samples { report_on, tagged }
 
 // A heading has no counts.
 data Printed { label: Text, counts: List<Int> = [] }
@@ -53,7 +54,7 @@ fn less(counts: [Int], others: [Int]) -> List<Int> {
   List.filled_by(counts.size, arm => counts[arm] - others[arm])
 }
 
-fn sum_of(rows: [Printed]) -> List<Int> {
+fn counts_in_all(rows: [Printed]) -> List<Int> {
   List.filled_by(rows[0].counts.size, arm => rows.sum(row => row.counts[arm]))
 }
 
@@ -110,10 +111,6 @@ fn Trial.rows(edit self, shape: Shape) -> List<Printed> {
   }
 }
 
-fn tagged(tag: Str, text: Str) -> List<Text> {
-  text.lines().filter_map(line => line.strip_prefix("  {tag}: ")).map(line => "{line}")
-}
-
 // Rule 13.
 test "an honest clinical table has no error, and no doubt about a row that heads no others" (
   seed: u64,
@@ -147,7 +144,7 @@ test "a class of events is checked if it adds up, and otherwise gets one questio
   var checks = 9 * columns + if arms > 1 { 9 } else { 0 }
   for at, rows in classes {
     (name, parts) = ("\"Class\" (line {3 * at + 2})", "lines {3 * at + 3}-{3 * at + 4}")
-    adds_up = rows[0].counts == sum_of(rows[1..])
+    adds_up = rows[0].counts == counts_in_all(rows[1..])
     expect text.count("Is {name} meant to be the sum of {parts}?") == if adds_up { 0 } else { 1 }
     if text.contains("read as: {name} = {parts}") { checks += columns }
     expect adds_up or not text.contains("read as: {name}")
@@ -196,7 +193,7 @@ test "a total isn't an error because an unmarked subtotal isn't the sum of its p
 
 // Takes the rows of a column of 200, with a semicolon for each line break and a dot for each
 // indent. A count that's given alone gets its true percentage.
-fn report_on(rows: Str, are_counts: Bool = true, heading: Str = "A (n=200)") -> Text {
+fn clinical(rows: Str, heading: Str = "A (n=200)") -> Text {
   body = rows.split(';').map(row => {
     parts = row.split('|').list()
     cells = parts[1..].map(cell => {
@@ -207,102 +204,133 @@ fn report_on(rows: Str, are_counts: Bool = true, heading: Str = "A (n=200)") -> 
   })
 
   headings = heading.split('|').map(each => "{each}")
-  report.of("{as_line("Patients, n (%)", headings)}\n{body.join("\n")}", are_counts).text
+  "{as_line("Patients, n (%)", headings)}\n{body.join("\n")}"
 }
 
 const sexes = "Sex;.Men|110;.Women|90"
 const agreed = "They agree exactly.\n\n1 table, 0 errors, 0 questions.\n"
 
 test "a rule doesn't mark a row, but a total's label or the lack of any does" {
-  expect report_on("{sexes};{each("", "-----;")}White|190").ends_with(agreed)
-  expect report_on("{sexes};{each("Total", "Subtotal", "All patients", "")}|190")
-    .contains("is 190, but the sum of lines 3-4 is 200.")
+  expect report_on(clinical("{sexes};{each("", "-----;")}White|190"), are_counts: true)
+    .ends_with(agreed)
+  expect report_on(
+    clinical("{sexes};{each("Total", "Subtotal", "All patients", "")}|190"),
+    are_counts: true,
+  ).contains("is 190, but the sum of lines 3-4 is 200.")
 }
 
 test "an unmarked row that adds up is a total, and so is one that rounding explains" {
-  expect report_on("Sick|40;.a|25;.b|15").contains(`read as: "Sick" (line 2) = lines 3-4`)
-  expect report_on(".a|25;.b|15;Sick|40").contains(`read as: "Sick" (line 4) = lines 2-3`)
-  expect report_on("Sick|41;.a|25;.b|15", are_counts: false).contains("rounding is justified")
-  expect report_on("Sick|41;.a|25;.b|15").contains("0 errors, 1 question")
+  expect report_on(clinical("Sick|40;.a|25;.b|15"), are_counts: true)
+    .contains(`read as: "Sick" (line 2) = lines 3-4`)
+  expect report_on(clinical(".a|25;.b|15;Sick|40"), are_counts: true)
+    .contains(`read as: "Sick" (line 4) = lines 2-3`)
+  expect report_on(clinical("Sick|41;.a|25;.b|15"), are_counts: false)
+    .contains("rounding is justified")
+  expect report_on(clinical("Sick|41;.a|25;.b|15"), are_counts: true)
+    .contains("0 errors, 1 question")
 }
 
 test "rows that are indented under the next heading aren't a row's own" {
   rows = "Treated|149|148;Outcome;.Completed|131|125;.Stopped|19|23"
-  expect report_on(rows, heading: "A (n=200)|B (n=200)").ends_with(agreed)
+  expect report_on(clinical(rows, heading: "A (n=200)|B (n=200)"), are_counts: true)
+    .ends_with(agreed)
 }
 
 test "a list after 'of which' that's off by one is only included" {
-  text = report_on("Sick|40|30;.of which a|25|20;.of which b|14|10", heading: "A (n=200)|B (n=200)")
+  text = report_on(
+    clinical("Sick|40|30;.of which a|25|20;.of which b|14|10", heading: "A (n=200)|B (n=200)"),
+    are_counts: true,
+  )
   expect text.contains(`"Sick" (line 2) includes lines 3-4`) and text.ends_with(agreed)
 }
 
 test "a row that's broken down twice gets one question" {
-  text = report_on("Sick|80;.Sex;..Men|50;..Women|31;.Age;..Old|45;..Young|{each(36, 37)}")
+  text = report_on(
+    clinical("Sick|80;.Sex;..Men|50;..Women|31;.Age;..Old|45;..Young|{each(36, 37)}"),
+    are_counts: true,
+  )
   expect text.count("QUESTION") == 1 and text.contains("meant to be the sum of lines 4-5?")
 }
 
 test "a count of 100 in a question isn't taken for an exact 100 percent" {
   expect report_on(
-    "Sick|100|60;.a|70|35;.b|35|25",
+    clinical("Sick|100|60;.a|70|35;.b|35|25", heading: "A (n=200)|B (n=200)"),
     are_counts: false,
-    heading: "A (n=200)|B (n=200)",
   ).contains("The gap is 5, and rounding can explain less than 1.5.")
 }
 
 test "a row that comes near the rows above it doesn't hide the totals that head their parts" {
-  expect tagged("read as", report_on("{sexes};White|199;Sick|4;.a|3;.b|1"))
-    .has(`"Sick" (line 6) = lines 7-8`)
-  expect report_on("{sexes};White|190;Sick|40;.a|35;.b|25").contains(`Is "Sick" (line 6) meant`)
+  expect tagged(
+    "read as",
+    report_on(clinical("{sexes};White|199;Sick|4;.a|3;.b|1"), are_counts: true),
+  ).has(`"Sick" (line 6) = lines 7-8`)
+  expect report_on(clinical("{sexes};White|190;Sick|40;.a|35;.b|25"), are_counts: true)
+    .contains(`Is "Sick" (line 6) meant`)
 }
 
 test "nor is it asked about the next rows, if the table's subtotals come last" {
-  expect report_on(".a|43;.b|30;North|70;.c|81;.d|52;South|130").ends_with(agreed)
+  expect report_on(clinical(".a|43;.b|30;North|70;.c|81;.d|52;South|130"), are_counts: true)
+    .ends_with(agreed)
 }
 
 test "a total that has lost a subtotal is a question, and is still the whole" {
   north = each(".a|43;.b|30;North|70", ".a|43;.b|27;North|74", ".a|43;.b|27;North|20")
-  text = report_on("{north};.c|81;.d|49;South|130;Total|200", heading: "A")
+  text =
+    report_on(clinical("{north};.c|81;.d|49;South|130;Total|200", heading: "A"), are_counts: true)
   expect tagged("QUESTION", text) is [question] and question.starts_with(`Is "Total" (line 8)`)
   expect text.contains("has percentages of its total") and text.contains(" 0 errors")
 }
 
 test "so is one that misses because a subtotal wasn't found" {
-  expect report_on("Wales|130;North;.a|43;.b|{each(27, 57)};Northern|70;Total|200")
-    .contains(" 0 errors, 1 question")
-  expect report_on("a|103;b|90;-----;North|170;c|2;d|1;-----;South|3;Total|173")
-    .contains(" 0 errors, 1 question")
+  expect report_on(
+    clinical("Wales|130;North;.a|43;.b|{each(27, 57)};Northern|70;Total|200"),
+    are_counts: true,
+  ).contains(" 0 errors, 1 question")
+  expect report_on(
+    clinical("a|103;b|90;-----;North|170;c|2;d|1;-----;South|3;Total|173"),
+    are_counts: true,
+  ).contains(" 0 errors, 1 question")
 }
 
 test "a total takes in the rows that an ordinary row was taken to add up" {
   rows = ".a|43;.b|27;North|70;Wales;.c|40;.d|26;Scotland|64"
-  expect report_on("{rows};Total|200").contains(`read as: "Total" (line 9) = lines 4, 6-8`)
-  expect report_on("White;.c|70;.d|31;Asian|99;Total|209 (100)", heading: "A")
-    .contains("ERROR: \"Total\" (line 6) is 209, but the sum of lines 3-5 is 200.")
+  expect report_on(clinical("{rows};Total|200"), are_counts: true)
+    .contains(`read as: "Total" (line 9) = lines 4, 6-8`)
+  expect report_on(
+    clinical("White;.c|70;.d|31;Asian|99;Total|209 (100)", heading: "A"),
+    are_counts: true,
+  ).contains("ERROR: \"Total\" (line 6) is 209, but the sum of lines 3-5 is 200.")
 }
 
 test "a row that heads its parts takes in no others" {
-  expect report_on("Class|11;.a|6;.b|5;Class|8;.Event|8;.b|4;Class|5;.a|3;.b|2")
-    .contains(`Is "Class" (line 5) meant to be the sum of lines 6-7?`)
+  expect report_on(
+    clinical("Class|11;.a|6;.b|5;Class|8;.Event|8;.b|4;Class|5;.a|3;.b|2"),
+    are_counts: true,
+  ).contains(`Is "Class" (line 5) meant to be the sum of lines 6-7?`)
 }
 
 test "a total that only the figures show needn't, and is still the whole for those rows" {
   (percent, errors) = each(("14.1", 0), ("41.1", 1))
   allotted = "Randomised|2000 (100)|2000 (100);Excluded|410 (20.5)|320 (16)"
   outcomes = "Completed|1310 (65.5)|1250 (62.5);Stopped|281 ({percent})|430 (21.5)"
-  text = report_on("{allotted};Treated|1590 (79.5)|1680 (84);{outcomes}", heading: "A|B")
+  text = report_on(
+    clinical("{allotted};Treated|1590 (79.5)|1680 (84);{outcomes}", heading: "A|B"),
+    are_counts: true,
+  )
   expect text.contains(`read as: "Randomised" (line 2) = lines 3-4`)
   expect text.contains(" 0 questions") and text.count("ERROR") == errors
 }
 
 test "a miss beside the counted cells is no error either" {
   headings = "A (n=200)|Price"
-  expect report_on("Sick|40|$31;.a|25|$20;.b|15|$10", heading: headings)
+  expect report_on(clinical("Sick|40|$31;.a|25|$20;.b|15|$10", heading: headings), are_counts: true)
     .contains("0 errors, 1 question")
-  expect report_on(".a|25|$20;.b|15|$10;Sick|40|$31", heading: headings).ends_with(agreed)
+  expect report_on(clinical(".a|25|$20;.b|15|$10;Sick|40|$31", heading: headings), are_counts: true)
+    .ends_with(agreed)
 }
 
 test "sums that are impossible together are a question if one is an unmarked row's" {
   (label, verdict) = each(("Sick", "0 errors, 1 question"), ("Subtotal", "1 error, 0 questions"))
   rows = ".a|10;.b|10;.c|10;.d|10;{label}|42;e|10;Total|53"
-  expect report_on(rows, are_counts: false).contains(verdict)
+  expect report_on(clinical(rows), are_counts: false).contains(verdict)
 }

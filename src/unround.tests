@@ -1,13 +1,5 @@
 import random
-import ./rounding { Term }
-
-fn sum_of(total: Size, parts: [Size]) -> Sum {
-  Sum { total, parts: parts.map(cell => Term { cell }) }
-}
-
-fn rounded(figures: [Int]) -> List<Range> {
-  figures.map(figure => rounding.to_nearest(figure * 100, 100))
-}
+import ./sample_sums { rounded, sum_of }
 
 test "a subtotal can't be rounded both ways" {
   // Two figures make the subtotal 21, which with another figure makes the total.
