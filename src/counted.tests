@@ -1,6 +1,6 @@
 import ./lines
 import ./report
-import ./samples { grid_of }
+import ./samples { Between, Setting, grid_of, typeset }
 
 fn figures_in(text: Str) -> Text {
   printed = parse(text) else return "unreadable"
@@ -98,7 +98,6 @@ test "a column of plain zeros beside counted cells holds counts too" {
 
 type Depth = Int where 0 <= it <= 3
 type Mark = unmarked | sign | word
-type Separator = spaces | tabs | bars
 
 data Drawn {
   depth: Depth,
@@ -108,7 +107,9 @@ data Drawn {
   follows_a_rule: Bool,
 }
 
-fn Drawn.printed(self, at: Size, separator: Separator) -> Text {
+const long_labels = Setting { label_width: 90, cell_width: 9, bars: :tight }
+
+fn Drawn.printed(self, at: Size, between: Between) -> Text {
   name = match @mark {
     :unmarked => "Kind"
     :sign => "Kind, n (%)"
@@ -116,15 +117,10 @@ fn Drawn.printed(self, at: Size, separator: Separator) -> Text {
   }
 
   // Labels that all end together would be set right, and not indented.
-  indent = if separator is :tabs { "\t" } else { "  " }
+  indent = if between is :tabs { "\t" } else { "  " }
   label = "{indent.repeat(@depth)}{"z".repeat(10 * at)}{name}"
   cell = if not @has_figures { "" } else if @has_own_whole { "7/10 (70)" } else { "7 (70)" }
-  line = match separator {
-    :spaces => "{label.pad_end(90)}{cell.pad_start(9)}"
-    :tabs => "{label}\t{cell}"
-    :bars => "|{label}|{cell}|"
-  }
-
+  line = typeset([[label, cell]], between, long_labels)
   if @follows_a_rule { "-----\n{line}" } else { line }
 }
 
@@ -138,7 +134,7 @@ fn is_marked_in(rows: [Drawn], at: Size) -> Bool {
 
 test "a cell is counted just if its row, or a line that it's indented under, has a percent mark" (
   drawn: [Drawn],
-  separator: Separator,
+  between: Between,
 ) {
   // A heading with no row after it would be a note on the whole table.
   plain = Drawn {
@@ -150,12 +146,8 @@ test "a cell is counted just if its row, or a line that it's indented under, has
   }
 
   rows = [plain] + drawn.first_items(5) + [plain]
-  body = List.filled_by(rows.size, at => rows[at].printed(at, separator))
-  header = match separator {
-    :spaces => "{"Item".pad_end(90)}    Cases"
-    :tabs => "Item\tCases"
-    :bars => "|Item|Cases|"
-  }
+  body = List.filled_by(rows.size, at => rows[at].printed(at, between))
+  header = typeset([["Item", "Cases"]], between, long_labels)
 
   expected = List
     .filled_by(rows.size, at => at)

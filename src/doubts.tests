@@ -1,5 +1,6 @@
 // These tests put tables that add up exactly, and are easy to misread, through the whole report.
 import ./report
+import ./samples { Between, Setting, typeset }
 
 type Amount = Int where 0 <= it <= 2000
 type Width = Int where 1 <= it <= 3
@@ -7,13 +8,13 @@ type Position = Int where 0 <= it <= 3
 
 data Printed { label: Text, figures: List<Int> = [] }
 
-fn manuscript(rows: [Printed]) -> Text {
-  body = rows.map(row => {
-    "{row.label.pad_end(32)}{row.figures.map(each => each.with_commas().pad_start(8)).join("")}"
-  })
+fn with_header(rows: [Printed]) -> List<List<Text>> {
+  header: List<Text> = ["Item"] + List.filled(rows.map(row => row.figures.size).max() else 0, "N")
+  [header] + rows.map(row => [row.label] + row.figures.map(each => each.with_commas()))
+}
 
-  width = rows.map(row => row.figures.size).max() else 0
-  "{"Item".pad_end(32)}{"N".pad_start(8).repeat(width)}\n{body.join("\n")}"
+fn manuscript(rows: [Printed]) -> Text {
+  typeset(with_header(rows), :spaces, Setting { label_width: 32, cell_width: 8 })
 }
 
 fn total_of(label: Str, rows: [Printed]) -> Printed {
@@ -127,15 +128,7 @@ test "a total of one column is never an error, whatever befalls one of its rows"
   expect_no_error(if has_header { "Item  N\n{body}" } else { body }, are_counts)
 }
 
-type Between = spaces | bars | tabs
-
-fn Between.line(self, cells: [Text]) -> Text {
-  match self {
-    :spaces => cells.map(cell => cell.pad_end(8)).join("")
-    :bars => "| {cells.map(cell => cell.pad_end(8)).join("| ")}|"
-    :tabs => cells.join("\t")
-  }
-}
+const set_left = Setting { label_width: 8, cell_width: 8, is_set_left: true, pads_bars: true }
 
 type Year = Int where 1800 <= it <= 2100
 type Slip = Int where -9 <= it <= 9
@@ -167,7 +160,7 @@ test "a first row that looks like a header is asked about just if the total need
     }
   }
 
-  found = report.of(rows.map(cells => between.line(cells)).join("\n"), are_counts)
+  found = report.of(typeset(rows, between, set_left), are_counts)
   if slip.abs() <= if are_counts { 0 } else { 1 } {
     line = if top is :under_a_heading { 2 } else { 1 }
     expect found.errors == 0 and found.text.contains("Line {line} may be a row of this table too.")
@@ -192,7 +185,7 @@ test "towns beside a region that's named once are never an error, and their tota
     rows.push(["Total", "", "{amounts[..].sum(each => Int(each))}"])
   }
 
-  found = report.of(rows.map(cells => between.line(cells)).join("\n"), are_counts)
+  found = report.of(typeset(rows, between, set_left), are_counts)
   expect found.errors == 0
   if has_total { expect found.text.contains(`"Total" (line 8) = lines 2-7`) }
 }
@@ -230,20 +223,11 @@ test "a label that begins o/w is read just as one that begins of which" (
   within = rows[owner].figures.map(each => each / 3)
   rows.insert(owner + 1, Printed { label: "{margin.text}LABEL{sequel.text}", figures: within })
 
-  printed = [Printed { label: "Item" }] + rows
   reports = ["of which", spelling.text][..].map(words => {
-    text = printed.map(
-      row => between.line(
-        [row.label.replace("LABEL", words).pad_end(24)]
-          + if row.figures.is_empty() {
-            List.filled(width, "N")
-          } else {
-            row.figures.map(each => each.with_commas())
-          }
-      )
-    )
-
-    report.of(text.join("\n"), are_counts).text.replace(words, "LABEL")
+    labeled =
+      rows.map(row => Printed { ..row, label: row.label.replace("LABEL", words).pad_end(24) })
+    text = typeset(with_header(labeled), between, Setting { ..set_left, label_width: 24 })
+    report.of(text, are_counts).text.replace(words, "LABEL")
   })
 
   expect reports[1] == reports[0]

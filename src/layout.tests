@@ -1,5 +1,5 @@
 import ./report
-import ./samples { grid_of, typeset }
+import ./samples { Between, Setting, grid_of, typeset }
 
 fn show(text: Str) -> Text {
   grid = grid_of(text)
@@ -105,31 +105,25 @@ fn Cell.as_read(self) -> Text {
   if @bracket is none or is_counted { @lead.text } else { "?{@text()}" }
 }
 
-table Between | text: Str {
-  one_space   | " "
-  two_spaces  | "  "
-  tab         | "\t"
-  bar         | " | "
-}
-
 type Width = Int where 1 <= it <= 3
 
-// Lines the columns up. A crowded table leaves just one space after its longest label.
-fn laid_out(rows: [(Text, List<Text>)], between: Between, is_crowded: Bool) -> Text {
-  after_label = match between {
-    :one_space => "  "
-    :two_spaces => if is_crowded { " " } else { "  " }
-    :tab | :bar => between.text
-  }
+// How few spaces part the columns. A crowded table leaves just one after its longest label.
+table Spacing | after_label: Size | between_cells: Size {
+  roomy       | 2                 | 2
+  close       | 2                 | 1
+  crowded     | 1                 | 2
+}
 
-  widths =
-    List.filled_by(rows[0].1.size, column => rows.map(row => row.1[column].size).max() else 0)
-  rows
-    .map(((label, cells)) => {
-      padded = List.filled_by(cells.size, column => cells[column].pad_start(widths[column]))
-      "{label.pad_end(16)}{after_label}{padded.join(between.text)}"
-    })
-    .join("\n")
+fn Spacing.setting(self) -> Setting {
+  Setting {
+    label_width: 16,
+    cell_width: 0,
+    after_label: @after_label,
+    between_cells: @between_cells,
+    pads_tabs: true,
+    pads_bars: true,
+    bars: :open,
+  }
 }
 
 test "a figure with another in parentheses is one cell, whatever separates the columns" (
@@ -137,17 +131,17 @@ test "a figure with another in parentheses is one cell, whatever separates the c
   width: Width,
   between: Between,
   has_header: Bool,
-  is_crowded: Bool,
+  spacing: Spacing,
 ) {
-  var rows = List<(Text, List<Text>)>(), expected = List<Text>()
-  if has_header { rows.push(("Place", List.filled(width, "N"))) }
+  var rows = List<List<Text>>(), expected = List<Text>()
+  if has_header { rows.push(["Place"] + List.filled(width, "N")) }
   for at, label in ["Wales", "Northern Ireland", "Scotland", "Total"] {
     row = cells[at][..width]
-    rows.push((label, row.map(cell => cell.text())))
+    rows.push(["{label}"] + row.map(cell => cell.text()))
     expected.push("{label}={row.map(cell => cell.as_read()).join(",")}")
   }
 
-  expect show(laid_out(rows, between, is_crowded)).ends_with(": {expected.join(" ")}")
+  expect show(typeset(rows, between, spacing.setting())).ends_with(": {expected.join(" ")}")
 }
 
 test "a bound such as <5 is a small figure among the cells, and may also be a label or a heading" {
@@ -177,7 +171,7 @@ test "a total gets the same report whether or not its label wraps" (
   total_indent: Indent,
   is_ruled_off: Bool,
   has_next_row: Bool,
-  between: samples.Between,
+  between: Between,
 ) {
   (margin, own_margin) = (" ".repeat(2 * parts_indent), " ".repeat(2 * total_indent))
   var above: List<List<Text>> = [

@@ -2,6 +2,7 @@ import random
 import ./lines
 import ./report
 import ./rounding { Sum, Term }
+import ./samples { typeset }
 import ./slips
 
 type Count = Int where 2 <= it <= 4
@@ -53,9 +54,7 @@ fn Sample.line(self, label: Str, rows: [List<Int>]) -> Printed {
 fn manuscript(printed: [Printed]) -> Text {
   headings = ["A", "B", "D", "E"][..printed[0].cells.size - 1].map(name => "{name}") + ["Total"]
   rows = [Printed { label: "Place", cells: headings }] + printed
-  rows
-    .map(row => "{row.label.pad_end(14)}{row.cells.map(cell => cell.pad_start(12)).join("")}")
-    .join("\n")
+  typeset(rows.map(row => [row.label] + row.cells), :spaces)
 }
 
 fn proofed(printed: [Printed]) -> Proofed {

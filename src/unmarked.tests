@@ -1,7 +1,7 @@
 // Draws honest clinical tables, patient by patient, and reads their reports as a checker would.
 import random
 import ./report
-import ./samples { report_on, tagged }
+import ./samples { report_on, tagged, typeset }
 
 // A heading has no counts.
 data Printed { label: Text, counts: List<Int> = [] }
@@ -29,18 +29,19 @@ fn Trial.manuscript(self, rows: [Printed]) -> Text {
       "{counts[at]} ({tenths / 10}.{tenths % 10})"
     })
 
-    as_line(row.label, cells)
+    [row.label] + cells
   })
 
-  "{as_line("Patients, n (%)", headings)}\n{body.join("\n")}"
+  under_headings(headings, body)
+}
+
+fn under_headings(headings: [Text], body: [List<Text>]) -> Text {
+  header: List<Text> = ["Patients, n (%)"] + headings
+  typeset([header] + body, :spaces)
 }
 
 fn with_total(counts: [Int]) -> List<Int> {
   if counts.size > 1 { counts + [counts.sum()] } else { counts }
-}
-
-fn as_line(label: Str, cells: [Text]) -> Text {
-  "{label.pad_end(20)}{cells.map(cell => cell.pad_start(18)).join("")}"
 }
 
 // Picks some of these patients. It's never all of an arm, since a row of 100s may be a total.
@@ -191,8 +192,8 @@ test "a total isn't an error because an unmarked subtotal isn't the sum of its p
   expect tagged("ERROR", text) == [] and tagged("CORRECTION?", text) == []
 }
 
-// Takes the rows of a column of 200, with a semicolon for each line break and a dot for each
-// indent. A count that's given alone gets its true percentage.
+// Takes the rows of a column of 200, with bars between their cells. A count that's given alone gets
+// its true percentage.
 fn clinical(rows: Str, heading: Str = "A (n=200)") -> Text {
   body = rows.split(';').map(row => {
     parts = row.split('|').list()
@@ -200,14 +201,14 @@ fn clinical(rows: Str, heading: Str = "A (n=200)") -> Text {
       if cell.to_int() is some(count) { "{count} ({count / 2}.{count % 2 * 5})" } else { "{cell}" }
     })
 
-    as_line(parts[0].replace(".", "  "), cells)
+    ["{parts[0]}"] + cells
   })
 
   headings = heading.split('|').map(each => "{each}")
-  "{as_line("Patients, n (%)", headings)}\n{body.join("\n")}"
+  under_headings(headings, body)
 }
 
-const sexes = "Sex;.Men|110;.Women|90"
+const sexes = "Sex;  Men|110;  Women|90"
 const agreed = "They agree exactly.\n\n1 table, 0 errors, 0 questions.\n"
 
 test "a rule doesn't mark a row, but a total's label or the lack of any does" {
@@ -220,25 +221,25 @@ test "a rule doesn't mark a row, but a total's label or the lack of any does" {
 }
 
 test "an unmarked row that adds up is a total, and so is one that rounding explains" {
-  expect report_on(clinical("Sick|40;.a|25;.b|15"), are_counts: true)
+  expect report_on(clinical("Sick|40;  a|25;  b|15"), are_counts: true)
     .contains(`read as: "Sick" (line 2) = lines 3-4`)
-  expect report_on(clinical(".a|25;.b|15;Sick|40"), are_counts: true)
+  expect report_on(clinical("  a|25;  b|15;Sick|40"), are_counts: true)
     .contains(`read as: "Sick" (line 4) = lines 2-3`)
-  expect report_on(clinical("Sick|41;.a|25;.b|15"), are_counts: false)
+  expect report_on(clinical("Sick|41;  a|25;  b|15"), are_counts: false)
     .contains("rounding is justified")
-  expect report_on(clinical("Sick|41;.a|25;.b|15"), are_counts: true)
+  expect report_on(clinical("Sick|41;  a|25;  b|15"), are_counts: true)
     .contains("0 errors, 1 question")
 }
 
 test "rows that are indented under the next heading aren't a row's own" {
-  rows = "Treated|149|148;Outcome;.Completed|131|125;.Stopped|19|23"
+  rows = "Treated|149|148;Outcome;  Completed|131|125;  Stopped|19|23"
   expect report_on(clinical(rows, heading: "A (n=200)|B (n=200)"), are_counts: true)
     .ends_with(agreed)
 }
 
 test "a list after 'of which' that's off by one is only included" {
   text = report_on(
-    clinical("Sick|40|30;.of which a|25|20;.of which b|14|10", heading: "A (n=200)|B (n=200)"),
+    clinical("Sick|40|30;  of which a|25|20;  of which b|14|10", heading: "A (n=200)|B (n=200)"),
     are_counts: true,
   )
   expect text.contains(`"Sick" (line 2) includes lines 3-4`) and text.ends_with(agreed)
@@ -246,7 +247,7 @@ test "a list after 'of which' that's off by one is only included" {
 
 test "a row that's broken down twice gets one question" {
   text = report_on(
-    clinical("Sick|80;.Sex;..Men|50;..Women|31;.Age;..Old|45;..Young|{each(36, 37)}"),
+    clinical("Sick|80;  Sex;    Men|50;    Women|31;  Age;    Old|45;    Young|{each(36, 37)}"),
     are_counts: true,
   )
   expect text.count("QUESTION") == 1 and text.contains("meant to be the sum of lines 4-5?")
@@ -254,7 +255,7 @@ test "a row that's broken down twice gets one question" {
 
 test "a count of 100 in a question isn't taken for an exact 100 percent" {
   expect report_on(
-    clinical("Sick|100|60;.a|70|35;.b|35|25", heading: "A (n=200)|B (n=200)"),
+    clinical("Sick|100|60;  a|70|35;  b|35|25", heading: "A (n=200)|B (n=200)"),
     are_counts: false,
   ).contains("The gap is 5, and rounding can explain less than 1.5.")
 }
@@ -262,28 +263,28 @@ test "a count of 100 in a question isn't taken for an exact 100 percent" {
 test "a row that comes near the rows above it doesn't hide the totals that head their parts" {
   expect tagged(
     "read as",
-    report_on(clinical("{sexes};White|199;Sick|4;.a|3;.b|1"), are_counts: true),
+    report_on(clinical("{sexes};White|199;Sick|4;  a|3;  b|1"), are_counts: true),
   ).has(`"Sick" (line 6) = lines 7-8`)
-  expect report_on(clinical("{sexes};White|190;Sick|40;.a|35;.b|25"), are_counts: true)
+  expect report_on(clinical("{sexes};White|190;Sick|40;  a|35;  b|25"), are_counts: true)
     .contains(`Is "Sick" (line 6) meant`)
 }
 
 test "nor is it asked about the next rows, if the table's subtotals come last" {
-  expect report_on(clinical(".a|43;.b|30;North|70;.c|81;.d|52;South|130"), are_counts: true)
+  expect report_on(clinical("  a|43;  b|30;North|70;  c|81;  d|52;South|130"), are_counts: true)
     .ends_with(agreed)
 }
 
 test "a total that has lost a subtotal is a question, and is still the whole" {
-  north = each(".a|43;.b|30;North|70", ".a|43;.b|27;North|74", ".a|43;.b|27;North|20")
+  north = each("  a|43;  b|30;North|70", "  a|43;  b|27;North|74", "  a|43;  b|27;North|20")
   text =
-    report_on(clinical("{north};.c|81;.d|49;South|130;Total|200", heading: "A"), are_counts: true)
+    report_on(clinical("{north};  c|81;  d|49;South|130;Total|200", heading: "A"), are_counts: true)
   expect tagged("QUESTION", text) is [question] and question.starts_with(`Is "Total" (line 8)`)
   expect text.contains("has percentages of its total") and text.contains(" 0 errors")
 }
 
 test "so is one that misses because a subtotal wasn't found" {
   expect report_on(
-    clinical("Wales|130;North;.a|43;.b|{each(27, 57)};Northern|70;Total|200"),
+    clinical("Wales|130;North;  a|43;  b|{each(27, 57)};Northern|70;Total|200"),
     are_counts: true,
   ).contains(" 0 errors, 1 question")
   expect report_on(
@@ -293,18 +294,18 @@ test "so is one that misses because a subtotal wasn't found" {
 }
 
 test "a total takes in the rows that an ordinary row was taken to add up" {
-  rows = ".a|43;.b|27;North|70;Wales;.c|40;.d|26;Scotland|64"
+  rows = "  a|43;  b|27;North|70;Wales;  c|40;  d|26;Scotland|64"
   expect report_on(clinical("{rows};Total|200"), are_counts: true)
     .contains(`read as: "Total" (line 9) = lines 4, 6-8`)
   expect report_on(
-    clinical("White;.c|70;.d|31;Asian|99;Total|209 (100)", heading: "A"),
+    clinical("White;  c|70;  d|31;Asian|99;Total|209 (100)", heading: "A"),
     are_counts: true,
   ).contains("ERROR: \"Total\" (line 6) is 209, but the sum of lines 3-5 is 200.")
 }
 
 test "a row that heads its parts takes in no others" {
   expect report_on(
-    clinical("Class|11;.a|6;.b|5;Class|8;.Event|8;.b|4;Class|5;.a|3;.b|2"),
+    clinical("Class|11;  a|6;  b|5;Class|8;  Event|8;  b|4;Class|5;  a|3;  b|2"),
     are_counts: true,
   ).contains(`Is "Class" (line 5) meant to be the sum of lines 6-7?`)
 }
@@ -323,14 +324,18 @@ test "a total that only the figures show needn't, and is still the whole for tho
 
 test "a miss beside the counted cells is no error either" {
   headings = "A (n=200)|Price"
-  expect report_on(clinical("Sick|40|$31;.a|25|$20;.b|15|$10", heading: headings), are_counts: true)
-    .contains("0 errors, 1 question")
-  expect report_on(clinical(".a|25|$20;.b|15|$10;Sick|40|$31", heading: headings), are_counts: true)
-    .ends_with(agreed)
+  expect report_on(
+    clinical("Sick|40|$31;  a|25|$20;  b|15|$10", heading: headings),
+    are_counts: true,
+  ).contains("0 errors, 1 question")
+  expect report_on(
+    clinical("  a|25|$20;  b|15|$10;Sick|40|$31", heading: headings),
+    are_counts: true,
+  ).ends_with(agreed)
 }
 
 test "sums that are impossible together are a question if one is an unmarked row's" {
   (label, verdict) = each(("Sick", "0 errors, 1 question"), ("Subtotal", "1 error, 0 questions"))
-  rows = ".a|10;.b|10;.c|10;.d|10;{label}|42;e|10;Total|53"
+  rows = "  a|10;  b|10;  c|10;  d|10;{label}|42;e|10;Total|53"
   expect report_on(clinical(rows), are_counts: false).contains(verdict)
 }
