@@ -129,7 +129,6 @@ fn Spacing.setting(self) -> Setting {
 test "a figure with another in parentheses is one cell, whatever separates the columns" (
   cells: [[Cell; 3]; 4],
   width: Width,
-  between: Between,
   has_header: Bool,
   spacing: Spacing,
 ) {
@@ -141,7 +140,8 @@ test "a figure with another in parentheses is one cell, whatever separates the c
     expected.push("{label}={row.map(cell => cell.as_read()).join(",")}")
   }
 
-  expect show(typeset(rows, between, spacing.setting())).ends_with(": {expected.join(" ")}")
+  expect show(typeset(rows, each(Between.all), spacing.setting()))
+    .ends_with(": {expected.join(" ")}")
 }
 
 test "a bound such as <5 is a small figure among the cells, and may also be a label or a heading" {
