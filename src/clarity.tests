@@ -137,7 +137,7 @@ test "just the tables whose rounding is unclear have their errors turned into qu
   expect slip < 2 or clear.errors > 0
 }
 
-// Gives its errors and questions.
+// Counts a table's errors and questions.
 fn counts_with(note: Str, table: Str) -> (Int, Int) {
   found = report.of("{unfolded(table)}\n\nNote: {note}", are_counts: false)
   (found.errors, found.questions)

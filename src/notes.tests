@@ -1,7 +1,7 @@
 // These tests write the notes for a step that they know, and put them through the whole report.
 import random
 import ./report
-import ./samples { unfolded }
+import ./samples { report_on, unfolded }
 
 table Base    | text: Str     | value: Int {
   digit       | "2"           | 2
@@ -250,4 +250,11 @@ test "reads the first size" {
     == "120"
   expect size_in(each("N = 1,200", "n=1 200)", "n=1200"))?.value == 1200 * figure.ticks_in_one
   expect size_in(each("n (%)", "mean=120", "n=12.5", "n=12k", "n=50%", "n=", "n=-3")) is none
+}
+
+test "a note on rounding to hundreds is heeded" {
+  table = "a  1,200;b  3,400;Total  4,700"
+  expect report_on(table, are_counts: false).contains("1 error")
+  expect report_on("{table};;Figures are rounded to the nearest 100.", are_counts: false)
+    .contains("is justified")
 }

@@ -1,7 +1,7 @@
 import ./precision
-import ./samples { grid_of }
+import ./samples { grid_of, report_on }
 
-// Shows its totals, with any doubts.
+// Shows a table's totals, with any doubts.
 fn outline_of(table: Str) -> Text {
   grid = grid_of(table)
   breakdowns = infer(items.of_rows(grid, precision.of(grid, "", false)))
@@ -140,4 +140,30 @@ test "a name that begins with All isn't a total" {
 test "a total that only the figures point to is found as readily with a small figure as with a dash" {
   small = each("-", "<1", "<100")
   expect outline_of("a  4,210;b  3,850;c  {small};d  2,170;Britain  10,231") == "Britain=a+b+c+d"
+}
+
+test "a subtotal of zeros doesn't take in the subtotal before it" {
+  table = each(
+    "Place  A  B;a  0  0;b  3  3;c  -1  -2;Subtotal  2  1;d  -2  0;e  2  0;f  2  0;g  -2  0;Subtotal  0  0;Grand total  2  1",
+    "Place  A;a  0.1;b  0.1;Subtotal  0.2;c  0.3;d  -0.2;Subtotal  0.0;e  0.0;f  0.0;Subtotal  0.0;Grand total  0.2",
+    "Place  A  B;X total  5  0;a  3  0;b  1  0;c  1  0;Y total  -2  1;d  -2  3;e  0  0;f  0  -2;Grand total  3  1",
+  )
+  expect report_on(table, are_counts: true).ends_with("0 errors, 0 questions.\n")
+}
+
+test "a ruled subtotal may repeat one figure, if the total needs it to" {
+  table = "a  597;b  3,908;---;North  4,505;;c  0;d  2,695;---;South  2,695;;Total  7,200"
+  expect report_on(table, are_counts: false).contains("3 checks made. They agree exactly.")
+}
+
+test "sections that end in a ruled subtotal aren't breakdowns of the total" {
+  table = "Item  N;a  2;---;County  2;;b  0;c  0;d  1;---;County  1;;Total  3"
+  expect report_on(table, are_counts: true).contains(" 0 errors")
+}
+
+test "the rows under a heading of Less aren't a breakdown of the total" {
+  expect report_on(
+    "Item  A  B;a  0  1;b  1  2;Less:;c  0  1;d  1  0;Total  0  2",
+    are_counts: false,
+  ).contains(" 0 errors")
 }

@@ -1,6 +1,6 @@
-import ./samples { grid_of }
+import ./samples { grid_of, report_on }
 
-// Counts what's planned for it.
+// Counts what's planned for a table.
 fn counts(text: Str) -> Text {
   grid = grid_of(text)
   rounded = precision.of(grid, "", false)
@@ -69,4 +69,14 @@ test "only a total of 100 under the word share is asked about, and other rates a
     )
   ) == "1 rates"
   expect counts("Item  Share;a  45;b  35;Total  100") == "1 down"
+}
+
+test "a subtotal of 100 percent may be rounded" {
+  expect report_on("Item  %;a  50;b  49;Subtotal  100;c  0.3;Total  100", are_counts: false)
+    .contains("is justified")
+}
+
+test "percentages that the caption names aren't exact counts" {
+  table = "Table 1. Percentage of homes by fuel;Gas  33;Oil  33;Coal  33;Total  100"
+  expect report_on(table, are_counts: true).contains("is justified")
 }

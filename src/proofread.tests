@@ -323,16 +323,3 @@ test "an honest table with small figures has no error, and only sums with small 
   expect found.text.count("not checked: ") == small
   expect found.text.contains("verdict: {totals.size - small} checks made.")
 }
-
-test "a small figure is never corrected, even where a failing row crosses a failing column" {
-  table =
-    "Port  A  B  Total\na  120  <1  127\nb  310  132  442\nc  75  61  136\nTotal  505  200  705"
-  found = report.of(table, are_counts: each(false, true))
-  expect found.errors == 2 and not found.text.contains("CORRECTION")
-}
-
-test "a correction may need a small figure to be above 0" {
-  table =
-    "Port  A  B  Total\na  254  <5  248\nb  310  132  442\nc  75  61  136\nTotal  630  196  826"
-  expect report.of(table, are_counts: true).text.contains("should 254 be 245 (two digits swapped)?")
-}

@@ -131,3 +131,21 @@ test "parts that make 100 by a slip, or by chance, aren't taken for shares of a 
     are_counts: true,
   ).contains(`ERROR: "All staff"`)
 }
+
+test "shares of different wholes aren't added up" {
+  text = report_on(
+    "Item  N  %;North  400  100;  a  100  25;  b  300  75;South  600  100;  c  120  20;  d  480  80;Total  1,000  100",
+    are_counts: false,
+  )
+  expect text.contains("as a percentage of the row marked 100")
+    and text.contains("They agree exactly.")
+}
+
+test "percentages may be rates, or shares of a subtotal, though their parts make 100" {
+  table = each(
+    "Item  Men %  Women %  All %;a  48  52  50;b  20  30  25;c  60  70  65",
+    "Sex  Yes %  No %  Total %;Men  48  52  100;Women  52  48  100;All  50  50  100",
+    "Item  %;North  40;  a  25;  b  75;South  60;  c  20;  d  80;Total  100",
+  )
+  expect report_on(table, are_counts: false).ends_with("0 errors, 0 questions.\n")
+}

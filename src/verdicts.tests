@@ -1,6 +1,7 @@
 import random
 import ./rounding { Term }
 import ./sample_sums { rounded, sum_of }
+import ./samples { report_on }
 
 fn as_checks(sums: [Sum]) -> List<Check> { sums.map(sum => Check.sum(sum, :down)) }
 
@@ -40,4 +41,12 @@ test "however sums are tangled, a conflict is certain only if trying every value
 
     expect not (conflict.is_certain and is_possible)
   }
+}
+
+test "a sum that adds up as printed still limits the others after it has been in a conflict" {
+  text = report_on(
+    "Place  A  B  Total;a  12  -  12;b  -  -  -;Subtotal  12  -  12;c  27  36  64;d  28  20  48;Subtotal  55  57  112;Total  66  57  124",
+    are_counts: false,
+  )
+  expect text.count("ERROR: No unrounded figures") == 2 and not text.contains("rounding:")
 }

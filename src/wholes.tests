@@ -185,3 +185,8 @@ test "no correction breaks the percentages of a group" {
   expect corrections_in(table).is_empty()
   expect corrections_in(table.replace(" (54)", "").replace(" (46)", "")).size == 1
 }
+
+test "counts with their percentages aren't said to be justified" {
+  text = report_on("Group  n (%);a   70 (48.3);b   50 (51.6);Total  120 (100.0)", are_counts: false)
+  expect text.contains("What is the whole for the percentages") and not text.contains("justified")
+}
