@@ -234,7 +234,14 @@ test "a label that begins o/w is read just as one that begins of which" (
 }
 
 test "a row that matches others by chance isn't an error while the real total is in question" {
-  table = "Item  A  B  E;Minus t  8  8  8;b  7  8  8;c  0  0  0;d  0  0  0;Total  15  16  16"
+  table = """
+    Item      A   B   E
+    Minus t   8   8   8
+    b         7   8   8
+    c         0   0   0
+    d         0   0   0
+    Total    15  16  16
+    """
   expect report_on(table, are_counts: true).contains(" 0 errors")
 }
 
@@ -244,22 +251,81 @@ test "a total of every row isn't an error because a label and a chance match hid
 }
 
 test "a total isn't an error if its parts depend on a subtotal that's only a guess" {
-  table = "Item  A  B  E;a  1  1  2;b  0  0  1;Less:;c  1  0  1;d  0  0  0;Total  0  1  2"
+  table = """
+    Item   A  B  E
+    a      1  1  2
+    b      0  0  1
+    Less:
+    c      1  0  1
+    d      0  0  0
+    Total  0  1  2
+    """
   expect report_on(table, are_counts: false).contains(" 0 errors")
 }
 
 test "a ruled row that matches by chance isn't an error while one of its parts is in question" {
-  table =
-    "Item  A  B;a  6  1;---;County  6  1;;b  7  0;c  6  0;d  1  0;---;County  14  0;;Total  20  1"
+  table = """
+    Item     A  B
+    a        6  1
+    ---
+    County   6  1
+
+    b        7  0
+    c        6  0
+    d        1  0
+    ---
+    County  14  0
+
+    Total   20  1
+    """
   expect report_on(table, are_counts: false).contains(" 0 errors")
 }
 
 test "a ruled row that's taken for the total of the wrong rows doesn't make an error" {
-  table = "Item  A  B  E;a  1  1535  0;b  0  1534  0;c  1  1  1;---;County  2  3070  1;;d  1  1535  0;---;County  1  1535  0;;Total  3  4605  1"
+  table = """
+    Item    A     B  E
+    a       1  1535  0
+    b       0  1534  0
+    c       1     1  1
+    ---
+    County  2  3070  1
+
+    d       1  1535  0
+    ---
+    County  1  1535  0
+
+    Total   3  4605  1
+    """
   expect report_on(table, are_counts: false).contains(" 0 errors")
 }
 
 test "a ruled row whose parts are guesses isn't in conflict with the total" {
-  table = "Place  Men;a  3;b  2;c  1;d  0;e  0;---;North  6;;i  1;j  4;k  4;l  2;m  2;---;South  13;;q  4;r  0;s  2;t  2;---;West  7;;Total  25"
+  table = """
+    Place  Men
+    a        3
+    b        2
+    c        1
+    d        0
+    e        0
+    ---
+    North    6
+
+    i        1
+    j        4
+    k        4
+    l        2
+    m        2
+    ---
+    South   13
+
+    q        4
+    r        0
+    s        2
+    t        2
+    ---
+    West     7
+
+    Total   25
+    """
   expect report_on(table, are_counts: false).contains(" 0 errors")
 }

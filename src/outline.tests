@@ -28,14 +28,30 @@ test "a total may be below or above its parts, and needn't be right" {
 }
 
 test "a grand total takes in subtotals and loose rows" {
-  expect outline_of(
-    "a  10;b  20;Subtotal  30;c  1;d  2;Subtotal  {each(3, 8)};e  5;Total  {each(38, 48)}"
-  ) == "Subtotal=a+b; Subtotal=c+d; Total=Subtotal+Subtotal+e"
+  table = """
+    a  10
+    b  20
+    Subtotal  30
+    c  1
+    d  2
+    Subtotal  {each(3, 8)}
+    e  5
+    Total  {each(38, 48)}
+    """
+  expect outline_of(table) == "Subtotal=a+b; Subtotal=c+d; Total=Subtotal+Subtotal+e"
 }
 
 test "subtotals may lead their sections" {
-  expect outline_of("Total men  30;a  10;b  20;Total women  12;c  5;d  7;Grand total  42")
-    == "Total men=a+b; Total women=c+d; Grand total=Total men+Total women"
+  table = """
+    Total men    30
+    a            10
+    b            20
+    Total women  12
+    c             5
+    d             7
+    Grand total  42
+    """
+  expect outline_of(table) == "Total men=a+b; Total women=c+d; Grand total=Total men+Total women"
 }
 
 test "a heading says where its total begins" {
@@ -47,8 +63,16 @@ test "deductions are subtracted" {
 }
 
 test "a total may be broken down twice" {
-  expect outline_of("Total  50;Sex;m  20;f  30;Age;young  15;old  {each(35, 38)}")
-    == "Total=young+old; Total=m+f"
+  table = """
+    Total  50
+    Sex
+    m  20
+    f  30
+    Age
+    young  15
+    old  {each(35, 38)}
+    """
+  expect outline_of(table) == "Total=young+old; Total=m+f"
 }
 
 test "a total that fits only without a row is a question" {
@@ -80,14 +104,28 @@ test "indented rows may be below or above their total" {
 }
 
 test "indentation may be nested under a total at the top" {
-  expect outline_of("Total  42;  N  30;    a  10;    b  20;      x  8;      y  12;  S  12")
-    == "Total=N+S; N=a+b; b=x+y"
+  table = """
+    Total    42
+      N      30
+        a    10
+        b    20
+          x   8
+          y  12
+      S      12
+    """
+  expect outline_of(table) == "Total=N+S; N=a+b; b=x+y"
 }
 
 test "accounts indent their totals" {
-  expect outline_of(
-    "Current:;  Cash  10;  Stock  20;    Total current  30;Land  50;      Total assets  80"
-  ) == "Total current=Cash+Stock; Total assets=Total current+Land"
+  table = """
+    Current:
+      Cash              10
+      Stock             20
+        Total current   30
+    Land                50
+          Total assets  80
+    """
+  expect outline_of(table) == "Total current=Cash+Stock; Total assets=Total current+Land"
 }
 
 test "a list after 'of which' needn't be complete, and isn't counted twice" {
@@ -144,26 +182,92 @@ test "a total that only the figures point to is found as readily with a small fi
 
 test "a subtotal of zeros doesn't take in the subtotal before it" {
   table = each(
-    "Place  A  B;a  0  0;b  3  3;c  -1  -2;Subtotal  2  1;d  -2  0;e  2  0;f  2  0;g  -2  0;Subtotal  0  0;Grand total  2  1",
-    "Place  A;a  0.1;b  0.1;Subtotal  0.2;c  0.3;d  -0.2;Subtotal  0.0;e  0.0;f  0.0;Subtotal  0.0;Grand total  0.2",
-    "Place  A  B;X total  5  0;a  3  0;b  1  0;c  1  0;Y total  -2  1;d  -2  3;e  0  0;f  0  -2;Grand total  3  1",
+    """
+      Place         A   B
+      a             0   0
+      b             3   3
+      c            -1  -2
+      Subtotal      2   1
+      d            -2   0
+      e             2   0
+      f             2   0
+      g            -2   0
+      Subtotal      0   0
+      Grand total   2   1
+      """,
+    """
+      Place           A
+      a             0.1
+      b             0.1
+      Subtotal      0.2
+      c             0.3
+      d            -0.2
+      Subtotal      0.0
+      e             0.0
+      f             0.0
+      Subtotal      0.0
+      Grand total   0.2
+      """,
+    """
+      Place         A   B
+      X total       5   0
+      a             3   0
+      b             1   0
+      c             1   0
+      Y total      -2   1
+      d            -2   3
+      e             0   0
+      f             0  -2
+      Grand total   3   1
+      """,
   )
   expect report_on(table, are_counts: true).ends_with("0 errors, 0 questions.\n")
 }
 
 test "a ruled subtotal may repeat one figure, if the total needs it to" {
-  table = "a  597;b  3,908;---;North  4,505;;c  0;d  2,695;---;South  2,695;;Total  7,200"
+  table = """
+    a        597
+    b      3,908
+    ---
+    North  4,505
+
+    c          0
+    d      2,695
+    ---
+    South  2,695
+
+    Total  7,200
+    """
   expect report_on(table, are_counts: false).contains("3 checks made. They agree exactly.")
 }
 
 test "sections that end in a ruled subtotal aren't breakdowns of the total" {
-  table = "Item  N;a  2;---;County  2;;b  0;c  0;d  1;---;County  1;;Total  3"
+  table = """
+    Item    N
+    a       2
+    ---
+    County  2
+
+    b       0
+    c       0
+    d       1
+    ---
+    County  1
+
+    Total   3
+    """
   expect report_on(table, are_counts: true).contains(" 0 errors")
 }
 
 test "the rows under a heading of Less aren't a breakdown of the total" {
-  expect report_on(
-    "Item  A  B;a  0  1;b  1  2;Less:;c  0  1;d  1  0;Total  0  2",
-    are_counts: false,
-  ).contains(" 0 errors")
+  table = """
+    Item   A  B
+    a      0  1
+    b      1  2
+    Less:
+    c      0  1
+    d      1  0
+    Total  0  2
+    """
+  expect report_on(table, are_counts: false).contains(" 0 errors")
 }

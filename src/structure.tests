@@ -3,10 +3,13 @@ import ./samples { report_on }
 
 test "percentages that make 100 in each row aren't added down" {
   signs = each("Yes  No  Total", "Yes %  No %  Total %")
-  text = report_on(
-    "Sex  {signs}  Base;Men  45  55  100  512;Women  50  50  100  498;All  47  53  100  1,010",
-    are_counts: false,
-  )
+  table = """
+    Sex  {signs}  Base
+    Men  45  55  100  512
+    Women  50  50  100  498
+    All  47  53  100  1,010
+    """
+  text = report_on(table, are_counts: false)
   expect text.contains("4 checks made. They agree exactly.")
 }
 
@@ -18,18 +21,24 @@ test "percentages that make 100 in each column aren't added across" {
 }
 
 test "a total of means beside a total of counts is never an error" {
-  text = report_on(
-    "Sex  Food  Rent  Total  Homes;Men  45  355  400  512;Women  55  305  360  498;All  50  330  380  1,010",
-    are_counts: false,
-  )
+  table = """
+    Sex    Food  Rent  Total  Homes
+    Men      45   355    400    512
+    Women    55   305    360    498
+    All      50   330    380  1,010
+    """
+  text = report_on(table, are_counts: false)
   expect text.contains("0 errors")
 }
 
 test "an invoice's total column isn't a sum, though one row nearly is" {
-  text = report_on(
-    "Item  Qty  Unit price  Total;Bolts  10  2.50  25.00;Nuts  4  1.25  5.00;Total  14  -  30.00",
-    are_counts: false,
-  )
+  table = """
+    Item   Qty  Unit price  Total
+    Bolts   10        2.50  25.00
+    Nuts     4        1.25   5.00
+    Total   14           -  30.00
+    """
+  text = report_on(table, are_counts: false)
   expect text.contains("0 errors, 0 questions")
 }
 
