@@ -65,17 +65,29 @@ test "the correction that leaves the smallest gaps comes first, and the others f
 }
 
 test "digits may have been swapped across a no-break or thin space" {
-  table =
-    "Item  A  B  Total;a  2_134  2_000  3_234;b  3_000  4_000  7_000;Total  4_234  6_000  10_234"
+  table = """
+    Item       A      B   Total
+    a      2_134  2_000   3_234
+    b      3_000  4_000   7_000
+    Total  4_234  6_000  10_234
+    """
   space = each("\u{a0}", "\u{2009}", "\u{202f}")
   expect report_on(table.replace("_", space), are_counts: false)
     .contains("be 1{space}234 (two digits swapped)")
 }
 
 test "a correction that leaves its sums impossible together isn't offered beside another error" {
-  text = report_on(
-    "Item  A  B  Total;a  10  50  60;b  10  50  60;c  10  50  60;d  10  50  60;Subtotal  42  200  242;e  10  50  60;Total  59  250  302;f  1  1  9",
-    are_counts: false,
-  )
+  table = """
+    Item       A    B  Total
+    a         10   50     60
+    b         10   50     60
+    c         10   50     60
+    d         10   50     60
+    Subtotal  42  200    242
+    e         10   50     60
+    Total     59  250    302
+    f          1    1      9
+    """
+  text = report_on(table, are_counts: false)
   expect text.contains("should 59 be 52 (one digit changed)?") and not text.contains("53")
 }

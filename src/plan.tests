@@ -43,15 +43,27 @@ test "shares of a total add up, and ratios don't" {
 }
 
 test "shares of a subtotal don't add up to its own share" {
-  expect counts(
-    "N  400  40%;  a  100  25%;  b  300  75%;S  600  60%;  c  120  20%;  d  480  80%;Total  1,000  100%"
-  ) == "4 down, 6 shares, 2 rates"
+  table = """
+    N        400   40%
+      a      100   25%
+      b      300   75%
+    S        600   60%
+      c      120   20%
+      d      480   80%
+    Total  1,000  100%
+    """
+  expect counts(table) == "4 down, 6 shares, 2 rates"
 }
 
 test "a row of percentages is checked if it should make 100" {
-  expect counts(
-    "Item  A  B  Total;a  10  30  40;b  10  50  60;Share  20%  80%  100%;Growth  5%  9%  12%"
-  ) == "3 across"
+  table = """
+    Item      A    B  Total
+    a        10   30     40
+    b        10   50     60
+    Share   20%  80%   100%
+    Growth   5%   9%    12%
+    """
+  expect counts(table) == "3 across"
 }
 
 test "a price is added in only if the figures say so" {

@@ -147,9 +147,15 @@ test "sums of nothing never change whether a total that misses is an error" (
 }
 
 test "asks about percentages that miss only because 100 is exact" {
-  expect question_on(
-    "Answer  Men %  Women %;a  25  24;b  25  24;c  24  25;d  24  25;Total  100  100"
-  ).contains("If so, 2 sums fail.")
+  table = """
+    Answer  Men %  Women %
+    a          25       24
+    b          25       24
+    c          24       25
+    d          24       25
+    Total     100      100
+    """
+  expect question_on(table).contains("If so, 2 sums fail.")
 }
 
 test "a sum of nothing doesn't count for a total, but one with a total of something does" {
@@ -183,27 +189,57 @@ test "a total with one sum, or that adds up somewhere, is still an error" {
     "Item  N  Mean age;a  100  30;b  300  50;Total  410  45",
     "a  100  0;b  300  0;Total  410  0",
     "a  100  200  5;b  300  400  -5;Total  410  610  0",
-    "Total  500  600;Sex;m  200  250;f  300  350;Age;young  150  160;old  340  430",
+    """
+      Total  500  600
+      Sex
+      m      200  250
+      f      300  350
+      Age
+      young  150  160
+      old    340  430
+      """,
   )
   found = report.of(unfolded(table), are_counts: false)
   expect found.errors > 0 and found.questions == 0
 }
 
 test "a column that looks like averages is asked about once, however many totals it has" {
-  table = "Item  N  Age;a  10  30;b  11  50;Subtotal  21  40;c  12  20;d  13  60;Subtotal  25  41"
+  table = """
+    Item       N  Age
+    a         10   30
+    b         11   50
+    Subtotal  21   40
+    c         12   20
+    d         13   60
+    Subtotal  25   41
+    """
   expect question_on(table).starts_with(`Is column "Age" meant to add up?`)
 }
 
 test "a total that's in question gives no correction, though it crosses a row that fails" {
-  table =
-    "Item  A  B  Total;a  152  200  325;b  300  400  700;c  100  100  200;Total  525  790  1,385"
+  table = """
+    Item     A    B  Total
+    a      152  200    325
+    b      300  400    700
+    c      100  100    200
+    Total  525  790  1,385
+    """
   found = report.of(unfolded(table), are_counts: false)
   expect found.text.contains(`QUESTION: Is "Total" (line 5) meant to be the sum of lines 2-4?`)
   expect found.errors == 2 and not found.text.contains("CORRECTION")
 }
 
 test "asks which of two columns the percentages are of, if each fails as often" {
-  table = "Item  A  B  %;a  200  200  20;b  300  300  30;c  100  100  10;d  150  150  15;e  150  140  22;f  100  110  3;Total  1,000  1,000  100"
+  table = """
+    Item       A      B    %
+    a        200    200   20
+    b        300    300   30
+    c        100    100   10
+    d        150    150   15
+    e        150    140   22
+    f        100    110    3
+    Total  1,000  1,000  100
+    """
   expect question_on(table).contains("That fits 4 rows and fails 2, which doesn't settle it.")
 }
 
@@ -305,8 +341,19 @@ test "a garbled figure that a percentage needs is asked about" (garble: Garble, 
 
 test "a label that only sounds like a statistic or a deduction doesn't make an error" {
   table = each(
-    "Operating profit  1,200;Share of profit of associates  150;Interest  40;Total  1,390",
-    "Item  Q1  Q2  Total;Pens  120  130  250;Memo pads  15  0  15;Ink  300  310  610;Total  435  440  875",
+    """
+      Operating profit               1,200
+      Share of profit of associates    150
+      Interest                          40
+      Total                          1,390
+      """,
+    """
+      Item        Q1   Q2  Total
+      Pens       120  130    250
+      Memo pads   15    0     15
+      Ink        300  310    610
+      Total      435  440    875
+      """,
     "Good  40;Poor  20;Average  30;Total  90",
     "Fuel  Homes;Gas  40%;Oil  35;Coal  25;Total  100",
     "Fatal  12;Severe  140;Less severe  300;Total  452",
@@ -317,7 +364,14 @@ test "a label that only sounds like a statistic or a deduction doesn't make an e
 }
 
 test "a page number isn't counted as a part to make an error" {
-  table = "Item   Cost;Rent    100;Food    200;         17;Fuel    300;Total   600"
+  table = """
+    Item   Cost
+    Rent    100
+    Food    200
+             17
+    Fuel    300
+    Total   600
+    """
   expect question_on(table).contains("adds up better without line 4")
 }
 
@@ -336,8 +390,12 @@ test "a row that wasn't read as one doesn't make an error of its total" {
 test "a header's figure is tried only in its own column, whether or not the columns line up" {
   expect question_on("Type A  2000;Much longer type  1500;C  300;Total  3800")
     .contains("Line 1 may be a row of this table too.")
-  table =
-    "Type   2000   1990;B      n.a.   1500;C         5    300;Total    10   {each(3790, 3800)}"
+  table = """
+    Type   2000   1990
+    B      n.a.   1500
+    C         5    300
+    Total    10   {each(3790, 3800)}
+    """
   found = report.of(unfolded(table), are_counts: false)
   expect (found.errors, found.questions) == if table.ends_with("3790") { (0, 1) } else { (1, 0) }
 }

@@ -80,10 +80,17 @@ test "a caption can't pass for a line of the report" {
 }
 
 test "sums in conflict wait for the table's other errors" {
-  text = report_on(
-    "Item  A  B;a  10  50;b  10  50;c  10  50;d  10  50;Subtotal  42  200;e  10  50;Total  53  255",
-    are_counts: false,
-  )
+  table = """
+    Item       A    B
+    a         10   50
+    b         10   50
+    c         10   50
+    d         10   50
+    Subtotal  42  200
+    e         10   50
+    Total     53  255
+    """
+  text = report_on(table, are_counts: false)
   expect text.ends_with("1 error, 0 questions.\n") and not text.contains("rounding:")
   expect text.count("It can't be excused until the errors are mended.") == 2
 }

@@ -87,14 +87,77 @@ test "a wrong share within a section is an error, and nothing else is" (table: S
 
 test "honest shares within sections aren't errors in less common layouts" {
   table = each(
-    "Area  N  %;Leeds  60  100;Total  60  50;Hove  36  60;Bath  24  40;Total  60  50",
-    "Area  N  %;Hove  36  60;Bath  24  40;South total  60  75;Leeds  20  100;North total  20  25;Total  80  100",
-    "Area  N  %;South  14  93;  Hove  8  57;  Bath  6  43;North  1  7;Total  15  100",
-    "Area  N  Split;South  460  70.8;  Hove  300  65.2;  Bath  160  34.8;North  190  29.2",
-    "Area  %;Hove  18;Bath  29;Deal  53;---;South  68;;Leeds  13;York  87;---;North  32;;Total  100",
-    "Area  %;Hove  50;Bath  50;Total  1;Leeds  92;York  8;Total  99",
-    "Area  n (%);South  995 (24.2);  Hove  995 (100.0);North  3116 (75.8);Total  4111 (100.0)",
-    "Area  n (%);Hove  506 (45);Bath  630 (55);Total  1136 (59);Leeds  795 (100);Total  795 (41)",
+    """
+      Area    N    %
+      Leeds  60  100
+      Total  60   50
+      Hove   36   60
+      Bath   24   40
+      Total  60   50
+      """,
+    """
+      Area          N    %
+      Hove         36   60
+      Bath         24   40
+      South total  60   75
+      Leeds        20  100
+      North total  20   25
+      Total        80  100
+      """,
+    """
+      Area     N    %
+      South   14   93
+        Hove   8   57
+        Bath   6   43
+      North    1    7
+      Total   15  100
+      """,
+    """
+      Area      N  Split
+      South   460   70.8
+        Hove  300   65.2
+        Bath  160   34.8
+      North   190   29.2
+      """,
+    """
+      Area     %
+      Hove    18
+      Bath    29
+      Deal    53
+      ---
+      South   68
+
+      Leeds   13
+      York    87
+      ---
+      North   32
+
+      Total  100
+      """,
+    """
+      Area    %
+      Hove   50
+      Bath   50
+      Total   1
+      Leeds  92
+      York    8
+      Total  99
+      """,
+    """
+      Area           n (%)
+      South     995 (24.2)
+        Hove   995 (100.0)
+      North    3116 (75.8)
+      Total   4111 (100.0)
+      """,
+    """
+      Area       n (%)
+      Hove    506 (45)
+      Bath    630 (55)
+      Total  1136 (59)
+      Leeds  795 (100)
+      Total   795 (41)
+      """,
   )
   expect report_on(table, are_counts: true).ends_with("0 errors, 0 questions.\n")
 }
@@ -113,30 +176,54 @@ test "a lone section may be the whole table, so its percentage is a question" {
 }
 
 test "where one section's total is 100, another's that isn't is still queried" {
-  table = "Answer  %;Yes  45;No  55;Total  100;Men  48;Women  52;Total  {each(10, 95)}"
+  table = """
+    Answer  %
+    Yes  45
+    No  55
+    Total  100
+    Men  48
+    Women  52
+    Total  {each(10, 95)}
+    """
   expect not report_on(table, are_counts: true).ends_with("0 errors, 0 questions.\n")
 }
 
 test "parts that make 100 by a slip, or by chance, aren't taken for shares of a section" {
-  expect report_on(
-    "Area  N  %;South  910  91;  a  400  49;  b  510  51;North  90  9;Total  1,000  100",
-    are_counts: true,
-  ).contains("should 49 be 40 (one digit changed)?")
+  table = """
+    Area       N    %
+    South    910   91
+      a      400   49
+      b      510   51
+    North     90    9
+    Total  1,000  100
+    """
+  expect report_on(table, are_counts: true).contains("should 49 be 40 (one digit changed)?")
   expect report_on(
     "Area  Men %  Women %;Staff:;  a  46  80;  b  54  20;Growth  2  1",
     are_counts: true,
   ).ends_with("0 errors, 0 questions.\n")
-  expect report_on(
-    "Area  n (%);South total  127 (100.0);a  50 (39.4);b  77 (60.6);All staff  127 (160.0)",
-    are_counts: true,
-  ).contains(`ERROR: "All staff"`)
+  counted = """
+    Area               n (%)
+    South total  127 (100.0)
+    a              50 (39.4)
+    b              77 (60.6)
+    All staff    127 (160.0)
+    """
+  expect report_on(counted, are_counts: true).contains(`ERROR: "All staff"`)
 }
 
 test "shares of different wholes aren't added up" {
-  text = report_on(
-    "Item  N  %;North  400  100;  a  100  25;  b  300  75;South  600  100;  c  120  20;  d  480  80;Total  1,000  100",
-    are_counts: false,
-  )
+  table = """
+    Item       N    %
+    North    400  100
+      a      100   25
+      b      300   75
+    South    600  100
+      c      120   20
+      d      480   80
+    Total  1,000  100
+    """
+  text = report_on(table, are_counts: false)
   expect text.contains("as a percentage of the row marked 100")
     and text.contains("They agree exactly.")
 }
@@ -145,7 +232,16 @@ test "percentages may be rates, or shares of a subtotal, though their parts make
   table = each(
     "Item  Men %  Women %  All %;a  48  52  50;b  20  30  25;c  60  70  65",
     "Sex  Yes %  No %  Total %;Men  48  52  100;Women  52  48  100;All  50  50  100",
-    "Item  %;North  40;  a  25;  b  75;South  60;  c  20;  d  80;Total  100",
+    """
+      Item     %
+      North   40
+        a     25
+        b     75
+      South   60
+        c     20
+        d     80
+      Total  100
+      """,
   )
   expect report_on(table, are_counts: false).ends_with("0 errors, 0 questions.\n")
 }

@@ -32,13 +32,27 @@ test "a small figure gets the report that a dash would, unless only what it hide
 }
 
 test "a small figure has to stand for one amount in all of its sums" {
-  table = "Port  A  B  Total;a  120  <5  124;b  310  132  442;Total  430  {each(133, 134)}  566"
+  table = """
+    Port  A  B  Total
+    a  120  <5  124
+    b  310  132  442
+    Total  430  {each(133, 134)}  566
+    """
   text = report_on(table, are_counts: true)
   expect text.contains("ERROR: ") and not text.contains("rounding: ")
 }
 
 test "a small subtotal isn't checked, but is a part of the total" {
-  text = report_on("a  <1;b  <1;Subtotal  <1;c  20;d  30;Subtotal  50;Total  55", are_counts: false)
+  table = """
+    a         <1
+    b         <1
+    Subtotal  <1
+    c         20
+    d         30
+    Subtotal  50
+    Total     55
+    """
+  text = report_on(table, are_counts: false)
   expect text.contains(`not checked: "Subtotal" (line 3), as its sum needs a figure`)
   expect text.contains(`ERROR: "Total" (line 7) is 55, but the sum of lines 3, 6 is 50.`)
 }
@@ -57,10 +71,17 @@ test "a small percentage leaves room in a total of 100, but only up to its limit
 }
 
 test "a small figure has no say in the step, or in whether rounding is unclear" {
-  stepped = report_on(
-    "a  1,200;b  <7;c  <7;d  <7;e  300;Total  1,600;;To the nearest 100.",
-    are_counts: false,
-  )
+  table = """
+    a      1,200
+    b         <7
+    c         <7
+    d         <7
+    e        300
+    Total  1,600
+
+    To the nearest 100.
+    """
+  stepped = report_on(table, are_counts: false)
   expect stepped.contains("rounded to the nearest 100") and stepped.contains("is justified")
   expect report_on("a  15;b  <3;c  40;Total  70;;To the nearest pound.", are_counts: false)
     .contains("How were the")
@@ -76,9 +97,55 @@ test "a column of small figures and zeros doesn't make errors of a total that ad
 
 test "subtotals aren't blamed for adding up small figures on their other side by chance" {
   table = each(
-    "N total  <10;a  <10;b  <10;S total  <10;c  <10;d  <10;W total  21;e  0;f  18;g  <10;Total  38",
-    "N total  10;a  <5;b  7;S total  17;c  16;d  <5;E total  <5;e  <5;f  <5;g  <5;h  0;W total  7;i  <5;j  <5;Total  38",
-    "a  <3;b  9;c  0;Subtotal  10;d  <3;e  0;f  0;Subtotal  <3;g  <3;h  <3;i  0;j  <3;Subtotal  5;k  <3;l  0;Subtotal  <3;Grand total  19",
+    """
+      N total  <10
+      a        <10
+      b        <10
+      S total  <10
+      c        <10
+      d        <10
+      W total   21
+      e          0
+      f         18
+      g        <10
+      Total     38
+      """,
+    """
+      N total  10
+      a        <5
+      b         7
+      S total  17
+      c        16
+      d        <5
+      E total  <5
+      e        <5
+      f        <5
+      g        <5
+      h         0
+      W total   7
+      i        <5
+      j        <5
+      Total    38
+      """,
+    """
+      a            <3
+      b             9
+      c             0
+      Subtotal     10
+      d            <3
+      e             0
+      f             0
+      Subtotal     <3
+      g            <3
+      h            <3
+      i             0
+      j            <3
+      Subtotal      5
+      k            <3
+      l             0
+      Subtotal     <3
+      Grand total  19
+      """,
   )
   expect report_on("Item  N;{table}", are_counts: true).ends_with("0 errors, 0 questions.\n")
 
@@ -87,7 +154,15 @@ test "subtotals aren't blamed for adding up small figures on their other side by
 }
 
 test "a slip beside a small figure isn't lost to a reading that has fewer totals" {
-  table = "North  30;  a  30;  b  <1;South  50;  c  20;  d  30;Total staff  85"
+  table = """
+    North        30
+      a          30
+      b          <1
+    South        50
+      c          20
+      d          30
+    Total staff  85
+    """
   expect report_on(table, are_counts: false).contains(`ERROR: "Total staff" (line 7) is 85`)
 }
 

@@ -1,7 +1,7 @@
 // Draws honest clinical tables, patient by patient, and reads their reports as a checker would.
 import random
 import ./report
-import ./samples { report_on, tagged, typeset }
+import ./samples { report_on, tagged, typeset, unfolded }
 
 // A heading has no counts.
 data Printed { label: Text, counts: List<Int> = [] }
@@ -195,13 +195,14 @@ test "a total isn't an error because an unmarked subtotal isn't the sum of its p
 // Takes the rows of a column of 200, with bars between their cells. A count that's given alone gets
 // its true percentage.
 fn clinical(rows: Str, heading: Str = "A (n=200)") -> Text {
-  body = rows.split(';').map(row => {
+  body = unfolded(rows).lines().map(row => {
     parts = row.split('|').list()
-    cells = parts[1..].map(cell => {
+    cells = parts[1..].map(part => {
+      cell = part.trim()
       if cell.to_int() is some(count) { "{count} ({count / 2}.{count % 2 * 5})" } else { "{cell}" }
     })
 
-    ["{parts[0]}"] + cells
+    ["{parts[0].trim_end()}"] + cells
   })
 
   headings = heading.split('|').map(each => "{each}")
@@ -246,10 +247,16 @@ test "a list after 'of which' that's off by one is only included" {
 }
 
 test "a row that's broken down twice gets one question" {
-  text = report_on(
-    clinical("Sick|80;  Sex;    Men|50;    Women|31;  Age;    Old|45;    Young|{each(36, 37)}"),
-    are_counts: true,
-  )
+  rows = """
+    Sick      |  80
+      Sex
+        Men   |  50
+        Women |  31
+      Age
+        Old   |  45
+        Young | {each(36, 37)}
+    """
+  text = report_on(clinical(rows), are_counts: true)
   expect text.count("QUESTION") == 1 and text.contains("meant to be the sum of lines 4-5?")
 }
 
@@ -270,8 +277,15 @@ test "a row that comes near the rows above it doesn't hide the totals that head 
 }
 
 test "nor is it asked about the next rows, if the table's subtotals come last" {
-  expect report_on(clinical("  a|43;  b|30;North|70;  c|81;  d|52;South|130"), are_counts: true)
-    .ends_with(agreed)
+  rows = """
+      a   |  43
+      b   |  30
+    North |  70
+      c   |  81
+      d   |  52
+    South | 130
+    """
+  expect report_on(clinical(rows), are_counts: true).ends_with(agreed)
 }
 
 test "a total that has lost a subtotal is a question, and is still the whole" {
@@ -283,14 +297,27 @@ test "a total that has lost a subtotal is a question, and is still the whole" {
 }
 
 test "so is one that misses because a subtotal wasn't found" {
-  expect report_on(
-    clinical("Wales|130;North;  a|43;  b|{each(27, 57)};Northern|70;Total|200"),
-    are_counts: true,
-  ).contains(" 0 errors, 1 question")
-  expect report_on(
-    clinical("a|103;b|90;-----;North|170;c|2;d|1;-----;South|3;Total|173"),
-    are_counts: true,
-  ).contains(" 0 errors, 1 question")
+  indented = """
+    Wales    | 130
+    North
+      a      |  43
+      b      | {each(27, 57)}
+    Northern |  70
+    Total    | 200
+    """
+  expect report_on(clinical(indented), are_counts: true).contains(" 0 errors, 1 question")
+  ruled = """
+    a     | 103
+    b     |  90
+    -----
+    North | 170
+    c     |   2
+    d     |   1
+    -----
+    South |   3
+    Total | 173
+    """
+  expect report_on(clinical(ruled), are_counts: true).contains(" 0 errors, 1 question")
 }
 
 test "a total takes in the rows that an ordinary row was taken to add up" {
@@ -304,10 +331,19 @@ test "a total takes in the rows that an ordinary row was taken to add up" {
 }
 
 test "a row that heads its parts takes in no others" {
-  expect report_on(
-    clinical("Class|11;  a|6;  b|5;Class|8;  Event|8;  b|4;Class|5;  a|3;  b|2"),
-    are_counts: true,
-  ).contains(`Is "Class" (line 5) meant to be the sum of lines 6-7?`)
+  rows = """
+    Class   |  11
+      a     |   6
+      b     |   5
+    Class   |   8
+      Event |   8
+      b     |   4
+    Class   |   5
+      a     |   3
+      b     |   2
+    """
+  expect report_on(clinical(rows), are_counts: true)
+    .contains(`Is "Class" (line 5) meant to be the sum of lines 6-7?`)
 }
 
 test "a total that only the figures show needn't, and is still the whole for those rows" {

@@ -44,9 +44,16 @@ test "however sums are tangled, a conflict is certain only if trying every value
 }
 
 test "a sum that adds up as printed still limits the others after it has been in a conflict" {
-  text = report_on(
-    "Place  A  B  Total;a  12  -  12;b  -  -  -;Subtotal  12  -  12;c  27  36  64;d  28  20  48;Subtotal  55  57  112;Total  66  57  124",
-    are_counts: false,
-  )
+  table = """
+    Place      A   B  Total
+    a         12   -     12
+    b          -   -      -
+    Subtotal  12   -     12
+    c         27  36     64
+    d         28  20     48
+    Subtotal  55  57    112
+    Total     66  57    124
+    """
+  text = report_on(table, are_counts: false)
   expect text.count("ERROR: No unrounded figures") == 2 and not text.contains("rounding:")
 }

@@ -179,7 +179,14 @@ test "a correction has to repair the percentage as well as the sum" {
 }
 
 test "no correction breaks the percentages of a group" {
-  table = "|%|A|B|Total;|Smokers;|  a|5,400 (54)|100|4,600;|  b|4,600 (46)|300|4,900;|  c|0|70|70;|Total|9,100|470|9,570"
+  table = """
+    |%|A|B|Total
+    |Smokers
+    |  a|5,400 (54)|100|4,600
+    |  b|4,600 (46)|300|4,900
+    |  c|0|70|70
+    |Total|9,100|470|9,570
+    """
   expect report_on(table, are_counts: true).contains("their sum, 10,000")
     and report_on(table, are_counts: true).contains("2 errors")
   expect corrections_in(table).is_empty()
