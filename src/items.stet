@@ -54,7 +54,7 @@ pub fn Items.after(self, position: Size) -> [Item] {
 }
 
 pub fn Items.figure_positions(self) -> List<Size> {
-  @list.filter(item => item.kind is :figures).map(item => item.position)
+  @list.filter_map(item => if item.kind is :figures { item.position } else { none })
 }
 
 pub fn Items.has_small_figures(self) -> Bool {
