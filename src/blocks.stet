@@ -1,7 +1,7 @@
 // Finds the runs of lines in a manuscript that are tables.
 import ./counted
 import ./header_lines { Top }
-import ./lines { Field, Line }
+import ./lines { Line }
 import ./loose_lines
 import ./paragraphs
 

@@ -1,5 +1,4 @@
-// Tells a heading from a figure by the form of one cell, which may be neither plain words nor
-// readable.
+// Tells a heading from a figure by the form of one cell, even if it can't be read.
 import ./entry
 import ./labels
 import ./years

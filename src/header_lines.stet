@@ -68,14 +68,12 @@ pub fn Top.loose_line(self, end: Size, body: [Line]) -> Int? {
   if labeled.size > 1 or has_a_stray_figure { @all[lowest].number } else { none }
 }
 
-// What's made of the small figures in a line at the top, which may be bounds such as "<18".
+// What's made of the small figures in a line at the top, which may be bounds such as "<18". The
+// last two fields are for a line that's in the header, whether or not these put it there.
 data SmallFigures {
-  are_headings: Bool = false,  // They're enough to make a header of their line.
-
-  // The rest are for a line that's in the header, for that reason or another.
+  are_headings: Bool = false,       // They're enough to make a header of their line.
   are_tried_in_sums: Bool = false,  // A total is in question if it would add up with them.
-  // They needn't also put in question a total that they can't mend.
-  are_accounted_for: Bool = false,
+  are_accounted_for: Bool = false,  // They don't make a loose line of theirs.
 }
 
 fn Top.small_figures(self, at: Size) -> SmallFigures {

@@ -1,5 +1,4 @@
-// Gathers a table's caption and notes from the lines around it. Notes have a paragraph on each
-// line.
+// Gathers a table's caption and notes from the lines around it.
 import ./labels
 import ./lines { Line }
 
@@ -38,6 +37,7 @@ fn begins_a_note(line: Line) -> Bool {
   labels.words_of(line.text).first() is some("note" | "notes" | "source" | "sources")
 }
 
+// Puts each paragraph on one line.
 pub fn joined(text: [Line]) -> Text {
   text
     .split_where(line => line.kind is :blank | :rule)
