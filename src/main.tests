@@ -1,6 +1,7 @@
 // These tests run the real main on a simulated machine. So do those in cases/, by subject.
 import server/scenarios { CommandResult, run_command }
 
+const readme: Str = embed "../README.md"
 const example: Str = embed "../examples/report.txt"
 const example_report: Str = embed "../examples/report.out"
 
@@ -14,6 +15,21 @@ test "reports on a file or on standard input" with scenarios {
     expect run_command("report.txt") == expected
     expect run_command("", input: example) == expected
     expect run_command("-", input: example.replace("\n", "\r\n")) == expected
+  })
+}
+
+// The indented lines of README.md that follow these words.
+fn shown_after(words: Str) -> Text {
+  rest = (readme.cut_text("{words}\n\n").1 else panic("README.md has these words")).lines()
+  end = rest.find_where(line => not line.is_empty() and not line.starts_with("    ")) else rest.size
+  rest[..end].map(line => line.trim_prefix("    ")).join("\n")
+}
+
+test "README.md's table gets the report that it shows" with scenarios {
+  with_tool(() => {
+    scenarios.write_file("visits.txt", shown_after("as visits.txt:"))
+    expect run_command("visits.txt")
+      == CommandResult { exit_code: 1, stdout: shown_after("prints this report:") }
   })
 }
 
