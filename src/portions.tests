@@ -66,7 +66,7 @@ type Honest = Source where it is :size | :total | :row_total
 type Rounding = exact | as_printed | to_tens
 type Limit = Int where 1 <= it <= 400
 
-// Rule 12. Small counts let a wrong whole fit many cells.
+// Rule 11. Small counts let a wrong whole fit many cells.
 test "a column that was honestly worked out from one whole has no error, and no question" (
   seed: u64,
   sources: [Honest; 3],
@@ -158,7 +158,7 @@ fn model_of(columns: [Column], at: Size) -> (List<Text>, List<Fate>) {
   (said, fates)
 }
 
-// Rule 11: each cell is one check, or is in a question.
+// Rule 10: each cell is one check, or is in a question.
 test "each percentage is checked or asked about, as a slow model of the rules says" (
   seed: u64,
   sources: [(Source, Source); 3],

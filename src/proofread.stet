@@ -64,12 +64,12 @@ pub fn table(block: Block, are_counts: Bool) -> Proofed {
       and result.judgment.accounts_for(result.plan.checks)
   }
 
-  // Rule 11 of NOTES.md: every counted cell is accounted for, and each that's sure is checked.
+  // Rule 10 of NOTES.md: every counted cell is accounted for, and each that's sure is checked.
   claim if succeeds {
     covers_counts(result.plan, result.wholes, result.structure.grid)
   }
 
-  // Rule 13 of NOTES.md: only a check that fails can be an error, or lead to a correction.
+  // Rule 12 of NOTES.md: only a check that fails can be an error, or lead to a correction.
   claim if succeeds {
     spares_unmarked_rows(result.plan, result.structure.grid, result.ranges)
   }

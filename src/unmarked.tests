@@ -112,7 +112,7 @@ fn Trial.rows(edit self, shape: Shape) -> List<Printed> {
   }
 }
 
-// Rule 13.
+// Rule 12.
 test "an honest clinical table has no error, and no doubt about a row that heads no others" (
   seed: u64,
   arms: Arms,
@@ -157,7 +157,7 @@ test "a class of events is checked if it adds up, and otherwise gets one questio
 type Subtotals = above | below | below_a_rule
 type Overlap = Int where 1 <= it <= 12
 
-// Rule 14. The overall total is right, but a few patients are in both parts of a subtotal.
+// Rule 12. The overall total is right, but a few patients are in both parts of a subtotal.
 test "a total isn't an error because an unmarked subtotal isn't the sum of its parts" (
   seed: u64,
   arms: Arms,

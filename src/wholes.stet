@@ -85,7 +85,7 @@ fn Context.new(table: Structure, ranges: [Range]) -> Context {
 pub fn infer(table: Structure, ranges: [Range]) -> Wholes {
   claim result.account_for(table.grid)
 
-  // Rule 12 of NOTES.md.
+  // Rule 11 of NOTES.md.
   claim every at, cells in table.grid.counted {
     if Context(table, ranges).is_honest(cells) { result.columns[at].is_blameless(ranges) }
   }

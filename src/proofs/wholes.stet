@@ -11,7 +11,7 @@ pub spec fn Wholes.has_checked(self, portion: Portion) -> Bool {
   }
 }
 
-// Rule 11 of NOTES.md. Each counted cell has an outcome. If that's a check, it's of the cell's own
+// Rule 10 of NOTES.md. Each counted cell has an outcome. If that's a check, it's of the cell's own
 // percentage, and if it's a question, there's one to ask.
 pub spec fn Wholes.account_for(self, grid: Grid) -> Bool {
   @columns.size == grid.counted.size and every at, column in @columns {
