@@ -66,7 +66,7 @@ type Honest = Source where it is :size | :total | :row_total
 type Rounding = exact | as_printed | to_tens
 type Limit = Int where 1 <= it <= 400
 
-// Rule 11. Small counts let a wrong whole fit many cells.
+// Rule 11. Short counts let a wrong whole fit many cells.
 test "a column that was honestly worked out from one whole has no error, and no question" (
   seed: u64,
   sources: [Honest; 3],
